@@ -3,6 +3,7 @@
 pub module
 
 import ./core/kinds
+import ./core/runs
 import ./core/tree
 
 pub type Mark = tree.Mark
@@ -12,8 +13,17 @@ pub type Nesting = kinds.Nesting
 pub type Schema = kinds.Schema
 pub type SchemaError = kinds.SchemaError
 pub type UnknownKind = kinds.UnknownKind
+pub type Content = runs.Content
+pub type Run = runs.Run
 
 // Returns a wrapper that puts a mark on `children`.
 pub fn wrap(kind: Str, take children: List<Node>, value: Str = "") -> Node {
   :wrapper(Mark { kind, value }, children)
+}
+
+// Returns the text and atoms of `nodes` in order, with the marks that really apply to them.
+pub fn formatting(schema: Schema, nodes: [Node]) -> List<Run> fails UnknownKind {
+  from nodes, schema
+
+  runs.flatten(schema, nodes)
 }
