@@ -3,6 +3,8 @@
 pub module
 
 import ./core/kinds
+import ./core/layout { Layout }
+import ./core/rebuild
 import ./core/runs
 import ./core/tree
 
@@ -23,7 +25,13 @@ pub fn wrap(kind: Str, take children: List<Node>, value: Str = "") -> Node {
 
 // Returns the text and atoms of `nodes` in order, with the marks that really apply to them.
 pub fn formatting(schema: Schema, nodes: [Node]) -> List<Run> fails UnknownKind {
-  from nodes, schema
+  from nodes
 
   runs.flatten(schema, nodes)
+}
+
+// Returns `nodes` in the standard nesting.
+pub fn tidy(schema: Schema, nodes: [Node]) -> List<Node> fails UnknownKind {
+  flat = runs.flatten(schema, nodes)
+  rebuild.build(flat, Layout(schema, flat))
 }

@@ -5,6 +5,20 @@ import ./tree { Mark, Node }
 
 pub type Content = text(Text) | atom(Text)
 
+internal fn Content.characters(self) -> Size {
+  match self {
+    :text(text) => text.char_count()
+    :atom(_) => 1
+  }
+}
+
+internal fn Content.node(self) -> Node {
+  match self {
+    :text(text) => :text(text)
+    :atom(atom) => :atom(atom)
+  }
+}
+
 // One atom, or all the neighboring text that has the same formatting. The marks are sorted, and one
 // that stacks is listed as many times as it applies. They're borrowed, since one long link may
 // cover many runs.
@@ -15,7 +29,7 @@ type Level { rest: [Node], marks: List<read Mark> }
 
 // This keeps its own stack, so that no depth of nesting can overflow the real one.
 pub fn flatten(schema: Schema, nodes: [Node]) -> List<Run> fails UnknownKind {
-  from nodes, schema
+  from nodes
 
   var runs = List<Run>(), outer = List<Level>()
   var level = Level { rest: nodes, marks: [] }
@@ -40,6 +54,8 @@ pub fn flatten(schema: Schema, nodes: [Node]) -> List<Run> fails UnknownKind {
 
 // Returns the marks that apply inside a wrapper, given those that apply around it.
 fn marks_inside(schema: Schema, around: [read Mark], wrapper: Mark) -> List<read Mark> {
+  from around, wrapper
+
   var marks = around.filter(mark => not schema.clash(mark, wrapper))
   if schema.stacks(wrapper) or not marks.has(wrapper) {
     marks.insert(marks.partition_point(mark => mark <= wrapper), wrapper)

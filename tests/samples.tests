@@ -79,3 +79,14 @@ pub fn generated(steps: [Step]) -> List<Node> {
     :atom => Event.leaf(:atom("img"))
   }))
 }
+
+// Writes the notation that `parse` reads.
+pub fn show(nodes: [Node]) -> Text {
+  nodes
+    .map(node => match node {
+      :text(text) => text
+      :atom(atom) => "#{atom}"
+      :wrapper(mark, children) => "{show_mark(mark)}({show(children)})"
+    })
+    .join(" ")
+}

@@ -1,0 +1,115 @@
+// Chooses where marks are split, and which go on the outside. It sees only the runs, so the choice
+// can't depend on how the input was nested. All positions here count runs.
+
+import ./kinds { Schema }
+import ./runs { Run }
+import ./tree { Mark }
+
+// The runs from `start` up to `end`, through which one mark applies without a break. A mark that
+// stacks has a stretch for each level.
+pub data Stretch {
+  start: Size,
+  end: Size,
+  characters: Size,
+  priority: Int,
+  // Where its wrappers begin and end, in order. This is empty until the stretch is placed.
+  edges: List<Size> = [],
+}
+
+// `covering[at][slot]` is the index of the stretch that `runs[at].marks[slot]` belongs to.
+pub data Layout { stretches: List<Stretch>, covering: List<List<Size>> }
+
+pub fn Layout.new(schema: Schema, runs: [Run]) -> Layout {
+  var layout = find_stretches(schema, runs)
+  place_all(edit layout.stretches, layout.covering)
+  layout
+}
+
+fn find_stretches(schema: Schema, runs: [Run]) -> Layout {
+  var stretches = List<Stretch>(), covering = List<List<Size>>()
+  for at, run in runs {
+    characters = run.content.characters()
+    previous: [read Mark] = if at == 0 { [] } else { runs[at - 1].marks }
+
+    // Both runs' marks are sorted, so one pass pairs them up.
+    var indexes = List<Size>(), slot = 0
+    for mark in run.marks {
+      while slot < previous.size and previous[slot] < mark { slot += 1 }
+      if slot < previous.size and previous[slot] == mark {
+        index = covering[at - 1][slot]
+        stretches[index].end = at + 1
+        stretches[index].characters += characters
+        indexes.push(index)
+        slot += 1
+      } else {
+        indexes.push(stretches.size)
+        stretches.push(Stretch {
+          start: at,
+          end: at + 1,
+          characters,
+          priority: schema.priority(mark),
+        })
+      }
+    }
+
+    covering.push(indexes)
+  }
+
+  Layout { stretches, covering }
+}
+
+// A stretch only gives way to those placed before it. The sort is stable, so ties go to the one
+// that was found first.
+fn place_all(edit stretches: [Stretch], covering: [List<Size>]) {
+  var order = List.filled_by(stretches.size, index => index)
+  order.sort_with((a, b) => stretches[a].outranks(stretches[b]))
+  for index in order {
+    stretch = stretches[index]
+    stretches[index].edges = [stretch.start] + cuts(stretch, stretches, covering) + [stretch.end]
+  }
+}
+
+fn Stretch.outranks(self, other: Stretch) -> Bool {
+  (@priority, @characters) > (other.priority, other.characters)
+}
+
+// Returns where `stretch` has to be split to nest with the wrappers placed so far. One is in its
+// way only if it's partly inside and partly outside, so it has to cover the first run or the last.
+fn cuts(stretch: Stretch, stretches: [Stretch], covering: [List<Size>]) -> List<Size> {
+  var found = List<Size>()
+  for index in covering[stretch.start] {
+    (start, end) = stretches[index].wrapper_at(stretch.start) else continue
+    if start < stretch.start and end < stretch.end { found.push(end) }
+  }
+
+  for index in covering[stretch.end - 1] {
+    (start, end) = stretches[index].wrapper_at(stretch.end - 1) else continue
+    if start > stretch.start and end > stretch.end { found.push(start) }
+  }
+
+  found.sort()
+  found.dedup()
+  found
+}
+
+// Returns the start and end of the stretch's wrapper around a run, or none if it has none there.
+fn Stretch.wrapper_at(self, at: Size) -> (Size, Size)? {
+  next = @edges.partition_point(edge => edge <= at)
+  (try @edges.get(next - 1), try @edges.get(next))
+}
+
+// Returns the marks of the run at `at`, outermost first.
+pub fn Layout.nest(self, at: Size, marks: [read Mark]) -> List<read Mark> {
+  from marks
+
+  var keyed = List.filled_by(marks.size, slot => (@depth_key(at, slot), slot))
+  keyed.sort()
+  keyed.map(((_, slot)) => marks[slot])
+}
+
+// The wrappers around a run never cross, so the widest is the outermost.
+fn Layout.depth_key(self, at: Size, slot: Size) -> (Int, Int, i128) {
+  stretch = @stretches[@covering[at][slot]]
+  (start, end) = stretch.wrapper_at(at) else panic("a stretch has a wrapper at each of its runs")
+  (start - end, -stretch.characters, -i128(stretch.priority))
+}
