@@ -44,3 +44,44 @@ pub fn kind_of(kinds: [Kind], mark: Mark) -> read Kind {
 
   kinds.first_where(kind => kind.name == mark.kind) else panic("tests use declared kinds")
 }
+
+// A mark on the characters from `start` up to `end`. `level` counts the same marks around it.
+pub data Span { start: Int, end: Int, mark: Mark, level: Int }
+
+pub Span is Ordered
+
+pub fn Span.length(self) -> Int { @end - @start }
+
+pub fn Span.holds(self, other: Span) -> Bool { @start <= other.start and other.end <= @end }
+
+pub fn Span.crosses(self, other: Span) -> Bool {
+  @start < other.start < @end < other.end or other.start < @start < other.end < @end
+}
+
+// Returns a tree's wrappers, each before those that it holds.
+pub fn wrappers(nodes: [Node], offset: Int = 0, around: [Mark] = []) -> List<Span> {
+  var spans = List<Span>(), start = offset
+  for node in nodes {
+    end = start + cells([node]).size
+    if node is :wrapper(mark, children) {
+      spans.push(Span { start, end, mark, level: around.count(outer => outer == mark) })
+      spans += wrappers(children, start, around + [mark])
+    }
+
+    start = end
+  }
+
+  spans
+}
+
+// Returns the whole unbroken stretch of formatting that a wrapper is a part of.
+pub fn stretch_of(wrapper: Span, text: [Cell]) -> Span {
+  var span = wrapper
+  while has_mark(text, span.start - 1, span) { span.start -= 1 }
+  while has_mark(text, span.end, span) { span.end += 1 }
+  span
+}
+
+fn has_mark(text: [Cell], at: Int, span: Span) -> Bool {
+  text.get(at) is some(cell) and cell.marks.count(mark => mark == span.mark) > span.level
+}

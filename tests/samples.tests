@@ -1,5 +1,6 @@
 // A schema with every sort of kind, a short notation for trees, and generated trees.
 
+import random
 import tidyinline { Kind, Mark, Node, Schema }
 
 pub fn sample_kinds() -> List<Kind> {
@@ -89,4 +90,22 @@ pub fn show(nodes: [Node]) -> Text {
       :wrapper(mark, children) => "{show_mark(mark)}({show(children)})"
     })
     .join(" ")
+}
+
+// Returns a short text after someone has formatted several selections of it, with every character
+// wrapped separately. Marks cross far more often here than in a tree of generated steps.
+pub fn edited(edit rng: random.Rng) -> List<Node> {
+  var nodes = List.filled_by(1 + rng.below(14), _ => match rng.below(6) {
+    0 => Node.atom("img")
+    1 => Node.text("éé")
+    else => Node.text("x")
+  })
+
+  for _ in 0..rng.below(12) {
+    mark = sample_mark(rng.below(10), rng.below(3) == 0)
+    (a, b) = (rng.below(nodes.size), rng.below(nodes.size))
+    for edit node in nodes[min(a, b)..=max(a, b)] { node = :wrapper(mark, [node]) }
+  }
+
+  nodes
 }

@@ -1,0 +1,128 @@
+// Checks the rules in NOTES.md on the trees that come out.
+
+import random
+import tidyinline { Node, Schema, tidy, wrap }
+import ./model { Cell, Span }
+import ./samples { Step, edited, generated, sample_kinds, sample_schema }
+
+test "the rules hold for generated trees" (steps: List<Step>, seed: u32) {
+  var rng = random.new(seed)
+  check_rules(generated(steps), edit rng)
+}
+
+test "the rules hold for heavily edited text" {
+  set_time_limit(120s)
+  var rng = random.new(1)
+  for _ in 0..2000 { check_rules(edited(edit rng), edit rng) }
+}
+
+test "the rules hold wherever four marks are put on four characters" {
+  set_time_limit(120s)
+  var rng = random.new(1)
+  check_placements(["b", "i", "note", "link"], List.filled(4, Node.text("x")), edit rng)
+}
+
+fn check_placements(kinds: [Str], nodes: [Node], edit rng: random.Rng) {
+  [kind, ..] = kinds else return check_rules(nodes, edit rng)
+  for start in 0..nodes.size {
+    var marked = copy nodes
+    for last in start..nodes.size {
+      marked[last] = wrap(kind, [nodes[last]])
+      check_placements(kinds[1..], marked, edit rng)
+    }
+  }
+}
+
+fn tidied(nodes: [Node]) -> List<Node> { tidy(sample_schema(), nodes) }
+
+fn check_rules(input: [Node], edit rng: random.Rng) {
+  text = model.effective(sample_kinds(), input)
+  output = tidied(input)
+  expect model.effective(sample_kinds(), output) == text
+  check_same_tree(text, output, edit rng)
+  check_priorities(text, output)
+  check_splits(text, output)
+  check_nothing_is_left(text, output)
+  check_longer_is_outside(text, output)
+}
+
+fn wrapped_separately(text: [Cell]) -> List<Node> {
+  text.map(cell => {
+    var node = cell.leaf
+    for mark in cell.marks { node = :wrapper(mark, [node]) }
+    node
+  })
+}
+
+fn check_same_tree(text: [Cell], output: [Node], edit rng: random.Rng) {
+  var shuffled = copy text, kinds = sample_kinds()
+  for edit cell in shuffled { rng.shuffle(edit cell.marks) }
+  rng.shuffle(edit kinds)
+  expect tidy(Schema(kinds), wrapped_separately(shuffled)) == output
+  expect tidied(output) == output
+}
+
+fn priority(mark: tidyinline.Mark) -> Int { model.kind_of(sample_kinds(), mark).priority }
+
+// A mark's wrappers are just what they would be if the marks of lower priority weren't there.
+fn check_priorities(text: [Cell], output: [Node]) {
+  for least in 1..=2 {
+    var without_lower = copy text
+    for edit cell in without_lower { cell.marks.retain(mark => priority(mark) >= least) }
+    expect model.wrappers(output).filter(span => priority(span.mark) >= least).sorted()
+      == model.wrappers(tidied(wrapped_separately(without_lower))).sorted()
+  }
+}
+
+// Wherever a mark is split, joining the two wrappers would cross one whose mark comes first.
+fn check_splits(text: [Cell], output: [Node]) {
+  spans = model.wrappers(output)
+  for left in spans {
+    for right in spans {
+      if left.end != right.start or left.mark != right.mark or left.level != right.level {
+        continue
+      }
+
+      joined = Span { ..left, end: right.end }
+      expect spans.any(other => other.crosses(joined) and rank(other, text) > rank(left, text))
+    }
+  }
+}
+
+fn rank(wrapper: Span, text: [Cell]) -> (Int, Int, Int) {
+  stretch = model.stretch_of(wrapper, text)
+  (priority(stretch.mark), stretch.length(), -stretch.start)
+}
+
+fn check_nothing_is_left(text: [Cell], output: [Node]) {
+  // Every wrapper has an effect on every character in it.
+  expect model.cells(output).map(cell => cell.marks.sorted()) == text.map(cell => cell.marks)
+  check_siblings(output)
+}
+
+fn check_siblings(nodes: [Node]) {
+  for at, node in nodes {
+    match node {
+      :text(text) => expect text != "" and nodes.get(at + 1) is not some(:text(_))
+      :atom(_) => {}
+      :wrapper(mark, children) => {
+        expect not children.is_empty()
+        if nodes.get(at + 1) is some(:wrapper(next, _)) { expect next != mark }
+        check_siblings(children)
+      }
+    }
+  }
+}
+
+// A longer mark is inside a shorter one only if it's split, and this piece of it is narrower.
+fn check_longer_is_outside(text: [Cell], output: [Node]) {
+  spans = model.wrappers(output)
+  for at, outer in spans {
+    for inner in spans[at + 1..].filter(span => outer.holds(span)) {
+      stretch = model.stretch_of(inner, text)
+      if stretch.length() > model.stretch_of(outer, text).length() {
+        expect inner != stretch and inner.length() < outer.length()
+      }
+    }
+  }
+}
