@@ -25,3 +25,7 @@
   the one with the higher priority, then the first by kind and value, compared as bytes. The order
   in which kinds are declared never matters.
 - A mark of an undeclared kind is refused, even if its wrapper is empty.
+- A wrapper that's both empty and a repeat counts as empty. Of bold inside bold, the inner one is
+  the redundant one.
+- Merges and splits cancel out within one unbroken stretch of a mark, and never across stretches.
+  Reordering wrappers isn't counted, so zero counts don't mean that the tree is unchanged.

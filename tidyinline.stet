@@ -2,6 +2,7 @@
 
 pub module
 
+import ./core/counts
 import ./core/kinds
 import ./core/layout { Layout }
 import ./core/rebuild
@@ -17,6 +18,9 @@ pub type SchemaError = kinds.SchemaError
 pub type UnknownKind = kinds.UnknownKind
 pub type Content = runs.Content
 pub type Run = runs.Run
+pub type Counts = counts.Counts
+
+pub data Tidied { nodes: List<Node>, counts: Counts }
 
 // Returns a wrapper that puts a mark on `children`.
 pub fn wrap(kind: Str, take children: List<Node>, value: Str = "") -> Node {
@@ -27,11 +31,12 @@ pub fn wrap(kind: Str, take children: List<Node>, value: Str = "") -> Node {
 pub fn formatting(schema: Schema, nodes: [Node]) -> List<Run> fails UnknownKind {
   from nodes
 
-  runs.flatten(schema, nodes)
+  runs.flatten(schema, nodes).0
 }
 
-// Returns `nodes` in the standard nesting.
-pub fn tidy(schema: Schema, nodes: [Node]) -> List<Node> fails UnknownKind {
-  flat = runs.flatten(schema, nodes)
-  rebuild.build(flat, Layout(schema, flat))
+// Returns `nodes` in the standard nesting, and counts of the wrappers that it removed and added.
+pub fn tidy(schema: Schema, nodes: [Node]) -> Tidied fails UnknownKind {
+  (flat, census) = runs.flatten(schema, nodes)
+  plan = Layout(schema, flat)
+  Tidied { nodes: rebuild.build(flat, plan), counts: census.counts(plan) }
 }

@@ -1,5 +1,6 @@
 // Works out what really applies to each character, and forgets how the markup said it.
 
+import ./counts { Census }
 import ./kinds { Schema, UnknownKind }
 import ./tree { Mark, Node }
 
@@ -24,52 +25,59 @@ internal fn Content.node(self) -> Node {
 // cover many runs.
 pub data Run { content: Content, marks: List<read Mark> }
 
+// A mark that applies, with the census's number for the wrapper that it came from.
+type Applied { mark: read Mark, wrapper: Size }
+
 // The part of a wrapper that's still to be read, and the marks that apply directly inside it.
-type Level { rest: [Node], marks: List<read Mark> }
+type Level { rest: [Node], applied: List<Applied> }
 
 // This keeps its own stack, so that no depth of nesting can overflow the real one.
-pub fn flatten(schema: Schema, nodes: [Node]) -> List<Run> fails UnknownKind {
+pub fn flatten(schema: Schema, nodes: [Node]) -> (List<Run>, Census) fails UnknownKind {
   from nodes
 
-  var runs = List<Run>(), outer = List<Level>()
-  var level = Level { rest: nodes, marks: [] }
+  var runs = List<Run>(), census = Census(), outer = List<Level>()
+  var level = Level { rest: nodes, applied: [] }
   loop {
     [node, ..] = level.rest else {
-      level = outer.pop() else return runs
+      level = outer.pop() else return (runs, census)
+      census.close()
       continue
     }
 
     level.rest = level.rest[1..]
-    match node {
-      :text(text) => if not text.is_empty() { add_text(edit runs, text, level.marks) }
-      :atom(atom) => runs.push(Run { content: :atom(atom), marks: level.marks })
+    content: Content = match node {
+      :text("") => continue
+      :text(text) => :text(text)
+      :atom(atom) => :atom(atom)
       :wrapper(mark, children) => {
         if not schema.knows(mark) { fail UnknownKind { name: mark.kind } }
-        inner = Level { rest: children, marks: marks_inside(schema, level.marks, mark) }
-        outer.push(replace(edit level, inner))
+        outer.push(level)
+        level.rest = children
+        apply(schema, edit level.applied, Applied { mark, wrapper: census.open() })
+        continue
       }
     }
+
+    add_run(edit runs, Run { content, marks: level.applied.map(each => each.mark) })
+    census.leaf(runs.size - 1, level.applied.map(each => each.wrapper))
   }
 }
 
-// Returns the marks that apply inside a wrapper, given those that apply around it.
-fn marks_inside(schema: Schema, around: [read Mark], wrapper: Mark) -> List<read Mark> {
-  from around, wrapper
-
-  var marks = around.filter(mark => not schema.clash(mark, wrapper))
-  if schema.stacks(wrapper) or not marks.has(wrapper) {
-    marks.insert(marks.partition_point(mark => mark <= wrapper), wrapper)
+// Changes the marks that apply around a wrapper into those that apply inside it.
+fn apply(schema: Schema, edit applied: List<Applied>, take inner: Applied) {
+  applied.retain(each => not schema.clash(each.mark, inner.mark))
+  if schema.stacks(inner.mark) or not applied.any(each => each.mark == inner.mark) {
+    applied.insert(applied.partition_point(each => each.mark <= inner.mark), inner)
   }
-
-  marks
 }
 
-fn add_text(edit runs: List<Run>, text: Str, marks: [read Mark]) {
-  from marks
-
-  if edit runs.last() is some(last) and last.marks == marks and edit last.content is :text(joined) {
+fn add_run(edit runs: List<Run>, take run: Run) {
+  if run.content is :text(text)
+      and edit runs.last() is some(last)
+      and last.marks == run.marks
+      and edit last.content is :text(joined) {
     joined.add(text)
   } else {
-    runs.push(Run { content: :text(text), marks: copy marks })
+    runs.push(run)
   }
 }

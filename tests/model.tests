@@ -85,3 +85,21 @@ pub fn stretch_of(wrapper: Span, text: [Cell]) -> Span {
 fn has_mark(text: [Cell], at: Int, span: Span) -> Bool {
   text.get(at) is some(cell) and cell.marks.count(mark => mark == span.mark) > span.level
 }
+
+// Counts the wrappers that hold something, but only repeat a mark or are overridden throughout.
+pub fn redundant_wrappers(kinds: [Kind], nodes: [Node], around: [Mark] = []) -> Int {
+  nodes.sum(node => {
+    :wrapper(mark, children) = node else return 0
+    is_repeat = kind_of(kinds, mark).nesting != :stacks
+      and around.find_last_where(outer => outer == mark) is some(depth)
+      and not is_overridden(kinds, mark, around[depth..])
+    inside = cells(children)
+    has_no_effect = is_repeat or inside.all(cell => is_overridden(kinds, mark, cell.marks))
+    Int(has_no_effect and not inside.is_empty())
+      + redundant_wrappers(kinds, children, around + [mark])
+  })
+}
+
+fn is_overridden(kinds: [Kind], mark: Mark, inside: [Mark]) -> Bool {
+  inside.any(inner => inner != mark and hides(kinds, inner, mark))
+}

@@ -2,7 +2,7 @@ import tidyinline { Kind, Schema, tidy, wrap }
 import ./samples { parse, sample_schema, show }
 
 fn tidied(notation: Str, schema: Schema = sample_schema()) -> Text {
-  show(tidy(schema, parse(notation)))
+  show(tidy(schema, parse(notation)).nodes)
 }
 
 test "neighbors are merged, but only if their values match" {
@@ -13,7 +13,7 @@ test "neighbors are merged, but only if their values match" {
 test "empty and redundant wrappers are dropped" {
   expect tidied("b(a b(b) i(u()) c)") == "b(abc)"
   expect tidied("color=red(color=blue(a))") == "color=blue(a)"
-  expect tidy(sample_schema(), [wrap("b", [:text("")])]) == []
+  expect tidy(sample_schema(), [wrap("b", [:text("")])]).nodes == []
 }
 
 test "a wrapper around an atom isn't empty, and atoms aren't merged" {

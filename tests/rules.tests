@@ -1,7 +1,7 @@
 // Checks the rules in NOTES.md on the trees that come out.
 
 import random
-import tidyinline { Node, Schema, tidy, wrap }
+import tidyinline { Counts, Mark, Node, Schema, tidy, wrap }
 import ./model { Cell, Span }
 import ./samples { Step, edited, generated, sample_kinds, sample_schema }
 
@@ -33,7 +33,7 @@ fn check_placements(kinds: [Str], nodes: [Node], edit rng: random.Rng) {
   }
 }
 
-fn tidied(nodes: [Node]) -> List<Node> { tidy(sample_schema(), nodes) }
+fn tidied(nodes: [Node]) -> List<Node> { tidy(sample_schema(), nodes).nodes }
 
 fn check_rules(input: [Node], edit rng: random.Rng) {
   text = model.effective(sample_kinds(), input)
@@ -44,6 +44,7 @@ fn check_rules(input: [Node], edit rng: random.Rng) {
   check_splits(text, output)
   check_nothing_is_left(text, output)
   check_longer_is_outside(text, output)
+  check_counts(input, output)
 }
 
 fn wrapped_separately(text: [Cell]) -> List<Node> {
@@ -58,11 +59,11 @@ fn check_same_tree(text: [Cell], output: [Node], edit rng: random.Rng) {
   var shuffled = copy text, kinds = sample_kinds()
   for edit cell in shuffled { rng.shuffle(edit cell.marks) }
   rng.shuffle(edit kinds)
-  expect tidy(Schema(kinds), wrapped_separately(shuffled)) == output
+  expect tidy(Schema(kinds), wrapped_separately(shuffled)).nodes == output
   expect tidied(output) == output
 }
 
-fn priority(mark: tidyinline.Mark) -> Int { model.kind_of(sample_kinds(), mark).priority }
+fn priority(mark: Mark) -> Int { model.kind_of(sample_kinds(), mark).priority }
 
 // A mark's wrappers are just what they would be if the marks of lower priority weren't there.
 fn check_priorities(text: [Cell], output: [Node]) {
@@ -125,4 +126,13 @@ fn check_longer_is_outside(text: [Cell], output: [Node]) {
       }
     }
   }
+}
+
+fn check_counts(input: [Node], output: [Node]) {
+  counts = tidy(sample_schema(), input).counts
+  before = model.wrappers(input)
+  expect before.size - counts.removed() + counts.split == model.wrappers(output).size
+  expect counts.empty == before.count(span => span.length() == 0)
+  expect counts.redundant == model.redundant_wrappers(sample_kinds(), input)
+  expect tidy(sample_schema(), output).counts == Counts {}
 }
