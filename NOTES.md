@@ -29,3 +29,9 @@
   the redundant one.
 - Merges and splits cancel out within one unbroken stretch of a mark, and never across stretches.
   Reordering wrappers isn't counted, so zero counts don't mean that the tree is unchanged.
+- In HTML, misnested tags are read as the HTML standard says, except that any number of identical
+  elements can be reopened, where it allows three. `</p>` is an empty `p`, and `</br>` is a `br`.
+- HTML comes back with lowercase names, sorted attributes in double quotes, and one spelling for each
+  character. Attribute values are compared exactly, so `color:red` isn't merged with `color: red`.
+- An HTML comment is kept, as an atom, so a wrapper around one isn't empty. A doctype or a CDATA
+  section becomes a comment.

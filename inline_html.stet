@@ -1,0 +1,142 @@
+// Tidies inline HTML, such as the contents of one paragraph. This isn't a sanitizer: attributes and
+// void elements come back as they went in, event handlers included.
+
+pub module
+
+import html
+import ./core/builder { Builder }
+import ./tidyinline { Counts, Mark, Node, Schema, UnknownKind }
+
+pub data Tidied { html: Text, counts: Counts }
+
+// Each element is a mark, and its attributes are the value. Its kind is its name, followed by the
+// sorted names of any attributes and CSS properties that it sets, as in `b`, `span[color]` and
+// `span[class lang]`. A link is always just `a`. Void elements and comments are atoms.
+pub fn tidy(schema: Schema, source: Str) -> Tidied fails UnknownKind {
+  tidied = tidyinline.tidy(schema, parse(source))
+  Tidied { html: render(tidied.nodes), counts: tidied.counts }
+}
+
+// If all spans were one kind, an inner one that sets the size would replace an outer one that sets
+// the color. Links can't be nested, so they run no such risk.
+fn kind_of(tag: html.Tag) -> Text {
+  if tag.name == "a" { return tag.name }
+  var settings = List<Text>()
+  for (name, value) in tag.attributes {
+    if name == "style" { settings += style_properties(value) } else { settings.push(name) }
+  }
+
+  if settings.is_empty() { tag.name } else { "{tag.name}[{settings.sorted().join(" ")}]" }
+}
+
+fn style_properties(style: Str) -> List<Text> {
+  style.split(';').filter(part => part.has(':')).map(part => part.cut(':').0.trim().lower_ascii())
+}
+
+// A mark's value is what goes between its start tag's angle brackets.
+fn element_name(mark: Mark) -> Str { mark.value.cut(' ').0 }
+
+// The elements that a browser opens again if another's end tag closes them early.
+const reopened_elements: List<Text> = [
+  "a", "b", "big", "code", "em", "font", "i", "nobr", "s", "small", "strike", "strong", "tt", "u",
+]
+
+// `suspended` has the elements that are waiting to be opened again, outermost first.
+type Reader { tree: Builder = Builder {}, suspended: List<Mark> = [] }
+
+fn parse(source: Str) -> List<Node> {
+  var reader = Reader {}
+  for token in html.tokenizer(source) {
+    match token {
+      :start(tag) => reader.start(tag)
+      :end(name) => reader.end(name)
+      :text(text) => {
+        reader.resume()
+        reader.tree.nodes.push(:text(text))
+      }
+      :comment(text) => reader.tree.nodes.push(:atom("<!--{text}-->"))
+    }
+  }
+
+  reader.tree.close_to(0)
+  reader.tree.nodes
+}
+
+fn Reader.start(edit self, tag: html.Tag) {
+  if tag.name is "a" | "nobr" { @end(tag.name) }  // These end an earlier one, and never nest.
+  @resume()
+  if html.is_void(tag.name) {
+    @tree.nodes.push(:atom("<{spelled(tag)}>"))
+  } else {
+    @tree.begin(Mark { kind: kind_of(tag), value: spelled(tag) })
+  }
+}
+
+fn Reader.end(edit self, name: Str) {
+  if @suspended.find_last_where(mark => element_name(mark) == name) is some(at) {
+    _ = @suspended.remove(at)
+  } else if @tree.open.find_last_where(open => element_name(open.mark) == name) is some(depth) {
+    inner = @tree.open[depth + 1..].map(open => open.mark)
+    @suspended = inner.filter(mark => reopened_elements.has(element_name(mark))) + @suspended
+    @tree.close_to(depth)
+  } else if name is "br" | "p" {
+    // A browser makes an element of these two, where it ignores any other stray end tag.
+    @start(html.Tag { name })
+    if name == "p" { @tree.close_to(@tree.open.size - 1) }
+  }
+}
+
+fn Reader.resume(edit self) {
+  for mark in replace(edit @suspended, []) { @tree.begin(mark) }
+}
+
+// Returns a tag's name and attributes in one standard spelling.
+fn spelled(tag: html.Tag) -> Text {
+  var output = copy tag.name
+  for (name, value) in tag.attributes.sorted() {
+    output.add(" {name}=\"{escaped(value).replace("\"", "&quot;")}\"")
+  }
+
+  output
+}
+
+fn escaped(text: Str) -> Text {
+  var output = ""
+  for character in text.chars {
+    match character {
+      '&' => output.add("&amp;")
+      '<' => output.add("&lt;")
+      '>' => output.add("&gt;")
+      '\u{a0}' => output.add("&nbsp;")
+      // A reader would turn a bare CR into LF, and drop a byte order mark at the start.
+      '\r' | '\u{feff}' => output.add("&#{Int(character)};")
+      else => output.push_char(character)
+    }
+  }
+
+  output
+}
+
+fn render(nodes: [Node]) -> Text {
+  var output = "", rest: [Node] = nodes
+  var open = List<(Str, [Node])>()  // Each open element's name, and the nodes that follow it.
+  loop {
+    [node, ..] = rest else {
+      (name, following) = open.pop() else return output
+      output.add("</{name}>")
+      rest = following
+      continue
+    }
+
+    rest = rest[1..]
+    match node {
+      :text(text) => output.add(escaped(text))
+      :atom(markup) => output.add(markup)
+      :wrapper(mark, children) => {
+        output.add("<{mark.value}>")
+        open.push((element_name(mark), rest))
+        rest = children
+      }
+    }
+  }
+}

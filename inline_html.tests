@@ -1,0 +1,60 @@
+import ./tidyinline { Kind }
+
+fn web_schema() -> Schema {
+  plain = ["b", "i", "span", "span[color]", "span[font-size]"].map(name => Kind { name })
+  Schema(plain + [Kind { name: "a", priority: 1 }, Kind { name: "small", nesting: :stacks }])
+}
+
+fn clean(source: Str) -> Text { tidy(web_schema(), source).html }
+
+test "a chopped link is joined, however its attributes are spelled" {
+  tidied = tidy(
+    web_schema(),
+    `<a href=x title='&#34;'>1</a><span></span><b><A TITLE="&quot;" href="x">2</A></b>`,
+  )
+  expect tidied.html == `<a href="x" title="&quot;">1<b>2</b></a>`
+  expect tidied.counts == Counts { empty: 1, merged: 1 }
+}
+
+test "a span replaces only one that sets the same thing" {
+  expect clean(`<span style="color:red"><span style="font-size:2em"><span style="COLOR: blue;">x`)
+    == `<span style="COLOR: blue;"><span style="font-size:2em">x</span></span>`
+}
+
+test "an element that the schema doesn't describe is refused" {
+  expect clean(`<b lang=fr style="color:red">x</b>`) fails UnknownKind { name: "b[color lang]" }
+  expect clean("<script>1 < 2</script>") fails UnknownKind { name: "script" }
+  expect clean(each("<p>x</p>", "x</p>y")) fails UnknownKind { name: "p" }
+}
+
+test "misnested, unclosed and stray tags mean what they do in a browser" {
+  expect clean("<b>1<i>2</b>3</i>") == "<b>1<i>2</i></b><i>3</i>"
+  expect clean("<b><i>1</b></i>2") == "<b><i>1</i></b>2"
+  expect clean("<b>1<span>2</b>3</span>") == "<b>1<span>2</span></b>3"
+  expect clean("</i>1</br><b>2") == "1<br><b>2</b>"
+  expect clean("<a href=x>1<a href=y>2</a>3</a>") == `<a href="x">1</a><a href="y">2</a>3`
+}
+
+test "images, line breaks, comments and spaces are content" {
+  expect clean("<b><img src=x /></b><b><br><!-- c --></b><i> </i>")
+    == `<b><img src="x"><br><!-- c --></b><i> </i>`
+}
+
+test "text never turns into markup" {
+  expect clean("&lt;<b></b>i&gt; &<b></b>amp; \"é\"") == "&lt;i&gt; &amp;amp; \"é\""
+  expect clean("<b></b>\u{feff}&#13;&nbsp;") == "&#65279;&#13;&nbsp;"
+}
+
+const tags = "<b>|</b>|<i>|</i>|<small>|</small>|<span>|</span>|<a href=x>|</a>|<br>"
+const scraps = "<a |<img |x| |<|>|/|=|\"|&|amp;|&#13;|\r|\u{0}|\u{feff}|<!--|-->|<!|-"
+const fragments: List<Text> = "{tags}|{scraps}".split('|').map(part => copy part)
+
+test "tag soup keeps its formatting, and is tidy after one pass" (picks: List<u8>) {
+  source = picks.map(pick => fragments[Int(pick) % fragments.size]).join("")
+
+  // Fragments can join into the name of an element that isn't declared, such as `<x>`.
+  once = clean(source) catch UnknownKind(_) { return }
+  (before, after) = (parse(source), parse(once))
+  expect tidyinline.formatting(web_schema(), after) == tidyinline.formatting(web_schema(), before)
+  expect tidy(web_schema(), once) == Tidied { html: once, counts: Counts {} }
+}
