@@ -49,6 +49,11 @@ fn parse(source: Str) -> List<Node> {
   for token in html.tokenizer(source) {
     match token {
       :start(tag) => reader.start(tag)
+      // A browser makes elements of these two, where it ignores any other stray end tag.
+      :end("br") => reader.start(html.Tag { name: "br" })
+      :end("p") if reader.depth_of("p") is none => {
+        reader.tree.nodes.push(tidyinline.wrap("p", [], value: "p"))
+      }
       :end(name) => reader.end(name)
       :text(text) => {
         reader.resume()
@@ -75,15 +80,15 @@ fn Reader.start(edit self, tag: html.Tag) {
 fn Reader.end(edit self, name: Str) {
   if @suspended.find_last_where(mark => element_name(mark) == name) is some(at) {
     _ = @suspended.remove(at)
-  } else if @tree.open.find_last_where(open => element_name(open.mark) == name) is some(depth) {
+  } else if @depth_of(name) is some(depth) {
     inner = @tree.open[depth + 1..].map(open => open.mark)
     @suspended = inner.filter(mark => reopened_elements.has(element_name(mark))) + @suspended
     @tree.close_to(depth)
-  } else if name is "br" | "p" {
-    // A browser makes an element of these two, where it ignores any other stray end tag.
-    @start(html.Tag { name })
-    if name == "p" { @tree.close_to(@tree.open.size - 1) }
   }
+}
+
+fn Reader.depth_of(self, name: Str) -> Size? {
+  @tree.open.find_last_where(open => element_name(open.mark) == name)
 }
 
 fn Reader.resume(edit self) {
