@@ -101,10 +101,11 @@ fn Stretch.wrapper_at(self, at: Size) -> (Size, Size)? {
 // Returns the marks of the run at `at`, outermost first.
 pub fn Layout.nest(self, at: Size, marks: [read Mark]) -> List<read Mark> {
   from marks
+  claim is_permutation(result, marks)
 
-  var keyed = List.filled_by(marks.size, slot => (@depth_key(at, slot), slot))
-  keyed.sort()
-  keyed.map(((_, slot)) => marks[slot])
+  var keyed = List.filled_by(marks.size, slot => (@depth_key(at, slot), marks[slot]))
+  keyed.sort_by(pair => pair.0)
+  keyed.map(pair => pair.1)
 }
 
 // The wrappers around a run never cross, so the widest is the outermost.

@@ -2,6 +2,7 @@
 
 import ./counts { Census }
 import ./kinds { Schema, UnknownKind }
+import ./meaning { Cell, can_coexist, is_declared, profile, text_profile, times_in, times_inside }
 import ./tree { Mark, Node }
 
 pub type Content = text(Text) | atom(Text)
@@ -80,4 +81,15 @@ fn add_run(edit runs: List<Run>, take run: Run) {
   } else {
     runs.push(run)
   }
+}
+
+internal spec fn Run.profile(self, mark: Mark) -> [Cell] {
+  match @content {
+    :text(text) => text_profile(text.bytes, times_in(@marks, mark))
+    :atom(atom) => [Cell.atom(atom, times_in(@marks, mark))]
+  }
+}
+
+pub spec fn runs_profile(mark: Mark, runs: [Run]) -> [Cell] {
+  runs.flat_map(run => run.profile(mark))
 }
