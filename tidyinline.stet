@@ -5,6 +5,7 @@ pub module
 import ./core/counts
 import ./core/kinds
 import ./core/layout { Layout }
+import ./core/meaning
 import ./core/rebuild
 import ./core/runs
 import ./core/tree
@@ -36,6 +37,12 @@ pub fn formatting(schema: Schema, nodes: [Node]) -> List<Run> fails UnknownKind 
 
 // Returns `nodes` in the standard nesting, and counts of the wrappers that it removed and added.
 pub fn tidy(schema: Schema, nodes: [Node]) -> Tidied fails UnknownKind {
+  // Only a mark of an undeclared kind is refused.
+  claim succeeds == meaning.all_declared(schema, nodes)
+
+  // The text is unchanged, and every character keeps exactly the formatting that it had.
+  claim if succeeds { meaning.is_same(schema, result.nodes, nodes) }
+
   (flat, census) = runs.flatten(schema, nodes)
   plan = Layout(schema, flat)
   Tidied { nodes: rebuild.build(flat, plan), counts: census.counts(plan) }

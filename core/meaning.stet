@@ -9,6 +9,10 @@ import ./tree { Mark, Node }
 
 pub spec type Cell = byte(u8, Int) | atom(Text, Int)
 
+pub spec fn is_same(schema: Schema, a: [Node], b: [Node]) -> Bool {
+  every mark: Mark { profile(schema, mark, a, 0) == profile(schema, mark, b, 0) }
+}
+
 // `times` is how many times the mark applies around the nodes.
 pub spec fn profile(schema: Schema, mark: Mark, nodes: [Node], times: Int) -> [Cell] {
   nodes.flat_map(node => node_profile(schema, mark, node, times))
@@ -35,6 +39,10 @@ pub spec fn times_inside(schema: Schema, mark: Mark, wrapper: Mark, times: Int) 
   }
 
   if schema.clash(mark, wrapper) { 0 } else { times }
+}
+
+pub spec fn all_declared(schema: Schema, nodes: [Node]) -> Bool {
+  nodes.all(node => is_declared(schema, node))
 }
 
 pub spec fn is_declared(schema: Schema, node: Node) -> Bool {

@@ -2,8 +2,12 @@
 
 import ./counts { Census }
 import ./kinds { Schema, UnknownKind }
-import ./meaning { Cell, can_coexist, is_declared, profile, text_profile, times_in, times_inside }
+import ./meaning {
+  Cell, can_coexist, all_declared, profile, text_profile, times_in, times_inside, node_profile,
+}
 import ./tree { Mark, Node }
+
+part proofs/runs
 
 pub type Content = text(Text) | atom(Text)
 
@@ -35,16 +39,33 @@ type Level { rest: [Node], applied: List<Applied> }
 // This keeps its own stack, so that no depth of nesting can overflow the real one.
 pub fn flatten(schema: Schema, nodes: [Node]) -> (List<Run>, Census) fails UnknownKind {
   from nodes
+  claim succeeds == all_declared(schema, nodes)
+  claim if succeeds { result.0.all(run => can_coexist(schema, run.marks)) }
+  claim if succeeds {
+    every mark: Mark {
+      runs_profile(mark, result.0) == profile(schema, mark, nodes, 0)
+    }
+  }
 
   var runs = List<Run>(), census = Census(), outer = List<Level>()
   var level = Level { rest: nodes, applied: [] }
   loop {
+    invariant all_declared(schema, nodes)
+      == (all_declared(schema, level.rest) and outer.all(each => all_declared(schema, each.rest)))
+    invariant runs.all(run => can_coexist(schema, run.marks))
+    invariant is_sound(schema, level.applied) and outer.all(each => is_sound(schema, each.applied))
+    invariant every mark: Mark {
+      runs_profile(mark, runs) + level.unread(schema, mark) + unread_outside(schema, mark, outer)
+        == profile(schema, mark, nodes, 0)
+    }
+
     [node, ..] = level.rest else {
       level = outer.pop() else return (runs, census)
       census.close()
       continue
     }
 
+    proof first_and_rest(schema, level.rest)
     level.rest = level.rest[1..]
     content: Content = match node {
       :text("") => continue
@@ -59,6 +80,7 @@ pub fn flatten(schema: Schema, nodes: [Node]) -> (List<Run>, Census) fails Unkno
       }
     }
 
+    proof as_marks(schema, level.applied)
     add_run(edit runs, Run { content, marks: level.applied.map(each => each.mark) })
     census.leaf(runs.size - 1, level.applied.map(each => each.wrapper))
   }
@@ -66,6 +88,13 @@ pub fn flatten(schema: Schema, nodes: [Node]) -> (List<Run>, Census) fails Unkno
 
 // Changes the marks that apply around a wrapper into those that apply inside it.
 fn apply(schema: Schema, edit applied: List<Applied>, take inner: Applied) {
+  proved require is_sound(schema, applied)
+  claim is_sound(schema, applied)
+  claim every mark: Mark {
+    times_applied(applied, mark)
+      == times_inside(schema, mark, old inner.mark, times_applied(old applied, mark))
+  }
+
   applied.retain(each => not schema.clash(each.mark, inner.mark))
   if schema.stacks(inner.mark) or not applied.any(each => each.mark == inner.mark) {
     applied.insert(applied.partition_point(each => each.mark <= inner.mark), inner)
@@ -73,6 +102,14 @@ fn apply(schema: Schema, edit applied: List<Applied>, take inner: Applied) {
 }
 
 fn add_run(edit runs: List<Run>, take run: Run) {
+  claim every mark: Mark {
+    runs_profile(mark, runs) == runs_profile(mark, old runs) + (old run).profile(mark)
+  }
+
+  claim every at, each in runs {
+    each.marks == if at < old runs.size { (old runs)[at].marks } else { old run.marks }
+  }
+
   if run.content is :text(text)
       and edit runs.last() is some(last)
       and last.marks == run.marks
