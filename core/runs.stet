@@ -40,6 +40,7 @@ type Level { rest: [Node], applied: List<Applied> }
 pub fn flatten(schema: Schema, nodes: [Node]) -> (List<Run>, Census) fails UnknownKind {
   from nodes
   claim succeeds == all_declared(schema, nodes)
+  claim if succeeds { is_standard(result.0) }
   claim if succeeds { result.0.all(run => can_coexist(schema, run.marks)) }
   claim if succeeds {
     every mark: Mark {
@@ -52,6 +53,8 @@ pub fn flatten(schema: Schema, nodes: [Node]) -> (List<Run>, Census) fails Unkno
   loop {
     invariant all_declared(schema, nodes)
       == (all_declared(schema, level.rest) and outer.all(each => all_declared(schema, each.rest)))
+    invariant is_ascending(level.applied) and outer.all(each => is_ascending(each.applied))
+    invariant is_standard(runs)
     invariant runs.all(run => can_coexist(schema, run.marks))
     invariant is_sound(schema, level.applied) and outer.all(each => is_sound(schema, each.applied))
     invariant every mark: Mark {
@@ -90,6 +93,7 @@ pub fn flatten(schema: Schema, nodes: [Node]) -> (List<Run>, Census) fails Unkno
 fn apply(schema: Schema, edit applied: List<Applied>, take inner: Applied) {
   proved require is_sound(schema, applied)
   claim is_sound(schema, applied)
+  claim if is_ascending(old applied) { is_ascending(applied) }
   claim every mark: Mark {
     times_applied(applied, mark)
       == times_inside(schema, mark, old inner.mark, times_applied(old applied, mark))
@@ -102,6 +106,7 @@ fn apply(schema: Schema, edit applied: List<Applied>, take inner: Applied) {
 }
 
 fn add_run(edit runs: List<Run>, take run: Run) {
+  claim if is_standard(old runs) and (old run).is_standard() { is_standard(runs) }
   claim every mark: Mark {
     runs_profile(mark, runs) == runs_profile(mark, old runs) + (old run).profile(mark)
   }
@@ -129,4 +134,22 @@ internal spec fn Run.profile(self, mark: Mark) -> [Cell] {
 
 pub spec fn runs_profile(mark: Mark, runs: [Run]) -> [Cell] {
   runs.flat_map(run => run.profile(mark))
+}
+
+// Whether the runs are in the one form that `flatten` gives.
+pub spec fn is_standard(runs: [Run]) -> Bool {
+  runs.all(run => run.is_standard())
+    and every at in 1..runs.size { not can_join(runs[at - 1], runs[at]) }
+}
+
+internal spec fn Run.is_standard(self) -> Bool { @content != :text("") and is_in_order(@marks) }
+
+pub spec fn is_in_order(marks: [read Mark]) -> Bool {
+  every j in 0..marks.size {
+    every i in 0..j { marks[i] <= marks[j] }
+  }
+}
+
+pub spec fn can_join(a: Run, b: Run) -> Bool {
+  a.content is :text(_) and b.content is :text(_) and a.marks == b.marks
 }

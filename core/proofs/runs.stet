@@ -13,6 +13,12 @@ spec fn is_sound(schema: Schema, applied: [Applied]) -> Bool {
     }
 }
 
+spec fn is_ascending(applied: [Applied]) -> Bool {
+  every j in 0..applied.size {
+    every i in 0..j { applied[i].mark <= applied[j].mark }
+  }
+}
+
 spec fn Level.unread(self, schema: Schema, mark: Mark) -> [Cell] {
   profile(schema, mark, @rest, times_applied(@applied, mark))
 }
@@ -38,4 +44,5 @@ proof fn as_marks(schema: Schema, applied: [Applied]) {
   spec marks = applied.map(each => each.mark)
   claim every mark: Mark { times_in(marks, mark) == times_applied(applied, mark) }
   claim can_coexist(schema, marks)
+  claim if is_ascending(applied) { is_in_order(marks) }
 }
