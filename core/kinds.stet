@@ -39,6 +39,10 @@ pub UnknownKind is Shown {
 pub type Schema { kinds: Map<Text, Kind> }
 
 pub fn Schema.new(kinds: [Kind]) -> Schema fails SchemaError | UnknownKind {
+  // The schema has just the kinds that were declared.
+  claim if succeeds { kinds.all(kind => result.kinds.get(kind.name) == kind) }
+  claim if succeeds { result.kinds.size == kinds.size }
+
   var by_name = Map<Text, Kind>()
   for kind in kinds {
     if by_name.has(kind.name) { fail SchemaError.declared_twice(kind.name) }

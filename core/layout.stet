@@ -20,12 +20,29 @@ pub data Stretch {
 pub data Layout { stretches: List<Stretch>, covering: List<List<Size>> }
 
 pub fn Layout.new(schema: Schema, runs: [Run]) -> Layout {
+  claim respects_priorities(result.stretches)
+
   var layout = find_stretches(schema, runs)
   place_all(edit layout.stretches, layout.covering)
   layout
 }
 
+// A mark is only ever cut where one with at least its priority begins or ends.
+pub spec fn respects_priorities(stretches: [Stretch]) -> Bool {
+  every stretch in stretches {
+    every edge in stretch.edges { is_boundary(stretches, edge, stretch.priority) }
+  }
+}
+
+pub spec fn is_boundary(stretches: [Stretch], edge: Int, least_priority: Int) -> Bool {
+  any other in stretches {
+    other.priority >= least_priority and (edge == other.start or edge == other.end)
+  }
+}
+
 fn find_stretches(schema: Schema, runs: [Run]) -> Layout {
+  claim result.stretches.all(stretch => stretch.edges.is_empty())
+
   var stretches = List<Stretch>(), covering = List<List<Size>>()
   for at, run in runs {
     characters = run.content.characters()
@@ -61,9 +78,26 @@ fn find_stretches(schema: Schema, runs: [Run]) -> Layout {
 // A stretch only gives way to those placed before it. The sort is stable, so ties go to the one
 // that was found first.
 fn place_all(edit stretches: [Stretch], covering: [List<Size>]) {
+  proved require stretches.all(stretch => stretch.edges.is_empty())
+  claim respects_priorities(stretches)
+
   var order = List.filled_by(stretches.size, index => index)
   order.sort_with((a, b) => stretches[a].outranks(stretches[b]))
-  for index in order {
+  for done, index in order {
+    invariant every at, each in stretches {
+      each == Stretch { ..(old stretches)[at], edges: each.edges }
+    }
+
+    invariant every each in stretches {
+      each.edges.is_empty() or every later in done..order.size {
+        each.priority >= (old stretches)[order[later]].priority
+      }
+    }
+
+    invariant every each in stretches {
+      every edge in each.edges { is_boundary(old stretches, edge, each.priority) }
+    }
+
     stretch = stretches[index]
     stretches[index].edges = [stretch.start] + cuts(stretch, stretches, covering) + [stretch.end]
   }
@@ -76,6 +110,8 @@ fn Stretch.outranks(self, other: Stretch) -> Bool {
 // Returns where `stretch` has to be split to nest with the wrappers placed so far. One is in its
 // way only if it's partly inside and partly outside, so it has to cover the first run or the last.
 fn cuts(stretch: Stretch, stretches: [Stretch], covering: [List<Size>]) -> List<Size> {
+  claim every cut in result { stretches.any(placed => placed.edges.has(cut)) }
+
   var found = List<Size>()
   for index in covering[stretch.start] {
     (start, end) = stretches[index].wrapper_at(stretch.start) else continue
