@@ -3,7 +3,7 @@
 import ./core/meaning { is_same }
 import ./core/proofs/unique_runs { same_runs }
 import ./core/runs { flatten }
-import ./tidyinline { Mark, Node, Schema, tidy }
+import ./tidyinline { Node, Schema, tidy }
 
 // Two inputs with the same text and effective formatting produce identical trees.
 pub proof fn same_formatting_gives_same_tree(schema: Schema, a: [Node], b: [Node]) {

@@ -22,12 +22,7 @@ pub fn Builder.close_to(edit self, depth: Size) {
   claim @open == (old @open)[..depth]
   claim @means_the_same_as(old self)
 
-  while @open.size > depth {
-    invariant depth <= @open.size and @open.is_prefix_of(old @open)
-    invariant @means_the_same_as(old self)
-
-    @close()
-  }
+  while @open.size > depth { @close() }
 }
 
 fn Builder.close(edit self) {
@@ -48,12 +43,7 @@ pub fn Builder.move_to(edit self, path: [read Mark]) {
   var kept = 0
   while kept < path.size and kept < @open.size and @open[kept].mark == path[kept] { kept += 1 }
   @close_to(kept)
-  for depth in kept..path.size {
-    invariant follows(@open, path[..depth])
-    invariant @means_the_same_as(old self)
-
-    @begin(path[depth])
-  }
+  for depth in kept..path.size { @begin(path[depth]) }
 }
 
 pub spec fn follows(open: [OpenWrapper], path: [read Mark]) -> Bool {

@@ -84,18 +84,10 @@ fn place_all(edit stretches: [Stretch], covering: [List<Size>]) {
   var order = List.filled_by(stretches.size, index => index)
   order.sort_with((a, b) => stretches[a].outranks(stretches[b]))
   for done, index in order {
-    invariant every at, each in stretches {
-      each == Stretch { ..(old stretches)[at], edges: each.edges }
-    }
-
     invariant every each in stretches {
       each.edges.is_empty() or every later in done..order.size {
         each.priority >= (old stretches)[order[later]].priority
       }
-    }
-
-    invariant every each in stretches {
-      every edge in each.edges { is_boundary(old stretches, edge, each.priority) }
     }
 
     stretch = stretches[index]

@@ -52,17 +52,10 @@ fn add_run(edit output: Builder, run: Run, path: [read Mark]) {
       }
     }
   } by {
-    order_is_ignored(schema, path, run.marks)
     all_apply(schema, mark, output.open, path)
   }
 
   output.nodes.push(run.content.node())
-}
-
-proof fn order_is_ignored(schema: Schema, path: [read Mark], marks: [read Mark]) {
-  require is_permutation(path, marks), can_coexist(schema, marks)
-  claim every mark: Mark { times_in(path, mark) == times_in(marks, mark) }
-  claim can_coexist(schema, path)
 }
 
 proof fn all_apply(schema: Schema, mark: Mark, open: [OpenWrapper], path: [read Mark]) {

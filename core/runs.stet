@@ -3,7 +3,7 @@
 import ./counts { Census }
 import ./kinds { Schema, UnknownKind }
 import ./meaning {
-  Cell, can_coexist, all_declared, profile, text_profile, times_in, times_inside, node_profile,
+  Cell, all_declared, can_coexist, node_profile, profile, text_profile, times_in, times_inside,
 }
 import ./tree { Mark, Node }
 

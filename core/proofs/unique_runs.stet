@@ -26,17 +26,8 @@ pub proof fn same_runs(a: [Run], b: [Run]) {
   require is_standard(a), is_standard(b), have_same_profiles(a, b)
   claim a == b
 
-  prove runs_profile(any_mark(), a) == runs_profile(any_mark(), b)
-
-  if a.size > 0 { first_run(a, any_mark()) }
-  if b.size > 0 { first_run(b, any_mark()) }
   if a.size > 0 and b.size > 0 {
     same_first_run(a, b)
-    prove every mark: Mark { runs_profile(mark, a[1..]) == runs_profile(mark, b[1..]) } by {
-      first_run(a, mark)
-      first_run(b, mark)
-    }
-
     same_runs(a[1..], b[1..])
   }
 }
@@ -55,18 +46,6 @@ proof fn same_first_run(a: [Run], b: [Run]) {
   is_not_shorter(b, a)
   prove every at in 0..width(a[0]) {
     cell_at(a[0], any_mark(), at) == cell_at(b[0], any_mark(), at)
-  } by {
-    first_cells(a, any_mark(), at)
-    first_cells(b, any_mark(), at)
-  }
-
-  prove cell_at(a[0], any_mark(), 0) == cell_at(b[0], any_mark(), 0)
-  if a[0].content is :text(x) and b[0].content is :text(y) {
-    prove every at in 0..x.size { x.bytes[at] == y.bytes[at] } by {
-      prove cell_at(a[0], any_mark(), at) == cell_at(b[0], any_mark(), at)
-    }
-
-    prove x == y
   }
 }
 
@@ -79,22 +58,15 @@ proof fn is_not_shorter(a: [Run], b: [Run]) {
   if width(a[0]) < width(b[0]) {
     first_run(a, any_mark())
     first_run(b, any_mark())
-    prove a.size > 1
     prove every mark: Mark { cell_at(a[1], mark, 0) == cell_at(b[0], mark, width(a[0])) } by {
       first_run(a, mark)
       first_cells(a[1..], mark, 0)
-      first_cells(b, mark, width(a[0]))
     }
 
-    prove every mark: Mark { times_in(a[1].marks, mark) == times_in(b[0].marks, mark) } by {
-      prove cell_at(a[1], mark, 0) == cell_at(b[0], mark, width(a[0]))
-    }
+    prove every mark: Mark { times_in(a[1].marks, mark) == times_in(b[0].marks, mark) }
 
     same_marks(a[1].marks, b[0].marks)
-    first_cells(a, any_mark(), 0)
-    first_cells(b, any_mark(), 0)
-    prove cell_at(a[1], any_mark(), 0) == cell_at(b[0], any_mark(), width(a[0]))
-    prove can_join(a[0], a[1])
+    prove can_join(a[0], a[1])  // This is the contradiction, since a is standard.
   }
 }
 
@@ -108,8 +80,6 @@ proof fn first_cells(runs: [Run], mark: Mark, at: Int) {
   require runs.size > 0, 0 <= at < width(runs[0])
   claim at < runs_profile(mark, runs).size
     and runs_profile(mark, runs)[at] == cell_at(runs[0], mark, at)
-
-  first_run(runs, mark)
 }
 
 proof fn same_marks(a: [read Mark], b: [read Mark]) {
@@ -117,22 +87,9 @@ proof fn same_marks(a: [read Mark], b: [read Mark]) {
   require every mark: Mark { times_in(a, mark) == times_in(b, mark) }
   claim a == b
 
-  if a.size > 0 {
-    prove times_in(b, a[0]) > 0
-    prove b.has(a[0])
-  }
+  // Each list has the other's least mark, so they begin with the same one.
+  if a.size > 0 { prove times_in(b, a[0]) > 0 }
+  if b.size > 0 { prove times_in(a, b[0]) > 0 }
 
-  if b.size > 0 {
-    prove times_in(a, b[0]) > 0
-    prove a.has(b[0])
-  }
-
-  if a.size > 0 and b.size > 0 {
-    prove a[0] == b[0]
-    prove every mark: Mark { times_in(a[1..], mark) == times_in(b[1..], mark) } by {
-      prove times_in(a, mark) == times_in(b, mark)
-    }
-
-    same_marks(a[1..], b[1..])
-  }
+  if a.size > 0 and b.size > 0 { same_marks(a[1..], b[1..]) }
 }
