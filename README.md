@@ -64,12 +64,12 @@ thousands of different or stacking marks apply at once.
 
 ## What's proved
 
-For every schema and tree, with "formatting" as core/meaning.stet defines it:
+Of `tidyinline.tidy`, for every schema and tree, with "formatting" as core/meaning.stet defines it:
 
 - `tidy` keeps the text and atoms, and every character keeps exactly the formatting that it had.
 - Two inputs with the same text and formatting give identical trees, so tidying a second time
   changes nothing (proved.stet).
-- `tidy` refuses a tree exactly when it has a mark of an undeclared kind.
+- `tidy` always ends, and refuses a tree exactly when it has a mark of an undeclared kind.
 
 That definition shares two of the schema's lookups with the code: whether two marks clash, and
 whether one stacks. Those are only tested.
@@ -85,5 +85,5 @@ tested.
   checked against a plain model, on generated trees and on every placement of four marks on four
   characters (tests/rules.tests).
 - Reading and writing HTML, and very large input (test/large.stet).
-- That calls end and don't panic. The proofs cover calls that return, and some indexes are checked
-  at run time.
+- That calls don't panic. The proofs cover calls that return, and some indexes are checked at run
+  time.

@@ -5,6 +5,7 @@ pub module
 
 import html
 import ./core/builder { Builder }
+import ./core/tree { steps }
 import ./tidyinline { Counts, Mark, Node, Schema, UnknownKind }
 
 pub data Tidied { html: Text, counts: Counts }
@@ -123,9 +124,13 @@ fn escaped(text: Str) -> Text {
 }
 
 fn render(nodes: [Node]) -> Text {
+  claim terminates
+
   var output = "", rest: [Node] = nodes
   var open = List<(Str, [Node])>()  // Each open element's name, and the nodes that follow it.
   loop {
+    decreases steps(rest) + open.sum(element => steps(element.1) + 1)
+
     [node, ..] = rest else {
       (name, following) = open.pop() else return output
       output.add("</{name}>")

@@ -42,6 +42,7 @@ pub fn tidy(schema: Schema, nodes: [Node]) -> Tidied fails UnknownKind {
 
   // The text is unchanged, and every character keeps exactly the formatting that it had.
   claim if succeeds { meaning.is_same(schema, result.nodes, nodes) }
+  claim terminates
 
   (flat, census) = runs.flatten(schema, nodes)
   plan = Layout(schema, flat)

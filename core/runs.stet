@@ -51,6 +51,7 @@ pub fn flatten(schema: Schema, nodes: [Node]) -> (List<Run>, Census) fails Unkno
   var runs = List<Run>(), census = Census(), outer = List<Level>()
   var level = Level { rest: nodes, applied: [] }
   loop {
+    decreases tree.steps(level.rest) + outer.sum(each => tree.steps(each.rest) + 1)
     invariant all_declared(schema, nodes)
       == (all_declared(schema, level.rest) and outer.all(each => all_declared(schema, each.rest)))
     invariant is_ascending(level.applied) and outer.all(each => is_ascending(each.applied))
