@@ -63,8 +63,6 @@ proof fn is_not_shorter(a: [Run], b: [Run]) {
       first_cells(a[1..], mark, 0)
     }
 
-    prove every mark: Mark { times_in(a[1].marks, mark) == times_in(b[0].marks, mark) }
-
     same_marks(a[1].marks, b[0].marks)
     prove can_join(a[0], a[1])  // This is the contradiction, since a is standard.
   }
