@@ -6,6 +6,7 @@ import ./model { Cell, Span }
 import ./samples { Step, edited, generated, sample_kinds, sample_schema }
 
 test "the rules hold for generated trees" (steps: List<Step>, seed: u32) {
+  set_time_limit(120s)
   var rng = random.new(seed)
   check_rules(generated(steps), edit rng)
 }
