@@ -30,3 +30,37 @@ fn check_unchanged(source: Str, schema: Schema = schema_of(usual_kinds)) {
 test "a semicolon or colon in quotes is part of a value" {
   check_unchanged(`<span style="font-family:'A;b:c'">x</span>`)
 }
+
+// Each of these is a whole piece of a value, as CSS reads it.
+const value_pieces: List<Text> = [
+  "x",
+  "1 2",
+  "'a;b:c'",
+  "&quot;a;b:'&quot;",
+  `'a\';b:c'`,
+  "'/*'",
+  "')'",
+  "(a;b:c)",
+  "[a;b:c]",
+  "\{a;b:c\}",
+  "f(g(;)a;b:c)",
+  "(];b:c)",
+  "(')';b:c)",
+  " url(data:a;b:c)",
+  " URL(a/*b;c:d)",
+  " url(it's;b:c)",
+  " url( ');b:c')",
+  `\;b:c`,
+  `\'`,
+  `\ `,
+  "x/*;b:'*/x",
+]
+
+test "a span's kind names just the properties that it sets" (first: List<u8>, second: List<u8>) {
+  (color, size) = (drawn_value(first), drawn_value(second))
+  check_unchanged(`<span style="` + "color:{color};font-size:{size}" + `">x</span>`)
+}
+
+fn drawn_value(picks: [u8]) -> Text {
+  "x" + picks.map(pick => value_pieces[Int(pick) % value_pieces.size]).join("")
+}
