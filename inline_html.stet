@@ -6,6 +6,7 @@ pub module
 import html
 import ./core/builder { Builder }
 import ./core/tree { steps }
+import ./styles/css
 import ./tidyinline { Counts, Mark, Node, Schema, UnknownKind }
 
 pub data Tidied { html: Text, counts: Counts }
@@ -31,7 +32,7 @@ fn kind_of(tag: html.Tag) -> Text {
 }
 
 fn style_properties(style: Str) -> List<Text> {
-  style.split(';').filter(part => part.has(':')).map(part => part.cut(':').0.trim().lower_ascii())
+  css.parse(style).map(declaration => declaration.name.lower_ascii())
 }
 
 // A mark's value is what goes between its start tag's angle brackets.

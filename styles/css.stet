@@ -1,0 +1,71 @@
+// Reads the contents of a style attribute. html/css_syntax isn't used, since it takes a quote or a
+// `/*` in an unquoted `url(…)` to start a string or a comment.
+
+// The name is in lowercase, unless it's a custom property's, where case matters.
+pub data Declaration { name: Text, value: Text }
+
+// Returns the declarations in order. Like a browser, it ignores a part that has no colon.
+pub fn parse(style: Str) -> List<Declaration> {
+  var declarations = List<Declaration>(), at = 0
+  while at < style.size {
+    name = read_until(style, edit at, ascii_set(":;"))
+    if style.get(at) == ':' {
+      at += 1
+      declarations.push(Declaration {
+        name: if name.starts_with("--") { name } else { name.lower_ascii() },
+        value: read_until(style, edit at, ";"),
+      })
+    }
+
+    at += 1
+  }
+
+  declarations
+}
+
+// Reads up to one of `stops` that's outside quotes and brackets, and trims spaces and comments.
+// What's still open at the end is closed, so that the text can't swallow what's written after it.
+fn read_until(style: Str, edit at: Int, stops: AsciiSet) -> Text {
+  var closers = List<u8>(), is_in_url = false, start: Int? = none, end = at
+  while style.get(at) is some(byte) and not (closers.is_empty() and stops.has(byte)) {
+    is_in_string = closers.last() is some('"' | '\'')
+    is_literal = is_in_string or is_in_url
+    if not is_literal and style.bytes[at..].starts_with("/*") {
+      at = style.bytes[at + 2..].find_bytes("*/").map(size => at + size + 4) else style.size
+      continue
+    }
+
+    at += 1
+    if (not is_literal and byte.is_space()) or (byte == '\\' and at == style.size) { continue }
+    start = start else (at - 1)
+    if byte == '\\' {
+      at += 1
+    } else if closers.last() == byte or (is_in_string and byte is '\n' | '\r' | '\u{c}') {
+      _ = closers.pop()
+      is_in_url = false
+    } else if not is_literal and closer_of(byte) is some(closer) {
+      closers.push(closer)
+      is_in_url = starts_unquoted_url(style.bytes[..at], style.bytes[at..])
+    }
+
+    end = at
+  }
+
+  var text = copy style[(start else end)..end]
+  for closer in reverse closers { text.push(closer) }
+  text
+}
+
+table closer_of(byte: u8) -> u8? {
+  '('  => ')'
+  '['  => ']'
+  '{'  => '}'
+  '"'  => '"'
+  '\'' => '\''
+  else => none
+}
+
+fn starts_unquoted_url(before: [u8], after: [u8]) -> Bool {
+  before.last_items(4).equals_no_case_ascii("url(")
+    and after.trim_start().first() is not some('"' | '\'')
+}

@@ -1,0 +1,26 @@
+fn read(style: Str) -> Text {
+  parse(style).map(each => "{each.name}={each.value}").join("|")
+}
+
+test "names and values are trimmed, and only a custom property keeps its capitals" {
+  expect read(" COLOR : Red ;; junk; --Gap:é 2 ; /* a:b */ top/**/: 0 /* c")
+    == "color=Red|--Gap=é 2|top=0"
+  expect read(`a:x\ ;b:\é`) == `a=x\ |b=\é`
+}
+
+test "what's open at the end is closed" {
+  expect read("a:f([x 'y;b:c") == "a=f([x 'y;b:c'])"
+  expect read(`a:x\`) == "a=x"
+}
+
+test "a line break ends a string" { expect read("a:'x\n;b:c") == "a='x\n|b=c" }
+
+const scraps: List<Text> = [
+  "a", "é", ":", ";", " ", "\n", "'", "\"", "\\", "(", ")", "[", "]", "url(", "/", "*",
+]
+
+test "any declarations can be written one after another" (picks: List<u8>) {
+  declarations = parse("a:" + picks.map(pick => scraps[Int(pick) % scraps.size]).join(""))
+  twice = declarations + declarations
+  expect parse(twice.map(each => "{each.name}:{each.value}").join(";")) == twice
+}
