@@ -64,3 +64,46 @@ test "a span's kind names just the properties that it sets" (first: List<u8>, se
 fn drawn_value(picks: [u8]) -> Text {
   "x" + picks.map(pick => value_pieces[Int(pick) % value_pieces.size]).join("")
 }
+
+const blue_12 = `<span style="color:blue;font-size:12px">x</span>`
+
+test "a span that sets two properties stays one span" { check_unchanged(blue_12) }
+
+test "an outer span that's wholly overridden is removed" {
+  check(`<span style="color:red">` + blue_12 + "</span>", blue_12, Counts { redundant: 1 })
+}
+
+test "an outer span's other properties are kept" {
+  check(
+    `<span style="color:blue;font-size:12px"><span style="color:red">x</span></span>`,
+    `<span style="color:red;font-size:12px">x</span>`,
+    Counts { merged: 1 },
+  )
+}
+
+test "a longer value goes outside, and the one that it overrode doesn't come back" {
+  check(
+    `<span style="color:red;font-size:12px">a<span style="color:blue">b</span></span>`
+      + `<span style="color:blue">cde</span>`,
+    `<span style="color:red;font-size:12px">a</span>`
+      + `<span style="color:blue"><span style="font-size:12px">b</span>cde</span>`,
+    Counts { merged: 1, split: 1 },
+  )
+}
+
+test "a link's value overrides a span's" {
+  link = `<a href="/g" style="color:blue">x</a>`
+  check(`<span style="color:red">` + link + "</span>", link, Counts { redundant: 1 })
+}
+
+test "a span stays inside the link that it overrides, though its value lasts longer" {
+  check_unchanged(
+    `<a href="/g" style="color:blue"><span style="color:red">b</span></a>`
+      + `<span style="color:red">cde</span>`
+  )
+}
+
+test "a shorthand and its part stay in their order" {
+  check_unchanged(`<span style="font-size:20px;font:12px serif">x</span>`)
+  check_unchanged(`<span style="font:12px serif;font-size:20px">x</span>`)
+}
