@@ -1,0 +1,200 @@
+// Checks the rules for styled HTML on drawn paragraphs, with a reader that shares no code with the
+// package.
+
+import html
+import random
+import tidyinline { Counts, Kind, Schema }
+import tidyinline/inline_html
+
+// Every set of three properties.
+const property_sets: List<Text> = [
+  "color",
+  "opacity",
+  "width",
+  "color opacity",
+  "color width",
+  "opacity width",
+  "color opacity width",
+]
+
+// Draws a schema. Some have every kind of span, and some have few.
+fn drawn_kinds(edit rng: random.Rng) -> List<Kind> {
+  var kinds: List<Kind> = [Kind { name: "a", priority: 1 }, Kind { name: "b" }, Kind { name: "u" }]
+  rarity = 1 + rng.below(3)
+  for properties in property_sets {
+    if rng.below(rarity) == 0 { kinds.push(Kind { name: "span[{properties}]" }) }
+    for name in ["b[", "i[", "span[class "] {
+      if rng.below(10) == 0 { kinds.push(Kind { name: "{name}{properties}]" }) }
+    }
+  }
+
+  kinds
+}
+
+fn drawn_paragraph(
+  kinds: [Kind],
+  edit rng: random.Rng,
+  depth: Int = 0,
+  in_link: Bool = false,
+) -> Text {
+  var output = ""
+  for _ in 0..1 + rng.below(3) {
+    if rng.below(5) < depth {
+      output.add(["x", "yy", "<br>"][rng.below(3)])
+      continue
+    }
+
+    kind = if not in_link and rng.below(4) == 0 {
+      "a"
+    } else {
+      kinds[1 + rng.below(kinds.size - 1)].name
+    }
+
+    (name, settings) = kind.trim_suffix("]").cut('[')
+    tag = if name == "a" {
+      ["a href=x", "a href=x style=color:1", "a href=x style=color:2;width:1"][rng.below(3)]
+    } else {
+      drawn_tag(name, settings else "", edit rng)
+    }
+
+    output.add(
+      "<{tag}>{drawn_paragraph(kinds, edit rng, depth + 1, in_link or name == "a")}</{name}>"
+    )
+  }
+
+  output
+}
+
+fn drawn_tag(name: Str, settings: Str, edit rng: random.Rng) -> Text {
+  var tag = copy name, declarations = List<Text>()
+  for setting in settings.words() {
+    value = 1 + rng.below(2)
+    if setting == "class" {
+      tag.add(" class={value}")
+    } else {
+      declarations.push("{setting}:{value}")
+    }
+  }
+
+  rng.shuffle(edit declarations)
+  if declarations.is_empty() { tag } else { "{tag} style={declarations.join(";")}" }
+}
+
+// `around` has the elements around the character, outermost first.
+data Cell { content: Text, around: List<html.Tag> }
+
+fn cells(source: Str) -> List<Cell> {
+  var found = List<Cell>(), around = List<html.Tag>()
+  for token in html.tokenizer(source) {
+    match token {
+      :start(tag) if tag.name == "br" => found.push(Cell { content: "<br>", around })
+      :start(tag) => around.push(tag)
+      :end(_) => _ = around.pop()
+      :text(text) => for c in text.chars { found.push(Cell { content: "{c}", around }) }
+      :comment(_) => panic("none is drawn")
+    }
+  }
+
+  found
+}
+
+fn declared(tag: html.Tag) -> List<(Text, Text)> {
+  (tag.get("style") else "").split(';').filter_map(part => {
+    (name, value) = part.cut(':')
+    (copy name, copy try value)
+  })
+}
+
+fn Cell.values(self) -> Map<Text, Text> {
+  var values = Map<Text, Text>()
+  for tag in @around {
+    for (name, value) in declared(tag) { values[name] = value }
+  }
+
+  values
+}
+
+fn Cell.link(self) -> List<(Text, Text)>? {
+  (try @around.first_where(tag => tag.name == "a")).attributes
+}
+
+fn tidied(kinds: [Kind], source: Str) -> inline_html.Tidied {
+  inline_html.tidy(Schema(kinds), source)
+}
+
+// Calls `check` with many schemas, and a paragraph for each.
+fn for_drawn_paragraphs<E>(check: fn([Kind], Str) fails E) fails E {
+  var rng = random.new(1)
+  for _ in 0..2000 {
+    kinds = drawn_kinds(edit rng)
+    check(kinds, drawn_paragraph(kinds, edit rng))
+  }
+}
+
+test "every character keeps its values, and its link's attributes" {
+  set_time_limit(120s)
+  for_drawn_paragraphs((kinds, source) => {
+    (before, after) = (cells(source), cells(tidied(kinds, source).html))
+    expect after.map(cell => (cell.content, cell.values(), cell.link()))
+      == before.map(cell => (cell.content, cell.values(), cell.link()))
+  })
+}
+
+test "the result is accepted and tidy, and the counts account for every wrapper" {
+  set_time_limit(120s)
+  for_drawn_paragraphs((kinds, source) => {
+    once = tidied(kinds, source)
+    expect tidied(kinds, once.html) == inline_html.Tidied { html: once.html, counts: Counts {} }
+    expect source.count("</") - once.counts.removed() + once.counts.split == once.html.count("</")
+  })
+}
+
+test "a link is whole" {
+  set_time_limit(120s)
+  for_drawn_paragraphs((kinds, source) => {
+    links = cells(source).map(cell => cell.link())
+    expect tidied(kinds, source).html.count("</a>")
+      == links.chunks_by(link => link).count(chunk => chunk[0] is not none)
+  })
+}
+
+test "spans that give the same text the same values come back identical" {
+  set_time_limit(120s)
+  var rng = random.new(2)
+  for_drawn_paragraphs((kinds, source) => {
+    regrouped = cells(source).map(cell => respanned(cell, kinds, edit rng)).join("")
+    expect tidied(kinds, regrouped).html == tidied(kinds, source).html
+  })
+}
+
+// Writes a character in its other elements, and then in a new choice of spans that gives it the
+// same values. The spans around all of that have values that are overridden.
+fn respanned(cell: Cell, kinds: [Kind], edit rng: random.Rng) -> Text {
+  values = cell.values()
+  var sets = property_sets.filter(properties => {
+    properties.words().all(name => values.has(name))
+      and kinds.any(kind => kind.name == "span[{properties}]")
+  })
+
+  rng.shuffle(edit sets)
+  var output = copy cell.content, missing = Set.of(values.keys())
+  for properties in sets {
+    if not properties.words().any(name => missing.has(name)) { continue }
+    missing.retain(name => not properties.words().has(name))
+    style =
+      properties.words().map(name => "{name.upper_ascii()} : {values.get(name) else ""}; ").join("")
+    output = "<span style='{style}'>{output}</span>"
+  }
+
+  for tag in reverse cell.around {
+    if tag.name == "span" and tag.get("class") is none { continue }
+    attributes = tag.attributes.map(((name, value)) => " {name}='{value}'").join("")
+    output = "<{tag.name}{attributes}>{output}</{tag.name}>"
+  }
+
+  if sets.first() is some(properties) and rng.below(2) == 0 {
+    output = "<{drawn_tag("span", properties, edit rng)}>{output}</span>"
+  }
+
+  output
+}
