@@ -5,8 +5,8 @@ pub module
 
 import html
 import ./core/builder { Builder }
+import ./core/markup { escaped, mark_of, spelled }
 import ./core/tree { steps }
-import ./styles/css
 import ./tidyinline { Counts, Mark, Node, Schema, UnknownKind }
 
 pub data Tidied { html: Text, counts: Counts }
@@ -17,22 +17,6 @@ pub data Tidied { html: Text, counts: Counts }
 pub fn tidy(schema: Schema, source: Str) -> Tidied fails UnknownKind {
   tidied = tidyinline.tidy(schema, parse(source))
   Tidied { html: render(tidied.nodes), counts: tidied.counts }
-}
-
-// If all spans were one kind, an inner one that sets the size would replace an outer one that sets
-// the color. Links can't be nested, so they run no such risk.
-fn kind_of(tag: html.Tag) -> Text {
-  if tag.name == "a" { return tag.name }
-  var settings = List<Text>()
-  for (name, value) in tag.attributes {
-    if name == "style" { settings += style_properties(value) } else { settings.push(name) }
-  }
-
-  if settings.is_empty() { tag.name } else { "{tag.name}[{settings.sorted().join(" ")}]" }
-}
-
-fn style_properties(style: Str) -> List<Text> {
-  css.parse(style).map(declaration => declaration.name.lower_ascii())
 }
 
 // A mark's value is what goes between its start tag's angle brackets.
@@ -75,7 +59,7 @@ fn Reader.start(edit self, tag: html.Tag) {
   if html.is_void(tag.name) {
     @tree.nodes.push(:atom("<{spelled(tag)}>"))
   } else {
-    @tree.begin(Mark { kind: kind_of(tag), value: spelled(tag) })
+    @tree.begin(mark_of(tag))
   }
 }
 
@@ -95,33 +79,6 @@ fn Reader.depth_of(self, name: Str) -> Size? {
 
 fn Reader.resume(edit self) {
   for mark in replace(edit @suspended, []) { @tree.begin(mark) }
-}
-
-// Returns a tag's name and attributes in one standard spelling.
-fn spelled(tag: html.Tag) -> Text {
-  var output = copy tag.name
-  for (name, value) in tag.attributes.sorted() {
-    output.add(" {name}=\"{escaped(value).replace("\"", "&quot;")}\"")
-  }
-
-  output
-}
-
-fn escaped(text: Str) -> Text {
-  var output = ""
-  for character in text.chars {
-    match character {
-      '&' => output.add("&amp;")
-      '<' => output.add("&lt;")
-      '>' => output.add("&gt;")
-      '\u{a0}' => output.add("&nbsp;")
-      // A reader would turn a bare CR into LF, and drop a byte order mark at the start.
-      '\r' | '\u{feff}' => output.add("&#{Int(character)};")
-      else => output.push_char(character)
-    }
-  }
-
-  output
 }
 
 fn render(nodes: [Node]) -> Text {

@@ -59,25 +59,44 @@ pub fn Census.leaf(edit self, run: Size, wrappers: [Size]) {
   @unfilled = 0
 }
 
-// Each stretch's wrappers are compared by number, so one that's split just as it was in the input
-// doesn't count as merged and then split again.
 pub fn Census.counts(self, layout: Layout) -> Counts {
-  var counts = Counts { empty: @empty }
-  var wrappers_before = List.filled(layout.stretches.size, 0)
-  var last_stretch = List<Size?>.filled(@last_applied.size, none)
+  var tally = Tally(self, layout.stretches.size)
   for onset in @onsets {
-    stretch = layout.covering[onset.run][onset.slot]
-    previous = replace(edit last_stretch[onset.wrapper], stretch)
-    if previous == stretch { continue }
-    if previous is not none { counts.split += 1 }
-    wrappers_before[stretch] += 1
+    tally.note(onset.wrapper, layout.covering[onset.run][onset.slot])
   }
 
-  for index, stretch in layout.stretches {
-    added = stretch.edges.size - 1 - wrappers_before[index]
+  tally.counts(layout.stretches.map(stretch => stretch.edges.size - 1))
+}
+
+// Each stretch's wrappers are compared by number, so one that's split just as it was in the input
+// doesn't count as merged and then split again.
+pub type Tally { empty: Size, split: Size, wrappers_before: List<Int>, last_stretch: List<Size?> }
+
+pub fn Tally.new(census: Census, stretches: Size) -> Tally {
+  Tally {
+    empty: census.empty,
+    split: 0,
+    wrappers_before: List.filled(stretches, 0),
+    last_stretch: List<Size?>.filled(census.last_applied.size, none),
+  }
+}
+
+// Notes that one of the input's wrappers gave a stretch its mark. Call it in the text's order.
+pub fn Tally.note(edit self, wrapper: Size, stretch: Size) {
+  previous = replace(edit @last_stretch[wrapper], stretch)
+  if previous == stretch { return }
+  if previous is not none { @split += 1 }
+  @wrappers_before[stretch] += 1
+}
+
+// Takes the number of wrappers that each stretch has in the output.
+pub fn Tally.counts(self, wrappers_after: [Int]) -> Counts {
+  var counts = Counts { empty: @empty, split: @split }
+  for stretch, after in wrappers_after {
+    added = after - @wrappers_before[stretch]
     if added > 0 { counts.split += added } else { counts.merged -= added }
   }
 
-  counts.redundant = last_stretch.count(stretch => stretch is none) - @empty
+  counts.redundant = @last_stretch.count(stretch => stretch is none) - @empty
   counts
 }
