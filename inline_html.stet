@@ -7,6 +7,7 @@ import html
 import ./core/builder { Builder }
 import ./core/markup { escaped, mark_of, spelled }
 import ./core/tree { steps }
+import ./core/styles/styled
 import ./tidyinline { Counts, Mark, Node, Schema, UnknownKind }
 
 pub data Tidied { html: Text, counts: Counts }
@@ -15,7 +16,13 @@ pub data Tidied { html: Text, counts: Counts }
 // sorted names of any attributes and CSS properties that it sets, as in `b`, `span[color]` and
 // `span[class lang]`. A link is always just `a`. Void elements and comments are atoms.
 pub fn tidy(schema: Schema, source: Str) -> Tidied fails UnknownKind {
-  tidied = tidyinline.tidy(schema, parse(source))
+  parsed = parse(source)
+  if parsed.has_styles {
+    (nodes, counts) = styled.tidy(schema, parsed.tree.nodes)
+    return Tidied { html: render(nodes), counts }
+  }
+
+  tidied = tidyinline.tidy(schema, parsed.tree.nodes)
   Tidied { html: render(tidied.nodes), counts: tidied.counts }
 }
 
@@ -28,9 +35,9 @@ const reopened_elements: List<Text> = [
 ]
 
 // `suspended` has the elements that are waiting to be opened again, outermost first.
-type Reader { tree: Builder = Builder {}, suspended: List<Mark> = [] }
+type Reader { tree: Builder = Builder {}, suspended: List<Mark> = [], has_styles: Bool = false }
 
-fn parse(source: Str) -> List<Node> {
+fn parse(source: Str) -> Reader {
   var reader = Reader {}
   for token in html.tokenizer(source) {
     match token {
@@ -50,7 +57,7 @@ fn parse(source: Str) -> List<Node> {
   }
 
   reader.tree.close_to(0)
-  reader.tree.nodes
+  reader
 }
 
 fn Reader.start(edit self, tag: html.Tag) {
@@ -60,6 +67,7 @@ fn Reader.start(edit self, tag: html.Tag) {
     @tree.nodes.push(:atom("<{spelled(tag)}>"))
   } else {
     @tree.begin(mark_of(tag))
+    if tag.get("style") is not none { @has_styles = true }
   }
 }
 

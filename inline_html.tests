@@ -1,3 +1,4 @@
+import random
 import ./tidyinline { Kind }
 
 fn web_schema() -> Schema {
@@ -54,7 +55,29 @@ test "tag soup keeps its formatting, and is tidy after one pass" (picks: List<u8
 
   // Fragments can join into the name of an element that isn't declared, such as `<x>`.
   once = clean(source) catch UnknownKind(_) { return }
-  (before, after) = (parse(source), parse(once))
+  (before, after) = (parse(source).tree.nodes, parse(once).tree.nodes)
   expect tidyinline.formatting(web_schema(), after) == tidyinline.formatting(web_schema(), before)
   expect tidy(web_schema(), once) == Tidied { html: once, counts: Counts {} }
+}
+
+test "HTML with no styles comes out the same either way that it's tidied" {
+  set_time_limit(120s)
+  schema = Schema([
+    Kind { name: "a", priority: 2 },
+    Kind { name: "b" },
+    Kind { name: "i" },
+    Kind { name: "q[id]", nesting: :accumulates, priority: 1 },
+    Kind { name: "small", nesting: :stacks },
+    Kind { name: "span[lang]" },
+    Kind { name: "sub", excludes: ["i"] },
+  ])
+
+  more = "<q id=1>|<q id=2>|</q>|<span lang=en>|<span lang=fr>|<sub>|</sub>|<a href=y>|x|x|x|éé|yyy"
+  pieces = "{tags}|{more}".split('|').filter(piece => piece != "<span>").map(piece => copy piece)
+  var rng = random.new(1)
+  for _ in 0..5000 {
+    source = List.filled_by(rng.below(50), _ => pieces[rng.below(pieces.size)]).join("")
+    (nodes, counts) = styled.tidy(schema, parse(source).tree.nodes)
+    expect Tidied { html: render(nodes), counts } == tidy(schema, source)
+  }
 }

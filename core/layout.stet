@@ -77,7 +77,7 @@ fn find_stretches(schema: Schema, runs: [Run]) -> Layout {
 
 // A stretch only gives way to those placed before it. The sort is stable, so ties go to the one
 // that was found first.
-fn place_all(edit stretches: [Stretch], covering: [List<Size>]) {
+pub fn place_all(edit stretches: [Stretch], covering: [List<Size>]) {
   proved require stretches.all(stretch => stretch.edges.is_empty())
   claim respects_priorities(stretches)
 
@@ -121,7 +121,7 @@ fn cuts(stretch: Stretch, stretches: [Stretch], covering: [List<Size>]) -> List<
 }
 
 // Returns the start and end of the stretch's wrapper around a run, or none if it has none there.
-fn Stretch.wrapper_at(self, at: Size) -> (Size, Size)? {
+pub fn Stretch.wrapper_at(self, at: Size) -> (Size, Size)? {
   next = @edges.partition_point(edge => edge <= at)
   (try @edges.get(next - 1), try @edges.get(next))
 }
@@ -137,7 +137,7 @@ pub fn Layout.nest(self, at: Size, marks: [read Mark]) -> List<read Mark> {
 }
 
 // The wrappers around a run never cross, so the widest is the outermost.
-fn Layout.depth_key(self, at: Size, slot: Size) -> (Int, Int, i128) {
+pub fn Layout.depth_key(self, at: Size, slot: Size) -> (Int, Int, i128) {
   stretch = @stretches[@covering[at][slot]]
   (start, end) = stretch.wrapper_at(at) else panic("a stretch has a wrapper at each of its runs")
   (start - end, -stretch.characters, -i128(stretch.priority))

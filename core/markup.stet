@@ -1,10 +1,16 @@
 // Turns HTML start tags into marks, and spells HTML in one standard way.
 
 import html
-import ../styles/css
+import ./styles/css
 import ./tree { Mark }
 
 pub fn mark_of(tag: html.Tag) -> Mark { Mark { kind: kind_of(tag), value: spelled(tag) } }
+
+pub fn tag_of(mark: Mark) -> html.Tag {
+  source = "<{mark.value}>"
+  some(:start(tag)) = html.tokenizer(source).first() else panic("a mark is spelled as a start tag")
+  tag
+}
 
 // If all spans were one kind, an inner one that sets the size would replace an outer one that sets
 // the color. Links can't be nested, so they run no such risk.

@@ -107,3 +107,45 @@ test "a shorthand and its part stay in their order" {
   check_unchanged(`<span style="font-size:20px;font:12px serif">x</span>`)
   check_unchanged(`<span style="font:12px serif;font-size:20px">x</span>`)
 }
+
+test "elements that disagree keep their order, and those that agree needn't" {
+  schema = schema_of(["b[color]", "i[color]"])
+  (red_b, red_i, blue_i) =
+    (`<b style="color:red">`, `<i style="color:red">`, `<i style="color:blue">`)
+  check_unchanged("{blue_i}{red_b}x</b></i>", schema)
+  check_unchanged("{red_b}{blue_i}x</i></b>{blue_i}yy</i>", schema)
+  check(
+    "{red_b}{red_i}x</i></b>{red_i}yy</i>",
+    "{red_i}{red_b}x</b>yy</i>",
+    Counts { merged: 1 },
+    schema,
+  )
+}
+
+test "a repeated element brings its value back" {
+  (red, blue) = (`<b style="color:red">`, `<i style="color:blue">`)
+  check(
+    "{red}1{blue}2{red}3</b></i></b>",
+    "{red}1{blue}2</i></b>{blue}{red}3</b></i>",
+    Counts { split: 1 },
+    schema_of(["b[color]", "i[color]"]),
+  )
+}
+
+test "kinds that accumulate or stack still do, and keep their order" {
+  schema = schema_of(
+    ["span[color]"],
+    [
+      Kind { name: "span[font-size]", nesting: :stacks },
+      Kind { name: "span[text-decoration]", nesting: :accumulates },
+    ],
+  )
+
+  (double, half) = (`<span style="font-size:2em">`, `<span style="font-size:.5em">`)
+  check_unchanged("{double}{double}{half}{double}x</span></span></span></span>", schema)
+
+  (under, over) =
+    (`<span style="text-decoration:underline">`, `<span style="text-decoration:overline">`)
+  both = "{under}{over}x</span></span>"
+  check("{over}{both}</span>", both, Counts { redundant: 1 }, schema)
+}

@@ -23,6 +23,24 @@ pub fn parse(style: Str) -> List<Declaration> {
   declarations
 }
 
+// Returns the value of each property. Of repeats, the last important one wins, or else the last.
+pub fn values(declarations: [Declaration]) -> Map<Text, Text> {
+  var found = Map<Text, Text>()
+  for Declaration { name, value } in declarations {
+    if found.get(name) is some(earlier) and is_important(earlier) and not is_important(value) {
+      continue
+    }
+
+    found[name] = value
+  }
+
+  found
+}
+
+fn is_important(value: Str) -> Bool {
+  value.cut_last('!').1 is some(word) and word.trim().equals_no_case_ascii("important")
+}
+
 // Reads up to one of `stops` that's outside quotes and brackets, and trims spaces and comments.
 // What's still open at the end is closed, so that the text can't swallow what's written after it.
 fn read_until(style: Str, edit at: Int, stops: AsciiSet) -> Text {

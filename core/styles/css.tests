@@ -24,3 +24,8 @@ test "any declarations can be written one after another" (picks: List<u8>) {
   twice = declarations + declarations
   expect parse(twice.map(each => "{each.name}:{each.value}").join(";")) == twice
 }
+
+test "of repeats in one style, the last important one wins, or else the last" {
+  expect values(parse("a:1;a:2;b:1 ! IMPORTANT;b:2;c:1!important;c:2!important"))
+    == Map.of_pairs([("a", "2"), ("b", "1 ! IMPORTANT"), ("c", "2!important")])
+}

@@ -1,0 +1,95 @@
+// Works out which elements a character needs, and which of them have to be inside which.
+
+import ./elements { Elements }
+
+// One element that a character needs.
+//
+// The elements that set a property form *blocks*, from the outside in, with a new block wherever
+// the value changes. The members of a block can be nested in any order, but they all have to stay
+// inside the block before.
+pub data Slot {
+  element: Size,
+  // Two slots have the same identity if they're the same element, inside the same identities. Only
+  // then can they share a wrapper.
+  identity: Size,
+  // The blocks that it belongs to, and those that it has to be inside.
+  blocks: List<Size>,
+  outer_blocks: List<Size>,
+  // The positions in the path of the input's wrappers that it stands for.
+  sources: List<Size>,
+}
+
+// What's made of a *path*, which lists the input's elements that apply to a character, outermost
+// first. A slot comes after those that it has to be inside.
+pub data Look { slots: List<Slot>, block_count: Size }
+
+// Most text shares its path with other text, so each path's look is kept.
+pub type Looks {
+  pub readonly all: List<Look>,
+  by_path: Map<List<Size>, Size>,
+  // The numbers that stand for identities, and for sets of them.
+  identities: Map<(Size, List<Size>, Size), Size>,
+  sets: Map<List<Size>, Size>,
+}
+
+pub fn Looks.new() -> Looks {
+  Looks { all: [], by_path: Map(), identities: Map(), sets: Map() }
+}
+
+pub fn Looks.identity_count(self) -> Size { @identities.size }
+
+// Returns the index in `all` of a path's look.
+pub fn Looks.of_path(edit self, elements: Elements, path: [Size]) -> Size {
+  if @by_path.get(path) is some(index) { return index }
+  index =
+    @add(elements, List.filled_by(path.size, at => Layer { element: path[at], sources: [at] }))
+  @by_path[copy path] = index
+  index
+}
+
+data Layer { element: Size, sources: List<Size> }
+
+// `outer` is the block before, and the number that stands for the set of its members.
+type Block { value: Str, members: List<Size>, outer: (Size, Size)? }
+
+// Adds the look that keeps the order of those `layers` that disagree.
+fn Looks.add(edit self, elements: Elements, layers: [Layer]) -> Size {
+  var slots = List<Slot>(), blocks = List<Block>(), innermost = Map<Text, Size>()
+  var repeats = Map<(Size, List<Size>), Int>()  // These tell the levels of a stacking mark apart.
+  for layer in layers {
+    var own = List<Size>()
+    for name, value in elements.all[layer.element].values {
+      last = innermost.get(name)
+      if last is some(block) and blocks[block].value == value {
+        own.push(block)
+        continue
+      }
+
+      outer = last.map(block => (block, number_of(edit @sets, blocks[block].members.sorted())))
+      own.push(blocks.size)
+      innermost[name] = blocks.size
+      blocks.push(Block { value, members: [], outer })
+    }
+
+    outers = own.filter_map(block => blocks[block].outer)
+    outer_sets = outers.map(outer => outer.1)
+    edit level = repeats.get_or_insert((layer.element, outer_sets), 0)
+    level += 1
+    identity = number_of(edit @identities, (layer.element, outer_sets, level))
+    for block in own { blocks[block].members.push(identity) }
+    slots.push(Slot {
+      element: layer.element,
+      identity,
+      blocks: own,
+      outer_blocks: outers.map(outer => outer.0),
+      sources: layer.sources,
+    })
+  }
+
+  @all.push(Look { slots, block_count: blocks.size })
+  @all.size - 1
+}
+
+fn number_of<K: Key + Copy + Owned>(edit numbers: Map<K, Size>, key: K) -> Size {
+  numbers.get_or_insert(key, numbers.size)
+}

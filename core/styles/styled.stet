@@ -1,0 +1,166 @@
+// Tidies HTML that has styles. It's laid out as any tree is, except that an element stays inside
+// those whose values it overrides.
+
+import ../builder { Builder }
+import ../counts { Census, Counts, Tally }
+import ../kinds { Schema, UnknownKind }
+import ../layout { Layout, Stretch }
+import ../tree { Node }
+import ./elements { Elements }
+import ./looks { Look, Looks }
+
+// A text or an atom. `wrappers` has the census's number for each element of its path.
+type Leaf { node: read Node, look: Size, wrappers: List<Size> }
+
+type Document {
+  elements: Elements = Elements(),
+  looks: Looks = Looks(),
+  leaves: List<Leaf> = [],
+  census: Census = Census(),
+}
+
+pub fn tidy(schema: Schema, nodes: [Node]) -> (List<Node>, Counts) fails UnknownKind {
+  document = read_document(schema, nodes)
+  var plan = document.find_stretches()
+  layout.place_all(edit plan.stretches, plan.covering)
+  document.build(plan)
+}
+
+type Applied { element: Size, wrapper: Size }
+
+// The part of a wrapper that's still to be read, and the path that's directly inside it.
+type Level { rest: [Node], path: List<Applied> }
+
+fn read_document(schema: Schema, nodes: [Node]) -> Document fails UnknownKind {
+  from nodes
+
+  var document = Document {}, outer = List<Level>(), level = Level { rest: nodes, path: [] }
+  loop {
+    [node, ..] = level.rest else {
+      level = outer.pop() else return document
+      document.census.close()
+      continue
+    }
+
+    level.rest = level.rest[1..]
+    match node {
+      :text("") => {}
+      :text(_) | :atom(_) => {
+        look = document.looks.of_path(document.elements, level.path.map(each => each.element))
+        document.census.leaf(document.leaves.size, [])  // Its wrappers are tallied in `build`.
+        document.leaves.push(Leaf { node, look, wrappers: level.path.map(each => each.wrapper) })
+      }
+      :wrapper(mark, children) => {
+        outer.push(level)
+        level.rest = children
+        element = document.elements.id_of_mark(schema, mark)
+        inner = Applied { element, wrapper: document.census.open() }
+        enter(schema, document.elements, edit level.path, inner)
+      }
+    }
+  }
+}
+
+// Changes the path around a wrapper into the path inside it.
+fn enter(schema: Schema, elements: Elements, edit path: List<Applied>, inner: Applied) {
+  element = elements.all[inner.element]
+  path.retain(
+    each => each.element == inner.element
+      or not schema.clash(elements.all[each.element].mark, element.mark)
+  )
+
+  // A repeat is redundant, unless it brings back a value that was overridden.
+  var wrapper = inner.wrapper
+  if not schema.stacks(element.mark)
+      and path.find_where(each => each.element == inner.element) is some(at) {
+    repeated = path.remove(at)
+    if not path[at..].any(each => elements.all[each.element].disagrees_with(element)) {
+      wrapper = repeated.wrapper
+    }
+  }
+
+  path.push(Applied { ..inner, wrapper })
+}
+
+// Each leaf is a run of the layout, and each unbroken series of an identity is a stretch. So a
+// stretch lies within those that it has to be inside, and placing keeps it that way, since whatever
+// cuts the outer one there cuts the inner one too.
+fn Document.find_stretches(self) -> Layout {
+  claim result.stretches.all(stretch => stretch.edges.is_empty())
+
+  var stretches = List<Stretch>(), covering = List<List<Size>>()
+  var latest = List<Size?>.filled(@looks.identity_count(), none)
+  for at, leaf in @leaves {
+    characters = if leaf.node is :text(text) { text.char_count() } else { 1 }
+    var indexes = List<Size>()
+    for slot in @looks.all[leaf.look].slots {
+      if latest[slot.identity] is some(index) and stretches[index].end == at {
+        stretches[index].end = at + 1
+        stretches[index].characters += characters
+        indexes.push(index)
+      } else {
+        latest[slot.identity] = stretches.size
+        indexes.push(stretches.size)
+        priority = @elements.all[slot.element].priority
+        stretches.push(Stretch { start: at, end: at + 1, characters, priority })
+      }
+    }
+
+    covering.push(indexes)
+  }
+
+  Layout { stretches, covering }
+}
+
+// A wrapper of the output, which lasts up to the leaf at `end`.
+type Wrapper { element: Size, stretch: Size, end: Size }
+
+fn Document.build(self, plan: Layout) -> (List<Node>, Counts) {
+  var output = Builder {}, ends = List<Size>()
+  var tally = Tally(@census, plan.stretches.size)
+  var wrappers_after = List.filled(plan.stretches.size, 0)
+  ranks = @elements.ranks()
+  for at, leaf in @leaves {
+    look = @looks.all[leaf.look]
+    for index, slot in look.slots {
+      for source in slot.sources { tally.note(leaf.wrappers[source], plan.covering[at][index]) }
+    }
+
+    for wrapper in starting_at(at, look, plan, ranks) {
+      output.begin(@elements.all[wrapper.element].mark)
+      ends.push(wrapper.end)
+      wrappers_after[wrapper.stretch] += 1
+    }
+
+    output.nodes.push(leaf.node)
+    while ends.last() == at + 1 { _ = ends.pop() }
+    output.close_to(ends.size)
+  }
+
+  (output.nodes, tally.counts(wrappers_after))
+}
+
+// Orders wrappers from the outside in: by the layout, by kind and value, and then by how many
+// others had to go before.
+type Depth = ((Int, Int, i128), Size, Int)
+
+// Returns the wrappers that begin at a leaf, outermost first.
+fn starting_at(at: Size, look: Look, plan: Layout, ranks: [Size]) -> List<Wrapper> {
+  var found = List<(Depth, Wrapper)>(), deepest = List<Depth?>.filled(look.block_count, none)
+  for index, slot in look.slots {
+    stretch = plan.covering[at][index]
+    (start, end) = plan.stretches[stretch].wrapper_at(at) else panic("a stretch covers its leaves")
+    if start < at { continue }
+
+    var depth: Depth = (plan.depth_key(at, index), ranks[slot.element], 0)
+    for block in slot.outer_blocks {
+      if deepest[block] is some(outer) { depth = max(depth, (outer.0, outer.1, outer.2 + 1)) }
+    }
+
+    for block in slot.blocks { deepest[block] = max(depth, deepest[block] else depth) }
+    found.push((depth, Wrapper { element: slot.element, stretch, end }))
+  }
+
+  found.sort_by(pair => pair.0)
+  found.map(pair => pair.1)
+}
