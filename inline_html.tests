@@ -19,7 +19,7 @@ test "a chopped link is joined, however its attributes are spelled" {
 
 test "a span replaces only one that sets the same thing" {
   expect clean(`<span style="color:red"><span style="font-size:2em"><span style="COLOR: blue;">x`)
-    == `<span style="COLOR: blue;"><span style="font-size:2em">x</span></span>`
+    == `<span style="color:blue"><span style="font-size:2em">x</span></span>`
 }
 
 test "an element that the schema doesn't describe is refused" {

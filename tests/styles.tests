@@ -149,3 +149,13 @@ test "kinds that accumulate or stack still do, and keep their order" {
   both = "{under}{over}x</span></span>"
   check("{over}{both}</span>", both, Counts { redundant: 1 }, schema)
 }
+
+test "spans are merged however their styles are spelled, and other elements keep their spelling" {
+  check(
+    `<span style="font-size: 12px; COLOR: blue;">x</span>` + blue_12,
+    `<span style="color:blue;font-size:12px">xx</span>`,
+    Counts { merged: 1 },
+  )
+
+  check_unchanged(`<a href="/g" style="font-size: 12px; COLOR: blue;">x</a>`)
+}

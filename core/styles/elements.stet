@@ -4,7 +4,8 @@ import html
 import ../kinds { Schema, UnknownKind }
 import ../markup { mark_of }
 import ../tree { Mark }
-import ./css
+import ./css { Declaration }
+import ./settings
 
 pub data Element {
   mark: Mark,
@@ -25,7 +26,10 @@ pub fn Elements.new() -> Elements { Elements { all: [], ids: Map() } }
 pub fn Elements.id_of_mark(edit self, schema: Schema, mark: Mark) -> Size fails UnknownKind {
   if @ids.get(mark.value) is some(id) { return id }
   if not schema.knows(mark) { fail UnknownKind { name: mark.kind } }
-  id = @id_of(schema, markup.tag_of(mark))
+  var tag = markup.tag_of(mark)
+  declarations = css.parse(tag.get("style") else "")
+  if tag.name == "span" and not declarations.is_empty() { tag = restyled(tag, declarations) }
+  id = @id_of(schema, tag)
   @ids[mark.value] = id
   id
 }
@@ -40,6 +44,12 @@ pub fn Elements.id_of(edit self, schema: Schema, tag: html.Tag) -> Size {
   }
 
   id
+}
+
+// Returns `tag` with a style of these declarations, in the standard spelling.
+pub fn restyled(tag: html.Tag, declarations: [Declaration]) -> html.Tag {
+  others = tag.attributes.filter(attribute => attribute.0 != "style")
+  html.Tag { name: tag.name, attributes: others + [("style", settings.spelled(declarations))] }
 }
 
 // Returns each element's place when they're sorted by kind and value.

@@ -1,0 +1,106 @@
+// Divides a style into the parts that can be reordered, and spells it in one standard way.
+
+import ./css { Declaration }
+
+// One declaration, or else all those of a style whose order matters, such as `font` and
+// `font-size`.
+pub data Setting { declarations: List<Declaration> }
+
+// The sorted names of its properties.
+pub fn Setting.key(self) -> Text { @declarations.map(each => each.name).sorted().join(";") }
+
+// Returns a style's settings, sorted by key.
+pub fn split(declarations: [Declaration]) -> List<Setting> {
+  bound = overlapping(declarations.map(each => unprefixed(each.name)))
+  var settings = List<Setting>(), together = List<Declaration>()
+  for declaration in declarations {
+    if bound.has(unprefixed(declaration.name)) {
+      together.push(declaration)
+    } else {
+      settings.push(Setting { declarations: [declaration] })
+    }
+  }
+
+  if not together.is_empty() { settings.push(Setting { declarations: together }) }
+  settings.sort_by(setting => setting.key())
+  settings
+}
+
+pub fn spelled(declarations: [Declaration]) -> Text {
+  split(declarations)
+    .flat_map(setting => setting.declarations.map(each => "{each.name}:{each.value}"))
+    .join(";")
+}
+
+// Returns those of `names` that may set the same thing as another does. If it takes two to overlap
+// that don't, they only stay together when they needn't.
+fn overlapping(names: [Str]) -> Set<Text> {
+  var seen = Set<Text>(), found = Set<Text>()
+  if names.size < 2 { return found }
+  for name in names {
+    if seen.has(name) { found.add(name) }
+    seen.add(name)
+  }
+
+  for name in names {
+    for other in rivals(name) {
+      if other != name and seen.has(other) { found.extend([copy name, copy other]) }
+    }
+  }
+
+  found
+}
+
+// Turns `-webkit-box-shadow` into `box-shadow`.
+fn unprefixed(name: Str) -> Str {
+  if name.starts_with("--") or not name.starts_with("-") { return name }
+  name[1..].cut('-').1 else name
+}
+
+// Returns the shorthands for a property, and the other names for it.
+fn rivals(name: Str) -> List<Str> {
+  if name.starts_with("--") { return [] }
+  var found: List<Str> = ["all"], rest = name
+  while rest.cut_last('-') is (shorthand, some(_)) {
+    found.push(shorthand)
+    rest = shorthand
+  }
+
+  for (start, end, others) in irregular_rivals {
+    if name.starts_with(start) and name.ends_with(end) { found += others.words().list() }
+  }
+
+  found
+}
+
+// Most shorthands are the first words of a property's name. These are the others, for the
+// properties whose names have a given start and end.
+const irregular_rivals: List<(Text, Text, Text)> = [
+  ("line-height", "", "font"),
+  ("text-wrap", "", "white-space"),
+  ("word-wrap", "", "overflow-wrap"),
+  ("border-", "-color", "border-color"),
+  ("border-", "-style", "border-style"),
+  ("border-", "-width", "border-width"),
+  ("border-", "-radius", "border-radius"),
+  ("border-top", "", "border-color border-style border-width"),
+  ("border-right", "", "border-color border-style border-width"),
+  ("border-bottom", "", "border-color border-style border-width"),
+  ("border-left", "", "border-color border-style border-width"),
+  ("border-block", "", "border-color border-style border-width border-top border-bottom"),
+  ("border-inline", "", "border-color border-style border-width border-left border-right"),
+  ("margin-block", "", "margin-top margin-bottom"),
+  ("margin-inline", "", "margin-left margin-right"),
+  ("padding-block", "", "padding-top padding-bottom"),
+  ("padding-inline", "", "padding-left padding-right"),
+  ("inset", "", "top right bottom left"),
+  ("block-size", "", "height"),
+  ("inline-size", "", "width"),
+  ("", "-gap", "gap"),
+  ("flex-", "", "flex-flow"),
+  ("column-", "", "columns"),
+  ("grid-", "", "grid-area"),
+  ("", "-content", "place-content"),
+  ("", "-items", "place-items"),
+  ("", "-self", "place-self"),
+]
