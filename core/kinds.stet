@@ -62,6 +62,8 @@ pub fn Schema.new(kinds: [Kind]) -> Schema fails SchemaError | UnknownKind {
   Schema { kinds: by_name }
 }
 
+internal fn Schema.all(self) -> List<Kind> { @kinds.values() }
+
 internal fn Schema.knows(self, mark: Mark) -> Bool { @kinds.has(mark.kind) }
 
 internal fn Schema.priority(self, mark: Mark) -> Int {

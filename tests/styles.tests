@@ -159,3 +159,82 @@ test "spans are merged however their styles are spelled, and other elements keep
 
   check_unchanged(`<a href="/g" style="font-size: 12px; COLOR: blue;">x</a>`)
 }
+
+test "a property lasts as long as its value does" {
+  check(
+    `<span style="color:blue">a</span>` + blue_12 + `<span style="color:blue">b</span>`,
+    `<span style="color:blue">a<span style="font-size:12px">x</span>b</span>`,
+    Counts { merged: 2, split: 1 },
+  )
+}
+
+test "a span that repeats a value is redundant" {
+  check(
+    `<span style="color:blue;font-size:12px">x<span style="color:blue">x</span>x</span>`,
+    `<span style="color:blue;font-size:12px">xxx</span>`,
+    Counts { redundant: 1 },
+  )
+}
+
+test "only kinds that the schema has are written" {
+  check_unchanged(`<span style="color:red"><span style="font-family:A">x</span></span>`)
+  check(
+    `<span style="color:red;font-size:12px"><a href="/g" style="color:blue">x</a></span>`,
+    `<a href="/g" style="color:blue">` + blue_12 + "</a>",
+    Counts {},
+    schema_of(["span[color font-size]"]),
+  )
+}
+
+test "a span stays one span, however many properties it sets" {
+  names = List.filled_by(300, number => "p{number}").sorted()
+  style = names.map(name => "{name}:1").join(";")
+  singles = names.map(name => "span[{name}]").first_items(each(0, 100, 300))
+  check_unchanged(
+    "<span style=\"{style}\">x</span>",
+    schema_of(["span[{names.join(" ")}]"] + singles),
+  )
+}
+
+test "a shorthand and its part stay together, and what overrides one of them comes last" {
+  both = `<span style="font-size:20px;font:12px serif">x</span>`
+  check_unchanged(`<span style="font:12px serif">yy</span>` + both)
+  check(
+    `<span style="font-size:20px;font:12px serif"><span style="font-size:30px">x</span></span>`,
+    `<span style="font:12px serif;font-size:30px">x</span>`,
+    Counts { redundant: 1 },
+  )
+}
+
+test "a kind of span that sets several properties has its priority" {
+  check_unchanged(
+    `<span style="color:red;font-size:12px">1<a href="/g">2</a></span><a href="/g">345</a>`,
+    schema_of(
+      ["span[color]", "span[font-size]"],
+      [Kind { name: "span[color font-size]", priority: 2 }],
+    ),
+  )
+}
+
+test "regrouping doesn't get around an exclusion, or a kind that stacks" {
+  schema = schema_of(
+    ["span[color font-size]", "span[color]"],
+    [
+      Kind { name: "code", excludes: ["span[color]"] },
+      Kind { name: "span[font-size]", nesting: :stacks },
+    ],
+  )
+
+  check(`<span style="color:red"><code>x`, "<code>x</code>", Counts { redundant: 1 }, schema)
+  check_unchanged("<code>{blue_12}</code>", schema)
+  check_unchanged(
+    `<span style="color:red;font-size:12px">a<span style="font-size:2em">b</span></span>`,
+    schema,
+  )
+}
+
+test "a span's property isn't overridden by one whose name only looks the same" {
+  schema = schema_of(["span[color]", "span[--gap]"])
+  check_unchanged(`<span style="--Gap:1"><span style="--gap:2">x</span></span>`, schema)
+  check_unchanged(`<span color="blue"><span style="color:red">x</span></span>`, schema)
+}

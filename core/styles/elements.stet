@@ -5,13 +5,32 @@ import ../kinds { Schema, UnknownKind }
 import ../markup { mark_of }
 import ../tree { Mark }
 import ./css { Declaration }
-import ./settings
+import ./settings { Setting }
+import ./span_kinds { SpanKind }
 
 pub data Element {
   mark: Mark,
   priority: Int,
   // The value of each property that its style sets.
   values: Map<Text, Text>,
+  settings: List<Setting>,
+  // Whether it's a span of a plain kind, with nothing but a style.
+  is_plain: Bool,
+}
+
+pub fn Element.keys(self) -> List<Text> { @settings.map(setting => setting.key()) }
+
+pub fn Element.declarations(self) -> List<Declaration> {
+  @settings.flat_map(setting => setting.declarations)
+}
+
+// Whether nothing of this element applies inside `inner`. Two spans can be of one kind and yet set
+// different properties, since a kind's name doesn't tell a property from an attribute, or `--a`
+// from `--A`.
+pub fn Element.is_hidden_by(self, schema: Schema, inner: Element) -> Bool {
+  if not schema.clash(@mark, inner.mark) { return false }
+  if @mark.kind != inner.mark.kind or not @mark.kind.starts_with("span[") { return true }
+  @values.size == inner.values.size and @values.all((name, _) => inner.values.has(name))
 }
 
 pub fn Element.disagrees_with(self, other: Element) -> Bool {
@@ -19,9 +38,16 @@ pub fn Element.disagrees_with(self, other: Element) -> Bool {
 }
 
 // An element's id is its index in `all`. `ids` has them by their marks' values.
-pub type Elements { pub readonly all: List<Element>, ids: Map<Text, Size> }
+pub type Elements {
+  pub readonly all: List<Element>,
+  pub readonly plain_kinds: List<SpanKind>,
+  ids: Map<Text, Size>,
+  joins: Map<List<Size>, List<(Size, List<Size>)>>,
+}
 
-pub fn Elements.new() -> Elements { Elements { all: [], ids: Map() } }
+pub fn Elements.new(schema: Schema) -> Elements {
+  Elements { all: [], plain_kinds: span_kinds.plain_kinds(schema), ids: Map(), joins: Map() }
+}
 
 pub fn Elements.id_of_mark(edit self, schema: Schema, mark: Mark) -> Size fails UnknownKind {
   if @ids.get(mark.value) is some(id) { return id }
@@ -34,20 +60,47 @@ pub fn Elements.id_of_mark(edit self, schema: Schema, mark: Mark) -> Size fails 
   id
 }
 
+pub fn Elements.id_of_span(edit self, schema: Schema, declarations: [Declaration]) -> Size {
+  @id_of(schema, restyled(html.Tag { name: "span" }, declarations))
+}
+
+// Returns each span that can replace several of the plain `spans`, with their indexes there.
+pub fn Elements.join(edit self, schema: Schema, spans: [Size]) -> List<(Size, List<Size>)> {
+  if @joins.get(spans) is some(known) { return known }
+  var found = List<(Size, List<Size>)>()
+  for group in span_kinds.join(@plain_kinds, spans.map(id => @all[id].keys())) {
+    parts = Map.of(group.flat_map(index => @all[spans[index]].settings), part => (part.key(), part))
+    found.push((@id_of_span(schema, parts.values().flat_map(part => part.declarations)), group))
+  }
+
+  @joins[copy spans] = found
+  found
+}
+
 // The schema has to have the tag's kind.
-pub fn Elements.id_of(edit self, schema: Schema, tag: html.Tag) -> Size {
+fn Elements.id_of(edit self, schema: Schema, tag: html.Tag) -> Size {
   mark = mark_of(tag)
   id = @ids.get_or_insert(mark.value, @all.size)
   if id == @all.size {
-    values = css.values(css.parse(tag.get("style") else ""))
-    @all.push(Element { mark, priority: schema.priority(mark), values })
+    declarations = css.parse(tag.get("style") else "")
+    parts = settings.split(declarations)
+    is_plain = tag.attributes.size == 1
+      and @plain_kinds.first_where(kind => kind.name == mark.kind) is some(kind)
+      and kind.keys == parts.map(part => part.key())
+    @all.push(Element {
+      mark,
+      priority: schema.priority(mark),
+      values: css.values(declarations),
+      settings: parts,
+      is_plain,
+    })
   }
 
   id
 }
 
 // Returns `tag` with a style of these declarations, in the standard spelling.
-pub fn restyled(tag: html.Tag, declarations: [Declaration]) -> html.Tag {
+fn restyled(tag: html.Tag, declarations: [Declaration]) -> html.Tag {
   others = tag.attributes.filter(attribute => attribute.0 != "style")
   html.Tag { name: tag.name, attributes: others + [("style", settings.spelled(declarations))] }
 }

@@ -1,6 +1,8 @@
-// Works out which elements a character needs, and which of them have to be inside which.
+// Works out which of a character's elements have to be inside which.
 
+import ../kinds { Schema }
 import ./elements { Elements }
+import ./layers { Layer }
 
 // One element that a character needs.
 //
@@ -39,24 +41,22 @@ pub fn Looks.new() -> Looks {
 pub fn Looks.identity_count(self) -> Size { @identities.size }
 
 // Returns the index in `all` of a path's look.
-pub fn Looks.of_path(edit self, elements: Elements, path: [Size]) -> Size {
+pub fn Looks.of_path(edit self, schema: Schema, edit elements: Elements, path: [Size]) -> Size {
   if @by_path.get(path) is some(index) { return index }
-  index =
-    @add(elements, List.filled_by(path.size, at => Layer { element: path[at], sources: [at] }))
+  needed = layers.layers(schema, edit elements, path)
+  index = @add(elements, needed)
   @by_path[copy path] = index
   index
 }
 
-data Layer { element: Size, sources: List<Size> }
-
 // `outer` is the block before, and the number that stands for the set of its members.
 type Block { value: Str, members: List<Size>, outer: (Size, Size)? }
 
-// Adds the look that keeps the order of those `layers` that disagree.
-fn Looks.add(edit self, elements: Elements, layers: [Layer]) -> Size {
+// Adds the look that keeps the order of those layers that disagree.
+fn Looks.add(edit self, elements: Elements, nested: [Layer]) -> Size {
   var slots = List<Slot>(), blocks = List<Block>(), innermost = Map<Text, Size>()
   var repeats = Map<(Size, List<Size>), Int>()  // These tell the levels of a stacking mark apart.
-  for layer in layers {
+  for layer in nested {
     var own = List<Size>()
     for name, value in elements.all[layer.element].values {
       last = innermost.get(name)

@@ -13,17 +13,17 @@ import ./looks { Look, Looks }
 type Leaf { node: read Node, look: Size, wrappers: List<Size> }
 
 type Document {
-  elements: Elements = Elements(),
+  elements: Elements,
   looks: Looks = Looks(),
   leaves: List<Leaf> = [],
   census: Census = Census(),
 }
 
 pub fn tidy(schema: Schema, nodes: [Node]) -> (List<Node>, Counts) fails UnknownKind {
-  document = read_document(schema, nodes)
+  var document = read_document(schema, nodes)
   var plan = document.find_stretches()
   layout.place_all(edit plan.stretches, plan.covering)
-  document.build(plan)
+  document.build(schema, plan)
 }
 
 type Applied { element: Size, wrapper: Size }
@@ -34,7 +34,8 @@ type Level { rest: [Node], path: List<Applied> }
 fn read_document(schema: Schema, nodes: [Node]) -> Document fails UnknownKind {
   from nodes
 
-  var document = Document {}, outer = List<Level>(), level = Level { rest: nodes, path: [] }
+  var document = Document { elements: Elements(schema) }
+  var outer = List<Level>(), level = Level { rest: nodes, path: [] }
   loop {
     [node, ..] = level.rest else {
       level = outer.pop() else return document
@@ -46,7 +47,8 @@ fn read_document(schema: Schema, nodes: [Node]) -> Document fails UnknownKind {
     match node {
       :text("") => {}
       :text(_) | :atom(_) => {
-        look = document.looks.of_path(document.elements, level.path.map(each => each.element))
+        path = level.path.map(each => each.element)
+        look = document.looks.of_path(schema, edit document.elements, path)
         document.census.leaf(document.leaves.size, [])  // Its wrappers are tallied in `build`.
         document.leaves.push(Leaf { node, look, wrappers: level.path.map(each => each.wrapper) })
       }
@@ -66,7 +68,7 @@ fn enter(schema: Schema, elements: Elements, edit path: List<Applied>, inner: Ap
   element = elements.all[inner.element]
   path.retain(
     each => each.element == inner.element
-      or not schema.clash(elements.all[each.element].mark, element.mark)
+      or not elements.all[each.element].is_hidden_by(schema, element)
   )
 
   // A repeat is redundant, unless it brings back a value that was overridden.
@@ -112,10 +114,11 @@ fn Document.find_stretches(self) -> Layout {
   Layout { stretches, covering }
 }
 
-// A wrapper of the output, which lasts up to the leaf at `end`.
-type Wrapper { element: Size, stretch: Size, end: Size }
+// A wrapper of the output, which lasts up to the leaf at `end`. It's counted with the stretch of
+// `slot`.
+type Wrapper { element: Size, slot: Size, end: Size }
 
-fn Document.build(self, plan: Layout) -> (List<Node>, Counts) {
+fn Document.build(edit self, schema: Schema, plan: Layout) -> (List<Node>, Counts) {
   var output = Builder {}, ends = List<Size>()
   var tally = Tally(@census, plan.stretches.size)
   var wrappers_after = List.filled(plan.stretches.size, 0)
@@ -126,10 +129,10 @@ fn Document.build(self, plan: Layout) -> (List<Node>, Counts) {
       for source in slot.sources { tally.note(leaf.wrappers[source], plan.covering[at][index]) }
     }
 
-    for wrapper in starting_at(at, look, plan, ranks) {
+    for wrapper in joined(schema, edit @elements, starting_at(at, look, plan, ranks)) {
       output.begin(@elements.all[wrapper.element].mark)
       ends.push(wrapper.end)
-      wrappers_after[wrapper.stretch] += 1
+      wrappers_after[plan.covering[at][wrapper.slot]] += 1
     }
 
     output.nodes.push(leaf.node)
@@ -158,9 +161,32 @@ fn starting_at(at: Size, look: Look, plan: Layout, ranks: [Size]) -> List<Wrappe
     }
 
     for block in slot.blocks { deepest[block] = max(depth, deepest[block] else depth) }
-    found.push((depth, Wrapper { element: slot.element, stretch, end }))
+    found.push((depth, Wrapper { element: slot.element, slot: index, end }))
   }
 
   found.sort_by(pair => pair.0)
   found.map(pair => pair.1)
+}
+
+// Makes one span of plain ones around the same text, where the schema has a kind for it. It takes
+// the innermost one's place, so it's inside all that any of them had to be.
+fn joined(schema: Schema, edit elements: Elements, take wrappers: List<Wrapper>) -> List<Wrapper> {
+  if wrappers.count(wrapper => elements.all[wrapper.element].is_plain) < 2 { return wrappers }
+  var spans_by_end = Map<Size, List<Size>>(), output = wrappers.map(wrapper => some(wrapper))
+  for at, wrapper in wrappers {
+    if elements.all[wrapper.element].is_plain {
+      spans_by_end.get_or_insert(wrapper.end, []).push(at)
+    }
+  }
+
+  for end, spans in spans_by_end {
+    for (element, group) in elements.join(schema, spans.map(at => wrappers[at].element)) {
+      members = group.map(index => spans[index])
+      for at in members { output[at] = none }
+      slot = members.map(at => wrappers[at].slot).min() else panic("a group has members")
+      output[members[members.size - 1]] = Wrapper { element, slot, end }
+    }
+  }
+
+  output.filter_map(wrapper => wrapper)
 }

@@ -1,0 +1,144 @@
+// Works out which elements to write around a character. Plain spans are forgotten, and new ones are
+// chosen for the values that the other elements don't give it. So the choice can't depend on how
+// the spans were nested or grouped.
+
+import ../kinds { Schema }
+import ./css { Declaration }
+import ./elements { Elements }
+import ./settings { Setting }
+import ./span_kinds { SpanKind }
+
+// An element, and the positions in the path of the input's wrappers that it stands for.
+pub data Layer { element: Size, sources: List<Size> }
+
+// Returns the layers for a path, outermost first.
+pub fn layers(schema: Schema, edit elements: Elements, path: [Size]) -> List<Layer> {
+  var whole = List<Layer>()
+  for at, element in path {
+    if not elements.all[element].is_plain { whole.push(Layer { element, sources: [at] }) }
+  }
+
+  spans = Style(elements, path).spans_inside(schema, edit elements, whole)
+  whole + (spans else panic("the path's own spans have all the settings that are needed"))
+}
+
+// A property's innermost value. `order` counts the values before it in the path, and `source` is
+// the position of the plain span that it's credited to, if any.
+data Winner { value: Text, order: Size, source: Size? }
+
+// A setting of several declarations, which stay together.
+data Compound { setting: Setting, source: Size }
+
+// What a path gives a character. `compounds` has the plain spans', by key.
+data Style { winners: Map<Text, Winner>, compounds: Map<Text, Compound> }
+
+fn Style.new(elements: Elements, path: [Size]) -> Style {
+  var winners = Map<Text, Winner>(), compounds = Map<Text, Compound>(), order = 0
+  for at, id in path {
+    element = elements.all[id]
+    for name, value in element.values {
+      // Of two plain spans that give the same value, the inner one is the redundant one.
+      repeated = if winners.get(name) is some(outer) and outer.value == value {
+        outer.source
+      } else {
+        none
+      }
+
+      winners[name] = Winner {
+        value,
+        order,
+        source: if element.is_plain { repeated else at } else { none },
+      }
+
+      order += 1
+    }
+
+    for setting in element.settings {
+      if element.is_plain and setting.declarations.size > 1 {
+        compounds[setting.key()] = Compound { setting, source: at }
+      }
+    }
+  }
+
+  Style { winners, compounds }
+}
+
+// Returns the spans that give the character its values if they go inside `whole`, or none if the
+// schema doesn't have the kinds.
+fn Style.spans_inside(
+  self,
+  schema: Schema,
+  edit elements: Elements,
+  whole: [Layer],
+) -> List<Layer>? {
+  var given = Map<Text, Text>()
+  for layer in whole {
+    for name, value in elements.all[layer.element].values { given[name] = value }
+  }
+
+  var sources = Map<Text, Size?>()  // This has each key that's needed.
+  for key, compound in @compounds {
+    sources[key] = compound.source
+    for Declaration { name, .. } in compound.setting.declarations {
+      given[name] = @winner(name).value
+    }
+  }
+
+  for name, winner in @winners {
+    if given.get(name) != winner.value { sources[name] = winner.source }
+  }
+
+  if sources.is_empty() { return [] }
+  available = Set.of(@winners.keys() + @compounds.keys())
+  kinds = try span_kinds.cover(elements.plain_kinds, Set.of(sources.keys()), available)
+  var spans = List<Layer>()
+  for index, credited in credit(kinds, sources) {
+    declarations = kinds[index].keys.flat_map(key => @declarations(key))
+    spans.push(Layer { element: elements.id_of_span(schema, declarations), sources: credited })
+  }
+
+  spans
+}
+
+fn Style.winner(self, name: Str) -> read Winner {
+  from self
+
+  @winners.get(name) else panic("each property in the path has a winner")
+}
+
+fn Style.declarations(self, key: Str) -> List<Declaration> {
+  if @compounds.get(key) is some(compound) { return @overriding(compound.setting.declarations) }
+  [Declaration { name: key, value: @winner(key).value }]
+}
+
+// Gives each of `declarations` its winning value. Those that change go last, since they came from
+// further in, and a shorthand would otherwise undo them.
+fn Style.overriding(self, declarations: [Declaration]) -> List<Declaration> {
+  values = css.values(declarations)
+  kept = declarations.filter(each => values.get(each.name) == @winner(each.name).value)
+  changed = declarations.filter(each => values.get(each.name) != @winner(each.name).value)
+  kept + changed
+    .sorted_by(each => @winner(each.name).order)
+    .map(each => Declaration { name: each.name, value: @winner(each.name).value })
+}
+
+// Returns the sources that each new span stands for. A source is credited just once, to the first
+// span that alone has one of its keys if there is one, so that tidy HTML is credited to itself.
+fn credit(kinds: [SpanKind], sources: Map<Text, Size?>) -> List<List<Size>> {
+  var uses = Map<Text, Int>(), seen = Set<Size>(), credited = List.filled(kinds.size, List<Size>())
+  for key in kinds.flat_map(kind => kind.keys) { uses.increment(key) }
+  for may_share in [false, true] {
+    for index, kind in kinds {
+      for key in kind.keys {
+        if sources.get(key) is some(some(source))
+            and (may_share or uses.get(key) == 1)
+            and not seen.has(source) {
+          seen.add(source)
+          credited[index].push(source)
+        }
+      }
+    }
+  }
+
+  credited
+}
