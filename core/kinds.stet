@@ -70,6 +70,10 @@ internal fn Schema.priority(self, mark: Mark) -> Int {
   @kinds.get(mark.kind)?.priority else panic("a mark's kind is checked when it's read")
 }
 
+internal fn Schema.replaces(self, mark: Mark) -> Bool {
+  @kinds.get(mark.kind)?.nesting == :replaces
+}
+
 // Whether the mark applies once more each time that it's repeated.
 internal fn Schema.stacks(self, mark: Mark) -> Bool { @kinds.get(mark.kind)?.nesting == :stacks }
 

@@ -110,8 +110,7 @@ test "a shorthand and its part stay in their order" {
 
 test "elements that disagree keep their order, and those that agree needn't" {
   schema = schema_of(["b[color]", "i[color]"])
-  (red_b, red_i, blue_i) =
-    (`<b style="color:red">`, `<i style="color:red">`, `<i style="color:blue">`)
+  (red_i, blue_i) = (`<i style="color:red">`, `<i style="color:blue">`)
   check_unchanged("{blue_i}{red_b}x</b></i>", schema)
   check_unchanged("{red_b}{blue_i}x</i></b>{blue_i}yy</i>", schema)
   check(
@@ -237,4 +236,29 @@ test "a span's property isn't overridden by one whose name only looks the same" 
   schema = schema_of(["span[color]", "span[--gap]"])
   check_unchanged(`<span style="--Gap:1"><span style="--gap:2">x</span></span>`, schema)
   check_unchanged(`<span color="blue"><span style="color:red">x</span></span>`, schema)
+}
+
+const red_b = `<b style="color:red">`
+const blue_link = `<a href="/g" style="color:blue">`
+
+test "a link stays inside an element that it overrides, if that holds all of it" {
+  check_unchanged("{red_b}{blue_link}x</a></b>", schema_of(["b[color]", "span[color]"]))
+  check_unchanged("{red_b}1{blue_link}2</a>3</b>", schema_of(["b[color]"]))
+}
+
+test "a link is joined around an element that it overrides, and a span brings its value back" {
+  check(
+    "{red_b}{blue_link}x</a></b>{blue_link}y</a>",
+    blue_link + red_b + `<span style="color:blue">x</span></b>y</a>`,
+    Counts { merged: 1, split: 1 },
+    schema_of(["b[color]", "span[color]"]),
+  )
+}
+
+test "with no such span, the element takes the link's value, unless it accumulates" {
+  source = "{red_b}{blue_link}x</a></b>{blue_link}y</a>"
+  check(source, blue_link + `<b style="color:blue">x</b>y</a>`, Counts { merged: 1 }, schema_of([
+    "b[color]",
+  ]))
+  check_unchanged(source, schema_of([], [Kind { name: "b[color]", nesting: :accumulates }]))
 }

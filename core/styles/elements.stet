@@ -64,6 +64,12 @@ pub fn Elements.id_of_span(edit self, schema: Schema, declarations: [Declaration
   @id_of(schema, restyled(html.Tag { name: "span" }, declarations))
 }
 
+// Returns an element with other values for the same properties, or itself if none differs.
+pub fn Elements.id_with(edit self, schema: Schema, id: Size, declarations: [Declaration]) -> Size {
+  if css.values(declarations) == @all[id].values { return id }
+  @id_of(schema, restyled(markup.tag_of(@all[id].mark), declarations))
+}
+
 // Returns each span that can replace several of the plain `spans`, with their indexes there.
 pub fn Elements.join(edit self, schema: Schema, spans: [Size]) -> List<(Size, List<Size>)> {
   if @joins.get(spans) is some(known) { return known }

@@ -13,13 +13,45 @@ pub data Layer { element: Size, sources: List<Size> }
 
 // Returns the layers for a path, outermost first.
 pub fn layers(schema: Schema, edit elements: Elements, path: [Size]) -> List<Layer> {
+  whole = whole_layers(elements, path)
+  spans = Style(elements, path).spans_inside(schema, edit elements, whole)
+  whole + (spans else panic("the path's own spans have all the settings that are needed"))
+}
+
+// Like `layers`, but no element other than a new span is inside one of lower priority. Returns none
+// if the character's values can't be kept that way.
+pub fn by_priority(schema: Schema, edit elements: Elements, path: [Size]) -> List<Layer>? {
+  style = Style(elements, path)
+  var whole = whole_layers(elements, path)
+  whole.sort_by(layer => -i128(elements.all[layer.element].priority))
+  if style.spans_inside(schema, edit elements, whole) is some(spans) { return whole + spans }
+
+  // No span can bring the values back, so the elements that moved inward have to give them.
+  top = try whole
+    .map(layer => elements.all[layer.element])
+    .first_where(each => not each.values.is_empty())?.priority
+  var moved = Set<Size>()
+  for edit layer in whole {
+    element = elements.all[layer.element]
+    if element.priority < top and element.mark.kind != "a" and schema.replaces(element.mark) {
+      layer.element =
+        elements.id_with(schema, layer.element, style.overriding(element.declarations()))
+      moved.add(layer.element)
+    }
+  }
+
+  whole.sort_by(layer => (-i128(elements.all[layer.element].priority), moved.has(layer.element)))
+  whole + try style.spans_inside(schema, edit elements, whole)
+}
+
+// Returns the elements that aren't taken apart.
+fn whole_layers(elements: Elements, path: [Size]) -> List<Layer> {
   var whole = List<Layer>()
   for at, element in path {
     if not elements.all[element].is_plain { whole.push(Layer { element, sources: [at] }) }
   }
 
-  spans = Style(elements, path).spans_inside(schema, edit elements, whole)
-  whole + (spans else panic("the path's own spans have all the settings that are needed"))
+  whole
 }
 
 // A property's innermost value. `order` counts the values before it in the path, and `source` is

@@ -17,25 +17,28 @@ pub data Slot {
   // The blocks that it belongs to, and those that it has to be inside.
   blocks: List<Size>,
   outer_blocks: List<Size>,
+  // Whether it has to be inside an element of lower priority, where `by_priority` may free it.
+  is_confined: Bool,
   // The positions in the path of the input's wrappers that it stands for.
   sources: List<Size>,
 }
 
 // What's made of a *path*, which lists the input's elements that apply to a character, outermost
 // first. A slot comes after those that it has to be inside.
-pub data Look { slots: List<Slot>, block_count: Size }
+pub data Look { path: List<Size>, slots: List<Slot>, block_count: Size }
 
 // Most text shares its path with other text, so each path's look is kept.
 pub type Looks {
   pub readonly all: List<Look>,
   by_path: Map<List<Size>, Size>,
+  reordered: Map<Size, Size?>,
   // The numbers that stand for identities, and for sets of them.
   identities: Map<(Size, List<Size>, Size), Size>,
   sets: Map<List<Size>, Size>,
 }
 
 pub fn Looks.new() -> Looks {
-  Looks { all: [], by_path: Map(), identities: Map(), sets: Map() }
+  Looks { all: [], by_path: Map(), reordered: Map(), identities: Map(), sets: Map() }
 }
 
 pub fn Looks.identity_count(self) -> Size { @identities.size }
@@ -44,21 +47,35 @@ pub fn Looks.identity_count(self) -> Size { @identities.size }
 pub fn Looks.of_path(edit self, schema: Schema, edit elements: Elements, path: [Size]) -> Size {
   if @by_path.get(path) is some(index) { return index }
   needed = layers.layers(schema, edit elements, path)
-  index = @add(elements, needed)
+  index = @add(elements, path, needed)
   @by_path[copy path] = index
   index
 }
 
+// Returns a look with the same values in which no slot is confined, if there is one.
+pub fn Looks.by_priority(edit self, schema: Schema, edit elements: Elements, look: Size) -> Size? {
+  if @reordered.get(look) is some(known) { return known }
+  path = copy @all[look].path
+  var index: Size? = none
+  if layers.by_priority(schema, edit elements, path) is some(needed) {
+    index = @add(elements, path, needed)
+  }
+
+  @reordered[look] = index
+  index
+}
+
 // `outer` is the block before, and the number that stands for the set of its members.
-type Block { value: Str, members: List<Size>, outer: (Size, Size)? }
+type Block { value: Str, members: List<Size>, least_priority: Int, outer: (Size, Size)? }
 
 // Adds the look that keeps the order of those layers that disagree.
-fn Looks.add(edit self, elements: Elements, nested: [Layer]) -> Size {
+fn Looks.add(edit self, elements: Elements, path: [Size], nested: [Layer]) -> Size {
   var slots = List<Slot>(), blocks = List<Block>(), innermost = Map<Text, Size>()
   var repeats = Map<(Size, List<Size>), Int>()  // These tell the levels of a stacking mark apart.
   for layer in nested {
+    element = elements.all[layer.element]
     var own = List<Size>()
-    for name, value in elements.all[layer.element].values {
+    for name, value in element.values {
       last = innermost.get(name)
       if last is some(block) and blocks[block].value == value {
         own.push(block)
@@ -68,7 +85,7 @@ fn Looks.add(edit self, elements: Elements, nested: [Layer]) -> Size {
       outer = last.map(block => (block, number_of(edit @sets, blocks[block].members.sorted())))
       own.push(blocks.size)
       innermost[name] = blocks.size
-      blocks.push(Block { value, members: [], outer })
+      blocks.push(Block { value, members: [], least_priority: element.priority, outer })
     }
 
     outers = own.filter_map(block => blocks[block].outer)
@@ -76,17 +93,23 @@ fn Looks.add(edit self, elements: Elements, nested: [Layer]) -> Size {
     edit level = repeats.get_or_insert((layer.element, outer_sets), 0)
     level += 1
     identity = number_of(edit @identities, (layer.element, outer_sets, level))
-    for block in own { blocks[block].members.push(identity) }
+    for block in own {
+      blocks[block].members.push(identity)
+      blocks[block].least_priority = min(blocks[block].least_priority, element.priority)
+    }
+
     slots.push(Slot {
       element: layer.element,
       identity,
       blocks: own,
       outer_blocks: outers.map(outer => outer.0),
+      is_confined: not element.is_plain
+        and outers.any(outer => blocks[outer.0].least_priority < element.priority),
       sources: layer.sources,
     })
   }
 
-  @all.push(Look { slots, block_count: blocks.size })
+  @all.push(Look { path, slots, block_count: blocks.size })
   @all.size - 1
 }
 

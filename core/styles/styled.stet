@@ -22,6 +22,7 @@ type Document {
 pub fn tidy(schema: Schema, nodes: [Node]) -> (List<Node>, Counts) fails UnknownKind {
   var document = read_document(schema, nodes)
   var plan = document.find_stretches()
+  while document.free_broken_elements(schema, plan) { plan = document.find_stretches() }
   layout.place_all(edit plan.stretches, plan.covering)
   document.build(schema, plan)
 }
@@ -112,6 +113,53 @@ fn Document.find_stretches(self) -> Layout {
   }
 
   Layout { stretches, covering }
+}
+
+// Where an element would be split to stay inside one of lower priority, this moves it outside
+// instead. Returns whether it moved any, which it does at most once for each leaf.
+fn Document.free_broken_elements(edit self, schema: Schema, plan: Layout) -> Bool {
+  if not @looks.all.any(look => look.slots.any(slot => slot.is_confined)) { return false }
+  broken = @broken_stretches(plan)
+  var has_moved = false
+  for at in 0..@leaves.size {
+    look = @leaves[at].look
+    var is_stuck = false
+    for index, slot in @looks.all[look].slots {
+      if slot.is_confined and broken.has(plan.covering[at][index]) { is_stuck = true }
+    }
+
+    if is_stuck and @looks.by_priority(schema, edit @elements, look) is some(freed) {
+      @leaves[at].look = freed
+      has_moved = true
+    }
+  }
+
+  has_moved
+}
+
+// Returns the stretches that meet another of the same element.
+fn Document.broken_stretches(self, plan: Layout) -> Set<Size> {
+  var element_of = List<Size>.filled(plan.stretches.size, 0)
+  for at, leaf in @leaves {
+    for index, slot in @looks.all[leaf.look].slots {
+      element_of[plan.covering[at][index]] = slot.element
+    }
+  }
+
+  var starts = Set<(Size, Size)>(), ends = Set<(Size, Size)>(), broken = Set<Size>()
+  for index, stretch in plan.stretches {
+    starts.add((element_of[index], stretch.start))
+    ends.add((element_of[index], stretch.end))
+  }
+
+  for index, stretch in plan.stretches {
+    element = element_of[index]
+    if ends.has((element, stretch.start)) or starts.has((element, stretch.end)) {
+      broken.add(index)
+    }
+  }
+
+  broken
 }
 
 // A wrapper of the output, which lasts up to the leaf at `end`. It's counted with the stretch of
