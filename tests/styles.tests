@@ -262,3 +262,22 @@ test "with no such span, the element takes the link's value, unless it accumulat
   ]))
   check_unchanged(source, schema_of([], [Kind { name: "b[color]", nesting: :accumulates }]))
 }
+
+test "a span with other attributes keeps them, and loses a value that a span overrides" {
+  schema = schema_of(["span[class color]", "span[color]"])
+  check(
+    `<span class="c" style="color:red"><span style="color:blue">x</span></span>`,
+    `<span class="c" style="color:blue">x</span>`,
+    Counts { redundant: 1 },
+    schema,
+  )
+
+  check_unchanged(`<span class="c" style="color:red">1` + blue_link + "2</a>3</span>", schema)
+}
+
+test "a span with other attributes isn't split by a span of lower priority" {
+  check_unchanged(
+    `<span class="c" style="color:red">1<span style="color:blue">2</span>3</span>`,
+    schema_of(["span[color]"], [Kind { name: "span[class color]", priority: 1 }]),
+  )
+}

@@ -13,8 +13,9 @@ pub data Layer { element: Size, sources: List<Size> }
 
 // Returns the layers for a path, outermost first.
 pub fn layers(schema: Schema, edit elements: Elements, path: [Size]) -> List<Layer> {
-  whole = whole_layers(elements, path)
-  spans = Style(elements, path).spans_inside(schema, edit elements, whole)
+  style = Style(elements, path)
+  whole = style.whole_layers(schema, edit elements, path)
+  spans = style.spans_inside(schema, edit elements, whole)
   whole + (spans else panic("the path's own spans have all the settings that are needed"))
 }
 
@@ -22,7 +23,7 @@ pub fn layers(schema: Schema, edit elements: Elements, path: [Size]) -> List<Lay
 // if the character's values can't be kept that way.
 pub fn by_priority(schema: Schema, edit elements: Elements, path: [Size]) -> List<Layer>? {
   style = Style(elements, path)
-  var whole = whole_layers(elements, path)
+  var whole = style.whole_layers(schema, edit elements, path)
   whole.sort_by(layer => -i128(elements.all[layer.element].priority))
   if style.spans_inside(schema, edit elements, whole) is some(spans) { return whole + spans }
 
@@ -35,23 +36,13 @@ pub fn by_priority(schema: Schema, edit elements: Elements, path: [Size]) -> Lis
     element = elements.all[layer.element]
     if element.priority < top and element.mark.kind != "a" and schema.replaces(element.mark) {
       layer.element =
-        elements.id_with(schema, layer.element, style.overriding(element.declarations()))
+        elements.id_with(schema, layer.element, style.overriding(element.declarations(), _ => true))
       moved.add(layer.element)
     }
   }
 
   whole.sort_by(layer => (-i128(elements.all[layer.element].priority), moved.has(layer.element)))
   whole + try style.spans_inside(schema, edit elements, whole)
-}
-
-// Returns the elements that aren't taken apart.
-fn whole_layers(elements: Elements, path: [Size]) -> List<Layer> {
-  var whole = List<Layer>()
-  for at, element in path {
-    if not elements.all[element].is_plain { whole.push(Layer { element, sources: [at] }) }
-  }
-
-  whole
 }
 
 // A property's innermost value. `order` counts the values before it in the path, and `source` is
@@ -93,6 +84,35 @@ fn Style.new(elements: Elements, path: [Size]) -> Style {
   }
 
   Style { winners, compounds }
+}
+
+// Returns the elements that aren't taken apart. A span among them takes the values of the plain
+// spans that override it, unless its priority says that they mustn't split it.
+fn Style.whole_layers(self, schema: Schema, edit elements: Elements, path: [Size]) -> List<Layer> {
+  // A value is only taken where nothing else will set the property. Written twice, a relative value
+  // such as 2em would count twice.
+  var whole = List<Layer>(), setters = Map<Text, Int>()
+  for _, compound in @compounds {
+    for declaration in compound.setting.declarations { setters.increment(declaration.name) }
+  }
+
+  for at, id in path {
+    if elements.all[id].is_plain { continue }
+    whole.push(Layer { element: id, sources: [at] })
+    for name, _ in elements.all[id].values { setters.increment(name) }
+  }
+
+  for edit layer in whole {
+    element = elements.all[layer.element]
+    if element.mark.kind.starts_with("span[")
+        and schema.replaces(element.mark)
+        and elements.plain_kinds.all(kind => kind.priority >= element.priority) {
+      declarations = @overriding(element.declarations(), name => setters.get(name) == 1)
+      layer.element = elements.id_with(schema, layer.element, declarations)
+    }
+  }
+
+  whole
 }
 
 // Returns the spans that give the character its values if they go inside `whole`, or none if the
@@ -139,19 +159,32 @@ fn Style.winner(self, name: Str) -> read Winner {
 }
 
 fn Style.declarations(self, key: Str) -> List<Declaration> {
-  if @compounds.get(key) is some(compound) { return @overriding(compound.setting.declarations) }
+  if @compounds.get(key) is some(compound) {
+    return @overriding(compound.setting.declarations, _ => true)
+  }
+
   [Declaration { name: key, value: @winner(key).value }]
 }
 
-// Gives each of `declarations` its winning value. Those that change go last, since they came from
-// further in, and a shorthand would otherwise undo them.
-fn Style.overriding(self, declarations: [Declaration]) -> List<Declaration> {
+// Gives each of `declarations` that may change its winning value. Those that do change go last,
+// since they came from further in, and a shorthand would otherwise undo them.
+fn Style.overriding(
+  self,
+  declarations: [Declaration],
+  may_change: fn(Str) -> Bool,
+) -> List<Declaration> {
   values = css.values(declarations)
-  kept = declarations.filter(each => values.get(each.name) == @winner(each.name).value)
-  changed = declarations.filter(each => values.get(each.name) != @winner(each.name).value)
-  kept + changed
-    .sorted_by(each => @winner(each.name).order)
-    .map(each => Declaration { name: each.name, value: @winner(each.name).value })
+  var kept = List<Declaration>(), changed = List<Declaration>()
+  for declaration in declarations {
+    value = @winner(declaration.name).value
+    if values.get(declaration.name) != value and may_change(declaration.name) {
+      changed.push(Declaration { name: declaration.name, value })
+    } else {
+      kept.push(declaration)
+    }
+  }
+
+  kept + changed.sorted_by(each => @winner(each.name).order)
 }
 
 // Returns the sources that each new span stands for. A source is credited just once, to the first
