@@ -3,7 +3,7 @@
 
 import html
 import random
-import tidyinline { Counts, Kind, Schema }
+import tidyinline { Counts, Kind, Nesting, Schema }
 import tidyinline/inline_html
 
 // Every set of three properties.
@@ -133,20 +133,35 @@ fn for_drawn_paragraphs<E>(check: fn([Kind], Str) fails E) fails E {
 
 test "every character keeps its values, and its link's attributes" {
   set_time_limit(120s)
-  for_drawn_paragraphs((kinds, source) => {
-    (before, after) = (cells(source), cells(tidied(kinds, source).html))
-    expect after.map(cell => (cell.content, cell.values(), cell.link()))
-      == before.map(cell => (cell.content, cell.values(), cell.link()))
-  })
+  for_drawn_paragraphs(check_values)
+}
+
+fn check_values(kinds: [Kind], source: Str) {
+  (before, after) = (cells(source), cells(tidied(kinds, source).html))
+  expect after.map(cell => (cell.content, cell.values(), cell.link()))
+    == before.map(cell => (cell.content, cell.values(), cell.link()))
 }
 
 test "the result is accepted and tidy, and the counts account for every wrapper" {
   set_time_limit(120s)
-  for_drawn_paragraphs((kinds, source) => {
-    once = tidied(kinds, source)
-    expect tidied(kinds, once.html) == inline_html.Tidied { html: once.html, counts: Counts {} }
-    expect source.count("</") - once.counts.removed() + once.counts.split == once.html.count("</")
-  })
+  for_drawn_paragraphs(check_tidy)
+}
+
+fn check_tidy(kinds: [Kind], source: Str) {
+  once = tidied(kinds, source)
+  expect tidied(kinds, once.html) == inline_html.Tidied { html: once.html, counts: Counts {} }
+  expect source.count("</") - once.counts.removed() + once.counts.split == once.html.count("</")
+
+  // No neighbors could be merged.
+  var open = List<html.Tag>(), just_closed: html.Tag? = none
+  for token in html.tokenizer(once.html) {
+    if token is :start(tag) and tag.name != "br" {
+      expect just_closed?.name != tag.name or just_closed?.attributes != tag.attributes
+      open.push(tag)
+    }
+
+    just_closed = if token is :end(_) { open.pop() } else { none }
+  }
 }
 
 test "a link is whole" {
@@ -197,4 +212,67 @@ fn respanned(cell: Cell, kinds: [Kind], edit rng: random.Rng) -> Text {
   }
 
   output
+}
+
+// Draws a schema with priorities, shorthands and repeated properties, and kinds that accumulate or
+// stack.
+fn odd_kinds(edit rng: random.Rng) -> List<Kind> {
+  var kinds = drawn_kinds(edit rng)
+  for name in [
+    "span[font]",
+    "span[font-size]",
+    "span[font font-size]",
+    "span[color font font-size]",
+    "span[color font-size]",
+    "span[color color]",
+    "s[font font-size]",
+  ] {
+    if rng.below(3) == 0 { kinds.push(Kind { name }) }
+  }
+
+  for edit kind in kinds {
+    if rng.below(4) == 0 { kind.priority = rng.below(4) - 1 }
+    if rng.below(8) == 0 { kind.nesting = Nesting.all[rng.below(3)] }
+  }
+
+  kinds
+}
+
+test "the values are kept and the result is tidy, whatever else a schema says" {
+  set_time_limit(120s)
+  var rng = random.new(3)
+  for _ in 0..4000 {
+    var kinds = odd_kinds(edit rng)
+    source = drawn_paragraph(kinds, edit rng)
+    check_values(kinds, source)
+    check_tidy(kinds, source)
+
+    // An exclusion takes values away, as it's meant to.
+    (first, second) = (rng.below(kinds.size), rng.below(kinds.size))
+    if first != second { kinds[first].excludes.push(kinds[second].name) }
+    check_tidy(kinds, source)
+  }
+}
+
+test "elements other than spans are kept as they are, given a kind of span for each property" {
+  set_time_limit(120s)
+  for_drawn_paragraphs((drawn, source) => {
+    var kinds = copy drawn
+    for name in ["color", "opacity", "width"] { kinds.push_unique(Kind { name: "span[{name}]" }) }
+    expect cells(tidied(kinds, source).html).map(cell => cell.others())
+      == cells(source).map(cell => cell.others())
+  })
+}
+
+// The elements other than spans that apply. Of those that set the same properties, the inner one
+// does.
+fn Cell.others(self) -> Map<(Text, List<Text>), List<(Text, Text)>> {
+  var others = Map<(Text, List<Text>), List<(Text, Text)>>()
+  for tag in @around {
+    if tag.name != "span" {
+      others[(tag.name, declared(tag).map(pair => pair.0).sorted())] = tag.attributes
+    }
+  }
+
+  others
 }
