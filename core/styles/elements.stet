@@ -42,11 +42,19 @@ pub type Elements {
   pub readonly all: List<Element>,
   pub readonly plain_kinds: List<SpanKind>,
   ids: Map<Text, Size>,
+  // The answers of `id_of_span` and `join`, which are asked the same again and again.
+  spans: Map<List<Declaration>, Size>,
   joins: Map<List<Size>, List<(Size, List<Size>)>>,
 }
 
 pub fn Elements.new(schema: Schema) -> Elements {
-  Elements { all: [], plain_kinds: span_kinds.plain_kinds(schema), ids: Map(), joins: Map() }
+  Elements {
+    all: [],
+    plain_kinds: span_kinds.plain_kinds(schema),
+    ids: Map(),
+    spans: Map(),
+    joins: Map(),
+  }
 }
 
 pub fn Elements.id_of_mark(edit self, schema: Schema, mark: Mark) -> Size fails UnknownKind {
@@ -61,7 +69,10 @@ pub fn Elements.id_of_mark(edit self, schema: Schema, mark: Mark) -> Size fails 
 }
 
 pub fn Elements.id_of_span(edit self, schema: Schema, declarations: [Declaration]) -> Size {
-  @id_of(schema, restyled(html.Tag { name: "span" }, declarations))
+  if @spans.get(declarations) is some(id) { return id }
+  id = @id_of(schema, restyled(html.Tag { name: "span" }, declarations))
+  @spans[copy declarations] = id
+  id
 }
 
 // Returns an element with other values for the same properties, or itself if none differs.
