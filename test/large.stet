@@ -22,6 +22,45 @@ fn main() {
 
   pyramid = "<small>x".repeat(2000) + "</small>x".repeat(2000)
   check("two thousand marks on a character", pyramid, pyramid, Counts {})
+
+  check_styles()
+}
+
+fn check_styles() {
+  (red, blue) = (`<span style="color:red">`, `<span style="color:blue;font-size:12px">`)
+  check(
+    "400,000 spans to regroup",
+    "{blue}{red}x</span></span> ".repeat(200_000),
+    `<span style="color:red;font-size:12px">x</span> `.repeat(200_000),
+    Counts { merged: 200_000 },
+  )
+
+  check(
+    "a million spans deep",
+    "{red}{blue}x".repeat(500_000),
+    "{blue}{"x".repeat(500_000)}</span>",
+    Counts { redundant: 500_000, merged: 499_999 },
+  )
+
+  colors = List
+    .filled_by(100_000, n => "<span style=\"color:#{n.hex(6)};font-size:{n}px\">x</span>")
+    .join("")
+  check("100,000 different styles", colors, colors, Counts {})
+
+  (bold, link) = (`<b style="color:blue">`, `<a href="x" style="color:red">`)
+  check(
+    "a link in 200,000 pieces",
+    "{bold}{link}1</a></b>{link}2</a>".repeat(100_000),
+    link + "{bold}{red}1</span></b>2".repeat(100_000) + "</a>",
+    Counts { merged: 199_999, split: 100_000 },
+  )
+
+  long_value = "<span style=\"color:{"x".repeat(100_000)}\">{"<b>1</b>2".repeat(20_000)}</span>"
+  check("a huge value around many runs", long_value, long_value, Counts {})
+
+  pyramid =
+    `<small style="color:red">x<small style="color:blue">x`.repeat(500) + "</small>x".repeat(1000)
+  check("a thousand values on a character", pyramid, pyramid, Counts {})
 }
 
 fn check(case: Str, source: Str, expected: Str, counts: Counts) {
@@ -30,6 +69,11 @@ fn check(case: Str, source: Str, expected: Str, counts: Counts) {
     Kind { name: "b" },
     Kind { name: "i" },
     Kind { name: "small", nesting: :stacks },
+    Kind { name: "b[color]" },
+    Kind { name: "small[color]", nesting: :stacks },
+    Kind { name: "span[color]" },
+    Kind { name: "span[font-size]" },
+    Kind { name: "span[color font-size]" },
   ])
 
   started = Clock.monotonic()
