@@ -1,11 +1,24 @@
 # Notes
 
 ## Open questions about the spec
+- **Is a span that sets `font` and `font-size` the same as two nested spans that do?** No. In one
+  span their order decides the look, so they stay together in that order, as do repeats of one
+  property. On different spans they aren't compared, and aren't joined. That's an exception to rule 8.
+- **Is a span with other attributes, such as a class, regrouped?** No, since its style has to go on
+  overriding its class. Nor is a span whose kind is in an exclusion, accumulates or stacks, or sets
+  all the properties of one that does, or a span that sets a `--Property` with capitals. These are
+  exceptions to rule 8 too. Unless it accumulates or stacks, such a span does take the value of a
+  regrouped span inside it, if no other element sets that property and no kind of regrouped span has
+  a lower priority. Otherwise its overridden value stays in the HTML.
+- **What if keeping a style's value means splitting the higher priority?** Rules 3 and 7 can clash,
+  and then the value wins. A span is split to stay inside an element that it overrides. Any other
+  element stays whole, and a span brings its value back, or else the elements that moved inside it
+  take that value. If they're links, accumulate or stack, they can't, and it's split.
 - **Which of two marks that exclude each other wins?** The inner one, as in CSS. The outer one stays
   off even where a third mark, further in, overrides the inner one.
 - **What does it mean to accumulate?** It could mean that different values apply together (two
   comments), or that repeats add up (small inside small). A kind can ask for either. In both, the
-  order of the wrappers isn't part of the formatting, so tidying may change it.
+  order of the wrappers isn't part of the formatting, so tidying may change it, but see rule 7.
 - **What if the longer mark has the lower priority?** If it holds the other entirely, it goes
   outside, and neither is split. If they cross, priority decides, and the longer one is split.
 - **What is markup?** A tree of text and wrappers. Inline HTML can be tidied too, through that tree.
@@ -15,8 +28,14 @@
 2. Two inputs with the same text and formatting give me identical trees.
 3. Where marks overlap, the one with the higher priority for staying whole is never the one split.
 4. Nothing is left to tidy: no empty or redundant wrapper, and no neighbors that could be merged.
-5. A mark that lasts longer is on the outside, unless that would take another split or break rule 3.
+5. A mark that lasts longer is on the outside, unless that would take another split, or break rule 3 or 7.
 6. The counts account for every wrapper, and are all zero if my markup was tidy already.
+7. In HTML, every character keeps the innermost value of each style property. A link keeps its
+   attributes. A span's overridden property isn't formatting, but the order of two other elements
+   that give a property different values is.
+8. Spans that give the same text the same values come back identical, however they were nested or
+   grouped, and a span that's tidy alone stays one span.
+9. Tidied HTML is accepted by the same schema, and tidying it again changes and counts nothing.
 
 ## Other rules
 - A mark's length is counted in Unicode code points, and an atom counts as one.
@@ -32,6 +51,15 @@
 - In HTML, misnested tags are read as the HTML standard says, except that any number of identical
   elements can be reopened, where it allows three. `</p>` is an empty `p`, and `</br>` is a `br`.
 - HTML comes back with lowercase names, sorted attributes in double quotes, and one spelling for each
-  character. Attribute values are compared exactly, so `color:red` isn't merged with `color: red`.
+  character. Attribute values are compared exactly, except for a span's style.
+- A span's style comes back as `name:value;name:value`, sorted, with lowercase names apart from
+  `--custom` ones. Spaces and comments around names and values are dropped, as are parts with no
+  colon, and an open quote or bracket is closed. Values are compared exactly, so `red` isn't `RED`.
+- Each of a span's properties is a mark of its own where the schema allows, so a value that
+  neighboring spans share goes around them, even if that adds a wrapper. Where kinds of different
+  priorities could give a character its values, the highest is used.
+- A span is dropped where a link or another element gives the text the same value.
+- An element other than a span replaces one of its own kind, even if one has an attribute where the
+  other has a property, as `<font color>` does inside `<font style="color:…">`.
 - An HTML comment is kept, as an atom, so a wrapper around one isn't empty. A doctype or a CDATA
   section becomes a comment.

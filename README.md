@@ -52,15 +52,41 @@ call fails with `UnknownKind` if a mark's kind isn't in the schema. demo/main.st
 
 A mark that holds another entirely goes outside it, whatever their priorities. Where marks of equal
 priority cross, the shorter is split. Formatting is *which* marks apply, and not their order, so if
-two kinds override each other where you display them, say so with `excludes`.
+two kinds override each other where you display them, say so with `excludes`. HTML's style
+properties don't need that (see below).
 
 In HTML, an element's kind is its name, with the sorted names of any attributes and CSS properties
 that it sets: `b`, `span[color]`, `span[class lang]`. A link is always just `a`. Void elements and
 comments are atoms. Pass it inline content, such as the inside of a paragraph. It isn't a sanitizer.
 
 There's no limit on size or depth, and 10 MB of HTML with a million wrappers takes about a second.
-The cost is the number of runs of text times the size of the marks on each, so it's quadratic if
-thousands of different or stacking marks apply at once.
+So do 100,000 different styles. The cost is the number of runs of text times the size of the marks
+on each, so it's quadratic if thousands of different or stacking marks apply at once.
+
+## Styles in HTML
+
+Where nested elements set the same property in their `style` attributes, each character keeps the
+innermost value, and the outer elements' other properties. That comes before putting the longer mark
+outside. Spans lose their overridden properties, and are regrouped:
+
+```html
+<span style="color:blue;font-size:12px"><span style="color:red">x</span></span>
+<span style="color:red;font-size:12px">x</span>   <!-- the same, tidied -->
+```
+
+**The kinds that a schema needs.** Declare the kind of each element in your input, such as
+`span[color font-size]` or `b[color]`, with no exclusions between them. A link is `a` whatever its
+style. The result only has kinds that you declared, so nothing more is required. But also declare a
+kind of span for each single property, such as `span[color]` and `span[font-size]`. Without those:
+- A span that can't drop an overridden property repeats the winning value, so a relative one such as
+  `2em` counts twice.
+- An element such as `b[color]` that has to move inside a link takes the link's value.
+
+**The limit.** Only properties of the same name are compared. Other ways to override are the
+schema's job, with `excludes`: `b` against `font-weight`, `font` against `font-size` on different
+elements, a class, or a link's default color. An exclusion drops the whole outer element, and spans
+of a kind that's in one aren't regrouped. An overridden value is dropped even if the inner one is
+relative to it, or shows along with it, so declare such kinds to stack or accumulate.
 
 ## What's proved
 
@@ -85,5 +111,8 @@ tested.
   checked against a plain model, on generated trees and on every placement of four marks on four
   characters (tests/rules.tests).
 - Reading and writing HTML, and very large input (test/large.stet).
+- All of tidying HTML that has a `style` attribute, since it doesn't go through `tidyinline.tidy`.
+  On drawn paragraphs and schemas, each character keeps its values, links stay whole, regrouped
+  spans come back identical, and the result is accepted and tidy (tests/style_rules.tests).
 - That calls don't panic. The proofs cover calls that return, and some indexes are checked at run
   time.

@@ -15,6 +15,8 @@ pub data Tidied { html: Text, counts: Counts }
 // Each element is a mark, and its attributes are the value. Its kind is its name, followed by the
 // sorted names of any attributes and CSS properties that it sets, as in `b`, `span[color]` and
 // `span[class lang]`. A link is always just `a`. Void elements and comments are atoms.
+//
+// Each character keeps the innermost value of each property that style attributes give it.
 pub fn tidy(schema: Schema, source: Str) -> Tidied fails UnknownKind {
   parsed = parse(source)
   if parsed.has_styles {
