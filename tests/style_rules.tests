@@ -3,7 +3,7 @@
 
 import html
 import random
-import tidyinline { Counts, Kind, Nesting, Schema }
+import tidyinline { Counts, Kind, Nesting, Schema, UnknownKind }
 import tidyinline/inline_html
 
 // Every set of three properties.
@@ -275,4 +275,35 @@ fn Cell.others(self) -> Map<(Text, List<Text>), List<(Text, Text)>> {
   }
 
   others
+}
+
+const style_scraps =
+  `a:|a:|b:|a-b:|--A:|--a:|-x-a:|all:|1|2|;|;|;|:| |'|&quot;|\|(|)|url(|/*|*/|!important|é|&#13;`
+
+test "styles of any spelling are tidy after one pass" {
+  set_time_limit(120s)
+  scraps = style_scraps.split('|').list()
+  var rng = random.new(4)
+  for _ in 0..3000 {
+    var source = "", kinds: List<Kind> = [Kind { name: "a", priority: 1 }]
+    for _ in 0..rng.below(8) {
+      name = ["span", "span", "span", "b", "a"][rng.below(5)]
+      style = List.filled_by(rng.below(7), _ => scraps[rng.below(scraps.size)]).join("")
+      source.add("<{name} style=\"{style}\">")
+      source.add(["", "x", "x</{name}>"][rng.below(3)])
+    }
+
+    // Each kind is declared when it's refused.
+    loop {
+      _ = tidied(kinds, source) catch UnknownKind { name } {
+        kinds.push(Kind { name })
+        continue
+      }
+
+      break
+    }
+
+    once = tidied(kinds, source).html
+    expect tidied(kinds, once) == inline_html.Tidied { html: once, counts: Counts {} }
+  }
 }
