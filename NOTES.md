@@ -3,7 +3,8 @@
 ## Open questions about the spec
 - **Is a span that sets `font` and `font-size` the same as two nested spans that do?** No. In one
   span their order decides the look, so they stay together in that order, as do repeats of one
-  property. On different spans they aren't compared, and aren't joined. That's an exception to rule 8.
+  property. On different spans they aren't compared, and aren't joined. That's an exception to rule
+  8.
 - **Is a span with other attributes, such as a class, regrouped?** No, since its style has to go on
   overriding its class. Nor is a span whose kind is in an exclusion, accumulates or stacks, or sets
   all the properties of one that does, or a span that sets a `--Property` with capitals. These are
@@ -28,7 +29,8 @@
 2. Two inputs with the same text and formatting give me identical trees.
 3. Where marks overlap, the one with the higher priority for staying whole is never the one split.
 4. Nothing is left to tidy: no empty or redundant wrapper, and no neighbors that could be merged.
-5. A mark that lasts longer is on the outside, unless that would take another split, or break rule 3 or 7.
+5. A mark that lasts longer is on the outside, unless that would take another split, or break rule 3
+   or 7.
 6. The counts account for every wrapper, and are all zero if my markup was tidy already.
 7. In HTML, every character keeps the innermost value of each style property. A link keeps its
    attributes. A span's overridden property isn't formatting, but the order of two other elements
@@ -50,8 +52,8 @@
   Reordering wrappers isn't counted, so zero counts don't mean that the tree is unchanged.
 - In HTML, misnested tags are read as the HTML standard says, except that any number of identical
   elements can be reopened, where it allows three. `</p>` is an empty `p`, and `</br>` is a `br`.
-- HTML comes back with lowercase names, sorted attributes in double quotes, and one spelling for each
-  character. Attribute values are compared exactly, except for a span's style.
+- HTML comes back with lowercase names, sorted attributes in double quotes, and one spelling for
+  each character. Attribute values are compared exactly, except for a span's style.
 - A span's style comes back as `name:value;name:value`, sorted, with lowercase names apart from
   `--custom` ones. Spaces and comments around names and values are dropped, as are parts with no
   colon, and an open quote or bracket is closed. Values are compared exactly, so `red` isn't `RED`.
@@ -59,7 +61,7 @@
   neighboring spans share goes around them, even if that adds a wrapper. Where kinds of different
   priorities could give a character its values, the highest is used.
 - A span is dropped where a link or another element gives the text the same value.
-- An element other than a span replaces one of its own kind, even if one has an attribute where the
-  other has a property, as `<font color>` does inside `<font style="color:…">`.
+- Despite rule 7, an element other than a span replaces one of its own kind, even if one has an
+  attribute where the other has a property, as `<font color>` does inside `<font style="color:…">`.
 - An HTML comment is kept, as an atom, so a wrapper around one isn't empty. A doctype or a CDATA
   section becomes a comment.
