@@ -39,12 +39,22 @@ pub UnknownKind is Shown {
 pub type Schema { kinds: Map<Text, Kind> }
 
 pub fn Schema.new(kinds: [Kind]) -> Schema fails SchemaError | UnknownKind {
+  claim succeeds == are_valid(kinds)
+
   // The schema has just the kinds that were declared.
-  claim if succeeds { kinds.all(kind => result.kinds.get(kind.name) == kind) }
+  claim if succeeds { kinds.all(kind => result.declared(kind.name) == kind) }
   claim if succeeds { result.kinds.size == kinds.size }
 
   var by_name = Map<Text, Kind>()
-  for kind in kinds {
+  for done, kind in kinds {
+    invariant every name: Text {
+      by_name.has(name) == kinds[..done].any(each => each.name == name)
+    }
+
+    invariant every at in 0..done {
+      every earlier in 0..at { kinds[earlier].name != kinds[at].name }
+    }
+
     if by_name.has(kind.name) { fail SchemaError.declared_twice(kind.name) }
     if kind.nesting != :replaces and kind.excludes.has(kind.name) {
       fail SchemaError.accumulates_and_excludes_itself(kind.name)
@@ -61,6 +71,16 @@ pub fn Schema.new(kinds: [Kind]) -> Schema fails SchemaError | UnknownKind {
 
   Schema { kinds: by_name }
 }
+
+pub spec fn are_valid(kinds: [Kind]) -> Bool {
+  every at, kind in kinds {
+    (every earlier in 0..at { kinds[earlier].name != kind.name })
+      and (kind.nesting == :replaces or not kind.excludes.has(kind.name))
+      and every name in kind.excludes { kinds.any(other => other.name == name) }
+  }
+}
+
+pub spec fn Schema.declared(self, name: Text) -> Kind? { @kinds.get(name) }
 
 internal fn Schema.all(self) -> List<Kind> { @kinds.values() }
 

@@ -2,7 +2,8 @@
 //
 // A mark's *profile* lists a tree's content in order, with the number of times that the mark
 // applies to each byte and atom. Two trees have the same text and formatting if every mark's
-// profiles match.
+// profiles match. The definitions read what the user declared, and call none of the schema's own
+// lookups, so a slip in one of those can't change them too.
 
 import ./kinds { Schema }
 import ./tree { Mark, Node }
@@ -34,11 +35,20 @@ pub spec fn text_profile(bytes: [u8], times: Int) -> [Cell] {
 }
 
 pub spec fn times_inside(schema: Schema, mark: Mark, wrapper: Mark, times: Int) -> Int {
-  if wrapper == mark {
-    return if schema.stacks(mark) { times + 1 } else { 1 }
+  if wrapper.kind != mark.kind {
+    is_excluded = excludes(schema, mark, wrapper) or excludes(schema, wrapper, mark)
+    return if is_excluded { 0 } else { times }
   }
 
-  if schema.clash(mark, wrapper) { 0 } else { times }
+  match schema.declared(mark.kind)?.nesting {
+    some(:replaces) => if wrapper == mark { 1 } else { 0 }
+    some(:stacks) => if wrapper == mark { times + 1 } else { times }
+    some(:accumulates) | none => if wrapper == mark { 1 } else { times }
+  }
+}
+
+pub spec fn excludes(schema: Schema, mark: Mark, other: Mark) -> Bool {
+  schema.declared(mark.kind) is some(kind) and kind.excludes.has(other.kind)
 }
 
 pub spec fn all_declared(schema: Schema, nodes: [Node]) -> Bool {
@@ -47,12 +57,13 @@ pub spec fn all_declared(schema: Schema, nodes: [Node]) -> Bool {
 
 pub spec fn is_declared(schema: Schema, node: Node) -> Bool {
   :wrapper(mark, children) = node else return true
-  schema.knows(mark) and children.all(child => is_declared(schema, child))
+  schema.declared(mark.kind) is not none and children.all(child => is_declared(schema, child))
 }
 
 pub spec fn times_in(marks: [read Mark], mark: Mark) -> Int { marks.count(each => each == mark) }
 
-// Whether all these marks can apply at once, in whatever order they're nested.
+// Whether all these marks can apply at once, in whatever order they're nested. This is only a step
+// in the proofs, so it can use the code's lookups.
 pub spec fn can_coexist(schema: Schema, marks: [read Mark]) -> Bool {
   (every mark: Mark { schema.stacks(mark) or times_in(marks, mark) <= 1 }) and every a in marks {
     every b in marks { not schema.clash(a, b) }
