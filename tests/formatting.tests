@@ -1,6 +1,9 @@
-import tidyinline { Mark, Node, Run, UnknownKind, formatting }
+import random
+import tidyinline { Kind, Mark, Node, Run, Schema, UnknownKind, formatting }
 import ./model
-import ./samples { Step, generated, parse, sample_kinds, sample_schema, show_mark }
+import ./samples {
+  Step, drawn_kinds, generated, parse, sample_kinds, sample_schema, show_mark, tangled,
+}
 
 fn runs_of(notation: Str) -> Text {
   formatting(sample_schema(), parse(notation)).map(show_run).join(" ")
@@ -39,9 +42,15 @@ test "an undeclared kind is refused, even in an empty wrapper" {
   expect runs_of("b(x blink())") fails UnknownKind { name: "blink" }
 }
 
-test "the formatting is what the model says" (steps: List<Step>) {
-  nodes = generated(steps)
-  cells = formatting(sample_schema(), nodes).flat_map(run => {
+test "the formatting is what the model says" (steps: List<Step>, seed: u32) {
+  set_time_limit(120s)
+  var rng = random.new(seed)
+  check_formatting(sample_kinds(), generated(steps))
+  check_formatting(drawn_kinds(edit rng), tangled(edit rng))
+}
+
+fn check_formatting(kinds: [Kind], nodes: [Node]) {
+  cells = formatting(Schema(kinds), nodes).flat_map(run => {
     leaf: Node = match run.content {
       :text(text) => :text(text)
       :atom(atom) => :atom(atom)
@@ -50,5 +59,5 @@ test "the formatting is what the model says" (steps: List<Step>) {
     model.cells([leaf], run.marks.map(mark => Mark { kind: mark.kind, value: mark.value }))
   })
 
-  expect cells == model.effective(sample_kinds(), nodes)
+  expect cells == model.effective(kinds, nodes)
 }

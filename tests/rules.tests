@@ -1,20 +1,28 @@
 // Checks the rules in NOTES.md on the trees that come out.
 
 import random
-import tidyinline { Counts, Mark, Node, Schema, tidy, wrap }
+import tidyinline { Counts, Kind, Mark, Node, Schema, tidy, wrap }
 import ./model { Cell, Span }
-import ./samples { Step, edited, generated, sample_kinds, sample_schema }
+import ./samples { Step, drawn_kinds, edited, generated, sample_kinds, tangled }
 
 test "the rules hold for generated trees" (steps: List<Step>, seed: u32) {
   set_time_limit(120s)
   var rng = random.new(seed)
-  check_rules(generated(steps), edit rng)
+  check_rules(sample_kinds(), generated(steps), edit rng)
 }
 
 test "the rules hold for heavily edited text" {
   set_time_limit(120s)
   var rng = random.new(1)
-  for _ in 0..2000 { check_rules(edited(edit rng), edit rng) }
+  for _ in 0..2000 { check_rules(sample_kinds(), edited(edit rng), edit rng) }
+}
+
+test "the rules hold whatever the kinds are" (seed: u32) {
+  set_time_limit(120s)
+  var rng = random.new(seed)
+  kinds = drawn_kinds(edit rng)
+  check_rules(kinds, edited(edit rng), edit rng)
+  check_rules(kinds, tangled(edit rng), edit rng)
 }
 
 test "the rules hold wherever four marks are put on four characters" {
@@ -24,7 +32,7 @@ test "the rules hold wherever four marks are put on four characters" {
 }
 
 fn check_placements(kinds: [Str], nodes: [Node], edit rng: random.Rng) {
-  [kind, ..] = kinds else return check_rules(nodes, edit rng)
+  [kind, ..] = kinds else return check_rules(sample_kinds(), nodes, edit rng)
   for start in 0..nodes.size {
     var marked = copy nodes
     for last in start..nodes.size {
@@ -34,18 +42,18 @@ fn check_placements(kinds: [Str], nodes: [Node], edit rng: random.Rng) {
   }
 }
 
-fn tidied(nodes: [Node]) -> List<Node> { tidy(sample_schema(), nodes).nodes }
+fn tidied(kinds: [Kind], nodes: [Node]) -> List<Node> { tidy(Schema(kinds), nodes).nodes }
 
-fn check_rules(input: [Node], edit rng: random.Rng) {
-  text = model.effective(sample_kinds(), input)
-  output = tidied(input)
-  expect model.effective(sample_kinds(), output) == text
-  check_same_tree(text, output, edit rng)
-  check_priorities(text, output)
-  check_splits(text, output)
+fn check_rules(kinds: [Kind], input: [Node], edit rng: random.Rng) {
+  text = model.effective(kinds, input)
+  output = tidied(kinds, input)
+  expect model.effective(kinds, output) == text
+  check_same_tree(kinds, text, output, edit rng)
+  check_priorities(kinds, text, output)
+  check_splits(kinds, text, output)
   check_nothing_is_left(text, output)
   check_longer_is_outside(text, output)
-  check_counts(input, output)
+  check_counts(kinds, input, output)
 }
 
 fn wrapped_separately(text: [Cell]) -> List<Node> {
@@ -56,28 +64,30 @@ fn wrapped_separately(text: [Cell]) -> List<Node> {
   })
 }
 
-fn check_same_tree(text: [Cell], output: [Node], edit rng: random.Rng) {
-  var shuffled = copy text, kinds = sample_kinds()
+fn check_same_tree(kinds: [Kind], text: [Cell], output: [Node], edit rng: random.Rng) {
+  var shuffled = copy text, redeclared = copy kinds
   for edit cell in shuffled { rng.shuffle(edit cell.marks) }
-  rng.shuffle(edit kinds)
-  expect tidy(Schema(kinds), wrapped_separately(shuffled)).nodes == output
-  expect tidied(output) == output
+  rng.shuffle(edit redeclared)
+  expect tidied(redeclared, wrapped_separately(shuffled)) == output
+  expect tidied(kinds, output) == output
 }
 
-fn priority(mark: Mark) -> Int { model.kind_of(sample_kinds(), mark).priority }
+fn priority(kinds: [Kind], mark: Mark) -> Int { model.kind_of(kinds, mark).priority }
 
 // A mark's wrappers are just what they would be if the marks of lower priority weren't there.
-fn check_priorities(text: [Cell], output: [Node]) {
-  for least in 1..=2 {
+fn check_priorities(kinds: [Kind], text: [Cell], output: [Node]) {
+  var priorities = kinds.map(kind => kind.priority).sorted()
+  priorities.dedup()
+  for least in priorities[1..] {
     var without_lower = copy text
-    for edit cell in without_lower { cell.marks.retain(mark => priority(mark) >= least) }
-    expect model.wrappers(output).filter(span => priority(span.mark) >= least).sorted()
-      == model.wrappers(tidied(wrapped_separately(without_lower))).sorted()
+    for edit cell in without_lower { cell.marks.retain(mark => priority(kinds, mark) >= least) }
+    expect model.wrappers(output).filter(span => priority(kinds, span.mark) >= least).sorted()
+      == model.wrappers(tidied(kinds, wrapped_separately(without_lower))).sorted()
   }
 }
 
 // Wherever a mark is split, joining the two wrappers would cross one whose mark comes first.
-fn check_splits(text: [Cell], output: [Node]) {
+fn check_splits(kinds: [Kind], text: [Cell], output: [Node]) {
   spans = model.wrappers(output)
   for left in spans {
     for right in spans {
@@ -86,14 +96,16 @@ fn check_splits(text: [Cell], output: [Node]) {
       }
 
       joined = Span { ..left, end: right.end }
-      expect spans.any(other => other.crosses(joined) and rank(other, text) > rank(left, text))
+      expect spans.any(
+        other => other.crosses(joined) and rank(kinds, other, text) > rank(kinds, left, text)
+      )
     }
   }
 }
 
-fn rank(wrapper: Span, text: [Cell]) -> (Int, Int, Int) {
+fn rank(kinds: [Kind], wrapper: Span, text: [Cell]) -> (Int, Int, Int) {
   stretch = model.stretch_of(wrapper, text)
-  (priority(stretch.mark), stretch.length(), -stretch.start)
+  (priority(kinds, stretch.mark), stretch.length(), -stretch.start)
 }
 
 fn check_nothing_is_left(text: [Cell], output: [Node]) {
@@ -129,11 +141,11 @@ fn check_longer_is_outside(text: [Cell], output: [Node]) {
   }
 }
 
-fn check_counts(input: [Node], output: [Node]) {
-  counts = tidy(sample_schema(), input).counts
+fn check_counts(kinds: [Kind], input: [Node], output: [Node]) {
+  counts = tidy(Schema(kinds), input).counts
   before = model.wrappers(input)
   expect before.size - counts.removed() + counts.split == model.wrappers(output).size
   expect counts.empty == before.count(span => span.length() == 0)
-  expect counts.redundant == model.redundant_wrappers(sample_kinds(), input)
-  expect tidy(sample_schema(), output).counts == Counts {}
+  expect counts.redundant == model.redundant_wrappers(kinds, input)
+  expect tidy(Schema(kinds), output).counts == Counts {}
 }

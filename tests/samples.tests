@@ -1,7 +1,7 @@
 // A schema with every sort of kind, a short notation for trees, and generated trees.
 
 import random
-import tidyinline { Kind, Mark, Node, Schema }
+import tidyinline { Kind, Mark, Nesting, Node, Schema }
 
 pub fn sample_kinds() -> List<Kind> {
   [
@@ -19,6 +19,25 @@ pub fn sample_kinds() -> List<Kind> {
 }
 
 pub fn sample_schema() -> Schema { Schema(sample_kinds()) }
+
+// Returns kinds with the same names, but any nesting, priorities and exclusions.
+pub fn drawn_kinds(edit rng: random.Rng) -> List<Kind> {
+  priorities = [0, 1, -1, 2, Int.min_value(), Int.max_value()]
+  (variety, rarity) = (1 + rng.below(priorities.size), 5 + rng.below(60))
+  var kinds = List<Kind>()
+  for Kind { name, .. } in sample_kinds() {
+    nesting = Nesting.all[rng.below(3)]
+    var excludes = List<Text>()
+    for other in sample_kinds() {
+      may_exclude = other.name != name or nesting == :replaces
+      if may_exclude and rng.below(rarity) == 0 { excludes.push(other.name) }
+    }
+
+    kinds.push(Kind { name, nesting, excludes, priority: priorities[rng.below(variety)] })
+  }
+
+  kinds
+}
 
 pub type Event = open(Mark) | close | leaf(Node)
 
@@ -78,6 +97,17 @@ pub fn generated(steps: [Step]) -> List<Node> {
     :close => Event.close
     :text(piece) => Event.leaf(:text(piece_text(piece)))
     :atom => Event.leaf(:atom("img"))
+  }))
+}
+
+// Returns a small tree with few kinds, so that a mark is often inside one of its own kind.
+pub fn tangled(edit rng: random.Rng) -> List<Node> {
+  variety = 1 + rng.below(10)
+  generated(List.filled_by(rng.below(40), _ => match rng.below(8) {
+    0..=2 => Step.open(rng.below(variety), rng.below(2) == 0)
+    3 | 4 => Step.close
+    5 | 6 => Step.text(Piece.all[rng.below(4)])
+    else => Step.atom
   }))
 }
 
