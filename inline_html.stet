@@ -18,6 +18,8 @@ pub data Tidied { html: Text, counts: Counts }
 //
 // Each character keeps the innermost value of each property that style attributes give it.
 pub fn tidy(schema: Schema, source: Str) -> Tidied fails UnknownKind {
+  claim terminates
+
   parsed = parse(source)
   if parsed.has_styles {
     (nodes, counts) = styled.tidy(schema, parsed.tree.nodes)

@@ -44,8 +44,12 @@ fn is_important(value: Str) -> Bool {
 // Reads up to one of `stops` that's outside quotes and brackets, and trims spaces and comments.
 // What's still open at the end is closed, so that the text can't swallow what's written after it.
 fn read_until(style: Str, edit at: Int, stops: AsciiSet) -> Text {
+  claim at >= old at
+
   var closers = List<u8>(), is_in_url = false, start: Int? = none, end = at
   while style.get(at) is some(byte) and not (closers.is_empty() and stops.has(byte)) {
+    decreases style.size - at
+
     is_in_string = closers.last() is some('"' | '\'')
     is_literal = is_in_string or is_in_url
     if not is_literal and style.bytes[at..].starts_with("/*") {

@@ -62,6 +62,8 @@ fn rivals(name: Str) -> List<Str> {
   if name.starts_with("--") { return [] }
   var found: List<Str> = ["all"], rest = name
   while rest.cut_last('-') is (shorthand, some(_)) {
+    decreases rest.size
+
     found.push(shorthand)
     rest = shorthand
   }

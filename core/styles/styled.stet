@@ -10,7 +10,13 @@ import ./elements { Elements }
 import ./looks { Look, Looks }
 
 // A text or an atom. `wrappers` has the census's number for each element of its path.
-type Leaf { node: read Node, look: Size, wrappers: List<Size> }
+type Leaf {
+  node: read Node,
+  look: Size,
+  wrappers: List<Size>,
+  // Whether its elements have been put in order of priority.
+  is_freed: Bool = false,
+}
 
 type Document {
   elements: Elements,
@@ -22,7 +28,12 @@ type Document {
 pub fn tidy(schema: Schema, nodes: [Node]) -> (List<Node>, Counts) fails UnknownKind {
   var document = read_document(schema, nodes)
   var plan = document.find_stretches()
-  while document.free_broken_elements(schema, plan) { plan = document.find_stretches() }
+  while document.free_broken_elements(schema, plan) {
+    decreases unfreed(document.leaves)
+
+    plan = document.find_stretches()
+  }
+
   layout.place_all(edit plan.stretches, plan.covering)
   document.build(schema, plan)
 }
@@ -38,6 +49,8 @@ fn read_document(schema: Schema, nodes: [Node]) -> Document fails UnknownKind {
   var document = Document { elements: Elements(schema) }
   var outer = List<Level>(), level = Level { rest: nodes, path: [] }
   loop {
+    decreases tree.steps(level.rest) + outer.sum(each => tree.steps(each.rest) + 1)
+
     [node, ..] = level.rest else {
       level = outer.pop() else return document
       document.census.close()
@@ -118,10 +131,15 @@ fn Document.find_stretches(self) -> Layout {
 // Where an element would be split to stay inside one of lower priority, this moves it outside
 // instead. Returns whether it moved any, which it does at most once for each leaf.
 fn Document.free_broken_elements(edit self, schema: Schema, plan: Layout) -> Bool {
+  claim if result { unfreed(@leaves) < unfreed(old @leaves) }
+
   if not @looks.all.any(look => look.slots.any(slot => slot.is_confined)) { return false }
   broken = @broken_stretches(plan)
   var has_moved = false
   for at in 0..@leaves.size {
+    invariant unfreed(@leaves) + Int(has_moved) <= unfreed(old @leaves)
+
+    if @leaves[at].is_freed { continue }
     look = @leaves[at].look
     var is_stuck = false
     for index, slot in @looks.all[look].slots {
@@ -130,12 +148,15 @@ fn Document.free_broken_elements(edit self, schema: Schema, plan: Layout) -> Boo
 
     if is_stuck and @looks.by_priority(schema, edit @elements, look) is some(freed) {
       @leaves[at].look = freed
+      @leaves[at].is_freed = true
       has_moved = true
     }
   }
 
   has_moved
 }
+
+spec fn unfreed(leaves: [Leaf]) -> Int { leaves.count(leaf => not leaf.is_freed) }
 
 // Returns the stretches that meet another of the same element.
 fn Document.broken_stretches(self, plan: Layout) -> Set<Size> {
