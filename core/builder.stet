@@ -1,7 +1,7 @@
 // Builds a tree from left to right, without recursion.
 
 import ./kinds { Schema }
-import ./meaning { Cell, profile, times_inside }
+import ./meaning { Cell, content, profile, times_inside }
 import ./tree { Mark, Node }
 
 // A wrapper that isn't closed yet, with the siblings that come before it.
@@ -51,9 +51,14 @@ pub spec fn follows(open: [OpenWrapper], path: [read Mark]) -> Bool {
 }
 
 pub spec fn Builder.means_the_same_as(self, other: Builder) -> Bool {
-  every schema: Schema {
+  @content() == other.content() and every schema: Schema {
     every mark: Mark { @written(schema, mark) == other.written(schema, mark) }
   }
+}
+
+// The text and atoms that have been added so far.
+pub spec fn Builder.content(self) -> [Cell] {
+  @open.flat_map(wrapper => content(wrapper.earlier)) + content(@nodes)
 }
 
 // A mark's profile in all that's been added so far.

@@ -51,6 +51,17 @@ pub spec fn excludes(schema: Schema, mark: Mark, other: Mark) -> Bool {
   schema.declared(mark.kind) is some(kind) and kind.excludes.has(other.kind)
 }
 
+// A tree's text and atoms in order, with no marks.
+pub spec fn content(nodes: [Node]) -> [Cell] { nodes.flat_map(node => node_content(node)) }
+
+pub spec fn node_content(node: Node) -> [Cell] {
+  match node {
+    :text(text) => text_profile(text.bytes, 0)
+    :atom(atom) => [Cell.atom(atom, 0)]
+    :wrapper(_, children) => children.flat_map(child => node_content(child))
+  }
+}
+
 pub spec fn all_declared(schema: Schema, nodes: [Node]) -> Bool {
   nodes.all(node => is_declared(schema, node))
 }

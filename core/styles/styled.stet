@@ -5,6 +5,7 @@ import ../builder { Builder }
 import ../counts { Census, Counts, Tally }
 import ../kinds { Schema, UnknownKind }
 import ../layout { Layout, Stretch }
+import ../meaning { Cell, all_declared, content, node_content }
 import ../tree { Node }
 import ./elements { Elements }
 import ./looks { Look, Looks }
@@ -26,6 +27,9 @@ type Document {
 }
 
 pub fn tidy(schema: Schema, nodes: [Node]) -> (List<Node>, Counts) fails UnknownKind {
+  claim if all_declared(schema, nodes) { succeeds }
+  claim if succeeds { content(result.0) == content(nodes) }
+
   var document = read_document(schema, nodes)
   var plan = document.find_stretches()
   while document.free_broken_elements(schema, plan) {
@@ -45,11 +49,18 @@ type Level { rest: [Node], path: List<Applied> }
 
 fn read_document(schema: Schema, nodes: [Node]) -> Document fails UnknownKind {
   from nodes
+  claim if all_declared(schema, nodes) { succeeds }
+  claim if succeeds { content_of(result.leaves) == content(nodes) }
 
   var document = Document { elements: Elements(schema) }
   var outer = List<Level>(), level = Level { rest: nodes, path: [] }
   loop {
     decreases tree.steps(level.rest) + outer.sum(each => tree.steps(each.rest) + 1)
+    invariant if all_declared(schema, nodes) {
+      all_declared(schema, level.rest) and outer.all(each => all_declared(schema, each.rest))
+    }
+
+    invariant content_of(document.leaves) + content(level.rest) + unread(outer) == content(nodes)
 
     [node, ..] = level.rest else {
       level = outer.pop() else return document
@@ -75,6 +86,13 @@ fn read_document(schema: Schema, nodes: [Node]) -> Document fails UnknownKind {
       }
     }
   }
+}
+
+spec fn content_of(leaves: [Leaf]) -> [Cell] { leaves.flat_map(leaf => node_content(leaf.node)) }
+
+spec fn unread(outer: [Level]) -> [Cell] {
+  last = outer.last() else return []
+  content(last.rest) + unread(outer[..outer.size - 1])
 }
 
 // Changes the path around a wrapper into the path inside it.
@@ -131,6 +149,7 @@ fn Document.find_stretches(self) -> Layout {
 // Where an element would be split to stay inside one of lower priority, this moves it outside
 // instead. Returns whether it moved any, which it does at most once for each leaf.
 fn Document.free_broken_elements(edit self, schema: Schema, plan: Layout) -> Bool {
+  claim content_of(@leaves) == content_of(old @leaves)
   claim if result { unfreed(@leaves) < unfreed(old @leaves) }
 
   if not @looks.all.any(look => look.slots.any(slot => slot.is_confined)) { return false }
@@ -188,11 +207,15 @@ fn Document.broken_stretches(self, plan: Layout) -> Set<Size> {
 type Wrapper { element: Size, slot: Size, end: Size }
 
 fn Document.build(edit self, schema: Schema, plan: Layout) -> (List<Node>, Counts) {
+  claim content(result.0) == content_of(@leaves)
+
   var output = Builder {}, ends = List<Size>()
   var tally = Tally(@census, plan.stretches.size)
   var wrappers_after = List.filled(plan.stretches.size, 0)
   ranks = @elements.ranks()
   for at, leaf in @leaves {
+    invariant output.content() == content_of(@leaves[..at])
+
     look = @looks.all[leaf.look]
     for index, slot in look.slots {
       for source in slot.sources { tally.note(leaf.wrappers[source], plan.covering[at][index]) }
@@ -209,6 +232,7 @@ fn Document.build(edit self, schema: Schema, plan: Layout) -> (List<Node>, Count
     output.close_to(ends.size)
   }
 
+  output.close_to(0)
   (output.nodes, tally.counts(wrappers_after))
 }
 
