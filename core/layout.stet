@@ -2,8 +2,11 @@
 // can't depend on how the input was nested. All positions here count runs.
 
 import ./kinds { Schema }
-import ./runs { Run }
+import ./meaning { times_in }
+import ./runs { Run, is_in_order }
 import ./tree { Mark }
+
+part proofs/stretches
 
 // The runs from `start` up to `end`, through which one mark applies without a break. A mark that
 // stacks has a stretch for each level.
@@ -14,12 +17,17 @@ pub data Stretch {
   priority: Int,
   // Where its wrappers begin and end, in order. This is empty until the stretch is placed.
   edges: List<Size> = [],
+  label: ProofOnly<Label> = proof_only(Label { mark: Mark { kind: "" }, level: 0 }),
 }
+
+// The mark that a stretch stands for, and how many repeats of that mark come before it.
+pub spec data Label { mark: Mark, level: Int }
 
 // `covering[at][slot]` is the index of the stretch that `runs[at].marks[slot]` belongs to.
 pub data Layout { stretches: List<Stretch>, covering: List<List<Size>> }
 
 pub fn Layout.new(schema: Schema, runs: [Run]) -> Layout {
+  proved require runs.all(run => is_in_order(run.marks))
   claim respects_priorities(result.stretches)
 
   var layout = find_stretches(schema, runs)
@@ -41,17 +49,35 @@ pub spec fn is_boundary(stretches: [Stretch], edge: Int, least_priority: Int) ->
 }
 
 fn find_stretches(schema: Schema, runs: [Run]) -> Layout {
+  proved require runs.all(run => is_in_order(run.marks))
   claim result.stretches.all(stretch => stretch.edges.is_empty())
+  claim result.covering.size == runs.size
+  claim are_found(schema, runs, result.stretches, result.covering)
 
   var stretches = List<Stretch>(), covering = List<List<Size>>()
   for at, run in runs {
+    invariant covering.size == at and are_found(schema, runs, stretches, covering)
+
+    spec before = stretches
     characters = run.content.characters()
     previous: [read Mark] = if at == 0 { [] } else { runs[at - 1].marks }
 
     // Both runs' marks are sorted, so one pass pairs them up.
     var indexes = List<Size>(), slot = 0
-    for mark in run.marks {
-      while slot < previous.size and previous[slot] < mark { slot += 1 }
+    for done, mark in run.marks {
+      invariant 0 <= slot <= previous.size and is_paired(previous, slot, run.marks, done)
+      invariant indexes.size == done and is_row(at, run.marks, indexes, stretches)
+      invariant are_extended(schema, runs, at, indexes, before, stretches)
+
+      spec skipped_from = slot
+      while slot < previous.size and previous[slot] < mark {
+        invariant skipped_from <= slot
+          and every skipped in skipped_from..slot { previous[skipped] < mark }
+
+        slot += 1
+      }
+
+      proof pair_up(previous, skipped_from, slot, run.marks, done)
       if slot < previous.size and previous[slot] == mark {
         index = covering[at - 1][slot]
         stretches[index].end = at + 1
@@ -65,6 +91,7 @@ fn find_stretches(schema: Schema, runs: [Run]) -> Layout {
           end: at + 1,
           characters,
           priority: schema.priority(mark),
+          label: proof_only(label_at(run.marks, done)),
         })
       }
     }

@@ -51,6 +51,10 @@ pub spec fn excludes(schema: Schema, mark: Mark, other: Mark) -> Bool {
   schema.declared(mark.kind) is some(kind) and kind.excludes.has(other.kind)
 }
 
+pub spec fn priority(schema: Schema, mark: Mark) -> Int {
+  schema.declared(mark.kind)?.priority else 0
+}
+
 // A tree's text and atoms in order, with no marks.
 pub spec fn content(nodes: [Node]) -> [Cell] { nodes.flat_map(node => node_content(node)) }
 

@@ -1,0 +1,118 @@
+// Shows that the stretches that are found are those of the runs' marks.
+
+part of layout
+
+// Whether these are the stretches of as many runs as `covering` has.
+pub spec fn are_found(
+  schema: Schema,
+  runs: [Run],
+  stretches: [Stretch],
+  covering: [List<Size>],
+) -> Bool {
+  covering.size <= runs.size
+    and is_indexed(stretches, covering)
+    and (every stretch in stretches { stretch.begins_right(schema, runs) })
+    and every at, indexes in covering {
+      indexes.size == runs[at].marks.size and is_row(at, runs[at].marks, indexes, stretches)
+    }
+}
+
+// Whether each stretch is listed at all of its runs.
+pub spec fn is_indexed(stretches: [Stretch], covering: [List<Size>]) -> Bool {
+  every index, stretch in stretches {
+    stretch.start < stretch.end <= covering.size
+      and every at in stretch.start..stretch.end { covering[at].has(index) }
+  }
+}
+
+// Whether `indexes` gives the stretches of a run's first marks.
+spec fn is_row(at: Int, marks: [read Mark], indexes: [Size], stretches: [Stretch]) -> Bool {
+  indexes.size <= marks.size and every slot, index in indexes {
+    index < stretches.size
+      and stretches[index].label == label_at(marks, slot)
+      and stretches[index].start <= at < stretches[index].end
+  }
+}
+
+spec fn label_at(marks: [read Mark], slot: Int) -> Label {
+  require 0 <= slot < marks.size
+
+  Label { mark: marks[slot], level: times_in(marks[..slot], marks[slot]) }
+}
+
+pub spec fn times_at(runs: [Run], mark: Mark, at: Int) -> Int {
+  if 0 <= at < runs.size { times_in(runs[at].marks, mark) } else { 0 }
+}
+
+spec fn Stretch.begins_right(self, schema: Schema, runs: [Run]) -> Bool {
+  @priority == meaning.priority(schema, @label.mark)
+    and times_at(runs, @label.mark, @start - 1) <= @label.level
+}
+
+// Whether the only changes are that some of `indexes` have begun at `at`, or been extended to it.
+spec fn are_extended(
+  schema: Schema,
+  runs: [Run],
+  at: Int,
+  indexes: [Size],
+  before: [Stretch],
+  stretches: [Stretch],
+) -> Bool {
+  stretches.size >= before.size
+    and (every index in 0..before.size {
+      stretches[index].continues(before[index], at, indexes.has(index))
+    })
+    and every index in before.size..stretches.size {
+      indexes.has(index)
+        and stretches[index].start == at
+        and stretches[index].end == at + 1
+        and stretches[index].begins_right(schema, runs)
+    }
+}
+
+spec fn Stretch.continues(self, before: Stretch, at: Int, is_listed: Bool) -> Bool {
+  @label == before.label
+    and @priority == before.priority
+    and @start == before.start
+    and (@end == before.end or (before.end == at and @end == at + 1 and is_listed))
+}
+
+// Of each mark that may still come, as many repeats have been passed in both lists, where
+// `previous` has that many.
+spec fn is_paired(previous: [read Mark], slot: Int, marks: [read Mark], done: Int) -> Bool {
+  opaque
+
+  require 0 <= slot <= previous.size, 0 <= done <= marks.size
+
+  every later in done..marks.size {
+    times_in(previous[..slot], marks[later])
+      == min(times_in(marks[..done], marks[later]), times_in(previous, marks[later]))
+  }
+}
+
+proof fn pair_up(
+  previous: [read Mark],
+  skipped_from: Int,
+  slot: Int,
+  marks: [read Mark],
+  done: Int,
+) {
+  require is_in_order(previous), is_in_order(marks)
+  require 0 <= skipped_from <= slot <= previous.size, 0 <= done < marks.size
+  require is_paired(previous, skipped_from, marks, done)
+  require every skipped in skipped_from..slot { previous[skipped] < marks[done] }
+  require slot == previous.size or not (previous[slot] < marks[done])
+  claim if slot < previous.size and previous[slot] == marks[done] {
+    label_at(previous, slot) == label_at(marks, done)
+      and is_paired(previous, slot + 1, marks, done + 1)
+  } else {
+    times_in(previous, marks[done]) <= label_at(marks, done).level
+      and is_paired(previous, slot, marks, done + 1)
+  }
+
+  prove every later in done..marks.size {
+    times_in(previous[..slot], marks[later]) == times_in(previous[..skipped_from], marks[later])
+  }
+
+  prove is_paired(previous, slot, marks, done)
+}
