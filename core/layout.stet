@@ -6,7 +6,7 @@ import ./meaning { times_in }
 import ./runs { Run, is_in_order }
 import ./tree { Mark }
 
-part proofs/stretches
+part proofs/placing, proofs/stretches
 
 // The runs from `start` up to `end`, through which one mark applies without a break. A mark that
 // stacks has a stretch for each level.
@@ -106,19 +106,26 @@ fn find_stretches(schema: Schema, runs: [Run]) -> Layout {
 // that was found first.
 pub fn place_all(edit stretches: [Stretch], covering: [List<Size>]) {
   proved require stretches.all(stretch => stretch.edges.is_empty())
+  proved require is_indexed(stretches, covering)
   claim respects_priorities(stretches)
+  claim differ_in_edges(stretches, old stretches)
+  claim are_well_placed(stretches, old stretches)
 
   var order = List.filled_by(stretches.size, index => index)
   order.sort_with((a, b) => stretches[a].outranks(stretches[b]))
   for done, index in order {
+    invariant differ_in_edges(stretches, old stretches)
+      and are_well_placed(stretches, old stretches)
     invariant every each in stretches {
       each.edges.is_empty() or every later in done..order.size {
         each.priority >= (old stretches)[order[later]].priority
       }
     }
 
+    spec before = stretches
     stretch = stretches[index]
     stretches[index].edges = [stretch.start] + cuts(stretch, stretches, covering) + [stretch.end]
+    proof place_one(old stretches, before, index, stretches[index])
   }
 }
 
@@ -129,15 +136,52 @@ fn Stretch.outranks(self, other: Stretch) -> Bool {
 // Returns where `stretch` has to be split to nest with the wrappers placed so far. One is in its
 // way only if it's partly inside and partly outside, so it has to cover the first run or the last.
 fn cuts(stretch: Stretch, stretches: [Stretch], covering: [List<Size>]) -> List<Size> {
+  proved require is_indexed(stretches, covering) and stretches.all(each => each.has_sound_edges())
   claim every cut in result { stretches.any(placed => placed.edges.has(cut)) }
+  claim is_ascending(result)
+  claim every cut in result {
+    stretches.any(placed => placed.forces_cut(stretch.start, stretch.end, cut))
+  }
+
+  claim every placed in stretches {
+    every cut: Size {
+      if placed.forces_cut(stretch.start, stretch.end, cut) { result.has(cut) }
+    }
+  }
 
   var found = List<Size>()
-  for index in covering[stretch.start] {
+  for done, index in covering[stretch.start] {
+    invariant every cut in found {
+      stretches.any(placed => placed.forces_cut(stretch.start, stretch.end, cut))
+    }
+
+    invariant every other in covering[stretch.start][..done] {
+      other < stretches.size and every cut: Size {
+        if stretches[other].ends_inside(stretch.start, stretch.end, cut) { found.has(cut) }
+      }
+    }
+
     (start, end) = stretches[index].wrapper_at(stretch.start) else continue
     if start < stretch.start and end < stretch.end { found.push(end) }
   }
 
-  for index in covering[stretch.end - 1] {
+  for done, index in covering[stretch.end - 1] {
+    invariant every cut in found {
+      stretches.any(placed => placed.forces_cut(stretch.start, stretch.end, cut))
+    }
+
+    invariant every placed in stretches {
+      every cut: Size {
+        if placed.ends_inside(stretch.start, stretch.end, cut) { found.has(cut) }
+      }
+    }
+
+    invariant every other in covering[stretch.end - 1][..done] {
+      other < stretches.size and every cut: Size {
+        if stretches[other].begins_inside(stretch.start, stretch.end, cut) { found.has(cut) }
+      }
+    }
+
     (start, end) = stretches[index].wrapper_at(stretch.end - 1) else continue
     if start > stretch.start and end > stretch.end { found.push(start) }
   }
@@ -149,6 +193,18 @@ fn cuts(stretch: Stretch, stretches: [Stretch], covering: [List<Size>]) -> List<
 
 // Returns the start and end of the stretch's wrapper around a run, or none if it has none there.
 pub fn Stretch.wrapper_at(self, at: Size) -> (Size, Size)? {
+  claim if is_ascending(@edges) and result is some((start, end)) {
+    @has_wrapper(start, end) and start <= at < end
+  }
+
+  claim if is_ascending(@edges) {
+    every start: Size {
+      every end: Size {
+        if @has_wrapper(start, end) and start <= at < end { result == (start, end) }
+      }
+    }
+  }
+
   next = @edges.partition_point(edge => edge <= at)
   (try @edges.get(next - 1), try @edges.get(next))
 }

@@ -121,13 +121,18 @@ fn enter(schema: Schema, elements: Elements, edit path: List<Applied>, inner: Ap
 // cuts the outer one there cuts the inner one too.
 fn Document.find_stretches(self) -> Layout {
   claim result.stretches.all(stretch => stretch.edges.is_empty())
+  claim layout.is_indexed(result.stretches, result.covering)
 
   var stretches = List<Stretch>(), covering = List<List<Size>>()
   var latest = List<Size?>.filled(@looks.identity_count(), none)
   for at, leaf in @leaves {
+    invariant covering.size == at and layout.is_indexed(stretches, covering)
+
     characters = if leaf.node is :text(text) { text.char_count() } else { 1 }
     var indexes = List<Size>()
     for slot in @looks.all[leaf.look].slots {
+      invariant layout.is_indexed(stretches, covering + [indexes])
+
       if latest[slot.identity] is some(index) and stretches[index].end == at {
         stretches[index].end = at + 1
         stretches[index].characters += characters
