@@ -6,7 +6,7 @@ import ./meaning { times_in }
 import ./runs { Run, is_in_order }
 import ./tree { Mark }
 
-part proofs/placing, proofs/stretches
+part proofs/nesting, proofs/placing, proofs/stretches
 
 // The runs from `start` up to `end`, through which one mark applies without a break. A mark that
 // stacks has a stretch for each level.
@@ -29,6 +29,7 @@ pub data Layout { stretches: List<Stretch>, covering: List<List<Size>> }
 pub fn Layout.new(schema: Schema, runs: [Run]) -> Layout {
   proved require runs.all(run => is_in_order(run.marks))
   claim respects_priorities(result.stretches)
+  claim result.is_for(runs) and are_found(schema, runs, result.stretches, result.covering)
 
   var layout = find_stretches(schema, runs)
   place_all(edit layout.stretches, layout.covering)
@@ -209,18 +210,28 @@ pub fn Stretch.wrapper_at(self, at: Size) -> (Size, Size)? {
   (try @edges.get(next - 1), try @edges.get(next))
 }
 
-// Returns the marks of the run at `at`, outermost first.
-pub fn Layout.nest(self, at: Size, marks: [read Mark]) -> List<read Mark> {
-  from marks
-  claim is_permutation(result, marks)
+// Returns the slots of the run at `at`, outermost first.
+pub fn Layout.nest(self, at: Size) -> List<Size> {
+  claim @is_nested(at, result)
 
-  var keyed = List.filled_by(marks.size, slot => (@depth_key(at, slot), marks[slot]))
+  var keyed = List<(Depth, Size)>()
+  keyed.reserve(@covering[at].size)
+  for slot in 0..@covering[at].size {
+    invariant keyed.size == slot
+      and every done, pair in keyed { pair.1 == done and @has_depth(at, pair.1, pair.0) }
+
+    keyed.push((@depth_key(at, slot), slot))
+  }
+
+  prove keyed.map(pair => pair.1) == range_list(0, keyed.size)
   keyed.sort_by(pair => pair.0)
   keyed.map(pair => pair.1)
 }
 
+pub type Depth = (Int, Int, i128)
+
 // The wrappers around a run never cross, so the widest is the outermost.
-pub fn Layout.depth_key(self, at: Size, slot: Size) -> (Int, Int, i128) {
+pub fn Layout.depth_key(self, at: Size, slot: Size) -> Depth {
   stretch = @stretches[@covering[at][slot]]
   (start, end) = stretch.wrapper_at(at) else panic("a stretch has a wrapper at each of its runs")
   (start - end, -stretch.characters, -i128(stretch.priority))

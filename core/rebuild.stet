@@ -1,13 +1,18 @@
 // Turns runs back into a tree.
 
-import ./builder { Builder, OpenWrapper, follows, times_under }
+import ./builder { Builder, OpenWrapper, follows, shared_depth, times_open, times_under }
 import ./kinds { Schema }
-import ./layout { Layout }
+import ./layout { Layout, bridges_are_kept, path_has_the_marks, times_at }
 import ./meaning { can_coexist, profile, times_in }
 import ./runs { Run, runs_profile }
 import ./tree { Mark, Node }
+import ./wholeness { Span, holders, leaf_count }
+
+part proofs/rebuild
 
 pub fn build(runs: [Run], layout: Layout) -> List<Node> {
+  proved require layout.is_for(runs)
+
   // This holds whatever the layout is, since that only chooses the order of each run's marks.
   claim every schema: Schema {
     every mark: Mark {
@@ -17,7 +22,16 @@ pub fn build(runs: [Run], layout: Layout) -> List<Node> {
     }
   }
 
+  // Each run is a leaf, and no wrapper is split unless the layout says so.
+  claim leaf_count(result) == runs.size
+  claim every span: Span {
+    if span.end <= runs.size {
+      is_as_planned(runs, layout, span, runs.size, holders(span, result, 0))
+    }
+  }
+
   var output = Builder {}
+  spec var last_order: [Size] = []
   for at, run in runs {
     invariant every schema: Schema {
       every mark: Mark {
@@ -27,7 +41,17 @@ pub fn build(runs: [Run], layout: Layout) -> List<Node> {
       }
     }
 
-    add_run(edit output, run, layout.nest(at, run.marks))
+    invariant output.leaf_count() == at
+    invariant every span: Span { is_as_planned(runs, layout, span, at, output.holders(span)) }
+    invariant at == 0
+      or (layout.is_nested(at - 1, last_order)
+        and follows(output.open, layout.path(at - 1, last_order)))
+
+    order = layout.nest(at)
+    path = order.map(slot => run.marks[slot])
+    proof path_is_planned(runs, layout, at, output.open, last_order, order, path)
+    add_run(edit output, run, path)
+    spec last_order = order
   }
 
   output.close_to(0)
@@ -43,6 +67,9 @@ fn add_run(edit output: Builder, run: Run, path: [read Mark]) {
       }
     }
   }
+
+  claim follows(output.open, path)
+  claim adds_leaf(old output, path, output)
 
   output.move_to(path)
   prove every schema: Schema {

@@ -9,12 +9,14 @@ pub spec fn are_found(
   stretches: [Stretch],
   covering: [List<Size>],
 ) -> Bool {
-  covering.size <= runs.size
-    and is_indexed(stretches, covering)
-    and (every stretch in stretches { stretch.begins_right(schema, runs) })
-    and every at, indexes in covering {
-      indexes.size == runs[at].marks.size and is_row(at, runs[at].marks, indexes, stretches)
-    }
+  are_listed(runs, stretches, covering)
+    and every stretch in stretches { stretch.begins_right(schema, runs) }
+}
+
+spec fn are_listed(runs: [Run], stretches: [Stretch], covering: [List<Size>]) -> Bool {
+  covering.size <= runs.size and is_indexed(stretches, covering) and every at, indexes in covering {
+    indexes.size == runs[at].marks.size and is_row(at, runs[at].marks, indexes, stretches)
+  }
 }
 
 // Whether each stretch is listed at all of its runs.
@@ -115,4 +117,13 @@ proof fn pair_up(
   }
 
   prove is_paired(previous, slot, marks, done)
+}
+
+spec fn Label.precedes(self, other: Label) -> Bool {
+  @mark < other.mark or (@mark == other.mark and @level < other.level)
+}
+
+proof fn labels_ascend(marks: [read Mark], first: Int, second: Int) {
+  require is_in_order(marks), 0 <= first < second < marks.size
+  claim label_at(marks, first).precedes(label_at(marks, second))
 }

@@ -243,7 +243,7 @@ fn Document.build(edit self, schema: Schema, plan: Layout) -> (List<Node>, Count
 
 // Orders wrappers from the outside in: by the layout, by kind and value, and then by how many
 // others had to go before.
-type Depth = ((Int, Int, i128), Size, Int)
+type Depth = (layout.Depth, Size, Int)
 
 // Returns the wrappers that begin at a leaf, outermost first.
 fn starting_at(at: Size, look: Look, plan: Layout, ranks: [Size]) -> List<Wrapper> {
