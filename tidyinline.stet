@@ -6,9 +6,11 @@ import ./core/counts
 import ./core/kinds
 import ./core/layout { Layout }
 import ./core/meaning
+import ./core/proofs/priorities { planned_tree_keeps_marks_whole }
 import ./core/rebuild
 import ./core/runs
 import ./core/tree
+import ./core/wholeness
 
 pub type Mark = tree.Mark
 pub type Node = tree.Node
@@ -42,9 +44,14 @@ pub fn tidy(schema: Schema, nodes: [Node]) -> Tidied fails UnknownKind {
 
   // The text is unchanged, and every character keeps exactly the formatting that it had.
   claim if succeeds { meaning.is_same(schema, result.nodes, nodes) }
+
+  // A mark is only split if one with at least its priority crosses it.
+  claim if succeeds { wholeness.keeps_marks_whole(schema, result.nodes) }
   claim terminates
 
   (flat, census) = runs.flatten(schema, nodes)
   plan = Layout(schema, flat)
-  Tidied { nodes: rebuild.build(flat, plan), counts: census.counts(plan) }
+  rebuilt = rebuild.build(flat, plan)
+  proof planned_tree_keeps_marks_whole(schema, flat, plan, rebuilt)
+  Tidied { nodes: rebuilt, counts: census.counts(plan) }
 }

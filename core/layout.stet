@@ -5,6 +5,7 @@ import ./kinds { Schema }
 import ./meaning { times_in }
 import ./runs { Run, is_in_order }
 import ./tree { Mark }
+import ./wholeness { Span }
 
 part proofs/nesting, proofs/placing, proofs/stretches
 

@@ -249,3 +249,46 @@ pub spec fn Layout.holders(self, runs: [Run], mark: Mark, start: Int, end: Int) 
   if end <= start + 1 { return times_at(runs, mark, start) }
   min(@holders(runs, mark, start, end - 1), @bridge_count(end - 1, mark))
 }
+
+// The mark's first `levels` stretches each hold all of the span, so none of them is cut inside it.
+pub proof fn uncontested_is_whole(
+  schema: Schema,
+  runs: [Run],
+  layout: Layout,
+  span: Span,
+  levels: Int,
+) {
+  require layout.is_for(runs), are_found(schema, runs, layout.stretches, layout.covering)
+  require 0 <= span.start < span.end <= runs.size
+  require every at in span.start..span.end { times_at(runs, span.mark, at) >= levels }
+  require every stretch in layout.stretches {
+    if stretch.crosses(span.start, span.end) {
+      stretch.priority < meaning.priority(schema, span.mark)
+    }
+  }
+
+  claim layout.holders(runs, span.mark, span.start, span.end) >= levels
+
+  prove not is_crossed(layout.stretches, span.start, span.end, meaning.priority(schema, span.mark))
+  prove every gap in span.start + 1..span.end { layout.bridge_count(gap, span.mark) >= levels } by {
+    spec marks = runs[gap].marks
+    prove every slot, index in layout.covering[gap] {
+      if marks[slot] == span.mark and label_at(marks, slot).level < levels {
+        layout.is_bridge_of(gap, index, span.mark)
+      }
+    } by {
+      has_its_marks_extent(schema, runs, layout, index)
+      prove layout.stretches[index].start <= span.start and span.end <= layout.stretches[index].end
+      prove layout.stretches[index].has_causes(layout.stretches)
+    }
+
+    prove every done in 0..marks.size + 1 {
+      layout.covering[gap][..done].count(index => layout.is_bridge_of(gap, index, span.mark))
+        >= min(levels, times_in(marks[..done], span.mark))
+    }
+  }
+
+  prove every end in span.start + 1..span.end + 1 {
+    layout.holders(runs, span.mark, span.start, end) >= levels
+  }
+}

@@ -88,9 +88,12 @@ spec fn is_crossed(found: [Stretch], start: Size, end: Size, least_priority: Int
   opaque
 
   any other in found {
-    other.priority >= least_priority
-      and (other.start < start < other.end < end or start < other.start < end < other.end)
+    other.priority >= least_priority and other.crosses(start, end)
   }
+}
+
+pub spec fn Stretch.crosses(self, start: Int, end: Int) -> Bool {
+  @start < start < @end < end or start < @start < end < @end
 }
 
 // Whether its edges are its two ends, and the cuts that the wrappers of `placed` force.

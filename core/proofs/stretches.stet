@@ -127,3 +127,71 @@ proof fn labels_ascend(marks: [read Mark], first: Int, second: Int) {
   require is_in_order(marks), 0 <= first < second < marks.size
   claim label_at(marks, first).precedes(label_at(marks, second))
 }
+
+proof fn has_each_level(marks: [read Mark], mark: Mark, level: Int) {
+  require 0 <= level < times_in(marks, mark)
+  claim any slot in 0..marks.size { label_at(marks, slot) == Label { mark, level } }
+
+  spec earlier = marks[..marks.size - 1]
+  if level < times_in(earlier, mark) {
+    has_each_level(earlier, mark, level)
+  } else {
+    prove label_at(marks, marks.size - 1) == Label { mark, level }
+  }
+}
+
+pub proof fn has_its_marks_extent(schema: Schema, runs: [Run], layout: Layout, index: Int) {
+  require layout.is_for(runs), are_found(schema, runs, layout.stretches, layout.covering)
+  require 0 <= index < layout.stretches.size
+
+  spec stretch = layout.stretches[index]
+  spec mark = stretch.label.mark
+  spec level = stretch.label.level
+  claim every at in stretch.start..stretch.end { times_at(runs, mark, at) > level }
+  claim times_at(runs, mark, stretch.start - 1) <= level
+    and times_at(runs, mark, stretch.end) <= level
+
+  applies_throughout(runs, layout, index)
+  prove 0 <= level < times_at(runs, mark, stretch.end - 1)
+
+  // If the next run had this level, its stretch would be a second one with the same label.
+  if times_at(runs, mark, stretch.end) > level {
+    has_each_level(runs[stretch.end].marks, mark, level)
+    prove every slot in 0..runs[stretch.end].marks.size {
+      label_at(runs[stretch.end].marks, slot) != stretch.label
+    } by {
+      spec other = layout.covering[stretch.end][slot]
+      prove layout.stretches[other].begins_right(schema, runs)
+      labels_differ(runs, layout, stretch.end - 1, index, other)
+    }
+  }
+}
+
+proof fn applies_throughout(runs: [Run], layout: Layout, index: Int) {
+  require are_listed(runs, layout.stretches, layout.covering), 0 <= index < layout.stretches.size
+
+  spec stretch = layout.stretches[index]
+  claim every at in stretch.start..stretch.end {
+    0 <= stretch.label.level < times_at(runs, stretch.label.mark, at)
+  } by {
+    if layout.covering[at].find_where(each => each == index) is some(slot) {
+      prove stretch.label == label_at(runs[at].marks, slot)
+      prove times_in(runs[at].marks[slot..], stretch.label.mark) > 0
+    }
+  }
+}
+
+proof fn labels_differ(runs: [Run], layout: Layout, at: Int, a: Int, b: Int) {
+  require layout.is_for(runs), 0 <= a < layout.stretches.size, 0 <= b < layout.stretches.size
+
+  spec first = layout.stretches[a]
+  spec second = layout.stretches[b]
+  claim if a != b and first.start <= at < first.end and second.start <= at < second.end {
+    first.label != second.label
+  } by {
+    if layout.covering[at].find_where(each => each == a) is some(i)
+        and layout.covering[at].find_where(each => each == b) is some(j) {
+      labels_ascend(runs[at].marks, min(i, j), max(i, j))
+    }
+  }
+}
