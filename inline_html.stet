@@ -5,6 +5,7 @@ pub module
 
 import html
 import ./core/builder { Builder }
+import ./core/kinds { check_declared }
 import ./core/markup { escaped, mark_of, spelled }
 import ./core/tree { steps }
 import ./core/styles/styled
@@ -14,13 +15,15 @@ pub data Tidied { html: Text, counts: Counts }
 
 // Each element is a mark, and its attributes are the value. Its kind is its name, followed by the
 // sorted names of any attributes and CSS properties that it sets, as in `b`, `span[color]` and
-// `span[class lang]`. A link is always just `a`. Void elements and comments are atoms.
+// `span[class lang]`. A link is always just `a`. Void elements and comments are atoms. So are
+// elements that can only hold text, such as `textarea`, though their kinds have to be declared.
 //
 // Each character keeps the innermost value of each property that style attributes give it.
 pub fn tidy(schema: Schema, source: Str) -> Tidied fails UnknownKind {
   claim terminates
 
   parsed = parse(source)
+  for mark in parsed.text_only_marks { check_declared(schema, mark) }
   if parsed.has_styles {
     (nodes, counts) = styled.tidy(schema, parsed.tree.nodes)
     return Tidied { html: render(nodes), counts }
@@ -38,13 +41,39 @@ const reopened_elements: List<Text> = [
   "a", "b", "big", "code", "em", "font", "i", "nobr", "s", "small", "strike", "strong", "tt", "u",
 ]
 
-// `suspended` has the elements that are waiting to be opened again, outermost first.
-type Reader { tree: Builder = Builder {}, suspended: List<Mark> = [], has_styles: Bool = false }
+// A tag inside one of these is read as text, so no mark can go there.
+const escapable_text_elements: List<Text> = ["textarea", "title"]
+const raw_text_elements: List<Text> = ["iframe", "noembed", "noframes", "script", "style", "xmp"]
+
+fn holds_only_text(tag: html.Tag) -> Bool {
+  not tag.foreign and (escapable_text_elements.has(tag.name) or raw_text_elements.has(tag.name))
+}
+
+type Reader {
+  tree: Builder = Builder {},
+  // The elements that are waiting to be opened again, outermost first.
+  suspended: List<Mark> = [],
+  // The elements that were made atoms, but still need a kind.
+  text_only_marks: List<Mark> = [],
+  has_styles: Bool = false,
+}
 
 fn parse(source: Str) -> Reader {
-  var reader = Reader {}
+  var reader = Reader {}, text_only: html.Tag? = none, inside = ""
   for token in html.tokenizer(source) {
+    if text_only is some(tag) {
+      if token is :text(text) {
+        inside.add(text)
+      } else {  // This is its end tag.
+        reader.add_text_only(tag, replace(edit inside, ""))
+        text_only = none
+      }
+
+      continue
+    }
+
     match token {
+      :start(tag) if holds_only_text(tag) => text_only = tag
       :start(tag) => reader.start(tag)
       // A browser makes elements of these two, where it ignores any other stray end tag.
       :end("br") => reader.start(html.Tag { name: "br" })
@@ -60,6 +89,7 @@ fn parse(source: Str) -> Reader {
     }
   }
 
+  if text_only is some(tag) { reader.add_text_only(tag, inside) }
   reader.tree.close_to(0)
   reader
 }
@@ -73,6 +103,14 @@ fn Reader.start(edit self, tag: html.Tag) {
     @tree.begin(mark_of(tag))
     if tag.get("style") is not none { @has_styles = true }
   }
+}
+
+// Adds an element that can only hold text, as one atom.
+fn Reader.add_text_only(edit self, tag: html.Tag, text: Str) {
+  inside: Text = if raw_text_elements.has(tag.name) { text } else { escaped(text) }
+  @resume()
+  @tree.nodes.push(:atom("<{spelled(tag)}>{inside}</{tag.name}>"))
+  @text_only_marks.push(mark_of(tag))
 }
 
 fn Reader.end(edit self, name: Str) {

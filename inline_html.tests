@@ -46,6 +46,17 @@ test "text never turns into markup" {
   expect clean("<b></b>\u{feff}&#13;&nbsp;") == "&#65279;&#13;&nbsp;"
 }
 
+test "markup never turns into text, in an element that can only hold text" {
+  name = each("iframe", "noembed", "noframes", "script", "style", "xmp", "textarea", "title")
+  schema = Schema([Kind { name }, Kind { name: "u" }, Kind { name: "u[color]" }])
+  underline = each("<u>", `<u style="color:red">`)
+  inside = if name is "textarea" | "title" { "a&gt;b&amp;&lt;u&gt;" } else { "a>b&amp;<u>" }
+  expected = Tidied { html: "{underline}<{name}>{inside}</{name}></u>", counts: Counts {} }
+  expect tidy(schema, "{underline}<{name}>a>b&amp;<u>") == expected
+  expect tidy(schema, expected.html) == expected
+  expect tidy(schema, "<{name}></{name} ><u>1</u><u>2</u>").html == "<{name}></{name}><u>12</u>"
+}
+
 const tags = "<b>|</b>|<i>|</i>|<small>|</small>|<span>|</span>|<a href=x>|</a>|<br>"
 const scraps = "<a |<img |x| |<|>|/|=|\"|&|amp;|&#13;|\r|\u{0}|\u{feff}|<!--|-->|<!|-"
 const fragments: List<Text> = "{tags}|{scraps}".split('|').map(part => copy part)

@@ -86,6 +86,10 @@ internal fn Schema.all(self) -> List<Kind> { @kinds.values() }
 
 internal fn Schema.knows(self, mark: Mark) -> Bool { @kinds.has(mark.kind) }
 
+pub fn check_declared(schema: Schema, mark: Mark) fails UnknownKind {
+  if not schema.knows(mark) { fail UnknownKind { name: mark.kind } }
+}
+
 internal fn Schema.priority(self, mark: Mark) -> Int {
   @kinds.get(mark.kind)?.priority else panic("a mark's kind is checked when it's read")
 }

@@ -76,7 +76,7 @@ pub fn flatten(schema: Schema, nodes: [Node]) -> (List<Run>, Census) fails Unkno
       :text(text) => :text(text)
       :atom(atom) => :atom(atom)
       :wrapper(mark, children) => {
-        if not schema.knows(mark) { fail UnknownKind { name: mark.kind } }
+        kinds.check_declared(schema, mark)
         outer.push(level)
         level.rest = children
         apply(schema, edit level.applied, Applied { mark, wrapper: census.open() })

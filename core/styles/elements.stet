@@ -59,7 +59,7 @@ pub fn Elements.new(schema: Schema) -> Elements {
 
 pub fn Elements.id_of_mark(edit self, schema: Schema, mark: Mark) -> Size fails UnknownKind {
   if @ids.get(mark.value) is some(id) { return id }
-  if not schema.knows(mark) { fail UnknownKind { name: mark.kind } }
+  kinds.check_declared(schema, mark)
   var tag = markup.tag_of(mark)
   declarations = css.parse(tag.get("style") else "")
   if tag.name == "span" and not declarations.is_empty() { tag = restyled(tag, declarations) }
