@@ -26,7 +26,7 @@ pub fn effective(kinds: [Kind], nodes: [Node]) -> List<Cell> {
   })
 }
 
-fn hides(kinds: [Kind], inner: Mark, outer: Mark) -> Bool {
+pub fn hides(kinds: [Kind], inner: Mark, outer: Mark) -> Bool {
   if inner.kind != outer.kind {
     return kind_of(kinds, inner).excludes.has(outer.kind)
       or kind_of(kinds, outer).excludes.has(inner.kind)

@@ -2,7 +2,7 @@
 
 import html
 import random
-import tidyinline { Kind, Nesting, Schema }
+import tidyinline { Kind, Mark, Nesting, Schema }
 import tidyinline/inline_html
 
 // Every set of three properties.
@@ -54,6 +54,13 @@ pub fn odd_kinds(edit rng: random.Rng) -> List<Kind> {
   kinds
 }
 
+pub fn add_exclusions(edit kinds: [Kind], edit rng: random.Rng) {
+  for _ in 0..1 + rng.below(4) {
+    (first, second) = (rng.below(kinds.size), rng.below(kinds.size))
+    if first != second { kinds[first].excludes.push(kinds[second].name) }
+  }
+}
+
 pub fn drawn_paragraph(
   kinds: [Kind],
   edit rng: random.Rng,
@@ -67,25 +74,45 @@ pub fn drawn_paragraph(
       continue
     }
 
-    kind = if not in_link and rng.below(4) == 0 {
-      "a"
-    } else {
-      kinds[1 + rng.below(kinds.size - 1)].name
-    }
-
-    (name, settings) = kind.trim_suffix("]").cut('[')
-    tag = if name == "a" {
-      ["a href=x", "a href=x style=color:1", "a href=x style=color:2;width:1"][rng.below(3)]
-    } else {
-      drawn_tag(name, settings else "", edit rng)
-    }
-
+    (name, tag) = drawn_element(kinds, edit rng, in_link)
     output.add(
       "<{tag}>{drawn_paragraph(kinds, edit rng, depth + 1, in_link or name == "a")}</{name}>"
     )
   }
 
   output
+}
+
+// Returns a short text after someone has formatted several selections of it, with every character
+// wrapped separately. Elements cross far more often here than in a drawn paragraph.
+pub fn edited_paragraph(kinds: [Kind], edit rng: random.Rng) -> Text {
+  var pieces = List<Text>.filled_by(1 + rng.below(10), _ => ["x", "x", "éé", "<br>"][rng.below(4)])
+  for _ in 0..rng.below(9) {
+    (a, b) = (rng.below(pieces.size), rng.below(pieces.size))
+    edit selection = pieces[min(a, b)..=max(a, b)]
+    (name, tag) = drawn_element(kinds, edit rng, selection.any(piece => piece.contains("</a>")))
+    for edit piece in selection { piece = "<{tag}>{piece}</{name}>" }
+  }
+
+  pieces.join("")
+}
+
+// Returns an element's name and its start tag. Links can't be nested.
+fn drawn_element(kinds: [Kind], edit rng: random.Rng, has_link: Bool) -> (Text, Text) {
+  kind = if not has_link and rng.below(4) == 0 {
+    "a"
+  } else {
+    kinds[1 + rng.below(kinds.size - 1)].name
+  }
+
+  (name, settings) = kind.trim_suffix("]").cut('[')
+  tag = if name == "a" {
+    ["a href=x", "a href=x style=color:1", "a href=x style=color:2;width:1"][rng.below(3)]
+  } else {
+    drawn_tag(name, settings else "", edit rng)
+  }
+
+  (name, tag)
 }
 
 pub fn drawn_tag(name: Str, settings: Str, edit rng: random.Rng) -> Text {
@@ -126,6 +153,38 @@ pub fn declared(tag: html.Tag) -> List<(Text, Text)> {
     (name, value) = part.cut(':')
     (copy name, copy try value)
   })
+}
+
+// A tag's kind, as README.md describes it, and its attributes. The order of a span's properties
+// only counts if they overlap, as `font` and `font-size` do.
+pub fn mark_of(tag: html.Tag) -> Mark {
+  var attributes = tag.attributes.sorted()
+  if tag.name == "span" and edit attributes.first_where(pair => pair.0 == "style") is some(style) {
+    in_order = declared(tag).sorted_by(pair => pair.0.cut('-').0)
+    style.1 = in_order.map(((name, value)) => "{name}:{value}").join(";")
+  }
+
+  settings = (attributes.filter(pair => pair.0 != "style") + declared(tag)).map(pair => pair.0)
+  is_bare = tag.name == "a" or settings.is_empty()
+  Mark {
+    kind: if is_bare { tag.name } else { "{tag.name}[{settings.sorted().join(" ")}]" },
+    value: tag.name + attributes.map(((name, value)) => " {name}=\"{value}\"").join(""),
+  }
+}
+
+// Whether it's a span with nothing but a style, and of a kind that NOTES.md says is regrouped.
+pub fn is_regrouped(kinds: [Kind], name: Str) -> Bool {
+  properties = span_settings(name) else return false
+  not properties.has("class") and kinds.all(kind => {
+    adds_up = kind.nesting != :replaces
+      and span_settings(kind.name) is some(others)
+      and others.all(other => properties.has(other))
+    not adds_up and not kind.excludes.has(name) and (kind.name != name or kind.excludes.is_empty())
+  })
+}
+
+pub fn span_settings(kind: Str) -> List<Str>? {
+  (try kind.strip_prefix("span[")).trim_suffix("]").words().list()
 }
 
 pub fn Cell.values(self) -> Map<Text, Text> {

@@ -3,10 +3,12 @@
 
 import html
 import random
-import tidyinline { Counts, Kind, UnknownKind }
+import tidyinline { Counts, Kind, Mark, UnknownKind }
 import tidyinline/inline_html
+import ./model
 import ./paragraphs {
-  Cell, cells, declared, drawn_kinds, drawn_paragraph, drawn_tag, odd_kinds, property_sets, tidied,
+  Cell, cells, declared, drawn_kinds, drawn_paragraph, drawn_tag, mark_of, odd_kinds, property_sets,
+  tidied,
 }
 
 // Calls `check` with many schemas, and a paragraph for each.
@@ -115,6 +117,60 @@ test "the values are kept and the result is tidy, whatever else a schema says" {
     if first != second { kinds[first].excludes.push(kinds[second].name) }
     check_tidy(kinds, source)
   }
+}
+
+test "an exclusion takes away the outer element, and nothing else" (seed: u32) {
+  set_time_limit(120s)
+  var rng = random.new(seed)
+  var kinds = odd_kinds(edit rng)
+  paragraphs.add_exclusions(edit kinds, edit rng)
+  for source in [drawn_paragraph(kinds, edit rng), paragraphs.edited_paragraph(kinds, edit rng)] {
+    // The result is read as a browser would, which knows nothing of the exclusions.
+    before = cells(source).map(cell => without_hidden(kinds, cell))
+    after = cells(tidied(kinds, source).html)
+    expect after.map(cell => (cell.content, cell.values(), kept_elements(kinds, cell)))
+      == before.map(cell => (cell.content, cell.values(), kept_elements(kinds, cell)))
+    check_tidy(kinds, source)
+  }
+}
+
+fn without_hidden(kinds: [Kind], cell: Cell) -> Cell {
+  marks = cell.around.map(mark_of)
+  var around = List<html.Tag>()
+  for depth, tag in cell.around {
+    if not marks[depth + 1..].any(inner => model.hides(kinds, inner, marks[depth])) {
+      around.push(tag)
+    }
+  }
+
+  Cell { content: cell.content, around }
+}
+
+// The elements that aren't regrouped. Their styles are left out where they may take another's
+// value.
+fn kept_elements(kinds: [Kind], cell: Cell) -> List<Mark> {
+  var kept = List<Mark>()
+  for tag in cell.around {
+    mark = mark_of(tag)
+    if paragraphs.is_regrouped(kinds, mark.kind) { continue }
+    keeps_style = tag.name == "a" or model.kind_of(kinds, mark).nesting != :replaces
+    attributes = tag.attributes.filter(pair => keeps_style or pair.0 != "style")
+    kept.push(Mark { kind: mark.kind, value: mark_of(html.Tag { ..tag, attributes }).value })
+  }
+
+  kept.sorted()
+}
+
+test "styled HTML is refused just when it has an element of an undeclared kind" (seed: u32) {
+  set_time_limit(120s)
+  var rng = random.new(seed)
+  var kinds = odd_kinds(edit rng)
+  source = drawn_paragraph(kinds, edit rng)
+  missing = kinds.remove(rng.below(kinds.size)).name
+  var refused: Text? = none
+  _ = tidied(kinds, source) catch UnknownKind { name } { refused = name }
+  is_used = cells(source).any(cell => cell.around.any(tag => mark_of(tag).kind == missing))
+  expect refused == if is_used { some(missing) } else { none }
 }
 
 test "elements other than spans are kept as they are, given a kind of span for each property" {
