@@ -103,6 +103,15 @@ test "a span stays inside the link that it overrides, though its value lasts lon
   )
 }
 
+test "a value that goes on past the link that it overrides is outside a shorter mark" {
+  (link, red) = (`<a href="/g" style="color:blue">`, `<span style="color:red">`)
+  check(
+    "{link}<b>{red}x</span></b></a>{red}yy</span>",
+    "{link}{red}<b>x</b></span></a>{red}yy</span>",
+    Counts {},
+  )
+}
+
 test "a shorthand and its part stay in their order" {
   check_unchanged(`<span style="font-size:20px;font:12px serif">x</span>`)
   check_unchanged(`<span style="font:12px serif;font-size:20px">x</span>`)

@@ -14,6 +14,8 @@ pub data Slot {
   // Two slots have the same identity if they're the same element, inside the same identities. Only
   // then can they share a wrapper.
   identity: Size,
+  // The identity that it would have if it didn't have to be inside anything.
+  bare_identity: Size,
   // The blocks that it belongs to, and those that it has to be inside.
   blocks: List<Size>,
   outer_blocks: List<Size>,
@@ -72,6 +74,7 @@ type Block { value: Str, members: List<Size>, least_priority: Int, outer: (Size,
 fn Looks.add(edit self, elements: Elements, path: [Size], nested: [Layer]) -> Size {
   var slots = List<Slot>(), blocks = List<Block>(), innermost = Map<Text, Size>()
   var repeats = Map<(Size, List<Size>), Int>()  // These tell the levels of a stacking mark apart.
+  var bare_repeats = Map<Size, Int>()
   for layer in nested {
     element = elements.all[layer.element]
     var own = List<Size>()
@@ -93,6 +96,9 @@ fn Looks.add(edit self, elements: Elements, path: [Size], nested: [Layer]) -> Si
     edit level = repeats.get_or_insert((layer.element, outer_sets), 0)
     level += 1
     identity = number_of(edit @identities, (layer.element, outer_sets, level))
+    edit bare_level = bare_repeats.get_or_insert(layer.element, 0)
+    bare_level += 1
+    bare_identity = number_of(edit @identities, (layer.element, List<Size>(), bare_level))
     for block in own {
       blocks[block].members.push(identity)
       blocks[block].least_priority = min(blocks[block].least_priority, element.priority)
@@ -101,6 +107,7 @@ fn Looks.add(edit self, elements: Elements, path: [Size], nested: [Layer]) -> Si
     slots.push(Slot {
       element: layer.element,
       identity,
+      bare_identity,
       blocks: own,
       outer_blocks: outers.map(outer => outer.0),
       is_confined: not element.is_plain

@@ -8,7 +8,7 @@ import ../layout { Layout, Stretch }
 import ../meaning { Cell, all_declared, content, node_content }
 import ../tree { Node }
 import ./elements { Elements }
-import ./looks { Look, Looks }
+import ./looks { Look, Looks, Slot }
 
 // A text or an atom. `wrappers` has the census's number for each element of its path.
 type Leaf {
@@ -123,6 +123,28 @@ fn Document.find_stretches(self) -> Layout {
   claim result.stretches.all(stretch => stretch.edges.is_empty())
   claim layout.is_indexed(result.stretches, result.covering)
 
+  var plan = @stretches_by(slot => slot.identity)
+  if @looks.all.all(look => look.slots.all(slot => slot.outer_blocks.is_empty())) { return plan }
+
+  // An element lasts as long as it applies, whatever it has to be inside on the way.
+  bare = @stretches_by(slot => slot.bare_identity)
+  for at, indexes in plan.covering {
+    for slot, index in indexes {
+      edit stretch = plan.stretches[index]
+      if stretch.start == at {
+        stretch.characters =
+          max(stretch.characters, bare.stretches[bare.covering[at][slot]].characters)
+      }
+    }
+  }
+
+  plan
+}
+
+fn Document.stretches_by(self, identity_of: fn(Slot) -> Size) -> Layout {
+  claim result.stretches.all(stretch => stretch.edges.is_empty())
+  claim layout.is_indexed(result.stretches, result.covering)
+
   var stretches = List<Stretch>(), covering = List<List<Size>>()
   var latest = List<Size?>.filled(@looks.identity_count(), none)
   for at, leaf in @leaves {
@@ -133,12 +155,13 @@ fn Document.find_stretches(self) -> Layout {
     for slot in @looks.all[leaf.look].slots {
       invariant layout.is_indexed(stretches, covering + [indexes])
 
-      if latest[slot.identity] is some(index) and stretches[index].end == at {
+      identity = identity_of(slot)
+      if latest[identity] is some(index) and stretches[index].end == at {
         stretches[index].end = at + 1
         stretches[index].characters += characters
         indexes.push(index)
       } else {
-        latest[slot.identity] = stretches.size
+        latest[identity] = stretches.size
         indexes.push(stretches.size)
         priority = @elements.all[slot.element].priority
         stretches.push(Stretch { start: at, end: at + 1, characters, priority })
