@@ -130,6 +130,14 @@ test "elements that disagree keep their order, and those that agree needn't" {
   )
 }
 
+test "elements that override the same one go in the standard order, however they were nested" {
+  schema = schema_of(["b[color]", "i[width]", "u[color width]"])
+  (outer, wide) = (`<u style="color:blue;width:1">`, `<i style="width:2">`)
+  source = outer + each("{red_b}{wide}x</i></b></u>", "{wide}{red_b}x</b></i></u>")
+  check(source, "{outer}{red_b}{wide}x</i></b></u>", Counts {}, schema)
+  check("{source}{wide}y</i>", "{outer}{wide}{red_b}x</b></i></u>{wide}y</i>", Counts {}, schema)
+}
+
 test "a repeated element brings its value back" {
   (red, blue) = (`<b style="color:red">`, `<i style="color:blue">`)
   check(

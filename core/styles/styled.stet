@@ -264,29 +264,32 @@ fn Document.build(edit self, schema: Schema, plan: Layout) -> (List<Node>, Count
   (output.nodes, tally.counts(wrappers_after))
 }
 
-// Orders wrappers from the outside in: by the layout, by kind and value, and then by how many
-// others had to go before.
-type Depth = (layout.Depth, Size, Int)
-
-// Returns the wrappers that begin at a leaf, outermost first.
+// Returns the wrappers that begin at a leaf, outermost first. They go by the layout, and then by
+// kind and value, but each waits for those that it has to be inside.
 fn starting_at(at: Size, look: Look, plan: Layout, ranks: [Size]) -> List<Wrapper> {
-  var found = List<(Depth, Wrapper)>(), deepest = List<Depth?>.filled(look.block_count, none)
+  var found = List<((layout.Depth, Size), Wrapper)>(), unopened = List.filled(look.block_count, 0)
   for index, slot in look.slots {
     stretch = plan.covering[at][index]
     (start, end) = plan.stretches[stretch].wrapper_at(at) else panic("a stretch covers its leaves")
     if start < at { continue }
 
-    var depth: Depth = (plan.depth_key(at, index), ranks[slot.element], 0)
-    for block in slot.outer_blocks {
-      if deepest[block] is some(outer) { depth = max(depth, (outer.0, outer.1, outer.2 + 1)) }
-    }
-
-    for block in slot.blocks { deepest[block] = max(depth, deepest[block] else depth) }
-    found.push((depth, Wrapper { element: slot.element, slot: index, end }))
+    for block in slot.blocks { unopened[block] += 1 }
+    key = (plan.depth_key(at, index), ranks[slot.element])
+    found.push((key, Wrapper { element: slot.element, slot: index, end }))
   }
 
   found.sort_by(pair => pair.0)
-  found.map(pair => pair.1)
+  var wrappers = found.map(pair => pair.1)
+  for depth in 0..wrappers.size {
+    waiting = wrappers[depth..].find_where(wrapper => {
+      look.slots[wrapper.slot].outer_blocks.all(block => unopened[block] == 0)
+    }) else panic("a slot only waits for earlier ones")
+
+    for place in reverse depth..depth + waiting { wrappers.swap(place, place + 1) }
+    for block in look.slots[wrappers[depth].slot].blocks { unopened[block] -= 1 }
+  }
+
+  wrappers
 }
 
 // Makes one span of plain ones around the same text, where the schema has a kind for it. It takes
