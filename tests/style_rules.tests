@@ -92,8 +92,7 @@ fn respanned(cell: Cell, kinds: [Kind], edit rng: random.Rng) -> Text {
 
   for tag in reverse cell.around {
     if tag.name == "span" and tag.get("class") is none { continue }
-    attributes = tag.attributes.map(((name, value)) => " {name}='{value}'").join("")
-    output = "<{tag.name}{attributes}>{output}</{tag.name}>"
+    output = wrapped(tag, output)
   }
 
   if sets.first() is some(properties) and rng.below(2) == 0 {
@@ -159,6 +158,42 @@ fn kept_elements(kinds: [Kind], cell: Cell) -> List<Mark> {
   }
 
   kept.sorted()
+}
+
+test "the order of elements that don't disagree makes no difference" (seed: u32) {
+  set_time_limit(120s)
+  var rng = random.new(seed)
+  var kinds = odd_kinds(edit rng)
+  if rng.below(2) == 0 { paragraphs.add_exclusions(edit kinds, edit rng) }
+  source = paragraphs.edited_paragraph(kinds, edit rng)
+  expected = tidied(kinds, source).html
+  pieces = cells(source).map(cell => reordered(without_hidden(kinds, cell), edit rng))
+  rng.shuffle(edit kinds)
+  expect tidied(kinds, pieces.join("")).html == expected
+}
+
+// Writes a character in its elements, after swapping some neighbors whose order doesn't show.
+fn reordered(cell: Cell, edit rng: random.Rng) -> Text {
+  var around = copy cell.around
+  for _ in 0..3 {
+    for at in 1..around.size {
+      if rng.below(2) == 0 and can_swap(around[at - 1], around[at]) { around.swap(at - 1, at) }
+    }
+  }
+
+  var output = copy cell.content
+  for tag in reverse around { output = wrapped(tag, output) }
+  output
+}
+
+fn can_swap(a: html.Tag, b: html.Tag) -> Bool {
+  declared(a).all(first => declared(b)
+    .all(second => { first == second or first.0.cut('-').0 != second.0.cut('-').0 }))
+}
+
+fn wrapped(tag: html.Tag, inside: Str) -> Text {
+  attributes = tag.attributes.map(((name, value)) => " {name}='{value}'").join("")
+  "<{tag.name}{attributes}>{inside}</{tag.name}>"
 }
 
 test "styled HTML is refused just when it has an element of an undeclared kind" (seed: u32) {

@@ -298,3 +298,13 @@ test "a span with other attributes isn't split by a span of lower priority" {
     schema_of(["span[color]"], [Kind { name: "span[class color]", priority: 1 }]),
   )
 }
+
+test "a span is dropped where another element gives the same value, whatever its priority" {
+  red = `<span style="color:red">`
+  check(
+    "{red}1{red_b}2</b>3</span>",
+    "{red}1</span>{red_b}2</b>{red}3</span>",
+    Counts { split: 1 },
+    schema_of(["b[color]"], [Kind { name: "span[color]", priority: 1 }]),
+  )
+}
