@@ -55,6 +55,18 @@ fn check_styles() {
     Counts { merged: 199_999, split: 100_000 },
   )
 
+  // Each link or italic that's moved out of the bold breaks the next, which then has to move too.
+  (both, italic) = (`<b style="color:blue;font-size:2">`, `<i style="font-size:1">`)
+  (small, red_small) = (`<span style="font-size:1">`, `<span style="color:red;font-size:1">`)
+  in_link = "{both}{red}1</span></b>{italic}{both}{red_small}2</span></b></i></a>"
+  in_italic = "{italic}{both}{small}3</span></b>{link}{both}{red_small}4</span></b></a></i>"
+  check(
+    "a chain of 40,000 overlaps",
+    "{link}0</a>{both}" + "{link}1{italic}2</i></a>{italic}3{link}4</a></i>".repeat(20_000),
+    "{link}0{in_link}{in_italic}" + "{link}{in_link}{in_italic}".repeat(19_999),
+    Counts { merged: 1, split: 159_999 },
+  )
+
   long_value = "<span style=\"color:{"x".repeat(100_000)}\">{"<b>1</b>2".repeat(20_000)}</span>"
   check("a huge value around many runs", long_value, long_value, Counts {})
 
@@ -70,6 +82,8 @@ fn check(case: Str, source: Str, expected: Str, counts: Counts) {
     Kind { name: "i" },
     Kind { name: "small", nesting: :stacks },
     Kind { name: "b[color]" },
+    Kind { name: "b[color font-size]" },
+    Kind { name: "i[font-size]", priority: 1 },
     Kind { name: "small[color]", nesting: :stacks },
     Kind { name: "span[color]" },
     Kind { name: "span[font-size]" },

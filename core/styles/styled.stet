@@ -31,13 +31,8 @@ pub fn tidy(schema: Schema, nodes: [Node]) -> (List<Node>, Counts) fails Unknown
   claim if succeeds { content(result.0) == content(nodes) }
 
   var document = read_document(schema, nodes)
+  document.free_broken_elements(schema)
   var plan = document.find_stretches()
-  while document.free_broken_elements(schema, plan) {
-    decreases unfreed(document.leaves)
-
-    plan = document.find_stretches()
-  }
-
   layout.place_all(edit plan.stretches, plan.covering)
   document.build(schema, plan)
 }
@@ -175,60 +170,72 @@ fn Document.stretches_by(self, identity_of: fn(Slot) -> Size) -> Layout {
 }
 
 // Where an element would be split to stay inside one of lower priority, this moves it outside
-// instead. Returns whether it moved any, which it does at most once for each leaf.
-fn Document.free_broken_elements(edit self, schema: Schema, plan: Layout) -> Bool {
+// instead. That can break another, but only next to a leaf that changed, so each later round looks
+// just there. A gap has the number of the leaf after it.
+fn Document.free_broken_elements(edit self, schema: Schema) {
   claim content_of(@leaves) == content_of(old @leaves)
-  claim if result { unfreed(@leaves) < unfreed(old @leaves) }
 
-  if not @looks.all.any(look => look.slots.any(slot => slot.is_confined)) { return false }
-  broken = @broken_stretches(plan)
-  var has_moved = false
-  for at in 0..@leaves.size {
-    invariant unfreed(@leaves) + Int(has_moved) <= unfreed(old @leaves)
+  if not @looks.all.any(look => look.slots.any(slot => slot.is_confined)) { return }
+  var gaps = List.filled_by(@leaves.size, gap => gap)
+  while not gaps.is_empty() {
+    decreases unfreed(@leaves) + Int(not gaps.is_empty())
 
-    if @leaves[at].is_freed { continue }
-    look = @leaves[at].look
-    var is_stuck = false
-    for index, slot in @looks.all[look].slots {
-      if slot.is_confined and broken.has(plan.covering[at][index]) { is_stuck = true }
+    spec before = unfreed(@leaves)
+    var stuck = List<Size>()
+    for gap in replace(edit gaps, []) {
+      if 0 < gap < @leaves.size {
+        stuck += @stuck_from(gap, step: 1) + @stuck_from(gap - 1, step: -1)
+      }
     }
 
-    if is_stuck and @looks.by_priority(schema, edit @elements, look) is some(freed) {
-      @leaves[at].look = freed
+    for at in stuck {
+      invariant unfreed(@leaves) + Int(not gaps.is_empty()) <= before
+
+      if @leaves[at].is_freed { continue }
+      @leaves[at].look = @looks.by_priority(schema, edit @elements, @leaves[at].look) else continue
       @leaves[at].is_freed = true
-      has_moved = true
+      gaps.extend([at, at + 1])
     }
   }
-
-  has_moved
 }
 
 spec fn unfreed(leaves: [Leaf]) -> Int { leaves.count(leaf => not leaf.is_freed) }
 
-// Returns the stretches that meet another of the same element.
-fn Document.broken_stretches(self, plan: Layout) -> Set<Size> {
-  var element_of = List<Size>.filled(plan.stretches.size, 0)
-  for at, leaf in @leaves {
-    for index, slot in @looks.all[leaf.look].slots {
-      element_of[plan.covering[at][index]] = slot.element
+// Goes away from a gap, and returns the leaves of the confined stretches that meet another of the
+// same element there.
+fn Document.stuck_from(self, first: Size, step: Int) -> List<Size> {
+  require step == 1 or step == -1
+
+  (near, far) = (@slots_at(first), @slots_at(first - step))
+  if not near.any(slot => slot.is_confined) { return [] }
+  (here, across) = (identities(near), identities(far))
+  var met = Set<Size>(), broken = Set<Size>()
+  for slot in far {
+    if not here.has(slot.identity) { met.add(slot.element) }
+  }
+
+  for slot in near {
+    if slot.is_confined and met.has(slot.element) and not across.has(slot.identity) {
+      broken.add(slot.identity)
     }
   }
 
-  var starts = Set<(Size, Size)>(), ends = Set<(Size, Size)>(), broken = Set<Size>()
-  for index, stretch in plan.stretches {
-    starts.add((element_of[index], stretch.start))
-    ends.add((element_of[index], stretch.end))
+  var stuck = List<Size>(), at: Int = first
+  while 0 <= at < @leaves.size {
+    decreases if step > 0 { @leaves.size - at } else { at }
+
+    broken = broken.intersection(identities(@slots_at(at)))
+    if broken.is_empty() { break }
+    stuck.push(at)
+    at += step
   }
 
-  for index, stretch in plan.stretches {
-    element = element_of[index]
-    if ends.has((element, stretch.start)) or starts.has((element, stretch.end)) {
-      broken.add(index)
-    }
-  }
-
-  broken
+  stuck
 }
+
+fn Document.slots_at(self, at: Size) -> [Slot] { @looks.all[@leaves[at].look].slots }
+
+fn identities(slots: [Slot]) -> Set<Size> { Set.of(slots.map(slot => slot.identity)) }
 
 // A wrapper of the output, which lasts up to the leaf at `end`. It's counted with the stretch of
 // `slot`.
