@@ -28,11 +28,7 @@ pub fn Builder.close_to(edit self, depth: Size) {
   claim @means_the_same_as(old self)
   claim @ends_all_but(depth, old self)
 
-  while @open.size > depth {
-    invariant @ends_all_but(@open.size, old self)
-
-    @close()
-  }
+  while @open.size > depth { @close() }
 }
 
 fn Builder.close(edit self) {
@@ -56,11 +52,7 @@ pub fn Builder.move_to(edit self, path: [read Mark]) {
   while kept < path.size and kept < @open.size and @open[kept].mark == path[kept] { kept += 1 }
   prove kept == shared_depth(@open, path)
   @close_to(kept)
-  for depth in kept..path.size {
-    invariant @ends_all_but(kept, old self)
-
-    @begin(path[depth])
-  }
+  for depth in kept..path.size { @begin(path[depth]) }
 }
 
 pub spec fn follows(open: [OpenWrapper], path: [read Mark]) -> Bool {

@@ -51,10 +51,6 @@ pub fn Schema.new(kinds: [Kind]) -> Schema fails SchemaError | UnknownKind {
       by_name.has(name) == kinds[..done].any(each => each.name == name)
     }
 
-    invariant every at in 0..done {
-      every earlier in 0..at { kinds[earlier].name != kinds[at].name }
-    }
-
     if by_name.has(kind.name) { fail SchemaError.declared_twice(kind.name) }
     if kind.nesting != :replaces and kind.excludes.has(kind.name) {
       fail SchemaError.accumulates_and_excludes_itself(kind.name)

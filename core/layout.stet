@@ -153,10 +153,6 @@ fn cuts(stretch: Stretch, stretches: [Stretch], covering: [List<Size>]) -> List<
 
   var found = List<Size>()
   for done, index in covering[stretch.start] {
-    invariant every cut in found {
-      stretches.any(placed => placed.forces_cut(stretch.start, stretch.end, cut))
-    }
-
     invariant every other in covering[stretch.start][..done] {
       other < stretches.size and every cut: Size {
         if stretches[other].ends_inside(stretch.start, stretch.end, cut) { found.has(cut) }

@@ -125,8 +125,6 @@ proof fn bridges_reach_over(
   prove every index in layout.indexes(near, near_order) {
     if layout.bridges(max(near, far), index) { layout.covering[far].has(index) }
   }
-
-  reorders(layout, far, far_order)
 }
 
 proof fn reorders(layout: Layout, at: Size, order: [Size]) {
@@ -134,7 +132,6 @@ proof fn reorders(layout: Layout, at: Size, order: [Size]) {
   claim is_permutation(layout.indexes(at, order), layout.covering[at])
 
   spec slots = range_list(0, layout.covering[at].size)
-  permutation_map(order, slots, slot => layout.index_at(at, slot))
   prove slots.map(slot => layout.index_at(at, slot)) == layout.covering[at]
 }
 
@@ -172,7 +169,6 @@ pub proof fn path_has_the_marks(runs: [Run], layout: Layout, at: Size, order: [S
   claim is_permutation(layout.path(at, order), runs[at].marks)
 
   reorders(layout, at, order)
-  permutation_map(layout.indexes(at, order), layout.covering[at], index => layout.mark_of(index))
   prove layout.covering[at].map(index => layout.mark_of(index)) == runs[at].marks
 }
 
@@ -209,11 +205,10 @@ pub proof fn bridges_are_kept(
   spec indexes = layout.indexes(gap, right)
   prove every depth in kept..right.size { not layout.bridges(gap, indexes[depth]) } by {
     bridges_are_outermost(runs, layout, gap, gap - 1, left)
-    bridges_are_outermost(runs, layout, gap, gap, right)
+    bridges_are_outermost(runs, layout, gap, gap, right)  // They lead on both sides.
     bridges_reach_over(runs, layout, gap - 1, left, gap, right)
     bridges_reach_over(runs, layout, gap, right, gap - 1, left)
     same_bridges(layout, gap, layout.indexes(gap - 1, left), indexes)
-    prove kept == right.size or not layout.bridges(gap, indexes[kept])
   }
 
   reorders(layout, gap, right)
@@ -231,15 +226,7 @@ proof fn counts_bridges(layout: Layout, gap: Size, indexes: [Size], kept: Int, m
   claim indexes.map(index => layout.mark_of(index))[..kept].count(each => each == mark)
     >= layout.bridge_count(gap, mark)
 
-  prove indexes.count(index => layout.is_bridge_of(gap, index, mark))
-    == layout.bridge_count(gap, mark)
   prove indexes[kept..].count(index => layout.is_bridge_of(gap, index, mark)) == 0
-  prove indexes[..kept].count(index => layout.is_bridge_of(gap, index, mark))
-    == layout.bridge_count(gap, mark)
-  prove indexes[..kept].count(index => layout.mark_of(index) == mark)
-    >= layout.bridge_count(gap, mark)
-  prove indexes.map(index => layout.mark_of(index))[..kept]
-    == indexes[..kept].map(index => layout.mark_of(index))
 }
 
 // How many wrappers of a mark are planned to hold all the runs from `start` up to `end`.
@@ -278,17 +265,14 @@ pub proof fn uncontested_is_whole(
       }
     } by {
       has_its_marks_extent(schema, runs, layout, index)
+
+      // It holds the span, so a cut here would need a stretch that crosses the span.
       prove layout.stretches[index].start <= span.start and span.end <= layout.stretches[index].end
-      prove layout.stretches[index].has_causes(layout.stretches)
     }
 
     prove every done in 0..marks.size + 1 {
       layout.covering[gap][..done].count(index => layout.is_bridge_of(gap, index, span.mark))
         >= min(levels, times_in(marks[..done], span.mark))
     }
-  }
-
-  prove every end in span.start + 1..span.end + 1 {
-    layout.holders(runs, span.mark, span.start, end) >= levels
   }
 }

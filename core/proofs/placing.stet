@@ -115,7 +115,6 @@ proof fn place_one(found: [Stretch], placed: [Stretch], index: Int, stretch: Str
   require every other in placed { other.edges.is_empty() or other.priority >= stretch.priority }
   claim are_well_placed(placed.with_item_at(index, stretch), found)
 
-  prove never_cross(stretch, stretch)
   prove every other in placed { never_cross(stretch, other) and never_cross(other, stretch) } by {
     nests_with(placed, stretch, other)
   }

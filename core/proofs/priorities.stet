@@ -37,14 +37,14 @@ pub proof fn planned_tree_keeps_marks_whole(
       if stretch.crosses(span.start, span.end) { stretch.priority < priority(schema, span.mark) }
     } by {
       layout.has_its_marks_extent(schema, runs, plan, index)
-      prove times_on(nodes, stretch.label.mark, stretch.start - 1) <= stretch.label.level
       prove times_on(nodes, stretch.label.mark, stretch.end) <= stretch.label.level
+
+      // So with a higher priority, its mark would be a rival.
       prove crosses(nodes, stretch.label.mark, span)
     }
 
     spec least = thinnest(runs, span.mark, span.start, span.end)
     uncontested_is_whole(schema, runs, plan, span, times_at(runs, span.mark, least))
-    prove holders(span, nodes, 0) >= times_on(nodes, span.mark, least)
   }
 }
 

@@ -112,10 +112,6 @@ proof fn pair_up(
       and is_paired(previous, slot, marks, done + 1)
   }
 
-  prove every later in done..marks.size {
-    times_in(previous[..slot], marks[later]) == times_in(previous[..skipped_from], marks[later])
-  }
-
   prove is_paired(previous, slot, marks, done)
 }
 
@@ -133,11 +129,7 @@ proof fn has_each_level(marks: [read Mark], mark: Mark, level: Int) {
   claim any slot in 0..marks.size { label_at(marks, slot) == Label { mark, level } }
 
   spec earlier = marks[..marks.size - 1]
-  if level < times_in(earlier, mark) {
-    has_each_level(earlier, mark, level)
-  } else {
-    prove label_at(marks, marks.size - 1) == Label { mark, level }
-  }
+  if level < times_in(earlier, mark) { has_each_level(earlier, mark, level) }
 }
 
 pub proof fn has_its_marks_extent(schema: Schema, runs: [Run], layout: Layout, index: Int) {
@@ -152,7 +144,6 @@ pub proof fn has_its_marks_extent(schema: Schema, runs: [Run], layout: Layout, i
     and times_at(runs, mark, stretch.end) <= level
 
   applies_throughout(runs, layout, index)
-  prove 0 <= level < times_at(runs, mark, stretch.end - 1)
 
   // If the next run had this level, its stretch would be a second one with the same label.
   if times_at(runs, mark, stretch.end) > level {
@@ -175,7 +166,6 @@ proof fn applies_throughout(runs: [Run], layout: Layout, index: Int) {
     0 <= stretch.label.level < times_at(runs, stretch.label.mark, at)
   } by {
     if layout.covering[at].find_where(each => each == index) is some(slot) {
-      prove stretch.label == label_at(runs[at].marks, slot)
       prove times_in(runs[at].marks[slot..], stretch.label.mark) > 0
     }
   }

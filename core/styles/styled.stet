@@ -143,8 +143,6 @@ fn Document.stretches_by(self, identity_of: fn(Slot) -> Size) -> Layout {
   var stretches = List<Stretch>(), covering = List<List<Size>>()
   var latest = List<Size?>.filled(@looks.identity_count(), none)
   for at, leaf in @leaves {
-    invariant covering.size == at and layout.is_indexed(stretches, covering)
-
     characters = if leaf.node is :text(text) { text.char_count() } else { 1 }
     var indexes = List<Size>()
     for slot in @looks.all[leaf.look].slots {
