@@ -15,6 +15,16 @@
   and then the value wins. A span is split to stay inside an element that it overrides. Any other
   element stays whole, and a span brings its value back, or else the elements that moved inside it
   take that value. If they're links, accumulate or stack, they can't, and it's split.
+- **Is a span split where an element inside it gives the same value?** Yes, whatever their
+  priorities, since its value is dropped as redundant there. If the schema has no kinds for what's
+  left, the whole span may be written again inside that element. That's an exception to rules 3
+  and 5.
+- **How long does a span last, if its values last for different lengths?** As long as the shortest.
+  But if a longer one overrides an element around the same text, the span may take that one's place.
+- **What of HTML that isn't inline formatting, if its kinds are declared?** Blocks, buttons and SVG
+  are read as any other wrapper is, which isn't how a browser reads them if they're misnested or
+  self-closing. No end tag closes `plaintext`, or a script that's left open inside `<!--<script>`,
+  so the end tags that are added become text. Those are exceptions to rules 1 and 9.
 - **Which of two marks that exclude each other wins?** The inner one, as in CSS. The outer one stays
   off even where a third mark, further in, overrides the inner one.
 - **What does it mean to accumulate?** It could mean that different values apply together (two
@@ -40,7 +50,8 @@
 9. Tidied HTML is accepted by the same schema, and tidying it again changes and counts nothing.
 
 ## Other rules
-- A mark's length is counted in Unicode code points, and an atom counts as one.
+- A mark's length is counted in Unicode code points, and an atom counts as one. It's the length of
+  all the unbroken text that has the mark, even where its wrappers have to be split.
 - Of two crossing marks with the same priority and length, the one that starts later is split.
 - Of wrappers around exactly the same text, the outermost is the one whose mark lasts longer, then
   the one with the higher priority, then the first by kind and value, compared as bytes. The order
@@ -60,7 +71,6 @@
 - Each of a span's properties is a mark of its own where the schema allows, so a value that
   neighboring spans share goes around them, even if that adds a wrapper. Where kinds of different
   priorities could give a character its values, the highest is used.
-- A span is dropped where a link or another element gives the text the same value.
 - Despite rule 7, an element other than a span replaces one of its own kind, even if one has an
   attribute where the other has a property, as `<font color>` does inside `<font style="color:…">`.
 - An HTML comment is kept, as an atom, so a wrapper around one isn't empty. A doctype or a CDATA

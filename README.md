@@ -57,7 +57,9 @@ properties don't need that (see below).
 
 In HTML, an element's kind is its name, with the sorted names of any attributes and CSS properties
 that it sets: `b`, `span[color]`, `span[class lang]`. A link is always just `a`. Void elements and
-comments are atoms. Pass it inline content, such as the inside of a paragraph. It isn't a sanitizer.
+comments are atoms. So is an element that can only hold text, such as `textarea` or `style`, but its
+kind has to be declared. Pass it inline content, such as the inside of a paragraph. It isn't a
+sanitizer.
 
 There's no limit on size or depth, and 10 MB of HTML with a million wrappers takes about a second.
 So do 100,000 different styles. The cost is the number of runs of text times the size of the marks
@@ -90,29 +92,41 @@ relative to it, or shows along with it, so declare such kinds to stack or accumu
 
 ## What's proved
 
-Of `tidyinline.tidy`, for every schema and tree, with "formatting" as core/meaning.stet defines it:
+Of `tidyinline.tidy`, for every schema and tree:
 
-- `tidy` keeps the text and atoms, and every character keeps exactly the formatting that it had.
+- It keeps the text and atoms, and every character keeps exactly the formatting that it had.
 - Two inputs with the same text and formatting give identical trees, so tidying a second time
   changes nothing (proved.stet).
-- `tidy` always ends, and refuses a tree exactly when it has a mark of an undeclared kind.
+- In the finished tree, a mark is only split if one with at least its priority crosses it.
+- It always ends, and refuses a tree exactly when it has a mark of an undeclared kind.
 
-That definition shares two of the schema's lookups with the code: whether two marks clash, and
-whether one stacks. Those are only tested.
+core/meaning.stet and core/wholeness.stet define those words from the kinds that you declare, and
+call none of the package's code. A schema is refused exactly when a kind is declared twice, excludes
+an undeclared one, or excludes itself though it accumulates or stacks.
 
-For priorities, it's proved that a split is only ever *planned* where a mark of at least the same
-priority begins or ends. Finding each mark's extent and priority, and following the plan, are only
-tested.
+`inline_html.tidy` always ends. Its other proofs begin at the tree that it has read, and stop at the
+tree that it's about to write:
+
+- If no wrapper has a `style` attribute, that tree goes through `tidyinline.tidy`.
+- Otherwise it's only proved that the text and atoms are kept, in order, and that the tree isn't
+  refused if its kinds are all declared.
+
+The proofs don't rule out a panic. Some indexes, and a few facts such as that a regrouped span's kind
+is declared, are checked at run time.
 
 ## What's only tested
 
-- In the finished tree, a mark is never split because of one with a lower priority, longer marks are
-  outside, and nothing is left to merge or drop. The counts account for every wrapper. These are
-  checked against a plain model, on generated trees and on every placement of four marks on four
-  characters (tests/rules.tests).
-- Reading and writing HTML, and very large input (test/large.stet).
-- All of tidying HTML that has a `style` attribute, since it doesn't go through `tidyinline.tidy`.
-  On drawn paragraphs and schemas, each character keeps its values, links stay whole, regrouped
-  spans come back identical, and the result is accepted and tidy (tests/style_rules.tests).
-- That calls don't panic. The proofs cover calls that return, and some indexes are checked at run
-  time.
+- In a tree, that longer marks are outside, which of two equal priorities is split, that nothing is
+  left to merge or drop, and the counts. These are checked against a plain model, on drawn trees and
+  schemas, and on every placement of four marks on four characters (tests/rules.tests).
+- Reading and writing HTML. Drawn tag soup is compared with a reader that follows the standard's
+  steps, which shares only Stet's tokenizer with the package. The result is also read by one that
+  shares nothing (tests/round_trip.tests). Nothing has been compared with a real browser.
+- All the formatting of HTML that has a `style` attribute, on drawn paragraphs and schemas:
+  - Each character keeps its values and elements, apart from those that an exclusion takes away.
+    Regrouped spans and reordered elements come back identical, the result is accepted and tidy, and
+    an undeclared kind is refused (tests/style_rules.tests).
+  - Higher priorities stay whole and longer elements are outside, with the exceptions in NOTES.md.
+    Styles that share no property come out just as `tidyinline.tidy` would give them
+    (tests/style_nesting.tests).
+- Very large input (test/large.stet).
