@@ -20,7 +20,8 @@
   left, the whole span may be written again inside that element. That's an exception to rules 3
   and 5.
 - **How long does a span last, if its values last for different lengths?** As long as the shortest.
-  But if a longer one overrides an element around the same text, the span may take that one's place.
+  But if a longer one overrides an element around the same text, the span may be placed by that
+  value, and so be outside a mark that outlasts its other values.
 - **What of HTML that isn't inline formatting, if its kinds are declared?** Blocks, buttons and SVG
   are read as any other wrapper is, which isn't how a browser reads them if they're misnested or
   self-closing. No end tag closes `plaintext`, or a script that's left open inside `<!--<script>`,
@@ -50,8 +51,8 @@
 9. Tidied HTML is accepted by the same schema, and tidying it again changes and counts nothing.
 
 ## Other rules
-- A mark's length is counted in Unicode code points, and an atom counts as one. It's the length of
-  all the unbroken text that has the mark, even where its wrappers have to be split.
+- A mark's length is counted in Unicode code points, and an atom counts as one. It's the length
+  of all the unbroken text that has the mark, even where its wrappers have to be split.
 - Of two crossing marks with the same priority and length, the one that starts later is split.
 - Of wrappers around exactly the same text, the outermost is the one whose mark lasts longer, then
   the one with the higher priority, then the first by kind and value, compared as bytes. The order

@@ -111,8 +111,8 @@ tree that it's about to write:
 - Otherwise it's only proved that the text and atoms are kept, in order, and that the tree isn't
   refused if its kinds are all declared.
 
-The proofs don't rule out a panic. Some indexes, and a few facts such as that a regrouped span's kind
-is declared, are checked at run time.
+The proofs don't rule out a panic. Some indexes, and a few facts such as that a regrouped span's
+kind is declared, are checked at run time.
 
 ## What's only tested
 
