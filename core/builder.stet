@@ -52,7 +52,12 @@ pub fn Builder.move_to(edit self, path: [read Mark]) {
   while kept < path.size and kept < @open.size and @open[kept].mark == path[kept] { kept += 1 }
   prove kept == shared_depth(@open, path)
   @close_to(kept)
-  for depth in kept..path.size { @begin(path[depth]) }
+  for depth in kept..path.size {
+    // The prover can find these itself, but only by a long search.
+    invariant follows(@open, path[..depth]) and @ends_all_but(kept, old self)
+
+    @begin(path[depth])
+  }
 }
 
 pub spec fn follows(open: [OpenWrapper], path: [read Mark]) -> Bool {
