@@ -308,3 +308,15 @@ test "a span is dropped where another element gives the same value, whatever its
     schema_of(["b[color]"], [Kind { name: "span[color]", priority: 1 }]),
   )
 }
+
+test "a span isn't taken apart into two that both set its size" {
+  check_unchanged(
+    `<span style="color:red;font-family:A;font-size:2em">x</span>`
+      + `<span style="color:red;font-size:2em">y</span>`,
+    schema_of([
+      "span[color font-size]",
+      "span[font-family font-size]",
+      "span[color font-family font-size]",
+    ]),
+  )
+}
