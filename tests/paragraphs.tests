@@ -54,6 +54,19 @@ pub fn odd_kinds(edit rng: random.Rng) -> List<Kind> {
   kinds
 }
 
+// Draws a schema such as pasted text needs, with many kinds of spans that share properties.
+pub fn pasted_kinds(edit rng: random.Rng) -> List<Kind> {
+  var names: List<Text> = ["a"], properties = "color left opacity top width".words().list()
+  for _ in 0..6 + rng.below(15) {
+    rng.shuffle(edit properties)
+    element = if rng.below(5) == 0 { "b" } else { "span" }
+    names.push_unique("{element}[{properties[..1 + rng.below(4)].sorted().join(" ")}]")
+  }
+
+  levels = 1 + rng.below(3)
+  names.map(name => Kind { name, priority: rng.below(levels) })
+}
+
 pub fn add_exclusions(edit kinds: [Kind], edit rng: random.Rng) {
   for _ in 0..1 + rng.below(4) {
     (first, second) = (rng.below(kinds.size), rng.below(kinds.size))

@@ -118,6 +118,26 @@ test "the values are kept and the result is tidy, whatever else a schema says" {
   }
 }
 
+test "a property is only set twice on a character if the input set one twice" (seed: u32) {
+  set_time_limit(120s)
+  var rng = random.new(seed)
+  for kinds in [odd_kinds(edit rng), paragraphs.pasted_kinds(edit rng)] {
+    source = paragraphs.edited_paragraph(kinds, edit rng)
+    before = cells(source)
+    for at, cell in cells(tidied(kinds, source).html) {
+      expect sets_a_property_twice(before[at]) or not sets_a_property_twice(cell)
+    }
+
+    check_values(kinds, source)
+  }
+}
+
+// If two elements do, a relative value such as 2em counts twice.
+fn sets_a_property_twice(cell: Cell) -> Bool {
+  names = cell.around.flat_map(tag => Map.of_pairs(declared(tag)).keys())
+  Set.of(names).size < names.size
+}
+
 test "an exclusion takes away the outer element, and nothing else" (seed: u32) {
   set_time_limit(120s)
   var rng = random.new(seed)
