@@ -197,6 +197,15 @@ fn Result.has_span_with(self, declaration: (Text, Text), at: Int) -> Bool {
     )
 }
 
+test "both rules hold where many kinds of spans share properties" (seed: u32) {
+  set_time_limit(120s)
+  var rng = random.new(seed)
+  kinds = paragraphs.pasted_kinds(edit rng)
+  drawn = result_of(kinds, paragraphs.edited_paragraph(kinds, edit rng))
+  expect drawn.needless_splits() == []
+  expect drawn.needlessly_inside() == []
+}
+
 test "styles that share no property are tidied just as any other marks are" (seed: u32) {
   set_time_limit(120s)
   var rng = random.new(seed), kinds = List<Kind>()

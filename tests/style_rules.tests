@@ -129,6 +129,7 @@ test "a property is only set twice on a character if the input set one twice" (s
     }
 
     check_values(kinds, source)
+    check_tidy(kinds, source)
   }
 }
 

@@ -320,3 +320,11 @@ test "a span isn't taken apart into two that both set its size" {
     ]),
   )
 }
+
+test "a span isn't cut in two where an element inside it repeats a value" {
+  high = ["span[left top]", "span[color left top]"].map(name => Kind { name, priority: 1 })
+  check_unchanged(
+    `<span style="color:red;left:0;top:0">x<u style="top:0">y</u></span>`,
+    schema_of(["span[color]", "u[top]"], high),
+  )
+}
