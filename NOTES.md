@@ -70,8 +70,10 @@
   `--custom` ones. Spaces and comments around names and values are dropped, as are parts with no
   colon, and an open quote or bracket is closed. Values are compared exactly, so `red` isn't `RED`.
 - Each of a span's properties is a mark of its own where the schema allows, so a value that
-  neighboring spans share goes around them, even if that adds a wrapper. Where kinds of different
-  priorities could give a character its values, the highest is used.
+  neighboring spans share goes around them, even if that adds a wrapper. Of the kinds that could give
+  a character its values, those that repeat the fewest properties are used, and then those of the
+  highest priority. If hundreds of kinds share properties that have no kinds of their own, that search
+  can give up, and repeat more than it had to.
 - Despite rule 7, an element other than a span replaces one of its own kind, even if one has an
   attribute where the other has a property, as `<font color>` does inside `<font style="color:…">`.
 - An HTML comment is kept, as an atom, so a wrapper around one isn't empty. A doctype or a CDATA

@@ -31,22 +31,85 @@ fn properties(kind: Kind) -> List<Text>? {
 }
 
 // Returns kinds that have every `needed` key between them, and no key that isn't `available`. Each
-// has a needed key that the others lack. It prefers small kinds, so that each property can last as
-// long as its value does, and `join` puts them together again.
+// has a needed key that the others lack.
+//
+// A key that's had twice, or that isn't needed, is a *repeat*. There are as few as can be, since a
+// relative value such as 2em counts again each time. After that it prefers high priorities, and
+// then small kinds, so that each property can last as long as its value does. `join` puts them
+// together again.
 pub fn cover(kinds: [SpanKind], needed: Set<Text>, available: Set<Text>) -> List<SpanKind>? {
   var fitting = kinds.filter(kind => kind.keys.all(key => available.has(key)))
-  fitting.sort_by(
-    kind => (kind.keys.any(key => not needed.has(key)), -i128(kind.priority), kind.keys.size)
-  )
+  if needed.any(key => not fitting.any(kind => kind.keys.has(key))) { return none }
+  fitting.sort_by(kind => (-i128(kind.priority), kind.keys.size))
+  chosen = best_cover(fitting, needed) else greedy_cover(fitting, needed)
+  chosen.sorted_by(kind => kind.name[..])
+}
 
+// The search can take exponential time, so it gives up after this many steps.
+const max_search_steps = 1000
+
+// `singles` are the keys that have kinds of their own, and so never take a repeat.
+type Search { kinds: [SpanKind], singles: Set<Text>, steps_left: Size = max_search_steps }
+
+// Returns the earliest of `kinds` that cover `needed` with the fewest repeats, unless it gives up.
+fn best_cover(kinds: [SpanKind], needed: Set<Text>) -> List<SpanKind>? {
+  singles = Set.of(kinds.filter(kind => kind.keys.size == 1).flat_map(kind => kind.keys))
+  var search = Search { kinds, singles }, goal = Goal { keys: needed, repeats: 0 }
+  for repeats in 0..max_search_steps {
+    goal.repeats = repeats
+    if search.can_reach(goal) { break }
+    if search.steps_left == 0 { return none }
+  }
+
+  var chosen = List<SpanKind>()
+  for kind in kinds {
+    if goal.after(kind) is some(rest) and search.can_reach(rest) {
+      chosen.push(kind)
+      goal = rest
+    }
+  }
+
+  if goal.keys.is_empty() { chosen } else { none }
+}
+
+// The keys that are still to be covered, and the repeats that may be used on them.
+data Goal { keys: Set<Text>, repeats: Int }
+
+// Returns what's left if a kind is chosen, or none if it adds nothing or has too many repeats.
+fn Goal.after(self, kind: SpanKind) -> Goal? {
+  repeats = kind.keys.count(key => not @keys.has(key))
+  if repeats == kind.keys.size or repeats > @repeats { return none }
+  Goal { keys: @keys.difference(Set.of(kind.keys)), repeats: @repeats - repeats }
+}
+
+fn Search.can_reach(edit self, goal: Goal) -> Bool {
+  if @singles.has_all(goal.keys) { return true }
+  var pending: List<Goal> = [goal]
+  while pending.pop() is some(next) {
+    decreases @steps_left
+
+    // The key with the fewest kinds to choose from shows a dead end soonest.
+    grouped = next.keys.difference(@singles).keys()
+    rarest = grouped.min_by(key => @kinds.count(kind => kind.keys.has(key))) else return true
+    if @steps_left == 0 { return false }
+    @steps_left -= 1
+    for kind in @kinds {
+      if kind.keys.has(rarest) and next.after(kind) is some(rest) { pending.push(rest) }
+    }
+  }
+
+  false
+}
+
+// Takes each of `kinds` that adds a needed key, and then drops those that later ones made needless.
+fn greedy_cover(kinds: [SpanKind], needed: Set<Text>) -> List<SpanKind> {
   var chosen = List<SpanKind>(), uses = Map<Text, Int>()
-  for kind in fitting {
+  for kind in kinds {
     if kind.keys.all(key => uses.has(key) or not needed.has(key)) { continue }
     for key in kind.keys { uses.increment(key) }
     chosen.push(kind)
   }
 
-  if needed.any(key => not uses.has(key)) { return none }
   var kept = List<SpanKind>()
   for kind in reverse chosen {
     if kind.keys.any(key => needed.has(key) and uses.get(key) == 1) {
@@ -56,7 +119,7 @@ pub fn cover(kinds: [SpanKind], needed: Set<Text>, available: Set<Text>) -> List
     }
   }
 
-  kept.sorted_by(kind => kind.name[..])
+  kept
 }
 
 // Takes the keys of each of some spans around the same text. Returns the groups of them that can be
