@@ -328,3 +328,19 @@ test "a span isn't cut in two where an element inside it repeats a value" {
     schema_of(["span[color]", "u[top]"], high),
   )
 }
+
+test "no element's property is overridden by one whose name only looks the same" {
+  schema = schema_of(["b[color]", "b[--gap]", "span[color color]"])
+  check_unchanged(`<b style="--Gap:1"><b style="--gap:2">x</b></b>`, schema)
+  check_unchanged(`<b style="color:red"><b color="blue">x</b>y</b>`, schema)
+  check_unchanged(
+    `<span color="1" style="color:red"><span style="color:tan;color:blue">x</span></span>`,
+    schema,
+  )
+}
+
+test "a font's color attribute does set the color" {
+  (attribute, style) = (`<font color="blue">`, `<font style="color:red">`)
+  (outer, inner) = each((attribute, style), (style, attribute))
+  check("{outer}{inner}x", "{inner}x</font>", Counts { redundant: 1 }, schema_of(["font[color]"]))
+}
