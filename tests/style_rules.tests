@@ -259,7 +259,7 @@ test "styles of any spelling are tidy after one pass" {
   scraps = style_scraps.split('|').list()
   var rng = random.new(4)
   for _ in 0..3000 {
-    var source = "", kinds: List<Kind> = [Kind { name: "a", priority: 1 }]
+    var source = ""
     for _ in 0..rng.below(8) {
       name = ["span", "span", "span", "b", "a"][rng.below(5)]
       style = List.filled_by(rng.below(7), _ => scraps[rng.below(scraps.size)]).join("")
@@ -267,17 +267,36 @@ test "styles of any spelling are tidy after one pass" {
       source.add(["", "x", "x</{name}>"][rng.below(3)])
     }
 
-    // Each kind is declared when it's refused.
-    loop {
-      _ = tidied(kinds, source) catch UnknownKind { name } {
-        kinds.push(Kind { name })
-        continue
-      }
-
-      break
-    }
-
+    kinds = kinds_for(source)
     once = tidied(kinds, source).html
     expect tidied(kinds, once) == inline_html.Tidied { html: once, counts: Counts {} }
   }
+}
+
+// Declares each kind when it's refused.
+fn kinds_for(source: Str) -> List<Kind> {
+  var kinds: List<Kind> = [Kind { name: "a", priority: 1 }]
+  loop {
+    _ = tidied(kinds, source) catch UnknownKind { name } {
+      kinds.push(Kind { name })
+      continue
+    }
+
+    return kinds
+  }
+}
+
+test "values are kept where elements of one kind set different things" (seed: u32) {
+  set_time_limit(120s)
+  var rng = random.new(seed), source = ""
+  declarations = "top:1 top:2 --a:1 --A:2".words().list()
+  for _ in 0..rng.below(8) {
+    name = ["span", "b"][rng.below(2)]
+    attribute = ["", " top=1", " top=2"][rng.below(3)]
+    style = List.filled_by(rng.below(3), _ => declarations[rng.below(declarations.size)]).join(";")
+    source = "<{name}{attribute} style='{style}'>{source}{["", "x"][rng.below(2)]}</{name}>"
+  }
+
+  check_values(kinds_for(source), source)
+  check_tidy(kinds_for(source), source)
 }
