@@ -74,7 +74,7 @@
   a character its values, those that repeat the fewest properties are used, and then those of the
   highest priority. If hundreds of kinds share properties that have no kinds of their own, that search
   can give up, and repeat more than it had to.
-- Despite rule 7, an element other than a span replaces one of its own kind, even if one has an
-  attribute where the other has a property, as `<font color>` does inside `<font style="color:…">`.
+- An element only replaces one of its own kind if they set the same properties. The `color` attribute
+  of `font` counts as that property, so despite rule 7 it replaces `<font style="color:…">`.
 - An HTML comment is kept, as an atom, so a wrapper around one isn't empty. A doctype or a CDATA
   section becomes a comment.

@@ -14,6 +14,8 @@ pub data Element {
   // The value of each property that its style sets.
   values: Map<Text, Text>,
   settings: List<Setting>,
+  // The sorted names in its kind that are properties, with their capitals.
+  properties: List<Text>,
   // Whether it's a span of a plain kind, with nothing but a style.
   is_plain: Bool,
 }
@@ -24,13 +26,12 @@ pub fn Element.declarations(self) -> List<Declaration> {
   @settings.flat_map(setting => setting.declarations)
 }
 
-// Whether nothing of this element applies inside `inner`. Two spans can be of one kind and yet set
-// different properties, since a kind's name doesn't tell a property from an attribute, or `--a`
+// Whether nothing of this element applies inside `inner`. Two elements can be of one kind and yet
+// set different properties, since a kind's name doesn't tell a property from an attribute, or `--a`
 // from `--A`.
 pub fn Element.is_hidden_by(self, schema: Schema, inner: Element) -> Bool {
-  if not schema.clash(@mark, inner.mark) { return false }
-  if @mark.kind != inner.mark.kind or not @mark.kind.starts_with("span[") { return true }
-  @values.size == inner.values.size and @values.all((name, _) => inner.values.has(name))
+  schema.clash(@mark, inner.mark)
+    and (@mark.kind != inner.mark.kind or @properties == inner.properties)
 }
 
 pub fn Element.disagrees_with(self, other: Element) -> Bool {
@@ -109,11 +110,18 @@ fn Elements.id_of(edit self, schema: Schema, tag: html.Tag) -> Size {
       priority: schema.priority(mark),
       values: css.values(declarations),
       settings: parts,
+      properties: properties_of(tag, declarations),
       is_plain,
     })
   }
 
   id
+}
+
+fn properties_of(tag: html.Tag, declarations: [Declaration]) -> List<Text> {
+  var names = declarations.map(each => each.name)
+  if tag.name == "font" and tag.get("color") is not none { names.push("color") }
+  names.sorted()
 }
 
 // Returns `tag` with a style of these declarations, in the standard spelling.
