@@ -344,3 +344,13 @@ test "a font's color attribute does set the color" {
   (outer, inner) = each((attribute, style), (style, attribute))
   check("{outer}{inner}x", "{inner}x</font>", Counts { redundant: 1 }, schema_of(["font[color]"]))
 }
+
+test "a property with no value overrides nothing" {
+  schema = schema_of(["b[color]", "span[color]"])
+  (name, blank) = (each("b", "span"), each("color:", "color:!important"))
+  check_unchanged(
+    "<{name} style=\"color:red\">1<{name} style=\"{blank}\">2</{name}></{name}>",
+    schema,
+  )
+  check_unchanged(`<span style="color:red">1<a href="/g" style="color: ;">2</a></span>`, schema)
+}
