@@ -203,7 +203,10 @@ pub fn span_settings(kind: Str) -> List<Str>? {
 pub fn Cell.values(self) -> Map<Text, Text> {
   var values = Map<Text, Text>()
   for tag in @around {
-    for (name, value) in declared(tag) { values[name] = value }
+    for (name, value) in declared(tag) {
+      // Only a custom property can be set to nothing.
+      if value != "" or name.starts_with("--") { values[name] = value }
+    }
   }
 
   values

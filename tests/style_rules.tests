@@ -288,8 +288,18 @@ fn kinds_for(source: Str) -> List<Kind> {
 
 test "values are kept where elements of one kind set different things" (seed: u32) {
   set_time_limit(120s)
-  var rng = random.new(seed), source = ""
-  declarations = "top:1 top:2 --a:1 --A:2".words().list()
+  var rng = random.new(seed)
+  for _ in 0..10 {
+    source = drawn_lookalikes(edit rng)
+    kinds = kinds_for(source)
+    check_values(kinds, source)
+    check_tidy(kinds, source)
+  }
+}
+
+fn drawn_lookalikes(edit rng: random.Rng) -> Text {
+  declarations = "top:1 top:2 top: --a:1 --A:2 --a:".words().list()
+  var source = ""
   for _ in 0..rng.below(8) {
     name = ["span", "b"][rng.below(2)]
     attribute = ["", " top=1", " top=2"][rng.below(3)]
@@ -297,6 +307,5 @@ test "values are kept where elements of one kind set different things" (seed: u3
     source = "<{name}{attribute} style='{style}'>{source}{["", "x"][rng.below(2)]}</{name}>"
   }
 
-  check_values(kinds_for(source), source)
-  check_tidy(kinds_for(source), source)
+  source
 }
