@@ -7,10 +7,11 @@
   8.
 - **Is a span with other attributes, such as a class, regrouped?** No, since its style has to go on
   overriding its class. Nor is a span whose kind is in an exclusion, accumulates or stacks, or sets
-  all the properties of one that does, or a span that sets a `--Property` with capitals. These are
-  exceptions to rule 8 too. Unless it accumulates or stacks, such a span does take the value of a
-  regrouped span inside it, if no other element sets that property and no kind of regrouped span has
-  a lower priority. Otherwise its overridden value stays in the HTML.
+  all the properties of one that does, or a span that sets a `--Property` with capitals or has a
+  property with no value. These are exceptions to rule 8 too. Unless it accumulates or stacks, such
+  a span does take the value of a regrouped span inside it, if no other element sets that property
+  and no kind of regrouped span has a lower priority. Otherwise its overridden value stays in the
+  HTML.
 - **What if keeping a style's value means splitting the higher priority?** Rules 3 and 7 can clash,
   and then the value wins. A span is split to stay inside an element that it overrides. Any other
   element stays whole, and a span brings its value back, or else the elements that moved inside it
@@ -69,12 +70,14 @@
 - A span's style comes back as `name:value;name:value`, sorted, with lowercase names apart from
   `--custom` ones. Spaces and comments around names and values are dropped, as are parts with no
   colon, and an open quote or bracket is closed. Values are compared exactly, so `red` isn't `RED`.
+  A property with no value is kept, and is part of the kind, but overrides nothing.
 - Each of a span's properties is a mark of its own where the schema allows, so a value that
-  neighboring spans share goes around them, even if that adds a wrapper. Of the kinds that could give
-  a character its values, those that repeat the fewest properties are used, and then those of the
-  highest priority. If hundreds of kinds share properties that have no kinds of their own, that search
-  can give up, and repeat more than it had to.
-- An element only replaces one of its own kind if they set the same properties. The `color` attribute
-  of `font` counts as that property, so despite rule 7 it replaces `<font style="color:…">`.
+  neighboring spans share goes around them, even if that adds a wrapper. Of the kinds that could
+  give a character its values, those that repeat the fewest properties are used, and then those of
+  the highest priority. If hundreds of kinds share properties that have no kinds of their own, that
+  search can give up, and repeat more than it had to.
+- An element only replaces one of its own kind if they set the same properties. The `color`
+  attribute of `font` counts as that property, so despite rule 7 it replaces
+  `<font style="color:…">`.
 - An HTML comment is kept, as an atom, so a wrapper around one isn't empty. A doctype or a CDATA
   section becomes a comment.

@@ -4,6 +4,11 @@
 // The name is in lowercase, unless it's a custom property's, where case matters.
 pub data Declaration { name: Text, value: Text }
 
+// A browser skips a declaration that has no value, unless it's a custom property's.
+pub fn Declaration.is_blank(self) -> Bool {
+  (@value.is_empty() or @value.starts_with("!")) and not @name.starts_with("--")
+}
+
 // Returns the declarations in order. Like a browser, it ignores a part that has no colon.
 pub fn parse(style: Str) -> List<Declaration> {
   var declarations = List<Declaration>(), at = 0
@@ -26,7 +31,9 @@ pub fn parse(style: Str) -> List<Declaration> {
 // Returns the value of each property. Of repeats, the last important one wins, or else the last.
 pub fn values(declarations: [Declaration]) -> Map<Text, Text> {
   var found = Map<Text, Text>()
-  for Declaration { name, value } in declarations {
+  for declaration in declarations {
+    if declaration.is_blank() { continue }
+    Declaration { name, value } = declaration
     if found.get(name) is some(earlier) and is_important(earlier) and not is_important(value) {
       continue
     }

@@ -14,9 +14,9 @@ pub data Element {
   // The value of each property that its style sets.
   values: Map<Text, Text>,
   settings: List<Setting>,
-  // The sorted names in its kind that are properties, with their capitals.
+  // The sorted names in its kind that are properties, with their capitals. A blank one has a colon.
   properties: List<Text>,
-  // Whether it's a span of a plain kind, with nothing but a style.
+  // Whether it's a span of a plain kind, with nothing but a style, and no blank value.
   is_plain: Bool,
 }
 
@@ -103,6 +103,7 @@ fn Elements.id_of(edit self, schema: Schema, tag: html.Tag) -> Size {
     declarations = css.parse(tag.get("style") else "")
     parts = settings.split(declarations)
     is_plain = tag.attributes.size == 1
+      and not declarations.any(each => each.is_blank())
       and @plain_kinds.first_where(kind => kind.name == mark.kind) is some(kind)
       and kind.keys == parts.map(part => part.key())
     @all.push(Element {
@@ -119,7 +120,7 @@ fn Elements.id_of(edit self, schema: Schema, tag: html.Tag) -> Size {
 }
 
 fn properties_of(tag: html.Tag, declarations: [Declaration]) -> List<Text> {
-  var names = declarations.map(each => each.name)
+  var names = declarations.map(each => if each.is_blank() { "{each.name}:" } else { each.name })
   if tag.name == "font" and tag.get("color") is not none { names.push("color") }
   names.sorted()
 }

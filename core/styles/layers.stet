@@ -176,6 +176,11 @@ fn Style.overriding(
   values = css.values(declarations)
   var kept = List<Declaration>(), changed = List<Declaration>()
   for declaration in declarations {
+    if declaration.is_blank() {
+      kept.push(declaration)
+      continue
+    }
+
     value = @winner(declaration.name).value
     if values.get(declaration.name) != value and may_change(declaration.name) {
       changed.push(Declaration { name: declaration.name, value })
