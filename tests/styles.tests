@@ -354,3 +354,12 @@ test "a property with no value overrides nothing" {
   )
   check_unchanged(`<span style="color:red">1<a href="/g" style="color: ;">2</a></span>`, schema)
 }
+
+test "a span with an empty style is merged with one that has none" {
+  check(
+    `<span class="c" style="">1</span><span class="c">2</span><span class="c" style=" ;">3</span>`,
+    `<span class="c">123</span>`,
+    Counts { merged: 2 },
+    schema_of(["span[class]"]),
+  )
+}
