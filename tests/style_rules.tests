@@ -297,6 +297,28 @@ test "values are kept where elements of one kind set different things" (seed: u3
   }
 }
 
+test "what sets nothing in a span's style makes no difference" (seed: u32) {
+  set_time_limit(120s)
+  var rng = random.new(seed), padded = ""
+  source = drawn_lookalikes(edit rng)
+  for cell in cells(source) {
+    var piece = copy cell.content
+    for tag in reverse cell.around { piece = wrapped(with_padding(tag, edit rng), piece) }
+    padded.add(piece)
+  }
+
+  kinds = kinds_for(source)
+  expect tidied(kinds, padded).html == tidied(kinds, source).html
+}
+
+fn with_padding(tag: html.Tag, edit rng: random.Rng) -> html.Tag {
+  if tag.name != "span" { return tag }
+  style = ["", " ", ";", "/**/", "junk;"][rng.below(5)] + (tag.get("style") else "")
+  var attributes = tag.attributes.filter(pair => pair.0 != "style")
+  if style != "" { attributes.push(("style", style)) }
+  html.Tag { ..tag, attributes }
+}
+
 fn drawn_lookalikes(edit rng: random.Rng) -> Text {
   declarations = "top:1 top:2 top: --a:1 --A:2 --a:".words().list()
   var source = ""
