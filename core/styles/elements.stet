@@ -62,8 +62,7 @@ pub fn Elements.id_of_mark(edit self, schema: Schema, mark: Mark) -> Size fails 
   if @ids.get(mark.value) is some(id) { return id }
   kinds.check_declared(schema, mark)
   var tag = markup.tag_of(mark)
-  declarations = css.parse(tag.get("style") else "")
-  if tag.name == "span" and not declarations.is_empty() { tag = restyled(tag, declarations) }
+  if tag.name == "span" { tag = restyled(tag, css.parse(tag.get("style") else "")) }
   id = @id_of(schema, tag)
   @ids[mark.value] = id
   id
@@ -127,8 +126,9 @@ fn properties_of(tag: html.Tag, declarations: [Declaration]) -> List<Text> {
 
 // Returns `tag` with a style of these declarations, in the standard spelling.
 fn restyled(tag: html.Tag, declarations: [Declaration]) -> html.Tag {
-  others = tag.attributes.filter(attribute => attribute.0 != "style")
-  html.Tag { name: tag.name, attributes: others + [("style", settings.spelled(declarations))] }
+  var attributes = tag.attributes.filter(attribute => attribute.0 != "style")
+  if not declarations.is_empty() { attributes.push(("style", settings.spelled(declarations))) }
+  html.Tag { name: tag.name, attributes }
 }
 
 // Returns each element's place when they're sorted by kind and value.
