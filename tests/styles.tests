@@ -363,3 +363,10 @@ test "a span with an empty style is merged with one that has none" {
     schema_of(["span[class]"]),
   )
 }
+
+test "a side that's named in two ways keeps its last color" {
+  check_unchanged(
+    `<span style="border-left-color:red;border-inline-start-color:blue">x</span>`,
+    schema_of(["span[border-inline-start-color border-left-color]"]),
+  )
+}
