@@ -35,20 +35,38 @@ pub fn spelled(declarations: [Declaration]) -> Text {
 // Returns those of `names` that may set the same thing as another does. If it takes two to overlap
 // that don't, they only stay together when they needn't.
 fn overlapping(names: [Str]) -> Set<Text> {
-  var seen = Set<Text>(), found = Set<Text>()
+  var seen = Set<Text>(), found = Set<Text>(), namings = Map<Text, List<Naming>>()
   if names.size < 2 { return found }
   for name in names {
     if seen.has(name) { found.add(name) }
     seen.add(name)
+    namings.get_or_insert(name.cut('-').0, []).push_unique(naming_of(name))
   }
 
   for name in names {
+    if namings.get(name.cut('-').0) is some(used) and used.size > 1 { found.add(name) }
     for other in rivals(name) {
       if other != name and seen.has(other) { found.extend([copy name, copy other]) }
     }
   }
 
   found
+}
+
+// A side or a size can be named by the page, as in `margin-left`, by the flow of the text, as in
+// `margin-inline-start`, or in WebKit's older way, as in `margin-start`. Which of them are the same
+// depends on how the text is written.
+type Naming = by_page | by_flow | older
+
+fn naming_of(name: Str) -> Naming {
+  if name.starts_with("--") or name.starts_with("break-") { return :by_page }
+  if name.split('-').any(word => word is "block" | "inline") { return :by_flow }
+  second_word = name.split('-').get(1)
+  if second_word is some("start" | "end" | "before" | "after" | "logical") {
+    :older
+  } else {
+    :by_page
+  }
 }
 
 // Turns `-webkit-box-shadow` into `box-shadow`.
@@ -79,6 +97,10 @@ fn rivals(name: Str) -> List<Str> {
 // properties whose names have a given start and end.
 const irregular_rivals: List<(Text, Text, Text)> = [
   ("line-height", "", "font"),
+  ("font-stretch", "", "font-width"),
+  ("alignment-baseline", "", "vertical-align"),
+  ("baseline-", "", "vertical-align"),
+  ("color-adjust", "", "print-color-adjust"),
   ("text-wrap", "", "white-space"),
   ("word-wrap", "", "overflow-wrap"),
   ("border-", "-color", "border-color"),
@@ -89,16 +111,22 @@ const irregular_rivals: List<(Text, Text, Text)> = [
   ("border-right", "", "border-color border-style border-width"),
   ("border-bottom", "", "border-color border-style border-width"),
   ("border-left", "", "border-color border-style border-width"),
-  ("border-block", "", "border-color border-style border-width border-top border-bottom"),
-  ("border-inline", "", "border-color border-style border-width border-left border-right"),
-  ("margin-block", "", "margin-top margin-bottom"),
-  ("margin-inline", "", "margin-left margin-right"),
-  ("padding-block", "", "padding-top padding-bottom"),
-  ("padding-inline", "", "padding-left padding-right"),
+  ("border-block-start", "", "border-block-color border-block-style border-block-width"),
+  ("border-block-end", "", "border-block-color border-block-style border-block-width"),
+  ("border-inline-start", "", "border-inline-color border-inline-style border-inline-width"),
+  ("border-inline-end", "", "border-inline-color border-inline-style border-inline-width"),
+  ("border-", "-spacing", "border-spacing"),
   ("inset", "", "top right bottom left"),
-  ("block-size", "", "height"),
-  ("inline-size", "", "width"),
-  ("", "-gap", "gap"),
+  ("block-size", "", "height width logical-height"),
+  ("inline-size", "", "height width logical-width"),
+  ("logical-", "", "height width"),
+  ("contain-intrinsic-", "", "contain-intrinsic-size"),
+  ("", "-break-after", "break-after page-break-after"),
+  ("", "-break-before", "break-before page-break-before"),
+  ("", "-break-inside", "break-inside page-break-inside"),
+  ("", "-gap", "gap grid-gap"),
+  ("grid-row-gap", "", "row-gap"),
+  ("grid-column-gap", "", "column-gap"),
   ("flex-", "", "flex-flow"),
   ("column-", "", "columns"),
   ("grid-", "", "grid-area"),
