@@ -15,6 +15,18 @@ test "what's open at the end is closed" {
 
 test "a line break ends a string" { expect read("a:'x\n;b:c") == "a='x\n|b=c" }
 
+test "an escaped CR LF doesn't end a string" {
+  expect read("a:'x\\\r\ny';b:c") == "a='x\\\r\ny'|b=c"
+}
+
+test "a function whose name only ends in url can hold a string" {
+  expect read("a:my-url(1 ')');b:c") == "a=my-url(1 ')')|b=c"
+}
+
+test "a comment can come before the word important" {
+  expect values(parse("a:1!/**/important;a:2")) == Map.of_pairs([("a", "1!/**/important")])
+}
+
 const scraps: List<Text> = [
   "a", "é", ":", ";", " ", "\n", "'", "\"", "\\", "(", ")", "[", "]", "url(", "/", "*",
 ]
