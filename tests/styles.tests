@@ -50,6 +50,11 @@ const value_pieces: List<Text> = [
   " URL(a/*b;c:d)",
   " url(it's;b:c)",
   " url( ');b:c')",
+  " my-url(1 ');b:c')",
+  " éurl(1 ');b:c')",
+  "'\\\n;b:c'",
+  "'\\&#13;;b:c'",
+  "'\\&#13;\n;b:c'",
   `\;b:c`,
   `\'`,
   `\ `,

@@ -23,8 +23,9 @@ test "a function whose name only ends in url can hold a string" {
   expect read("a:my-url(1 ')');b:c") == "a=my-url(1 ')')|b=c"
 }
 
-test "a comment can come before the word important" {
-  expect values(parse("a:1!/**/important;a:2")) == Map.of_pairs([("a", "1!/**/important")])
+test "spaces and comments can come before the word important" {
+  value = "1!{each("", " ", "\n", "/**/", " /* ! */ ")}important"
+  expect values(parse("a:{value};a:2")) == Map.of_pairs([("a", value)])
 }
 
 const scraps: List<Text> = [
