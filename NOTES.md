@@ -71,8 +71,9 @@
   `--custom` ones. Spaces and comments around names and values are dropped, as are parts with no
   colon, and an open quote or bracket is closed. A style with nothing left is dropped. The
   properties that keep their order are found by their names, and by a fixed list of those that are
-  irregular. Values are compared exactly, so `red` isn't `RED`. A property with no value is kept,
-  and is part of the kind, but overrides nothing.
+  irregular. Values are compared exactly, so `red` isn't `RED`, and escapes aren't decoded, so
+  `c\olor` isn't `color`. A property with no value is kept, and is part of the kind, but overrides
+  nothing.
 - Each of a span's properties is a mark of its own where the schema allows, so a value that
   neighboring spans share goes around them, even if that adds a wrapper. Of the kinds that could
   give a character its values, those that repeat the fewest properties are used, and then those of

@@ -1,5 +1,7 @@
-// Reads the contents of a style attribute. html/css_syntax isn't used, since it takes a quote or a
-// `/*` in an unquoted `url(…)` to start a string or a comment.
+// Reads the contents of a style attribute. html/css_syntax doesn't split it, since it takes a quote
+// or a `/*` in an unquoted `url(…)` to start a string or a comment.
+
+import html/css_syntax { is_ident_byte, strip_comments }
 
 // The name is in lowercase, unless it's a custom property's, where case matters.
 pub data Declaration { name: Text, value: Text }
@@ -44,8 +46,11 @@ pub fn values(declarations: [Declaration]) -> Map<Text, Text> {
   found
 }
 
+// The value is also tried as it is, in case it has a `/*` in an unquoted `url(…)`.
 fn is_important(value: Str) -> Bool {
-  value.cut_last('!').1 is some(word) and word.trim().equals_no_case_ascii("important")
+  [copy value, strip_comments(value)].any(text => {
+    text.cut_last('!').1 is some(word) and word.trim().equals_no_case_ascii("important")
+  })
 }
 
 // Reads up to one of `stops` that's outside quotes and brackets, and trims spaces and comments.
@@ -68,7 +73,7 @@ fn read_until(style: Str, edit at: Int, stops: AsciiSet) -> Text {
     if (not is_literal and byte.is_space()) or (byte == '\\' and at == style.size) { continue }
     start = start else (at - 1)
     if byte == '\\' {
-      at += 1
+      at += if style.bytes[at..].starts_with("\r\n") { 2 } else { 1 }
     } else if closers.last() == byte or (is_in_string and byte is '\n' | '\r' | '\u{c}') {
       _ = closers.pop()
       is_in_url = false
@@ -96,5 +101,6 @@ table closer_of(byte: u8) -> u8? {
 
 fn starts_unquoted_url(before: [u8], after: [u8]) -> Bool {
   before.last_items(4).equals_no_case_ascii("url(")
+    and not (before.get(before.size - 5) is some(byte) and is_ident_byte(byte))
     and after.trim_start().first() is not some('"' | '\'')
 }
