@@ -1,11 +1,12 @@
 // Inline elements that aren't formatting, such as icons, formulas and form controls.
 
+import random
 import tidyinline { Counts, Kind, Schema }
 import tidyinline/inline_html { Tidied }
 
 const names =
   "b b[color] i audio button canvas datalist map math meter noscript object picture progress ruby "
-    + "select svg template mfrac mn option path[d] rt plaintext script textarea"
+    + "select svg template video mfrac mn option path[d] rt plaintext script textarea"
 
 fn tidy(source: Str) -> Tidied {
   inline_html.tidy(Schema(names.words().map(name => Kind { name })), source)
@@ -26,4 +27,43 @@ test "an icon, a formula or a control comes back as it was" {
 
 test "an element that no end tag closes is refused, since those that are added would be text" {
   expect tidy(each("<b><plaintext>x<i>", "<b><script><!--<script>x")) fails _
+}
+
+const holders = "audio button canvas datalist map meter noscript object picture progress ruby select template video"
+
+// Draws one well-formed element in the standard spelling, full of things that look untidy.
+fn drawn_element(edit rng: random.Rng, depth: Int = 0) -> Text {
+  is_foreign = rng.below(4) == 0
+  choices = (if is_foreign { "svg math" } else { holders }).words().list()
+  name = choices[rng.below(choices.size)]
+  pieces: List<Text> = if is_foreign {
+    [`<path d="1"/>`, `<path d="1"></path>`, "<mn>1</mn>", "<script>&lt;</script>", "<svg/>"]
+  } else {
+    ["&lt;", "<b>x</b>", "<i></i>", "<br>", "<!--c-->", "<rt>x", "<script><b>&</{name}></script>"]
+  }
+
+  inside = List.filled_by(rng.below(5), _ => {
+    nests = not is_foreign and depth < 2 and rng.below(5) == 0
+    if nests { drawn_element(edit rng, depth + 1) } else { pieces[rng.below(pieces.size)] }
+  })
+
+  "<{name}>{inside.join("")}</{name}>"
+}
+
+test "any such element is tidied just as an image in its place would be" (seed: u32) {
+  set_time_limit(120s)
+  var rng = random.new(seed)
+  pieces = "<img>|<img>|x|<b>|<b style=color:red>|</b>|<i>|</i>".split('|').list()
+  source = List.filled_by(rng.below(20), _ => pieces[rng.below(pieces.size)]).join("")
+  (element, with_image) = (drawn_element(edit rng), tidy(source))
+  expect tidy(source.replace("<img>", element))
+    == Tidied { html: with_image.html.replace("<img>", element), counts: with_image.counts }
+}
+
+test "wherever such an element is cut short, the result is closed and tidy" (seed: u32) {
+  set_time_limit(120s)
+  var rng = random.new(seed)
+  source = "<b>{drawn_element(edit rng)}"
+  once = tidy(source[..rng.below(source.size)]).html
+  expect tidy("{once}<i></i>") == Tidied { html: once, counts: Counts { empty: 1 } }
 }
