@@ -23,10 +23,9 @@
 - **How long does a span last, if its values last for different lengths?** As long as the shortest.
   But if a longer one overrides an element around the same text, the span may be placed by that
   value, and so be outside a mark that outlasts its other values.
-- **What of HTML that isn't inline formatting, if its kinds are declared?** Blocks, buttons and SVG
-  are read as any other wrapper is, which isn't how a browser reads them if they're misnested or
-  self-closing. No end tag closes `plaintext`, or a script that's left open inside `<!--<script>`,
-  so the end tags that are added become text. Those are exceptions to rules 1 and 9.
+- **What of a block, if its kind is declared?** It's a mark like any other, so `<p>a</p><p>b</p>`
+  becomes one paragraph, and a list or a table is turned inside out. That's an exception to rule 1.
+  Blocks could be refused, or their contents tidied one block at a time.
 - **Which of two marks that exclude each other wins?** The inner one, as in CSS. The outer one stays
   off even where a third mark, further in, overrides the inner one.
 - **What does it mean to accumulate?** It could mean that different values apply together (two
@@ -82,5 +81,8 @@
 - An element only replaces one of its own kind if they set the same properties. The `color`
   attribute of `font` counts as that property, so despite rule 7 it replaces
   `<font style="color:…">`.
+- Inside an element that's an atom, such as `svg` or `button`, tags are only checked to pair up. So
+  a link there that's inside another link, or a button inside a button, isn't read as a browser
+  would.
 - An HTML comment is kept, as an atom, so a wrapper around one isn't empty. A doctype or a CDATA
   section becomes a comment.

@@ -57,9 +57,13 @@ properties don't need that (see below).
 
 In HTML, an element's kind is its name, with the sorted names of any attributes and CSS properties
 that it sets: `b`, `span[color]`, `span[class lang]`. A link is always just `a`. Void elements and
-comments are atoms. So is an element that can only hold text, such as `textarea` or `style`, but its
-kind has to be declared. Pass it inline content, such as the inside of a paragraph. It isn't a
-sanitizer.
+comments are atoms. Pass it inline content, such as the inside of a paragraph, and don't declare
+blocks, which would be merged and reordered like any mark. It isn't a sanitizer.
+
+Embedded content, controls and elements that only hold text are atoms too, such as `svg`, `math`,
+`video`, `ruby`, `button`, `select`, `textarea` and `style`. Nothing in one is tidied, but its kind
+and the kinds inside it have to be declared. If its tags don't pair up, or no end tag could close
+it, `inline_html.tidy` fails with `UnclosedElement`.
 
 There's no limit on size or depth, and 10 MB of HTML with a million wrappers takes about a second.
 So do 100,000 different styles. The cost is the number of runs of text times the size of the marks

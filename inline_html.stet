@@ -7,23 +7,26 @@ import html
 import ./core/builder { Builder }
 import ./core/kinds { check_declared }
 import ./core/markup { escaped, mark_of, spelled }
+import ./core/sealed { Sealed }
 import ./core/tree { steps }
 import ./core/styles/styled
 import ./tidyinline { Counts, Mark, Node, Schema, UnknownKind }
+
+pub type UnclosedElement = sealed.UnclosedElement
 
 pub data Tidied { html: Text, counts: Counts }
 
 // Each element is a mark, and its attributes are the value. Its kind is its name, followed by the
 // sorted names of any attributes and CSS properties that it sets, as in `b`, `span[color]` and
 // `span[class lang]`. A link is always just `a`. Void elements and comments are atoms. So are
-// elements that can only hold text, such as `textarea`, though their kinds have to be declared.
+// elements that aren't formatting, such as `svg` and `textarea`, though their kinds have to be
+// declared, as do those of the elements inside them.
 //
 // Each character keeps the innermost value of each property that style attributes give it.
-pub fn tidy(schema: Schema, source: Str) -> Tidied fails UnknownKind {
+pub fn tidy(schema: Schema, source: Str) -> Tidied fails UnknownKind | UnclosedElement {
   claim terminates
 
-  parsed = parse(source)
-  for mark in parsed.text_only_marks { check_declared(schema, mark) }
+  parsed = parse(schema, source)
   if parsed.has_styles {
     (nodes, counts) = styled.tidy(schema, parsed.tree.nodes)
     return Tidied { html: render(nodes), counts }
@@ -41,39 +44,26 @@ const reopened_elements: List<Text> = [
   "a", "b", "big", "code", "em", "font", "i", "nobr", "s", "small", "strike", "strong", "tt", "u",
 ]
 
-// A tag inside one of these is read as text, so no mark can go there.
-const escapable_text_elements: List<Text> = ["textarea", "title"]
-const raw_text_elements: List<Text> = ["iframe", "noembed", "noframes", "script", "style", "xmp"]
-
-fn holds_only_text(tag: html.Tag) -> Bool {
-  not tag.foreign and (escapable_text_elements.has(tag.name) or raw_text_elements.has(tag.name))
-}
-
 type Reader {
   tree: Builder = Builder {},
   // The elements that are waiting to be opened again, outermost first.
   suspended: List<Mark> = [],
-  // The elements that were made atoms, but still need a kind.
-  text_only_marks: List<Mark> = [],
   has_styles: Bool = false,
 }
 
-fn parse(source: Str) -> Reader {
-  var reader = Reader {}, text_only: html.Tag? = none, inside = ""
+fn parse(schema: Schema, source: Str) -> Reader fails UnknownKind | UnclosedElement {
+  var reader = Reader {}, atom = Sealed()
   for token in html.tokenizer(source) {
-    if text_only is some(tag) {
-      if token is :text(text) {
-        inside.add(text)
-      } else {  // This is its end tag.
-        reader.add_text_only(tag, replace(edit inside, ""))
-        text_only = none
+    if atom.is_open() or (token is :start(first) and sealed.is_sealed(first.name)) {
+      if token is :start(tag) and not html.is_void(tag.name) {
+        check_declared(schema, mark_of(tag))
       }
 
+      if atom.add(token) is some(whole) { reader.add_leaf(:atom(whole)) }
       continue
     }
 
     match token {
-      :start(tag) if holds_only_text(tag) => text_only = tag
       :start(tag) => reader.start(tag)
       // A browser makes elements of these two, where it ignores any other stray end tag.
       :end("br") => reader.start(html.Tag { name: "br" })
@@ -81,15 +71,12 @@ fn parse(source: Str) -> Reader {
         reader.tree.nodes.push(tidyinline.wrap("p", [], value: "p"))
       }
       :end(name) => reader.end(name)
-      :text(text) => {
-        reader.resume()
-        reader.tree.nodes.push(:text(text))
-      }
+      :text(text) => reader.add_leaf(:text(text))
       :comment(text) => reader.tree.nodes.push(:atom("<!--{text}-->"))
     }
   }
 
-  if text_only is some(tag) { reader.add_text_only(tag, inside) }
+  if atom.is_open() { reader.add_leaf(:atom(atom.finish())) }
   reader.tree.close_to(0)
   reader
 }
@@ -105,12 +92,9 @@ fn Reader.start(edit self, tag: html.Tag) {
   }
 }
 
-// Adds an element that can only hold text, as one atom.
-fn Reader.add_text_only(edit self, tag: html.Tag, text: Str) {
-  inside: Text = if raw_text_elements.has(tag.name) { text } else { escaped(text) }
+fn Reader.add_leaf(edit self, take leaf: Node) {
   @resume()
-  @tree.nodes.push(:atom("<{spelled(tag)}>{inside}</{tag.name}>"))
-  @text_only_marks.push(mark_of(tag))
+  @tree.nodes.push(leaf)
 }
 
 fn Reader.end(edit self, name: Str) {

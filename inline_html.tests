@@ -66,7 +66,7 @@ test "tag soup keeps its formatting, and is tidy after one pass" (picks: List<u8
 
   // Fragments can join into the name of an element that isn't declared, such as `<x>`.
   once = clean(source) catch UnknownKind(_) { return }
-  (before, after) = (parse(source).tree.nodes, parse(once).tree.nodes)
+  (before, after) = (parse(web_schema(), source).tree.nodes, parse(web_schema(), once).tree.nodes)
   expect tidyinline.formatting(web_schema(), after) == tidyinline.formatting(web_schema(), before)
   expect tidy(web_schema(), once) == Tidied { html: once, counts: Counts {} }
 }
@@ -88,7 +88,7 @@ test "HTML with no styles comes out the same either way that it's tidied" {
   var rng = random.new(1)
   for _ in 0..5000 {
     source = List.filled_by(rng.below(50), _ => pieces[rng.below(pieces.size)]).join("")
-    (nodes, counts) = styled.tidy(schema, parse(source).tree.nodes)
+    (nodes, counts) = styled.tidy(schema, parse(schema, source).tree.nodes)
     expect Tidied { html: render(nodes), counts } == tidy(schema, source)
   }
 }

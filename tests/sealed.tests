@@ -1,8 +1,8 @@
 // Inline elements that aren't formatting, such as icons, formulas and form controls.
 
 import random
-import tidyinline { Counts, Kind, Schema }
-import tidyinline/inline_html { Tidied }
+import tidyinline { Counts, Kind, Schema, UnknownKind }
+import tidyinline/inline_html { Tidied, UnclosedElement }
 
 const names =
   "b b[color] i audio button canvas datalist map math meter noscript object picture progress ruby "
@@ -26,7 +26,22 @@ test "an icon, a formula or a control comes back as it was" {
 }
 
 test "an element that no end tag closes is refused, since those that are added would be text" {
-  expect tidy(each("<b><plaintext>x<i>", "<b><script><!--<script>x")) fails _
+  expect tidy("<b><plaintext>x<i>") fails UnclosedElement { name: "plaintext" }
+  expect tidy("<b><script><!--<script>x") fails UnclosedElement { name: "script" }
+}
+
+test "an element whose tags don't pair up is refused" {
+  expect tidy("<b><button>1</b>2</button>") fails UnclosedElement { name: "button" }
+  expect tidy("<button><b>1</button>2</b>") fails UnclosedElement { name: "b" }
+}
+
+test "an end tag that's optional or needless is no fault" {
+  source = each("<select><option>a<option>b</select>c", "<object><embed></embed></object>c")
+  expect tidy(source).html == source
+}
+
+test "every kind inside has to be declared" {
+  expect tidy("<svg><circle/></svg>") fails UnknownKind { name: "circle" }
 }
 
 const holders = "audio button canvas datalist map meter noscript object picture progress ruby select template video"
