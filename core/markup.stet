@@ -6,6 +6,9 @@ import ./tree { Mark }
 
 pub fn mark_of(tag: html.Tag) -> Mark { Mark { kind: kind_of(tag), value: spelled(tag) } }
 
+// A mark's value is what goes between its start tag's angle brackets.
+pub fn element_name(mark: Mark) -> Str { mark.value.cut(' ').0 }
+
 pub fn tag_of(mark: Mark) -> html.Tag {
   source = "<{mark.value}>"
   some(:start(tag)) = html.tokenizer(source).first() else panic("a mark is spelled as a start tag")
