@@ -36,6 +36,15 @@ test "misnested, unclosed and stray tags mean what they do in a browser" {
   expect clean("<a href=x>1<a href=y>2</a>3</a>") == `<a href="x">1</a><a href="y">2</a>3`
 }
 
+test "no more than three identical elements are reopened" {
+  expect clean("<b><small><small><small><small>1</b>2")
+    == "<small><small><small><b><small>1</small></b>2</small></small></small>"
+}
+
+test "a link isn't reopened around a rule" {
+  expect clean("<b><a href=x>1</b><hr>") == `<a href="x"><b>1</b></a><hr>`
+}
+
 test "images, line breaks, comments and spaces are content" {
   expect clean("<b><img src=x /></b><b><br><!-- c --></b><i> </i>")
     == `<b><img src="x"><br><!-- c --></b><i> </i>`
