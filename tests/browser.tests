@@ -5,13 +5,13 @@ import html
 import tidyinline { Mark, Node }
 import ./samples { Event, tree_of }
 
-// These tests only give attributes to links and images, so a kind is just a name.
+// A kind is just a name here, so these tests only give attributes to links, images and what stacks.
 fn mark_of(name: Str, attributes: [(Text, Text)]) -> Mark {
   parts = attributes.sorted().map(((key, value)) => "{key.size}:{key}{value.size}:{value}")
   Mark { kind: name, value: parts.join("") }
 }
 
-fn is_void(name: Str) -> Bool { name is "br" | "img" }
+fn is_void(name: Str) -> Bool { name is "br" | "img" | "hr" | "link" | "meta" | "source" }
 
 fn void_element(mark: Mark) -> Event { :leaf(:atom("{mark.kind} {mark.value}")) }
 
@@ -21,7 +21,7 @@ const formatting_names = "a b big code em font i nobr s small strike strong tt u
 data Element { id: Int, mark: Mark }
 
 // `open` and `active` are the standard's stack of open elements, and its list of active formatting
-// elements. That list has no limit on repeats here, as NOTES.md says.
+// elements.
 type Browser { events: List<Event> = [], open: List<Element> = [], active: List<Element> = [] }
 
 pub fn read_any(source: Str) -> List<Node> {
@@ -44,7 +44,7 @@ pub fn read_any(source: Str) -> List<Node> {
 
 fn Browser.start(edit self, mark: Mark) {
   if mark.kind == "a" and @active.any(element => element.mark.kind == "a") { @end("a") }
-  @reconstruct()
+  if mark.kind is not "hr" | "link" | "meta" | "source" { @reconstruct() }
   if mark.kind == "nobr" and @open.any(element => element.mark.kind == "nobr") {
     @end("nobr")
     @reconstruct()
@@ -53,12 +53,19 @@ fn Browser.start(edit self, mark: Mark) {
   if is_void(mark.kind) { return @events.push(void_element(mark)) }
   element = Element { id: @events.size, mark }
   @insert(element)
-  if formatting_names.words().has(mark.kind) { @active.push(element) }
+  if not formatting_names.words().has(mark.kind) { return }
+  if @active.filter(other => other.mark == mark) is [earliest, _, _] {
+    @active.retain(other => other != earliest)
+  }
+
+  @active.push(element)
 }
 
 // With no block elements, this is all that's left of the adoption agency algorithm.
 fn Browser.end(edit self, name: Str) {
-  if @active.find_last_where(element => element.mark.kind == name) is some(at) {
+  if @open.last() is some(current) and current.mark.kind == name and not @active.has(current) {
+    @pop_to(@open.size - 1)
+  } else if @active.find_last_where(element => element.mark.kind == name) is some(at) {
     element = @active.remove(at)
     if @open.find(element) is some(depth) { @pop_to(depth) }
   } else if @open.find_last_where(element => element.mark.kind == name) is some(depth) {

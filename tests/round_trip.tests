@@ -19,7 +19,7 @@ fn web_kinds() -> List<Kind> {
 }
 
 fn check_round_trip(source: Str) {
-  schema = Schema(web_kinds())
+  schema = Schema(web_kinds() + [Kind { name: "small[id]", nesting: :stacks }])
   once = inline_html.tidy(schema, source).html
   after = browser.read_any(once)
   expect browser.read_tidy(once) == after
@@ -45,6 +45,16 @@ test "misnested tags keep the formatting that a browser gives them" (seed: u32) 
       drawn_source("{contents}|{tags}".split('|').map(piece => copy piece), edit rng)
     )
   }
+}
+
+test "so do many repeats of one tag, and void elements that reopen nothing" (seed: u32) {
+  set_time_limit(120s)
+  var rng = random.new(seed)
+  repeats =
+    "<small>|<small><small>|<small><small><small><small>|<small id=1>|</small>|</small></small>"
+  others = "<span>|</span>|<b>|</b>|x|x|<hr>|<link>|<meta>|<source>"
+  pieces = "{repeats}|{repeats}|{others}".split('|').map(piece => copy piece)
+  for _ in 0..10 { check_round_trip(drawn_source(pieces, edit rng)) }
 }
 
 const scraps =
