@@ -62,8 +62,8 @@
   the redundant one.
 - Merges and splits cancel out within one unbroken stretch of a mark, and never across stretches.
   Reordering wrappers isn't counted, so zero counts don't mean that the tree is unchanged.
-- In HTML, misnested tags are read as the HTML standard says, except that any number of identical
-  elements can be reopened, where it allows three. `</p>` is an empty `p`, and `</br>` is a `br`.
+- In HTML, misnested tags are read as the HTML standard says, so at most three identical elements
+  are reopened. `</p>` is an empty `p`, and `</br>` is a `br`.
 - HTML comes back with lowercase names, sorted attributes in double quotes, and one spelling for
   each character. Attribute values are compared exactly, except for a span's style.
 - A span's style comes back as `name:value;name:value`, sorted, with lowercase names apart from

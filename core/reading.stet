@@ -7,15 +7,24 @@ import ./markup { element_name, mark_of, spelled }
 import ./sealed { Sealed, UnclosedElement }
 import ./tree { Mark, Node }
 
-// The elements that a browser opens again if another's end tag closes them early.
-const reopened_elements: List<Text> = [
+// One of these is *active* unless three identical ones have begun inside it. If another's end tag
+// closes an active element early, a browser opens it again for what follows.
+const formatting_elements: List<Text> = [
   "a", "b", "big", "code", "em", "font", "i", "nobr", "s", "small", "strike", "strong", "tt", "u",
+]
+
+// Nothing is opened again for one of these.
+const unformatted_elements: List<Text> = [
+  "base", "basefont", "bgsound", "col", "frame", "hr", "iframe", "link", "meta", "noembed",
+  "noframes", "param", "script", "source", "style", "template", "textarea", "title", "track",
 ]
 
 pub type Reader {
   pub readonly tree: Builder = Builder {},
   // The elements that are waiting to be opened again, outermost first.
   suspended: List<Mark> = [],
+  // The depths of the active elements that are open, by their start tags.
+  active: Map<Text, List<Size>> = Map(),
   pub readonly has_styles: Bool = false,
 }
 
@@ -23,11 +32,12 @@ pub fn parse(schema: Schema, source: Str) -> Reader fails UnknownKind | Unclosed
   var reader = Reader {}, atom = Sealed()
   for token in html.tokenizer(source) {
     if atom.is_open() or (token is :start(first) and sealed.is_sealed(first.name)) {
-      if token is :start(tag) and not html.is_void(tag.name) {
-        check_declared(schema, mark_of(tag))
+      if token is :start(tag) {
+        if not html.is_void(tag.name) { check_declared(schema, mark_of(tag)) }
+        if not atom.is_open() { reader.resume_for(tag) }
       }
 
-      if atom.add(token) is some(whole) { reader.add_leaf(:atom(whole)) }
+      if atom.add(token) is some(whole) { reader.tree.nodes.push(:atom(whole)) }
       continue
     }
 
@@ -39,46 +49,85 @@ pub fn parse(schema: Schema, source: Str) -> Reader fails UnknownKind | Unclosed
         reader.tree.nodes.push(:wrapper(Mark { kind: "p", value: "p" }, []))
       }
       :end(name) => reader.end(name)
-      :text(text) => reader.add_leaf(:text(text))
+      :text(text) => {
+        reader.resume()
+        reader.tree.nodes.push(:text(text))
+      }
       :comment(text) => reader.tree.nodes.push(:atom("<!--{text}-->"))
     }
   }
 
-  if atom.is_open() { reader.add_leaf(:atom(atom.finish())) }
+  if atom.is_open() { reader.tree.nodes.push(:atom(atom.finish())) }
   reader.tree.close_to(0)
   reader
 }
 
 fn Reader.start(edit self, tag: html.Tag) {
   if tag.name is "a" | "nobr" { @end(tag.name) }  // These end an earlier one, and never nest.
-  @resume()
+  @resume_for(tag)
   if html.is_void(tag.name) {
     @tree.nodes.push(:atom("<{spelled(tag)}>"))
   } else {
-    @tree.begin(mark_of(tag))
+    @begin(mark_of(tag))
     if tag.get("style") is not none { @has_styles = true }
   }
 }
 
-fn Reader.add_leaf(edit self, take leaf: Node) {
-  @resume()
-  @tree.nodes.push(leaf)
+fn Reader.end(edit self, name: Str) {
+  innermost = @depth_of(name)
+  if innermost is some(depth) and depth == @tree.open.size - 1 and not @is_active(depth) {
+    @close()
+  } else if @suspended.find_last_where(mark => element_name(mark) == name) is some(at) {
+    _ = @suspended.remove(at)
+  } else if (@active_depth_of(name) else innermost) is some(depth) {
+    var closed_early = List<Mark>()
+    for inner in reverse depth + 1..@tree.open.size {
+      if @is_active(inner) { closed_early.push(@tree.open[inner].mark) }
+      @close()
+    }
+
+    @close()
+    if not closed_early.is_empty() { @suspended = closed_early.reversed() + @suspended }
+  }
 }
 
-fn Reader.end(edit self, name: Str) {
-  if @suspended.find_last_where(mark => element_name(mark) == name) is some(at) {
-    _ = @suspended.remove(at)
-  } else if @depth_of(name) is some(depth) {
-    inner = @tree.open[depth + 1..].map(open => open.mark)
-    @suspended = inner.filter(mark => reopened_elements.has(element_name(mark))) + @suspended
-    @tree.close_to(depth)
+fn Reader.resume_for(edit self, tag: html.Tag) {
+  if not @suspended.is_empty() and not unformatted_elements.has(tag.name) { @resume() }
+}
+
+fn Reader.resume(edit self) {
+  for mark in replace(edit @suspended, []) { @begin(mark) }
+}
+
+fn Reader.begin(edit self, take mark: Mark) {
+  if formatting_elements.has(element_name(mark)) {
+    edit identical = @active.get_or_insert(mark.value, [])
+    if identical.size == 3 { _ = identical.remove(0) }
+    identical.push(@tree.open.size)
   }
+
+  @tree.begin(mark)
+}
+
+// Closes the innermost element.
+fn Reader.close(edit self) {
+  depth = @tree.open.size - 1
+  if edit @active.get(@tree.open[depth].mark.value) is some(identical) { _ = identical.pop() }
+  @tree.close_to(depth)
+}
+
+fn Reader.is_active(self, depth: Size) -> Bool {
+  @active.get(@tree.open[depth].mark.value) is some(identical) and identical.has(depth)
 }
 
 fn Reader.depth_of(self, name: Str) -> Size? {
   @tree.open.find_last_where(open => element_name(open.mark) == name)
 }
 
-fn Reader.resume(edit self) {
-  for mark in replace(edit @suspended, []) { @tree.begin(mark) }
+fn Reader.active_depth_of(self, name: Str) -> Size? {
+  for depth, open in reverse @tree.open {
+    if element_name(open.mark) == name and @is_active(depth) { return depth }
+  }
+
+  none
 }

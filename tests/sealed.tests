@@ -70,9 +70,13 @@ test "any such element is tidied just as an image in its place would be" (seed: 
   var rng = random.new(seed)
   pieces = "<img>|<img>|x|<b>|<b style=color:red>|</b>|<i>|</i>".split('|').list()
   source = List.filled_by(rng.below(20), _ => pieces[rng.below(pieces.size)]).join("")
-  (element, with_image) = (drawn_element(edit rng), tidy(source))
+  element = drawn_element(edit rng)
+
+  // A browser reopens misnested marks for an image, but not for a template or a meta.
+  stand_in = if element.starts_with("<template>") { "<meta>" } else { "<img>" }
+  expected = tidy(source.replace("<img>", stand_in))
   expect tidy(source.replace("<img>", element))
-    == Tidied { html: with_image.html.replace("<img>", element), counts: with_image.counts }
+    == Tidied { html: expected.html.replace(stand_in, element), counts: expected.counts }
 }
 
 test "wherever such an element is cut short, the result is closed and tidy" (seed: u32) {
