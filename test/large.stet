@@ -4,6 +4,10 @@ import tidyinline { Counts, Kind, Schema }
 import tidyinline/inline_html
 
 data WrongResult { case: Text }
+data TooSlow { case: Text }
+
+// No case should take much over a second, and one that's quadratic takes minutes.
+const time_limit = 30s
 
 fn main() {
   check(
@@ -16,6 +20,13 @@ fn main() {
   all_bold = "<b>{"x".repeat(1_000_000)}</b>"
   check("a million neighbors", "<b>x</b>".repeat(1_000_000), all_bold, Counts { merged: 999_999 })
   check("a million deep", "<b>x".repeat(1_000_000), all_bold, Counts { redundant: 999_999 })
+
+  check(
+    "links inside 200,000 unclosed tags",
+    "<b>x<a href=x>y</a>".repeat(200_000),
+    "<b>{`x<a href="x">y</a>`.repeat(200_000)}</b>",
+    Counts { redundant: 199_999 },
+  )
 
   long_link = "<a href=\"{"x".repeat(100_000)}\">{"<b>1</b>2".repeat(20_000)}</a>"
   check("a huge link around many runs", long_link, long_link, Counts {})
@@ -76,6 +87,11 @@ fn check_styles() {
 }
 
 fn check(case: Str, source: Str, expected: Str, counts: Counts) {
+  tidied = tidy_in_time(case, source)
+  if tidied.html != expected or tidied.counts != counts { fail WrongResult { case } }
+}
+
+fn tidy_in_time(case: Str, source: Str) -> inline_html.Tidied {
   schema = Schema([
     Kind { name: "a", priority: 1 },
     Kind { name: "b" },
@@ -92,6 +108,8 @@ fn check(case: Str, source: Str, expected: Str, counts: Counts) {
 
   started = Clock.monotonic()
   tidied = inline_html.tidy(schema, source)
-  Console.print("{case}: {source.size.with_commas()} bytes in {Clock.monotonic() - started}")
-  if tidied.html != expected or tidied.counts != counts { fail WrongResult { case } }
+  elapsed = Clock.monotonic() - started
+  Console.print("{case}: {source.size.with_commas()} bytes in {elapsed}")
+  if elapsed > time_limit { fail TooSlow { case } }
+  tidied
 }
