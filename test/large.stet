@@ -10,6 +10,7 @@ data TooSlow { case: Text }
 const time_limit = 30s
 
 fn main() {
+  check_deep_soup()
   check(
     "a million wrappers",
     "<b>1<b>2</b><i></i><a href=x>3</a></b><a href=x>4</a> ".repeat(200_000),
@@ -35,6 +36,15 @@ fn main() {
   check("two thousand marks on a character", pyramid, pyramid, Counts {})
 
   check_styles()
+}
+
+// No tag may cost more for the depth that it's at.
+fn check_deep_soup() {
+  for deep in ["<b>", "<span><b>", "<i><span><b>"] {
+    for after in ["</u>", "</b>x", "</i>x", "</span>x", "<a href=x>x"] {
+      _ = tidy_in_time("{deep} and then {after}", deep.repeat(150_000) + after.repeat(150_000))
+    }
+  }
 }
 
 fn check_styles() {
@@ -96,6 +106,7 @@ fn tidy_in_time(case: Str, source: Str) -> inline_html.Tidied {
     Kind { name: "a", priority: 1 },
     Kind { name: "b" },
     Kind { name: "i" },
+    Kind { name: "span" },
     Kind { name: "small", nesting: :stacks },
     Kind { name: "b[color]" },
     Kind { name: "b[color font-size]" },
