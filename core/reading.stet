@@ -19,12 +19,17 @@ const unformatted_elements: List<Text> = [
   "noframes", "param", "script", "source", "style", "template", "textarea", "title", "track",
 ]
 
+// The depths of the open elements of one name. One that's no longer active stays in `maybe_active`
+// until a search has passed over it.
+type Depths { open: List<Size> = [], maybe_active: List<Size> = [] }
+
 pub type Reader {
   pub readonly tree: Builder = Builder {},
   // The elements that are waiting to be opened again, outermost first.
   suspended: List<Mark> = [],
   // The depths of the active elements that are open, by their start tags.
   active: Map<Text, List<Size>> = Map(),
+  by_name: Map<Text, Depths> = Map(),
   pub readonly has_styles: Bool = false,
 }
 
@@ -100,10 +105,14 @@ fn Reader.resume(edit self) {
 }
 
 fn Reader.begin(edit self, take mark: Mark) {
+  depth = @tree.open.size
+  edit depths = @by_name.get_or_insert(element_name(mark), Depths {})
+  depths.open.push(depth)
   if formatting_elements.has(element_name(mark)) {
+    depths.maybe_active.push(depth)
     edit identical = @active.get_or_insert(mark.value, [])
     if identical.size == 3 { _ = identical.remove(0) }
-    identical.push(@tree.open.size)
+    identical.push(depth)
   }
 
   @tree.begin(mark)
@@ -112,7 +121,11 @@ fn Reader.begin(edit self, take mark: Mark) {
 // Closes the innermost element.
 fn Reader.close(edit self) {
   depth = @tree.open.size - 1
-  if edit @active.get(@tree.open[depth].mark.value) is some(identical) { _ = identical.pop() }
+  mark = @tree.open[depth].mark
+  edit depths = @by_name.get_or_insert(element_name(mark), Depths {})
+  _ = depths.open.pop()
+  if depths.maybe_active.last() == depth { _ = depths.maybe_active.pop() }
+  if edit @active.get(mark.value) is some(identical) { _ = identical.pop() }
   @tree.close_to(depth)
 }
 
@@ -120,14 +133,11 @@ fn Reader.is_active(self, depth: Size) -> Bool {
   @active.get(@tree.open[depth].mark.value) is some(identical) and identical.has(depth)
 }
 
-fn Reader.depth_of(self, name: Str) -> Size? {
-  @tree.open.find_last_where(open => element_name(open.mark) == name)
-}
+fn Reader.depth_of(self, name: Str) -> Size? { try (try @by_name.get(name)).open.last() }
 
-fn Reader.active_depth_of(self, name: Str) -> Size? {
-  for depth, open in reverse @tree.open {
-    if element_name(open.mark) == name and @is_active(depth) { return depth }
-  }
-
-  none
+fn Reader.active_depth_of(edit self, name: Str) -> Size? {
+  last = (try @by_name.get(name)).maybe_active.find_last_where(depth => @is_active(depth)) else -1
+  edit depths = @by_name.get_or_insert(name, Depths {})
+  depths.maybe_active.truncate(last + 1)
+  try depths.maybe_active.last()
 }
