@@ -33,6 +33,14 @@ pub fn wrap(kind: Str, take children: List<Node>, value: Str = "") -> Node {
 // Returns the text and atoms of `nodes` in order, with the marks that really apply to them.
 pub fn formatting(schema: Schema, nodes: [Node]) -> List<Run> fails UnknownKind {
   from nodes
+  claim succeeds == meaning.all_declared(schema, nodes)
+
+  // The runs have the same text, and each lists a mark as many times as it applies there.
+  claim if succeeds {
+    every mark: Mark {
+      runs.runs_profile(mark, result) == meaning.profile(schema, mark, nodes, 0)
+    }
+  }
 
   runs.flatten(schema, nodes).0
 }
