@@ -40,6 +40,11 @@ test "an end tag that's optional or needless is no fault" {
   expect tidy(source).html == source
 }
 
+test "a tag inside one reopens no mark around it" {
+  expect tidy("<b><i>1</b><template><br></template>").html
+    == "<b><i>1</i></b><template><br></template>"
+}
+
 test "every kind inside has to be declared" {
   expect tidy("<svg><circle/></svg>") fails UnknownKind { name: "circle" }
 }

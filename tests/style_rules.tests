@@ -139,6 +139,24 @@ fn sets_a_property_twice(cell: Cell) -> Bool {
   Set.of(names).size < names.size
 }
 
+// An odd number of properties can't be divided into pairs, but there are many ways to try.
+test "the values are kept and the result is tidy, where the search for kinds gives up" {
+  names = List.filled_by(15, number => "p{number.zero_pad(2)}")
+  var kinds = List<Kind>(), source = "x"
+  for at, name in names {
+    for later in names[at + 1..] { kinds.push(Kind { name: "span[{name} {later}]" }) }
+    if at > 0 {
+      source = "<span style={names[at - 1]}:1;{name}:1>{source}</span>"
+    }
+  }
+
+  check_values(kinds, source)
+  check_tidy(kinds, source)
+
+  kinds.push(Kind { name: "span[{names.join(" ")}]" })
+  expect tidied(kinds, source).html.count("</span>") == 1
+}
+
 test "an exclusion takes away the outer element, and nothing else" (seed: u32) {
   set_time_limit(120s)
   var rng = random.new(seed)
