@@ -1,6 +1,20 @@
 # Notes
 
 ## Open questions about the spec
+- **Should `inherit`, `2em` or an invalid value override the one around it?** It does, by rule 7,
+  though that changes the look. `color:inherit` inside `color:red` is no longer red, and `2em`
+  inside `20px` is no longer 40px. Keeping the outer value there would be an exception to rule 8.
+- **May a span's properties be parted where one depends on another?** They are, by rule 8. A span
+  with `color` and `text-decoration` can come back with the underline outside the color, and so not
+  in that color. So can `border` and `padding`, or `font-size` and a length in `em`. Such spans
+  could be kept whole instead, as they are if their kind accumulates.
+- **Is an empty element always clutter, and are twins always one?** Yes. So the anchor
+  `<a id="top"></a>` and the icon `<i class="icon"></i>` are dropped, and two neighboring quotations
+  become one `q`. A schema can't refuse the anchor, since it's an `a`. An empty element with an `id`
+  or a `name` could be an atom instead.
+- **Should input that's very costly be refused?** None is. 70 KB with 10,000 nested marks that stack
+  takes 800 MB, and 60 KB that reopens 2,000 different elements 2,000 times takes 550 MB. Twice that
+  input takes four times as much. A limit on the marks that are open at once would protect a server.
 - **Is a span that sets `font` and `font-size` the same as two nested spans that do?** No. In one
   span their order decides the look, so they stay together in that order, as do repeats of one
   property. On different spans they aren't compared, and aren't joined. That's an exception to rule
@@ -19,7 +33,8 @@
 - **Is a span split where an element inside it gives the same value?** Yes, whatever their
   priorities, since its value is dropped as redundant there. If the schema has no kinds for what's
   left, the whole span may be written again inside that element. That's an exception to rules 3
-  and 5.
+  and 5. The span could go on through that element instead, but then rule 8 would also join two
+  spans on either side of it, and a relative value would count twice there.
 - **How long does a span last, if its values last for different lengths?** As long as the shortest.
   But if a longer one overrides an element around the same text, the span may be placed by that
   value, and so be outside a mark that outlasts its other values.
@@ -76,7 +91,7 @@
 - Each of a span's properties is a mark of its own where the schema allows, so a value that
   neighboring spans share goes around them, even if that adds a wrapper. Of the kinds that could
   give a character its values, those that repeat the fewest properties are used, and then those of
-  the highest priority. If hundreds of kinds share properties that have no kinds of their own, that
+  the highest priority. If very many kinds share properties that have no kinds of their own, that
   search can give up, and repeat more than it had to.
 - An element only replaces one of its own kind if they set the same properties. The `color`
   attribute of `font` counts as that property, so despite rule 7 it replaces

@@ -66,8 +66,9 @@ and the kinds inside it have to be declared. If its tags don't pair up, or no en
 it, `inline_html.tidy` fails with `UnclosedElement`.
 
 There's no limit on size or depth, and 10 MB of HTML with a million wrappers takes about a second.
-So do 100,000 different styles. The cost is the number of runs of text times the size of the marks
-on each, so it's quadratic if thousands of different or stacking marks apply at once.
+So do 100,000 different styles. But each text and wrapper costs as much as the marks around it. So
+time and memory are quadratic if thousands of different or stacking marks apply at once, or are
+reopened after misnested tags. 70 KB can then take 800 MB, so limit the size of untrusted input.
 
 ## Styles in HTML
 
@@ -85,34 +86,38 @@ outside. Spans lose their overridden properties, and are regrouped:
 style. The result only has kinds that you declared, so nothing more is required. But also declare a
 kind of span for each single property, such as `span[color]` and `span[font-size]`. Without those:
 - A span that can't drop an overridden property repeats the winning value, so a relative one such as
-  `2em` counts twice.
+  `2em` counts twice. As few properties are repeated as the kinds allow, whatever their priorities.
 - An element such as `b[color]` that has to move inside a link takes the link's value.
 
 **The limit.** Only properties of the same name are compared. Other ways to override are the
 schema's job, with `excludes`: `b` against `font-weight`, `font` against `font-size` on different
 elements, a class, or a link's default color. An exclusion drops the whole outer element, and spans
 of a kind that's in one aren't regrouped. An overridden value is dropped even if the inner one is
-relative to it, or shows along with it, so declare such kinds to stack or accumulate.
+relative to it, as `2em` and `inherit` are, or shows along with it. A span's properties may be
+parted even if one depends on another, as an underline does on `color`. So declare such kinds to
+stack or accumulate.
 
 ## What's proved
 
 Of `tidyinline.tidy`, for every schema and tree:
 
 - It keeps the text and atoms, and every character keeps exactly the formatting that it had.
-- Two inputs with the same text and formatting give identical trees, so tidying a second time
-  changes nothing (proved.stet).
+- Two inputs with the same text and formatting give identical trees, so tidying a second time never
+  gives a different one (proved.stet).
 - In the finished tree, a mark is only split if one with at least its priority crosses it.
 - It always ends, and refuses a tree exactly when it has a mark of an undeclared kind.
+
+`tidyinline.formatting` refuses the same trees, and otherwise lists just that text and formatting.
 
 core/meaning.stet and core/wholeness.stet define those words from the kinds that you declare, and
 call none of the package's code. A schema is refused exactly when a kind is declared twice, excludes
 an undeclared one, or excludes itself though it accumulates or stacks.
 
-`inline_html.tidy` always ends. Its other proofs begin at the tree that it has read, and stop at the
-tree that it's about to write:
+Of `inline_html.tidy` itself, it's only proved that it always ends. It passes the tree that it has
+read to one of two functions, and that it picks the right one and writes its answer is only tested:
 
-- If no wrapper has a `style` attribute, that tree goes through `tidyinline.tidy`.
-- Otherwise it's only proved that the text and atoms are kept, in order, and that the tree isn't
+- If no wrapper has a `style` attribute, that's `tidyinline.tidy`.
+- Of the other, it's only proved that the text and atoms are kept, in order, and that the tree isn't
   refused if its kinds are all declared.
 
 The proofs don't rule out a panic. Some indexes, and a few facts such as that a regrouped span's
@@ -120,16 +125,19 @@ kind is declared, are checked at run time.
 
 ## What's only tested
 
-- In a tree, that longer marks are outside, which of two equal priorities is split, that nothing is
-  left to merge or drop, and the counts. These are checked against a plain model, on drawn trees and
+- In a tree, that longer marks are outside, which of two equal priorities is split, that a crossed
+  mark is split no more than it has to be, that nothing is left to merge or drop, that the result is
+  accepted again, and the counts. These are checked against a plain model, on drawn trees and
   schemas, and on every placement of four marks on four characters (tests/rules.tests).
 - Reading and writing HTML. Drawn tag soup is compared with a reader that follows the standard's
   steps, which shares only Stet's tokenizer with the package. The result is also read by one that
   shares nothing (tests/round_trip.tests). Nothing has been compared with a real browser.
+- That embedded content and controls come back whole (tests/sealed.tests).
 - All the formatting of HTML that has a `style` attribute, on drawn paragraphs and schemas:
   - Each character keeps its values and elements, apart from those that an exclusion takes away.
     Regrouped spans and reordered elements come back identical, the result is accepted and tidy, and
-    an undeclared kind is refused (tests/style_rules.tests).
+    an undeclared kind is refused. A property is only set twice on a character if the input set one
+    twice there (tests/style_rules.tests).
   - Higher priorities stay whole and longer elements are outside, with the exceptions in NOTES.md.
     Styles that share no property come out just as `tidyinline.tidy` would give them
     (tests/style_nesting.tests).
