@@ -13,17 +13,38 @@ const usual_kinds: List<Text> = [
   "span[font-family]",
 ]
 
-fn schema_of(names: [Text], others: [Kind] = []) -> Schema {
+pub fn schema_of(names: [Text], others: [Kind] = []) -> Schema {
   Schema([Kind { name: "a", priority: 1 }] + names.map(name => Kind { name }) + others)
 }
 
+// A schema such as an editor might have, with a kind of span for each property.
+pub fn editor_schema() -> Schema {
+  schema_of([
+    "b",
+    "i",
+    "span[id]",
+    "span[color]",
+    "span[font-size]",
+    "span[color font-size]",
+    "span[text-decoration]",
+    "span[color text-decoration]",
+    "span[letter-spacing]",
+    "span[font-size letter-spacing]",
+  ])
+}
+
+// Writes `inside` in a span for each of the styles, outermost first.
+pub fn spans(styles: [Text], inside: Str) -> Text {
+  styles.map(style => "<span style=\"{style}\">").join("") + inside + "</span>".repeat(styles.size)
+}
+
 // Checks the result and its counts, and that the result is tidy.
-fn check(source: Str, html: Str, counts: Counts, schema: Schema = schema_of(usual_kinds)) {
+pub fn check(source: Str, html: Str, counts: Counts, schema: Schema = schema_of(usual_kinds)) {
   expect inline_html.tidy(schema, source) == inline_html.Tidied { html, counts }
   expect inline_html.tidy(schema, html) == inline_html.Tidied { html, counts: Counts {} }
 }
 
-fn check_unchanged(source: Str, schema: Schema = schema_of(usual_kinds)) {
+pub fn check_unchanged(source: Str, schema: Schema = schema_of(usual_kinds)) {
   check(source, source, Counts {}, schema)
 }
 

@@ -1,0 +1,50 @@
+// Examples of values that are relative to the ones around them.
+
+import tidyinline { Counts, Kind }
+import ./styles { check, check_unchanged, editor_schema, schema_of, spans }
+
+test "a relative value keeps the one that it's relative to" {
+  source = each(
+    `<span style="font-size:20px"><span style="font-size:80%">x</span></span>`,
+    `<span style="color:red"><span style="color:inherit">x</span></span>`,
+    `<span style="font-size:20px">a<span style="font-size:80%">b</span>c</span>`,
+    `<span style="font-size:20px"><span style="font-size:80%">a</span></span>`
+      + `<span style="font-size:80%">bcd</span>`,
+    `<span style="color:red"><a href="/g" style="color:inherit">x</a></span>`,
+  )
+
+  check_unchanged(source, editor_schema())
+}
+
+test "a value that isn't relative overrides all that's outside it" {
+  forty = spans(["font-size:10px", "font-size:2em", "font-size:2em"], "x")
+  check(spans(["font-size:20px"], forty), forty, Counts { redundant: 1 }, editor_schema())
+
+  rem = spans(["font-size:1rem"], "x")
+  check(spans(["font-size:2em"], rem), rem, Counts { redundant: 1 }, editor_schema())
+}
+
+test "neighbors with the same relative values are merged" {
+  sizes: List<Text> = ["font-size:20px", "font-size:80%"]
+  check(
+    spans(sizes, "a") + spans(sizes, "b"),
+    spans(sizes, "ab"),
+    Counts { merged: 2 },
+    editor_schema(),
+  )
+}
+
+test "a span that can't be taken apart isn't given a relative value twice" {
+  check_unchanged(
+    `<span style="color:red;font-size:12px">a<span style="font-size:2em">b</span></span>`,
+    schema_of(["span[font-size]", "span[color font-size]"]),
+  )
+}
+
+test "an element with a relative value doesn't replace one of its kind, or repeat it" {
+  outer = each("20px", "2em")
+  check_unchanged(
+    "<b style=\"font-size:{outer}\"><b style=\"font-size:2em\">x</b></b>",
+    schema_of([], [Kind { name: "b[font-size]", nesting: each(:replaces, :accumulates) }]),
+  )
+}
