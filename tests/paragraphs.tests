@@ -16,6 +16,10 @@ pub const property_sets: List<Text> = [
   "color opacity width",
 ]
 
+// The values that are drawn for a property.
+pub const absolute_values: List<Text> = ["1", "2"]
+pub const relative_values: List<Text> = ["1", "2", "inherit", "unset"]
+
 // Draws a schema. Some have every kind of span, and some have few.
 pub fn drawn_kinds(edit rng: random.Rng) -> List<Kind> {
   var kinds: List<Kind> = [Kind { name: "a", priority: 1 }, Kind { name: "b" }, Kind { name: "u" }]
@@ -77,6 +81,7 @@ pub fn add_exclusions(edit kinds: [Kind], edit rng: random.Rng) {
 pub fn drawn_paragraph(
   kinds: [Kind],
   edit rng: random.Rng,
+  values: [Text] = absolute_values,
   depth: Int = 0,
   in_link: Bool = false,
 ) -> Text {
@@ -87,10 +92,9 @@ pub fn drawn_paragraph(
       continue
     }
 
-    (name, tag) = drawn_element(kinds, edit rng, in_link)
-    output.add(
-      "<{tag}>{drawn_paragraph(kinds, edit rng, depth + 1, in_link or name == "a")}</{name}>"
-    )
+    (name, tag) = drawn_element(kinds, edit rng, values, in_link)
+    inside = drawn_paragraph(kinds, edit rng, values, depth + 1, in_link or name == "a")
+    output.add("<{tag}>{inside}</{name}>")
   }
 
   output
@@ -98,12 +102,17 @@ pub fn drawn_paragraph(
 
 // Returns a short text after someone has formatted several selections of it, with every character
 // wrapped separately. Elements cross far more often here than in a drawn paragraph.
-pub fn edited_paragraph(kinds: [Kind], edit rng: random.Rng) -> Text {
+pub fn edited_paragraph(
+  kinds: [Kind],
+  edit rng: random.Rng,
+  values: [Text] = absolute_values,
+) -> Text {
   var pieces = List<Text>.filled_by(1 + rng.below(10), _ => ["x", "x", "éé", "<br>"][rng.below(4)])
   for _ in 0..rng.below(9) {
     (a, b) = (rng.below(pieces.size), rng.below(pieces.size))
     edit selection = pieces[min(a, b)..=max(a, b)]
-    (name, tag) = drawn_element(kinds, edit rng, selection.any(piece => piece.contains("</a>")))
+    has_link = selection.any(piece => piece.contains("</a>"))
+    (name, tag) = drawn_element(kinds, edit rng, values, has_link)
     for edit piece in selection { piece = "<{tag}>{piece}</{name}>" }
   }
 
@@ -111,7 +120,12 @@ pub fn edited_paragraph(kinds: [Kind], edit rng: random.Rng) -> Text {
 }
 
 // Returns an element's name and its start tag. Links can't be nested.
-fn drawn_element(kinds: [Kind], edit rng: random.Rng, has_link: Bool) -> (Text, Text) {
+fn drawn_element(
+  kinds: [Kind],
+  edit rng: random.Rng,
+  values: [Text],
+  has_link: Bool,
+) -> (Text, Text) {
   kind = if not has_link and rng.below(4) == 0 {
     "a"
   } else {
@@ -120,18 +134,24 @@ fn drawn_element(kinds: [Kind], edit rng: random.Rng, has_link: Bool) -> (Text, 
 
   (name, settings) = kind.trim_suffix("]").cut('[')
   tag = if name == "a" {
-    ["a href=x", "a href=x style=color:1", "a href=x style=color:2;width:1"][rng.below(3)]
+    last = values[values.size - 1]
+    ["a href=x", "a href=x style=color:1", "a href=x style=color:{last};width:1"][rng.below(3)]
   } else {
-    drawn_tag(name, settings else "", edit rng)
+    drawn_tag(name, settings else "", edit rng, values)
   }
 
   (name, tag)
 }
 
-pub fn drawn_tag(name: Str, settings: Str, edit rng: random.Rng) -> Text {
+pub fn drawn_tag(
+  name: Str,
+  settings: Str,
+  edit rng: random.Rng,
+  values: [Text] = absolute_values,
+) -> Text {
   var tag = copy name, declarations = List<Text>()
   for setting in settings.words() {
-    value = 1 + rng.below(2)
+    value = values[rng.below(values.size)]
     if setting == "class" {
       tag.add(" class={value}")
     } else {
@@ -200,12 +220,19 @@ pub fn span_settings(kind: Str) -> List<Str>? {
   (try kind.strip_prefix("span[")).trim_suffix("]").words().list()
 }
 
-pub fn Cell.values(self) -> Map<Text, Text> {
-  var values = Map<Text, Text>()
+// Only the values that are drawn are known.
+pub fn is_relative(value: Str) -> Bool { value is "inherit" | "unset" }
+
+// Each property's innermost value that isn't relative, and the relative ones inside that.
+pub fn Cell.values(self) -> Map<Text, List<Text>> {
+  var values = Map<Text, List<Text>>()
   for tag in @around {
-    for (name, value) in declared(tag) {
-      // Only a custom property can be set to nothing.
-      if value != "" or name.starts_with("--") { values[name] = value }
+    // Only a custom property can be set to nothing.
+    set = declared(tag).filter(((name, value)) => value != "" or name.starts_with("--"))
+    for name, value in Map.of_pairs(set) {
+      edit applied = values.get_or_insert(name, [])
+      if not is_relative(value) { applied.clear() }
+      applied.push(value)
     }
   }
 

@@ -74,7 +74,7 @@ test "spans that give the same text the same values come back identical" {
 // Writes a character in its other elements, and then in a new choice of spans that gives it the
 // same values. The spans around all of that have values that are overridden.
 fn respanned(cell: Cell, kinds: [Kind], edit rng: random.Rng) -> Text {
-  values = cell.values()
+  values = Map.of(cell.values().entry_list(), entry => (entry.key, entry.value[0]))
   var sets = property_sets.filter(properties => {
     properties.words().all(name => values.has(name))
       and kinds.any(kind => kind.name == "span[{properties}]")
@@ -116,6 +116,53 @@ test "the values are kept and the result is tidy, whatever else a schema says" {
     if first != second { kinds[first].excludes.push(kinds[second].name) }
     check_tidy(kinds, source)
   }
+}
+
+test "relative values are kept, in order, and the result is tidy" (seed: u32) {
+  set_time_limit(120s)
+  check_drawn_values(seed, paragraphs.relative_values)
+}
+
+fn check_drawn_values(seed: u32, values: [Text]) {
+  var rng = random.new(seed)
+  for drawn in [odd_kinds(edit rng), paragraphs.pasted_kinds(edit rng)] {
+    var excluding = copy drawn
+    paragraphs.add_exclusions(edit excluding, edit rng)
+    for source in [
+      drawn_paragraph(drawn, edit rng, values),
+      paragraphs.edited_paragraph(drawn, edit rng, values),
+    ] {
+      check_values(drawn, source)
+      check_tidy(drawn, source)
+      check_tidy(excluding, source)
+    }
+  }
+}
+
+test "spans that give the same relative values come back identical" (seed: u32) {
+  set_time_limit(120s)
+  var rng = random.new(seed)
+  var kinds: List<Kind> = [Kind { name: "a", priority: 1 }, Kind { name: "b" }]
+  for properties in property_sets {
+    if not properties.contains(" ") or rng.below(2) == 0 {
+      kinds.push(Kind { name: "span[{properties}]", priority: rng.below(3) })
+    }
+  }
+
+  source = paragraphs.edited_paragraph(kinds, edit rng, paragraphs.relative_values)
+  parted = cells(source).map(cell => with_spans_parted(cell, edit rng)).join("")
+  expect tidied(kinds, parted).html == tidied(kinds, source).html
+}
+
+// Writes a character with a span for each property that its spans set, in a new order.
+fn with_spans_parted(cell: Cell, edit rng: random.Rng) -> Text {
+  around = cell.around.flat_map(tag => {
+    if tag.name != "span" { return [copy tag] }
+    declared(tag)
+      .map(((name, value)) => html.Tag { name: "span", attributes: [("style", "{name}:{value}")] })
+  })
+
+  reordered(Cell { ..cell, around }, edit rng)
 }
 
 test "a property is only set twice on a character if the input set one twice" (seed: u32) {
