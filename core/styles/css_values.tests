@@ -1,0 +1,43 @@
+test is_relative {
+  "top", "inherit"                       => true
+  "--gap", "UNSET"                       => true
+  "color", "Inherit /* ! */ ! IMPORTANT" => true
+  "color", "initial"                     => false
+  "font", "12px inherit"                 => false
+  "color", "currentColor"                => true
+  "background-color", "currentcolor"     => false
+  "font-weight", "BOLDER"                => true
+  "font-weight", "lighter!important"     => true
+  "font-weight", "bold"                  => false
+  "font", "bolder 12px serif"            => false
+  "font-size", "larger"                  => true
+  "font", "italic Smaller serif"         => true
+  "font-size", "large"                   => false
+  "width", "80%"                         => false
+  "font", "12px/120% serif"              => true
+  "font-size", "calc(1rem + 2em)"        => true
+  "font-size", "calc(1rem*2 - 1px)"      => false
+}
+
+test "a size is relative in just four units, however its number is written" {
+  number = each("2", "0", ".5", "+1.25", "-1", "1e2", "1E-2")
+  expect is_relative("font-size", number + each("%", "em", "EX", "Ch"))
+  expect not is_relative("font-size", number + each("", "px", "rem", "rex", "rch", "emu", " em"))
+}
+
+test "what only looks like a relative size isn't one" {
+  rest = each(
+    `"2em"`,
+    `'a\' larger'`,
+    "a2em",
+    "a-2em",
+    "é2em",
+    "larger-sans",
+    "var(--2em)",
+    "/* 2em */a",
+    "#2em",
+    "url(a/2em)",
+  )
+  expect not is_relative("font", "12px {rest}")
+  expect is_relative("font", "{rest} 2em")
+}
