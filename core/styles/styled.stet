@@ -8,7 +8,9 @@ import ../layout { Layout, Stretch }
 import ../meaning { Cell, all_declared, content, node_content }
 import ../tree { Node }
 import ./elements { Elements }
-import ./looks { Look, Looks, Slot }
+import ./looks { Looks, Slot }
+import ./paths { Applied }
+import ./wrappers { joined, starting_at }
 
 // A text or an atom. `wrappers` has the census's number for each element of its path.
 type Leaf {
@@ -36,8 +38,6 @@ pub fn tidy(schema: Schema, nodes: [Node]) -> (List<Node>, Counts) fails Unknown
   layout.place_all(edit plan.stretches, plan.covering)
   document.build(schema, plan)
 }
-
-type Applied { element: Size, wrapper: Size }
 
 // The part of a wrapper that's still to be read, and the path that's directly inside it.
 type Level { rest: [Node], path: List<Applied> }
@@ -77,7 +77,7 @@ fn read_document(schema: Schema, nodes: [Node]) -> Document fails UnknownKind {
         level.rest = children
         element = document.elements.id_of_mark(schema, mark)
         inner = Applied { element, wrapper: document.census.open() }
-        enter(schema, document.elements, edit level.path, inner)
+        paths.enter(schema, document.elements, edit level.path, inner)
       }
     }
   }
@@ -88,27 +88,6 @@ spec fn content_of(leaves: [Leaf]) -> [Cell] { leaves.flat_map(leaf => node_cont
 spec fn unread(outer: [Level]) -> [Cell] {
   last = outer.last() else return []
   content(last.rest) + unread(outer[..outer.size - 1])
-}
-
-// Changes the path around a wrapper into the path inside it.
-fn enter(schema: Schema, elements: Elements, edit path: List<Applied>, inner: Applied) {
-  element = elements.all[inner.element]
-  path.retain(
-    each => each.element == inner.element
-      or not elements.all[each.element].is_hidden_by(schema, element)
-  )
-
-  // A repeat is redundant, unless it brings back a value that was overridden.
-  var wrapper = inner.wrapper
-  if not schema.stacks(element.mark)
-      and path.find_where(each => each.element == inner.element) is some(at) {
-    repeated = path.remove(at)
-    if not path[at..].any(each => elements.all[each.element].disagrees_with(element)) {
-      wrapper = repeated.wrapper
-    }
-  }
-
-  path.push(Applied { ..inner, wrapper })
 }
 
 // Each leaf is a run of the layout, and each unbroken series of an identity is a stretch. So a
@@ -235,10 +214,6 @@ fn Document.slots_at(self, at: Size) -> [Slot] { @looks.all[@leaves[at].look].sl
 
 fn identities(slots: [Slot]) -> Set<Size> { Set.of(slots.map(slot => slot.identity)) }
 
-// A wrapper of the output, which lasts up to the leaf at `end`. It's counted with the stretch of
-// `slot`.
-type Wrapper { element: Size, slot: Size, end: Size }
-
 fn Document.build(edit self, schema: Schema, plan: Layout) -> (List<Node>, Counts) {
   claim content(result.0) == content_of(@leaves)
 
@@ -267,55 +242,4 @@ fn Document.build(edit self, schema: Schema, plan: Layout) -> (List<Node>, Count
 
   output.close_to(0)
   (output.nodes, tally.counts(wrappers_after))
-}
-
-// Returns the wrappers that begin at a leaf, outermost first. They go by the layout, and then by
-// kind and value, but each waits for those that it has to be inside.
-fn starting_at(at: Size, look: Look, plan: Layout, ranks: [Size]) -> List<Wrapper> {
-  var found = List<((layout.Depth, Size), Wrapper)>(), unopened = List.filled(look.block_count, 0)
-  for index, slot in look.slots {
-    stretch = plan.covering[at][index]
-    (start, end) = plan.stretches[stretch].wrapper_at(at) else panic("a stretch covers its leaves")
-    if start < at { continue }
-
-    for block in slot.blocks { unopened[block] += 1 }
-    key = (plan.depth_key(at, index), ranks[slot.element])
-    found.push((key, Wrapper { element: slot.element, slot: index, end }))
-  }
-
-  found.sort_by(pair => pair.0)
-  var wrappers = found.map(pair => pair.1)
-  for depth in 0..wrappers.size {
-    waiting = wrappers[depth..].find_where(wrapper => {
-      look.slots[wrapper.slot].outer_blocks.all(block => unopened[block] == 0)
-    }) else panic("a slot only waits for earlier ones")
-
-    for place in reverse depth..depth + waiting { wrappers.swap(place, place + 1) }
-    for block in look.slots[wrappers[depth].slot].blocks { unopened[block] -= 1 }
-  }
-
-  wrappers
-}
-
-// Makes one span of plain ones around the same text, where the schema has a kind for it. It takes
-// the innermost one's place, so it's inside all that any of them had to be.
-fn joined(schema: Schema, edit elements: Elements, take wrappers: List<Wrapper>) -> List<Wrapper> {
-  if wrappers.count(wrapper => elements.all[wrapper.element].is_plain) < 2 { return wrappers }
-  var spans_by_end = Map<Size, List<Size>>(), output = wrappers.map(wrapper => some(wrapper))
-  for at, wrapper in wrappers {
-    if elements.all[wrapper.element].is_plain {
-      spans_by_end.get_or_insert(wrapper.end, []).push(at)
-    }
-  }
-
-  for end, spans in spans_by_end {
-    for (element, group) in elements.join(schema, spans.map(at => wrappers[at].element)) {
-      members = group.map(index => spans[index])
-      for at in members { output[at] = none }
-      slot = members.map(at => wrappers[at].slot).min() else panic("a group has members")
-      output[members[members.size - 1]] = Wrapper { element, slot, end }
-    }
-  }
-
-  output.filter_map(wrapper => wrapper)
 }
