@@ -48,3 +48,42 @@ test "an element with a relative value doesn't replace one of its kind, or repea
     schema_of([], [Kind { name: "b[font-size]", nesting: each(:replaces, :accumulates) }]),
   )
 }
+
+test "it does once that one's value is overridden" {
+  (outer, inner) = (each("20px", "2em"), `<b style="font-size:2em">x</b>`)
+  check(
+    "<b style=\"font-size:{outer}\">{spans(["font-size:10px"], inner)}</b>",
+    spans(["font-size:10px"], inner),
+    Counts { redundant: 1 },
+    schema_of(["b[font-size]", "span[font-size]"]),
+  )
+}
+
+test "spans are kept as they are if the schema has no other way to give their values" {
+  inner: List<Text> = ["color:inherit;font-size:9px", "color:inherit;font-size:2em"]
+  kept = spans(["color:red;font-size:12px"] + inner, "x")
+  link = "<a href=\"/g\" style=\"top:2\">{kept}</a>"
+  check(spans(["top:1"], link), link, Counts { redundant: 1 }, schema_of([
+    "span[color font-size]",
+    "span[top]",
+  ]))
+}
+
+test "a span that's kept as it is still merges with a neighbor that's regrouped" {
+  compound = spans(["font:12px serif;font-size:2em"], "b")
+  check_unchanged(spans(["color:red;font-size:12px"], "a{compound}c"))
+}
+
+test "a span with other attributes only takes a value that isn't relative" {
+  schema = schema_of(["span[class font-size]", "span[font-size]"])
+  (ten, twenty) =
+    (`<span class="c" style="font-size:10px">`, `<span class="c" style="font-size:20px">`)
+  double = spans(["font-size:2em"], "x")
+  check_unchanged("{ten}{double}</span>", schema)
+  check(
+    "{ten}{spans(["font-size:20px"], double)}</span>",
+    "{twenty}{double}</span>",
+    Counts { redundant: 1 },
+    schema,
+  )
+}

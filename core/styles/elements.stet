@@ -5,6 +5,7 @@ import ../kinds { Schema, UnknownKind }
 import ../markup { mark_of }
 import ../tree { Mark }
 import ./css { Declaration }
+import ./css_values
 import ./settings { Setting }
 import ./span_kinds { SpanKind }
 
@@ -13,9 +14,11 @@ pub data Element {
   priority: Int,
   // The value of each property that its style sets.
   values: Map<Text, Text>,
+  // The properties whose values are relative.
+  relative: Set<Text>,
   settings: List<Setting>,
-  // The sorted names in its kind that are properties, with their capitals. A blank one has a colon.
-  properties: List<Text>,
+  // A number that it shares with the elements that it can take the place of, unless it stacks.
+  family: Size?,
   // Whether it's a span of a plain kind, with nothing but a style, and no blank value.
   is_plain: Bool,
 }
@@ -26,12 +29,12 @@ pub fn Element.declarations(self) -> List<Declaration> {
   @settings.flat_map(setting => setting.declarations)
 }
 
-// Whether nothing of this element applies inside `inner`. Two elements can be of one kind and yet
-// set different properties, since a kind's name doesn't tell a property from an attribute, or `--a`
-// from `--A`.
+pub fn Element.is_relative(self) -> Bool { not @relative.is_empty() }
+
+// Whether nothing of this element applies inside `inner`, whatever else is around them.
 pub fn Element.is_hidden_by(self, schema: Schema, inner: Element) -> Bool {
   schema.clash(@mark, inner.mark)
-    and (@mark.kind != inner.mark.kind or @properties == inner.properties)
+    and (@mark.kind != inner.mark.kind or (@family == inner.family and not inner.is_relative()))
 }
 
 pub fn Element.disagrees_with(self, other: Element) -> Bool {
@@ -43,6 +46,7 @@ pub type Elements {
   pub readonly all: List<Element>,
   pub readonly plain_kinds: List<SpanKind>,
   ids: Map<Text, Size>,
+  families: Map<(Text, List<Text>), Size>,
   // The answers of `id_of_span` and `join`, which are asked the same again and again.
   spans: Map<List<Declaration>, Size>,
   joins: Map<List<Size>, List<(Size, List<Size>)>>,
@@ -53,6 +57,7 @@ pub fn Elements.new(schema: Schema) -> Elements {
     all: [],
     plain_kinds: span_kinds.plain_kinds(schema),
     ids: Map(),
+    families: Map(),
     spans: Map(),
     joins: Map(),
   }
@@ -105,12 +110,16 @@ fn Elements.id_of(edit self, schema: Schema, tag: html.Tag) -> Size {
       and not declarations.any(each => each.is_blank())
       and @plain_kinds.first_where(kind => kind.name == mark.kind) is some(kind)
       and kind.keys == parts.map(part => part.key())
+    values = css.values(declarations)
+    family = family_key(schema, mark, properties_of(tag, declarations))
+      .map(key => @families.get_or_insert(key, @families.size))
     @all.push(Element {
       mark,
       priority: schema.priority(mark),
-      values: css.values(declarations),
+      relative: Set.of(values.filter(css_values.is_relative).keys()),
+      values,
       settings: parts,
-      properties: properties_of(tag, declarations),
+      family,
       is_plain,
     })
   }
@@ -118,6 +127,16 @@ fn Elements.id_of(edit self, schema: Schema, tag: html.Tag) -> Size {
   id
 }
 
+// Two elements can be of one kind and yet set different properties, since a kind's name doesn't
+// tell a property from an attribute, or `--a` from `--A`. One that accumulates has a family to
+// itself.
+fn family_key(schema: Schema, mark: Mark, take properties: List<Text>) -> (Text, List<Text>)? {
+  if schema.stacks(mark) { return none }
+  (if schema.replaces(mark) { mark.kind } else { "<{mark.value}>" }, properties)
+}
+
+// Returns the sorted names in a kind that are properties, with their capitals. A blank one has a
+// colon.
 fn properties_of(tag: html.Tag, declarations: [Declaration]) -> List<Text> {
   var names = declarations.map(each => if each.is_blank() { "{each.name}:" } else { each.name })
   if tag.name == "font" and tag.get("color") is not none { names.push("color") }

@@ -3,212 +3,187 @@
 // the spans were nested or grouped.
 
 import ../kinds { Schema }
+import ./chains { Chain, Step }
 import ./css { Declaration }
 import ./elements { Elements }
-import ./settings { Setting }
-import ./span_kinds { SpanKind }
+import ./regrouping { Compound, Style }
 
 // An element, and the positions in the path of the input's wrappers that it stands for.
 pub data Layer { element: Size, sources: List<Size> }
 
-// Returns the layers for a path, outermost first.
-pub fn layers(schema: Schema, edit elements: Elements, path: [Size]) -> List<Layer> {
-  style = Style(elements, path)
-  whole = style.whole_layers(schema, edit elements, path)
-  spans = style.spans_inside(schema, edit elements, whole)
-  whole + (spans else panic("the path's own spans have all the settings that are needed"))
+// `layers` is outermost first. If the schema lacks the kinds to regroup them, the path's own spans
+// are kept, and then they mustn't be joined either, or a second tidying would keep other ones.
+pub data Layers { layers: List<Layer>, is_regrouped: Bool }
+
+pub fn of_path(schema: Schema, edit elements: Elements, path: [Size]) -> Layers {
+  style = style_of(schema, edit elements, path)
+  if regrouping.layers(schema, edit elements, style) is some(layers) {
+    return Layers { layers, is_regrouped: true }
+  }
+
+  Layers { layers: without_needless_spans(elements, style), is_regrouped: false }
 }
 
-// Like `layers`, but no element other than a new span is inside one of lower priority. Returns none
-// if the character's values can't be kept that way.
+// Like `of_path`, but no element other than a new span is inside one of lower priority. Returns
+// none if the character's values can't be kept that way.
 pub fn by_priority(schema: Schema, edit elements: Elements, path: [Size]) -> List<Layer>? {
-  style = Style(elements, path)
-  var whole = style.whole_layers(schema, edit elements, path)
-  whole.sort_by(layer => -i128(elements.all[layer.element].priority))
-  if style.spans_inside(schema, edit elements, whole) is some(spans) { return whole + spans }
+  var style = style_of(schema, edit elements, path)
+  if style.chains.any((_, chain) => chain.ends_in_relative()) { return none }
+  wanted = copy style.chains
+  style.wholes =
+    Set.of(style.wholes.keys().sorted_by(at => -i128(elements.all[style.path[at]].priority)))
+  if reordered(schema, edit elements, style, wanted) is some(layers) { return layers }
 
   // No span can bring the values back, so the elements that moved inward have to give them.
-  top = try whole
-    .map(layer => elements.all[layer.element])
+  top = try style.wholes
+    .map(at => elements.all[style.path[at]])
     .first_where(each => not each.values.is_empty())?.priority
   var moved = Set<Size>()
-  for edit layer in whole {
-    element = elements.all[layer.element]
+  for at in style.wholes {
+    element = elements.all[style.path[at]]
     if element.priority < top and element.mark.kind != "a" and schema.replaces(element.mark) {
-      layer.element =
-        elements.id_with(schema, layer.element, style.overriding(element.declarations(), _ => true))
-      moved.add(layer.element)
+      declarations = overriding(wanted, element.declarations(), _ => true)
+      style.path[at] = elements.id_with(schema, style.path[at], declarations)
+      moved.add(at)
     }
   }
 
-  whole.sort_by(layer => (-i128(elements.all[layer.element].priority), moved.has(layer.element)))
-  whole + try style.spans_inside(schema, edit elements, whole)
+  style.wholes = Set.of(
+    style.wholes.keys()
+      .sorted_by(at => (-i128(elements.all[style.path[at]].priority), moved.has(at)))
+  )
+  reordered(schema, edit elements, style, wanted)
 }
 
-// A property's innermost value. `order` counts the values before it in the path, and `source` is
-// the position of the plain span that it's credited to, if any.
-data Winner { value: Text, order: Size, source: Size? }
+// Returns the layers for a style whose `wholes` are in a new order, with spans inside them to bring
+// back the `wanted` values.
+fn reordered(
+  schema: Schema,
+  edit elements: Elements,
+  take style: Style,
+  wanted: Map<Text, Chain>,
+) -> List<Layer>? {
+  style.chains = chains.of_path(elements, style.path)
+  for name, edit chain in style.chains {
+    chain.steps.retain(step => step.giver is :whole(_))
+    chain.steps.sort_by(step => if step.giver is :whole(at) {
+      style.wholes.position(at) else 0
+    } else {
+      0
+    })
 
-// A setting of several declarations, which stay together.
-data Compound { setting: Setting, source: Size }
-
-// What a path gives a character. `compounds` has the plain spans', by key.
-data Style { winners: Map<Text, Winner>, compounds: Map<Text, Compound> }
-
-fn Style.new(elements: Elements, path: [Size]) -> Style {
-  var winners = Map<Text, Winner>(), compounds = Map<Text, Compound>(), order = 0
-  for at, id in path {
-    element = elements.all[id]
-    for name, value in element.values {
-      // Of two plain spans that give the same value, the inner one is the redundant one.
-      repeated = if winners.get(name) is some(outer) and outer.value == value {
-        outer.source
-      } else {
-        none
-      }
-
-      winners[name] = Winner {
-        value,
-        order,
-        source: if element.is_plain { repeated else at } else { none },
-      }
-
-      order += 1
-    }
-
-    for setting in element.settings {
-      if element.is_plain and setting.declarations.size > 1 {
-        compounds[setting.key()] = Compound { setting, source: at }
-      }
+    for step in chain_of(wanted, name).applied() {
+      chain.steps.push(Step {
+        ..step,
+        giver: if step.giver is :span(_) { step.giver } else { :span(none) },
+      })
     }
   }
 
-  Style { winners, compounds }
+  regrouping.layers(schema, edit elements, style)
 }
 
-// Returns the elements that aren't taken apart. A span among them takes the values of the plain
-// spans that override it, unless its priority says that they mustn't split it.
-fn Style.whole_layers(self, schema: Schema, edit elements: Elements, path: [Size]) -> List<Layer> {
-  // A value is only taken where nothing else will set the property. Written twice, a relative value
-  // such as 2em would count twice.
-  var whole = List<Layer>(), setters = Map<Text, Int>()
-  for _, compound in @compounds {
-    for declaration in compound.setting.declarations { setters.increment(declaration.name) }
+// A span that isn't taken apart takes the values of the plain spans that override it, unless its
+// priority says that they mustn't split it.
+fn style_of(schema: Schema, edit elements: Elements, path: [Size]) -> Style {
+  var style = Style {
+    path,
+    wholes: Set(),
+    chains: chains.of_path(elements, path),
+    compounds: Map(),
   }
 
   for at, id in path {
-    if elements.all[id].is_plain { continue }
-    whole.push(Layer { element: id, sources: [at] })
-    for name, _ in elements.all[id].values { setters.increment(name) }
+    if not elements.all[id].is_plain {
+      style.wholes.add(at)
+      continue
+    }
+
+    for setting in elements.all[id].settings {
+      if setting.declarations.size > 1 {
+        declarations = overriding(style.chains, setting.declarations, _ => true)
+        style.compounds[setting.key()] = Compound { declarations, source: at }
+      }
+    }
   }
 
-  for edit layer in whole {
-    element = elements.all[layer.element]
+  for at in style.wholes {
+    element = elements.all[path[at]]
     if element.mark.kind.starts_with("span[")
         and schema.replaces(element.mark)
         and elements.plain_kinds.all(kind => kind.priority >= element.priority) {
-      declarations = @overriding(element.declarations(), name => setters.get(name) == 1)
-      layer.element = elements.id_with(schema, layer.element, declarations)
+      declarations =
+        overriding(style.chains, element.declarations(), name => can_take(style, name, at))
+      style.path[at] = elements.id_with(schema, path[at], declarations)
     }
   }
 
-  whole
+  if style.path != path { style.chains = chains.of_path(elements, style.path) }
+  style
 }
 
-// Returns the spans that give the character its values if they go inside `whole`, or none if the
-// schema doesn't have the kinds.
-fn Style.spans_inside(
-  self,
-  schema: Schema,
-  edit elements: Elements,
-  whole: [Layer],
-) -> List<Layer>? {
-  var given = Map<Text, Text>()
-  for layer in whole {
-    for name, value in elements.all[layer.element].values { given[name] = value }
-  }
-
-  var sources = Map<Text, Size?>()  // This has each key that's needed.
-  for key, compound in @compounds {
-    sources[key] = compound.source
-    for Declaration { name, .. } in compound.setting.declarations {
-      given[name] = @winner(name).value
-    }
-  }
-
-  for name, winner in @winners {
-    if given.get(name) != winner.value { sources[name] = winner.source }
-  }
-
-  if sources.is_empty() { return [] }
-  available = Set.of(@winners.keys() + @compounds.keys())
-  kinds = try span_kinds.cover(elements.plain_kinds, Set.of(sources.keys()), available)
-  var spans = List<Layer>()
-  for index, credited in credit(kinds, sources) {
-    declarations = kinds[index].keys.flat_map(key => @declarations(key))
-    spans.push(Layer { element: elements.id_of_span(schema, declarations), sources: credited })
-  }
-
-  spans
+// A value is only taken if a span overrides it, and nothing else will set the property.
+fn can_take(style: Style, name: Str, at: Size) -> Bool {
+  chain = chain_of(style.chains, name)
+  chain.steps.all(step => step.giver is :span(_) or step.giver == :whole(at))
+    and chain.applied().all(step => step.giver is :span(_))
+    and not style.compounds.any((_, each) => each.declarations.any(part => part.name == name))
 }
 
-fn Style.winner(self, name: Str) -> read Winner {
-  from self
+fn chain_of(all: Map<Text, Chain>, name: Str) -> read Chain {
+  from all
 
-  @winners.get(name) else panic("each property in the path has a winner")
+  all.get(name) else panic("each property in the path has a chain")
 }
 
-fn Style.declarations(self, key: Str) -> List<Declaration> {
-  if @compounds.get(key) is some(compound) {
-    return @overriding(compound.setting.declarations, _ => true)
-  }
-
-  [Declaration { name: key, value: @winner(key).value }]
-}
-
-// Gives each of `declarations` that may change its winning value. Those that do change go last,
+// Gives each of `declarations` that may change its property's base. Those that do change go last,
 // since they came from further in, and a shorthand would otherwise undo them.
-fn Style.overriding(
-  self,
+fn overriding(
+  all: Map<Text, Chain>,
   declarations: [Declaration],
   may_change: fn(Str) -> Bool,
 ) -> List<Declaration> {
   values = css.values(declarations)
-  var kept = List<Declaration>(), changed = List<Declaration>()
+  var kept = List<Declaration>(), changed = List<(Size, Declaration)>()
   for declaration in declarations {
-    if declaration.is_blank() {
-      kept.push(declaration)
-      continue
-    }
-
-    value = @winner(declaration.name).value
-    if values.get(declaration.name) != value and may_change(declaration.name) {
-      changed.push(Declaration { name: declaration.name, value })
+    name = declaration.name
+    if not declaration.is_blank()
+        and chain_of(all, name).base() is some(base)
+        and values.get(name) != base.value
+        and may_change(name) {
+      changed.push((base.order, Declaration { name, value: base.value }))
     } else {
       kept.push(declaration)
     }
   }
 
-  kept + changed.sorted_by(each => @winner(each.name).order)
+  kept + changed.sorted_by(pair => pair.0).map(pair => pair.1)
 }
 
-// Returns the sources that each new span stands for. A source is credited just once, to the first
-// span that alone has one of its keys if there is one, so that tidy HTML is credited to itself.
-fn credit(kinds: [SpanKind], sources: Map<Text, Size?>) -> List<List<Size>> {
-  var uses = Map<Text, Int>(), seen = Set<Size>(), credited = List.filled(kinds.size, List<Size>())
-  for key in kinds.flat_map(kind => kind.keys) { uses.increment(key) }
-  for may_share in [false, true] {
-    for index, kind in kinds {
-      for key in kind.keys {
-        if sources.get(key) is some(some(source))
-            and (may_share or uses.get(key) == 1)
-            and not seen.has(source) {
-          seen.add(source)
-          credited[index].push(source)
-        }
-      }
-    }
+// Returns the path's own elements, without the plain spans that make no difference.
+fn without_needless_spans(elements: Elements, style: Style) -> List<Layer> {
+  wanted = chains.values(elements, style.path)
+  var positions = List<Size>.filled_by(style.path.size, at => at)
+  var suspects = positions.filter(at => may_be_needless(elements, style, at))
+  for _ in 0..suspects.size {
+    needless = suspects.find_last_where(suspect => {
+      chains.values(elements, positions.filter(at => at != suspect).map(at => style.path[at]))
+        == wanted
+    }) else break
+
+    dropped = suspects.remove(needless)
+    positions.retain(at => at != dropped)
   }
 
-  credited
+  positions.map(at => Layer { element: style.path[at], sources: [at] })
+}
+
+// A compound is always kept, since a shorthand sets more than the property that it's named for.
+fn may_be_needless(elements: Elements, style: Style, at: Size) -> Bool {
+  element = elements.all[style.path[at]]
+  element.is_plain
+    and element.settings.all(setting => setting.declarations.size == 1)
+    and not element.relative.any(
+      name => chain_of(style.chains, name).applied().any(step => step.giver == :span(at))
+    )
 }

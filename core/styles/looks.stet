@@ -2,7 +2,7 @@
 
 import ../kinds { Schema }
 import ./elements { Elements }
-import ./layers { Layer }
+import ./layers { Layers }
 
 // One element that a character needs.
 //
@@ -25,9 +25,8 @@ pub data Slot {
   sources: List<Size>,
 }
 
-// What's made of a *path*, which lists the input's elements that apply to a character, outermost
-// first. A slot comes after those that it has to be inside.
-pub data Look { path: List<Size>, slots: List<Slot>, block_count: Size }
+// What's made of a path. A slot comes after those that it has to be inside.
+pub data Look { path: List<Size>, slots: List<Slot>, block_count: Size, is_regrouped: Bool }
 
 // Most text shares its path with other text, so each path's look is kept.
 pub type Looks {
@@ -48,7 +47,7 @@ pub fn Looks.identity_count(self) -> Size { @identities.size }
 // Returns the index in `all` of a path's look.
 pub fn Looks.of_path(edit self, schema: Schema, edit elements: Elements, path: [Size]) -> Size {
   if @by_path.get(path) is some(index) { return index }
-  needed = layers.layers(schema, edit elements, path)
+  needed = layers.of_path(schema, edit elements, path)
   index = @add(elements, path, needed)
   @by_path[copy path] = index
   index
@@ -60,7 +59,7 @@ pub fn Looks.by_priority(edit self, schema: Schema, edit elements: Elements, loo
   path = copy @all[look].path
   var index: Size? = none
   if layers.by_priority(schema, edit elements, path) is some(needed) {
-    index = @add(elements, path, needed)
+    index = @add(elements, path, Layers { layers: needed, is_regrouped: true })
   }
 
   @reordered[look] = index
@@ -71,11 +70,11 @@ pub fn Looks.by_priority(edit self, schema: Schema, edit elements: Elements, loo
 type Block { value: Str, members: List<Size>, least_priority: Int, outer: (Size, Size)? }
 
 // Adds the look that keeps the order of those layers that disagree.
-fn Looks.add(edit self, elements: Elements, path: [Size], nested: [Layer]) -> Size {
+fn Looks.add(edit self, elements: Elements, path: [Size], nested: Layers) -> Size {
   var slots = List<Slot>(), blocks = List<Block>(), innermost = Map<Text, Size>()
   var repeats = Map<(Size, List<Size>), Int>()  // These tell the levels of a stacking mark apart.
   var bare_repeats = Map<Size, Int>()
-  for layer in nested {
+  for layer in nested.layers {
     element = elements.all[layer.element]
     var own = List<Size>()
     for name, value in element.values {
@@ -116,7 +115,7 @@ fn Looks.add(edit self, elements: Elements, path: [Size], nested: [Layer]) -> Si
     })
   }
 
-  @all.push(Look { path, slots, block_count: blocks.size })
+  @all.push(Look { path, slots, block_count: blocks.size, is_regrouped: nested.is_regrouped })
   @all.size - 1
 }
 

@@ -30,16 +30,16 @@ fn properties(kind: Kind) -> List<Text>? {
   if names.is_empty() or names.join(" ") != listed { none } else { names }
 }
 
-// Returns kinds that have every `needed` key between them, and no key that isn't `available`. Each
-// has a needed key that the others lack.
+// Returns kinds that have as many of the `wanted` keys between them as any can, and no key that
+// isn't `available`. Each has a wanted key that the others lack.
 //
-// A key that's had twice, or that isn't needed, is a *repeat*. There are as few as can be, since a
-// relative value such as 2em counts again each time. After that it prefers high priorities, and
-// then small kinds, so that each property can last as long as its value does. `join` puts them
-// together again.
-pub fn cover(kinds: [SpanKind], needed: Set<Text>, available: Set<Text>) -> List<SpanKind>? {
+// A key that's had twice, or that isn't wanted, is a *repeat*. There are as few as can be, since a
+// value such as an opacity counts again each time. After that it prefers high priorities, and then
+// small kinds, so that each property can last as long as its value does. `join` puts them together
+// again.
+pub fn cover(kinds: [SpanKind], wanted: Set<Text>, available: Set<Text>) -> List<SpanKind> {
   var fitting = kinds.filter(kind => kind.keys.all(key => available.has(key)))
-  if needed.any(key => not fitting.any(kind => kind.keys.has(key))) { return none }
+  needed = wanted.filter(key => fitting.any(kind => kind.keys.has(key)))
   fitting.sort_by(kind => (-i128(kind.priority), kind.keys.size))
   chosen = best_cover(fitting, needed) else greedy_cover(fitting, needed)
   chosen.sorted_by(kind => kind.name[..])

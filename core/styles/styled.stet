@@ -8,9 +8,9 @@ import ../layout { Layout, Stretch }
 import ../meaning { Cell, all_declared, content, node_content }
 import ../tree { Node }
 import ./elements { Elements }
-import ./looks { Looks, Slot }
+import ./looks { Look, Looks, Slot }
 import ./paths { Applied }
-import ./wrappers { joined, starting_at }
+import ./wrappers { Wrapper, joined, starting_at }
 
 // A text or an atom. `wrappers` has the census's number for each element of its path.
 type Leaf {
@@ -214,32 +214,73 @@ fn Document.slots_at(self, at: Size) -> [Slot] { @looks.all[@leaves[at].look].sl
 
 fn identities(slots: [Slot]) -> Set<Size> { Set.of(slots.map(slot => slot.identity)) }
 
+// A wrapper of the output, which lasts up to the leaf at `end`, and is counted with `stretch`.
+type Open { element: Size, end: Size, stretch: Size }
+
 fn Document.build(edit self, schema: Schema, plan: Layout) -> (List<Node>, Counts) {
   claim content(result.0) == content_of(@leaves)
 
-  var output = Builder {}, ends = List<Size>()
+  var output = Builder {}, open = List<Open>()
   var tally = Tally(@census, plan.stretches.size)
   var wrappers_after = List.filled(plan.stretches.size, 0)
   ranks = @elements.ranks()
+  var joinable_to = 0
   for at, leaf in @leaves {
     invariant output.content() == content_of(@leaves[..at])
 
     look = @looks.all[leaf.look]
-    for index, slot in look.slots {
-      for source in slot.sources { tally.note(leaf.wrappers[source], plan.covering[at][index]) }
+    joinable_to = @first_not_regrouped(max(joinable_to, at))
+    starting = starting_at(at, look, plan, ranks)
+    var depth = open.partition_point(each => each.end > at)
+    for Wrapper { element, slots, end } in joined(
+      schema,
+      edit @elements,
+      look,
+      starting,
+      joinable_to,
+    ) {
+      // Neighbors can come out identical though they were grouped from different stretches.
+      if open.get(depth)?.element == element {
+        open[depth].end = end
+      } else {
+        output.close_to(depth)
+        output.begin(@elements.all[element].mark)
+        open.truncate(depth)
+        open.push(Open { element, end, stretch: plan.covering[at][slots[0]] })
+        wrappers_after[open[depth].stretch] += 1
+      }
+
+      depth += 1
     }
 
-    for wrapper in joined(schema, edit @elements, starting_at(at, look, plan, ranks)) {
-      output.begin(@elements.all[wrapper.element].mark)
-      ends.push(wrapper.end)
-      wrappers_after[plan.covering[at][wrapper.slot]] += 1
-    }
-
+    output.close_to(depth)
+    open.truncate(depth)
     output.nodes.push(leaf.node)
-    while ends.last() == at + 1 { _ = ends.pop() }
-    output.close_to(ends.size)
+    note_wrappers(edit tally, leaf, look, open, plan.covering[at])
   }
 
   output.close_to(0)
   (output.nodes, tally.counts(wrappers_after))
+}
+
+fn Document.first_not_regrouped(self, first: Size) -> Int {
+  found = @leaves[first..].find_where(leaf => not @looks.all[leaf.look].is_regrouped)
+  found.map(offset => first + offset) else @leaves.size
+}
+
+// Credits the input's wrappers around a leaf to stretches. If they come back as they were
+// there, each goes with its own, so that tidy HTML counts nothing.
+fn note_wrappers(edit tally: Tally, leaf: Leaf, look: Look, open: [Open], stretches: [Size]) {
+  if look.path.size == open.size and not leaf.is_freed {
+    before = List.filled_by(open.size, at => at).sorted_by(at => look.path[at])
+    after = open.sorted_by(each => each.element)
+    if before.map(at => look.path[at]) == after.map(each => each.element) {
+      for index, at in before { tally.note(leaf.wrappers[at], after[index].stretch) }
+      return
+    }
+  }
+
+  for index, slot in look.slots {
+    for source in slot.sources { tally.note(leaf.wrappers[source], stretches[index]) }
+  }
 }

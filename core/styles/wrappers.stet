@@ -5,57 +5,111 @@ import ../layout { Layout }
 import ./elements { Elements }
 import ./looks { Look }
 
-// A wrapper of the output, which lasts up to the leaf at `end`. It's counted with the stretch of
-// `slot`.
-pub data Wrapper { element: Size, slot: Size, end: Size }
+// A wrapper of the output, which lasts up to the leaf at `end`. It has several slots if it was
+// joined, and is counted with the stretch of the first.
+pub data Wrapper { element: Size, slots: List<Size>, end: Size }
 
 // Returns the wrappers that begin at a leaf, outermost first. They go by the layout, and then by
-// kind and value, but each waits for those that it has to be inside.
+// kind and value.
 pub fn starting_at(at: Size, look: Look, plan: Layout, ranks: [Size]) -> List<Wrapper> {
-  var found = List<((layout.Depth, Size), Wrapper)>(), unopened = List.filled(look.block_count, 0)
+  var found = List<((layout.Depth, Size), Wrapper)>()
   for index, slot in look.slots {
     stretch = plan.covering[at][index]
     (start, end) = plan.stretches[stretch].wrapper_at(at) else panic("a stretch covers its leaves")
     if start < at { continue }
 
-    for block in slot.blocks { unopened[block] += 1 }
     key = (plan.depth_key(at, index), ranks[slot.element])
-    found.push((key, Wrapper { element: slot.element, slot: index, end }))
+    found.push((key, Wrapper { element: slot.element, slots: [index], end }))
   }
 
   found.sort_by(pair => pair.0)
-  var wrappers = found.map(pair => pair.1)
+  nested(look, found.map(pair => pair.1))
+}
+
+// Makes each wrapper wait for those that it has to be inside.
+fn nested(look: Look, take wrappers: List<Wrapper>) -> List<Wrapper> {
+  if wrappers.size < 2 { return wrappers }
+  var unopened = List.filled(look.block_count, 0)
+  for wrapper in wrappers {
+    for slot in wrapper.slots {
+      for block in look.slots[slot].blocks { unopened[block] += 1 }
+    }
+  }
+
   for depth in 0..wrappers.size {
     waiting = wrappers[depth..].find_where(wrapper => {
-      look.slots[wrapper.slot].outer_blocks.all(block => unopened[block] == 0)
-    }) else panic("a slot only waits for earlier ones")
+      wrapper.slots.all(slot => look.slots[slot].outer_blocks.all(block => unopened[block] == 0))
+    }) else panic("a slot only waits for earlier ones, and spans are only joined within a tier")
 
     for place in reverse depth..depth + waiting { wrappers.swap(place, place + 1) }
-    for block in look.slots[wrappers[depth].slot].blocks { unopened[block] -= 1 }
+    for slot in wrappers[depth].slots {
+      for block in look.slots[slot].blocks { unopened[block] -= 1 }
+    }
   }
 
   wrappers
 }
 
-// Makes one span of plain ones around the same text, where the schema has a kind for it. It takes
-// the innermost one's place, so it's inside all that any of them had to be.
-pub fn joined(schema: Schema, edit elements: Elements, take wrappers: List<Wrapper>) -> List<Wrapper> {
+// Makes one span of plain ones around the same text, where the schema has a kind for it and they
+// end by `last_end`. It takes the innermost one's place, unless another has to be inside it.
+pub fn joined(
+  schema: Schema,
+  edit elements: Elements,
+  look: Look,
+  take wrappers: List<Wrapper>,
+  last_end: Int,
+) -> List<Wrapper> {
   if wrappers.count(wrapper => elements.all[wrapper.element].is_plain) < 2 { return wrappers }
-  var spans_by_end = Map<Size, List<Size>>(), output = wrappers.map(wrapper => some(wrapper))
-  for at, wrapper in wrappers {
-    if elements.all[wrapper.element].is_plain {
-      spans_by_end.get_or_insert(wrapper.end, []).push(at)
+  var output = List<Wrapper>()
+  for peers in wrappers.chunks_by(wrapper => wrapper.end) {
+    if peers[0].end > last_end {
+      output.extend(peers)
+    } else {
+      output += nested(look, joined_peers(schema, edit elements, look, peers))
     }
   }
 
-  for end, spans in spans_by_end {
-    for (element, group) in elements.join(schema, spans.map(at => wrappers[at].element)) {
+  output
+}
+
+fn joined_peers(
+  schema: Schema,
+  edit elements: Elements,
+  look: Look,
+  peers: [Wrapper],
+) -> List<Wrapper> {
+  var output = peers.map(wrapper => some(wrapper))
+  for spans in tiers(elements, look, peers) {
+    for (element, group) in elements.join(schema, spans.map(at => peers[at].element)) {
       members = group.map(index => spans[index])
       for at in members { output[at] = none }
-      slot = members.map(at => wrappers[at].slot).min() else panic("a group has members")
-      output[members[members.size - 1]] = Wrapper { element, slot, end }
+      by_kind = members.sorted_by(at => elements.all[peers[at].element].mark.kind[..])
+      slots = by_kind.flat_map(at => peers[at].slots)
+      output[members[members.size - 1]] = Wrapper { element, slots, end: peers[0].end }
     }
   }
 
   output.filter_map(wrapper => wrapper)
+}
+
+// Divides the plain spans among wrappers around the same text into *tiers*, whose members can be
+// joined. A span is in a later tier than those that it has to be inside, even by way of another
+// element, and than one that has the same relative value.
+fn tiers(elements: Elements, look: Look, peers: [Wrapper]) -> List<List<Size>> {
+  var found = List<List<Size>>(), tier_after = List<Size>.filled(look.block_count, 0)
+  for at, wrapper in peers {
+    (element, slot) = (elements.all[wrapper.element], look.slots[wrapper.slots[0]])
+    before = if element.is_relative() { slot.outer_blocks + slot.blocks } else { slot.outer_blocks }
+    tier = before.map(block => tier_after[block]).max() else 0
+    for block in slot.blocks {
+      tier_after[block] = max(tier_after[block], tier + Int(element.is_plain))
+    }
+
+    if element.is_plain {
+      if tier == found.size { found.push([]) }
+      found[tier].push(at)
+    }
+  }
+
+  found
 }

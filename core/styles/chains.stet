@@ -1,0 +1,63 @@
+// Lists the values that a path gives each property.
+
+import ./elements { Elements }
+
+// What gives a value: an element that's kept whole, or a span that may be regrouped. Each has its
+// position in the path, which a new span lacks.
+pub type Giver = whole(Size) | span(Size?)
+
+// `order` counts the values of any property that come before this one in the path.
+pub data Step { value: Text, is_relative: Bool, giver: Giver, order: Size }
+
+// One property's values, outermost first. Its *base* is the innermost that isn't relative.
+pub data Chain { steps: List<Step> }
+
+pub fn of_path(elements: Elements, path: [Size]) -> Map<Text, Chain> {
+  var chains = Map<Text, Chain>(), order = 0
+  for at, id in path {
+    element = elements.all[id]
+    for name, value in element.values {
+      edit chain = chains.get_or_insert(name, Chain { steps: [] })
+      is_relative = element.relative.has(name)
+      var giver: Giver = if element.is_plain { :span(at) } else { :whole(at) }
+
+      // Of two spans that give the same value, the inner one is the redundant one.
+      if element.is_plain
+          and not is_relative
+          and chain.steps.last() is some(outer)
+          and outer.giver is :span(_)
+          and outer.value == value {
+        giver = outer.giver
+      }
+
+      chain.steps.push(Step { value, is_relative, giver, order })
+      order += 1
+    }
+  }
+
+  chains
+}
+
+// Returns the values of each property that affect a character.
+pub fn values(elements: Elements, path: [Size]) -> Map<Text, List<Text>> {
+  Map.of_pairs(of_path(elements, path).map((name, chain) => (copy name, chain.values())))
+}
+
+// The base, if there is one, and the relative values inside it. Only these affect the character.
+pub fn Chain.applied(self) -> [Step] { @steps[@applied_from()..] }
+
+fn Chain.applied_from(self) -> Size { @steps.find_last_where(step => not step.is_relative) else 0 }
+
+pub fn Chain.values(self) -> List<Text> { @applied().map(step => step.value) }
+
+pub fn Chain.base(self) -> read Step? { @steps.last_where(step => not step.is_relative) }
+
+pub fn Chain.ends_in_relative(self) -> Bool { @steps.last()?.is_relative == true }
+
+// Leaves out the values of spans that are overridden, or that another element gives anyway.
+pub fn Chain.needed(self) -> List<Step> {
+  start = @applied_from()
+  outer = @steps[..start].filter(step => step.giver is :whole(_))
+  is_given = @steps[start].giver is :span(_) and outer.last()?.value == @steps[start].value
+  outer + @steps[start + Int(is_given)..]
+}

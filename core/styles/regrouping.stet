@@ -1,0 +1,211 @@
+// Chooses new spans for the values that a character's other elements don't give it, and puts them
+// among those elements. It's done in rounds, from the outside in, since a relative value has to be
+// inside the one before. With no relative values there's one round, and the spans go innermost.
+
+import ../kinds { Schema }
+import ./chains { Chain }
+import ./css { Declaration }
+import ./elements { Elements }
+import ./layers { Layer }
+import ./span_kinds { SpanKind }
+
+// A span's setting of several declarations, which stay together.
+pub data Compound { declarations: List<Declaration>, source: Size }
+
+// What a character needs. `wholes` has the positions in `path` of the elements that aren't taken
+// apart, in the order that they go in. `compounds` is by key.
+pub data Style {
+  path: List<Size>,
+  wholes: Set<Size>,
+  chains: Map<Text, Chain>,
+  compounds: Map<Text, Compound>,
+}
+
+// Returns the layers, outermost first, or none if it finds no kinds of spans that will do.
+pub fn layers(schema: Schema, edit elements: Elements, style: Style) -> List<Layer>? {
+  var progress = Progress(style), found = List<Layer>(), claims = List<Claims>()
+  for _ in 0..=progress.values_left {
+    for at in progress.place_wholes(elements, style) {
+      found.push(Layer { element: style.path[at], sources: [at] })
+    }
+
+    if progress.values_left == 0 { break }
+    offers = progress.offers(style)
+    round = try chosen_kinds(elements.plain_kinds, offers)
+    for kind in round {
+      var declarations = List<Declaration>(), sources = List<(Text, Size)>()
+      for key in kind.keys {
+        offer = offers.get(key) else panic("a kind is only chosen if its keys are on offer")
+        declarations.extend(offer.declarations)
+        if offer.source is some(source) { sources.push((key, source)) }
+      }
+
+      claims.push(Claims { layer: found.size, sources })
+      found.push(Layer { element: elements.id_of_span(schema, declarations), sources: [] })
+    }
+
+    for key in Set.of(round.flat_map(kind => kind.keys)) {
+      if offers.get(key)?.is_needed == true { progress.place_span(key) }
+    }
+  }
+
+  claims.sort_by(each => elements.all[found[each.layer].element].mark.kind[..])
+  credit(edit found, claims)
+  found
+}
+
+// What a span may set in this round. Unless it's needed, it only repeats a base.
+data Offer { declarations: List<Declaration>, is_needed: Bool, is_relative: Bool, source: Size? }
+
+// Returns none if no needed key can be given. One that can't yet is left for a later round.
+fn chosen_kinds(kinds: [SpanKind], offers: Map<Text, Offer>) -> List<SpanKind>? {
+  var chosen = List<SpanKind>(), used_up = Set<Text>()
+  needed = Set.of(offers.filter_map((key, offer) => if offer.is_needed { copy key } else { none }))
+  for kind in span_kinds.cover(kinds, needed, Set.of(offers.keys())) {
+    if kind.keys.any(key => used_up.has(key)) { continue }
+    used_up.extend(kind.keys.filter(key => offers.get(key)?.is_relative == true))
+    chosen.push(kind)
+  }
+
+  if chosen.is_empty() { none } else { chosen }
+}
+
+// Neighbors in a chain that have the same value, and so can be placed in any order. `spans` has the
+// sources of those that spans still have to give, innermost first.
+type Block { value: Text, is_relative: Bool, wholes: List<Size>, spans: List<Size?>, unplaced: Int }
+
+type Progress {
+  // Each property's blocks, innermost first, without those that have been passed.
+  blocks: Map<Text, List<Block>>,
+  compounds_left: Set<Text>,
+  // How many values and compounds spans still have to give.
+  values_left: Size,
+  // How many properties the element at each position is waiting for, and those that no longer wait.
+  waits: List<Int>,
+  ready: List<Size>,
+}
+
+fn Progress.new(style: Style) -> Progress {
+  var blocks = Map<Text, List<Block>>(), waits = List.filled(style.path.size, 0)
+  var values_left = style.compounds.size
+  in_compounds =
+    Set.of(style.compounds.values().flat_map(each => each.declarations.map(part => part.name)))
+  for name, chain in style.chains {
+    var own = List<Block>()
+    for step in chain.needed() {
+      if own.last()?.value != step.value {
+        own.push(Block {
+          value: step.value,
+          is_relative: step.is_relative,
+          wholes: [],
+          spans: [],
+          unplaced: 0,
+        })
+      }
+
+      is_first = own.size == 1
+      edit block = own[own.size - 1]
+      match step.giver {
+        :whole(at) => {
+          block.wholes.push(at)
+          waits[at] += Int(not is_first)
+        }
+        :span(_) if in_compounds.has(name) => continue
+        :span(source) => {
+          block.spans.push(source)
+          values_left += 1
+        }
+      }
+
+      block.unplaced += 1
+    }
+
+    for edit block in own { block.spans.reverse() }
+    own.reverse()
+    blocks[name] = own
+  }
+
+  ready = style.wholes.keys().filter(at => waits[at] == 0)
+  Progress { blocks, compounds_left: Set.of(style.compounds.keys()), values_left, waits, ready }
+}
+
+// Places all the elements that can come before the next span, and returns their positions.
+fn Progress.place_wholes(edit self, elements: Elements, style: Style) -> List<Size> {
+  var placed = List<Size>()
+  for _ in style.wholes {
+    at = @ready.pop() else break
+    placed.push(at)
+    for name, _ in elements.all[style.path[at]].values { @place(name) }
+  }
+
+  placed.sorted_by(at => style.wholes.position(at) else panic("only a whole element waits"))
+}
+
+fn Progress.place_span(edit self, key: Str) {
+  @values_left -= 1
+  if @compounds_left.swap_remove(key) { return }
+  _ = @current(key).spans.pop()
+  @place(key)
+}
+
+// Notes that one of a property's values is placed. The last block stays, so its base can be
+// repeated.
+fn Progress.place(edit self, name: Str) {
+  edit blocks = @blocks.get(name) else panic("each property has blocks")
+  blocks[blocks.size - 1].unplaced -= 1
+  if blocks[blocks.size - 1].unplaced > 0 or blocks.size == 1 { return }
+  _ = blocks.pop()
+  for at in blocks[blocks.size - 1].wholes {
+    @waits[at] -= 1
+    if @waits[at] == 0 { @ready.push(at) }
+  }
+}
+
+fn Progress.current(self, name: Str) -> edit Block {
+  (@blocks.get(name) else panic("each property has blocks")).last() else panic("the last one stays")
+}
+
+fn Progress.offers(self, style: Style) -> Map<Text, Offer> {
+  var offers = Map<Text, Offer>()
+  for name, blocks in @blocks {
+    Block { value, is_relative, spans, .. } = blocks[blocks.size - 1]
+    is_base = not is_relative and blocks[..blocks.size - 1].all(inner => inner.is_relative)
+    if spans.is_empty() and not is_base { continue }
+    offers[name] = Offer {
+      declarations: [Declaration { name, value }],
+      is_needed: not spans.is_empty(),
+      is_relative,
+      source: spans.last() else none,
+    }
+  }
+
+  // A compound has to be the last to set its properties, so it can't go with a relative value.
+  for key, Compound { declarations, source } in style.compounds {
+    if declarations.all(each => @blocks.get(each.name) is some([last]) and not last.is_relative) {
+      is_needed = @compounds_left.has(key)
+      offers[key] = Offer { declarations, is_needed, is_relative: false, source }
+    }
+  }
+
+  offers
+}
+
+// The keys that a new span gives, with the positions of the input's spans that gave them.
+data Claims { layer: Size, sources: List<(Text, Size)> }
+
+// Notes the sources that each new span stands for. A source is credited just once, to the first
+// span that alone has one of its keys if there is one, so that tidy HTML is credited to itself.
+fn credit(edit found: [Layer], claims: [Claims]) {
+  var uses = Map<(Text, Size), Int>(), seen = Set<Size>()
+  for pair in claims.flat_map(each => each.sources) { uses.increment(pair) }
+  for may_share in [false, true] {
+    for Claims { layer, sources } in claims {
+      for pair in sources {
+        if (may_share or uses.get(pair) == 1) and not seen.has(pair.1) {
+          seen.add(pair.1)
+          found[layer].sources.push(pair.1)
+        }
+      }
+    }
+  }
+}
