@@ -1,6 +1,7 @@
 // Examples of values that are relative to the ones around them.
 
 import tidyinline { Counts, Kind }
+import tidyinline/inline_html
 import ./styles { check, check_unchanged, editor_schema, schema_of, spans }
 
 test "a relative value keeps the one that it's relative to" {
@@ -86,4 +87,35 @@ test "a span with other attributes only takes a value that isn't relative" {
     Counts { redundant: 1 },
     schema,
   )
+}
+
+test "elements of one kind that both have to stay keep their order" {
+  schema = schema_of(["span[font-size lang]", "font[color]"])
+  (french, english) =
+    (`<span lang="fr" style="font-size:2em">`, `<span lang="en" style="font-size:2em">`)
+  check_unchanged("{french}{english}x</span></span>", schema)
+  check_unchanged(`<font color="red"><font style="color:inherit">x</font></font>`, schema)
+  check_unchanged(
+    `<font color="red"><font style="color:inherit">x</font></font><font style="color:inherit">yy</font>`,
+    schema,
+  )
+}
+
+test "a relative value doesn't make more spans of those around it" {
+  schema = schema_of([
+    "span[color]",
+    "span[font-family]",
+    "span[font-size]",
+    "span[color font-size]",
+    "span[font-family font-size]",
+  ])
+
+  tidy = spans(["color:red;font-size:20px", "font-family:A;font-size:2em"], "x")
+  check_unchanged(tidy, schema)
+  check_unchanged(
+    spans(["color:red;font-size:20px", "font-size:2em", "font-size:2em"], "x"),
+    schema,
+  )
+  other_way = spans(["font-family:A;font-size:20px", "color:red;font-size:2em"], "x")
+  expect inline_html.tidy(schema, other_way).html == tidy
 }

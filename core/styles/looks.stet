@@ -1,7 +1,7 @@
 // Works out which of a character's elements have to be inside which.
 
 import ../kinds { Schema }
-import ./elements { Elements }
+import ./elements { Element, Elements }
 import ./layers { Layers }
 
 // One element that a character needs.
@@ -71,14 +71,14 @@ type Block { value: Str, members: List<Size>, least_priority: Int, outer: (Size,
 
 // Adds the look that keeps the order of those layers that disagree.
 fn Looks.add(edit self, elements: Elements, path: [Size], nested: Layers) -> Size {
-  var slots = List<Slot>(), blocks = List<Block>(), innermost = Map<Text, Size>()
+  var slots = List<Slot>(), blocks = List<Block>(), innermost = Map<Topic, Size>()
   var repeats = Map<(Size, List<Size>), Int>()  // These tell the levels of a stacking mark apart.
   var bare_repeats = Map<Size, Int>()
   for layer in nested.layers {
     element = elements.all[layer.element]
     var own = List<Size>()
-    for name, value in element.values {
-      last = innermost.get(name)
+    for (topic, value) in topics(element) {
+      last = innermost.get(topic)
       if last is some(block) and blocks[block].value == value {
         own.push(block)
         continue
@@ -86,7 +86,7 @@ fn Looks.add(edit self, elements: Elements, path: [Size], nested: Layers) -> Siz
 
       outer = last.map(block => (block, number_of(edit @sets, blocks[block].members.sorted())))
       own.push(blocks.size)
-      innermost[name] = blocks.size
+      innermost[topic] = blocks.size
       blocks.push(Block { value, members: [], least_priority: element.priority, outer })
     }
 
@@ -117,6 +117,21 @@ fn Looks.add(edit self, elements: Elements, path: [Size], nested: Layers) -> Siz
 
   @all.push(Look { path, slots, block_count: blocks.size, is_regrouped: nested.is_regrouped })
   @all.size - 1
+}
+
+// What elements can disagree about. Two of one family can both apply, if the inner one has a
+// relative value, and it still has to override the other's attributes.
+type Topic = property(Text) | family(Size)
+
+fn topics(element: Element) -> List<(Topic, Str)> {
+  from element
+
+  var found = element.values.map((name, value) => (Topic.property(name), value[..]))
+  if element.family is some(family) and not element.is_plain {
+    found.push((:family(family), element.mark.value))
+  }
+
+  found
 }
 
 fn number_of<K: Key + Copy + Owned>(edit numbers: Map<K, Size>, key: K) -> Size {

@@ -78,8 +78,10 @@ fn joined_peers(
   look: Look,
   peers: [Wrapper],
 ) -> List<Wrapper> {
-  var output = peers.map(wrapper => some(wrapper))
-  for spans in tiers(elements, look, peers) {
+  var output = peers.map(wrapper => some(wrapper)), waiting = List<Size>()
+  awaited = Set.of(peers.flat_map(wrapper => look.slots[wrapper.slots[0]].outer_blocks))
+  for tier in tiers(elements, look, peers) {
+    spans = (waiting + tier).sorted()
     for (element, group) in elements.join(schema, spans.map(at => peers[at].element)) {
       members = group.map(index => spans[index])
       for at in members { output[at] = none }
@@ -87,6 +89,13 @@ fn joined_peers(
       slots = by_kind.flat_map(at => peers[at].slots)
       output[members[members.size - 1]] = Wrapper { element, slots, end: peers[0].end }
     }
+
+    // A span that's left over can join a later tier, if nothing has to be inside it.
+    waiting = spans.filter(at => {
+      output[at] == peers[at]
+        and not elements.all[peers[at].element].is_relative()
+        and not look.slots[peers[at].slots[0]].blocks.any(block => awaited.has(block))
+    })
   }
 
   output.filter_map(wrapper => wrapper)
