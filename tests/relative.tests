@@ -119,3 +119,30 @@ test "a relative value doesn't make more spans of those around it" {
   other_way = spans(["font-family:A;font-size:20px", "color:red;font-size:2em"], "x")
   expect inline_html.tidy(schema, other_way).html == tidy
 }
+
+const inheriting_link = `<a href="/g" style="color:inherit">`
+
+test "a link with a relative value is joined, and spans inside it bring the values back" {
+  check(
+    spans(["color:red"], "{inheriting_link}x</a>") + "{inheriting_link}y</a>",
+    inheriting_link + spans(["color:red", "color:inherit"], "x") + "y</a>",
+    Counts { merged: 1, split: 1 },
+    editor_schema(),
+  )
+}
+
+test "a link is split if its relative value would count twice otherwise" {
+  link = `<a href="/g" style="font-size:80%">`
+  check_unchanged(spans(["font-size:2em"], "{link}x</a>") + "{link}y</a>", editor_schema())
+}
+
+test "joining a link leaves another property's relative values as they are" {
+  (link, red) = (`<a href="/g" style="color:blue">`, `<b style="color:red">`)
+  small = spans(["font-size:2em"], `<i style="font-size:80%">x</i>`)
+  check(
+    "{red}{link}{small}</a></b>{link}y</a>",
+    link + red + spans(["color:blue"], small) + "</b>y</a>",
+    Counts { merged: 1, split: 1 },
+    schema_of(["b[color]", "i[font-size]", "span[color]", "span[font-size]"]),
+  )
+}

@@ -55,11 +55,13 @@ fn check_tidy(kinds: [Kind], source: Str) {
 
 test "a link is whole" {
   set_time_limit(120s)
-  for_drawn_paragraphs((kinds, source) => {
-    links = cells(source).map(cell => cell.link())
-    expect tidied(kinds, source).html.count("</a>")
-      == links.chunks_by(link => link).count(chunk => chunk[0] is not none)
-  })
+  for_drawn_paragraphs(check_links)
+}
+
+fn check_links(kinds: [Kind], source: Str) {
+  links = cells(source).map(cell => cell.link())
+  expect tidied(kinds, source).html.count("</a>")
+    == links.chunks_by(link => link).count(chunk => chunk[0] is not none)
 }
 
 test "spans that give the same text the same values come back identical" {
@@ -137,6 +139,15 @@ fn check_drawn_values(seed: u32, values: [Text]) {
       check_tidy(excluding, source)
     }
   }
+}
+
+test "a link is whole, if any relative values can be given again inside it" (seed: u32) {
+  set_time_limit(120s)
+  var rng = random.new(seed), kinds = drawn_kinds(edit rng)
+  for name in ["color", "opacity", "width"] { kinds.push_unique(Kind { name: "span[{name}]" }) }
+  source = "<span style=color:1><span style=width:1><span style=opacity:1>"
+    + paragraphs.edited_paragraph(kinds, edit rng, paragraphs.relative_values)
+  check_links(kinds, source)
 }
 
 test "spans that give the same relative values come back identical" (seed: u32) {

@@ -61,3 +61,19 @@ pub fn Chain.needed(self) -> List<Step> {
   is_given = @steps[start].giver is :span(_) and outer.last()?.value == @steps[start].value
   outer + @steps[start + Int(is_given)..]
 }
+
+// Adds what spans have to give, so that the same values apply as in `wanted`. Returns false if a
+// relative value is in the way, and there's no base to override it with.
+pub fn Chain.restore(edit self, wanted: Chain) -> Bool {
+  given = @values()
+  is_on_course = wanted.values().first_items(given.size) == given
+  if not is_on_course and wanted.base() is none { return false }
+  for step in wanted.applied()[if is_on_course { given.size } else { 0 }..] {
+    @steps.push(Step {
+      ..step,
+      giver: if step.giver is :span(_) { step.giver } else { :span(none) },
+    })
+  }
+
+  true
+}

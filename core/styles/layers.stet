@@ -3,9 +3,10 @@
 // the spans were nested or grouped.
 
 import ../kinds { Schema }
-import ./chains { Chain, Step }
+import ./chains { Chain }
 import ./css { Declaration }
 import ./elements { Elements }
+import ./paths
 import ./regrouping { Compound, Style }
 
 // An element, and the positions in the path of the input's wrappers that it stands for.
@@ -27,60 +28,59 @@ pub fn of_path(schema: Schema, edit elements: Elements, path: [Size]) -> Layers 
 // Like `of_path`, but no element other than a new span is inside one of lower priority. Returns
 // none if the character's values can't be kept that way.
 pub fn by_priority(schema: Schema, edit elements: Elements, path: [Size]) -> List<Layer>? {
-  var style = style_of(schema, edit elements, path)
-  if style.chains.any((_, chain) => chain.ends_in_relative()) { return none }
+  var style = style_of(schema, edit elements, path), moved = Set<Size>()
   wanted = copy style.chains
-  style.wholes =
-    Set.of(style.wholes.keys().sorted_by(at => -i128(elements.all[style.path[at]].priority)))
-  if reordered(schema, edit elements, style, wanted) is some(layers) { return layers }
+  if reordered(schema, edit elements, style, wanted, moved) is some(layers) { return layers }
 
   // No span can bring the values back, so the elements that moved inward have to give them.
   top = try style.wholes
     .map(at => elements.all[style.path[at]])
-    .first_where(each => not each.values.is_empty())?.priority
-  var moved = Set<Size>()
+    .filter(each => not each.values.is_empty())
+    .max_by(each => each.priority)?.priority
   for at in style.wholes {
     element = elements.all[style.path[at]]
     if element.priority < top and element.mark.kind != "a" and schema.replaces(element.mark) {
-      declarations = overriding(wanted, element.declarations(), _ => true)
+      declarations = overriding(
+        wanted,
+        element.declarations(),
+        name => not chain_of(wanted, name).ends_in_relative(),
+      )
       style.path[at] = elements.id_with(schema, style.path[at], declarations)
       moved.add(at)
     }
   }
 
-  style.wholes = Set.of(
-    style.wholes.keys()
-      .sorted_by(at => (-i128(elements.all[style.path[at]].priority), moved.has(at)))
-  )
-  reordered(schema, edit elements, style, wanted)
+  reordered(schema, edit elements, style, wanted, moved)
 }
 
-// Returns the layers for a style whose `wholes` are in a new order, with spans inside them to bring
-// back the `wanted` values.
+// Sorts a style's elements by priority, with those that have `moved` after their equals, and adds
+// spans to bring back the `wanted` values.
 fn reordered(
   schema: Schema,
   edit elements: Elements,
   take style: Style,
   wanted: Map<Text, Chain>,
+  moved: Set<Size>,
 ) -> List<Layer>? {
+  ranks = List.filled_by(
+    style.path.size,
+    at => (-i128(elements.all[style.path[at]].priority), moved.has(at)),
+  )
+  span_rank =
+    (-i128(elements.plain_kinds.map(kind => kind.priority).min() else 0), not moved.is_empty())
+  style.wholes = Set.of(style.wholes.keys().sorted_by(at => ranks[at]))
   style.chains = chains.of_path(elements, style.path)
   for name, edit chain in style.chains {
-    chain.steps.retain(step => step.giver is :whole(_))
-    chain.steps.sort_by(step => if step.giver is :whole(at) {
-      style.wholes.position(at) else 0
-    } else {
-      0
-    })
-
-    for step in chain_of(wanted, name).applied() {
-      chain.steps.push(Step {
-        ..step,
-        giver: if step.giver is :span(_) { step.giver } else { :span(none) },
-      })
-    }
+    chain.steps =
+      chain.needed().sorted_by(step => if step.giver is :whole(at) { ranks[at] } else { span_rank })
+    if not chain.restore(chain_of(wanted, name)) { return none }
   }
 
-  regrouping.layers(schema, edit elements, style)
+  // An element whose value is now overridden might be dropped or changed by a second tidying.
+  found = try regrouping.layers(schema, edit elements, style)
+  path = found.map(layer => layer.element)
+  again = of_path(schema, edit elements, path).layers.map(layer => layer.element)
+  if again == path and paths.needs_all(elements, path) { found } else { none }
 }
 
 // A span that isn't taken apart takes the values of the plain spans that override it, unless its

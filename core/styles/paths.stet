@@ -26,6 +26,13 @@ pub fn enter(schema: Schema, elements: Elements, edit path: List<Applied>, inner
   }
 }
 
+// Whether none of these elements would be dropped for another of its family.
+pub fn needs_all(elements: Elements, path: [Size]) -> Bool {
+  var applied = path.map(element => Applied { element, wrapper: 0 })
+  drop_needless(elements, edit applied)
+  applied.size == path.size
+}
+
 // Removes an element in favor of one further in. If that's a repeat, it's the redundant one, unless
 // it brings back a value that was overridden.
 fn give_way(elements: Elements, edit path: List<Applied>, at: Size, to: Size) {
