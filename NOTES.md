@@ -1,9 +1,6 @@
 # Notes
 
 ## Open questions about the spec
-- **Should `inherit`, `2em` or an invalid value override the one around it?** It does, by rule 7,
-  though that changes the look. `color:inherit` inside `color:red` is no longer red, and `2em`
-  inside `20px` is no longer 40px. Keeping the outer value there would be an exception to rule 8.
 - **May a span's properties be parted where one depends on another?** They are, by rule 8. A span
   with `color` and `text-decoration` can come back with the underline outside the color, and so not
   in that color. So can `border` and `padding`, or `font-size` and a length in `em`. Such spans
@@ -12,43 +9,11 @@
   `<a id="top"></a>` and the icon `<i class="icon"></i>` are dropped, and two neighboring quotations
   become one `q`. A schema can't refuse the anchor, since it's an `a`. An empty element with an `id`
   or a `name` could be an atom instead.
-- **Should input that's very costly be refused?** None is. 70 KB with 10,000 nested marks that stack
-  takes 800 MB, and 60 KB that reopens 2,000 different elements 2,000 times takes 550 MB. Twice that
-  input takes four times as much. A limit on the marks that are open at once would protect a server.
-- **Is a span that sets `font` and `font-size` the same as two nested spans that do?** No. In one
-  span their order decides the look, so they stay together in that order, as do repeats of one
-  property. On different spans they aren't compared, and aren't joined. That's an exception to rule
-  8.
-- **Is a span with other attributes, such as a class, regrouped?** No, since its style has to go on
-  overriding its class. Nor is a span whose kind is in an exclusion, accumulates or stacks, or sets
-  all the properties of one that does, or a span that sets a `--Property` with capitals or has a
-  property with no value. These are exceptions to rule 8 too. Unless it accumulates or stacks, such
-  a span does take the value of a regrouped span inside it, if no other element sets that property
-  and no kind of regrouped span has a lower priority. Otherwise its overridden value stays in the
-  HTML.
-- **What if keeping a style's value means splitting the higher priority?** Rules 3 and 7 can clash,
-  and then the value wins. A span is split to stay inside an element that it overrides. Any other
-  element stays whole, and a span brings its value back, or else the elements that moved inside it
-  take that value. If they're links, accumulate or stack, they can't, and it's split.
 - **Is a span split where an element inside it gives the same value?** Yes, whatever their
   priorities, since its value is dropped as redundant there. If the schema has no kinds for what's
   left, the whole span may be written again inside that element. That's an exception to rules 3
   and 5. The span could go on through that element instead, but then rule 8 would also join two
   spans on either side of it, and a relative value would count twice there.
-- **How long does a span last, if its values last for different lengths?** As long as the shortest.
-  But if a longer one overrides an element around the same text, the span may be placed by that
-  value, and so be outside a mark that outlasts its other values.
-- **What of a block, if its kind is declared?** It's a mark like any other, so `<p>a</p><p>b</p>`
-  becomes one paragraph, and a list or a table is turned inside out. That's an exception to rule 1.
-  Blocks could be refused, or their contents tidied one block at a time.
-- **Which of two marks that exclude each other wins?** The inner one, as in CSS. The outer one stays
-  off even where a third mark, further in, overrides the inner one.
-- **What does it mean to accumulate?** It could mean that different values apply together (two
-  comments), or that repeats add up (small inside small). A kind can ask for either. In both, the
-  order of the wrappers isn't part of the formatting, so tidying may change it, but see rule 7.
-- **What if the longer mark has the lower priority?** If it holds the other entirely, it goes
-  outside, and neither is split. If they cross, priority decides, and the longer one is split.
-- **What is markup?** A tree of text and wrappers. Inline HTML can be tidied too, through that tree.
 
 ## Rules that must always hold
 1. My text comes back unchanged, and every character keeps exactly the formatting that it had.
@@ -58,14 +23,26 @@
 5. A mark that lasts longer is on the outside, unless that would take another split, or break rule 3
    or 7.
 6. The counts account for every wrapper, and are all zero if my markup was tidy already.
-7. In HTML, every character keeps the innermost value of each style property. A link keeps its
-   attributes. A span's overridden property isn't formatting, but the order of two other elements
-   that give a property different values is.
+7. In HTML, every character keeps each style property's innermost value that isn't relative, and
+   exactly the relative ones inside that, in order, repeats included. A link keeps its attributes. A
+   span's overridden property isn't formatting, but the order of two other elements that give a
+   property different values is, and so is where such an element comes among relative values.
 8. Spans that give the same text the same values come back identical, however they were nested or
    grouped, and a span that's tidy alone stays one span.
 9. Tidied HTML is accepted by the same schema, and tidying it again changes and counts nothing.
 
 ## Other rules
+- Markup is a tree of text and wrappers. Inline HTML is tidied through that tree.
+- Of two marks that exclude each other, the outer one stays off even where a third mark, further in,
+  overrides the inner one.
+- The order of marks that accumulate or stack isn't part of the formatting, so tidying may change
+  it, but see rule 7.
+- A longer mark of lower priority goes outside a mark that it holds entirely. If they cross, the
+  longer one is split.
+- Input is never refused for what it would cost. 70 KB with 10,000 nested marks that stack takes 800
+  MB, and 60 KB that reopens 2,000 different elements 2,000 times takes 550 MB.
+- A block whose kind is declared is a mark like any other, so `<p>a</p><p>b</p>` becomes one
+  paragraph, and a list or a table is turned inside out. That's an exception to rule 1.
 - A mark's length is counted in Unicode code points, and an atom counts as one. It's the length
   of all the unbroken text that has the mark, even where its wrappers have to be split.
 - Of two crossing marks with the same priority and length, the one that starts later is split.
@@ -88,11 +65,36 @@
   irregular. Values are compared exactly, so `red` isn't `RED`, and escapes aren't decoded, so
   `c\olor` isn't `color`. A property with no value is kept, and is part of the kind, but overrides
   nothing.
+- Properties of one span whose order decides the look, such as `font` and `font-size`, stay together
+  in that order, as do repeats of one property. On different spans they aren't compared, and aren't
+  joined. That's an exception to rule 8.
+- A span with other attributes, such as a class, isn't regrouped, since its style has to go on
+  overriding its class. Nor is a span whose kind is in an exclusion, accumulates or stacks, or sets
+  all the properties of one that does, or a span that sets a `--Property` with capitals or has a
+  property with no value. These are exceptions to rule 8 too. Unless it accumulates or stacks, such
+  a span does take an overriding value from a regrouped span inside it, if no other element sets
+  that property and no kind of regrouped span has a lower priority. Otherwise its overridden value
+  stays in the HTML.
+- Where rules 3 and 7 clash, the value wins. A span is split to stay inside an element that it
+  overrides, or is relative to. Any other element stays whole, and spans bring its values back, or
+  else the elements that moved inside it take them. It's split if they're links, accumulate or
+  stack, or if a relative value would be lost or counted twice.
+- A span lasts as long as the shortest of its values. But if a longer one overrides an element
+  around the same text, the span may be placed by that value, and so be outside a mark that outlasts
+  its other values.
 - Each of a span's properties is a mark of its own where the schema allows, so a value that
   neighboring spans share goes around them, even if that adds a wrapper. Of the kinds that could
   give a character its values, those that repeat the fewest properties are used, and then those of
   the highest priority. If very many kinds share properties that have no kinds of their own, that
   search can give up, and repeat more than it had to.
+- A character keeps its own spans, less those that make no difference, if no kinds are found that
+  give its relative values exactly. So it does if a relative value applies to properties that stay
+  together. These are exceptions to rule 8. With a kind of span for each property, kinds are always
+  found.
+- An element with a relative value only replaces or repeats one of its kind whose value for that
+  property is overridden. Otherwise both stay, in their order.
+- `!important` and comments make no difference to whether a value is relative. A number in `calc(…)`
+  counts, and one in a string or a `url(…)` doesn't.
 - An element only replaces one of its own kind if they set the same properties. The `color`
   attribute of `font` counts as that property, so despite rule 7 it replaces
   `<font style="color:…">`.

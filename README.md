@@ -73,27 +73,36 @@ reopened after misnested tags. 70 KB can then take 800 MB, so limit the size of 
 ## Styles in HTML
 
 Where nested elements set the same property in their `style` attributes, each character keeps the
-innermost value, and the outer elements' other properties. That comes before putting the longer mark
-outside. Spans lose their overridden properties, and are regrouped:
+innermost value that isn't relative, the relative ones inside that, and the outer elements' other
+properties. That comes before putting the longer mark outside. Spans lose their overridden
+properties, and are regrouped:
 
 ```html
 <span style="color:blue;font-size:12px"><span style="color:red">x</span></span>
 <span style="color:red;font-size:12px">x</span>   <!-- the same, tidied -->
 ```
 
+**Relative values** override nothing, so `80%` inside `20px` keeps both, and `2em` inside `2em`
+counts twice. In any letter case, they are:
+- `inherit` and `unset`;
+- `currentcolor` for `color`, and `bolder` and `lighter` for `font-weight`;
+- for `font-size` and `font`, a value with `larger`, `smaller`, or a number in `%`, `em`, `ex` or
+  `ch`.
+
 **The kinds that a schema needs.** Declare the kind of each element in your input, such as
 `span[color font-size]` or `b[color]`, with no exclusions between them. A link is `a` whatever its
 style. The result only has kinds that you declared, so nothing more is required. But also declare a
 kind of span for each single property, such as `span[color]` and `span[font-size]`. Without those:
-- A span that can't drop an overridden property repeats the winning value, so a relative one such as
-  `2em` counts twice. As few properties are repeated as the kinds allow, whatever their priorities.
+- A span that can't drop an overridden property repeats the winning value, with as few repeats as
+  the kinds allow, whatever their priorities. A relative value is never repeated, so spans may be
+  left as they were.
 - An element such as `b[color]` that has to move inside a link takes the link's value.
 
 **The limit.** Only properties of the same name are compared. Other ways to override are the
 schema's job, with `excludes`: `b` against `font-weight`, `font` against `font-size` on different
 elements, a class, or a link's default color. An exclusion drops the whole outer element, and spans
-of a kind that's in one aren't regrouped. An overridden value is dropped even if the inner one is
-relative to it, as `2em` and `inherit` are, or shows along with it. A span's properties may be
+of a kind that's in one aren't regrouped. Any value that isn't listed as relative overrides,
+even one that's invalid, or depends on the outer value in another way, as `var(…)` may. A span's properties may be
 parted even if one depends on another, as an underline does on `color`. So declare such kinds to
 stack or accumulate.
 
@@ -134,7 +143,7 @@ kind is declared, are checked at run time.
   shares nothing (tests/round_trip.tests). Nothing has been compared with a real browser.
 - That embedded content and controls come back whole (tests/sealed.tests).
 - All the formatting of HTML that has a `style` attribute, on drawn paragraphs and schemas:
-  - Each character keeps its values and elements, apart from those that an exclusion takes away.
+  - Each character keeps its values, relative ones included, and its elements, apart from those that an exclusion takes away.
     Regrouped spans and reordered elements come back identical, the result is accepted and tidy, and
     an undeclared kind is refused. A property is only set twice on a character if the input set one
     twice there (tests/style_rules.tests).

@@ -20,7 +20,8 @@ pub data Tidied { html: Text, counts: Counts }
 // elements that aren't formatting, such as `svg` and `textarea`, though their kinds have to be
 // declared, as do those of the elements inside them.
 //
-// Each character keeps the innermost value of each property that style attributes give it.
+// Of the values that style attributes give a property, each character keeps the innermost that
+// isn't relative, and the relative ones inside that, such as `80%` and `inherit`.
 pub fn tidy(schema: Schema, source: Str) -> Tidied fails UnknownKind | UnclosedElement {
   claim terminates
 
