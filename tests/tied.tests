@@ -1,0 +1,77 @@
+// Examples of spans whose properties depend on each other.
+
+import tidyinline { Counts, Kind }
+import ./styles { check, check_unchanged, editor_schema, schema_of, spans }
+
+const red_line = "color:red;text-decoration:underline"
+
+test "a span whose properties are tied keeps them together, and keeps their values" {
+  source = each(
+    spans([red_line], "a") + spans(["color:blue;text-decoration:underline"], "b"),
+    spans(["text-decoration:underline", "text-decoration:line-through"], "x"),
+    spans([red_line, "color:blue"], "x"),
+    spans(["font-size:20px;letter-spacing:.1em"], "a")
+      + spans(["font-size:10px;letter-spacing:.1em"], "b"),
+    spans(["color:red", "text-decoration:underline"], "x"),
+    spans(["text-decoration:underline", "text-decoration:none"], "x"),
+  )
+
+  check_unchanged(source, editor_schema())
+}
+
+test "it's merged with an identical neighbor" {
+  check(
+    spans([red_line], "a") + spans(["text-decoration: underline; color: red"], "b"),
+    spans([red_line], "ab"),
+    Counts { merged: 1 },
+    editor_schema(),
+  )
+}
+
+test "it's split along its text" {
+  link = `<a href="/g">`
+  check(
+    spans([red_line], "a{link}b</a>") + "{link}c</a>",
+    spans([red_line], "a") + link + spans([red_line], "b") + "c</a>",
+    Counts { merged: 1, split: 1 },
+    editor_schema(),
+  )
+}
+
+test "it's dropped inside an identical span, unless it stacks or has a relative value" {
+  twice = spans([red_line, red_line], "x")
+  check(twice, spans([red_line], "x"), Counts { redundant: 1 }, editor_schema())
+  check_unchanged(
+    twice,
+    schema_of([], [Kind { name: "span[color text-decoration]", nesting: :stacks }]),
+  )
+
+  doubled = "font-size:2em;letter-spacing:.1em"
+  check_unchanged(spans([doubled, doubled], "x"), editor_schema())
+}
+
+test "another span doesn't take its underline, and it doesn't take another's color" {
+  schema = schema_of([
+    "span[class color text-decoration]",
+    "span[color text-decoration]",
+    "span[text-decoration]",
+  ])
+
+  check_unchanged(
+    spans(["color:red;text-decoration:none", "text-decoration:underline"], "x"),
+    schema,
+  )
+  check_unchanged(
+    "<span class=\"c\" style=\"{red_line}\">{spans(["color:blue;text-decoration:none"], "x")}</span>",
+    schema,
+  )
+}
+
+test "a span with no line isn't tied" {
+  check(
+    spans(["color:red;text-decoration:none", "color:blue"], "x"),
+    spans(["color:blue;text-decoration:none"], "x"),
+    Counts { merged: 1 },
+    editor_schema(),
+  )
+}
