@@ -19,6 +19,7 @@ pub const property_sets: List<Text> = [
 // The values that are drawn for a property.
 pub const absolute_values: List<Text> = ["1", "2"]
 pub const relative_values: List<Text> = ["1", "2", "inherit", "unset"]
+pub const tying_values: List<Text> = ["1", "2", "inherit", "1em"]
 
 // Draws a schema. Some have every kind of span, and some have few.
 pub fn drawn_kinds(edit rng: random.Rng) -> List<Kind> {
@@ -221,7 +222,13 @@ pub fn span_settings(kind: Str) -> List<Str>? {
 }
 
 // Only the values that are drawn are known.
-pub fn is_relative(value: Str) -> Bool { value is "inherit" | "unset" }
+fn is_relative(name: Str, value: Str) -> Bool {
+  value is "inherit" | "unset" or (value == "1em" and name is "font" | "font-size")
+}
+
+pub fn is_tied(tag: html.Tag) -> Bool {
+  tag.name == "span" and Map.of_pairs(declared(tag)).any((name, value) => value == "1em" and name != "font-size")
+}
 
 // Each property's innermost value that isn't relative, and the relative ones inside that.
 pub fn Cell.values(self) -> Map<Text, List<Text>> {
@@ -231,7 +238,7 @@ pub fn Cell.values(self) -> Map<Text, List<Text>> {
     set = declared(tag).filter(((name, value)) => value != "" or name.starts_with("--"))
     for name, value in Map.of_pairs(set) {
       edit applied = values.get_or_insert(name, [])
-      if not is_relative(value) { applied.clear() }
+      if not is_relative(name, value) { applied.clear() }
       applied.push(value)
     }
   }

@@ -125,6 +125,15 @@ test "relative values are kept, in order, and the result is tidy" (seed: u32) {
   check_drawn_values(seed, paragraphs.relative_values)
 }
 
+test "each character keeps just the tied spans that it had, each with all its values" (seed: u32) {
+  set_time_limit(120s)
+  check_drawn_values(seed, paragraphs.tying_values)
+}
+
+fn tied_spans(cell: Cell) -> Set<Mark> {
+  Set.of(cell.around.filter(paragraphs.is_tied).map(mark_of))
+}
+
 fn check_drawn_values(seed: u32, values: [Text]) {
   var rng = random.new(seed)
   for drawn in [odd_kinds(edit rng), paragraphs.pasted_kinds(edit rng)] {
@@ -135,6 +144,7 @@ fn check_drawn_values(seed: u32, values: [Text]) {
       paragraphs.edited_paragraph(drawn, edit rng, values),
     ] {
       check_values(drawn, source)
+      expect cells(tidied(drawn, source).html).map(tied_spans) == cells(source).map(tied_spans)
       check_tidy(drawn, source)
       check_tidy(excluding, source)
     }
