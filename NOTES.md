@@ -1,10 +1,6 @@
 # Notes
 
 ## Open questions about the spec
-- **May a span's properties be parted where one depends on another?** They are, by rule 8. A span
-  with `color` and `text-decoration` can come back with the underline outside the color, and so not
-  in that color. So can `border` and `padding`, or `font-size` and a length in `em`. Such spans
-  could be kept whole instead, as they are if their kind accumulates.
 - **Is an empty element always clutter, and are twins always one?** Yes. So the anchor
   `<a id="top"></a>` and the icon `<i class="icon"></i>` are dropped, and two neighboring quotations
   become one `q`. A schema can't refuse the anchor, since it's an `a`. An empty element with an `id`
@@ -28,8 +24,9 @@
    span's overridden property isn't formatting, but the order of two other elements that give a
    property different values is, and so is where such an element comes among relative values.
 8. Spans that give the same text the same values come back identical, however they were nested or
-   grouped, and a span that's tidy alone stays one span.
+   grouped, unless their properties are tied. A span that's tidy alone stays one span.
 9. Tidied HTML is accepted by the same schema, and tidying it again changes and counts nothing.
+10. A span whose properties are tied never has them parted.
 
 ## Other rules
 - Markup is a tree of text and wrappers. Inline HTML is tidied through that tree.
@@ -78,7 +75,7 @@
 - Where rules 3 and 7 clash, the value wins. A span is split to stay inside an element that it
   overrides, or is relative to. Any other element stays whole, and spans bring its values back, or
   else the elements that moved inside it take them. It's split if they're links, accumulate or
-  stack, or if a relative value would be lost or counted twice.
+  stack, if a relative value would be lost or counted twice, or if a span would need a tying value.
 - A span lasts as long as the shortest of its values. But if a longer one overrides an element
   around the same text, the span may be placed by that value, and so be outside a mark that outlasts
   its other values.
@@ -88,12 +85,12 @@
   the highest priority. If very many kinds share properties that have no kinds of their own, that
   search can give up, and repeat more than it had to.
 - A character keeps its own spans, less those that make no difference, if no kinds are found that
-  give its relative values exactly. So it does if a relative value applies to properties that stay
-  together. These are exceptions to rule 8. With a kind of span for each property, kinds are always
+  give its relative values exactly, and repeat no value that would tie a span. So it does if such a
+  value applies to properties that stay together. These are exceptions to rule 8. With a kind of span for each property, kinds are always
   found.
 - An element with a relative value only replaces or repeats one of its kind whose value for that
   property is overridden. Otherwise both stay, in their order.
-- `!important` and comments make no difference to whether a value is relative. A number in `calc(…)`
+- `!important` and comments make no difference to whether a value is relative or ties. A number in `calc(…)`
   counts, and one in a string or a `url(…)` doesn't.
 - An element only replaces one of its own kind if they set the same properties. The `color`
   attribute of `font` counts as that property, so despite rule 7 it replaces

@@ -89,6 +89,15 @@ counts twice. In any letter case, they are:
 - for `font-size` and `font`, a value with `larger`, `smaller`, or a number in `%`, `em`, `ex` or
   `ch`.
 
+**Tied properties** stay together. A span's are tied if it gives:
+- a value other than `none` to a property that begins with `text-decoration`, `border` or `outline`;
+- a length in `em`, `ex` or `ch` to any property but `font-size`;
+- or a percentage to `line-height`.
+
+Such a span accumulates, unless it's declared to stack. It's never parted, joined with another
+span's properties or given another's value. It can be split along its text, merged with an identical
+neighbor, or dropped inside an identical span if that loses no relative value.
+
 **The kinds that a schema needs.** Declare the kind of each element in your input, such as
 `span[color font-size]` or `b[color]`, with no exclusions between them. A link is `a` whatever its
 style. The result only has kinds that you declared, so nothing more is required. But also declare a
@@ -102,9 +111,8 @@ kind of span for each single property, such as `span[color]` and `span[font-size
 schema's job, with `excludes`: `b` against `font-weight`, `font` against `font-size` on different
 elements, a class, or a link's default color. An exclusion drops the whole outer element, and spans
 of a kind that's in one aren't regrouped. Any value that isn't listed as relative overrides,
-even one that's invalid, or depends on the outer value in another way, as `var(…)` may. A span's properties may be
-parted even if one depends on another, as an underline does on `color`. So declare such kinds to
-stack or accumulate.
+even one that's invalid, or depends on the outer value in another way, as `var(…)` may. Other dependencies aren't kept either. An underline can
+be moved outside a color that a different element sets, and only a span is ever tied.
 
 ## What's proved
 
@@ -144,6 +152,7 @@ kind is declared, are checked at run time.
 - That embedded content and controls come back whole (tests/sealed.tests).
 - All the formatting of HTML that has a `style` attribute, on drawn paragraphs and schemas:
   - Each character keeps its values, relative ones included, and its elements, apart from those that an exclusion takes away.
+    It keeps just the tied spans that it had.
     Regrouped spans and reordered elements come back identical, the result is accepted and tidy, and
     an undeclared kind is refused. A property is only set twice on a character if the input set one
     twice there (tests/style_rules.tests).

@@ -227,7 +227,8 @@ fn is_relative(name: Str, value: Str) -> Bool {
 }
 
 pub fn is_tied(tag: html.Tag) -> Bool {
-  tag.name == "span" and Map.of_pairs(declared(tag)).any((name, value) => value == "1em" and name != "font-size")
+  tag.name == "span"
+    and Map.of_pairs(declared(tag)).any((name, value) => value == "1em" and name != "font-size")
 }
 
 // Each property's innermost value that isn't relative, and the relative ones inside that.

@@ -67,6 +67,25 @@ test "another span doesn't take its underline, and it doesn't take another's col
   )
 }
 
+test "a link is split if a span would have to take its underline" {
+  span = `<span class="c" style="text-decoration:none">`
+  link = `<a href="/g" style="text-decoration:underline">`
+  schema = schema_of(["span[class text-decoration]", "span[text-decoration]"])
+  check_unchanged("{span}{link}x</a></span>{link}y</a>", schema)
+}
+
+test "another element can take it, whichever side of the span it was on" {
+  (bold, span) = (`<b style="top:1">`, `<span class="c" style="top:1">`)
+  link = `<a href="/g" style="top:1em">`
+  check(
+    each("{bold}{span}{link}x</a></span></b>", "{span}{bold}{link}x</a></b></span>")
+      + "{link}y</a>",
+    link + span + `<b style="top:1em">x</b></span>y</a>`,
+    Counts { merged: 1 },
+    schema_of(["b[top]", "span[class top]"]),
+  )
+}
+
 test "a span with no line isn't tied" {
   check(
     spans(["color:red;text-decoration:none", "color:blue"], "x"),

@@ -7,7 +7,7 @@ import ./elements { Elements }
 pub type Giver = whole(Size) | span(Size?)
 
 // `order` counts the values of any property that come before this one in the path.
-pub data Step { value: Text, is_relative: Bool, giver: Giver, order: Size }
+pub data Step { value: Text, is_relative: Bool, is_tying: Bool, giver: Giver, order: Size }
 
 // One property's values, outermost first. Its *base* is the innermost that isn't relative.
 pub data Chain { steps: List<Step> }
@@ -30,7 +30,7 @@ pub fn of_path(elements: Elements, path: [Size]) -> Map<Text, Chain> {
         giver = outer.giver
       }
 
-      chain.steps.push(Step { value, is_relative, giver, order })
+      chain.steps.push(Step { value, is_relative, is_tying: element.tying.has(name), giver, order })
       order += 1
     }
   }
@@ -51,8 +51,6 @@ fn Chain.applied_from(self) -> Size { @steps.find_last_where(step => not step.is
 pub fn Chain.values(self) -> List<Text> { @applied().map(step => step.value) }
 
 pub fn Chain.base(self) -> read Step? { @steps.last_where(step => not step.is_relative) }
-
-pub fn Chain.ends_in_relative(self) -> Bool { @steps.last()?.is_relative == true }
 
 // Leaves out the values of spans that are overridden, or that another element gives anyway.
 pub fn Chain.needed(self) -> List<Step> {

@@ -16,6 +16,21 @@ pub fn is_relative(name: Str, value: Str) -> Bool {
   }
 }
 
+// Whether a value depends on the other properties of the span that has it, as an underline does on
+// its color, so that they're *tied*.
+pub fn is_tying(name: Str, value: Str) -> Bool {
+  parts = tokens(value)
+  if ["text-decoration", "border", "outline"].any(start => name.starts_with(start)) {
+    return parts is not [:word("none")]
+  }
+
+  parts.any(part => match part {
+    :number_in("em" | "ex" | "ch") => name != "font-size"
+    :number_in("%") => name == "line-height"
+    else => false
+  })
+}
+
 type Token = word(Text) | number_in(Text) | bang | other
 
 // Returns a value's tokens in lowercase, without spaces, comments or `!important`.

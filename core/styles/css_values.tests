@@ -41,3 +41,24 @@ test "what only looks like a relative size isn't one" {
   expect not is_relative("font", "12px {rest}")
   expect is_relative("font", "{rest} 2em")
 }
+
+test is_tying {
+  "text-decoration", "underline"       => true
+  "text-decoration-color", "red"       => true
+  "text-decoration", "None !important" => false
+  "border", "0"                        => true
+  "border-left-style", "none"          => false
+  "border", "1px none"                 => true
+  "outline-offset", "1px"              => true
+  "text-shadow", "1px 1px"             => false
+  "text-shadow", "1px -.1EM"           => true
+  "top", "calc(1px + 2ex)"             => true
+  "--gap", "1ch"                       => true
+  "top", "1rem"                        => false
+  "background", "url(2em.png)"         => false
+  "font-size", "2em"                   => false
+  "font", "2em serif"                  => true
+  "line-height", "120%"                => true
+  "line-height", "1.2"                 => false
+  "width", "120%"                      => false
+}

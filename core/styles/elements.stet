@@ -14,12 +14,15 @@ pub data Element {
   priority: Int,
   // The value of each property that its style sets.
   values: Map<Text, Text>,
-  // The properties whose values are relative.
+  // The properties whose values are relative, and those whose values would tie a span's together.
   relative: Set<Text>,
+  tying: Set<Text>,
   settings: List<Setting>,
+  // Whether its kind replaces. A span whose properties are tied accumulates instead.
+  replaces: Bool,
   // A number that it shares with the elements that it can take the place of, unless it stacks.
   family: Size?,
-  // Whether it's a span of a plain kind, with nothing but a style, and no blank value.
+  // Whether it's a span of a plain kind, with nothing but a style, and no blank or tying value.
   is_plain: Bool,
 }
 
@@ -28,6 +31,8 @@ pub fn Element.keys(self) -> List<Text> { @settings.map(setting => setting.key()
 pub fn Element.declarations(self) -> List<Declaration> {
   @settings.flat_map(setting => setting.declarations)
 }
+
+pub fn Element.is_span(self) -> Bool { markup.element_name(@mark) == "span" }
 
 pub fn Element.is_relative(self) -> Bool { not @relative.is_empty() }
 
@@ -106,18 +111,33 @@ fn Elements.id_of(edit self, schema: Schema, tag: html.Tag) -> Size {
   if id == @all.size {
     declarations = css.parse(tag.get("style") else "")
     parts = settings.split(declarations)
+    values = css.values(declarations)
+    tying = Set.of(values.filter(css_values.is_tying).keys())
+    is_tied = tag.name == "span" and not tying.is_empty()
+    replaces = schema.replaces(mark) and not is_tied
     is_plain = tag.attributes.size == 1
+      and not is_tied
       and not declarations.any(each => each.is_blank())
       and @plain_kinds.first_where(kind => kind.name == mark.kind) is some(kind)
       and kind.keys == parts.map(part => part.key())
-    values = css.values(declarations)
-    family = family_key(schema, mark, properties_of(tag, declarations))
-      .map(key => @families.get_or_insert(key, @families.size))
+
+    // Elements of one kind can set different properties, since a kind's name doesn't tell a
+    // property from an attribute, or `--a` from `--A`. One that accumulates has a family to itself.
+    family_key =
+      (if replaces { mark.kind } else { "<{mark.value}>" }, properties_of(tag, declarations))
+    family: Size? = if schema.stacks(mark) {
+      none
+    } else {
+      @families.get_or_insert(family_key, @families.size)
+    }
+
     @all.push(Element {
       mark,
       priority: schema.priority(mark),
       relative: Set.of(values.filter(css_values.is_relative).keys()),
+      tying,
       values,
+      replaces,
       settings: parts,
       family,
       is_plain,
@@ -125,14 +145,6 @@ fn Elements.id_of(edit self, schema: Schema, tag: html.Tag) -> Size {
   }
 
   id
-}
-
-// Two elements can be of one kind and yet set different properties, since a kind's name doesn't
-// tell a property from an attribute, or `--a` from `--A`. One that accumulates has a family to
-// itself.
-fn family_key(schema: Schema, mark: Mark, take properties: List<Text>) -> (Text, List<Text>)? {
-  if schema.stacks(mark) { return none }
-  (if schema.replaces(mark) { mark.kind } else { "<{mark.value}>" }, properties)
 }
 
 // Returns the sorted names in a kind that are properties, with their capitals. A blank one has a

@@ -5,7 +5,7 @@
 import ../kinds { Schema }
 import ./chains { Chain }
 import ./css { Declaration }
-import ./elements { Elements }
+import ./elements { Element, Elements }
 import ./paths
 import ./regrouping { Compound, Style }
 
@@ -39,18 +39,23 @@ pub fn by_priority(schema: Schema, edit elements: Elements, path: [Size]) -> Lis
     .max_by(each => each.priority)?.priority
   for at in style.wholes {
     element = elements.all[style.path[at]]
-    if element.priority < top and element.mark.kind != "a" and schema.replaces(element.mark) {
-      declarations = overriding(
-        wanted,
-        element.declarations(),
-        name => not chain_of(wanted, name).ends_in_relative(),
-      )
+    if element.priority < top and can_take_all(element, wanted) {
+      declarations = overriding(wanted, element.declarations(), _ => true)
       style.path[at] = elements.id_with(schema, style.path[at], declarations)
       moved.add(at)
     }
   }
 
   reordered(schema, edit elements, style, wanted, moved)
+}
+
+// If an element took only some values, its order among those that it had agreed with would matter.
+fn can_take_all(element: Element, wanted: Map<Text, Chain>) -> Bool {
+  element.replaces and element.mark.kind != "a" and element.values.all((name, _) => {
+    chain_of(wanted, name).steps.last() is some(winner)
+      and not winner.is_relative
+      and not (winner.is_tying and element.is_span())
+  })
 }
 
 // Sorts a style's elements by priority, with those that have `moved` after their equals, and adds
@@ -66,8 +71,7 @@ fn reordered(
     style.path.size,
     at => (-i128(elements.all[style.path[at]].priority), moved.has(at)),
   )
-  span_rank =
-    (-i128(elements.plain_kinds.map(kind => kind.priority).min() else 0), not moved.is_empty())
+  span_rank = (-i128(elements.plain_kinds.map(kind => kind.priority).min() else 0), false)
   style.wholes = Set.of(style.wholes.keys().sorted_by(at => ranks[at]))
   style.chains = chains.of_path(elements, style.path)
   for name, edit chain in style.chains {
@@ -109,8 +113,8 @@ fn style_of(schema: Schema, edit elements: Elements, path: [Size]) -> Style {
 
   for at in style.wholes {
     element = elements.all[path[at]]
-    if element.mark.kind.starts_with("span[")
-        and schema.replaces(element.mark)
+    if element.is_span()
+        and element.replaces
         and elements.plain_kinds.all(kind => kind.priority >= element.priority) {
       declarations =
         overriding(style.chains, element.declarations(), name => can_take(style, name, at))

@@ -72,7 +72,14 @@ fn chosen_kinds(kinds: [SpanKind], offers: Map<Text, Offer>) -> List<SpanKind>? 
 
 // Neighbors in a chain that have the same value, and so can be placed in any order. `spans` has the
 // sources of those that spans still have to give, innermost first.
-type Block { value: Text, is_relative: Bool, wholes: List<Size>, spans: List<Size?>, unplaced: Int }
+type Block {
+  value: Text,
+  is_relative: Bool,
+  is_tying: Bool,
+  wholes: List<Size>,
+  spans: List<Size?>,
+  unplaced: Int,
+}
 
 type Progress {
   // Each property's blocks, innermost first, without those that have been passed.
@@ -97,6 +104,7 @@ fn Progress.new(style: Style) -> Progress {
         own.push(Block {
           value: step.value,
           is_relative: step.is_relative,
+          is_tying: step.is_tying,
           wholes: [],
           spans: [],
           unplaced: 0,
@@ -165,12 +173,14 @@ fn Progress.current(self, name: Str) -> edit Block {
   (@blocks.get(name) else panic("each property has blocks")).last() else panic("the last one stays")
 }
 
+// A tying value is never on offer, since a new span would draw a second line, or measure by another
+// font.
 fn Progress.offers(self, style: Style) -> Map<Text, Offer> {
   var offers = Map<Text, Offer>()
   for name, blocks in @blocks {
-    Block { value, is_relative, spans, .. } = blocks[blocks.size - 1]
+    Block { value, is_relative, is_tying, spans, .. } = blocks[blocks.size - 1]
     is_base = not is_relative and blocks[..blocks.size - 1].all(inner => inner.is_relative)
-    if spans.is_empty() and not is_base { continue }
+    if is_tying or (spans.is_empty() and not is_base) { continue }
     offers[name] = Offer {
       declarations: [Declaration { name, value }],
       is_needed: not spans.is_empty(),
@@ -181,7 +191,11 @@ fn Progress.offers(self, style: Style) -> Map<Text, Offer> {
 
   // A compound has to be the last to set its properties, so it can't go with a relative value.
   for key, Compound { declarations, source } in style.compounds {
-    if declarations.all(each => @blocks.get(each.name) is some([last]) and not last.is_relative) {
+    if declarations.all(
+      each => offers.has(each.name)
+        and @blocks.get(each.name) is some([last])
+        and not last.is_relative
+    ) {
       is_needed = @compounds_left.has(key)
       offers[key] = Offer { declarations, is_needed, is_relative: false, source }
     }
