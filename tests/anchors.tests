@@ -1,7 +1,10 @@
 // Empty elements that links point to.
 
-import tidyinline { Counts, UnknownKind }
+import html
+import random
+import tidyinline { Counts, Kind, Nesting, Schema, UnknownKind }
 import tidyinline/inline_html
+import ./paragraphs
 import ./styles { check, check_unchanged, editor_schema, schema_of }
 
 test "an anchor is kept, with its attributes" {
@@ -42,4 +45,78 @@ test "anchors inside each other are all kept" {
   inner = `<span id="b"><span id="c"></span></span>`
   check_unchanged(inner, editor_schema())
   check("<span id=a>{inner}</span>", `<span id="a"></span>` + inner, Counts {}, editor_schema())
+}
+
+fn drawn_schema(edit rng: random.Rng) -> Schema {
+  names = "a|b|b[id]|i|i[id]|span[id]|span[font-size]|span[font-size id]".split('|').list()
+  var kinds = names.map(name => Kind {
+    name,
+    nesting: if rng.below(4) == 0 { Nesting.all[rng.below(3)] } else { :replaces },
+    priority: rng.below(2),
+  })
+
+  if rng.below(2) == 0 { paragraphs.add_exclusions(edit kinds, edit rng) }
+  Schema(kinds)
+}
+
+// Draws well-formed HTML, most of it empty. Each `#` is for a number.
+fn drawn_html(edit rng: random.Rng, depth: Int = 0, in_link: Bool = false) -> Text {
+  tags: List<Text> = [
+    "b",
+    "i",
+    "b id=#",
+    "i id=#",
+    "span id=#",
+    "span id=#",
+    "span style=font-size:1px",
+    "span id=# style=font-size:1px",
+    "span id=# style=font-size:2em",
+    "a href=x",
+    "a name=#",
+  ]
+
+  List
+    .filled_by(1 + rng.below(2), _ => {
+      if rng.below(6) < depth { return copy ["", "", "", "x"][rng.below(4)] }
+      tag = tags[rng.below(tags.size - if in_link { 2 } else { 0 })]
+      name = tag.cut(' ').0
+      "<{tag}>{drawn_html(edit rng, depth + 1, in_link or name == "a")}</{name}>"
+    })
+    .join("")
+}
+
+// Where an element with an id or a name begins and ends, in bytes of text.
+data Target { name: Text, start: Int, end: Int }
+
+fn targets(source: Str) -> List<Target> {
+  var found = List<Target>(), open = List<(Text?, Int)>(), at = 0
+  for token in html.tokenizer(source) {
+    match token {
+      :start(tag) => open.push(((tag.get("id") else tag.get("name")).map(name => copy name), at))
+      :end(_) => if open.pop() is some((some(name), start)) {
+        found.push(Target { name, start, end: at })
+      }
+      :text(text) => at += text.size
+      :comment(_) => panic("none is drawn")
+    }
+  }
+
+  found
+}
+
+test "a link to an element with no text still leads to the same place" (seed: u32) {
+  set_time_limit(120s)
+  var rng = random.new(seed), source = ""
+  schema = drawn_schema(edit rng)
+  for number, piece in drawn_html(edit rng).split('#').list() {
+    source.add(if number == 0 { piece } else { "{number}{piece}" })
+  }
+
+  once = inline_html.tidy(schema, source)
+  after = targets(once.html)
+  expect targets(source).filter(target => target.start == target.end and not after.has(target))
+    == []
+  expect inline_html.tidy(schema, once.html)
+    == inline_html.Tidied { html: once.html, counts: Counts {} }
+  expect source.count("</") - once.counts.removed() + once.counts.split == once.html.count("</")
 }
