@@ -1,10 +1,6 @@
 # Notes
 
 ## Open questions about the spec
-- **Is an empty element always clutter, and are twins always one?** Yes. So the anchor
-  `<a id="top"></a>` and the icon `<i class="icon"></i>` are dropped, and two neighboring quotations
-  become one `q`. A schema can't refuse the anchor, since it's an `a`. An empty element with an `id`
-  or a `name` could be an atom instead.
 - **Is a span split where an element inside it gives the same value?** Yes, whatever their
   priorities, since its value is dropped as redundant there. If the schema has no kinds for what's
   left, the whole span may be written again inside that element. That's an exception to rules 3
@@ -26,7 +22,7 @@
 8. Spans that give the same text the same values come back identical, however they were nested or
    grouped, unless their properties are tied. A span that's tidy alone stays one span.
 9. Tidied HTML is accepted by the same schema, and tidying it again changes and counts nothing.
-10. A span whose properties are tied never has them parted.
+10. A span whose properties are tied never has them parted, and an anchor is never lost.
 
 ## Other rules
 - Markup is a tree of text and wrappers. Inline HTML is tidied through that tree.
@@ -98,5 +94,9 @@
 - Inside an element that's an atom, such as `svg` or `button`, tags are only checked to pair up. So
   a link there that's inside another link, or a button inside a button, isn't read as a browser
   would.
+- An anchor counts as an atom for the elements around it. One of those that has an `id`, and no text
+  or other atom, becomes an anchor itself if it would be replaced or excluded, and goes just before
+  what it held.
+- Identical neighbors are always merged, so two quotations become one `q`.
 - An HTML comment is kept, as an atom, so a wrapper around one isn't empty. A doctype or a CDATA
   section becomes a comment.

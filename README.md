@@ -60,6 +60,11 @@ that it sets: `b`, `span[color]`, `span[class lang]`. A link is always just `a`.
 comments are atoms. Pass it inline content, such as the inside of a paragraph, and don't declare
 blocks, which would be merged and reordered like any mark. It isn't a sanitizer.
 
+An *anchor* is kept where it stands, as an atom. That's an element with no text or atom in it that
+has an `id`, or is an `a` with a `name`. It isn't counted, but its kind has to be declared. Every
+other empty element is dropped, even an icon such as `<i class="icon"></i>`. An element that has an
+`id` and text is a mark like any other, so declare its kind to accumulate, or an inner one replaces it.
+
 Embedded content, controls and elements that only hold text are atoms too, such as `svg`, `math`,
 `video`, `ruby`, `button`, `select`, `textarea` and `style`. Nothing in one is tidied, but its kind
 and the kinds inside it have to be declared. If its tags don't pair up, or no end tag could close
@@ -149,7 +154,8 @@ kind is declared, are checked at run time.
 - Reading and writing HTML. Drawn tag soup is compared with a reader that follows the standard's
   steps, which shares only Stet's tokenizer with the package. The result is also read by one that
   shares nothing (tests/round_trip.tests). Nothing has been compared with a real browser.
-- That embedded content and controls come back whole (tests/sealed.tests).
+- That embedded content and controls come back whole (tests/sealed.tests), and that anchors are kept
+  (tests/anchors.tests).
 - All the formatting of HTML that has a `style` attribute, on drawn paragraphs and schemas:
   - Each character keeps its values, relative ones included, and its elements, apart from those that an exclusion takes away.
     It keeps just the tied spans that it had.

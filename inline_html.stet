@@ -17,8 +17,8 @@ pub data Tidied { html: Text, counts: Counts }
 // Each element is a mark, and its attributes are the value. Its kind is its name, followed by the
 // sorted names of any attributes and CSS properties that it sets, as in `b`, `span[color]` and
 // `span[class lang]`. A link is always just `a`. Void elements and comments are atoms. So are
-// elements that aren't formatting, such as `svg` and `textarea`, though their kinds have to be
-// declared, as do those of the elements inside them.
+// anchors, such as `<a name="top"></a>`, and elements that aren't formatting, such as `svg` and
+// `textarea`, though their kinds have to be declared, as do those of the elements inside them.
 //
 // Of the values that style attributes give a property, each character keeps the innermost that
 // isn't relative, and the relative ones inside that, such as `80%` and `inherit`.

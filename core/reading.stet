@@ -1,6 +1,7 @@
 // Reads inline HTML into a tree, and mends its misnested tags as a browser does.
 
 import html
+import ./anchors
 import ./builder { Builder }
 import ./kinds { Schema, UnknownKind, check_declared }
 import ./markup { element_name, mark_of, spelled }
@@ -31,6 +32,8 @@ pub type Reader {
   active: Map<Text, List<Size>> = Map(),
   by_name: Map<Text, Depths> = Map(),
   pub readonly has_styles: Bool = false,
+  // Whether a link can point to an element that has no text or atom directly in it.
+  may_have_anchors: Bool = false,
 }
 
 pub fn parse(schema: Schema, source: Str) -> Reader fails UnknownKind | UnclosedElement {
@@ -63,7 +66,11 @@ pub fn parse(schema: Schema, source: Str) -> Reader fails UnknownKind | Unclosed
   }
 
   if atom.is_open() { reader.tree.nodes.push(:atom(atom.finish())) }
-  reader.tree.close_to(0)
+  for _ in 0..reader.tree.open.size { reader.close() }
+  if reader.may_have_anchors {
+    reader.tree.nodes = anchors.as_atoms(schema, reader.tree.nodes)
+  }
+
   reader
 }
 
@@ -126,6 +133,10 @@ fn Reader.close(edit self) {
   _ = depths.open.pop()
   if depths.maybe_active.last() == depth { _ = depths.maybe_active.pop() }
   if edit @active.get(mark.value) is some(identical) { _ = identical.pop() }
+  if @tree.nodes.all(node => node is :wrapper(_, _) | :text("")) and anchors.is_target(mark) {
+    @may_have_anchors = true
+  }
+
   @tree.close_to(depth)
 }
 
