@@ -325,12 +325,9 @@ test "a span with other attributes isn't split by a span of lower priority" {
   )
 }
 
-test "a span is dropped where another element gives the same value, whatever its priority" {
-  red = `<span style="color:red">`
-  check(
-    "{red}1{red_b}2</b>3</span>",
-    "{red}1</span>{red_b}2</b>{red}3</span>",
-    Counts { split: 1 },
+test "a span of higher priority isn't split where another element gives the same value" {
+  check_unchanged(
+    spans(["color:red"], "1{red_b}2</b>3"),
     schema_of(["b[color]"], [Kind { name: "span[color]", priority: 1 }]),
   )
 }

@@ -1,0 +1,68 @@
+// Examples of a span's value going on through other elements that give the same one.
+
+import tidyinline { Counts, Kind }
+import ./styles { check, check_unchanged, editor_schema, schema_of, spans }
+
+const red_link = `<a href="/g" style="color:red">two</a>`
+
+fn red(inside: Str) -> Text { spans(["color:red"], inside) }
+
+test "a span's value goes on through a link that gives the same one" {
+  whole = red("one {red_link} three")
+  check_unchanged(whole, editor_schema())
+  check(red("one ") + red_link + red(" three"), whole, Counts { merged: 1 }, editor_schema())
+}
+
+test "it doesn't with the span's text on only one side" {
+  check(red("one {red_link}"), red("one ") + red_link, Counts {}, editor_schema())
+  check(red("{red_link} three"), red_link + red(" three"), Counts {}, editor_schema())
+}
+
+test "it doesn't if anything between lacks the value, or the value is relative" {
+  check_unchanged(red("one") + red_link + " " + red("three"), editor_schema())
+  inheriting = spans(["color:inherit"], "x")
+  check_unchanged(inheriting + `<a href="/g" style="color:inherit">y</a>` + inheriting)
+}
+
+test "a span with several properties stays whole, whatever kinds there are" {
+  singles: List<Text> =
+    each([], ["span[color]"], ["span[font-size]"], ["span[color]", "span[font-size]"])
+  schema = schema_of(singles, [Kind { name: "span[color font-size]", priority: each(0, 2) }])
+  link = each(red_link, `<a href="/g" style="color:red;font-size:12px">two</a>`)
+  check_unchanged(spans(["color:red;font-size:12px"], "one {link} three"), schema)
+}
+
+test "the value goes on however the spans were grouped" {
+  check(
+    spans(["color:red;font-size:12px"], "one ") + red_link + red(" three"),
+    red(spans(["font-size:12px"], "one ") + "{red_link} three"),
+    Counts { merged: 1, split: 1 },
+    editor_schema(),
+  )
+}
+
+test "it goes through several elements, a tied span, and values that are overridden or relative" {
+  between = each(
+    `<b style="color:red">x</b>` + red_link,
+    spans(["color:red;text-decoration:underline"], "x"),
+    `<b style="color:blue">` + red_link + "</b>",
+    `<b style="color:red">` + spans(["color:inherit"], "x") + "</b>",
+  )
+
+  schema = schema_of(["b[color]", "span[color]", "span[color text-decoration]"])
+  check_unchanged(red("one {between} three"), schema)
+  check_unchanged(
+    `<span class="c" style="color:blue">0` + red("1{red_link}3") + "</span>",
+    schema_of(["span[color]"], [Kind { name: "span[class color]", priority: 1 }]),
+  )
+}
+
+test "it lasts through them, so a shorter mark that crosses it is split" {
+  (left, right) = (`<b style="color:red">two</b>`, red("three"))
+  check(
+    red("one ") + "<i>{left}{right}.</i>",
+    red("one <i>{left}three</i>") + "<i>.</i>",
+    Counts { merged: 1, split: 1 },
+    schema_of(["b[color]", "i", "span[color]"]),
+  )
+}
