@@ -1,6 +1,8 @@
 // Examples of a span's value going on through other elements that give the same one.
 
+import random
 import tidyinline { Counts, Kind }
+import ./paragraphs { Cell, cells }
 import ./styles { check, check_unchanged, editor_schema, schema_of, spans }
 
 const red_link = `<a href="/g" style="color:red">two</a>`
@@ -65,4 +67,51 @@ test "it lasts through them, so a shorter mark that crosses it is split" {
     Counts { merged: 1, split: 1 },
     schema_of(["b[color]", "i", "span[color]"]),
   )
+}
+
+// Which elements give a character its value of a property.
+type Giver = nothing | spans_alone | spans_inside_others | others
+
+fn giver(cell: Cell, name: Str) -> Giver {
+  value = cell.values().get(name) else return :nothing
+  others = Cell { ..cell, around: cell.around.filter(tag => tag.name != "span") }
+  match others.values().get(name) {
+    none => :spans_alone
+    some(theirs) => if theirs == value { :others } else { :spans_inside_others }
+  }
+}
+
+test "a span's value goes on through other elements just where it's on both sides" (seed: u32) {
+  set_time_limit(120s)
+  var rng = random.new(seed)
+  names =
+    "a|b|b[color]|i[color]|u[color width]|span[color]|span[color]|span[width]|span[color width]"
+  choices = names.split('|').map(name => Kind { name })
+  var kinds = copy choices
+  kinds.dedup()
+  for _ in 0..10 {
+    source = paragraphs.edited_paragraph(choices, edit rng, ["1", "1", "1", "2"])
+    (before, after) = (cells(source), cells(paragraphs.tidied(kinds, source).html))
+    for at in 0..before.size {
+      if giver(before[at], "color") != :others { continue }
+      color = before[at].values().get("color")
+      has_span = after[at].around.any(
+        tag => tag.name == "span" and Map.of_pairs(paragraphs.declared(tag)).has("color")
+      )
+      sides = [before[..at].reversed(), before[at..]].map(side => {
+        next = side.first_where(
+          cell => giver(cell, "color") != :others or cell.values().get("color") != color
+        )
+        if next is some(cell) and cell.values().get("color") == color {
+          giver(cell, "color")
+        } else {
+          :nothing
+        }
+      })
+
+      // A span that has to be inside another element may end with it.
+      if sides.all(side => side == :spans_alone) { expect has_span }
+      if sides.has(:nothing) { expect not has_span }
+    }
+  }
 }
