@@ -1,11 +1,15 @@
 # Notes
 
 ## Open questions about the spec
-- **Is a span split where an element inside it gives the same value?** Yes, whatever their
-  priorities, since its value is dropped as redundant there. If the schema has no kinds for what's
-  left, the whole span may be written again inside that element. That's an exception to rules 3
-  and 5. The span could go on through that element instead, but then rule 8 would also join two
-  spans on either side of it, and a relative value would count twice there.
+- **Is an element with an `id` and text an anchor?** No, it's a mark like any other. So
+  `<span id="a"><span id="b">x</span></span>` loses `a` if that kind replaces, and one that's split
+  has its `id` twice. Such elements could be made to accumulate, whatever the schema says.
+- **Should a value go on through another element if it counts twice there?** It does, as any value
+  that isn't relative does. So a link at `opacity:.5`, between two spans at `opacity:.5`, becomes
+  paler. Properties that aren't inherited could be left out.
+- **Is a link split to stay inside what its value is relative to?** Not if spans can give the values
+  again, since rule 3 holds. A link with `color:inherit` that's partly in red text comes back whole,
+  with a red span and an `inherit` span inside it. Splitting it would be plainer.
 
 ## Rules that must always hold
 1. My text comes back unchanged, and every character keeps exactly the formatting that it had.
@@ -84,6 +88,11 @@
   give its relative values exactly, and repeat no value that would tie a span. So it does if such a
   value applies to properties that stay together. These are exceptions to rule 8. With a kind of span for each property, kinds are always
   found.
+- A regrouped span goes on through other elements that give its value only if that same span is on
+  both sides, inside the same overridden elements. It's then one mark, and any piece that it's split
+  into is kept, even one around just those elements. It doesn't go on through a character that keeps
+  its own spans, or if it has properties that stay together, or would repeat a value that only
+  another span gives, or would be overridden by one of its own kind.
 - An element with a relative value only replaces or repeats one of its kind whose value for that
   property is overridden. Otherwise both stay, in their order.
 - `!important` and comments make no difference to whether a value is relative or ties. A number in `calc(…)`

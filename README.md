@@ -87,6 +87,10 @@ properties, and are regrouped:
 <span style="color:red;font-size:12px">x</span>   <!-- the same, tidied -->
 ```
 
+A span's value is dropped where another element gives the same one, unless it isn't relative and
+spans give it to the text on both sides. Then it goes on through, so a red link doesn't split a red
+sentence.
+
 **Relative values** override nothing, so `80%` inside `20px` keeps both, and `2em` inside `2em`
 counts twice. In any letter case, they are:
 - `inherit` and `unset`;
@@ -161,7 +165,8 @@ kind is declared, are checked at run time.
     It keeps just the tied spans that it had.
     Regrouped spans and reordered elements come back identical, the result is accepted and tidy, and
     an undeclared kind is refused. A property is only set twice on a character if the input set one
-    twice there (tests/style_rules.tests).
+    twice there, or a span goes on through it (tests/style_rules.tests).
+  - A span's value goes on through other elements if it's on both sides (tests/bridges.tests).
   - Higher priorities stay whole and longer elements are outside, with the exceptions in NOTES.md.
     Styles that share no property come out just as `tidyinline.tidy` would give them
     (tests/style_nesting.tests).

@@ -188,12 +188,23 @@ fn with_spans_parted(cell: Cell, edit rng: random.Rng) -> Text {
 
 test "a property is only set twice on a character if the input set one twice" (seed: u32) {
   set_time_limit(120s)
+  check_repeats(seed)
+}
+
+test "it can also be set by a span that goes on through another element" {
+  check_repeats(3_219_977_138)
+}
+
+fn check_repeats(seed: u32) {
   var rng = random.new(seed)
   for kinds in [odd_kinds(edit rng), paragraphs.pasted_kinds(edit rng)] {
     source = paragraphs.edited_paragraph(kinds, edit rng)
-    before = cells(source)
-    for at, cell in cells(tidied(kinds, source).html) {
-      expect sets_a_property_twice(before[at]) or not sets_a_property_twice(cell)
+    (before, after) = (cells(source), cells(tidied(kinds, source).html))
+    for at, cell in after {
+      // A span's value can go on through another element, to text that a span gives it to.
+      expect not set_twice(before[at]).is_empty() or set_twice(cell).all(name => {
+        [after[..at].reversed(), after[at + 1..]].all(side => reaches_span(side, name, cell))
+      })
     }
 
     check_values(kinds, source)
@@ -201,10 +212,22 @@ test "a property is only set twice on a character if the input set one twice" (s
   }
 }
 
-// If two elements do, a relative value such as 2em counts twice.
-fn sets_a_property_twice(cell: Cell) -> Bool {
+// If two elements set a property such as opacity, it counts twice.
+fn set_twice(cell: Cell) -> List<Text> {
   names = cell.around.flat_map(tag => Map.of_pairs(declared(tag)).keys())
-  Set.of(names).size < names.size
+  names.filter(name => names.count(other => other == name) > 1)
+}
+
+// Whether a character's value lasts into some of `side` that has it from a span.
+fn reaches_span(side: [Cell], name: Str, start: Cell) -> Bool {
+  for cell in side {
+    if cell.values().get(name) != start.values().get(name) { break }
+    if cell.around.any(tag => tag.name == "span" and Map.of_pairs(declared(tag)).has(name)) {
+      return true
+    }
+  }
+
+  false
 }
 
 // An odd number of properties can't be divided into pairs, but there are many ways to try.

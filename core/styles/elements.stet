@@ -34,6 +34,11 @@ pub fn Element.declarations(self) -> List<Declaration> {
 
 pub fn Element.is_span(self) -> Bool { markup.element_name(@mark) == "span" }
 
+// Whether it's a plain span with no compound, so that all it does is give its values.
+pub fn Element.is_simple(self) -> Bool {
+  @is_plain and @settings.all(setting => setting.declarations.size == 1)
+}
+
 pub fn Element.is_relative(self) -> Bool { not @relative.is_empty() }
 
 // Whether nothing of this element applies inside `inner`, whatever else is around them.

@@ -185,8 +185,7 @@ fn without_needless_spans(elements: Elements, style: Style) -> List<Layer> {
 // A compound is always kept, since a shorthand sets more than the property that it's named for.
 fn may_be_needless(elements: Elements, style: Style, at: Size) -> Bool {
   element = elements.all[style.path[at]]
-  element.is_plain
-    and element.settings.all(setting => setting.declarations.size == 1)
+  element.is_simple()
     and not element.relative.any(
       name => chain_of(style.chains, name).applied().any(step => step.giver == :span(at))
     )

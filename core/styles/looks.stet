@@ -1,6 +1,7 @@
 // Works out which of a character's elements have to be inside which.
 
 import ../kinds { Schema }
+import ./bridges
 import ./elements { Element, Elements }
 import ./layers { Layers }
 
@@ -28,18 +29,28 @@ pub data Slot {
 // What's made of a path. A slot comes after those that it has to be inside.
 pub data Look { path: List<Size>, slots: List<Slot>, block_count: Size, is_regrouped: Bool }
 
+pub fn Look.has(self, identity: Size) -> Bool { @slots.any(slot => slot.identity == identity) }
+
 // Most text shares its path with other text, so each path's look is kept.
 pub type Looks {
   pub readonly all: List<Look>,
   by_path: Map<List<Size>, Size>,
   reordered: Map<Size, Size?>,
+  bridged: Map<(Size, Size), Size?>,
   // The numbers that stand for identities, and for sets of them.
   identities: Map<(Size, List<Size>, Size), Size>,
   sets: Map<List<Size>, Size>,
 }
 
 pub fn Looks.new() -> Looks {
-  Looks { all: [], by_path: Map(), reordered: Map(), identities: Map(), sets: Map() }
+  Looks {
+    all: [],
+    by_path: Map(),
+    reordered: Map(),
+    bridged: Map(),
+    identities: Map(),
+    sets: Map(),
+  }
 }
 
 pub fn Looks.identity_count(self) -> Size { @identities.size }
@@ -63,6 +74,21 @@ pub fn Looks.by_priority(edit self, schema: Schema, edit elements: Elements, loo
   }
 
   @reordered[look] = index
+  index
+}
+
+// Returns a look with the same values as `look` that also has one of the slots of `side`, if that's
+// a span that can go on through it.
+pub fn Looks.with_slot(edit self, elements: Elements, look: Size, side: Size, slot: Size) -> Size? {
+  identity = @all[side].slots[slot].identity
+  if @bridged.get((look, identity)) is some(known) { return known }
+  var index: Size? = none
+  if bridges.layers_with(elements, @all[look], @all[side], slot) is some(needed) {
+    added = @add(elements, copy @all[look].path, Layers { layers: needed, is_regrouped: true })
+    if @all[added].has(identity) { index = added }
+  }
+
+  @bridged[(look, identity)] = index
   index
 }
 

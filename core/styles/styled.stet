@@ -34,6 +34,7 @@ pub fn tidy(schema: Schema, nodes: [Node]) -> (List<Node>, Counts) fails Unknown
 
   var document = read_document(schema, nodes)
   document.free_broken_elements(schema)
+  document.bridge_gaps()
   var plan = document.find_stretches()
   layout.place_all(edit plan.stretches, plan.covering)
   document.build(schema, plan)
@@ -208,6 +209,47 @@ fn Document.stuck_from(self, first: Size, step: Int) -> List<Size> {
   }
 
   stuck
+}
+
+// Where a span stops, and begins again after leaves that get its value from other elements, this
+// gives those leaves the span too.
+fn Document.bridge_gaps(edit self) {
+  claim content_of(@leaves) == content_of(old @leaves)
+
+  has_others =
+    @elements.all.map(element => not element.is_simple() and not element.values.is_empty())
+  for gap in 1..@leaves.size {
+    if not @slots_at(gap).any(slot => has_others[slot.element]) { continue }
+    (before, after) = (@slots_at(gap - 1), identities(@slots_at(gap)))
+    ending = List<Size>
+      .filled_by(before.size, slot => slot)
+      .filter(
+        slot => @elements.all[before[slot].element].is_simple()
+          and not after.has(before[slot].identity)
+      )
+
+    // One span can be in another's way, so their order mustn't be the input's.
+    for slot in ending.sorted_by(slot => @elements.all[before[slot].element].mark.value[..]) {
+      for offset, look in @bridge_from(gap, slot) { @leaves[gap + offset].look = look }
+    }
+  }
+}
+
+// Returns new looks for the leaves from a gap up to the next that has a slot from before the gap,
+// if it can go on through them all.
+fn Document.bridge_from(edit self, gap: Size, slot: Size) -> List<Size> {
+  require gap > 0
+  claim @leaves == old @leaves
+
+  side = @leaves[gap - 1].look
+  identity = @looks.all[side].slots[slot].identity
+  var found = List<Size>()
+  for leaf in @leaves[gap..] {
+    if @looks.all[leaf.look].has(identity) { return found }
+    found.push(@looks.with_slot(@elements, leaf.look, side, slot) else break)
+  }
+
+  []
 }
 
 fn Document.slots_at(self, at: Size) -> [Slot] { @looks.all[@leaves[at].look].slots }

@@ -1,0 +1,64 @@
+// Lets a span go on through characters that get its value from other elements.
+
+import ./chains
+import ./elements { Elements }
+import ./layers { Layer }
+import ./looks { Look, Slot }
+import ./paths
+
+// Returns the layers of `look` with the span of one of the slots in `side`, or none if it can't go
+// on there. It goes as far out as it is in `side`, so that it can be the same stretch.
+pub fn layers_with(elements: Elements, look: Look, side: Look, index: Size) -> List<Layer>? {
+  if not look.is_regrouped { return none }
+  span = elements.all[side.slots[index].element]
+  others = look.slots.map(slot => slot.element).filter(id => not elements.all[id].is_simple())
+  given = chains.values(elements, others)
+  shared = span.values.filter(
+    (name, value) => not span.relative.has(name) and given.get(name)?.first() == value
+  )
+  if shared.is_empty() { return none }
+
+  // The span takes the place of those that give its other values.
+  outside = outer_identities(side, index)
+  var outer = List<Layer>(), inner = List<Layer>(), replaced = List<Size>()
+  var unclaimed = copy span.values
+  for Slot { element, identity, sources, .. } in look.slots {
+    values = elements.all[element].values
+    if outside.has(identity) {
+      outer.push(Layer { element, sources })
+    } else if elements.all[element].is_simple()
+        and values.all((name, value) => unclaimed.get(name) == value) {
+      unclaimed.retain((name, _) => not values.has(name))
+      replaced.extend(sources)
+    } else {
+      inner.push(Layer { element, sources })
+    }
+  }
+
+  applied = chains.values(elements, look.path)
+  if unclaimed.any((name, value) => not shared.has(name) or applied.get(name)?.first() != value) {
+    return none
+  }
+
+  // A relative value may now be out of order, or a second tidying might drop the span.
+  found = outer + [Layer { element: side.slots[index].element, sources: replaced }] + inner
+  path = found.map(layer => layer.element)
+  if chains.values(elements, path) == applied and paths.needs_all(elements, path) {
+    found
+  } else {
+    none
+  }
+}
+
+// Returns the identities of all that a slot has to be inside.
+fn outer_identities(look: Look, index: Size) -> Set<Size> {
+  var blocks = Set.of(look.slots[index].outer_blocks), found = Set<Size>()
+  for slot in reverse look.slots[..index] {
+    if slot.blocks.any(block => blocks.has(block)) {
+      found.add(slot.identity)
+      blocks.extend(slot.outer_blocks)
+    }
+  }
+
+  found
+}
