@@ -272,15 +272,12 @@ fn Document.build(edit self, schema: Schema, plan: Layout) -> (List<Node>, Count
 
     look = @looks.all[leaf.look]
     joinable_to = @first_not_regrouped(max(joinable_to, at))
-    starting = starting_at(at, look, plan, ranks)
+    beginning =
+      joined(schema, edit @elements, look, starting_at(at, look, plan, ranks), joinable_to)
     var depth = open.partition_point(each => each.end > at)
-    for Wrapper { element, slots, end } in joined(
-      schema,
-      edit @elements,
-      look,
-      starting,
-      joinable_to,
-    ) {
+    for Wrapper { element, slots, end } in beginning {
+      invariant output.content() == content_of(@leaves[..at])
+
       // Neighbors can come out identical though they were grouped from different stretches.
       if open.get(depth)?.element == element {
         open[depth].end = end
@@ -310,8 +307,9 @@ fn Document.first_not_regrouped(self, first: Size) -> Int {
   found.map(offset => first + offset) else @leaves.size
 }
 
-// Credits the input's wrappers around a leaf to stretches. If they come back as they were
-// there, each goes with its own, so that tidy HTML counts nothing.
+// Credits the input's wrappers around a leaf to stretches. If they come back as they were there,
+// each goes with its own, so that tidy HTML counts nothing. One that was freed was moved, and so
+// wasn't tidy.
 fn note_wrappers(edit tally: Tally, leaf: Leaf, look: Look, open: [Open], stretches: [Size]) {
   if look.path.size == open.size and not leaf.is_freed {
     before = List.filled_by(open.size, at => at).sorted_by(at => look.path[at])
