@@ -36,6 +36,8 @@ fn main() {
   check("two thousand marks on a character", pyramid, pyramid, Counts {})
 
   check_styles()
+  check_dependent_styles()
+  check_anchors()
 }
 
 // No tag may cost more for the depth that it's at.
@@ -96,6 +98,54 @@ fn check_styles() {
   check("a thousand values on a character", pyramid, pyramid, Counts {})
 }
 
+fn check_dependent_styles() {
+  (twenty, double) = (`<span style="font-size:20px">`, `<span style="font-size:2em">`)
+  check(
+    "a million relative and absolute sizes deep",
+    "{twenty}{double}x".repeat(500_000),
+    "{twenty}{double}{"x".repeat(500_000)}</span></span>",
+    Counts { redundant: 499_999, merged: 499_999 },
+  )
+
+  pyramid = "{double}x".repeat(1000) + "</span>x".repeat(1000)
+  check("a thousand relative values on a character", pyramid, pyramid, Counts {})
+
+  mixed = "{double}x<i style=\"font-size:50%\">x".repeat(250) + "</i>x</span>x".repeat(250)
+  check("five hundred, from spans and other elements in turn", mixed, mixed, Counts {})
+
+  lined = `<span style="color:red;text-decoration:underline">`
+  check(
+    "200,000 tied spans",
+    "{lined}{lined}x</span></span>".repeat(100_000),
+    "{lined}{"x".repeat(100_000)}</span>",
+    Counts { redundant: 100_000, merged: 99_999 },
+  )
+
+  (red, link) = (`<span style="color:red">`, `<a href="x" style="color:red">2</a>`)
+  check(
+    "a span that goes on through 200,000 links",
+    "{red}1</span>{link}".repeat(200_000),
+    red + "1{link}".repeat(199_999) + "1</span>{link}",
+    Counts { merged: 199_999 },
+  )
+
+  one_sided = "{red}1</span><b style=\"color:red\">{"2<br>".repeat(200_000)}</b>"
+  check("one that stops before 400,000 leaves of its color", one_sided, one_sided, Counts {})
+}
+
+fn check_anchors() {
+  anchors = List.filled_by(200_000, n => "<a name=\"{n}\"></a><b>x</b>").join("")
+  check("200,000 anchors", anchors, anchors, Counts {})
+
+  pairs = List.filled_by(100_000, n => "<span id=\"a{n}\"><span id=\"b{n}\">")
+  check(
+    "200,000 anchors inside each other",
+    pairs.join(""),
+    pairs.map(pair => "{pair}</span></span>").join(""),
+    Counts {},
+  )
+}
+
 fn check(case: Str, source: Str, expected: Str, counts: Counts) {
   tidied = tidy_in_time(case, source)
   if tidied.html != expected or tidied.counts != counts { fail WrongResult { case } }
@@ -112,7 +162,9 @@ fn tidy_in_time(case: Str, source: Str) -> inline_html.Tidied {
     Kind { name: "b[color font-size]" },
     Kind { name: "i[font-size]", priority: 1 },
     Kind { name: "small[color]", nesting: :stacks },
+    Kind { name: "span[id]" },
     Kind { name: "span[color]" },
+    Kind { name: "span[color text-decoration]" },
     Kind { name: "span[font-size]" },
     Kind { name: "span[color font-size]" },
   ])
