@@ -113,6 +113,9 @@ fn check_dependent_styles() {
   mixed = "{double}x<i style=\"font-size:50%\">x".repeat(250) + "</i>x</span>x".repeat(250)
   check("five hundred, from spans and other elements in turn", mixed, mixed, Counts {})
 
+  kept = `<span style="font:inherit;font-size:inherit">` + pyramid + "</span>"
+  check("a thousand that can't be regrouped", kept, kept, Counts {})
+
   lined = `<span style="color:red;text-decoration:underline">`
   check(
     "200,000 tied spans",
@@ -163,6 +166,7 @@ fn tidy_in_time(case: Str, source: Str) -> inline_html.Tidied {
     Kind { name: "i[font-size]", priority: 1 },
     Kind { name: "small[color]", nesting: :stacks },
     Kind { name: "span[id]" },
+    Kind { name: "span[font font-size]" },
     Kind { name: "span[color]" },
     Kind { name: "span[color text-decoration]" },
     Kind { name: "span[font-size]" },

@@ -3,7 +3,7 @@
 // the spans were nested or grouped.
 
 import ../kinds { Schema }
-import ./chains { Chain }
+import ./chains { Chain, Giver }
 import ./css { Declaration }
 import ./elements { Element, Elements }
 import ./paths
@@ -164,11 +164,19 @@ fn overriding(
   kept + changed.sorted_by(pair => pair.0).map(pair => pair.1)
 }
 
-// Returns the path's own elements, without the plain spans that make no difference.
+// Returns the path's own elements, without the plain spans that make no difference. A compound is
+// always kept, since a shorthand sets more than the property that it's named for.
 fn without_needless_spans(elements: Elements, style: Style) -> List<Layer> {
   wanted = chains.values(elements, style.path)
   var positions = List<Size>.filled_by(style.path.size, at => at)
-  var suspects = positions.filter(at => may_be_needless(elements, style, at))
+  var relative_givers = Set<Giver>()
+  for _, chain in style.chains {
+    relative_givers.extend(chain.applied().filter(step => step.is_relative).map(step => step.giver))
+  }
+
+  var suspects = positions.filter(
+    at => elements.all[style.path[at]].is_simple() and not relative_givers.has(:span(at))
+  )
   for _ in 0..suspects.size {
     needless = suspects.find_last_where(suspect => {
       chains.values(elements, positions.filter(at => at != suspect).map(at => style.path[at]))
@@ -180,13 +188,4 @@ fn without_needless_spans(elements: Elements, style: Style) -> List<Layer> {
   }
 
   positions.map(at => Layer { element: style.path[at], sources: [at] })
-}
-
-// A compound is always kept, since a shorthand sets more than the property that it's named for.
-fn may_be_needless(elements: Elements, style: Style, at: Size) -> Bool {
-  element = elements.all[style.path[at]]
-  element.is_simple()
-    and not element.relative.any(
-      name => chain_of(style.chains, name).applied().any(step => step.giver == :span(at))
-    )
 }
