@@ -85,9 +85,9 @@
   the highest priority. If very many kinds share properties that have no kinds of their own, that
   search can give up, and repeat more than it had to.
 - A character keeps its own spans, less those that make no difference, if no kinds are found that
-  give its relative values exactly, and repeat no value that would tie a span. So it does if such a
-  value applies to properties that stay together. These are exceptions to rule 8. With a kind of span for each property, kinds are always
-  found.
+  give its relative values exactly, and repeat no value that would tie a span. That's an exception
+  to rules 5 and 8. With a kind of span for each property, it only happens where properties that
+  stay together have a relative value, or one of them is overridden by a value that ties.
 - A regrouped span goes on through other elements that give its value only if that same span is on
   both sides, inside the same overridden elements. It's then one mark, and any piece that it's split
   into is kept, even one around just those elements. It doesn't go on through a character that keeps

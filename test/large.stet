@@ -113,7 +113,7 @@ fn check_dependent_styles() {
   mixed = "{double}x<i style=\"font-size:50%\">x".repeat(250) + "</i>x</span>x".repeat(250)
   check("five hundred, from spans and other elements in turn", mixed, mixed, Counts {})
 
-  kept = `<span style="font:inherit;font-size:inherit">` + pyramid + "</span>"
+  kept = `<span style="left:0;top:0"><span style="top:1em">` + pyramid + "</span></span>"
   check("a thousand that can't be regrouped", kept, kept, Counts {})
 
   lined = `<span style="color:red;text-decoration:underline">`
@@ -166,7 +166,8 @@ fn tidy_in_time(case: Str, source: Str) -> inline_html.Tidied {
     Kind { name: "i[font-size]", priority: 1 },
     Kind { name: "small[color]", nesting: :stacks },
     Kind { name: "span[id]" },
-    Kind { name: "span[font font-size]" },
+    Kind { name: "span[top]" },
+    Kind { name: "span[left top]" },
     Kind { name: "span[color]" },
     Kind { name: "span[color text-decoration]" },
     Kind { name: "span[font-size]" },

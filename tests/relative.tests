@@ -1,6 +1,6 @@
 // Examples of values that are relative to the ones around them.
 
-import tidyinline { Counts, Kind }
+import tidyinline { Counts, Kind, Schema }
 import tidyinline/inline_html
 import ./styles { check, check_unchanged, editor_schema, schema_of, spans }
 
@@ -75,6 +75,20 @@ test "a span that's kept as it is still merges with a neighbor that's regrouped"
   check_unchanged(spans(["color:red;font-size:12px"], "a{compound}c"))
 }
 
+test "properties that stay together can have a relative value inside them" {
+  inner = spans(["font:12px serif;font-size:14px", "font-size:2em"], "b")
+  check_unchanged(
+    spans(["opacity:1;top:1"], "a{inner}c"),
+    schema_of([
+      "span[opacity]",
+      "span[top]",
+      "span[opacity top]",
+      "span[font-size]",
+      "span[font font-size]",
+    ]),
+  )
+}
+
 test "a span with other attributes only takes a value that isn't relative" {
   schema = schema_of(["span[class font-size]", "span[font-size]"])
   (ten, twenty) =
@@ -145,4 +159,19 @@ test "joining a link leaves another property's relative values as they are" {
     Counts { merged: 1, split: 1 },
     schema_of(["b[color]", "i[font-size]", "span[color]", "span[font-size]"]),
   )
+}
+
+test "tidy HTML counts nothing where an element has to stay inside properties that stay together" {
+  var kinds = [("a", 2), ("b", 1), ("span[font-size]", 1), ("b[color font font-size]", 2)].map(
+    ((name, priority)) => Kind { name, priority }
+  )
+  kinds += ["span[color]", "span[font]", "span[color font font-size]"].map(name => Kind { name })
+  (bold, link) =
+    (`<b style="font:inherit;color:inherit;font-size:1">`, `<a href="x" style="font:1">`)
+  first = bold + spans(["color:inherit;font:2;font-size:1", "font:inherit"], "x") + "</b>"
+  second = link + spans(["color:inherit;font:1;font-size:1"], "{bold}xx</b>") + "</a>"
+  source = spans(["color:1;font-size:2;font:2", "color:inherit", "color:inherit"], "x")
+    + spans(["color:inherit"], first)
+    + "<b>{spans(["color:inherit"], second)}{spans(["color:inherit;font-size:2;font:2"], "x")}</b>"
+  check_unchanged(source, Schema(kinds))
 }

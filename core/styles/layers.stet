@@ -105,7 +105,12 @@ fn style_of(schema: Schema, edit elements: Elements, path: [Size]) -> Style {
 
     for setting in elements.all[id].settings {
       if setting.declarations.size > 1 {
-        declarations = overriding(style.chains, setting.declarations, _ => true)
+        declarations = overriding(style.chains, setting.declarations, name => {
+          not chain_of(style.chains, name)
+            .applied()
+            .any(step => step.is_relative and step.giver == :span(at))
+        })
+
         style.compounds[setting.key()] = Compound { declarations, source: at }
       }
     }

@@ -70,7 +70,9 @@ pub fn Looks.by_priority(edit self, schema: Schema, edit elements: Elements, loo
   path = copy @all[look].path
   var index: Size? = none
   if layers.by_priority(schema, edit elements, path) is some(needed) {
-    index = @add(elements, path, Layers { layers: needed, is_regrouped: true })
+    // An element with a relative value may still have to be inside a compound.
+    added = @add(elements, path, Layers { layers: needed, is_regrouped: true })
+    if not @all[added].slots.any(slot => slot.is_confined) { index = added }
   }
 
   @reordered[look] = index

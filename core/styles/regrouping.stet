@@ -45,7 +45,7 @@ pub fn layers(schema: Schema, edit elements: Elements, style: Style) -> List<Lay
     }
 
     for key in Set.of(round.flat_map(kind => kind.keys)) {
-      if offers.get(key)?.is_needed == true { progress.place_span(key) }
+      if offers.get(key) is some(offer) and offer.is_needed { progress.place_span(key, offer) }
     }
   }
 
@@ -95,8 +95,11 @@ type Progress {
 fn Progress.new(style: Style) -> Progress {
   var blocks = Map<Text, List<Block>>(), waits = List.filled(style.path.size, 0)
   var values_left = style.compounds.size
-  in_compounds =
-    Set.of(style.compounds.values().flat_map(each => each.declarations.map(part => part.name)))
+  var compounds_with = Map<Text, Int>()
+  for _, compound in style.compounds {
+    for name, _ in css.values(compound.declarations) { compounds_with.increment(name) }
+  }
+
   for name, chain in style.chains {
     var own = List<Block>()
     for step in chain.needed() {
@@ -118,7 +121,7 @@ fn Progress.new(style: Style) -> Progress {
           block.wholes.push(at)
           waits[at] += Int(not is_first)
         }
-        :span(_) if in_compounds.has(name) => continue
+        :span(_) if compounds_with.has(name) and not step.is_relative => continue
         :span(source) => {
           block.spans.push(source)
           values_left += 1
@@ -126,6 +129,12 @@ fn Progress.new(style: Style) -> Progress {
       }
 
       block.unplaced += 1
+    }
+
+    // A compound gives the base, so relative values wait for it.
+    if compounds_with.get(name) is some(count)
+        and edit own.last_where(block => not block.is_relative) is some(base) {
+      base.unplaced += count
     }
 
     for edit block in own { block.spans.reverse() }
@@ -149,11 +158,10 @@ fn Progress.place_wholes(edit self, elements: Elements, style: Style) -> List<Si
   placed.sorted_by(at => style.wholes.position(at) else panic("only a whole element waits"))
 }
 
-fn Progress.place_span(edit self, key: Str) {
+fn Progress.place_span(edit self, key: Str, offer: Offer) {
   @values_left -= 1
-  if @compounds_left.swap_remove(key) { return }
-  _ = @current(key).spans.pop()
-  @place(key)
+  if not @compounds_left.swap_remove(key) { _ = @current(key).spans.pop() }
+  for name, _ in css.values(offer.declarations) { @place(name) }
 }
 
 // Notes that one of a property's values is placed. The last block stays, so its base can be
@@ -189,13 +197,13 @@ fn Progress.offers(self, style: Style) -> Map<Text, Offer> {
     }
   }
 
-  // A compound has to be the last to set its properties, so it can't go with a relative value.
+  // A compound can only give bases.
   for key, Compound { declarations, source } in style.compounds {
-    if declarations.all(
-      each => offers.has(each.name)
-        and @blocks.get(each.name) is some([last])
-        and not last.is_relative
-    ) {
+    if css.values(declarations).all((name, value) => {
+      offers.get(name) is some(offer)
+        and not offer.is_relative
+        and offer.declarations[0].value == value
+    }) {
       is_needed = @compounds_left.has(key)
       offers[key] = Offer { declarations, is_needed, is_relative: false, source }
     }
