@@ -68,10 +68,10 @@
 - A span with other attributes, such as a class, isn't regrouped, since its style has to go on
   overriding its class. Nor is a span whose kind is in an exclusion, accumulates or stacks, or sets
   all the properties of one that does, or a span that sets a `--Property` with capitals or has a
-  property with no value. These are exceptions to rule 8 too. Unless it accumulates or stacks, such
-  a span does take an overriding value from a regrouped span inside it, if no other element sets
-  that property and no kind of regrouped span has a lower priority. Otherwise its overridden value
-  stays in the HTML.
+  property with no value. These are exceptions to rule 8 too. Unless it accumulates, stacks or is
+  tied, such a span does take an overriding value from a regrouped span inside it, if no other
+  element sets that property and no kind of regrouped span has a lower priority. Otherwise its
+  overridden value stays in the HTML.
 - Where rules 3 and 7 clash, the value wins. A span is split to stay inside an element that it
   overrides, or is relative to. Any other element stays whole, and spans bring its values back, or
   else the elements that moved inside it take them. It's split if they're links, accumulate or
@@ -90,13 +90,13 @@
   stay together have a relative value, or one of them is overridden by a value that ties.
 - A regrouped span goes on through other elements that give its value only if that same span is on
   both sides, inside the same overridden elements. It's then one mark, and any piece that it's split
-  into is kept, even one around just those elements. It doesn't go on through a character that keeps
-  its own spans, or if it has properties that stay together, or would repeat a value that only
-  another span gives, or would be overridden by one of its own kind.
+  into is kept, even one around just those elements, despite rule 4. It doesn't go on through a
+  character that keeps its own spans, or if it has properties that stay together, or would repeat a
+  value that only another span gives, or would be overridden by one of its own kind.
 - An element with a relative value only replaces or repeats one of its kind whose value for that
   property is overridden. Otherwise both stay, in their order.
-- `!important` and comments make no difference to whether a value is relative or ties. A number in `calc(…)`
-  counts, and one in a string or a `url(…)` doesn't.
+- `!important` and comments make no difference to whether a value is relative or ties. A number in
+  `calc(…)` counts, and one in a string or a `url(…)` doesn't.
 - An element only replaces one of its own kind if they set the same properties. The `color`
   attribute of `font` counts as that property, so despite rule 7 it replaces
   `<font style="color:…">`.

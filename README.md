@@ -63,7 +63,8 @@ blocks, which would be merged and reordered like any mark. It isn't a sanitizer.
 An *anchor* is kept where it stands, as an atom. That's an element with no text or atom in it that
 has an `id`, or is an `a` with a `name`. It isn't counted, but its kind has to be declared. Every
 other empty element is dropped, even an icon such as `<i class="icon"></i>`. An element that has an
-`id` and text is a mark like any other, so declare its kind to accumulate, or an inner one replaces it.
+`id` and text is a mark like any other, so declare its kind to accumulate, or an inner one replaces
+it.
 
 Embedded content, controls and elements that only hold text are atoms too, such as `svg`, `math`,
 `video`, `ruby`, `button`, `select`, `textarea` and `style`. Nothing in one is tidied, but its kind
@@ -72,8 +73,9 @@ it, `inline_html.tidy` fails with `UnclosedElement`.
 
 There's no limit on size or depth, and 10 MB of HTML with a million wrappers takes about a second.
 So do 100,000 different styles. But each text and wrapper costs as much as the marks around it. So
-time and memory are quadratic if thousands of different or stacking marks apply at once, or are
-reopened after misnested tags. 70 KB can then take 800 MB, so limit the size of untrusted input.
+time and memory are quadratic if thousands of different marks, stacking marks or relative values
+apply at once, or are reopened after misnested tags. 70 KB can then take 800 MB, so limit the size
+of untrusted input.
 
 ## Styles in HTML
 
@@ -112,16 +114,16 @@ neighbor, or dropped inside an identical span if that loses no relative value.
 style. The result only has kinds that you declared, so nothing more is required. But also declare a
 kind of span for each single property, such as `span[color]` and `span[font-size]`. Without those:
 - A span that can't drop an overridden property repeats the winning value, with as few repeats as
-  the kinds allow, whatever their priorities. A relative value is never repeated, so spans may be
-  left as they were.
+  the kinds allow, whatever their priorities. A value that's relative or ties is never repeated, so
+  spans may be left as they were.
 - An element such as `b[color]` that has to move inside a link takes the link's value.
 
 **The limit.** Only properties of the same name are compared. Other ways to override are the
 schema's job, with `excludes`: `b` against `font-weight`, `font` against `font-size` on different
 elements, a class, or a link's default color. An exclusion drops the whole outer element, and spans
-of a kind that's in one aren't regrouped. Any value that isn't listed as relative overrides,
-even one that's invalid, or depends on the outer value in another way, as `var(…)` may. Other dependencies aren't kept either. An underline can
-be moved outside a color that a different element sets, and only a span is ever tied.
+of a kind that's in one aren't regrouped. Any value that isn't listed as relative overrides, even
+one that's invalid. Nor is any other dependency kept: an underline can be moved outside a color that
+a different element sets, and only a span's properties are ever tied.
 
 ## What's proved
 
@@ -140,7 +142,8 @@ call none of the package's code. A schema is refused exactly when a kind is decl
 an undeclared one, or excludes itself though it accumulates or stacks.
 
 Of `inline_html.tidy` itself, it's only proved that it always ends. It passes the tree that it has
-read to one of two functions, and that it picks the right one and writes its answer is only tested:
+read, with its anchors as atoms, to one of two functions, and that it picks the right one and writes
+its answer is only tested:
 
 - If no wrapper has a `style` attribute, that's `tidyinline.tidy`.
 - Of the other, it's only proved that the text and atoms are kept, in order, and that the tree isn't
@@ -161,13 +164,14 @@ kind is declared, are checked at run time.
 - That embedded content and controls come back whole (tests/sealed.tests), and that anchors are kept
   (tests/anchors.tests).
 - All the formatting of HTML that has a `style` attribute, on drawn paragraphs and schemas:
-  - Each character keeps its values, relative ones included, and its elements, apart from those that an exclusion takes away.
-    It keeps just the tied spans that it had.
-    Regrouped spans and reordered elements come back identical, the result is accepted and tidy, and
-    an undeclared kind is refused. A property is only set twice on a character if the input set one
-    twice there, or a span goes on through it (tests/style_rules.tests).
+  - Each character keeps its values, relative ones included, and its elements, apart from those that
+    an exclusion takes away. It keeps just the tied spans that it had. Regrouped spans and reordered
+    elements come back identical, the result is accepted and tidy, and an undeclared kind is
+    refused. A property is only set twice on a character if the input set one twice there, or a span
+    goes on through it (tests/style_rules.tests).
   - A span's value goes on through other elements if it's on both sides (tests/bridges.tests).
   - Higher priorities stay whole and longer elements are outside, with the exceptions in NOTES.md.
+    Where values are relative, that's only checked of links, and where they tie, only by examples.
     Styles that share no property come out just as `tidyinline.tidy` would give them
     (tests/style_nesting.tests).
 - Very large input (test/large.stet).
