@@ -1,15 +1,13 @@
 # Notes
 
 ## Open questions about the spec
-- **Is an element with an `id` and text an anchor?** No, it's a mark like any other. So
-  `<span id="a"><span id="b">x</span></span>` loses `a` if that kind replaces, and one that's split
-  has its `id` twice. Such elements could be made to accumulate, whatever the schema says.
-- **Should a value go on through another element if it counts twice there?** It does, as any value
-  that isn't relative does. So a link at `opacity:.5`, between two spans at `opacity:.5`, becomes
-  paler. Properties that aren't inherited could be left out.
-- **Is a link split to stay inside what its value is relative to?** Not if spans can give the values
-  again, since rule 3 holds. A link with `color:inherit` that's partly in red text comes back whole,
-  with a red span and an `inherit` span inside it. Splitting it would be plainer.
+- **What of a document that no HTML can spell?** Misnested tags can leave a heading directly in a
+  heading, a form in a form, or a link in a link. Written out, a browser would nest those otherwise,
+  against rule 11. So the call fails, naming the inner one, though the ticket doesn't list that.
+- **Does white space stay outside `body` if an element in it is still open?** No. In
+  `<body><p>a</body>\n` a browser adds the newline to the paragraph, so rule 11 puts it there.
+- **Is a second `html` or `body` tag ignored?** It's taken to be, as is one that comes too late, so
+  the call fails. A browser makes no element of it, but does copy its attributes to the first.
 
 ## Rules that must always hold
 1. My text comes back unchanged, and every character keeps exactly the formatting that it had.
@@ -27,6 +25,10 @@
    grouped, unless their properties are tied. A span that's tidy alone stays one span.
 9. Tidied HTML is accepted by the same schema, and tidying it again changes and counts nothing.
 10. A span whose properties are tied never has them parted, and an anchor is never lost.
+11. A browser finds the same kept elements in a tidied document as in mine, nested the same way,
+    with the same attributes and the same text in each.
+12. In a document, inline content with no kept element comes back just as the inline call gives it.
+    The rules above hold for each kept element's contents, and no mark crosses its tags.
 
 ## Other rules
 - Markup is a tree of text and wrappers. Inline HTML is tidied through that tree.
@@ -38,15 +40,23 @@
   longer one is split.
 - Input is never refused for what it would cost. 70 KB with 10,000 nested marks that stack takes 800
   MB, and 60 KB that reopens 2,000 different elements 2,000 times takes 550 MB.
-- A block whose kind is declared is a mark like any other, so `<p>a</p><p>b</p>` becomes one
-  paragraph, and a list or a table is turned inside out. That's an exception to rule 1.
+- To the inline call, a block whose kind is declared is a mark like any other, so `<p>a</p><p>b</p>`
+  becomes one paragraph, and a list or a table is turned inside out. That's an exception to rule 1.
+- To the inline call, an element with an `id` and text is a mark, and not an anchor. So
+  `<span id="a"><span id="b">x</span></span>` loses `a` if that kind replaces, and one that's split
+  has its `id` twice.
+- A value goes on through another element even if it counts twice there. So a link at `opacity:.5`,
+  between two spans at `opacity:.5`, becomes paler.
+- A link isn't split to stay inside what its value is relative to, if spans can give the values
+  again. One with `color:inherit` that's partly in red text comes back whole, with a red span and an
+  `inherit` span inside it.
 - A mark's length is counted in Unicode code points, and an atom counts as one. It's the length
   of all the unbroken text that has the mark, even where its wrappers have to be split.
 - Of two crossing marks with the same priority and length, the one that starts later is split.
 - Of wrappers around exactly the same text, the outermost is the one whose mark lasts longer, then
   the one with the higher priority, then the first by kind and value, compared as bytes. The order
   in which kinds are declared never matters.
-- A mark of an undeclared kind is refused, even if its wrapper is empty.
+- Outside a document, a mark of an undeclared kind is refused, even if its wrapper is empty.
 - A wrapper that's both empty and a repeat counts as empty. Of bold inside bold, the inner one is
   the redundant one.
 - Merges and splits cancel out within one unbroken stretch of a mark, and never across stretches.
@@ -106,6 +116,26 @@
 - An anchor counts as an atom for the elements around it. One of those that has an `id`, and no text
   or other atom, becomes an anchor itself if it would be replaced or excluded, and goes just before
   what it held.
-- Identical neighbors are always merged, so two quotations become one `q`.
-- An HTML comment is kept, as an atom, so a wrapper around one isn't empty. A doctype or a CDATA
-  section becomes a comment.
+- Identical marks that are neighbors are always merged, so two quotations become one `q`.
+- An HTML comment is kept, as an atom, so a wrapper around one isn't empty. A CDATA section
+  becomes a comment, and so does a doctype, unless it begins a document.
+
+## Other rules for documents
+- A fragment is read as a page is, so a `</p>` before any content is ignored, and scripts are taken
+  to be on, so `noscript` is one atom.
+- A kept element that a browser opens again, such as an unclosed `<b id="x">`, is written each time.
+- A `meta`, a `style` or the like that comes between `head` and `body` moves into the head. What
+  comes after `</body>` moves into the body, apart from comments and trailing white space.
+- An element that's missing from the source has no start tag in the result, but gets an end tag
+  where a browser needs one, as in `<td>a</td></tr><td>b</td>`. Likewise `</body>` goes before a
+  `style` or the like that would otherwise move from a missing body into the head.
+- Rule 11 leaves out a missing `html`, `head` or `body`, and white space that begins a missing body,
+  since a browser skips that once an empty mark before it is dropped.
+- A tag inside an atom isn't checked against rule 11 unless it reaches outside. If it would end an
+  element around the atom, the call fails with `UnclosedElement`, naming the atom. A fallback such
+  as `<p><video><p>…</p></video></p>` is let through, if the outer `p` has its end tag, and only
+  elements that a browser reopens are between the two.
+- `col` and `frame` are atoms even where a browser ignores them, and `frameset` is read as an
+  unknown element is.
+- Despite rule 12, a document follows the standard where the inline call doesn't: for `marquee`,
+  `applet`, `image`, a NUL, and the parts of a `select` or a `ruby` that are outside one.
