@@ -1,0 +1,62 @@
+// A document, as the inline contents of each of its kept elements.
+
+import html
+import ../anchors
+import ../kinds { Schema }
+import ../markup { element_name, mark_of }
+import ../tree { Mark, Node }
+import ./roles { Role, role_of }
+
+// A start tag, which is shared by all the elements that have it.
+pub data Tag { mark: Mark, role: Role, is_kept: Bool, has_style: Bool }
+
+pub fn Tag.name(self) -> Str { element_name(@mark) }
+
+// What an element holds. A kept element in it is an atom whose text is that element's number, which
+// can't be mistaken for another atom's markup. The flags leave out what's inside those.
+pub data Contents { nodes: List<Node> = [], has_marks: Bool = false, has_styles: Bool = false }
+
+pub data Kept { tag: Size, contents: Contents }
+
+// A kept element's number is its index in `kept`. The last is the document itself, with no tags.
+pub data Document {
+  tags: List<Tag> = [],
+  tag_numbers: Map<Text, Size> = Map(),
+  kept: List<Kept> = [],
+  // The kinds that are kept only for being undeclared.
+  undeclared: Set<Text> = Set(),
+}
+
+// Returns a start tag's index in `tags`.
+pub fn Document.number_of(edit self, schema: Schema, tag: html.Tag) -> Size {
+  number = @tag_numbers.get_or_insert(markup.spelled(tag), @tags.size)
+  if number == @tags.size {
+    (mark, role) = (mark_of(tag), role_of(tag.name))
+    is_always_kept = role.is_block or anchors.is_target(mark)
+    is_kept = is_always_kept or not schema.knows(mark)
+    if is_kept and not is_always_kept { @undeclared.add(mark.kind) }
+    @tags.push(Tag { mark, role, is_kept, has_style: tag.get("style") is not none })
+  }
+
+  number
+}
+
+// Adds a finished element to its parent's contents.
+pub fn Document.attach(edit self, tag: Size, take contents: Contents, edit parent: Contents) {
+  if @tags[tag].is_kept {
+    parent.nodes.push(:atom("{@kept.size}"))
+    @kept.push(Kept { tag, contents })
+  } else {
+    parent.has_marks = true
+    parent.has_styles = parent.has_styles or contents.has_styles or @tags[tag].has_style
+    parent.nodes.push(:wrapper(@tags[tag].mark, contents.nodes))
+  }
+}
+
+// Returns the kept element that a node stands for, if any.
+pub fn Document.kept_at(self, node: Node) -> read Kept? {
+  from self
+
+  :atom(text) = node else return none
+  @kept[try text.to_int()]
+}

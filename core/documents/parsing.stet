@@ -1,0 +1,80 @@
+// Reads a page or a fragment as the HTML standard's tree construction does.
+
+import html
+import ../kinds { Schema }
+import ../markup { spelled }
+import ../sealed { Sealed, UnclosedElement }
+import ./document { Document }
+import ./roles { headings, role_of }
+import ./stack { Stack }
+
+type Parser { schema: read Schema, stack: Stack = Stack() }
+
+pub fn parse(schema: Schema, source: Str) -> Document fails UnclosedElement {
+  var parser = Parser { schema }, atom = Sealed(), is_after_pre = false
+  for token in html.tokenizer(source) {
+    skips_newline = replace(edit is_after_pre, false)
+    if atom.is_open() or (token is :start(first) and sealed.is_sealed(first.name)) {
+      if not atom.is_open() and token is :start(tag) { parser.make_way(tag) }
+      if atom.add(token) is some(whole) { parser.stack.add(:atom(whole)) }
+      continue
+    }
+
+    match token {
+      :start(tag) => {
+        parser.start(tag)
+        is_after_pre = roles.skips_newline(tag.name)
+      }
+      :end(name) => parser.end(name)
+      :text(text) => parser.text(if skips_newline { text.trim_prefix("\n") } else { text })
+      :comment(text) => parser.stack.add(:atom("<!--{text}-->"))
+    }
+  }
+
+  if atom.is_open() { parser.stack.add(:atom(atom.finish())) }
+  parser.stack.finish()
+}
+
+fn Parser.text(edit self, text: Str) {
+  if not text.is_empty() { @stack.add(:text(text)) }
+}
+
+fn Parser.start(edit self, tag: html.Tag) {
+  if tag.name == "image" { return @start(html.Tag { name: "img", attributes: tag.attributes }) }
+  @make_way(tag)
+  if html.is_void(tag.name) { return @stack.add(:atom("<{spelled(tag)}>")) }
+  _ = @stack.open(@schema, tag)
+}
+
+// Closes the elements that a start tag ends.
+fn Parser.make_way(edit self, tag: html.Tag) {
+  role = role_of(tag.name)
+  if role == :item and @stack.item_ended_by(tag.name) is some(item) { @close(item) }
+  if role.ends_paragraph and @stack.in_scope("p") is some(paragraph) { @close(paragraph) }
+
+  current = @stack.tag(@stack.current())
+  if (role == :heading and current.role == :heading)
+      or (tag.name is "optgroup" | "option" and current.name() == "option") {
+    @close(@stack.current())
+  }
+}
+
+fn Parser.end(edit self, name: Str) {
+  // A browser makes elements of these two, where it ignores any other stray end tag.
+  if name == "br" or (name == "p" and @stack.in_scope("p") is none) { @start(html.Tag { name }) }
+  if @ended_by(name) is some(id) { @close(id) }
+}
+
+fn Parser.ended_by(self, name: Str) -> Size? {
+  role = role_of(name)
+  if role == :heading { return headings.filter_map(heading => @stack.in_scope(heading)).max() }
+  if name == "li" { return @stack.in_scope(name, bounds: ["ol", "ul"]) }
+  if role.is_special or role == :dialog { return @stack.in_scope(name) }
+  id = try @stack.innermost(name)
+  if @stack.holds_special(id) { none } else { id }
+}
+
+// Closes an element, and those inside it.
+fn Parser.close(edit self, id: Size) {
+  while @stack.is_open(id) { @stack.close() }
+}

@@ -1,0 +1,109 @@
+// The standard's stack of open elements, which builds the document as they're closed. No question
+// that it answers costs more for the depth.
+
+import html
+import ../kinds { Schema }
+import ../tree { Mark, Node }
+import ./document { Contents, Document, Kept, Tag }
+import ./roles
+
+// `level` is the index of its frame, or none once it's closed.
+type Element { tag: Size, level: Size?, contents: Contents = Contents {} }
+
+// A special element, and the others that are open inside it up to the next special one. `scope` and
+// `item_floor` are the levels of the nearest frames that bound scope and that shield items.
+type Frame { special: Size, inlines: Deque<Size> = Deque(), scope: Size, item_floor: Size }
+
+// An element's id is its index in `elements`. The first is the document itself, which stays open.
+pub type Stack {
+  document: Document,
+  elements: List<Element>,
+  frames: List<Frame>,
+  // The open elements of each name, outermost first.
+  by_name: Map<Text, List<Size>>,
+}
+
+pub fn Stack.new() -> Stack {
+  root = Tag { mark: Mark { kind: "" }, role: :page, is_kept: true, has_style: false }
+  Stack {
+    document: Document { tags: [root] },
+    elements: [Element { tag: 0, level: 0 }],
+    frames: [Frame { special: 0, scope: 0, item_floor: 0 }],
+    by_name: Map(),
+  }
+}
+
+pub fn Stack.tag(self, id: Size) -> read Tag { @document.tags[@elements[id].tag] }
+
+pub fn Stack.is_open(self, id: Size) -> Bool { @elements[id].level is not none }
+
+fn Stack.level(self, id: Size) -> Size { @elements[id].level else panic("the element is open") }
+
+fn Stack.top(self) -> read Frame { @frames[@frames.size - 1] }
+
+fn Frame.last(self) -> Size { @inlines.last() else @special }
+
+pub fn Stack.current(self) -> Size { @top().last() }
+
+pub fn Stack.innermost(self, name: Str) -> Size? { try (try @by_name.get(name)).last() }
+
+// Returns the innermost element of a name, if it's in scope. `bounds` narrow that further.
+pub fn Stack.in_scope(self, name: Str, bounds: [Text] = []) -> Size? {
+  id = try @innermost(name)
+  is_hidden = bounds.any(bound => @innermost(bound) is some(other) and @level(other) > @level(id))
+  if @is_in_scope(id) and not is_hidden { id } else { none }
+}
+
+pub fn Stack.is_in_scope(self, id: Size) -> Bool {
+  @elements[id].level is some(level) and level >= @top().scope
+}
+
+// Whether a special element is open inside this one.
+pub fn Stack.holds_special(self, id: Size) -> Bool { @level(id) < @frames.size - 1 }
+
+// Returns the item that the start tag of an `li`, a `dd` or a `dt` closes.
+pub fn Stack.item_ended_by(self, name: Str) -> Size? {
+  id = @frames[@top().item_floor].special
+  if @tag(id).role == :item and (@tag(id).name() == "li") == (name == "li") { id } else { none }
+}
+
+pub fn Stack.add(edit self, take leaf: Node) { @elements[@current()].contents.nodes.push(leaf) }
+
+// Opens an element inside the current one, and returns its id.
+pub fn Stack.open(edit self, schema: Schema, tag: html.Tag) -> Size {
+  id = @elements.size
+  @elements.push(Element { tag: @document.number_of(schema, tag), level: none })
+  @by_name.get_or_insert(tag.name, []).push(id)
+  @place(id)
+  id
+}
+
+fn Stack.place(edit self, id: Size) {
+  level = @frames.size
+  if not @tag(id).role.is_special {
+    @frames[level - 1].inlines.push_back(id)
+    @elements[id].level = level - 1
+    return
+  }
+
+  scope = if @tag(id).role.bounds_scope { level } else { @top().scope }
+  item_floor = if roles.shields_items(@tag(id).name()) { level } else { @top().item_floor }
+  @frames.push(Frame { special: id, scope, item_floor })
+  @elements[id].level = level
+}
+
+// Closes the current element.
+pub fn Stack.close(edit self) {
+  id = @current()
+  if @frames[@frames.size - 1].inlines.pop_back() is none { _ = @frames.pop() }
+  contents = replace(edit @elements[id].contents, Contents {})
+  @document.attach(@elements[id].tag, contents, edit @elements[@current()].contents)
+  @elements[id].level = none
+  _ = @by_name.get_or_insert(@document.tags[@elements[id].tag].name(), []).pop()
+}
+
+pub fn Stack.finish(take self) -> Document {
+  while @current() != 0 { @close() }
+  @document.kept.push(Kept { tag: 0, contents: replace(edit @elements[0].contents, Contents {}) })
+  @document
+}

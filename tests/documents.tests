@@ -1,0 +1,111 @@
+// Examples of whole documents, and the elements that are kept in them.
+
+import tidyinline { Counts, Kind, Schema }
+import tidyinline/document_html { Tidied, UnclosedElement }
+import ./styles { schema_of }
+
+pub fn post_schema() -> Schema {
+  schema_of(["b", "i", "p", "span[id]", "span[color]", "span[font-size]"])
+}
+
+pub fn tidy(source: Str) -> Tidied { document_html.tidy(post_schema(), source) }
+
+// Checks the result, and that it's tidy.
+pub fn check(source: Str, html: Str, counts: Counts = Counts {}, undeclared: [Text] = []) {
+  expect tidy(source) == Tidied { html, counts, undeclared }
+  expect tidy(html) == Tidied { html, counts: Counts {}, undeclared }
+}
+
+pub fn check_unchanged(source: Str, undeclared: [Text] = []) {
+  check(source, source, Counts {}, undeclared)
+}
+
+test "each paragraph is tidied on its own, and is kept even if it's empty" {
+  check(
+    "<p><b>a</b><b>b</b></p>\n<p><b>c</b><i></i></p><p></p>",
+    "<p><b>ab</b></p>\n<p><b>c</b></p><p></p>",
+    Counts { empty: 1, merged: 1 },
+  )
+}
+
+test "the counts cover paragraphs with styles and without" {
+  check(
+    "<p><b><b>a</b></b><i></i></p><p><span style=color:red><span style=color:red>b</span><b></b>",
+    `<p><b>a</b></p><p><span style="color:red">b</span></p>`,
+    Counts { empty: 2, redundant: 2 },
+  )
+}
+
+test "an element of an undeclared kind is kept, and its kind is listed" {
+  check(
+    `<b><i class="icon"></i></b><b> Save <q>a</q><q><b>b</b></q></b><o:p></o:p><svg><path/></svg>`,
+    `<b><i class="icon"></i> Save <q>a</q><q><b>b</b></q></b><o:p></o:p><svg><path/></svg>`,
+    Counts { merged: 1 },
+    ["i[class]", "o:p", "q"],
+  )
+}
+
+test "one that's kept for another reason isn't listed" {
+  source = `<div class="x"><u id="u"></u><a name="n"></a><legend></legend><img alt=""></div>`
+  expect document_html.tidy(Schema([]), source)
+    == Tidied { html: source, counts: Counts {}, undeclared: [] }
+}
+
+test "no mark moves across a kept element's tags, or affects one on their other side" {
+  check_unchanged(
+    each(
+      `<a href="/g"><div><b>a</b></div><div><b>b</b></div></a>`,
+      `<span style="font-size:20px"><h1><span style="font-size:20px">x</span></h1></span>`,
+      `<span id="a"><span id="b">x</span></span>`,
+      `<b id="g" style="font-weight:normal;"><p style="margin: 0">x</p></b>`,
+      `<a name="n">1</a><a name="n">2</a>`,
+    )
+  )
+
+  schema = Schema([Kind { name: "sub", excludes: ["sup"] }, Kind { name: "sup" }])
+  expect document_html.tidy(schema, "<sub><q><sup>x").html == "<sub><q><sup>x</sup></q></sub>"
+}
+
+test "a kept element's attributes are sorted and quoted, and keep their values" {
+  check(
+    `<SPAN style='Color : red;;' id=a title='"'>x`,
+    `<span id="a" style="Color : red;;" title="&quot;">x</span>`,
+  )
+}
+
+test "a kept element counts as one character" {
+  check(
+    "<li><b><q>long words</q><i>x</i></b><i>yz</i></li>",
+    "<li><b><q>long words</q></b><i><b>x</b>yz</i></li>",
+    Counts { merged: 1, split: 1 },
+    ["q"],
+  )
+}
+
+test "a newline is written after pre just when its contents begin with one" {
+  name = each("pre", "listing")
+  check("<{name}>\n<b>a</b><b>  b</b>", "<{name}><b>a  b</b></{name}>", Counts { merged: 1 })
+  check("<{name}><b></b>\nx</{name}>", "<{name}>\n\nx</{name}>", Counts { empty: 1 })
+  check_unchanged("<{name}><b>\nx</b></{name}>")
+}
+
+test "omitted end tags are supplied" {
+  check("<p>a<p>b<hr>c<div>d", "<p>a</p><p>b</p><hr>c<div>d</div>")
+  check(
+    "<ul><li>a<ol><li>b</ol><li><p>c<li>",
+    "<ul><li>a<ol><li>b</li></ol></li><li><p>c</p></li><li></li></ul>",
+  )
+  check("<dl><dt>a<dd>b<dt>c</dl>", "<dl><dt>a</dt><dd>b</dd><dt>c</dt></dl>")
+  check("<h1>a<h2>b</h3>c", "<h1>a</h1><h2>b</h2>c")
+}
+
+test "a stray end tag means what it does in a browser" {
+  check("a</p></br></div>b", "a<p></p><br>b")
+  check("<q><div>a</q>b</div>c", "<q><div>ab</div>c</q>", undeclared: ["q"])
+  check("<li><ul>a</li>b", "<li><ul>ab</ul></li>")
+}
+
+test "an atom's tags still have to pair up" {
+  expect tidy("<p><svg><g></svg></p>") fails UnclosedElement { name: "g" }
+  check("<p><button><u>x", "<p><button><u>x</u></button></p>")
+}
