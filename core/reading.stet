@@ -10,12 +10,12 @@ import ./tree { Mark, Node }
 
 // One of these is *active* unless three identical ones have begun inside it. If another's end tag
 // closes an active element early, a browser opens it again for what follows.
-const formatting_elements: List<Text> = [
+pub const formatting_elements: List<Text> = [
   "a", "b", "big", "code", "em", "font", "i", "nobr", "s", "small", "strike", "strong", "tt", "u",
 ]
 
 // Nothing is opened again for one of these.
-const unformatted_elements: List<Text> = [
+pub const unformatted_elements: List<Text> = [
   "base", "basefont", "bgsound", "col", "frame", "hr", "iframe", "link", "meta", "noembed",
   "noframes", "param", "script", "source", "style", "template", "textarea", "title", "track",
 ]

@@ -1,7 +1,10 @@
 // Examples of whole documents, and the elements that are kept in them.
 
+import random
 import tidyinline { Counts, Kind, Schema }
 import tidyinline/document_html { Tidied, UnclosedElement }
+import tidyinline/inline_html
+import ./paragraphs
 import ./styles { schema_of }
 
 pub fn post_schema() -> Schema {
@@ -108,4 +111,58 @@ test "a stray end tag means what it does in a browser" {
 test "an atom's tags still have to pair up" {
   expect tidy("<p><svg><g></svg></p>") fails UnclosedElement { name: "g" }
   check("<p><button><u>x", "<p><button><u>x</u></button></p>")
+}
+
+test "unclosed bold carries on into the next paragraph" {
+  check("<p><b>one<p>two</b> three", "<p><b>one</b></p><p><b>two</b> three</p>")
+  check("<p><b id=x>1<p>2", `<p><b id="x">1</b></p><p><b id="x">2</b></p>`)
+  check("<marquee><b>1</marquee>2", "<marquee><b>1</b></marquee>2", undeclared: ["marquee"])
+}
+
+test "a block moves out of a mark that ends inside it, and the counts are of the tree as it's read" {
+  check("<b>1<p>2</b>3</p>", "<b>1</b><p><b>2</b>3</p>")
+  check("<b><i><p>1</b>2", "<i><p><b>1</b>2</p></i>", Counts { empty: 2 })
+  check(
+    "<a href=x>1<div>2<a href=y>3",
+    `<a href="x">1</a><div><a href="x">2</a><a href="y">3</a></div>`,
+  )
+}
+
+// Draws tag soup that has only marks and atoms.
+fn inline_soup(edit rng: random.Rng) -> Text {
+  tags =
+    "<b>|</b>|<u>|<u><u><u>|</u>|<nobr>|</nobr>|<span>|</span>|<a href=x>|<a style=color:1>|</a>"
+  pieces = "{tags}|x|x| |</br>|<!--c-->|<meta>|<col>|<svg/>|<style>s</style>".split('|').list()
+  List.filled_by(rng.below(25), _ => pieces[rng.below(pieces.size)]).join("")
+}
+
+test "inline content comes back as the inline call gives it, alone or among other blocks" (
+  seed: u32,
+) {
+  set_time_limit(120s)
+  var rng = random.new(seed), kinds = paragraphs.odd_kinds(edit rng)
+  if rng.below(2) == 0 { paragraphs.add_exclusions(edit kinds, edit rng) }
+  schema = Schema(kinds + ["nobr", "span", "style", "svg"].map(name => Kind { name }))
+
+  var source = "", expected = Tidied { html: "", counts: Counts {}, undeclared: [] }
+  for _ in 0..5 {
+    inside = match rng.below(3) {
+      0 => inline_soup(edit rng)
+      1 => paragraphs.drawn_paragraph(kinds, edit rng, paragraphs.tying_values)
+      else => paragraphs.edited_paragraph(kinds, edit rng, paragraphs.relative_values)
+    }
+
+    inline_html.Tidied { html, counts } = inline_html.tidy(schema, inside)
+    expect document_html.tidy(schema, inside) == Tidied { html, counts, undeclared: [] }
+
+    // No mark carries on out of a marquee.
+    source.add("<div><marquee id=m>{inside}</marquee></div>")
+    expected.html.add("<div><marquee id=\"m\">{html}</marquee></div>")
+    expected.counts.empty += counts.empty
+    expected.counts.redundant += counts.redundant
+    expected.counts.merged += counts.merged
+    expected.counts.split += counts.split
+  }
+
+  expect document_html.tidy(schema, source) == expected
 }

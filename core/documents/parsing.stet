@@ -4,11 +4,12 @@ import html
 import ../kinds { Schema }
 import ../markup { spelled }
 import ../sealed { Sealed, UnclosedElement }
+import ./active { Active }
 import ./document { Document }
 import ./roles { headings, role_of }
 import ./stack { Stack }
 
-type Parser { schema: read Schema, stack: Stack = Stack() }
+type Parser { schema: read Schema, stack: Stack = Stack(), active: Active = Active() }
 
 pub fn parse(schema: Schema, source: Str) -> Document fails UnclosedElement {
   var parser = Parser { schema }, atom = Sealed(), is_after_pre = false
@@ -36,17 +37,22 @@ pub fn parse(schema: Schema, source: Str) -> Document fails UnclosedElement {
 }
 
 fn Parser.text(edit self, text: Str) {
-  if not text.is_empty() { @stack.add(:text(text)) }
+  if text.is_empty() { return }
+  @resume()
+  @stack.add(:text(text))
 }
 
 fn Parser.start(edit self, tag: html.Tag) {
   if tag.name == "image" { return @start(html.Tag { name: "img", attributes: tag.attributes }) }
   @make_way(tag)
   if html.is_void(tag.name) { return @stack.add(:atom("<{spelled(tag)}>")) }
-  _ = @stack.open(@schema, tag)
+  id = @stack.open(@schema, tag)
+  role = @stack.tag(id).role
+  if role == :formatting { @active.add(id, tag.name, @stack.tag_number(id)) }
+  if role == :marquee { @active.add_marker() }
 }
 
-// Closes the elements that a start tag ends.
+// Closes the elements that a start tag ends, and opens those that go on around it.
 fn Parser.make_way(edit self, tag: html.Tag) {
   role = role_of(tag.name)
   if role == :item and @stack.item_ended_by(tag.name) is some(item) { @close(item) }
@@ -57,12 +63,51 @@ fn Parser.make_way(edit self, tag: html.Tag) {
       or (tag.name is "optgroup" | "option" and current.name() == "option") {
     @close(@stack.current())
   }
+
+  // The standard opens elements just to close them here. The inline call doesn't count such marks,
+  // so that's only done for the sake of a kept element.
+  if tag.name == "nobr" and @active.any_suspended(id => @stack.tag(id).is_kept) { @resume() }
+  if tag.name == "nobr" and (@active.last("nobr") else @stack.in_scope("nobr")) is not none {
+    @end_formatting("nobr")
+  }
+
+  if tag.name == "a" and @active.last("a") is not none { @end_formatting("a") }
+  if roles.reopens_formatting(tag.name) { @resume() }
+}
+
+fn Parser.resume(edit self) {
+  for id in @active.resume() { @stack.reopen(id) }
 }
 
 fn Parser.end(edit self, name: Str) {
   // A browser makes elements of these two, where it ignores any other stray end tag.
   if name == "br" or (name == "p" and @stack.in_scope("p") is none) { @start(html.Tag { name }) }
-  if @ended_by(name) is some(id) { @close(id) }
+  if role_of(name) == :formatting { return @end_formatting(name) }
+  id = @ended_by(name) else return
+  @close(id)
+  if role_of(name) == :marquee { @active.clear_to_marker() }
+}
+
+// The standard's adoption agency algorithm, whose limits of eight blocks and three copies these are.
+fn Parser.end_formatting(edit self, name: Str) {
+  current = @stack.current()
+  if @stack.tag(current).name() == name and not @active.has(current) { return @close(current) }
+  id = @active.last(name) else {
+    if @ended_by(name) is some(inactive) { @close(inactive) }
+    return
+  }
+
+  if @stack.is_open(id) and not @stack.is_in_scope(id) { return }
+  for _ in 0..8 {
+    if not @stack.is_open(id) or not @stack.holds_special(id) {
+      @active.remove(id)
+      return @close(id)
+    }
+
+    between = @stack.before_special(id)
+    for other in between[min(3, between.size)..] { @active.remove(other) }
+    @stack.move_into_special(id, copied: between.filter(other => @active.has(other)))
+  }
 }
 
 fn Parser.ended_by(self, name: Str) -> Size? {
@@ -76,5 +121,8 @@ fn Parser.ended_by(self, name: Str) -> Size? {
 
 // Closes an element, and those inside it.
 fn Parser.close(edit self, id: Size) {
-  while @stack.is_open(id) { @stack.close() }
+  while @stack.is_open(id) {
+    @active.suspend(@stack.current())
+    @stack.close()
+  }
 }

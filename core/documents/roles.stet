@@ -1,5 +1,7 @@
 // Sorts elements by what the HTML standard's parser does with their tags.
 
+import ../reading { formatting_elements, unformatted_elements }
+
 // - `is_block`: it's kept, whatever the schema says.
 // - `is_special`: in the standard's sense. A misnested inline end tag can't close it.
 // - `ends_paragraph`: its start tag closes an open `p`.
@@ -16,6 +18,7 @@ pub table Role | is_block: Bool | is_special: Bool | ends_paragraph: Bool | boun
   cell         | true           | true             | false                | true
   marquee      | false          | true             | false                | true
   block_atom   | false          | true             | true                 | false
+  formatting   | false          | false            | false                | false
   other        | false          | false            | false                | false
 }
 
@@ -37,6 +40,7 @@ const roles: Map<Text, Role> = by_name([
   (:cell, "caption td th"),
   (:marquee, "applet marquee"),
   (:block_atom, "hr plaintext xmp"),
+  (:formatting, formatting_elements.join(" ")),
 ])
 
 fn by_name(groups: [(Role, Text)]) -> Map<Text, Role> {
@@ -48,6 +52,13 @@ pub fn role_of(name: Str) -> Role { roles.get(name) else :other }
 // Whether an `li`, a `dd` or a `dt` inside this element leaves one that's outside it open.
 pub fn shields_items(name: Str) -> Bool {
   role_of(name).is_special and name is not "address" | "div" | "p"
+}
+
+// Whether a start tag opens the formatting elements that were closed early.
+pub fn reopens_formatting(name: Str) -> Bool {
+  (name == "legend" or not role_of(name).is_block)
+    and not unformatted_elements.has(name)
+    and name is not "frameset" | "rb" | "rp" | "rt" | "rtc"
 }
 
 // Whether a browser ignores a newline just after this element's start tag.

@@ -14,12 +14,13 @@ type Element { tag: Size, level: Size?, contents: Contents = Contents {} }
 // `item_floor` are the levels of the nearest frames that bound scope and that shield items.
 type Frame { special: Size, inlines: Deque<Size> = Deque(), scope: Size, item_floor: Size }
 
-// An element's id is its index in `elements`. The first is the document itself, which stays open.
+// An element's id is its index in `elements`, and a copy that takes its place has the same id. The
+// first is the document itself, which stays open.
 pub type Stack {
   document: Document,
   elements: List<Element>,
   frames: List<Frame>,
-  // The open elements of each name, outermost first.
+  // The open elements of each name, outermost first. A list can hold closed ones, but not last.
   by_name: Map<Text, List<Size>>,
 }
 
@@ -34,6 +35,8 @@ pub fn Stack.new() -> Stack {
 }
 
 pub fn Stack.tag(self, id: Size) -> read Tag { @document.tags[@elements[id].tag] }
+
+pub fn Stack.tag_number(self, id: Size) -> Size { @elements[id].tag }
 
 pub fn Stack.is_open(self, id: Size) -> Bool { @elements[id].level is not none }
 
@@ -73,9 +76,14 @@ pub fn Stack.add(edit self, take leaf: Node) { @elements[@current()].contents.no
 pub fn Stack.open(edit self, schema: Schema, tag: html.Tag) -> Size {
   id = @elements.size
   @elements.push(Element { tag: @document.number_of(schema, tag), level: none })
-  @by_name.get_or_insert(tag.name, []).push(id)
-  @place(id)
+  @reopen(id)
   id
+}
+
+// Opens a copy of a closed element.
+pub fn Stack.reopen(edit self, id: Size) {
+  @by_name.get_or_insert(@document.tags[@elements[id].tag].name(), []).push(id)
+  @place(id)
 }
 
 fn Stack.place(edit self, id: Size) {
@@ -93,13 +101,53 @@ fn Stack.place(edit self, id: Size) {
 }
 
 // Closes the current element.
-pub fn Stack.close(edit self) {
-  id = @current()
-  if @frames[@frames.size - 1].inlines.pop_back() is none { _ = @frames.pop() }
+pub fn Stack.close(edit self) { @forget(@end_last(@frames.size - 1)) }
+
+// Takes the last element from a frame, and gives it to its parent. Returns its id.
+fn Stack.end_last(edit self, level: Size) -> Size {
+  id = @frames[level].last()
+  if @frames[level].inlines.pop_back() is none { _ = @frames.pop() }
+  parent = @frames[min(level, @frames.size - 1)].last()
   contents = replace(edit @elements[id].contents, Contents {})
-  @document.attach(@elements[id].tag, contents, edit @elements[@current()].contents)
+  @document.attach(@elements[id].tag, contents, edit @elements[parent].contents)
+  id
+}
+
+fn Stack.forget(edit self, id: Size) {
   @elements[id].level = none
-  _ = @by_name.get_or_insert(@document.tags[@elements[id].tag].name(), []).pop()
+  edit named = @by_name.get_or_insert(@document.tags[@elements[id].tag].name(), [])
+  named.truncate((named.find_last_where(other => @elements[other].level is not none) else -1) + 1)
+}
+
+// Returns the elements between this one and the next special one, innermost first.
+pub fn Stack.before_special(self, id: Size) -> List<Size> {
+  inlines = @frames[@level(id)].inlines
+  var between = List<Size>()
+  for at in reverse 0..inlines.size {
+    if inlines[at] == id { break }
+    between.push(inlines[at])
+  }
+
+  between
+}
+
+// Ends a formatting element before the next special one, and opens a copy of it inside that, around
+// all that it holds. The elements between them end too, and those in `copied` begin again around
+// the special one. They're listed innermost first.
+pub fn Stack.move_into_special(edit self, id: Size, copied: [Size]) {
+  require @holds_special(id)
+
+  level = @level(id)
+  for other in @before_special(id) {
+    _ = @end_last(level)
+    if not copied.has(other) { @forget(other) }
+  }
+
+  _ = @end_last(level)
+  for other in reverse copied { @frames[level].inlines.push_back(other) }
+  @frames[level + 1].inlines.push_front(id)
+  @elements[id].level = level + 1
+  @elements[id].contents = replace(edit @elements[@frames[level + 1].special].contents, Contents {})
 }
 
 pub fn Stack.finish(take self) -> Document {
