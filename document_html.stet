@@ -10,6 +10,7 @@ import ./core/sealed
 import ./core/styles/styled
 import ./tidyinline { Counts, Node, Schema }
 
+pub type BadNesting = parsing.BadNesting
 pub type UnclosedElement = sealed.UnclosedElement
 
 // `undeclared` has the kinds that were kept only for being undeclared, once each, sorted as bytes.
@@ -18,7 +19,7 @@ pub data Tidied { html: Text, counts: Counts, undeclared: List<Text> }
 // Blocks, elements with an `id`, links with a `name` and elements of undeclared kinds are *kept*.
 // Each is one atom to the marks around it, and its contents are tidied on their own, as
 // `inline_html.tidy` would tidy them.
-pub fn tidy(schema: Schema, source: Str) -> Tidied fails UnclosedElement {
+pub fn tidy(schema: Schema, source: Str) -> Tidied fails BadNesting | UnclosedElement {
   var document = parse(schema, source)
   plain = tidy_contents(schema, edit document.kept, has_styles: false)
   with_styles = tidy_contents(schema, edit document.kept, has_styles: true)

@@ -7,8 +7,9 @@ import ../markup { element_name, mark_of }
 import ../tree { Mark, Node }
 import ./roles { Role, role_of }
 
-// A start tag, which is shared by all the elements that have it.
-pub data Tag { mark: Mark, role: Role, is_kept: Bool, has_style: Bool }
+// A start tag, which is shared by all the elements that have it. One that's *implied* wasn't in the
+// source, and isn't written.
+pub data Tag { mark: Mark, role: Role, is_kept: Bool, has_style: Bool = false, is_implied: Bool = false }
 
 pub fn Tag.name(self) -> Str { element_name(@mark) }
 
@@ -21,21 +22,21 @@ pub data Kept { tag: Size, contents: Contents }
 // A kept element's number is its index in `kept`. The last is the document itself, with no tags.
 pub data Document {
   tags: List<Tag> = [],
-  tag_numbers: Map<Text, Size> = Map(),
+  tag_numbers: Map<(Text, Bool), Size> = Map(),
   kept: List<Kept> = [],
   // The kinds that are kept only for being undeclared.
   undeclared: Set<Text> = Set(),
 }
 
 // Returns a start tag's index in `tags`.
-pub fn Document.number_of(edit self, schema: Schema, tag: html.Tag) -> Size {
-  number = @tag_numbers.get_or_insert(markup.spelled(tag), @tags.size)
+pub fn Document.number_of(edit self, schema: Schema, tag: html.Tag, is_implied: Bool) -> Size {
+  number = @tag_numbers.get_or_insert((markup.spelled(tag), is_implied), @tags.size)
   if number == @tags.size {
     (mark, role) = (mark_of(tag), role_of(tag.name))
     is_always_kept = role.is_block or anchors.is_target(mark)
     is_kept = is_always_kept or not schema.knows(mark)
     if is_kept and not is_always_kept { @undeclared.add(mark.kind) }
-    @tags.push(Tag { mark, role, is_kept, has_style: tag.get("style") is not none })
+    @tags.push(Tag { mark, role, is_kept, has_style: tag.get("style") is not none, is_implied })
   }
 
   number

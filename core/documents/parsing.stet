@@ -5,13 +5,22 @@ import ../kinds { Schema }
 import ../markup { spelled }
 import ../sealed { Sealed, UnclosedElement }
 import ./active { Active }
-import ./document { Document }
-import ./roles { headings, role_of }
+import ./document { Document, Tag }
+import ./roles { headings, role_of, white_space }
 import ./stack { Stack }
+
+part tables
+
+// A browser would move something out of this table, or would ignore this block's start tag.
+pub data BadNesting { name: Text }
+
+pub BadNesting is Shown {
+  fn text(self) -> Text { "a browser wouldn't nest the element '{@name}' as it's written" }
+}
 
 type Parser { schema: read Schema, stack: Stack = Stack(), active: Active = Active() }
 
-pub fn parse(schema: Schema, source: Str) -> Document fails UnclosedElement {
+pub fn parse(schema: Schema, source: Str) -> Document fails BadNesting | UnclosedElement {
   var parser = Parser { schema }, atom = Sealed(), is_after_pre = false
   for token in html.tokenizer(source) {
     skips_newline = replace(edit is_after_pre, false)
@@ -36,9 +45,16 @@ pub fn parse(schema: Schema, source: Str) -> Document fails UnclosedElement {
   parser.stack.finish()
 }
 
+fn Parser.current(self) -> read Tag { @stack.tag(@stack.current()) }
+
 fn Parser.text(edit self, text: Str) {
   if text.is_empty() { return }
-  @resume()
+  if not @is_between_cells() {
+    @resume()
+  } else if text.skip(0, white_space) < text.size {
+    fail BadNesting { name: "table" }
+  }
+
   @stack.add(:text(text))
 }
 
@@ -49,16 +65,20 @@ fn Parser.start(edit self, tag: html.Tag) {
   id = @stack.open(@schema, tag)
   role = @stack.tag(id).role
   if role == :formatting { @active.add(id, tag.name, @stack.tag_number(id)) }
-  if role == :marquee { @active.add_marker() }
+  if role is :cell | :marquee { @active.add_marker() }
 }
 
 // Closes the elements that a start tag ends, and opens those that go on around it.
 fn Parser.make_way(edit self, tag: html.Tag) {
+  if roles.is_table_part(tag.name) and @make_way_for_part(tag.name) { return }
+  if tag.name == "table" and @is_between_cells() { @end("table") }
+  if @is_between_cells() { return @make_way_between_cells(tag) }
+
   role = role_of(tag.name)
   if role == :item and @stack.item_ended_by(tag.name) is some(item) { @close(item) }
   if role.ends_paragraph and @stack.in_scope("p") is some(paragraph) { @close(paragraph) }
 
-  current = @stack.tag(@stack.current())
+  current = @current()
   if (role == :heading and current.role == :heading)
       or (tag.name is "optgroup" | "option" and current.name() == "option") {
     @close(@stack.current())
@@ -80,6 +100,8 @@ fn Parser.resume(edit self) {
 }
 
 fn Parser.end(edit self, name: Str) {
+  if name is not "col" | "colgroup" | "template" { @end_column_group() }
+
   // A browser makes elements of these two, where it ignores any other stray end tag.
   if name == "br" or (name == "p" and @stack.in_scope("p") is none) { @start(html.Tag { name }) }
   if role_of(name) == :formatting { return @end_formatting(name) }
@@ -113,6 +135,7 @@ fn Parser.end_formatting(edit self, name: Str) {
 fn Parser.ended_by(self, name: Str) -> Size? {
   role = role_of(name)
   if role == :heading { return headings.filter_map(heading => @stack.in_scope(heading)).max() }
+  if role is :table | :table_part | :cell { return @in_table(name) }
   if name == "li" { return @stack.in_scope(name, bounds: ["ol", "ul"]) }
   if role.is_special or role == :dialog { return @stack.in_scope(name) }
   id = try @stack.innermost(name)
@@ -122,7 +145,12 @@ fn Parser.ended_by(self, name: Str) -> Size? {
 // Closes an element, and those inside it.
 fn Parser.close(edit self, id: Size) {
   while @stack.is_open(id) {
+    if @current().role == :cell { @active.clear_to_marker() }
     @active.suspend(@stack.current())
     @stack.close()
   }
+}
+
+fn Parser.close_inside(edit self, id: Size) {
+  while @stack.current() != id { @close(@stack.current()) }
 }

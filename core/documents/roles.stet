@@ -22,6 +22,8 @@ pub table Role | is_block: Bool | is_special: Bool | ends_paragraph: Bool | boun
   other        | false          | false            | false                | false
 }
 
+pub const white_space = ascii_set(" \t\n\r\u{c}")
+
 pub const headings: List<Text> = ["h1", "h2", "h3", "h4", "h5", "h6"]
 
 const flow_blocks =
@@ -48,6 +50,8 @@ fn by_name(groups: [(Role, Text)]) -> Map<Text, Role> {
 }
 
 pub fn role_of(name: Str) -> Role { roles.get(name) else :other }
+
+pub fn is_table_part(name: Str) -> Bool { name == "col" or role_of(name) is :table_part | :cell }
 
 // Whether an `li`, a `dd` or a `dt` inside this element leaves one that's outside it open.
 pub fn shields_items(name: Str) -> Bool {

@@ -25,7 +25,7 @@ pub type Stack {
 }
 
 pub fn Stack.new() -> Stack {
-  root = Tag { mark: Mark { kind: "" }, role: :page, is_kept: true, has_style: false }
+  root = Tag { mark: Mark { kind: "" }, role: :page, is_kept: true }
   Stack {
     document: Document { tags: [root] },
     elements: [Element { tag: 0, level: 0 }],
@@ -64,6 +64,9 @@ pub fn Stack.is_in_scope(self, id: Size) -> Bool {
 // Whether a special element is open inside this one.
 pub fn Stack.holds_special(self, id: Size) -> Bool { @level(id) < @frames.size - 1 }
 
+// Returns the outermost of those.
+pub fn Stack.special_inside(self, id: Size) -> Size? { @frames.get(@level(id) + 1)?.special }
+
 // Returns the item that the start tag of an `li`, a `dd` or a `dt` closes.
 pub fn Stack.item_ended_by(self, name: Str) -> Size? {
   id = @frames[@top().item_floor].special
@@ -73,9 +76,9 @@ pub fn Stack.item_ended_by(self, name: Str) -> Size? {
 pub fn Stack.add(edit self, take leaf: Node) { @elements[@current()].contents.nodes.push(leaf) }
 
 // Opens an element inside the current one, and returns its id.
-pub fn Stack.open(edit self, schema: Schema, tag: html.Tag) -> Size {
+pub fn Stack.open(edit self, schema: Schema, tag: html.Tag, is_implied: Bool = false) -> Size {
   id = @elements.size
-  @elements.push(Element { tag: @document.number_of(schema, tag), level: none })
+  @elements.push(Element { tag: @document.number_of(schema, tag, is_implied), level: none })
   @reopen(id)
   id
 }

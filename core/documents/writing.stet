@@ -2,16 +2,16 @@
 
 import ../markup { element_name, escaped }
 import ../tree { Node }
-import ./document { Document }
+import ./document { Document, Tag }
 import ./roles
 
 pub fn write(document: Document) -> Text {
   var output = "", rest: [Node] = document.kept[document.kept.size - 1].contents.nodes
-  var open = List<(Str, [Node])>()  // Each open element's name, and the nodes that follow it.
+  var open = List<(Str?, [Node])>()  // Each open element's end tag, and the nodes that follow it.
   loop {
     [node, ..] = rest else {
-      (name, following) = open.pop() else return output
-      output.add("</{name}>")
+      (end_tag, following) = open.pop() else return output
+      if end_tag is some(name) { output.add("</{name}>") }
       rest = following
       continue
     }
@@ -21,8 +21,8 @@ pub fn write(document: Document) -> Text {
       :text(text) => output.add(escaped(text))
       :atom(_) if document.kept_at(node) is some(kept) => {
         tag = document.tags[kept.tag]
-        output.add("<{tag.mark.value}>")
-        open.push((tag.name(), rest))
+        if not tag.is_implied { output.add("<{tag.mark.value}>") }
+        open.push((if needs_end_tag(document, tag, rest) { tag.name() } else { none }, rest))
         rest = kept.contents.nodes
         if roles.skips_newline(tag.name()) and begins_with_newline(rest) { output.add("\n") }
       }
@@ -34,6 +34,14 @@ pub fn write(document: Document) -> Text {
       }
     }
   }
+}
+
+// Without its end tag, an implied row would take in the next row's cells.
+fn needs_end_tag(document: Document, tag: Tag, following: [Node]) -> Bool {
+  if not tag.is_implied { return true }
+  [node, ..] = following else return false
+  next = document.tags[document.kept_at(node)?.tag else return true]
+  next == tag or not roles.is_table_part(next.name())
 }
 
 fn begins_with_newline(nodes: [Node]) -> Bool {
