@@ -61,3 +61,5 @@ pub fn Document.kept_at(self, node: Node) -> read Kept? {
   :atom(text) = node else return none
   @kept[try text.to_int()]
 }
+
+pub fn Document.has_head(self) -> Bool { @tags.any(tag => tag.name() == "head") }

@@ -4,12 +4,13 @@ import html
 import ../kinds { Schema }
 import ../markup { spelled }
 import ../sealed { Sealed, UnclosedElement }
+import ../tree { Node }
 import ./active { Active }
 import ./document { Document, Tag }
 import ./roles { headings, role_of, white_space }
-import ./stack { Stack }
+import ./stack { Stack, root }
 
-part tables
+part pages, tables
 
 // A browser would move something out of this table, or would ignore this block's start tag.
 pub data BadNesting { name: Text }
@@ -18,15 +19,21 @@ pub BadNesting is Shown {
   fn text(self) -> Text { "a browser wouldn't nest the element '{@name}' as it's written" }
 }
 
-type Parser { schema: read Schema, stack: Stack = Stack(), active: Active = Active() }
+type Parser { schema: read Schema, stack: Stack = Stack(), active: Active = Active(), page: Page = Page {} }
 
 pub fn parse(schema: Schema, source: Str) -> Document fails BadNesting | UnclosedElement {
-  var parser = Parser { schema }, atom = Sealed(), is_after_pre = false
-  for token in html.tokenizer(source) {
-    skips_newline = replace(edit is_after_pre, false)
+  var parser = Parser { schema }, atom = Sealed(), tokens = html.tokenizer(source)
+  var is_after_pre = false
+  loop {
+    start = tokens.position
+    token = tokens.next() else break
+    written = source[start..tokens.position]
+
+    // The tokenizer drops a NUL, but a browser takes that to be what follows the tag.
+    skips_newline = replace(edit is_after_pre, false) and not written.starts_with("\u{0}")
     if atom.is_open() or (token is :start(first) and sealed.is_sealed(first.name)) {
       if not atom.is_open() and token is :start(tag) { parser.make_way(tag) }
-      if atom.add(token) is some(whole) { parser.stack.add(:atom(whole)) }
+      if atom.add(token) is some(whole) { parser.add_atom(whole) }
       continue
     }
 
@@ -37,31 +44,33 @@ pub fn parse(schema: Schema, source: Str) -> Document fails BadNesting | Unclose
       }
       :end(name) => parser.end(name)
       :text(text) => parser.text(if skips_newline { text.trim_prefix("\n") } else { text })
-      :comment(text) => parser.stack.add(:atom("<!--{text}-->"))
+      :comment(text) => parser.comment(text, written)
     }
   }
 
-  if atom.is_open() { parser.stack.add(:atom(atom.finish())) }
-  parser.stack.finish()
+  if atom.is_open() { parser.add_atom(atom.finish()) }
+  parser.finish()
 }
 
 fn Parser.current(self) -> read Tag { @stack.tag(@stack.current()) }
 
-fn Parser.text(edit self, text: Str) {
+fn Parser.text(edit self, whole: Str) {
+  text = @text_for_body(whole)
   if text.is_empty() { return }
-  if not @is_between_cells() {
-    @resume()
-  } else if text.skip(0, white_space) < text.size {
-    fail BadNesting { name: "table" }
+  if text.skip(0, white_space) < text.size {
+    if @is_between_cells() { fail BadNesting { name: "table" } }
+    @enter_body()
   }
 
+  if not @is_between_cells() { @resume() }
   @stack.add(:text(text))
 }
 
 fn Parser.start(edit self, tag: html.Tag) {
   if tag.name == "image" { return @start(html.Tag { name: "img", attributes: tag.attributes }) }
+  if role_of(tag.name) == :page { return @start_page_part(tag) }
   @make_way(tag)
-  if html.is_void(tag.name) { return @stack.add(:atom("<{spelled(tag)}>")) }
+  if html.is_void(tag.name) { return @add_atom("<{spelled(tag)}>") }
   id = @stack.open(@schema, tag)
   role = @stack.tag(id).role
   if role == :formatting { @active.add(id, tag.name, @stack.tag_number(id)) }
@@ -70,6 +79,8 @@ fn Parser.start(edit self, tag: html.Tag) {
 
 // Closes the elements that a start tag ends, and opens those that go on around it.
 fn Parser.make_way(edit self, tag: html.Tag) {
+  if @is_for_head(tag.name) { return @page.reach(:in_head) }
+  @enter_body()
   if roles.is_table_part(tag.name) and @make_way_for_part(tag.name) { return }
   if tag.name == "table" and @is_between_cells() { @end("table") }
   if @is_between_cells() { return @make_way_between_cells(tag) }
@@ -101,6 +112,8 @@ fn Parser.resume(edit self) {
 
 fn Parser.end(edit self, name: Str) {
   if name is not "col" | "colgroup" | "template" { @end_column_group() }
+  if role_of(name) == :page { return @end_page_part(name) }
+  if @page.stage != :in_body and name != "br" { return @page.reach(:before_html) }
 
   // A browser makes elements of these two, where it ignores any other stray end tag.
   if name == "br" or (name == "p" and @stack.in_scope("p") is none) { @start(html.Tag { name }) }

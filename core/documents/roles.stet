@@ -53,6 +53,11 @@ pub fn role_of(name: Str) -> Role { roles.get(name) else :other }
 
 pub fn is_table_part(name: Str) -> Bool { name == "col" or role_of(name) is :table_part | :cell }
 
+// Whether an element goes in the head if the body hasn't begun.
+pub fn is_metadata(name: Str) -> Bool {
+  name is "base" | "basefont" | "bgsound" | "link" | "meta" | "noframes" | "script" | "style" | "template" | "title"
+}
+
 // Whether an `li`, a `dd` or a `dt` inside this element leaves one that's outside it open.
 pub fn shields_items(name: Str) -> Bool {
   role_of(name).is_special and name is not "address" | "div" | "p"

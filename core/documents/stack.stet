@@ -7,6 +7,9 @@ import ../tree { Mark, Node }
 import ./document { Contents, Document, Kept, Tag }
 import ./roles
 
+// The id of the document itself, which stays open.
+pub const root = 0
+
 // `level` is the index of its frame, or none once it's closed.
 type Element { tag: Size, level: Size?, contents: Contents = Contents {} }
 
@@ -14,8 +17,7 @@ type Element { tag: Size, level: Size?, contents: Contents = Contents {} }
 // `item_floor` are the levels of the nearest frames that bound scope and that shield items.
 type Frame { special: Size, inlines: Deque<Size> = Deque(), scope: Size, item_floor: Size }
 
-// An element's id is its index in `elements`, and a copy that takes its place has the same id. The
-// first is the document itself, which stays open.
+// An element's id is its index in `elements`, and a copy that takes its place has the same id.
 pub type Stack {
   document: Document,
   elements: List<Element>,
@@ -25,11 +27,11 @@ pub type Stack {
 }
 
 pub fn Stack.new() -> Stack {
-  root = Tag { mark: Mark { kind: "" }, role: :page, is_kept: true }
+  no_tag = Tag { mark: Mark { kind: "" }, role: :page, is_kept: true }
   Stack {
-    document: Document { tags: [root] },
+    document: Document { tags: [no_tag] },
     elements: [Element { tag: 0, level: 0 }],
-    frames: [Frame { special: 0, scope: 0, item_floor: 0 }],
+    frames: [Frame { special: root, scope: 0, item_floor: 0 }],
     by_name: Map(),
   }
 }
@@ -74,6 +76,11 @@ pub fn Stack.item_ended_by(self, name: Str) -> Size? {
 }
 
 pub fn Stack.add(edit self, take leaf: Node) { @elements[@current()].contents.nodes.push(leaf) }
+
+// The last element to be closed has to be a kept one.
+pub fn Stack.add_to_last_closed(edit self, take leaf: Node) {
+  @document.kept[@document.kept.size - 1].contents.nodes.push(leaf)
+}
 
 // Opens an element inside the current one, and returns its id.
 pub fn Stack.open(edit self, schema: Schema, tag: html.Tag, is_implied: Bool = false) -> Size {
@@ -154,7 +161,8 @@ pub fn Stack.move_into_special(edit self, id: Size, copied: [Size]) {
 }
 
 pub fn Stack.finish(take self) -> Document {
-  while @current() != 0 { @close() }
-  @document.kept.push(Kept { tag: 0, contents: replace(edit @elements[0].contents, Contents {}) })
+  require @current() == root
+
+  @document.kept.push(Kept { tag: 0, contents: replace(edit @elements[root].contents, Contents {}) })
   @document
 }

@@ -1,5 +1,6 @@
 // Writes a document as HTML.
 
+import html
 import ../markup { element_name, escaped }
 import ../tree { Node }
 import ./document { Document, Tag }
@@ -25,6 +26,11 @@ pub fn write(document: Document) -> Text {
         open.push((if needs_end_tag(document, tag, rest) { tag.name() } else { none }, rest))
         rest = kept.contents.nodes
         if roles.skips_newline(tag.name()) and begins_with_newline(rest) { output.add("\n") }
+
+        // This stray end tag begins the body, so that a browser doesn't move that into the head.
+        if tag.is_implied and tag.role == :page and begins_with_metadata(rest) and document.has_head() {
+          output.add("</body>")
+        }
       }
       :atom(markup) => output.add(markup)
       :wrapper(mark, children) => {
@@ -38,7 +44,7 @@ pub fn write(document: Document) -> Text {
 
 // Without its end tag, an implied row would take in the next row's cells.
 fn needs_end_tag(document: Document, tag: Tag, following: [Node]) -> Bool {
-  if not tag.is_implied { return true }
+  if not tag.is_implied or tag.role == :page { return not tag.is_implied }
   [node, ..] = following else return false
   next = document.tags[document.kept_at(node)?.tag else return true]
   next == tag or not roles.is_table_part(next.name())
@@ -46,4 +52,14 @@ fn needs_end_tag(document: Document, tag: Tag, following: [Node]) -> Bool {
 
 fn begins_with_newline(nodes: [Node]) -> Bool {
   nodes.first() is some(:text(text)) and text.starts_with("\n")
+}
+
+fn begins_with_metadata(nodes: [Node]) -> Bool {
+  first = nodes.first_where(node => match node {
+    :text(text) => text.skip(0, roles.white_space) < text.size
+    :atom(markup) => not markup.starts_with("<!")
+    :wrapper(_, _) => true
+  })
+
+  first is some(:atom(markup)) and html.tokenizer(markup).first() is some(:start(tag)) and roles.is_metadata(tag.name)
 }

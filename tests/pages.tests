@@ -1,0 +1,73 @@
+// Doctypes, heads and bodies.
+
+import tidyinline { Counts }
+import tidyinline/document_html { BadNesting }
+import ./documents { check, check_unchanged, tidy }
+
+test "a fragment stays a fragment, with its doctype" {
+  check(
+    "<!DOCTYPE html>\n<UL class=x><li><b>a</b><li>b</ul><table><tr><td><b>1<td><td>2</table>",
+    "<!DOCTYPE html>\n<ul class=\"x\"><li><b>a</b></li><li>b</li></ul>"
+      + "<table><tr><td><b>1</b></td><td></td><td>2</td></tr></table>",
+  )
+}
+
+test "a doctype comes back as written, if only white space or comments come before it" {
+  before = each("", " \n", "<!--c--> ", "<!--DOCTYPE html-->")
+  check_unchanged("{before}<!docType HTML  PUBLIC '-//W3C//DTD &amp;'\r\n><p>x</p>")
+  check("\u{feff}</><!doctype html>", "<!doctype html>")
+}
+
+test "any other becomes a comment" {
+  before = each("x", "<meta>", "<!doctype a>", "<p></p>")
+  check("{before}<!doctype html>", "{before}<!--doctype html-->")
+  check("</b><!doctype html>", "<!--doctype html-->")
+}
+
+test "white space and comments stay where they are, even outside the body" {
+  check_unchanged(
+    "<!DOCTYPE html>\n<html lang=\"en\">\n<head>\n<title>a &amp; b</title>\n<noscript><img></noscript>"
+      + "</head>\n<!--1--><body>\n<p>x</p>\n</body>\n<!--2--></html>\n<!--3-->"
+  )
+
+  check_unchanged(each("<body>x</body>\n", "<html>x</html>\n", "<title>t</title> <body></body>"))
+}
+
+test "their omitted end tags are supplied" {
+  check("<html><head><meta><body>x", "<html><head><meta></head><body>x</body></html>")
+  check("<head><meta>\n x", "<head><meta>\n </head>x")
+  check("<html><body>x</html>\n", "<html><body>x</body></html>\n")
+}
+
+test "an end tag with no start tag isn't written" {
+  check("</p></head><b>1</body><!--c--></html>2", "<b>1<!--c-->2</b>")
+}
+
+test "what a browser adds to the head or the body after its end tag goes inside it" {
+  check("<head></head>\n<style></style><body>", "<head><style></style></head>\n<body></body>")
+  check(
+    "<html><body>1</body>\n<!--c--></html> <p>2",
+    "<html><body>1\n <p>2</p></body><!--c--></html>",
+  )
+}
+
+test "so does white space that it adds to an element that's still open" {
+  check("<body><pre>x</body>\n<!--c-->", "<body><pre>x\n</pre></body><!--c-->")
+}
+
+test "dropping an empty mark doesn't move what follows it into the head" {
+  check("<head></head><b></b> <style></style>", "<head></head></body> <style></style>", Counts {
+    empty: 1,
+  })
+}
+
+test "a start tag that comes too late is refused" {
+  expect tidy(each("x<html>", "<html><html>", "<meta><html>")) fails BadNesting { name: "html" }
+  expect tidy(each("x<head>", "<head></head><head>", "<meta><head>")) fails BadNesting {
+    name: "head",
+  }
+
+  expect tidy(
+    each("x<body>", "<body></body><body>", "<head><b></b></head><body>")
+  ) fails BadNesting { name: "body" }
+}
