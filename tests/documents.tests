@@ -2,7 +2,7 @@
 
 import random
 import tidyinline { Counts, Kind, Schema }
-import tidyinline/document_html { Tidied, UnclosedElement }
+import tidyinline/document_html { BadNesting, Tidied, UnclosedElement }
 import tidyinline/inline_html
 import ./paragraphs
 import ./styles { schema_of }
@@ -126,6 +126,21 @@ test "a block moves out of a mark that ends inside it, and the counts are of the
     "<a href=x>1<div>2<a href=y>3",
     `<a href="x">1</a><div><a href="x">2</a><a href="y">3</a></div>`,
   )
+}
+
+test "a form's end tag leaves a block or a mark inside it open" {
+  check("<form><p>1</form>2", "<form><p>1</p></form>2")
+  check("<form><div>1</form>2</div>3", "<form><div>12</div></form>3")
+  check("<form><b>1</form>2<p>3</b>4", "<form><b>12</b></form><p><b>3</b>4</p>")
+}
+
+test "a form between cells is empty" {
+  check("<table><form><td>1</td></form></table>", "<table><form></form><td>1</td></table>")
+}
+
+test "a form is refused until the last has had its end tag" {
+  expect tidy(each("<form><form>", "<div><form></div><form>")) fails BadNesting { name: "form" }
+  check_unchanged("<form></form><form></form>")
 }
 
 // Draws tag soup that has only marks and atoms.

@@ -19,7 +19,10 @@ pub BadNesting is Shown {
   fn text(self) -> Text { "a browser wouldn't nest the element '{@name}' as it's written" }
 }
 
-type Parser { schema: read Schema, stack: Stack = Stack(), active: Active = Active(), page: Page = Page {} }
+type Parser { schema: read Schema, stack: Stack = Stack(), active: Active = Active(), page: Page = Page {},
+  // The last form, even if it's closed, until there's an end tag for it.
+  form: Size? = none,
+}
 
 pub fn parse(schema: Schema, source: Str) -> Document fails BadNesting | UnclosedElement {
   var parser = Parser { schema }, atom = Sealed(), tokens = html.tokenizer(source)
@@ -71,15 +74,19 @@ fn Parser.start(edit self, tag: html.Tag) {
   if role_of(tag.name) == :page { return @start_page_part(tag) }
   @make_way(tag)
   if html.is_void(tag.name) { return @add_atom("<{spelled(tag)}>") }
+  is_between_cells = @is_between_cells()
   id = @stack.open(@schema, tag)
   role = @stack.tag(id).role
   if role == :formatting { @active.add(id, tag.name, @stack.tag_number(id)) }
   if role is :cell | :marquee { @active.add_marker() }
+  if tag.name == "form" { @form = id }
+  if tag.name == "form" and is_between_cells { @close(id) }
 }
 
 // Closes the elements that a start tag ends, and opens those that go on around it.
 fn Parser.make_way(edit self, tag: html.Tag) {
   if @is_for_head(tag.name) { return @page.reach(:in_head) }
+  if tag.name == "form" and @form is not none { fail BadNesting { name: "form" } }
   @enter_body()
   if roles.is_table_part(tag.name) and @make_way_for_part(tag.name) { return }
   if tag.name == "table" and @is_between_cells() { @end("table") }
@@ -118,9 +125,18 @@ fn Parser.end(edit self, name: Str) {
   // A browser makes elements of these two, where it ignores any other stray end tag.
   if name == "br" or (name == "p" and @stack.in_scope("p") is none) { @start(html.Tag { name }) }
   if role_of(name) == :formatting { return @end_formatting(name) }
+  if name == "form" { return @end_form() }
   id = @ended_by(name) else return
   @close(id)
   if role_of(name) == :marquee { @active.clear_to_marker() }
+}
+
+// Unlike other end tags, this leaves most of what's inside the element open.
+fn Parser.end_form(edit self) {
+  form = @form.take() else return
+  if not @stack.is_in_scope(form) { return }
+  while roles.has_implied_end(@current().name()) { @close(@stack.current()) }
+  @stack.remove(form)
 }
 
 // The standard's adoption agency algorithm, whose limits of eight blocks and three copies these are.

@@ -58,6 +58,10 @@ pub fn is_metadata(name: Str) -> Bool {
   name is "base" | "basefont" | "bgsound" | "link" | "meta" | "noframes" | "script" | "style" | "template" | "title"
 }
 
+pub fn has_implied_end(name: Str) -> Bool {
+  name is "dd" | "dt" | "li" | "optgroup" | "option" | "p" | "rb" | "rp" | "rt" | "rtc"
+}
+
 // Whether an `li`, a `dd` or a `dt` inside this element leaves one that's outside it open.
 pub fn shields_items(name: Str) -> Bool {
   role_of(name).is_special and name is not "address" | "div" | "p"

@@ -10,8 +10,9 @@ import ./roles
 // The id of the document itself, which stays open.
 pub const root = 0
 
-// `level` is the index of its frame, or none once it's closed.
-type Element { tag: Size, level: Size?, contents: Contents = Contents {} }
+// `level` is the index of its frame, or none once it's closed. One that's *removed* is out of the
+// standard's stack, and is only here to hold what was open inside it.
+type Element { tag: Size, level: Size?, is_removed: Bool = false, contents: Contents = Contents {} }
 
 // A special element, and the others that are open inside it up to the next special one. `scope` and
 // `item_floor` are the levels of the nearest frames that bound scope and that shield items.
@@ -98,7 +99,7 @@ pub fn Stack.reopen(edit self, id: Size) {
 
 fn Stack.place(edit self, id: Size) {
   level = @frames.size
-  if not @tag(id).role.is_special {
+  if not @tag(id).role.is_special or @elements[id].is_removed {
     @frames[level - 1].inlines.push_back(id)
     @elements[id].level = level - 1
     return
@@ -111,7 +112,25 @@ fn Stack.place(edit self, id: Size) {
 }
 
 // Closes the current element.
-pub fn Stack.close(edit self) { @forget(@end_last(@frames.size - 1)) }
+pub fn Stack.close(edit self) {
+  @forget(@end_last(@frames.size - 1))
+  @end_removed(@frames.size - 1)
+}
+
+// Takes a special element out, and leaves those inside it open. It ends when they do.
+pub fn Stack.remove(edit self, id: Size) {
+  @elements[id].is_removed = true
+  for frame in @frames.split_off(@level(id)) {
+    @place(frame.special)
+    for inline in frame.inlines { @place(inline) }
+  }
+
+  @end_removed(@frames.size - 1)
+}
+
+fn Stack.end_removed(edit self, level: Size) {
+  while @elements[@frames[level].last()].is_removed { @forget(@end_last(level)) }
+}
 
 // Takes the last element from a frame, and gives it to its parent. Returns its id.
 fn Stack.end_last(edit self, level: Size) -> Size {
@@ -135,7 +154,7 @@ pub fn Stack.before_special(self, id: Size) -> List<Size> {
   var between = List<Size>()
   for at in reverse 0..inlines.size {
     if inlines[at] == id { break }
-    between.push(inlines[at])
+    if not @elements[inlines[at]].is_removed { between.push(inlines[at]) }
   }
 
   between
@@ -148,12 +167,13 @@ pub fn Stack.move_into_special(edit self, id: Size, copied: [Size]) {
   require @holds_special(id)
 
   level = @level(id)
-  for other in @before_special(id) {
-    _ = @end_last(level)
+  while @frames[level].last() != id {
+    other = @end_last(level)
     if not copied.has(other) { @forget(other) }
   }
 
   _ = @end_last(level)
+  @end_removed(level)
   for other in reverse copied { @frames[level].inlines.push_back(other) }
   @frames[level + 1].inlines.push_front(id)
   @elements[id].level = level + 1

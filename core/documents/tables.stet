@@ -41,7 +41,7 @@ fn serves_as(name: Str, wanted: Str) -> Bool {
 // Takes a start tag that comes between cells, and isn't a part's.
 fn Parser.make_way_between_cells(edit self, tag: html.Tag) fails BadNesting {
   is_hidden_input = tag.name == "input" and (tag.get("type") else "").equals_no_case_ascii("hidden")
-  if not is_hidden_input and tag.name is not "script" | "style" | "template" {
+  if not is_hidden_input and tag.name is not "form" | "script" | "style" | "template" {
     fail BadNesting { name: "table" }
   }
 
