@@ -4,7 +4,7 @@
 pub module
 
 import ./core/documents/document { Kept }
-import ./core/documents/parsing { parse }
+import ./core/documents/parsing { check_nesting, parse }
 import ./core/documents/writing { write }
 import ./core/sealed
 import ./core/styles/styled
@@ -20,6 +20,14 @@ pub data Tidied { html: Text, counts: Counts, undeclared: List<Text> }
 // Each is one atom to the marks around it, and its contents are tidied on their own, as
 // `inline_html.tidy` would tidy them.
 pub fn tidy(schema: Schema, source: Str) -> Tidied fails BadNesting | UnclosedElement {
+  tidied = rewrite(schema, source)
+
+  // Misnested tags can make a tree that reads back as another, such as a heading in a heading.
+  check_nesting(schema, tidied.html)
+  tidied
+}
+
+fn rewrite(schema: Schema, source: Str) -> Tidied {
   var document = parse(schema, source)
   plain = tidy_contents(schema, edit document.kept, has_styles: false)
   with_styles = tidy_contents(schema, edit document.kept, has_styles: true)

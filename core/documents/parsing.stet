@@ -12,7 +12,8 @@ import ./stack { Stack, root }
 
 part pages, tables
 
-// A browser would move something out of this table, or would ignore this block's start tag.
+// A browser would move something out of this table, or would ignore this block's start tag. Or else
+// misnested tags have left this element where no HTML could put it.
 pub data BadNesting { name: Text }
 
 pub BadNesting is Shown {
@@ -22,9 +23,22 @@ pub BadNesting is Shown {
 type Parser { schema: read Schema, stack: Stack = Stack(), active: Active = Active(), page: Page = Page {},
   // The last form, even if it's closed, until there's an end tag for it.
   form: Size? = none,
+  // The name of the first start tag that ended another element.
+  first_to_end_another: Text? = none,
 }
 
 pub fn parse(schema: Schema, source: Str) -> Document fails BadNesting | UnclosedElement {
+  read_tokens(schema, source).finish()
+}
+
+// Takes HTML whose tags pair up, and fails unless a browser would nest them just as they're written.
+pub fn check_nesting(schema: Schema, source: Str) fails BadNesting | UnclosedElement {
+  if read_tokens(schema, source).first_to_end_another is some(name) { fail BadNesting { name } }
+}
+
+fn read_tokens(schema: Schema, source: Str) -> Parser {
+  from schema
+
   var parser = Parser { schema }, atom = Sealed(), tokens = html.tokenizer(source)
   var is_after_pre = false
   loop {
@@ -52,7 +66,7 @@ pub fn parse(schema: Schema, source: Str) -> Document fails BadNesting | Unclose
   }
 
   if atom.is_open() { parser.add_atom(atom.finish()) }
-  parser.finish()
+  parser
 }
 
 fn Parser.current(self) -> read Tag { @stack.tag(@stack.current()) }
@@ -85,6 +99,12 @@ fn Parser.start(edit self, tag: html.Tag) {
 
 // Closes the elements that a start tag ends, and opens those that go on around it.
 fn Parser.make_way(edit self, tag: html.Tag) {
+  ended = @stack.ended
+  @make_way_in_page(tag)
+  if @stack.ended > ended and @first_to_end_another is none { @first_to_end_another = tag.name }
+}
+
+fn Parser.make_way_in_page(edit self, tag: html.Tag) {
   if @is_for_head(tag.name) { return @page.reach(:in_head) }
   if tag.name == "form" and @form is not none { fail BadNesting { name: "form" } }
   @enter_body()

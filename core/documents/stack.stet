@@ -25,6 +25,8 @@ pub type Stack {
   frames: List<Frame>,
   // The open elements of each name, outermost first. A list can hold closed ones, but not last.
   by_name: Map<Text, List<Size>>,
+  // How many elements have ended, apart from implied ones.
+  pub readonly ended: Size = 0,
 }
 
 pub fn Stack.new() -> Stack {
@@ -139,6 +141,7 @@ fn Stack.end_last(edit self, level: Size) -> Size {
   parent = @frames[min(level, @frames.size - 1)].last()
   contents = replace(edit @elements[id].contents, Contents {})
   @document.attach(@elements[id].tag, contents, edit @elements[parent].contents)
+  if not @tag(id).is_implied { @ended += 1 }
   id
 }
 
