@@ -133,8 +133,8 @@
   since a browser skips that once an empty mark before it is dropped.
 - A tag inside an atom isn't checked against rule 11 unless it reaches outside. If it would end an
   element around the atom, the call fails with `UnclosedElement`, naming the atom. A fallback such
-  as `<p><video><p>…</p></video></p>` is let through, if the outer `p` has its end tag, and only
-  elements that a browser reopens are between the two.
+  as `<p><video><p>…</p></video></p>` is let through, if the rest of the outer `p` has tags
+  that pair up, and only elements that a browser reopens are between the two.
 - `col` and `frame` are atoms even where a browser ignores them, and `frameset` is read as an
   unknown element is.
 - Despite rule 12, a document follows the standard where the inline call doesn't: for `marquee`,

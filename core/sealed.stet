@@ -38,6 +38,8 @@ pub fn Sealed.new() -> Sealed { Sealed { source: "", open: [] } }
 
 pub fn Sealed.is_open(self) -> Bool { not @open.is_empty() }
 
+pub fn Sealed.depth(self) -> Size { @open.size }
+
 // Adds the element's next token. After its last, returns all its HTML, and is ready for another.
 pub fn Sealed.add(edit self, token: html.Token) -> Text? fails UnclosedElement {
   match token {

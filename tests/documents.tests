@@ -113,6 +113,32 @@ test "an atom's tags still have to pair up" {
   check("<p><button><u>x", "<p><button><u>x</u></button></p>")
 }
 
+test "blocks in an atom are left alone" {
+  check_unchanged(
+    each(
+      "<p><button><div><b></b></div></button></p>",
+      "<p><svg><foreignobject><p></p></foreignobject></svg></p>",
+      "<p><b><video><p>No video</p></video>x</b></p>",
+      "<li><video><ul><li></li></ul></video></li>",
+      "<table><td><template><td></td></template></td></table>",
+    )
+  )
+}
+
+test "unless one ends an element around the atom, and the result would differ for that" {
+  source = each(
+    "<p><video><p></p></video>x",
+    "<p><video><p></p></video><div></div></p>",
+    "<p><video><p></p></video><q></p>",
+    "<p><span style=color:red><video><p></p></video></span></p>",
+    "<li><video><li></li></video></li>",
+    "<table><td><video><td></td></video></td></table>",
+  )
+
+  expect tidy(source) fails UnclosedElement { name: "video" }
+  expect tidy("<form><object><form></form></object>") fails BadNesting { name: "form" }
+}
+
 test "unclosed bold carries on into the next paragraph" {
   check("<p><b>one<p>two</b> three", "<p><b>one</b></p><p><b>two</b> three</p>")
   check("<p><b id=x>1<p>2", `<p><b id="x">1</b></p><p><b id="x">2</b></p>`)

@@ -9,7 +9,13 @@ import ./roles { Role, role_of }
 
 // A start tag, which is shared by all the elements that have it. One that's *implied* wasn't in the
 // source, and isn't written.
-pub data Tag { mark: Mark, role: Role, is_kept: Bool, has_style: Bool = false, is_implied: Bool = false }
+pub data Tag {
+  mark: Mark,
+  role: Role,
+  is_kept: Bool,
+  has_style: Bool = false,
+  is_implied: Bool = false,
+}
 
 pub fn Tag.name(self) -> Str { element_name(@mark) }
 

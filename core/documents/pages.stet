@@ -36,7 +36,11 @@ fn Parser.comment(edit self, text: Str, written: Str) {
   }
 
   node = Node.atom("<!--{text}-->")
-  if @page.outside is some(parent) { @page.trailers.push(Trailer { parent, node }) } else { @stack.add(node) }
+  if @page.outside is some(parent) {
+    @page.trailers.push(Trailer { parent, node })
+  } else {
+    @stack.add(node)
+  }
 }
 
 // Takes the white space that's outside the body, and returns the rest of a text.
@@ -87,7 +91,9 @@ fn Parser.end_page_part(edit self, name: Str) {
 
   // The end tag of an element that has no start tag isn't written, so nothing can follow it.
   if name == "html" and (@page.html else @page.body) is not none { @page.outside = root }
-  if name == "body" and @page.body is not none { @page.outside = @page.outside else @page.html else root }
+  if name == "body" and @page.body is not none {
+    @page.outside = @page.outside else @page.html else root
+  }
 }
 
 fn Parser.end_head(edit self) {
@@ -121,7 +127,11 @@ fn Parser.enter_body(edit self) {
   @begin_body()
   @page.outside = none
   for trailer in replace(edit @page.trailers, []) {
-    if trailer.node is :text(_) { @stack.add(trailer.node) } else { @page.earlier_trailers.push(trailer) }
+    if trailer.node is :text(_) {
+      @stack.add(trailer.node)
+    } else {
+      @page.earlier_trailers.push(trailer)
+    }
   }
 }
 

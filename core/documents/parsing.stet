@@ -10,17 +10,25 @@ import ./document { Document, Tag }
 import ./roles { headings, role_of, white_space }
 import ./stack { Stack, root }
 
-part pages, tables
+part atoms, pages, tables
 
 // A browser would move something out of this table, or would ignore this block's start tag. Or else
 // misnested tags have left this element where no HTML could put it.
 pub data BadNesting { name: Text }
 
 pub BadNesting is Shown {
-  fn text(self) -> Text { "a browser wouldn't nest the element '{@name}' as it's written" }
+  fn text(self) -> Text {
+    "a browser wouldn't nest the element '{@name}' as it's written"
+  }
 }
 
-type Parser { schema: read Schema, stack: Stack = Stack(), active: Active = Active(), page: Page = Page {},
+type Parser {
+  schema: read Schema,
+  stack: Stack = Stack(),
+  active: Active = Active(),
+  page: Page = Page {},
+  atom: Atom = Atom {},
+  cut: CutParagraph? = none,
   // The last form, even if it's closed, until there's an end tag for it.
   form: Size? = none,
   // The name of the first start tag that ended another element.
@@ -31,7 +39,8 @@ pub fn parse(schema: Schema, source: Str) -> Document fails BadNesting | Unclose
   read_tokens(schema, source).finish()
 }
 
-// Takes HTML whose tags pair up, and fails unless a browser would nest them just as they're written.
+// Takes HTML whose tags pair up, and fails unless a browser would nest them just as they're
+// written.
 pub fn check_nesting(schema: Schema, source: Str) fails BadNesting | UnclosedElement {
   if read_tokens(schema, source).first_to_end_another is some(name) { fail BadNesting { name } }
 }
@@ -39,7 +48,7 @@ pub fn check_nesting(schema: Schema, source: Str) fails BadNesting | UnclosedEle
 fn read_tokens(schema: Schema, source: Str) -> Parser {
   from schema
 
-  var parser = Parser { schema }, atom = Sealed(), tokens = html.tokenizer(source)
+  var parser = Parser { schema }, tokens = html.tokenizer(source)
   var is_after_pre = false
   loop {
     start = tokens.position
@@ -48,9 +57,8 @@ fn read_tokens(schema: Schema, source: Str) -> Parser {
 
     // The tokenizer drops a NUL, but a browser takes that to be what follows the tag.
     skips_newline = replace(edit is_after_pre, false) and not written.starts_with("\u{0}")
-    if atom.is_open() or (token is :start(first) and sealed.is_sealed(first.name)) {
-      if not atom.is_open() and token is :start(tag) { parser.make_way(tag) }
-      if atom.add(token) is some(whole) { parser.add_atom(whole) }
+    if parser.atom.sealed.is_open() or (token is :start(first) and sealed.is_sealed(first.name)) {
+      parser.add_to_atom(token)
       continue
     }
 
@@ -65,7 +73,8 @@ fn read_tokens(schema: Schema, source: Str) -> Parser {
     }
   }
 
-  if atom.is_open() { parser.add_atom(atom.finish()) }
+  if parser.atom.sealed.is_open() { parser.add_atom(parser.atom.sealed.finish()) }
+  parser.refuse_if_cut()
   parser
 }
 
@@ -84,7 +93,10 @@ fn Parser.text(edit self, whole: Str) {
 }
 
 fn Parser.start(edit self, tag: html.Tag) {
-  if tag.name == "image" { return @start(html.Tag { name: "img", attributes: tag.attributes }) }
+  if tag.name == "image" {
+    return @start(html.Tag { name: "img", attributes: tag.attributes })
+  }
+
   if role_of(tag.name) == :page { return @start_page_part(tag) }
   @make_way(tag)
   if html.is_void(tag.name) { return @add_atom("<{spelled(tag)}>") }
@@ -101,7 +113,9 @@ fn Parser.start(edit self, tag: html.Tag) {
 fn Parser.make_way(edit self, tag: html.Tag) {
   ended = @stack.ended
   @make_way_in_page(tag)
-  if @stack.ended > ended and @first_to_end_another is none { @first_to_end_another = tag.name }
+  if @stack.ended == ended { return }
+  @refuse_if_cut()
+  if @first_to_end_another is none { @first_to_end_another = tag.name }
 }
 
 fn Parser.make_way_in_page(edit self, tag: html.Tag) {
@@ -138,6 +152,7 @@ fn Parser.resume(edit self) {
 }
 
 fn Parser.end(edit self, name: Str) {
+  @check_end_if_cut(name)
   if name is not "col" | "colgroup" | "template" { @end_column_group() }
   if role_of(name) == :page { return @end_page_part(name) }
   if @page.stage != :in_body and name != "br" { return @page.reach(:before_html) }
@@ -159,7 +174,8 @@ fn Parser.end_form(edit self) {
   @stack.remove(form)
 }
 
-// The standard's adoption agency algorithm, whose limits of eight blocks and three copies these are.
+// The standard's adoption agency algorithm, whose limits of eight blocks and three copies these
+// are.
 fn Parser.end_formatting(edit self, name: Str) {
   current = @stack.current()
   if @stack.tag(current).name() == name and not @active.has(current) { return @close(current) }
@@ -183,7 +199,10 @@ fn Parser.end_formatting(edit self, name: Str) {
 
 fn Parser.ended_by(self, name: Str) -> Size? {
   role = role_of(name)
-  if role == :heading { return headings.filter_map(heading => @stack.in_scope(heading)).max() }
+  if role == :heading {
+    return headings.filter_map(heading => @stack.in_scope(heading)).max()
+  }
+
   if role is :table | :table_part | :cell { return @in_table(name) }
   if name == "li" { return @stack.in_scope(name, bounds: ["ol", "ul"]) }
   if role.is_special or role == :dialog { return @stack.in_scope(name) }

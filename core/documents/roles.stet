@@ -55,7 +55,8 @@ pub fn is_table_part(name: Str) -> Bool { name == "col" or role_of(name) is :tab
 
 // Whether an element goes in the head if the body hasn't begun.
 pub fn is_metadata(name: Str) -> Bool {
-  name is "base" | "basefont" | "bgsound" | "link" | "meta" | "noframes" | "script" | "style" | "template" | "title"
+  name is "base" | "basefont" | "bgsound" | "link" | "meta" | "noframes" | "script" | "style"
+    | "template" | "title"
 }
 
 pub fn has_implied_end(name: Str) -> Bool {

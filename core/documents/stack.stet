@@ -186,6 +186,10 @@ pub fn Stack.move_into_special(edit self, id: Size, copied: [Size]) {
 pub fn Stack.finish(take self) -> Document {
   require @current() == root
 
-  @document.kept.push(Kept { tag: 0, contents: replace(edit @elements[root].contents, Contents {}) })
+  @document.kept.push(Kept {
+    tag: 0,
+    contents: replace(edit @elements[root].contents, Contents {}),
+  })
+
   @document
 }

@@ -22,7 +22,8 @@ fn Parser.make_way_for_part(edit self, name: Str) -> Bool fails BadNesting {
   }
 
   for wanted in parents_of(name).words() {
-    parent = if @stack.special_inside(parent) is some(child) and serves_as(@stack.tag(child).name(), wanted) {
+    parent = if @stack.special_inside(parent) is some(child)
+        and serves_as(@stack.tag(child).name(), wanted) {
       child
     } else {
       @close_inside(parent)

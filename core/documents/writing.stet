@@ -28,7 +28,10 @@ pub fn write(document: Document) -> Text {
         if roles.skips_newline(tag.name()) and begins_with_newline(rest) { output.add("\n") }
 
         // This stray end tag begins the body, so that a browser doesn't move that into the head.
-        if tag.is_implied and tag.role == :page and begins_with_metadata(rest) and document.has_head() {
+        if tag.is_implied
+            and tag.role == :page
+            and begins_with_metadata(rest)
+            and document.has_head() {
           output.add("</body>")
         }
       }
@@ -61,5 +64,7 @@ fn begins_with_metadata(nodes: [Node]) -> Bool {
     :wrapper(_, _) => true
   })
 
-  first is some(:atom(markup)) and html.tokenizer(markup).first() is some(:start(tag)) and roles.is_metadata(tag.name)
+  first is some(:atom(markup))
+    and html.tokenizer(markup).first() is some(:start(tag))
+    and roles.is_metadata(tag.name)
 }
