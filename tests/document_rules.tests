@@ -1,0 +1,150 @@
+// Checks on drawn tag soup that a browser finds in a tidied document what it did in the source.
+
+import random
+import tidyinline { Counts, Kind, Mark, Node, Schema }
+import tidyinline/document_html { BadNesting, Tidied, UnclosedElement }
+import ./model
+import ./standard { Dom, DomNode }
+
+fn kinds() -> List<Kind> {
+  [
+    Kind { name: "a", priority: 1 },
+    Kind { name: "b" },
+    Kind { name: "i" },
+    Kind { name: "small", nesting: :stacks },
+    Kind { name: "span" },
+    Kind { name: "sub", excludes: ["i"] },
+    // These are kept all the same.
+    Kind { name: "b[id]" },
+    Kind { name: "p" },
+  ]
+}
+
+fn is_mark(node: DomNode) -> Bool {
+  node.name is "a" | "b" | "i" | "small" | "span" | "sub"
+    and node.attributes.all(attribute => attribute.0 == "href")
+}
+
+// Returns an element's contents, in which a kept element is an atom that describes it.
+fn contents(dom: Dom, parent: DomNode) -> List<Node> {
+  parent.children.flat_map(child => {
+    node = dom.nodes[child]
+    if node.name == "#text" { return [Node.text(node.text)] }
+    if node.is_implied and node.name is "head" | "body" { return contents(dom, node) }
+    if not is_mark(node) { return [Node.atom(described(dom, node))] }
+    [Node.wrapper(Mark { kind: node.name, value: "{node.attributes}" }, contents(dom, node))]
+  })
+}
+
+// Lists a kept element's attributes, and each character in it with its formatting.
+fn described(dom: Dom, node: DomNode) -> Text {
+  var output = "{node.name}{node.attributes}{if node.is_implied { "?" } else { "" }}("
+  for cell in model.effective(kinds(), contents(dom, node)) {
+    // This is outside the body, or else the body is missing.
+    if node.name == "html" and cell.marks.is_empty() and cell.leaf is :text(" " | "\n") { continue }
+    if cell.leaf is :text(text) | :atom(text) { output.add(text) }
+    for mark in cell.marks { output.add("+{mark.kind}{mark.value}") }
+  }
+
+  output + ")"
+}
+
+// Whether an element of this name is in one that its start tag would end, or be ignored for.
+fn is_unspellable(dom: Dom, name: Str) -> Bool {
+  is_heading = name is "h1" | "h2"
+  dom.nodes.any(node => if is_heading or name == "option" {
+    node.name[..1] == name[..1] and node.children.any(child => dom.nodes[child].name == name)
+  } else {
+    name is "a" | "form" | "nobr" and node.name == name and holds(dom, node, name)
+  })
+}
+
+fn holds(dom: Dom, node: DomNode, name: Str) -> Bool {
+  node.children.any(child => dom.nodes[child].name == name or holds(dom, dom.nodes[child], name))
+}
+
+fn check_document(source: Str) {
+  (schema, before) = (Schema(kinds()), standard.parse(source))
+  once = document_html.tidy(schema, source) catch BadNesting { name } {
+    expect before.fault == name or is_unspellable(before, name)
+    return
+  }
+
+  after = standard.parse(once.html)
+  expect before.fault is none and after.fault is none
+  expect described(after, after.nodes[0]) == described(before, before.nodes[0])
+  expect once.html.count("<!--c-->") == source.count("<!--c-->")
+  expect document_html.tidy(schema, once.html) == Tidied { ..once, counts: Counts {} }
+
+  // As in the inline call, marks that a `nobr` would open just to close them aren't counted.
+  if source.contains("<nobr>") { return }
+  expect before.nodes.count(is_mark) - once.counts.removed() + once.counts.split
+    == after.nodes.count(is_mark)
+}
+
+const inline_tags = "a href=x|a href=y|a name=n|b|b id=k|i|u|small|nobr|span|sub|q|option|rt"
+const block_tags = "p|div|h1|h2|ul|li|dl|dt|dd|pre|form|section|dialog|legend|marquee"
+const table_tags = "table|caption|colgroup|tbody|thead|tr|td|th"
+const page_tags = "html lang=en|head|body|body class=x"
+
+// Draws a few of each group of tags, so that they often meet, and then a soup of those.
+fn drawn_soup(edit rng: random.Rng, groups: [(Text, Int)], others: Str, longest: Int) -> Text {
+  var pieces = others.split('|').map(piece => copy piece)
+  for (group, count) in groups {
+    var tags = group.split('|').list()
+    rng.shuffle(edit tags)
+    for tag in tags[..count] { pieces += ["<{tag}>", "</{tag.cut(' ').0}>"] }
+    for tag in tags[..count] {
+      if rng.below(3) == 0 { pieces.push("<{tag}>".repeat(1 + rng.below(5))) }
+    }
+  }
+
+  List.filled_by(rng.below(longest), _ => pieces[rng.below(pieces.size)]).join("")
+}
+
+test "blocks and marks in any order" (seed: u32) {
+  set_time_limit(120s)
+  var rng = random.new(seed)
+  for _ in 0..5 {
+    soup =
+      drawn_soup(edit rng, [(inline_tags, 4), (block_tags, 3)], "x|x|\n|<br>|<hr>|<!--c-->", 30)
+    check_document("<body>{soup}")
+  }
+}
+
+test "tables, with blocks and marks in their cells and around them" (seed: u32) {
+  set_time_limit(120s)
+  var rng = random.new(seed)
+  between = " |<!--c-->|<col>|</col>|<style>s</style>|<input type=hidden>|<form>|</form>|</b>|<td>x"
+  for _ in 0..5 {
+    var source = ""
+    for _ in 0..3 {
+      source.add(drawn_soup(edit rng, [(inline_tags, 2), (block_tags, 2)], "x|<table><td>", 6))
+      source.add("<table>{drawn_soup(edit rng, [(table_tags, 4)], between, 8)}")
+      source.add(["<td>", "<caption>", "</table>"][rng.below(3)])
+    }
+
+    check_document(source)
+  }
+}
+
+test "a page's own tags in any order" (seed: u32) {
+  set_time_limit(120s)
+  var rng = random.new(seed)
+  others = "x| |\n|<!--c-->|<meta>|<style>s</style>|<b></b>|</head>|</body>|</html>|</br>"
+  for _ in 0..10 {
+    start = ["", "<html>", "<head>", "<html><head>", "<html><body>"][rng.below(5)]
+    groups: List<(Text, Int)> = [(page_tags, rng.below(3)), (inline_tags, 1), (block_tags, 1)]
+    check_document(start + drawn_soup(edit rng, groups, others, 12))
+  }
+}
+
+test "blocks in an atom" (seed: u32) {
+  set_time_limit(120s)
+  var rng = random.new(seed)
+  atoms = "x|<p>|</p>|<video><p>f</p></video>|<video><li></li></video>|<video><div></div></video>"
+  for _ in 0..10 {
+    soup = drawn_soup(edit rng, [(inline_tags, 2), (block_tags, 2)], atoms, 10)
+    check_document(soup) catch UnclosedElement { name } { expect name == "video" }
+  }
+}
