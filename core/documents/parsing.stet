@@ -63,6 +63,7 @@ fn read_tokens(schema: Schema, source: Str) -> Parser {
     }
 
     match token {
+      :start(tag) if tag.name == "image" => parser.start(html.Tag { ..tag, name: "img" })
       :start(tag) => {
         parser.start(tag)
         is_after_pre = roles.skips_newline(tag.name)
@@ -93,10 +94,6 @@ fn Parser.text(edit self, whole: Str) {
 }
 
 fn Parser.start(edit self, tag: html.Tag) {
-  if tag.name == "image" {
-    return @start(html.Tag { name: "img", attributes: tag.attributes })
-  }
-
   if role_of(tag.name) == :page { return @start_page_part(tag) }
   @make_way(tag)
   if html.is_void(tag.name) { return @add_atom("<{spelled(tag)}>") }
@@ -123,7 +120,7 @@ fn Parser.make_way_in_page(edit self, tag: html.Tag) {
   if tag.name == "form" and @form is not none { fail BadNesting { name: "form" } }
   @enter_body()
   if roles.is_table_part(tag.name) and @make_way_for_part(tag.name) { return }
-  if tag.name == "table" and @is_between_cells() { @end("table") }
+  if tag.name == "table" and @is_between_cells() and @in_table("table") is some(id) { @close(id) }
   if @is_between_cells() { return @make_way_between_cells(tag) }
 
   role = role_of(tag.name)
