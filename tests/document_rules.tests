@@ -1,5 +1,6 @@
 // Checks on drawn tag soup that a browser finds in a tidied document what it did in the source.
 
+import html
 import random
 import tidyinline { Counts, Kind, Mark, Node, Schema }
 import tidyinline/document_html { BadNesting, Tidied, UnclosedElement }
@@ -49,24 +50,28 @@ fn described(dom: Dom, node: DomNode) -> Text {
   output + ")"
 }
 
-// Whether an element of this name is in one that its start tag would end, or be ignored for.
-fn is_unspellable(dom: Dom, name: Str) -> Bool {
-  is_heading = name is "h1" | "h2"
-  dom.nodes.any(node => if is_heading or name == "option" {
-    node.name[..1] == name[..1] and node.children.any(child => dom.nodes[child].name == name)
-  } else {
-    name is "a" | "form" | "nobr" and node.name == name and holds(dom, node, name)
-  })
+// Whether a tree's tags, written out in full, are read back as another tree.
+fn is_unspellable(dom: Dom) -> Bool {
+  written = tags_in(dom, dom.nodes[0])
+  again = standard.parse(written)
+  tags_in(again, again.nodes[0]) != written
 }
 
-fn holds(dom: Dom, node: DomNode, name: Str) -> Bool {
-  node.children.any(child => dom.nodes[child].name == name or holds(dom, dom.nodes[child], name))
+fn tags_in(dom: Dom, parent: DomNode) -> Text {
+  parts = parent.children.map(child => {
+    node = dom.nodes[child]
+    if node.name == "#text" { return "" }
+    if html.is_void(node.name) { return "<{node.name} type=hidden>" }
+    "<{node.name}>{tags_in(dom, node)}</{node.name}>"
+  })
+
+  parts.join("")
 }
 
 fn check_document(source: Str) {
   (schema, before) = (Schema(kinds()), standard.parse(source))
   once = document_html.tidy(schema, source) catch BadNesting { name } {
-    expect before.fault == name or is_unspellable(before, name)
+    expect before.fault == name or (before.fault is none and is_unspellable(before))
     return
   }
 

@@ -171,6 +171,7 @@ test "a form is refused until the last has had its end tag" {
 
 test "a tree that no HTML could spell is refused" {
   expect tidy("<h1><b>1<h2>2</b>3") fails BadNesting { name: "h2" }
+  expect tidy("<li><form><li><b></form><li>") fails BadNesting { name: "li" }
   expect tidy("<form><div></form><form>") fails BadNesting { name: "form" }
   expect tidy("<a href=x>{"<div>".repeat(9)}<a href=y>1") fails BadNesting { name: "a" }
   check_unchanged("<h1><b><h2>1</h2></b></h1>")
