@@ -45,16 +45,18 @@ pub fn Active.suspend(edit self, id: Size) {
   if @entries.get(id) is some(entry) { @sections[entry.section].suspended.push(id) }
 }
 
-pub fn Active.any_suspended(self, test: fn(Size) -> Bool) -> Bool {
-  @sections[@sections.size - 1].suspended.any(id => @has(id) and test(id))
+// Returns the elements that are waiting to be opened again, innermost first.
+pub fn Active.suspended(edit self) -> List<Size> {
+  edit suspended = @sections[@sections.size - 1].suspended
+  suspended.retain(id => @entries.has(id))
+  suspended
 }
 
 // Returns the elements to open again, outermost first.
 pub fn Active.resume(edit self) -> List<Size> {
-  var suspended = replace(edit @sections[@sections.size - 1].suspended, [])
-  suspended.retain(id => @has(id))
-  suspended.reverse()
-  suspended
+  resumed = @suspended().reversed()
+  @sections[@sections.size - 1].suspended.clear()
+  resumed
 }
 
 // Nothing that comes before a marker is found or opened again until the marker is cleared.

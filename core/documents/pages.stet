@@ -57,7 +57,7 @@ fn Parser.text_for_body(edit self, text: Str) -> Str {
   if 0 < spaces == text.size
       and @page.outside is some(parent)
       and @current().role == :page
-      and not @active.any_suspended(_ => true) {
+      and @active.suspended().is_empty() {
     @page.trailers.push(Trailer { parent, node: :text(text) })
     return ""
   }

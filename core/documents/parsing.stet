@@ -135,7 +135,7 @@ fn Parser.make_way_in_page(edit self, tag: html.Tag) {
 
   // The standard opens elements just to close them here. The inline call doesn't count such marks,
   // so that's only done for the sake of a kept element.
-  if tag.name == "nobr" and @active.any_suspended(id => @stack.tag(id).is_kept) { @resume() }
+  if tag.name == "nobr" and @active.suspended().any(id => @stack.tag(id).is_kept) { @resume() }
   if tag.name == "nobr" and (@active.last("nobr") else @stack.in_scope("nobr")) is not none {
     @end_formatting("nobr")
   }
