@@ -102,6 +102,11 @@ test "omitted end tags are supplied" {
   check("<h1>a<h2>b</h3>c", "<h1>a</h1><h2>b</h2>c")
 }
 
+test "an image is an img, and a NUL is nothing but what follows a pre" {
+  check("<image src=x>a", `<img src="x">a`)
+  check("<pre>\u{0}\nx", "<pre>\n\nx</pre>")
+}
+
 test "a stray end tag means what it does in a browser" {
   check("a</p></br></div>b", "a<p></p><br>b")
   check("<q><div>a</q>b</div>c", "<q><div>ab</div>c</q>", undeclared: ["q"])

@@ -22,6 +22,7 @@ test "any other becomes a comment" {
   before = each("x", "<meta>", "<!doctype a>", "<p></p>")
   check("{before}<!doctype html>", "{before}<!--doctype html-->")
   check("</b><!doctype html>", "<!--doctype html-->")
+  check("<?x <!doctype html>", "<!--?x <!doctype html-->")
 }
 
 test "white space and comments stay where they are, even outside the body" {
@@ -33,7 +34,11 @@ test "white space and comments stay where they are, even outside the body" {
   check_unchanged(each("<body>x</body>\n", "<html>x</html>\n", "<title>t</title> <body></body>"))
 }
 
-test "their omitted end tags are supplied" {
+test "a page of frames comes back as it was" {
+  check_unchanged("<html><head></head><frameset><frame></frameset></html>", ["frameset"])
+}
+
+test "the omitted end tags of a head and a body are supplied" {
   check("<html><head><meta><body>x", "<html><head><meta></head><body>x</body></html>")
   check("<head><meta>\n x", "<head><meta>\n </head>x")
   check("<html><body>x</html>\n", "<html><body>x</body></html>\n")

@@ -29,7 +29,8 @@ fn Page.reach(edit self, stage: Stage) {
 
 // `written` is the source since the last token, which may begin with a `</>`.
 fn Parser.comment(edit self, text: Str, written: Str) {
-  markup = written[written.find_bytes("<!") else 0..]
+  var markup: Str = written
+  while markup.starts_with("</>") { markup = markup[3..] }
   if @page.stage == :start and markup.first_bytes(9).equals_no_case_ascii("<!doctype") {
     @page.reach(:before_html)
     return @stack.add(:atom(markup))
