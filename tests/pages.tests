@@ -56,7 +56,8 @@ test "what a browser adds to the head or the body after its end tag goes inside 
   )
 }
 
-test "so does white space that it adds to an element that's still open" {
+test "so does white space that it adds to an element that's still open, or is opened again" {
+  check("<body><p><b>x</p></body>\n", "<body><p><b>x</b></p><b>\n</b></body>")
   check("<body><pre>x</body>\n<!--c-->", "<body><pre>x\n</pre></body><!--c-->")
 }
 
