@@ -3,8 +3,8 @@
 ## Open questions about the spec
 - **What of a document that no HTML can spell?** Misnested tags can leave a heading or an `li`
   directly in another, or a form or a link in another. Written out, a browser would nest those
-  otherwise, against rule 11. So the call fails, naming the inner one, though the ticket doesn't list
-  that.
+  otherwise, against rule 11. So the call fails, naming the inner one, though the ticket doesn't
+  list that.
 - **Does white space stay outside `body` if an element in it is still open?** No. In
   `<body><p>a</body>\n` a browser adds the newline to the paragraph, so rule 11 puts it there.
 - **Is a second `html` or `body` tag ignored?** It's taken to be, as is one that comes too late, so

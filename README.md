@@ -18,6 +18,8 @@ fn main() {
 }
 ```
 
+For a whole post, mail or paste, call `document_html.tidy` instead (see Whole documents, below).
+
 For any other format, pass a tree. A node is a `:text`, an `:atom` such as an image, or a
 `:wrapper(mark, children)`. A mark has a kind, and a value such as a link's address.
 
@@ -37,8 +39,9 @@ test "the longer mark goes outside" {
 ```
 
 `counts` has the wrappers that were removed (`empty`, `redundant`, `merged`) and added (`split`).
-`tidyinline.formatting(schema, nodes)` lists the text with the marks that really apply to it. Each
-call fails with `UnknownKind` if a mark's kind isn't in the schema. demo/main.stet shows more.
+`tidyinline.formatting(schema, nodes)` lists the text with the marks that really apply to it. These
+calls, and the inline one, fail with `UnknownKind` if a mark's kind isn't in the schema.
+demo/main.stet shows more.
 
 ## Describing your marks
 
@@ -57,14 +60,15 @@ properties don't need that (see below).
 
 In HTML, an element's kind is its name, with the sorted names of any attributes and CSS properties
 that it sets: `b`, `span[color]`, `span[class lang]`. A link is always just `a`. Void elements and
-comments are atoms. Pass it inline content, such as the inside of a paragraph, and don't declare
-blocks, which would be merged and reordered like any mark. It isn't a sanitizer.
+comments are atoms. Neither HTML call is a sanitizer. Pass `inline_html.tidy` inline content, such
+as the inside of a paragraph, and don't declare blocks for it, which would be merged and reordered
+like any mark. The next two paragraphs are about that call.
 
 An *anchor* is kept where it stands, as an atom. That's an element with no text or atom in it that
 has an `id`, or is an `a` with a `name`. It isn't counted, but its kind has to be declared. Every
 other empty element is dropped, even an icon such as `<i class="icon"></i>`. An element that has an
-`id` and text is a mark like any other, so declare its kind to accumulate, or an inner one replaces
-it.
+`id` and text is a mark like any other, so **the inline call can repeat or lose an `id`**. One
+that's split has it twice, and an inner one replaces it unless its kind accumulates.
 
 Embedded content, controls and elements that only hold text are atoms too, such as `svg`, `math`,
 `video`, `ruby`, `button`, `select`, `textarea` and `style`. Nothing in one is tidied, but its kind
@@ -76,6 +80,68 @@ So do 100,000 different styles. But each text and wrapper costs as much as the m
 time and memory are quadratic if thousands of different marks, stacking marks or relative values
 apply at once, or are reopened after misnested tags. 70 KB can then take 800 MB, so limit the size
 of untrusted input.
+
+## Whole documents
+
+`document_html.tidy` takes a page or a fragment. It returns the HTML, the counts for all of it, and
+a list of undeclared kinds.
+
+```stet
+import text/tidyinline { Kind, Schema }
+import text/tidyinline/document_html
+
+fn main() {
+  tidied = document_html.tidy(Schema([Kind { name: "b" }]), "<p><b>a</b><b>b<p>c</b> <q>d</q>")
+  Console.print(tidied.html)  // <p><b>ab</b></p><p><b>c</b> <q>d</q></p>
+  Console.print(tidied.undeclared.join(", "))  // q
+}
+```
+
+These elements are *kept*:
+- Blocks, declared or not: `address article aside blockquote body caption center colgroup dd details
+  dialog dir div dl dt fieldset figcaption figure footer form h1 h2 h3 h4 h5 h6 head header hgroup
+  html legend li listing main menu nav ol p pre search section summary table tbody td tfoot th thead
+  tr ul`.
+- Any element with an `id`, and an `a` with a `name`, declared or not.
+- Any element of an undeclared kind. That's how to protect icons or quotations.
+
+A kept element is never dropped, merged, split or counted, even when it's empty. Its attributes are
+sorted and quoted, and their values are unchanged, `style` included. To the marks around it, it's
+one atom. Its contents are tidied on their own, so no mark moves into or out of it, and nothing
+outside it overrides anything inside. Void elements, comments, embedded content and controls are
+atoms, and neither they nor anything in them needs declaring.
+
+**Tidying a paste's spans.** `undeclared` has the kinds that were kept only for being undeclared,
+once each, sorted as bytes. So declare the spans that it lists, and tidy the paste again:
+
+```stet
+fn tidy_paste(kinds: [Kind], paste: Str) -> Text {
+  undeclared = document_html.tidy(Schema(kinds), paste).undeclared
+  spans = undeclared.filter(name => name == "span" or name.starts_with("span["))
+  document_html.tidy(Schema(kinds + spans.map(name => Kind { name })), paste).html
+}
+```
+
+Leave out of `spans` any kind that has to stay though it's empty, such as an icon's `span[class]`.
+Spans are regrouped best if `kinds` has one for each common property, such as `span[color]`.
+
+**Reading and writing.** Tags are read as the HTML standard says, without quirks. So omitted end
+tags are supplied, and unclosed bold carries on into the next paragraph, but not into the next cell.
+The counts are of the tree as it's read. A missing `html`, `head`, `body`, `tbody`, `tr` or
+`colgroup` isn't added. A doctype comes back as written, if only white space or comments come before
+it. White space stays where it is, even outside `body`, but the newline that a browser ignores after
+`<pre>` or `<listing>` is written just when the contents begin with one. NOTES.md has rarer cases.
+
+| It fails with | If | Its `name` is |
+|-|-|-|
+| `BadNesting` | A browser would move anything out of a table | `table` |
+| `BadNesting` | It would ignore a block's start tag, as with `td` in no table, or a second `body` | That block |
+| `BadNesting` | Misnested tags leave an element where no HTML can put it, as in `<h1><b><h2></b>` | That element |
+| `UnclosedElement` | An atom's tags don't pair up, or a block in it ends an element around it | The unclosed element |
+
+There's no limit on size or depth. 10 MB of short paragraphs takes from one to five seconds, and up
+to 750 MB, and 100,000 nested `div`s take a tenth of a second. Thousands of different unclosed
+elements are quadratic here too, since each is opened again in every paragraph.
 
 ## Styles in HTML
 
@@ -109,7 +175,7 @@ Such a span accumulates, unless it's declared to stack. It's never parted, joine
 span's properties or given another's value. It can be split along its text, merged with an identical
 neighbor, or dropped inside an identical span if that loses no relative value.
 
-**The kinds that a schema needs.** Declare the kind of each element in your input, such as
+**The kinds that a schema needs.** Declare the kind of each element to be tidied, such as
 `span[color font-size]` or `b[color]`, with no exclusions between them. A link is `a` whatever its
 style. The result only has kinds that you declared, so nothing more is required. But also declare a
 kind of span for each single property, such as `span[color]` and `span[font-size]`. Without those:
@@ -124,6 +190,9 @@ elements, a class, or a link's default color. An exclusion drops the whole outer
 of a kind that's in one aren't regrouped. Any value that isn't listed as relative overrides, even
 one that's invalid. Nor is any other dependency kept: an underline can be moved outside a color that
 a different element sets, and only a span's properties are ever tied.
+
+**A property whose values add up, such as `opacity`, is treated like any other.** So an inner value
+overrides an outer one, and a value can go on through an element that has it too, and count twice.
 
 ## What's proved
 
@@ -148,6 +217,10 @@ its answer is only tested:
 - If no wrapper has a `style` attribute, that's `tidyinline.tidy`.
 - Of the other, it's only proved that the text and atoms are kept, in order, and that the tree isn't
   refused if its kinds are all declared.
+
+Nothing is proved of `document_html.tidy` itself. It passes the contents of its kept elements to the
+same two functions. On every call it reads its own result again, and fails if a start tag there
+would end another element.
 
 The proofs don't rule out a panic. Some indexes, and a few facts such as that a regrouped span's
 kind is declared, are checked at run time.
@@ -174,4 +247,9 @@ kind is declared, are checked at run time.
     Where values are relative, that's only checked of links, and where they tie, only by examples.
     Styles that share no property come out just as `tidyinline.tidy` would give them
     (tests/style_nesting.tests).
-- Very large input (test/large.stet).
+- Documents. Drawn tag soup and its result are both read by the standard's steps, written out apart
+  from the package's (tests/standard.tests). They have the same kept elements, text and formatting,
+  the counts add up, the result is tidy, and a refusal has a cause (tests/document_rules.tests).
+  That soup has no styles. Drawn inline content, with styles, comes back as the inline call gives it
+  (tests/documents.tests). Doctypes, and white space outside the body, only have examples.
+- Very large input (test/large.stet and test/large_documents.stet).

@@ -48,6 +48,19 @@ test "an element of an undeclared kind is kept, and its kind is listed" {
   )
 }
 
+// This is README.md's example.
+fn tidy_paste(kinds: [Kind], paste: Str) -> Text {
+  undeclared = document_html.tidy(Schema(kinds), paste).undeclared
+  spans = undeclared.filter(name => name == "span" or name.starts_with("span["))
+  document_html.tidy(Schema(kinds + spans.map(name => Kind { name })), paste).html
+}
+
+test "the list is enough to tidy a paste's spans" {
+  span = `<span style="color:red;font-size:11pt">`
+  expect tidy_paste([Kind { name: "b" }], "<p>{span}a</span>{span}b</span><span></span><q></q>")
+    == "<p>{span}ab</span><q></q></p>"
+}
+
 test "one that's kept for another reason isn't listed" {
   source = `<div class="x"><u id="u"></u><a name="n"></a><legend></legend><img alt=""></div>`
   expect document_html.tidy(Schema([]), source)
@@ -150,7 +163,7 @@ test "unclosed bold carries on into the next paragraph" {
   check("<marquee><b>1</marquee>2", "<marquee><b>1</b></marquee>2", undeclared: ["marquee"])
 }
 
-test "a block moves out of a mark that ends inside it, and the counts are of the tree as it's read" {
+test "a block moves out of a mark that ends inside it, and the counts are of that tree" {
   check("<b>1<p>2</b>3</p>", "<b>1</b><p><b>2</b>3</p>")
   check("<b><i><p>1</b>2", "<i><p><b>1</b>2</p></i>", Counts { empty: 2 })
   check(

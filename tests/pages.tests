@@ -27,8 +27,8 @@ test "any other becomes a comment" {
 
 test "white space and comments stay where they are, even outside the body" {
   check_unchanged(
-    "<!DOCTYPE html>\n<html lang=\"en\">\n<head>\n<title>a &amp; b</title>\n<noscript><img></noscript>"
-      + "</head>\n<!--1--><body>\n<p>x</p>\n</body>\n<!--2--></html>\n<!--3-->"
+    "<!DOCTYPE html>\n<html lang=\"en\">\n<head>\n<title>a &amp; b</title>\n"
+      + "<noscript><img></noscript></head>\n<!--1--><body>\n<p>x</p>\n</body>\n<!--2--></html>\n<!--3-->"
   )
 
   check_unchanged(each("<body>x</body>\n", "<html>x</html>\n", "<title>t</title> <body></body>"))
