@@ -1,14 +1,12 @@
 # Notes
 
 ## Open questions about the spec
-- **What of a document that no HTML can spell?** Misnested tags can leave a heading or an `li`
-  directly in another, or a form or a link in another. Written out, a browser would nest those
-  otherwise, against rule 11. So the call fails, naming the inner one, though the ticket doesn't
-  list that.
-- **Does white space stay outside `body` if an element in it is still open?** No. In
-  `<body><p>a</body>\n` a browser adds the newline to the paragraph, so rule 11 puts it there.
-- **Is a second `html` or `body` tag ignored?** It's taken to be, as is one that comes too late, so
-  the call fails. A browser makes no element of it, but does copy its attributes to the first.
+- **Does a span only repeat its block if a link or a class comes between them?** It's taken to,
+  since only declared values are compared. So a red span in a link in a red paragraph goes, and the
+  link shows its default color. The same goes for a font in `code`, and a size in `small`.
+- **What if the schema lets a span drop just some of its repeats?** It's tidied as before, unless
+  the schema can also write it as two spans, one of which would lose them. Rule 8 wants the same
+  answer for both, so then it loses those.
 
 ## Rules that must always hold
 1. My text comes back unchanged, and every character keeps exactly the formatting that it had.
@@ -21,15 +19,19 @@
 7. In HTML, every character keeps each style property's innermost value that isn't relative, and
    exactly the relative ones inside that, in order, repeats included. A link keeps its attributes. A
    span's overridden property isn't formatting, but the order of two other elements that give a
-   property different values is, and so is where such an element comes among relative values.
+   property different values is, and so is where such an element comes among relative values. In a
+   document, a character's block can give it a value in a span's place.
 8. Spans that give the same text the same values come back identical, however they were nested or
    grouped, unless their properties are tied. A span that's tidy alone stays one span.
 9. Tidied HTML is accepted by the same schema, and tidying it again changes and counts nothing.
 10. A span whose properties are tied never has them parted, and an anchor is never lost.
 11. A browser finds the same kept elements in a tidied document as in mine, nested the same way,
     with the same attributes and the same text in each.
-12. In a document, inline content with no kept element comes back just as the inline call gives it.
-    The rules above hold for each kept element's contents, and no mark crosses its tags.
+12. In a document, inline content with no kept element comes back just as the inline call gives it,
+    less the values that only repeat its block's. The rules above hold for each kept element's
+    contents, and no mark crosses its tags.
+13. A span's `color`, `font-family` or `font-size` is only dropped for its block's if the text gets
+    the same value without it. The block's own attributes never change.
 
 ## Other rules
 - Markup is a tree of text and wrappers. Inline HTML is tidied through that tree.
@@ -122,6 +124,13 @@
   becomes a comment, and so does a doctype, unless it begins a document.
 
 ## Other rules for documents
+- Misnested tags can leave a heading or an `li` directly in another, or a form or a link in another.
+  No HTML spells that, so the call fails, naming the inner one.
+- White space after `</body>` goes inside an element that's still open, as in `<body><p>a</body>\n`,
+  since a browser puts it there.
+- A second or late `html`, `head` or `body` start tag is left out if it has no attributes, and fails
+  if it has any. As in a browser, such a `head` or `body` still ends a `colgroup`, and goes back into
+  a body that had ended.
 - A fragment is read as a page is, so a `</p>` before any content is ignored, and scripts are taken
   to be on, so `noscript` is one atom.
 - A kept element that a browser opens again, such as an unclosed `<b id="x">`, is written each time.
@@ -140,3 +149,18 @@
   unknown element is.
 - Despite rule 12, a document follows the standard where the inline call doesn't: for `marquee`,
   `applet`, `image`, a NUL, and the parts of a `select` or a `ruby` that are outside one.
+
+## Other rules for values that repeat a block's
+- A relative value is never a repeat (rule 7), and a tied span keeps all its values (rule 10).
+- It's decided for each character. A span's value stays where it overrides another element's, but a
+  span that it overrides is split instead, if that one is regrouped or replaced.
+- A value also stays if `font`, `all`, or the `color`, `face` or `size` of a `font` element sets its
+  property on the span or outside it. A block's value that `font` or `all` overrides doesn't count.
+- Of a property that's given twice in one style, the value that wins is compared, and both go.
+- A span's other properties are only given by kinds that are regrouped, and that set none of them an
+  extra time. But a span that isn't regrouped needs one kind for them all, which may be any that's
+  in no exclusion with the character's other marks.
+- A span that goes still takes away the outer elements that it excludes.
+- A span stays around a heading that would otherwise be directly in another (rule 11).
+- A span that only loses some properties isn't counted for that, and an empty one counts as empty.
+- A missing `body` is a block with no style, so a style on `html` never counts.
