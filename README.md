@@ -130,12 +130,14 @@ tags are supplied, and unclosed bold carries on into the next paragraph, but not
 The counts are of the tree as it's read. A missing `html`, `head`, `body`, `tbody`, `tr` or
 `colgroup` isn't added. A doctype comes back as written, if only white space or comments come before
 it. White space stays where it is, even outside `body`, but the newline that a browser ignores after
-`<pre>` or `<listing>` is written just when the contents begin with one. NOTES.md has rarer cases.
+`<pre>` or `<listing>` is written just when the contents begin with one. A second or late `html`,
+`head` or `body` start tag with no attributes is left out, and isn't counted, so a paste can begin
+`<meta charset="utf-8"><html>`. NOTES.md has rarer cases.
 
 | It fails with | If | Its `name` is |
 |-|-|-|
 | `BadNesting` | A browser would move anything out of a table | `table` |
-| `BadNesting` | It would ignore a block's start tag, as with `td` in no table, or a second `body` | That block |
+| `BadNesting` | It would ignore a block's start tag, as with `td` in no table, or a second `body` that has attributes | That block |
 | `BadNesting` | Misnested tags leave an element where no HTML can put it, as in `<h1><b><h2></b>` | That element |
 | `UnclosedElement` | An atom's tags don't pair up, or a block in it ends an element around it | The unclosed element |
 

@@ -90,7 +90,7 @@ fn check_document(source: Str) {
 const inline_tags = "a href=x|a href=y|a name=n|b|b id=k|i|u|small|nobr|span|sub|q|option|rt"
 const block_tags = "p|div|h1|h2|ul|li|dl|dt|dd|pre|form|section|dialog|legend|marquee"
 const table_tags = "table|caption|colgroup|tbody|thead|tr|td|th"
-const page_tags = "html lang=en|head|body|body class=x"
+const page_tags = "html|html lang=en|head|head lang=en|body|body class=x"
 
 // Draws a few of each group of tags, so that they often meet, and then a soup of those.
 fn drawn_soup(edit rng: random.Rng, groups: [(Text, Int)], others: Str, longest: Int) -> Text {
@@ -141,6 +141,15 @@ test "a page's own tags in any order" (seed: u32) {
     start = ["", "<html>", "<head>", "<html><head>", "<html><body>"][rng.below(5)]
     groups: List<(Text, Int)> = [(page_tags, rng.below(3)), (inline_tags, 1), (block_tags, 1)]
     check_document(start + drawn_soup(edit rng, groups, others, 12))
+  }
+}
+
+test "a page's own tags among those of a table" (seed: u32) {
+  set_time_limit(120s)
+  var rng = random.new(seed)
+  others = " |<col>|<td>x|<b>|<html>|<head>|<body>|</body>"
+  for _ in 0..10 {
+    check_document("<table>{drawn_soup(edit rng, [(table_tags, 3)], others, 10)}")
   }
 }
 

@@ -67,13 +67,38 @@ test "dropping an empty mark doesn't move what follows it into the head" {
   })
 }
 
-test "a start tag that comes too late is refused" {
-  expect tidy(each("x<html>", "<html><html>", "<meta><html>")) fails BadNesting { name: "html" }
-  expect tidy(each("x<head>", "<head></head><head>", "<meta><head>")) fails BadNesting {
-    name: "head",
-  }
+test "a second or late start tag with no attributes is left out" {
+  check(
+    `<meta charset="utf-8"><html><head></head><body><p><b>a</b><b>b</b></p></body></html>`,
+    `<meta charset="utf-8"><body><p><b>ab</b></p></body>`,
+    Counts { merged: 1 },
+  )
 
-  expect tidy(
-    each("x<body>", "<body></body><body>", "<head><b></b></head><body>")
-  ) fails BadNesting { name: "body" }
+  check(
+    "<body><p>a</p><blockquote><html><body><p>b</p></body></html></blockquote></body>",
+    "<body><p>a</p><blockquote><p>b</p></blockquote></body>",
+  )
+
+  check(each("x<html>", "x<head>", "x<BODY />"), "x")
+  check(each("<meta><html>", "<meta><head>"), "<meta>")
+  check("<html><html>", "<html></html>")
+  check(each("<head><head>", "<head></head><head>"), "<head></head>")
+  check("<body></body><body>", "<body></body>")
+  check("<head><b></b></head><body>", "<head></head>", Counts { empty: 1 })
+}
+
+test "it still does what it does in a browser" {
+  name = each("head", "body")
+  check("<pre><{name}>\nx", "<pre>\n\nx</pre>")
+  check("<body>a</body><{name}><!--c-->", "<body>a<!--c--></body>")
+  check("<body>a</body><html><!--c-->", "<body>a</body><!--c-->")
+  check("<table><colgroup><{name}><col>", "<table><colgroup></colgroup><col></table>")
+  check("<table><colgroup><html><col>", "<table><colgroup><col></colgroup></table>")
+}
+
+test "one with attributes is refused" {
+  expect tidy(each("x", "<html>", "<meta>") + "<html lang=en>") fails BadNesting { name: "html" }
+  expect tidy(each("x", "<head></head>", "<meta>") + "<head x>") fails BadNesting { name: "head" }
+  before = each("x", "<body></body>", "<head><b></b></head>", "<body><p>a</p>")
+  expect tidy(before + `<body class="x">`) fails BadNesting { name: "body" }
 }

@@ -13,7 +13,8 @@ pub data DomNode {
 }
 
 // The first node is the document. `fault` names the first table that something was moved out of, or
-// block whose start tag was ignored, and nothing after that is read.
+// block whose start tag was ignored, and nothing after that is read. An `html`, a `head` or a
+// `body` with no attributes is no fault.
 pub data Dom { nodes: List<DomNode>, fault: Text? = none }
 
 type Mode = before_html | before_head | in_head | after_head | in_body
@@ -166,9 +167,7 @@ fn Parser.before_body(edit self, token: html.Token) {
       return @insert(tag)
     }
 
-    if tag.name == "html" or (tag.name == "head" and @mode != :before_html) {
-      return @fail_at(tag.name)
-    }
+    if tag.name == "html" or (tag.name == "head" and @mode != :before_html) { return @ignore(tag) }
 
     if is_in(tag.name, "meta style") and @mode is :in_head | :after_head {
       @insert(tag)
@@ -183,6 +182,10 @@ fn Parser.before_body(edit self, token: html.Token) {
 }
 
 fn Parser.fail_at(edit self, name: Str) { @dom.fault = name }
+
+fn Parser.ignore(edit self, tag: html.Tag) {
+  if not is_in(tag.name, "html head body") or not tag.attributes.is_empty() { @fail_at(tag.name) }
+}
 
 // `part` is the innermost, which decides the insertion mode.
 fn Parser.in_table(edit self, part: Text, token: html.Token) {
@@ -227,7 +230,7 @@ fn Parser.in_table(edit self, part: Text, token: html.Token) {
       @insert(tag)
       @form = @open.pop()
     }
-    :start(tag) if is_in(tag.name, "form html head body") => @fail_at(tag.name)
+    :start(tag) if is_in(tag.name, "form html head body") => @ignore(tag)
     :end(name) if not is_in(name, "p br") => @in_body(token)
     else => @fail_at("table")
   }
@@ -251,7 +254,7 @@ fn Parser.start(edit self, tag: html.Tag) {
   name = tag.name
   if name == "col" { return }
   if is_in(name, "html head body {table_parts}") or (name == "form" and @form is not none) {
-    return @fail_at(name)
+    return @ignore(tag)
   }
 
   if is_in(name, "li dd dt") {

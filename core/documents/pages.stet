@@ -81,7 +81,13 @@ fn Parser.start_page_part(edit self, tag: html.Tag) fails BadNesting {
       @page.body = @stack.open(@schema, tag)
       @page.reach(:in_body)
     }
-    else => fail BadNesting { name: tag.name }
+    // A browser makes no element of a second or late tag, but may copy its attributes to the first.
+    _ if not tag.attributes.is_empty() => fail BadNesting { name: tag.name }
+    "head" | "body" if @page.stage == :in_body => {
+      @enter_body()
+      @end_column_group()
+    }
+    else => {}
   }
 }
 
