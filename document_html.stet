@@ -3,11 +3,13 @@
 
 pub module
 
-import ./core/documents/document { Kept }
+import ./core/documents/document { Document, Kept }
 import ./core/documents/parsing { check_nesting, parse }
 import ./core/documents/writing { write }
 import ./core/sealed
-import ./core/styles/styled
+import ./core/styles/css { Declaration }
+import ./core/styles/repeats
+import ./core/styles/styled { Blocks, separator }
 import ./tidyinline { Counts, Node, Schema }
 
 pub type BadNesting = parsing.BadNesting
@@ -18,7 +20,8 @@ pub data Tidied { html: Text, counts: Counts, undeclared: List<Text> }
 
 // Blocks, elements with an `id`, links with a `name` and elements of undeclared kinds are *kept*.
 // Each is one atom to the marks around it, and its contents are tidied on their own, as
-// `inline_html.tidy` would tidy them.
+// `inline_html.tidy` would tidy them. But a span there loses a `color`, `font-family` or
+// `font-size` that only repeats the value in its block's own style.
 pub fn tidy(schema: Schema, source: Str) -> Tidied fails BadNesting | UnclosedElement {
   tidied = rewrite(schema, source)
 
@@ -28,47 +31,66 @@ pub fn tidy(schema: Schema, source: Str) -> Tidied fails BadNesting | UnclosedEl
 }
 
 fn rewrite(schema: Schema, source: Str) -> Tidied {
-  var document = parse(schema, source)
-  plain = tidy_contents(schema, edit document.kept, has_styles: false)
-  with_styles = tidy_contents(schema, edit document.kept, has_styles: true)
-  Tidied {
-    html: write(document),
-    counts: sum(plain, with_styles),
-    undeclared: document.undeclared.keys().sorted(),
+  var document = parse(schema, source), counts = Counts {}
+  given = document.tags.map(tag => repeats.given_by(tag.block_style()))
+  for group in Group.all {
+    counts = sum(counts, tidy_contents(schema, edit document, given, group))
   }
+
+  Tidied { html: write(document), counts, undeclared: document.undeclared.keys().sorted() }
 }
 
-// No mark covers this atom, so what's on one side of it has no effect on the other.
-const separator = Node.atom("")
+// Whether a kept element's contents have styles, and if so whether they could repeat its own.
+type Group = unstyled | styled | in_styled_block
 
-// Tidies the contents that have styles, or those that have none. They all go through one call, so
-// that what's worked out about the schema and each style isn't worked out again for each paragraph.
-fn tidy_contents(schema: Schema, edit kept: [Kept], has_styles: Bool) -> Counts {
+fn group_of(element: Kept, given: [List<Declaration>]) -> Group {
+  if not element.contents.has_styles { return :unstyled }
+  if given[element.tag].is_empty() { :styled } else { :in_styled_block }
+}
+
+// Tidies a group's contents in one call, so that what's worked out about the schema and each style
+// isn't worked out again for each paragraph. `given` has the values that each tag's block gives.
+fn tidy_contents(
+  schema: Schema,
+  edit document: Document,
+  given: [List<Declaration>],
+  group: Group,
+) -> Counts {
   var joined = List<Node>(), owners = List<Size>()
-  for number, edit element in kept {
-    if element.contents.has_marks and element.contents.has_styles == has_styles {
+  for number, edit element in document.kept {
+    if element.contents.has_marks and group_of(element, given) == group {
       joined.append(replace(edit element.contents.nodes, []))
       joined.push(separator)
       owners.push(number)
     }
   }
 
-  (nodes, counts) = tidy_nodes(schema, joined, has_styles) catch e {
+  (nodes, counts) = {
+    match group {
+      :unstyled => {
+        tidied = tidyinline.tidy(schema, joined)
+        (tidied.nodes, tidied.counts)
+      }
+      :styled => styled.tidy(schema, joined)
+      :in_styled_block => {
+        order = owners.map(owner => document.kept[owner].tag)
+        styled.tidy_in_blocks(schema, joined, Blocks { given, order })
+      }
+    }
+  } catch e {
     panic("an element of the undeclared kind {e.name} is kept")
   }
 
   var done = 0
   for node in take nodes {
-    if node == separator { done += 1 } else { kept[owners[done]].contents.nodes.push(node) }
+    if node == separator {
+      done += 1
+    } else {
+      document.kept[owners[done]].contents.nodes.push(node)
+    }
   }
 
   counts
-}
-
-fn tidy_nodes(schema: Schema, nodes: [Node], has_styles: Bool) -> (List<Node>, Counts) {
-  if has_styles { return styled.tidy(schema, nodes) }
-  tidied = tidyinline.tidy(schema, nodes)
-  (tidied.nodes, tidied.counts)
 }
 
 fn sum(a: Counts, b: Counts) -> Counts {

@@ -19,6 +19,11 @@ pub data Tag {
 
 pub fn Tag.name(self) -> Str { element_name(@mark) }
 
+// Returns its style attribute, if it's a block that has one.
+pub fn Tag.block_style(self) -> Text {
+  if @role.is_block and @has_style { markup.tag_of(@mark).get("style") else "" } else { "" }
+}
+
 // What an element holds. A kept element in it is an atom whose text is that element's number, which
 // can't be mistaken for another atom's markup. The flags leave out what's inside those.
 pub data Contents { nodes: List<Node> = [], has_marks: Bool = false, has_styles: Bool = false }

@@ -24,6 +24,8 @@ pub data Element {
   family: Size?,
   // Whether it's a span of a plain kind, with nothing but a style, and no blank or tying value.
   is_plain: Bool,
+  // It's false for a plain span that no plain kind fits, which has to be regrouped to be written.
+  has_kind: Bool = true,
 }
 
 pub fn Element.keys(self) -> List<Text> { @settings.map(setting => setting.key()) }
@@ -57,8 +59,10 @@ pub type Elements {
   pub readonly plain_kinds: List<SpanKind>,
   ids: Map<Text, Size>,
   families: Map<(Text, List<Text>), Size>,
-  // The answers of `id_of_span` and `join`, which are asked the same again and again.
+  // The answers of `id_of_span`, `id_of_plain` and `join`, which are asked the same again and
+  // again.
   spans: Map<List<Declaration>, Size>,
+  plain_spans: Map<List<Declaration>, Size>,
   joins: Map<List<Size>, List<(Size, List<Size>)>>,
 }
 
@@ -69,6 +73,7 @@ pub fn Elements.new(schema: Schema) -> Elements {
     ids: Map(),
     families: Map(),
     spans: Map(),
+    plain_spans: Map(),
     joins: Map(),
   }
 }
@@ -88,6 +93,39 @@ pub fn Elements.id_of_span(edit self, schema: Schema, declarations: [Declaration
   id = @id_of(schema, restyled(html.Tag { name: "span" }, declarations))
   @spans[copy declarations] = id
   id
+}
+
+// Takes some of a plain span's declarations, and returns a plain span of just those.
+pub fn Elements.id_of_plain(edit self, schema: Schema, declarations: [Declaration]) -> Size {
+  if @plain_spans.get(declarations) is some(id) { return id }
+  parts = settings.split(declarations)
+  keys = parts.map(part => part.key())
+  id = if @plain_kinds.any(kind => kind.keys == keys) {
+    @id_of_span(schema, declarations)
+  } else {
+    values = css.values(declarations)
+    @all.push(Element {
+      mark: span_mark(declarations),
+      priority: 0,
+      relative: Set.of(values.filter(css_values.is_relative).keys()),
+      tying: Set(),
+      values,
+      replaces: true,
+      settings: parts,
+      family: none,
+      is_plain: true,
+      has_kind: false,
+    })
+
+    @all.size - 1
+  }
+
+  @plain_spans[copy declarations] = id
+  id
+}
+
+pub fn span_mark(declarations: [Declaration]) -> Mark {
+  mark_of(restyled(html.Tag { name: "span" }, declarations))
 }
 
 // Returns an element with other values for the same properties, or itself if none differs.

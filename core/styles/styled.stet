@@ -7,10 +7,14 @@ import ../kinds { Schema, UnknownKind }
 import ../layout { Layout, Stretch }
 import ../meaning { Cell, all_declared, content, node_content }
 import ../tree { Node }
+import ./css { Declaration }
 import ./elements { Elements }
 import ./looks { Look, Looks, Slot }
 import ./paths { Applied }
+import ./repeats { Reduced }
 import ./wrappers { Wrapper, joined, starting_at }
+
+part blocks
 
 // A text or an atom. `wrappers` has the census's number for each element of its path.
 type Leaf {
@@ -33,11 +37,17 @@ pub fn tidy(schema: Schema, nodes: [Node]) -> (List<Node>, Counts) fails Unknown
   claim if succeeds { content(result.0) == content(nodes) }
 
   var document = read_document(schema, nodes)
-  document.free_broken_elements(schema)
-  document.bridge_gaps()
-  var plan = document.find_stretches()
+  document.rebuild(schema)
+}
+
+fn Document.rebuild(edit self, schema: Schema) -> (List<Node>, Counts) {
+  claim content(result.0) == content_of(old @leaves)
+
+  @free_broken_elements(schema)
+  @bridge_gaps()
+  var plan = @find_stretches()
   layout.place_all(edit plan.stretches, plan.covering)
-  document.build(schema, plan)
+  @build(schema, plan)
 }
 
 // The part of a wrapper that's still to be read, and the path that's directly inside it.

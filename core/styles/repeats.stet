@@ -1,0 +1,104 @@
+// Takes from a character's spans the values that only repeat its block's.
+
+import ../kinds { Schema }
+import ./css { Declaration }
+import ./css_values
+import ./elements { Element, Elements }
+import ./looks { Look, Looks }
+import ./paths { Applied }
+
+// Returns the values in a block's style that a span needn't repeat. A relative one would count
+// again.
+pub fn given_by(style: Str) -> List<Declaration> {
+  values = css.values(css.parse(style))
+  ["color", "font-family", "font-size"].filter_map(name => {
+    value = try values.get(name)
+    if css_values.is_relative(name, value) { none } else { Declaration { name, value } }
+  })
+}
+
+// A character's new look. `sources` has the position in the old path of each element in the new.
+pub data Reduced { look: Size, sources: List<Size> }
+
+// Returns none if there's nothing to drop.
+pub fn reduced(
+  schema: Schema,
+  edit elements: Elements,
+  edit looks: Looks,
+  look: Size,
+  given: [Declaration],
+) -> Reduced? {
+  path = List.filled_by(looks.all[look].path.size, at => Applied {
+    element: looks.all[look].path[at],
+    wrapper: at,
+  })
+
+  repeats = given.filter_map(declaration => plain_repeat(elements, path, declaration))
+  if repeats.is_empty() { return none }
+  rest = without(schema, edit elements, path, repeats)
+  after = looks.of_path(schema, edit elements, rest.map(each => each.element))
+  if not can_replace(elements, looks.all[look], looks.all[after]) { return none }
+  Reduced { look: after, sources: rest.map(each => each.wrapper) }
+}
+
+// A property that the spans in a path can lose, up to the one at `base`.
+data Repeat { name: Text, base: Size }
+
+// The spans that the base overrides lose the property too, or else their values would show.
+fn plain_repeat(elements: Elements, path: [Applied], given: Declaration) -> Repeat? {
+  Declaration { name, value } = given
+  base = try path.find_last_where(each => gives_base(elements.all[each.element], name))
+  is_repeat = elements.all[path[base].element].values.get(name) == value
+    and path[..=base].all(each => {
+      elements.all[each.element].is_plain or not elements.all[each.element].values.has(name)
+    })
+
+  if is_repeat { Repeat { name, base } } else { none }
+}
+
+fn gives_base(element: Element, name: Str) -> Bool {
+  element.values.has(name) and not element.relative.has(name)
+}
+
+fn without(
+  schema: Schema,
+  edit elements: Elements,
+  path: [Applied],
+  repeats: [Repeat],
+) -> List<Applied> {
+  var rest = List<Applied>()
+  for at, each in path {
+    if not elements.all[each.element].is_plain {
+      rest.push(each)
+      continue
+    }
+
+    others = elements.all[each.element].declarations().filter(declaration => {
+      not repeats.any(repeat => repeat.name == declaration.name and at <= repeat.base)
+    })
+
+    if not others.is_empty() {
+      rest.push(Applied { ..each, element: elements.id_of_plain(schema, others) })
+    }
+  }
+
+  rest
+}
+
+// Whether the schema's kinds give what's left of a look. They mustn't set a property more often,
+// since a value such as an opacity counts each time.
+fn can_replace(elements: Elements, before: Look, after: Look) -> Bool {
+  can_write = after.is_regrouped
+    or (not before.is_regrouped and after.path.all(id => elements.all[id].has_kind))
+  limits = times_set(elements, before)
+  can_write and times_set(elements, after).all((name, times) => times <= (limits.get(name) else 0))
+}
+
+fn times_set(elements: Elements, look: Look) -> Map<Text, Int> {
+  var times = Map<Text, Int>()
+  for slot in look.slots {
+    for name, _ in elements.all[slot.element].values { times.increment(name) }
+  }
+
+  times
+}

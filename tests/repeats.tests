@@ -1,0 +1,169 @@
+// Examples of spans that repeat the values in their block's style.
+
+import tidyinline { Counts, Kind, Schema }
+import tidyinline/document_html { Tidied }
+import ./styles { schema_of, spans }
+
+const usual_kinds: List<Text> = [
+  "b",
+  "span[color]",
+  "span[font-family]",
+  "span[font-size]",
+  "span[color font-size]",
+  "span[background-color]",
+]
+
+fn usual_and(names: [Text], others: [Kind] = []) -> Schema {
+  schema_of(usual_kinds + names, others)
+}
+
+// Checks the result and its counts, and that the result is tidy.
+fn check(source: Str, html: Str, counts: Counts, schema: Schema = usual_and([])) {
+  once = document_html.tidy(schema, source)
+  expect (once.html, once.counts) == (html, counts)
+  expect document_html.tidy(schema, html) == Tidied { ..once, counts: Counts {} }
+}
+
+fn check_unchanged(source: Str, schema: Schema = usual_and([])) {
+  check(source, source, Counts {}, schema)
+}
+
+fn paragraph(style: Str, inside: Str) -> Text { "<p style=\"{style}\">{inside}</p>" }
+
+fn in_red(inside: Str) -> Text { paragraph("color:red", inside) }
+
+fn red(inside: Str) -> Text { spans(["color:red"], inside) }
+
+fn blue(inside: Str) -> Text { spans(["color:blue"], inside) }
+
+test "a span with nothing left goes, and counts as redundant" {
+  check(
+    `<p style="color:red"><span style="color:red">a</span> b</p>`,
+    `<p style="color:red">a b</p>`,
+    Counts { redundant: 1 },
+  )
+
+  check(in_red(red("")), in_red(""), Counts { empty: 1 })
+  check(in_red(red("<q>a</q><br>")), in_red("<q>a</q><br>"), Counts { redundant: 1 })
+}
+
+test "what it held is tidied with its neighbors" {
+  check(
+    `<h2 style="font-family:Arial;font-size:20px"><b>a</b><span style="font-size:20px">`
+      + `<span style="font-family:Arial"><b>b</b></span></span></h2>`,
+    `<h2 style="font-family:Arial;font-size:20px"><b>ab</b></h2>`,
+    Counts { redundant: 2, merged: 1 },
+  )
+}
+
+test "a span keeps its other properties" {
+  check(
+    `<li style="COLOR: red; margin: 0"><span style="color:red;font-size:12px">a</span>`
+      + `<span style="font-size:12px">b</span></li>`,
+    `<li style="COLOR: red; margin: 0"><span style="font-size:12px">ab</span></li>`,
+    Counts { merged: 1 },
+  )
+}
+
+test "it can take several kinds to give them" {
+  check(
+    in_red(spans(["color:red;font-family:x;font-size:12px"], "a")),
+    in_red(spans(["font-family:x", "font-size:12px"], "a")),
+    Counts { split: 1 },
+    usual_and(["span[color font-family font-size]"]),
+  )
+}
+
+test "it's tidied as before if no kinds give just those" {
+  check_unchanged(
+    `<p style="color:red"><span style="color:red;font-size:12px">a</span></p>`,
+    Schema([Kind { name: "span[color font-size]" }]),
+  )
+
+  check_unchanged(
+    in_red(spans(["color:red;left:0;opacity:.5;top:0"], "a")),
+    schema_of(["span[color left opacity top]", "span[left opacity]", "span[opacity top]"]),
+  )
+}
+
+test "other values, blocks, properties and elements are left alone" {
+  check_unchanged(
+    each(
+      `<p style="color:red"><span style="color:blue">a</span><span style="color:RED">b</span></p>`,
+      `<div style="color:red"><p><span style="color:red">a</span></p></div>`,
+      `<p style="background-color:yellow"><span style="background-color:yellow">a</span></p>`,
+      `<p style="color:red"><span id="k" style="color:red">a</span></p>`,
+      `<p style="color:red"><q><span style="color:red">a</span></q></p>`,
+      `<q style="color:red"><span style="color:red">a</span></q>`,
+      `<html style="color:red"><span style="color:red">a</span></html>`,
+      in_red(`<b style="color:red">a</b><a href="x" style="color:red">b</a>`),
+      in_red(`<span class="c" style="color:red">a</span><span style="color:red;top:0">b</span>`),
+      in_red(`<button><span style="color:red">a</span></button>`),
+    ),
+    usual_and(["b[color]", "span[class color]"]),
+  )
+}
+
+test "each block has its own values" {
+  inside = red("a") + blue("b")
+  check(
+    `<div id="d" style="color:blue">` + "{inside}{in_red(inside)}<p>{inside}</p>{inside}</div>",
+    `<div id="d" style="color:blue">`
+      + "{red("a")}b{in_red("a" + blue("b"))}<p>{inside}</p>{red("a")}b</div>",
+    Counts { redundant: 3 },
+  )
+}
+
+test "a block's style is read as a span's is" {
+  same = each(" Color /**/ : red ;; top", "color:blue;color:red", "color:red;color:")
+  check(paragraph(same, red("a")), paragraph(same, "a"), Counts { redundant: 1 })
+  check_unchanged(
+    paragraph(each("color:red;color:blue", "color:blue!important;color:red"), red("a"))
+  )
+}
+
+test "a property that a span gives twice goes if the one that wins is a repeat" {
+  schema = usual_and(["span[color color]"])
+  check(in_red(spans(["color:blue;color:red"], "a")), in_red("a"), Counts { redundant: 1 }, schema)
+  check_unchanged(in_red(spans(["color:red;color:blue"], "a")), schema)
+}
+
+test "a span that a repeat overrides doesn't get its text back" {
+  check(in_red(blue("a{red("b")}c")), in_red("{blue("a")}b{blue("c")}"), Counts {
+    redundant: 1,
+    split: 1,
+  })
+
+  check(in_red(red("a{blue("b")}")), in_red("a{blue("b")}"), Counts { redundant: 1 })
+}
+
+test "a value stays where it overrides another element's" {
+  check_unchanged(in_red(`<a href="x" style="color:blue">` + "a{red("b")}</a>"))
+  check(in_red(`<a href="x">` + "{red("a")}</a>"), in_red(`<a href="x">a</a>`), Counts {
+    redundant: 1,
+  })
+}
+
+test "a relative value is no repeat, but what it's relative to can be" {
+  style = each("font-size:2em", "font-size:larger", "color:inherit")
+  check_unchanged(paragraph(style, spans([style], "a")))
+  check(
+    paragraph("font-size:20px", spans(["font-size:20px", "font-size:80%"], "a")),
+    paragraph("font-size:20px", spans(["font-size:80%"], "a")),
+    Counts { redundant: 1 },
+  )
+
+  check_unchanged(
+    paragraph(
+      "font-size:20px",
+      `<a style="font-size:80%">` + spans(["font-size:20px"], "a") + "</a>",
+    )
+  )
+}
+
+test "a tied span keeps all its values" {
+  check_unchanged(
+    in_red(spans(["color:red;text-decoration:underline"], "a")),
+    usual_and(["span[text-decoration]", "span[color text-decoration]"]),
+  )
+}
