@@ -86,6 +86,24 @@ test "it's tidied as before if no kinds give just those" {
   )
 }
 
+test "a span that can't lose its repeats doesn't hold back another" {
+  (both, stuck) = ("color:red;font-size:12px", "font-size:12px;top:0")
+  check(
+    paragraph(both, red("a" + spans([stuck], "b"))),
+    paragraph(both, "a" + spans([stuck], "b")),
+    Counts { redundant: 1 },
+    usual_and(["span[font-size top]"]),
+  )
+}
+
+test "a span doesn't lose just some of its repeats, unless it could have been two" {
+  (both, stuck) = ("color:red;font-size:12px", "font-size:12px;top:0")
+  source = paragraph(both, spans(["color:red;{stuck}"], "a"))
+  names: List<Text> = ["span[color font-size top]", "span[font-size top]"]
+  check_unchanged(source, schema_of(names))
+  check(source, paragraph(both, spans([stuck], "a")), Counts {}, usual_and(names))
+}
+
 test "other values, blocks, properties and elements are left alone" {
   check_unchanged(
     each(

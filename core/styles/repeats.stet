@@ -6,6 +6,7 @@ import ./css_values
 import ./elements { Element, Elements }
 import ./looks { Look, Looks }
 import ./paths { Applied }
+import ./span_kinds
 
 // Returns the values in a block's style that a span needn't repeat. A relative one would count
 // again.
@@ -34,11 +35,20 @@ pub fn reduced(
   })
 
   repeats = given.filter_map(declaration => plain_repeat(elements, path, declaration))
-  if repeats.is_empty() { return none }
-  rest = without(schema, edit elements, path, repeats)
-  after = looks.of_path(schema, edit elements, rest.map(each => each.element))
-  if not can_replace(elements, looks.all[look], looks.all[after]) { return none }
-  Reduced { look: after, sources: rest.map(each => each.wrapper) }
+  for chosen in choices(repeats) {
+    is_partial = chosen.size < repeats.size
+    if is_partial and not chosen.all(repeat => can_shed(elements, path, repeats, repeat.name)) {
+      continue
+    }
+
+    rest = without(schema, edit elements, path, chosen)
+    after = looks.of_path(schema, edit elements, rest.map(each => each.element))
+    if can_replace(elements, looks.all[look], looks.all[after]) {
+      return Reduced { look: after, sources: rest.map(each => each.wrapper) }
+    }
+  }
+
+  none
 }
 
 // A property that the spans in a path can lose, up to the one at `base`.
@@ -59,6 +69,28 @@ fn plain_repeat(elements: Elements, path: [Applied], given: Declaration) -> Repe
 fn gives_base(element: Element, name: Str) -> Bool {
   element.values.has(name) and not element.relative.has(name)
 }
+
+// Returns each way to choose some of a character's repeats, largest first. There are at most seven.
+fn choices(repeats: [Repeat]) -> List<List<Repeat>> {
+  var found: List<List<Repeat>> = [[]]
+  for repeat in repeats { found += found.map(chosen => chosen + [copy repeat]) }
+  found[1..].sorted_by(chosen => -chosen.size)
+}
+
+// Whether the character could get a repeat from a span that can lose all of its own. This asks the
+// schema, and not the input, so that the answer doesn't depend on how the spans were grouped.
+fn can_shed(elements: Elements, path: [Applied], repeats: [Repeat], name: Str) -> Bool {
+  available = Set.of(path.flat_map(each => elements.all[each.element].keys()))
+  elements.plain_kinds.any(kind => {
+    if not kind.keys.any(key => sets_only(key, name)) { return false }
+    others = Set.of(kind.keys.filter(key => not repeats.any(each => sets_only(key, each.name))))
+    kind.keys.all(key => available.has(key))
+      and Set.of(span_kinds.cover(elements.plain_kinds, others, others).flat_map(each => each.keys))
+        == others
+  })
+}
+
+fn sets_only(key: Str, name: Str) -> Bool { key.split(';').all(part => part == name) }
 
 fn without(
   schema: Schema,
