@@ -3,6 +3,7 @@
 
 pub module
 
+import ./core/counts { sum }
 import ./core/documents/document { Document, Kept }
 import ./core/documents/parsing { check_nesting, parse }
 import ./core/documents/writing { write }
@@ -91,13 +92,4 @@ fn tidy_contents(
   }
 
   counts
-}
-
-fn sum(a: Counts, b: Counts) -> Counts {
-  Counts {
-    empty: a.empty + b.empty,
-    redundant: a.redundant + b.redundant,
-    merged: a.merged + b.merged,
-    split: a.split + b.split,
-  }
 }

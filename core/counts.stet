@@ -16,6 +16,15 @@ pub data Counts {
 
 pub fn Counts.removed(self) -> Int { @empty + @redundant + @merged }
 
+pub fn sum(a: Counts, b: Counts) -> Counts {
+  Counts {
+    empty: a.empty + b.empty,
+    redundant: a.redundant + b.redundant,
+    merged: a.merged + b.merged,
+    split: a.split + b.split,
+  }
+}
+
 // A wrapper starts to apply, or applies again after being overridden, as `runs[run].marks[slot]`.
 type Onset { wrapper: Size, run: Size, slot: Size }
 

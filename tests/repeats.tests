@@ -185,3 +185,54 @@ test "a tied span keeps all its values" {
     usual_and(["span[text-decoration]", "span[color text-decoration]"]),
   )
 }
+
+test "a span that isn't regrouped loses its repeats too" {
+  odd = each(
+    Kind { name: "span[color]", nesting: :accumulates },
+    Kind { name: "span[color]", nesting: :stacks },
+    Kind { name: "span[color]", excludes: ["b"] },
+  )
+
+  both = Kind { ..odd, name: "span[color font-size]" }
+  schema = schema_of(["b", "span[font-size]", "span[class color]"], [odd, both])
+  check(in_red(red(red("a"))), in_red("a"), Counts { redundant: 2 }, schema)
+  check(in_red(red("a{blue("b")}")), in_red("a{blue("b")}"), Counts { redundant: 1 }, schema)
+  check(
+    in_red(spans(["color:red;font-size:12px"], "a") + spans(["font-size:12px"], "b")),
+    in_red(spans(["font-size:12px"], "ab")),
+    Counts { merged: 1 },
+    schema,
+  )
+
+  check_unchanged(in_red(`<a style="color:blue">` + "a{red("b")}</a>"), schema)
+  check_unchanged(in_red(`<span class="c" style="color:red">a</span>`), schema)
+  check_unchanged(in_red(spans(["color:red;font-size:12px"], "a")), schema_of(["b"], [both]))
+}
+
+test "a span that goes still takes away what it excludes" {
+  schema = schema_of(["b"], [Kind { name: "span[color]", excludes: ["b"] }])
+  check(in_red("<b>{red("a")}</b>"), in_red("a"), Counts { redundant: 2 }, schema)
+}
+
+test "what's left of a span never brings in an exclusion" {
+  schema = schema_of(
+    ["sub"],
+    [
+      Kind { name: "span[color font-size]", nesting: each(:replaces, :accumulates) },
+      Kind { name: "span[font-size]", excludes: ["sub"] },
+    ],
+  )
+
+  check_unchanged(in_red(spans(["color:red;font-size:12px"], "<sub>a</sub>")), schema)
+}
+
+test "a value that tidying turns into a repeat goes at once" {
+  schema = schema_of(
+    ["b", "span[color]", "span[font-size]"],
+    [Kind { name: "span[color font-size]", excludes: ["b"] }],
+  )
+
+  (source, expected) =
+    (spans(["color:blue;font-size:12px"], red("a")), spans(["font-size:12px"], "a"))
+  check(in_red(source), in_red(expected), Counts { redundant: 1 }, schema)
+}

@@ -8,14 +8,38 @@ pub const separator = Node.atom("")
 // `order` has an index in `given` for each block's contents, which end with a separator.
 pub data Blocks { given: [List<Declaration>], order: List<Size> }
 
+// Tidying can turn a value into a repeat, by moving its span or giving it to another, and a span
+// that has lost one can be needless. So this goes on until a later pass finds none, which is nearly
+// always the second. It ends, since each pass before that takes a value or a declaration from some
+// character, and none adds any.
 pub fn tidy_in_blocks(schema: Schema, nodes: [Node], blocks: Blocks) -> (List<Node>, Counts) {
-  var document = read_document(schema, nodes)
-  document.drop_repeats(schema, blocks)
-  document.rebuild(schema)
+  var last = tidy_once(schema, nodes, blocks), total = last.counts
+  var needs_another = last.shares_values
+  while needs_another {
+    last = tidy_once(schema, replace(edit last.nodes, []), blocks)
+    total = counts.sum(total, last.counts)
+    needs_another = last.has_dropped
+  }
+
+  (last.nodes, total)
 }
 
-fn Document.drop_repeats(edit self, schema: Schema, blocks: Blocks) {
-  var known = Map<(Size, Size), Reduced?>(), done = 0
+// `shares_values` is whether any element has a value that any block gives.
+type Pass { nodes: List<Node>, counts: Counts, shares_values: Bool, has_dropped: Bool }
+
+fn tidy_once(schema: Schema, nodes: [Node], blocks: Blocks) -> Pass {
+  var document = read_document(schema, nodes)
+  given = Set.of(blocks.given.flat_map(values => values))
+  shares_values =
+    document.elements.all.any(element => element.declarations().any(each => given.has(each)))
+  has_dropped = document.drop_repeats(schema, blocks)
+  (tidied, counted) = document.rebuild(schema)
+  Pass { nodes: tidied, counts: counted, shares_values, has_dropped }
+}
+
+// Returns whether there were any.
+fn Document.drop_repeats(edit self, schema: Schema, blocks: Blocks) -> Bool {
+  var known = Map<(Size, Size), Reduced?>(), done = 0, has_dropped = false
   for edit leaf in @leaves {
     if leaf.node == separator {
       done += 1
@@ -30,5 +54,8 @@ fn Document.drop_repeats(edit self, schema: Schema, blocks: Blocks) {
     Reduced { look, sources } = found else continue
     leaf.look = look
     leaf.wrappers = sources.map(at => leaf.wrappers[at])
+    has_dropped = true
   }
+
+  has_dropped
 }

@@ -22,6 +22,7 @@ pub data Element {
   replaces: Bool,
   // A number that it shares with the elements that it can take the place of, unless it stacks.
   family: Size?,
+  has_only_style: Bool,
   // Whether it's a span of a plain kind, with nothing but a style, and no blank or tying value.
   is_plain: Bool,
   // It's false for a plain span that no plain kind fits, which has to be regrouped to be written.
@@ -113,6 +114,7 @@ pub fn Elements.id_of_plain(edit self, schema: Schema, declarations: [Declaratio
       replaces: true,
       settings: parts,
       family: none,
+      has_only_style: true,
       is_plain: true,
       has_kind: false,
     })
@@ -183,6 +185,7 @@ fn Elements.id_of(edit self, schema: Schema, tag: html.Tag) -> Size {
       replaces,
       settings: parts,
       family,
+      has_only_style: tag.attributes is [("style", _)],
       is_plain,
     })
   }

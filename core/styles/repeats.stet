@@ -1,9 +1,10 @@
 // Takes from a character's spans the values that only repeat its block's.
 
 import ../kinds { Schema }
+import ../tree { Mark }
 import ./css { Declaration }
 import ./css_values
-import ./elements { Element, Elements }
+import ./elements { Element, Elements, span_mark }
 import ./looks { Look, Looks }
 import ./paths { Applied }
 import ./span_kinds
@@ -29,12 +30,73 @@ pub fn reduced(
   look: Size,
   given: [Declaration],
 ) -> Reduced? {
-  path = List.filled_by(looks.all[look].path.size, at => Applied {
-    element: looks.all[look].path[at],
-    wrapper: at,
-  })
+  wholes_done = reduce_wholes(schema, edit elements, looks.all[look].path, given)
+  rest = reduce_plain(schema, edit elements, edit looks, wholes_done, given)
+  after = look_of(schema, edit elements, edit looks, rest)
+  if after == look {
+    none
+  } else {
+    Reduced { look: after, sources: rest.map(each => each.wrapper) }
+  }
+}
 
+fn look_of(schema: Schema, edit elements: Elements, edit looks: Looks, path: [Applied]) -> Size {
+  looks.of_path(schema, edit elements, path.map(each => each.element))
+}
+
+// Takes the repeats from the spans that aren't regrouped, one span at a time. The result's wrappers
+// are positions in `path`.
+fn reduce_wholes(
+  schema: Schema,
+  edit elements: Elements,
+  path: [Size],
+  given: [Declaration],
+) -> List<Applied> {
+  var rest = List<Applied>(), inherited = copy given, kinds = Map<Text, Int>()
+  for id in path { kinds.increment(elements.all[id].mark.kind) }
+  for at, id in path {
+    kinds.get_or_insert(elements.all[id].mark.kind, 0) -= 1
+    var left = id
+    if without_repeats(elements.all[id], inherited) is some(others) {
+      if others.is_empty() { continue }
+      if fits_among(schema, span_mark(others), kinds) { left = elements.id_of_span(schema, others) }
+    }
+
+    kinds.increment(elements.all[left].mark.kind)
+    rest.push(Applied { element: left, wrapper: at })
+    values = elements.all[left].values
+    inherited.retain(each => not values.has(each.name) or values.get(each.name) == each.value)
+  }
+
+  rest
+}
+
+// Returns a span's other declarations, if it isn't regrouped, and has repeats that it may lose.
+fn without_repeats(element: Element, inherited: [Declaration]) -> List<Declaration>? {
+  if element.is_plain or not element.is_span() or not element.tying.is_empty() { return none }
+  repeats = inherited.filter(each => element.values.get(each.name) == each.value)
+  if repeats.is_empty() or not element.has_only_style { return none }
+  element.declarations().filter(each => not repeats.any(repeat => repeat.name == each.name))
+}
+
+// Whether a mark's kind is declared, and is in no exclusion with any that `kinds` counts.
+fn fits_among(schema: Schema, mark: Mark, kinds: Map<Text, Int>) -> Bool {
+  schema.knows(mark) and kinds.all((kind, count) => {
+    count == 0 or kind == mark.kind or not schema.clash(mark, Mark { kind })
+  })
+}
+
+// Takes the repeats from the plain spans. That's done for them all at once, so that the result
+// doesn't depend on how they were nested or grouped.
+fn reduce_plain(
+  schema: Schema,
+  edit elements: Elements,
+  edit looks: Looks,
+  path: [Applied],
+  given: [Declaration],
+) -> List<Applied> {
   repeats = given.filter_map(declaration => plain_repeat(elements, path, declaration))
+  before = look_of(schema, edit elements, edit looks, path)
   for chosen in choices(repeats) {
     is_partial = chosen.size < repeats.size
     if is_partial and not chosen.all(repeat => can_shed(elements, path, repeats, repeat.name)) {
@@ -42,13 +104,11 @@ pub fn reduced(
     }
 
     rest = without(schema, edit elements, path, chosen)
-    after = looks.of_path(schema, edit elements, rest.map(each => each.element))
-    if can_replace(elements, looks.all[look], looks.all[after]) {
-      return Reduced { look: after, sources: rest.map(each => each.wrapper) }
-    }
+    after = look_of(schema, edit elements, edit looks, rest)
+    if can_replace(elements, looks.all[before], looks.all[after]) { return rest }
   }
 
-  none
+  path
 }
 
 // A property that the spans in a path can lose, up to the one at `base`.
