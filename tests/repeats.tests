@@ -236,3 +236,46 @@ test "a value that tidying turns into a repeat goes at once" {
     (spans(["color:blue;font-size:12px"], red("a")), spans(["font-size:12px"], "a"))
   check(in_red(source), in_red(expected), Counts { redundant: 1 }, schema)
 }
+
+test "a value stays where it undoes a shorthand" {
+  schema = usual_and(["b[font]", "b[all]", "span[font]", "span[font font-size]"])
+  (size, font) = ("font-size:12px", "font:20px x")
+  check_unchanged(
+    each(
+      paragraph(size, spans(["{font};{size}"], "a")),
+      paragraph(size, spans([font], "a" + spans([size], "b"))),
+      paragraph(size, "<b style=\"{font}\">{spans([size], "a")}</b>"),
+      in_red(`<b style="all:initial">` + "{red("a")}</b>"),
+      paragraph("{size};{font}", spans([size], "a")),
+      paragraph("{font}!important;{size}", spans([size], "a")),
+    ),
+    schema,
+  )
+
+  style = "{font};{size};color:red"
+  inside = "a" + spans([font], red("b"))
+  check(
+    paragraph(style, spans([size], inside)),
+    paragraph(style, "a" + spans([font], "b")),
+    Counts { redundant: 2 },
+    schema,
+  )
+}
+
+test "and where it undoes an attribute of a font element" {
+  (attribute, style) =
+    each(("color", "color:red"), ("face", "font-family:x"), ("size", "font-size:12px"))
+  schema = schema_of(
+    ["font[color]", "font[face]", "font[size]", "font[lang]"],
+    [Kind { name: "span[{style.cut(':').0}]", nesting: each(:replaces, :accumulates) }],
+  )
+
+  (font, other) = ("<font {attribute}=\"7\">", `<font lang="en">`)
+  check_unchanged(paragraph(style, "{font}{spans([style], "a")}</font>"), schema)
+  check(
+    paragraph(style, "{other}{spans([style], "a{font}b</font>")}</font>"),
+    paragraph(style, "{other}a{font}b</font></font>"),
+    Counts { redundant: 1 },
+    schema,
+  )
+}

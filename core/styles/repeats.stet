@@ -1,6 +1,7 @@
 // Takes from a character's spans the values that only repeat its block's.
 
 import ../kinds { Schema }
+import ../markup
 import ../tree { Mark }
 import ./css { Declaration }
 import ./css_values
@@ -12,11 +13,37 @@ import ./span_kinds
 // Returns the values in a block's style that a span needn't repeat. A relative one would count
 // again.
 pub fn given_by(style: Str) -> List<Declaration> {
-  values = css.values(css.parse(style))
+  declarations = css.parse(style)
+  values = css.values(declarations)
   ["color", "font-family", "font-size"].filter_map(name => {
     value = try values.get(name)
-    if css_values.is_relative(name, value) { none } else { Declaration { name, value } }
+    contenders = declarations.map(each => {
+      if is_shorthand(each.name, name) { Declaration { ..each, name } } else { copy each }
+    })
+
+    if css_values.is_relative(name, value) or css.values(contenders).get(name) != value {
+      return none
+    }
+
+    Declaration { name, value }
   })
+}
+
+fn is_shorthand(other: Str, name: Str) -> Bool {
+  other == "all" or (other == "font" and name != "color")
+}
+
+table font_attribute(name: Str) -> Str {
+  "font-family" => "face"
+  "font-size"   => "size"
+  else          => name
+}
+
+// Whether an element sets a property by another name, which a span's value may be there to undo.
+fn sets_indirectly(element: Element, name: Str) -> Bool {
+  element.values.any((other, _) => is_shorthand(other, name))
+    or (markup.element_name(element.mark) == "font"
+      and markup.tag_of(element.mark).get(font_attribute(name)) is not none)
 }
 
 // A character's new look. `sources` has the position in the old path of each element in the new.
@@ -56,6 +83,7 @@ fn reduce_wholes(
   for id in path { kinds.increment(elements.all[id].mark.kind) }
   for at, id in path {
     kinds.get_or_insert(elements.all[id].mark.kind, 0) -= 1
+    inherited.retain(each => not sets_indirectly(elements.all[id], each.name))
     var left = id
     if without_repeats(elements.all[id], inherited) is some(others) {
       if others.is_empty() { continue }
@@ -120,7 +148,8 @@ fn plain_repeat(elements: Elements, path: [Applied], given: Declaration) -> Repe
   base = try path.find_last_where(each => gives_base(elements.all[each.element], name))
   is_repeat = elements.all[path[base].element].values.get(name) == value
     and path[..=base].all(each => {
-      elements.all[each.element].is_plain or not elements.all[each.element].values.has(name)
+      element = elements.all[each.element]
+      (element.is_plain or not element.values.has(name)) and not sets_indirectly(element, name)
     })
 
   if is_repeat { Repeat { name, base } } else { none }
