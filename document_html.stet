@@ -57,6 +57,7 @@ fn tidy_contents(
   given: [List<Declaration>],
   group: Group,
 ) -> Counts {
+  shielded = if group == :in_styled_block { document.headings_in_headings() } else { Set<Text>() }
   var joined = List<Node>(), owners = List<Size>()
   for number, edit element in document.kept {
     if element.contents.has_marks and group_of(element, given) == group {
@@ -75,7 +76,7 @@ fn tidy_contents(
       :styled => styled.tidy(schema, joined)
       :in_styled_block => {
         order = owners.map(owner => document.kept[owner].tag)
-        styled.tidy_in_blocks(schema, joined, Blocks { given, order })
+        styled.tidy_in_blocks(schema, joined, Blocks { given, order, shielded })
       }
     }
   } catch e {

@@ -279,3 +279,19 @@ test "and where it undoes an attribute of a font element" {
     schema,
   )
 }
+
+test "a span stays around a heading that would otherwise end its block" {
+  start = `<h1 style="color:red">`
+  check(
+    "{start}{red("a<h2>b</h2><p>c</p>")}</h1>",
+    "{start}a{red("<h2>b</h2>")}<p>c</p></h1>",
+    Counts {},
+  )
+  check("{start}<b>{red("<h2>a</h2>")}</b></h1>", "{start}<b><h2>a</h2></b></h1>", Counts {
+    redundant: 1,
+  })
+
+  check(`<li style="color:red">` + red("<h2>a"), `<li style="color:red"><h2>a</h2></li>`, Counts {
+    redundant: 1,
+  })
+}

@@ -73,4 +73,27 @@ pub fn Document.kept_at(self, node: Node) -> read Kept? {
   @kept[try text.to_int()]
 }
 
+// Returns the atoms of the headings whose nearest kept element is a heading. With no mark between
+// the two, a browser would end the outer one.
+pub fn Document.headings_in_headings(self) -> Set<Text> {
+  var found = Set<Text>(), pending = List<[Node]>()
+  for element in @kept {
+    if @tags[element.tag].role == :heading { pending.push(element.contents.nodes) }
+  }
+
+  while pending.pop() is some(nodes) {
+    for node in nodes {
+      match node {
+        :wrapper(_, children) => pending.push(children)
+        :atom(atom) if @kept_at(node) is some(inner) and @tags[inner.tag].role == :heading => {
+          found.add(atom)
+        }
+        else => {}
+      }
+    }
+  }
+
+  found
+}
+
 pub fn Document.has_head(self) -> Bool { @tags.any(tag => tag.name() == "head") }

@@ -5,8 +5,9 @@ part of styled
 // No mark covers this atom, so what's on one side of it has no effect on the other.
 pub const separator = Node.atom("")
 
-// `order` has an index in `given` for each block's contents, which end with a separator.
-pub data Blocks { given: [List<Declaration>], order: List<Size> }
+// `order` has an index in `given` for each block's contents, which end with a separator. An atom in
+// `shielded` mustn't lose its last wrapper.
+pub data Blocks { given: [List<Declaration>], order: List<Size>, shielded: Set<Text> }
 
 // Tidying can turn a value into a repeat, by moving its span or giving it to another, and a span
 // that has lost one can be needless. So this goes on until a later pass finds none, which is nearly
@@ -52,6 +53,12 @@ fn Document.drop_repeats(edit self, schema: Schema, blocks: Blocks) -> Bool {
     })
 
     Reduced { look, sources } = found else continue
+    if @looks.all[look].slots.is_empty()
+        and leaf.node is :atom(atom)
+        and blocks.shielded.has(atom) {
+      continue
+    }
+
     leaf.look = look
     leaf.wrappers = sources.map(at => leaf.wrappers[at])
     has_dropped = true
