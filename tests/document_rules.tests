@@ -162,3 +162,22 @@ test "blocks in an atom" (seed: u32) {
     check_document(soup) catch UnclosedElement { name } { expect name == "video" }
   }
 }
+
+test "dropping a repeat never changes whether a document is accepted" (seed: u32) {
+  set_time_limit(120s)
+  var rng = random.new(seed)
+  schema = Schema(kinds() + [Kind { name: "span[color]" }])
+  blocks = block_tags.split('|').map(name => "{name} style=color:red").join("|")
+  others = "x|\n|<span style=color:red>|<span style=color:red>|</span>|<h1 style=color:red>|<h3>"
+  for _ in 0..10 {
+    soup = drawn_soup(edit rng, [(inline_tags, 1), (blocks, 2)], others, 15)
+    unrepeated = soup.replace("span style=color:red", "span style=color:blue")
+    _ = document_html.tidy(schema, unrepeated) catch BadNesting { .. } {
+      expect document_html.tidy(schema, soup) fails BadNesting { .. }
+      continue
+    }
+
+    once = document_html.tidy(schema, soup)
+    expect document_html.tidy(schema, once.html) == Tidied { ..once, counts: Counts {} }
+  }
+}

@@ -179,6 +179,19 @@ test "a relative value is no repeat, but what it's relative to can be" {
   )
 }
 
+test "a character that keeps its own spans loses one that has nothing left" {
+  (style, inner) = ("color:red;font-family:x", "color:blue;font-family:inherit;font-size:12px")
+  link = `<a style="color:1em">a</a>`
+  schema = schema_of(["span[color font-family]", "span[color font-family font-size]"])
+  check_unchanged(spans([style, inner], link), schema)
+  check(
+    paragraph(style, spans([style, inner], link)),
+    paragraph(style, spans([inner], link)),
+    Counts { redundant: 1 },
+    schema,
+  )
+}
+
 test "a tied span keeps all its values" {
   check_unchanged(
     in_red(spans(["color:red;text-decoration:underline"], "a")),

@@ -10,16 +10,18 @@ pub const separator = Node.atom("")
 pub data Blocks { given: [List<Declaration>], order: List<Size>, shielded: Set<Text> }
 
 // Tidying can turn a value into a repeat, by moving its span or giving it to another, and a span
-// that has lost one can be needless. So this goes on until a later pass finds none, which is nearly
-// always the second. It ends, since each pass before that takes a value or a declaration from some
-// character, and none adds any.
+// that has lost one can be needless. So this goes on until a pass changes nothing, which is nearly
+// always the second. It ends, since a pass that drops a repeat takes a value or a declaration from
+// some character and none adds any, and after two that drop nothing there's nothing left to tidy.
 pub fn tidy_in_blocks(schema: Schema, nodes: [Node], blocks: Blocks) -> (List<Node>, Counts) {
   var last = tidy_once(schema, nodes, blocks), total = last.counts
-  var needs_another = last.shares_values
-  while needs_another {
-    last = tidy_once(schema, replace(edit last.nodes, []), blocks)
-    total = counts.sum(total, last.counts)
-    needs_another = last.has_dropped
+  var quiet_passes = Int(not last.has_dropped)
+  while last.shares_values and quiet_passes < 2 {
+    next = tidy_once(schema, last.nodes, blocks)
+    if next.nodes == last.nodes { break }
+    quiet_passes = if next.has_dropped { 0 } else { quiet_passes + 1 }
+    total = counts.sum(total, next.counts)
+    last = next
   }
 
   (last.nodes, total)

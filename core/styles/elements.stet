@@ -25,8 +25,6 @@ pub data Element {
   has_only_style: Bool,
   // Whether it's a span of a plain kind, with nothing but a style, and no blank or tying value.
   is_plain: Bool,
-  // It's false for a plain span that no plain kind fits, which has to be regrouped to be written.
-  has_kind: Bool = true,
 }
 
 pub fn Element.keys(self) -> List<Text> { @settings.map(setting => setting.key()) }
@@ -54,16 +52,15 @@ pub fn Element.disagrees_with(self, other: Element) -> Bool {
   @values.any((name, value) => other.values.get(name) is some(theirs) and theirs != value)
 }
 
-// An element's id is its index in `all`. `ids` has them by their marks' values.
+// An element's id is its index in `all`. `ids` has them by their marks' values, but for remnants.
 pub type Elements {
   pub readonly all: List<Element>,
   pub readonly plain_kinds: List<SpanKind>,
   ids: Map<Text, Size>,
+  remnants: Map<List<Declaration>, Size>,
   families: Map<(Text, List<Text>), Size>,
-  // The answers of `id_of_span`, `id_of_plain` and `join`, which are asked the same again and
-  // again.
+  // The answers of `id_of_span` and `join`, which are asked the same again and again.
   spans: Map<List<Declaration>, Size>,
-  plain_spans: Map<List<Declaration>, Size>,
   joins: Map<List<Size>, List<(Size, List<Size>)>>,
 }
 
@@ -72,9 +69,9 @@ pub fn Elements.new(schema: Schema) -> Elements {
     all: [],
     plain_kinds: span_kinds.plain_kinds(schema),
     ids: Map(),
+    remnants: Map(),
     families: Map(),
     spans: Map(),
-    plain_spans: Map(),
     joins: Map(),
   }
 }
@@ -96,14 +93,11 @@ pub fn Elements.id_of_span(edit self, schema: Schema, declarations: [Declaration
   id
 }
 
-// Takes some of a plain span's declarations, and returns a plain span of just those.
-pub fn Elements.id_of_plain(edit self, schema: Schema, declarations: [Declaration]) -> Size {
-  if @plain_spans.get(declarations) is some(id) { return id }
-  parts = settings.split(declarations)
-  keys = parts.map(part => part.key())
-  id = if @plain_kinds.any(kind => kind.keys == keys) {
-    @id_of_span(schema, declarations)
-  } else {
+// Returns a plain span with what's left of another's declarations. The schema may have no kind for
+// it, so it has to be regrouped to be written.
+pub fn Elements.id_of_remnant(edit self, declarations: [Declaration]) -> Size {
+  id = @remnants.get_or_insert(declarations, @all.size)
+  if id == @all.size {
     values = css.values(declarations)
     @all.push(Element {
       mark: span_mark(declarations),
@@ -112,17 +106,13 @@ pub fn Elements.id_of_plain(edit self, schema: Schema, declarations: [Declaratio
       tying: Set(),
       values,
       replaces: true,
-      settings: parts,
+      settings: settings.split(declarations),
       family: none,
       has_only_style: true,
       is_plain: true,
-      has_kind: false,
     })
-
-    @all.size - 1
   }
 
-  @plain_spans[copy declarations] = id
   id
 }
 

@@ -57,7 +57,7 @@ pub fn reduced(
   look: Size,
   given: [Declaration],
 ) -> Reduced? {
-  wholes_done = reduce_wholes(schema, edit elements, looks.all[look].path, given)
+  wholes_done = reduce_wholes(schema, edit elements, looks.all[look], given)
   rest = reduce_plain(schema, edit elements, edit looks, wholes_done, given)
   after = look_of(schema, edit elements, edit looks, rest)
   if after == look {
@@ -72,22 +72,26 @@ fn look_of(schema: Schema, edit elements: Elements, edit looks: Looks, path: [Ap
 }
 
 // Takes the repeats from the spans that aren't regrouped, one span at a time. The result's wrappers
-// are positions in `path`.
+// are positions in the look's path.
 fn reduce_wholes(
   schema: Schema,
   edit elements: Elements,
-  path: [Size],
+  look: Look,
   given: [Declaration],
 ) -> List<Applied> {
   var rest = List<Applied>(), inherited = copy given, kinds = Map<Text, Int>()
-  for id in path { kinds.increment(elements.all[id].mark.kind) }
-  for at, id in path {
+  for id in look.path { kinds.increment(elements.all[id].mark.kind) }
+  for at, id in look.path {
     kinds.get_or_insert(elements.all[id].mark.kind, 0) -= 1
     inherited.retain(each => not sets_indirectly(elements.all[id], each.name))
     var left = id
     if without_repeats(elements.all[id], inherited) is some(others) {
-      if others.is_empty() { continue }
-      if fits_among(schema, span_mark(others), kinds) { left = elements.id_of_span(schema, others) }
+      // Regrouping never drops a compound, such as `color:red;color:red`.
+      is_whole = not (look.is_regrouped and elements.all[id].is_plain)
+      if others.is_empty() and (is_whole or not elements.all[id].is_simple()) { continue }
+      if is_whole and fits_among(schema, span_mark(others), kinds) {
+        left = elements.id_of_span(schema, others)
+      }
     }
 
     kinds.increment(elements.all[left].mark.kind)
@@ -99,11 +103,14 @@ fn reduce_wholes(
   rest
 }
 
-// Returns a span's other declarations, if it isn't regrouped, and has repeats that it may lose.
+// Returns a span's other declarations, if it has repeats that it may lose.
 fn without_repeats(element: Element, inherited: [Declaration]) -> List<Declaration>? {
-  if element.is_plain or not element.is_span() or not element.tying.is_empty() { return none }
+  if not element.is_span() or not element.has_only_style or not element.tying.is_empty() {
+    return none
+  }
+
   repeats = inherited.filter(each => element.values.get(each.name) == each.value)
-  if repeats.is_empty() or not element.has_only_style { return none }
+  if repeats.is_empty() { return none }
   element.declarations().filter(each => not repeats.any(repeat => repeat.name == each.name))
 }
 
@@ -131,7 +138,7 @@ fn reduce_plain(
       continue
     }
 
-    rest = without(schema, edit elements, path, chosen)
+    rest = without(edit elements, path, chosen)
     after = look_of(schema, edit elements, edit looks, rest)
     if can_replace(elements, looks.all[before], looks.all[after]) { return rest }
   }
@@ -181,12 +188,7 @@ fn can_shed(elements: Elements, path: [Applied], repeats: [Repeat], name: Str) -
 
 fn sets_only(key: Str, name: Str) -> Bool { key.split(';').all(part => part == name) }
 
-fn without(
-  schema: Schema,
-  edit elements: Elements,
-  path: [Applied],
-  repeats: [Repeat],
-) -> List<Applied> {
+fn without(edit elements: Elements, path: [Applied], repeats: [Repeat]) -> List<Applied> {
   var rest = List<Applied>()
   for at, each in path {
     if not elements.all[each.element].is_plain {
@@ -199,7 +201,7 @@ fn without(
     })
 
     if not others.is_empty() {
-      rest.push(Applied { ..each, element: elements.id_of_plain(schema, others) })
+      rest.push(Applied { ..each, element: elements.id_of_remnant(others) })
     }
   }
 
@@ -209,10 +211,9 @@ fn without(
 // Whether the schema's kinds give what's left of a look. They mustn't set a property more often,
 // since a value such as an opacity counts each time.
 fn can_replace(elements: Elements, before: Look, after: Look) -> Bool {
-  can_write = after.is_regrouped
-    or (not before.is_regrouped and after.path.all(id => elements.all[id].has_kind))
   limits = times_set(elements, before)
-  can_write and times_set(elements, after).all((name, times) => times <= (limits.get(name) else 0))
+  after.is_regrouped
+    and times_set(elements, after).all((name, times) => times <= (limits.get(name) else 0))
 }
 
 fn times_set(elements: Elements, look: Look) -> Map<Text, Int> {
