@@ -13,6 +13,7 @@ const depth = 100_000
 
 fn main() {
   check_long()
+  check_repeats()
   check_deep()
   check_deep_soup()
 }
@@ -43,6 +44,43 @@ fn check_long() {
     "100,000 ends of the body",
     "<body>{"</body><!--c--> x".repeat(depth)}",
     "<body>{" x".repeat(depth)}</body>{"<!--c-->".repeat(depth)}",
+  )
+}
+
+fn check_repeats() {
+  (block, red) = (`<p style="color:red">`, `<span style="color:red">`)
+  check(
+    "10 MB of paragraphs whose spans repeat them",
+    "<p style=color:red><span style=color:red;font-size:1px>x</span><span style=color:red>y</span>".repeat(
+      110_000
+    ),
+    (block + `<span style="font-size:1px">x</span>y</p>`).repeat(110_000),
+    Counts { redundant: 110_000 },
+  )
+
+  needed = "{block}<a style=\"color:blue\">x{red}y</span></a></p>".repeat(120_000)
+  check("10 MB of paragraphs whose repeats are needed", needed, needed)
+
+  check(
+    "100,000 paragraphs with different repeats",
+    numbered(n => "<p style=color:#{n.hex(6)}><span style=color:#{n.hex(6)}>x</span>"),
+    numbered(n => "<p style=\"color:#{n.hex(6)}\">x</p>"),
+    Counts { redundant: depth },
+  )
+
+  check(
+    "100,000 repeats inside each other",
+    block + "{red}x".repeat(depth),
+    "{block}{"x".repeat(depth)}</p>",
+    Counts { redundant: depth },
+  )
+
+  headings = `<h1 style="color:red">` + red
+  check(
+    "100,000 headings with a repeat between each two",
+    headings.repeat(depth),
+    headings.repeat(depth).trim_suffix(red) + "</h1>" + "</span></h1>".repeat(depth - 1),
+    Counts { empty: 1 },
   )
 }
 
