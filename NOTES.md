@@ -157,9 +157,12 @@
 - A value also stays if `font`, `all`, or the `color`, `face` or `size` of a `font` element sets its
   property on the span or outside it. A block's value that `font` or `all` overrides doesn't count.
 - Of a property that's given twice in one style, the value that wins is compared, and both go.
-- A span's other properties are only given by kinds that are regrouped, and that set none of them an
-  extra time. But a span that isn't regrouped needs one kind for them all, which may be any that's
-  in no exclusion with the character's other marks.
+- A regrouped span's other properties are given by kinds that are regrouped, if those set none an
+  extra time. That goes for all of a character's spans together, so among relative values even a span
+  with nothing left can stay for want of kinds.
+- Otherwise one kind has to give them all, and be in no exclusion with the character's other marks.
+  For a regrouped span that's a last resort, once it has lost what it can the first way, and only if
+  no other element there sets any of its properties.
 - A span that goes still takes away the outer elements that it excludes.
 - A span stays around a heading that would otherwise be directly in another (rule 11).
 - A span that only loses some properties isn't counted for that, and an empty one counts as empty.

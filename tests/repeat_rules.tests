@@ -183,20 +183,31 @@ fn respanned(cell: Cell, kinds: [Kind], edit rng: random.Rng) -> Text {
 }
 
 test "a lone span loses its repeats if one kind gives the rest" (seed: u32) {
-  var rng = random.new(seed)
-  (kinds, values) = (span_kinds(edit rng), paragraphs.absolute_values)
-  block = drawn_block(edit rng, values)
-  for kind in kinds.filter(kind => is_regrouped(kinds, kind.name)) {
-    settings = kind.name.trim_prefix("span[").trim_suffix("]")
+  set_time_limit(120s)
+  var rng = random.new(seed), kinds = span_kinds(edit rng)
+  if rng.below(2) == 0 { paragraphs.add_exclusions(edit kinds, edit rng) }
+  block = drawn_block(edit rng, paragraphs.absolute_values)
+  for kind in kinds {
+    settings = (span_settings(kind.name) else continue).join(" ")
     inside = "<{paragraphs.drawn_tag("span", settings, edit rng)}>x</span>"
     around = cells(block + inside)[0].around
     rest = declared(around[1]).filter(pair => {
       not droppable.has(pair.0) or not declared(around[0]).has(pair)
     })
 
-    if rest.is_empty() or kinds.any(other => other.name == mark_of(span_of(rest)).kind) {
+    rest_kind = mark_of(span_of(rest)).kind
+    if not rest.is_empty() and not kinds.any(other => other.name == rest_kind) { continue }
+
+    // Kinds that are regrouped come before one that isn't, even if they only drop some of the
+    // repeats. Otherwise the answer would depend on how the spans were grouped.
+    is_last_resort =
+      not rest.is_empty() and is_regrouped(kinds, kind.name) and not is_regrouped(kinds, rest_kind)
+    if is_last_resort and declared(around[1]).size > rest.size + 1 { continue }
+    result = tidied(kinds, block, inside).html
+    expect cells(result)[0].around[1..].flat_map(declared).sorted() == rest.sorted()
+    if not is_last_resort {
       bare = written("x", if rest.is_empty() { [] } else { [span_of(rest)] })
-      expect tidied(kinds, block, inside).html == "{block}{paragraphs.tidied(kinds, bare).html}</p>"
+      expect result == "{block}{paragraphs.tidied(kinds, bare).html}</p>"
     }
   }
 }

@@ -227,7 +227,7 @@ test "a span that goes still takes away what it excludes" {
   check(in_red("<b>{red("a")}</b>"), in_red("a"), Counts { redundant: 2 }, schema)
 }
 
-test "what's left of a span never brings in an exclusion" {
+test "what's left of a span can have a kind that's in an exclusion, unless that would apply" {
   schema = schema_of(
     ["sub"],
     [
@@ -237,6 +237,12 @@ test "what's left of a span never brings in an exclusion" {
   )
 
   check_unchanged(in_red(spans(["color:red;font-size:12px"], "<sub>a</sub>")), schema)
+  check(
+    in_red(spans(["color:red;font-size:12px"], "a") + spans(["font-size:12px"], "b")),
+    in_red(spans(["font-size:12px"], "ab")),
+    Counts { merged: 1 },
+    schema,
+  )
 }
 
 test "a value that tidying turns into a repeat goes at once" {

@@ -14,10 +14,10 @@ pub data Blocks { given: [List<Declaration>], order: List<Size>, shielded: Set<T
 // always the second. It ends, since a pass that drops a repeat takes a value or a declaration from
 // some character and none adds any, and after two that drop nothing there's nothing left to tidy.
 pub fn tidy_in_blocks(schema: Schema, nodes: [Node], blocks: Blocks) -> (List<Node>, Counts) {
-  var last = tidy_once(schema, nodes, blocks), total = last.counts
+  var last = tidy_once(schema, nodes, blocks, is_tidy: false), total = last.counts
   var quiet_passes = Int(not last.has_dropped)
   while last.shares_values and quiet_passes < 2 {
-    next = tidy_once(schema, last.nodes, blocks)
+    next = tidy_once(schema, last.nodes, blocks, is_tidy: true)
     if next.nodes == last.nodes { break }
     quiet_passes = if next.has_dropped { 0 } else { quiet_passes + 1 }
     total = counts.sum(total, next.counts)
@@ -30,18 +30,18 @@ pub fn tidy_in_blocks(schema: Schema, nodes: [Node], blocks: Blocks) -> (List<No
 // `shares_values` is whether any element has a value that any block gives.
 type Pass { nodes: List<Node>, counts: Counts, shares_values: Bool, has_dropped: Bool }
 
-fn tidy_once(schema: Schema, nodes: [Node], blocks: Blocks) -> Pass {
+fn tidy_once(schema: Schema, nodes: [Node], blocks: Blocks, is_tidy: Bool) -> Pass {
   var document = read_document(schema, nodes)
   given = Set.of(blocks.given.flat_map(values => values))
   shares_values =
     document.elements.all.any(element => element.declarations().any(each => given.has(each)))
-  has_dropped = document.drop_repeats(schema, blocks)
+  has_dropped = document.drop_repeats(schema, blocks, is_tidy)
   (tidied, counted) = document.rebuild(schema)
   Pass { nodes: tidied, counts: counted, shares_values, has_dropped }
 }
 
 // Returns whether there were any.
-fn Document.drop_repeats(edit self, schema: Schema, blocks: Blocks) -> Bool {
+fn Document.drop_repeats(edit self, schema: Schema, blocks: Blocks, is_tidy: Bool) -> Bool {
   var known = Map<(Size, Size), Reduced?>(), done = 0, has_dropped = false
   for edit leaf in @leaves {
     if leaf.node == separator {
@@ -51,7 +51,7 @@ fn Document.drop_repeats(edit self, schema: Schema, blocks: Blocks) -> Bool {
 
     block = blocks.order[done]
     found = known.get_or_insert_by((block, leaf.look), () => {
-      repeats.reduced(schema, edit @elements, edit @looks, leaf.look, blocks.given[block])
+      repeats.reduced(schema, edit @elements, edit @looks, leaf.look, blocks.given[block], is_tidy)
     })
 
     Reduced { look, sources } = found else continue

@@ -49,15 +49,17 @@ fn sets_indirectly(element: Element, name: Str) -> Bool {
 // A character's new look. `sources` has the position in the old path of each element in the new.
 pub data Reduced { look: Size, sources: List<Size> }
 
-// Returns none if there's nothing to drop.
+// Returns none if there's nothing to drop. `is_tidy` says that the look was read from tidied HTML,
+// so that its spans are no longer grouped as the input had them.
 pub fn reduced(
   schema: Schema,
   edit elements: Elements,
   edit looks: Looks,
   look: Size,
   given: [Declaration],
+  is_tidy: Bool,
 ) -> Reduced? {
-  wholes_done = reduce_wholes(schema, edit elements, looks.all[look], given)
+  wholes_done = reduce_wholes(schema, edit elements, looks.all[look], given, is_tidy)
   rest = reduce_plain(schema, edit elements, edit looks, wholes_done, given)
   after = look_of(schema, edit elements, edit looks, rest)
   if after == look {
@@ -78,6 +80,7 @@ fn reduce_wholes(
   edit elements: Elements,
   look: Look,
   given: [Declaration],
+  is_tidy: Bool,
 ) -> List<Applied> {
   var rest = List<Applied>(), inherited = copy given, kinds = Map<Text, Int>()
   for id in look.path { kinds.increment(elements.all[id].mark.kind) }
@@ -89,7 +92,9 @@ fn reduce_wholes(
       // Regrouping never drops a compound, such as `color:red;color:red`.
       is_whole = not (look.is_regrouped and elements.all[id].is_plain)
       if others.is_empty() and (is_whole or not elements.all[id].is_simple()) { continue }
-      if is_whole and fits_among(schema, span_mark(others), kinds) {
+      mark = span_mark(others)
+      if (is_whole or (is_tidy and can_become_whole(elements, look.path, at, mark)))
+          and fits_among(schema, mark, kinds) {
         left = elements.id_of_span(schema, others)
       }
     }
@@ -112,6 +117,16 @@ fn without_repeats(element: Element, inherited: [Declaration]) -> List<Declarati
   repeats = inherited.filter(each => element.values.get(each.name) == each.value)
   if repeats.is_empty() { return none }
   element.declarations().filter(each => not repeats.any(repeat => repeat.name == each.name))
+}
+
+// Whether a plain span can give way to one of a kind that regrouping never chooses. No other
+// element may share its properties, or regrouping might bring it back.
+fn can_become_whole(elements: Elements, path: [Size], at: Size, mark: Mark) -> Bool {
+  mark.kind != "span"
+    and not elements.plain_kinds.any(kind => kind.name == mark.kind)
+    and elements.all[path[at]].values.all((name, _) => {
+      path.count(id => elements.all[id].values.has(name)) == 1
+    })
 }
 
 // Whether a mark's kind is declared, and is in no exclusion with any that `kinds` counts.
