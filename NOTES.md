@@ -129,8 +129,8 @@
 - White space after `</body>` goes inside an element that's still open, as in `<body><p>a</body>\n`,
   since a browser puts it there.
 - A second or late `html`, `head` or `body` start tag is left out if it has no attributes, and fails
-  if it has any. As in a browser, such a `head` or `body` still ends a `colgroup`, and goes back into
-  a body that had ended.
+  if it has any. As in a browser, such a `head` or `body` still ends a `colgroup`, and goes back
+  into a body that had ended.
 - A fragment is read as a page is, so a `</p>` before any content is ignored, and scripts are taken
   to be on, so `noscript` is one atom.
 - A kept element that a browser opens again, such as an unclosed `<b id="x">`, is written each time.
@@ -152,14 +152,14 @@
 
 ## Other rules for values that repeat a block's
 - A relative value is never a repeat (rule 7), and a tied span keeps all its values (rule 10).
-- It's decided for each character. A span's value stays where it overrides another element's, but a
-  span that it overrides is split instead, if that one is regrouped or replaced.
+- It's decided for each character. A span's value stays where it overrides another element's. But if
+  that's a span that's regrouped or replaced, the value goes, and the outer span is split around it.
 - A value also stays if `font`, `all`, or the `color`, `face` or `size` of a `font` element sets its
   property on the span or outside it. A block's value that `font` or `all` overrides doesn't count.
 - Of a property that's given twice in one style, the value that wins is compared, and both go.
 - A regrouped span's other properties are given by kinds that are regrouped, if those set none an
-  extra time. That goes for all of a character's spans together, so among relative values even a span
-  with nothing left can stay for want of kinds.
+  extra time. That goes for all of a character's spans together, so among relative values even a
+  span with nothing left can stay for want of kinds.
 - Otherwise one kind has to give them all, and be in no exclusion with the character's other marks.
   For a regrouped span that's a last resort, once it has lost what it can the first way, and only if
   no other element there sets any of its properties.

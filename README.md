@@ -111,6 +111,28 @@ one atom. Its contents are tidied on their own, so no mark moves into or out of 
 outside it overrides anything inside. Void elements, comments, embedded content and controls are
 atoms, and neither they nor anything in them needs declaring.
 
+**Styles that only repeat the block's.** A span loses its `color`, `font-family` or `font-size`
+where that only repeats the value in its block's own `style`, so the text follows when you restyle
+the block. Its block is the nearest kept element around it, if that's a block. Those further out
+don't count.
+
+```html
+<p style="color:red"><span style="color:red">a</span><span style="color:red;font-size:9pt">b</span></p>
+<p style="color:red">a<span style="font-size:9pt">b</span></p>   <!-- the same, tidied -->
+```
+
+- The block's style is read as a span's is, so spaces and the case of a name don't matter, but `red`
+  isn't `RED`. The block's own attributes don't change.
+- A span with nothing left goes, and counts as redundant. What it held is tidied with its neighbors.
+- A span with other properties keeps those, if your schema has kinds that give just those. Otherwise
+  it's tidied as usual, so declare a kind of span for each property.
+- A value stays if it does more than repeat: if it's relative, such as `2em`, if its span's
+  properties are tied, or if it overrides another element's, as in a link with a color of its own.
+- Other properties, other elements, kept spans and spans with other attributes lose nothing this
+  way. Nor does anything in the inline call or in a tree.
+- Classes and a browser's default styles aren't known. So **a red span in a plain link in a red
+  paragraph goes, and the link then shows its default color.**
+
 **Tidying a paste's spans.** `undeclared` has the kinds that were kept only for being undeclared,
 once each, sorted as bytes. So declare the spans that it lists, and tidy the paste again:
 
@@ -221,8 +243,9 @@ its answer is only tested:
   refused if its kinds are all declared.
 
 Nothing is proved of `document_html.tidy` itself. It passes the contents of its kept elements to the
-same two functions. On every call it reads its own result again, and fails if a start tag there
-would end another element.
+same two functions, apart from styled contents in a block that gives a color, a font family or a
+size. Nothing is proved of those. On every call it reads its own result again, and fails if a start
+tag there would end another element.
 
 The proofs don't rule out a panic. Some indexes, and a few facts such as that a regrouped span's
 kind is declared, are checked at run time.
@@ -254,4 +277,10 @@ kind is declared, are checked at run time.
   the counts add up, the result is tidy, and a refusal has a cause (tests/document_rules.tests).
   That soup has no styles. Drawn inline content, with styles, comes back as the inline call gives it
   (tests/documents.tests). Doctypes, and white space outside the body, only have examples.
+- Styles that repeat a block's, on drawn paragraphs and schemas. Each character keeps its values,
+  counting the block's, and its link and tied spans. The result is tidy, the counts add up, and
+  regrouped spans come back identical. Where no value is relative, no span is left with nothing but
+  repeats. With a kind for each property, the result is that of a plain model
+  (tests/repeat_rules.tests). Values that undo a `font` element or a shorthand only have examples
+  (tests/repeats.tests).
 - Very large input (test/large.stet and test/large_documents.stet).

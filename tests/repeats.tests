@@ -314,3 +314,11 @@ test "a span stays around a heading that would otherwise end its block" {
     redundant: 1,
   })
 }
+
+test "README.md's example" {
+  check(
+    in_red(red("a") + spans(["color:red;font-size:9pt"], "b")),
+    `<p style="color:red">a<span style="font-size:9pt">b</span></p>`,
+    Counts { redundant: 1 },
+  )
+}
