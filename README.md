@@ -220,32 +220,38 @@ overrides an outer one, and a value can go on through an element that has it too
 
 ## What's proved
 
-Of `tidyinline.tidy`, for every schema and tree:
+**Trees.** For every schema and tree, `tidyinline.tidy` is proved to keep these rules:
 
-- It keeps the text and atoms, and every character keeps exactly the formatting that it had.
-- Two inputs with the same text and formatting give identical trees, so tidying a second time never
-  gives a different one (proved.stet).
+- The text and atoms are kept, and every character keeps exactly the formatting that it had. That
+  means which marks apply to it and how many times, and not which is inside which.
+- Two inputs with the same text and formatting give identical trees. So tidying a second time never
+  gives a different tree (proved.stet).
 - In the finished tree, a mark is only split if one with at least its priority crosses it.
 - It always ends, and refuses a tree exactly when it has a mark of an undeclared kind.
 
 `tidyinline.formatting` refuses the same trees, and otherwise lists just that text and formatting.
 
-core/meaning.stet and core/wholeness.stet define those words from the kinds that you declare, and
-call none of the package's code. A schema is refused exactly when a kind is declared twice, excludes
-an undeclared one, or excludes itself though it accumulates or stacks.
+core/meaning.stet and core/wholeness.stet define "formatting" and "split" from the kinds that you
+declare, without using the code that tidies.
 
-Of `inline_html.tidy` itself, it's only proved that it always ends. It passes the tree that it has
-read, with its anchors as atoms, to one of two functions, and that it picks the right one and writes
-its answer is only tested:
+**Schemas.** A schema is refused exactly when a kind is declared twice, excludes an undeclared one,
+or excludes itself though it accumulates or stacks.
 
-- If no wrapper has a `style` attribute, that's `tidyinline.tidy`.
-- Of the other, it's only proved that the text and atoms are kept, in order, and that the tree isn't
-  refused if its kinds are all declared.
+**HTML.** None of the rules for trees is proved from the HTML that you pass to the HTML that you get
+back, except that `inline_html.tidy` always ends. Both HTML calls read a tree, tidy it and write it
+out. Reading, writing and choosing how to tidy are only tested. What's proved of the middle step
+depends on the content, which in a document is each kept element's:
 
-Nothing is proved of `document_html.tidy` itself. It passes the contents of its kept elements to the
-same two functions, apart from styled contents in a block that gives a color, a font family or a
-size. Nothing is proved of those. On every call it reads its own result again, and fails if a start
-tag there would end another element.
+| The content | What's proved of tidying its tree |
+|-|-|
+| No mark has a `style` attribute | All the rules for trees |
+| A mark has one | Only that the text and atoms are kept, in order, and that the tree isn't refused if its kinds are all declared |
+| A mark has one, in a document's block whose style gives a color, a font family or a size | Nothing |
+
+So with styles, it isn't proved that formatting is kept, or that a link stays whole.
+
+One rule is checked on every call instead: `document_html.tidy` reads its own result again, and
+fails if a start tag there would end another element.
 
 The proofs don't rule out a panic. Some indexes, and a few facts such as that a regrouped span's
 kind is declared, are checked at run time.
