@@ -71,13 +71,16 @@ fn tags_in(dom: Dom, parent: DomNode) -> Text {
 fn check_document(source: Str) {
   (schema, before) = (Schema(kinds()), standard.parse(source))
   once = document_html.tidy(schema, source) catch BadNesting { name } {
-    expect before.fault == name or (before.fault is none and is_unspellable(before))
+    loses_a_field = name == "form" and before.has_stray_field
+    expect before.fault == name
+      or (before.fault is none and (loses_a_field or is_unspellable(before)))
     return
   }
 
   after = standard.parse(once.html)
   expect before.fault is none and after.fault is none
   expect described(after, after.nodes[0]) == described(before, before.nodes[0])
+  expect after.forms_of_fields() == before.forms_of_fields()
   expect once.html.count("<!--c-->") == source.count("<!--c-->")
   expect document_html.tidy(schema, once.html) == Tidied { ..once, counts: Counts {} }
 
@@ -130,6 +133,17 @@ test "tables, with blocks and marks in their cells and around them" (seed: u32) 
     }
 
     check_document(source)
+  }
+}
+
+test "forms and fields among blocks, marks and cells" (seed: u32) {
+  set_time_limit(120s)
+  var rng = random.new(seed)
+  forms = "<form>|<form>|</form>|<input>|<input type=hidden>|<input form=f>|<fieldset>|<output>"
+  cells = "<table><td>|<table><form><td>|<td>|</table>"
+  for _ in 0..10 {
+    others = if rng.below(2) == 0 { forms } else { "{forms}|{cells}" }
+    check_document(drawn_soup(edit rng, [(inline_tags, 1), (block_tags, 2)], others, 12))
   }
 }
 

@@ -3,19 +3,48 @@
 
 import html
 
-// A text has the name "#text". An element that the source had no tag for is implied.
+// A text has the name "#text". An element that the source had no tag for is implied. `form` is the
+// one that the parser gave a field, until the two are moved apart.
 pub data DomNode {
   name: Text,
   attributes: List<(Text, Text)> = [],
   text: Text = "",
   children: List<Size> = [],
   is_implied: Bool = false,
+  form: Size? = none,
 }
 
 // The first node is the document. `fault` names the first table that something was moved out of, or
 // block whose start tag was ignored, and nothing after that is read. An `html`, a `head` or a
-// `body` with no attributes is no fault.
-pub data Dom { nodes: List<DomNode>, fault: Text? = none }
+// `body` with no attributes is no fault. A *stray* field was given a form that it wasn't inside.
+pub data Dom { nodes: List<DomNode>, fault: Text? = none, has_stray_field: Bool = false }
+
+fn DomNode.is_field(self) -> Bool {
+  is_in(@name, "button fieldset input object output select textarea")
+    and not @attributes.any(attribute => attribute.0 == "form")
+}
+
+// Returns a node and all that's inside it, in order.
+fn Dom.subtree(self, node: Size) -> List<Size> {
+  [node] + @nodes[node].children.flat_map(child => @subtree(child))
+}
+
+// Returns each field's form, as its place among the forms.
+pub fn Dom.forms_of_fields(self) -> List<Size?> {
+  forms = @subtree(0).filter(node => @nodes[node].name == "form")
+  @subtree(0).filter(node => @nodes[node].is_field()).map(field => {
+    @nodes[field].form.map(form => place(forms, form))
+      else forms.find_last_where(form => @subtree(form).has(field))
+  })
+}
+
+// A field that's taken out of the tree without its form loses that form.
+fn Dom.note_removal(edit self, node: Size) {
+  removed = @subtree(node)
+  for inner in removed {
+    if @nodes[inner].form is some(form) and not removed.has(form) { @nodes[inner].form = none }
+  }
+}
 
 type Mode = before_html | before_head | in_head | after_head | in_body
 
@@ -81,6 +110,7 @@ fn Parser.copy_of(edit self, node: Size) -> Size {
 }
 
 fn Parser.move(edit self, node: Size, parent: Size) {
+  @dom.note_removal(node)
   for edit other in @dom.nodes { other.children.retain(child => child != node) }
   @dom.nodes[parent].children.push(node)
 }
@@ -93,6 +123,11 @@ fn Parser.append(edit self, take node: DomNode) -> Size {
 
 fn Parser.insert(edit self, tag: html.Tag) {
   id = @append(DomNode { name: tag.name, attributes: tag.attributes.sorted() })
+  if @dom.nodes[id].is_field() and @form is some(form) {
+    @dom.nodes[id].form = form
+    if not @dom.subtree(form).has(id) { @dom.has_stray_field = true }
+  }
+
   if not html.is_void(tag.name) { @open.push(id) }
 }
 
@@ -360,6 +395,7 @@ fn Parser.adopt(edit self, name: Str) {
 
     @move(last, @open[at - 1])
     inner = @copy_of(element)
+    for child in copy @dom.nodes[block].children { @dom.note_removal(child) }
     @dom.nodes[inner].children = replace(edit @dom.nodes[block].children, [inner])
     @active.insert(place(@active, bookmark) + 1, inner)
     @active.retain(node => node != element)
