@@ -26,7 +26,7 @@
 9. Tidied HTML is accepted by the same schema, and tidying it again changes and counts nothing.
 10. A span whose properties are tied never has them parted, and an anchor is never lost.
 11. A browser finds the same kept elements in a tidied document as in mine, nested the same way,
-    with the same attributes and the same text in each.
+    with the same attributes and the same text in each. Every field keeps its form.
 12. In a document, inline content with no kept element comes back just as the inline call gives it,
     less the values that only repeat its block's. The rules above hold for each kept element's
     contents, and no mark crosses its tags.
@@ -126,6 +126,10 @@
 ## Other rules for documents
 - Misnested tags can leave a heading or an `li` directly in another, or a form or a link in another.
   No HTML spells that, so the call fails, naming the inner one.
+- A field is a `button`, `fieldset`, `input`, `object`, `output`, `select` or `textarea`, even in an
+  atom other than `template` or `noscript`. One that has no `form` attribute is refused if it comes
+  after its form was closed and before that form's end tag. That's so even if a misnested mark would
+  then make a browser take it from the form.
 - White space after `</body>` goes inside an element that's still open, as in `<body><p>a</body>\n`,
   since a browser puts it there.
 - A second or late `html`, `head` or `body` start tag is left out if it has no attributes, and fails

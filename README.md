@@ -161,6 +161,7 @@ it. White space stays where it is, even outside `body`, but the newline that a b
 | `BadNesting` | A browser would move anything out of a table | `table` |
 | `BadNesting` | It would ignore a block's start tag, as with `td` in no table, or a second `body` that has attributes | That block |
 | `BadNesting` | Misnested tags leave an element where no HTML can put it, as in `<h1><b><h2></b>` | That element |
+| `BadNesting` | A field belongs to a form that it isn't inside, as in `<table><form><tr><td><input>`, and would lose it | `form` |
 | `UnclosedElement` | An atom's tags don't pair up, or a block in it ends an element around it | The unclosed element |
 
 There's no limit on size or depth. 10 MB of short paragraphs takes from one to five seconds, and up
@@ -280,9 +281,10 @@ kind is declared, are checked at run time.
     (tests/style_nesting.tests).
 - Documents. Drawn tag soup and its result are both read by the standard's steps, written out apart
   from the package's (tests/standard.tests). They have the same kept elements, text and formatting,
-  the counts add up, the result is tidy, and a refusal has a cause (tests/document_rules.tests).
-  That soup has no styles. Drawn inline content, with styles, comes back as the inline call gives it
-  (tests/documents.tests). Doctypes, and white space outside the body, only have examples.
+  each field has the same form, the counts add up, the result is tidy, and a refusal has a cause
+  (tests/document_rules.tests). That soup has no styles. Drawn inline content, with styles, comes
+  back as the inline call gives it (tests/documents.tests). Doctypes, white space outside the body,
+  and fields in atoms only have examples.
 - Styles that repeat a block's, on drawn paragraphs and schemas. Each character keeps its values,
   counting the block's, and its link and tied spans. The result is tidy, the counts add up, and
   regrouped spans come back identical. Where no value is relative, no span is left with nothing but

@@ -40,6 +40,7 @@ fn Parser.add_to_atom(edit self, token: html.Token) {
       @check_reach(tag.name, shield)
     }
 
+    if not tag.foreign and not shield.form { @note_field(tag) }
     shield = shield.inside(tag)
   }
 

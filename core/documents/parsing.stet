@@ -13,7 +13,7 @@ import ./stack { Stack, root }
 part atoms, pages, tables
 
 // A browser would move something out of this table, or would ignore this block's start tag. Or else
-// misnested tags have left this element where no HTML could put it.
+// misnested tags have left this element where no HTML could put it, or a field outside its form.
 pub data BadNesting { name: Text }
 
 pub BadNesting is Shown {
@@ -31,6 +31,7 @@ type Parser {
   cut: CutParagraph? = none,
   // The last form, even if it's closed, until there's an end tag for it.
   form: Size? = none,
+  has_stray_field: Bool = false,
   // The name of the first start tag that ended another element.
   first_to_end_another: Text? = none,
 }
@@ -76,6 +77,7 @@ fn read_tokens(schema: Schema, source: Str) -> Parser {
 
   if parser.atom.sealed.is_open() { parser.add_atom(parser.atom.sealed.finish()) }
   parser.refuse_if_cut()
+  if parser.has_stray_field { fail BadNesting { name: "form" } }
   parser
 }
 
@@ -96,6 +98,7 @@ fn Parser.text(edit self, whole: Str) {
 fn Parser.start(edit self, tag: html.Tag) {
   if role_of(tag.name) == :page { return @start_page_part(tag) }
   @make_way(tag)
+  @note_field(tag)
   if html.is_void(tag.name) { return @add_atom("<{spelled(tag)}>") }
   is_between_cells = @is_between_cells()
   id = @stack.open(@schema, tag)
@@ -104,6 +107,17 @@ fn Parser.start(edit self, tag: html.Tag) {
   if role is :cell | :marquee { @active.add_marker() }
   if tag.name == "form" { @form = id }
   if tag.name == "form" and is_between_cells { @close(id) }
+}
+
+// A field belongs to the last form until that has had its end tag, even if it has been closed. The
+// result has the end tag where the form was closed, so it would leave such a field out.
+fn Parser.note_field(edit self, tag: html.Tag) {
+  if @form is some(form)
+      and not @stack.is_open(form)
+      and roles.is_field(tag.name)
+      and tag.get("form") is none {
+    @has_stray_field = true
+  }
 }
 
 // Closes the elements that a start tag ends, and opens those that go on around it.

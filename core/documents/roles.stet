@@ -59,6 +59,11 @@ pub fn is_metadata(name: Str) -> Bool {
     | "template" | "title"
 }
 
+// Whether it's one of the standard's listed elements, which belong to a form.
+pub fn is_field(name: Str) -> Bool {
+  name is "button" | "fieldset" | "input" | "object" | "output" | "select" | "textarea"
+}
+
 pub fn has_implied_end(name: Str) -> Bool {
   name is "dd" | "dt" | "li" | "optgroup" | "option" | "p" | "rb" | "rp" | "rt" | "rtc"
 }
