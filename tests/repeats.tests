@@ -179,6 +179,12 @@ test "a relative value is no repeat, but what it's relative to can be" {
   )
 }
 
+test "a size in lh or cap is relative, and so is a color that mentions currentcolor" {
+  style = each("font-size:2lh", "font-size:2cap", "color:color-mix(in srgb,currentcolor,red)")
+  check_unchanged(paragraph(style, spans([style], "x")))
+  check_unchanged(spans([style, style], "x"))
+}
+
 test "a character that keeps its own spans loses one that has nothing left" {
   (style, inner) = ("color:red;font-family:x", "color:blue;font-family:inherit;font-size:12px")
   link = `<a style="color:1em">a</a>`
