@@ -19,10 +19,20 @@ test is_relative {
   "font-size", "calc(1rem*2 - 1px)"      => false
 }
 
-test "a size is relative in just four units, however its number is written" {
+// These are all the font units of CSS Values 4. Each has a twin that measures the root's font.
+test "a size is relative in just the units of the font around it, however its number is written" {
   number = each("2", "0", ".5", "+1.25", "-1", "1e2", "1E-2")
-  expect is_relative("font-size", number + each("%", "em", "EX", "Ch"))
-  expect not is_relative("font-size", number + each("", "px", "rem", "rex", "rch", "emu", " em"))
+  unit = each("em", "EX", "Ch", "cap", "ic", "lh")
+  expect is_relative("font-size", number + unit) and is_relative("font-size", "{number}%")
+  for other in ["", "px", "pt", "vw", "cqw", "r{unit}", "{unit}u", " {unit}"] {
+    expect not is_relative("font-size", number + other)
+  }
+}
+
+test "a color is relative wherever it mentions currentcolor" {
+  form = each("_", "color-mix(in srgb,_,red)", "rgb(from _ r g b)", "light-dark(red,var(--a, _))")
+  expect is_relative("color", form.replace("_", each("currentcolor", "CurrentColor")))
+  expect not is_relative("color", form.replace("_", each("red", "var(--currentcolor)")))
 }
 
 test "what only looks like a relative size isn't one" {
