@@ -187,9 +187,9 @@ sentence.
 **Relative values** override nothing, so `80%` inside `20px` keeps both, and `2em` inside `2em`
 counts twice. In any letter case, they are:
 - `inherit` and `unset`;
-- `currentcolor` for `color`, and `bolder` and `lighter` for `font-weight`;
-- for `font-size` and `font`, a value with `larger`, `smaller`, or a number in `%`, `em`, `ex` or
-  `ch`.
+- a `color` that mentions `currentcolor`, and `bolder` and `lighter` for `font-weight`;
+- for `font-size` and `font`, a value with `larger`, `smaller`, or a number in `%`, `em`, `ex`,
+  `ch`, `cap`, `ic` or `lh`.
 
 **Tied properties** stay together. A span's are tied if it gives:
 - a value other than `none` to a property that begins with `text-decoration`, `border` or `outline`;

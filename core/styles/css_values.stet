@@ -7,10 +7,11 @@ pub fn is_relative(name: Str, value: Str) -> Bool {
   parts = tokens(value)
   if parts is [:word("inherit" | "unset")] { return true }
   match name {
-    "color" => parts is [:word("currentcolor")]
+    "color" => parts.has(:word("currentcolor"))
     "font-weight" => parts is [:word("bolder" | "lighter")]
     "font-size" | "font" => parts.any(part => {
-      part is :word("larger" | "smaller") | :number_in("%" | "em" | "ex" | "ch")
+      part is :word("larger" | "smaller")
+        | :number_in("%" | "em" | "ex" | "ch" | "cap" | "ic" | "lh")
     })
     else => false
   }
