@@ -1,0 +1,90 @@
+// Examples of elements that set the same property by different names.
+
+import tidyinline { Counts, Schema }
+import tidyinline/document_html
+import tidyinline/inline_html
+import ./paragraphs { cells, declared, mark_of }
+import ./styles { schema_of, spans }
+
+// A link comes first. Then there's each kind in the source, and one of span for each property.
+pub fn schema_for(source: Str) -> Schema {
+  tags = cells(source).flat_map(cell => cell.around)
+  singles = tags.flat_map(declared).map(pair => "span[{pair.0}]")
+  names = Set.of(tags.map(tag => mark_of(tag).kind) + singles)
+  schema_of(names.keys().filter(name => name != "a"))
+}
+
+// Checks the result of both calls, and that it's tidy.
+pub fn check(source: Str, html: Str, schema: Schema) {
+  expect inline_html.tidy(schema, source).html == html
+  expect document_html.tidy(schema, source).html == html
+  expect inline_html.tidy(schema, html) == inline_html.Tidied { html, counts: Counts {} }
+}
+
+pub fn check_unchanged(source: Str) { check(source, source, schema_for(source)) }
+
+test "a font element stays inside or outside what sets the same property" {
+  check_unchanged(
+    each(
+      `<span style="color:red"><font color="blue">x</font></span>`,
+      `<span style="font-family:A"><font face="B">x</font></span>`,
+      `<span style="font-size:9px"><font size="5">x</font></span>`,
+      `<font color="red"><font color="blue" face="A">x</font></font>`,
+      `<font color="blue" face="A"><font color="red">x</font></font>`,
+      `<font color="red"><a href="/g">x</a></font>`,
+      `<font face="A"><code>x</code></font>`,
+      `<small><font size="5">x</font></small>`,
+    )
+  )
+}
+
+test "so does an element that sets one by default" {
+  (style, names) = each(
+    ("font-weight:400", "b strong"),
+    ("font-style:normal", "i em"),
+    ("font-size:8px", "small big sub sup"),
+    ("font-size:2em", "small big sub sup"),
+    ("font-family:A", "code kbd samp tt"),
+    ("font:8px A", "b i sup tt"),
+  )
+
+  for name in names.words() {
+    check_unchanged(spans([style], "<{name}>x</{name}>"))
+    check_unchanged("<{name}>{spans([style], "x")}</{name}>")
+  }
+}
+
+test "so do a shorthand and its part" {
+  (shorthand, part) = each(
+    ("background:white", "background-color:yellow"),
+    ("font:20px serif", "font-size:12px"),
+    ("font:20px serif", "line-height:2"),
+  )
+
+  check_unchanged(each(spans([shorthand, part], "x"), spans([part, shorthand], "x")))
+}
+
+test "a link keeps its color, and so does the text in it" {
+  check_unchanged(
+    each(
+      `<span style="color:red">See </span><a href="/g"><span style="color:red">this</span></a>`,
+      `<span style="color:red">See <a href="/g">this</a> now</span>`,
+      `<span style="color:red">See <a href="/g">this</a></span>`,
+      `<span style="color:red"><a href="/g">this</a></span>`,
+      `<b style="color:red">See <a href="/g"><span style="color:red">this</span></a></b>`,
+    )
+  )
+}
+
+test "elements that agree go in the standard order, as does a link with no address" {
+  (source, html) = each(
+    (spans(["font-weight:bold"], "<b>x</b>"), "<b>{spans(["font-weight:bold"], "x")}</b>"),
+    (spans(["color:red"], "<a>x</a>"), "<a>{spans(["color:red"], "x")}</a>"),
+    (
+      spans(["color:red"], "<sup><small>x</small></sup>"),
+      "<small>{spans(["color:red"], "<sup>x</sup>")}</small>",
+    ),
+  )
+
+  check(source, html, schema_for(source))
+}
