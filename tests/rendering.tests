@@ -1,0 +1,77 @@
+// What a browser shows of a character, from its styles and the elements that README.md lists. It
+// shares no code with the package, and only knows the values that are drawn.
+
+import html
+import ./paragraphs { Cell, cells, declared }
+
+// Each property's value. A size also has the factors that it's multiplied by, sorted. `lines` are
+// those that any element around the character draws.
+pub data Shown {
+  content: Text,
+  link: Text? = none,
+  values: Map<Text, Text> = Map(),
+  factors: List<Text> = [],
+  lines: Set<Text> = Set(),
+}
+
+table by_default(element: Str) -> (Str, Str)? {
+  "b" or "strong"                      => ("font-weight", "bold")
+  "i" or "em"                          => ("font-style", "italic")
+  "small" or "big" or "sub" or "sup"   => ("font-size", "scaled")
+  "code" or "kbd" or "samp" or "tt"    => ("font-family", "monospace")
+  else                                 => none
+}
+
+// Returns the value that an element gives each property. Its style comes after its attributes.
+fn given_by(tag: html.Tag) -> Map<Text, Text> {
+  var given = Map<Text, Text>()
+  if by_default(tag.name) is some((name, value)) { given[name] = value }
+  if tag.name == "a" and tag.get("href") is not none { given["color"] = "link" }
+  for (attribute, name) in [("color", "color"), ("face", "font-family"), ("size", "font-size")] {
+    if tag.name == "font" and tag.get(attribute) is some(value) { given[name] = value }
+  }
+
+  for (name, value) in declared(tag) {
+    match name {
+      "font" => {
+        (size, family) = value.cut(' ')
+        for part in ["font-weight", "font-style", "line-height"] { given[part] = "normal" }
+        given["font-size"] = size
+        given["font-family"] = family else panic("a font has a family")
+      }
+      "background" => {
+        given["background-color"] = value
+        given["background-image"] = "none"
+      }
+      else => given[name] = value
+    }
+  }
+
+  given
+}
+
+fn shown(cell: Cell) -> Shown {
+  var found = Shown { content: cell.content }, has_own_size = false
+  for tag in cell.around {
+    if tag.name == "a" { found.link = "{tag.attributes.sorted()}" }
+    for name, value in given_by(tag) {
+      if name == "font-size" and value != "scaled" { has_own_size = true }
+      if value == "inherit" { continue }
+      if name == "text-decoration" {
+        if value != "none" { found.lines.add(value) }
+      } else if name == "font-size" and value is "scaled" | "2em" | "90%" {
+        found.factors.push(if value == "scaled" { tag.name } else { value })
+      } else {
+        found.values[name] = value
+        if name == "font-size" { found.factors.clear() }
+      }
+    }
+  }
+
+  // If nothing else gives a size, it's for the schema to say whether `small` counts twice.
+  found.factors.sort()
+  if not has_own_size { found.factors.dedup() }
+  found
+}
+
+pub fn render(source: Str) -> List<Shown> { cells(source).map(shown) }

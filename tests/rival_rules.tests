@@ -1,0 +1,117 @@
+// Checks on drawn mail that each character looks as it did.
+
+import random
+import tidyinline { Counts, Kind, Nesting }
+import tidyinline/inline_html
+import ./paragraphs { cells, declared, mark_of, tidied }
+import ./rendering { render }
+
+// Each line has elements that set one property, by any name.
+const groups: List<Text> = [
+  "span color:red|span color:blue|span color:inherit|font color=red|font color=blue|u color:red"
+    + "|font color=blue face=A|span color:red;font-size:9px|span class=k color:blue",
+  "b|strong|span font-weight:400|span font-weight:bold|i font-weight:400|b font-weight:400"
+    + "|span font:9px A|span color:red;font-weight:400|b color:blue",
+  "i|em|span font-style:normal|span font:9px A|span font:20px B|u font:9px B",
+  "small|big|sup|span font-size:9px|span font-size:20px|span font-size:2em|font size=5|b font-size:90%"
+    + "|span font:20px B|span font:2em A|small color:red|span class=k font-size:9px",
+  "code|tt|span font-family:A|span font-family:B|font face=B|span font:9px A|u font-family:A",
+  "span background:white|span background:red|span background-color:yellow|u background-color:red",
+]
+
+const links = "a href=x|a href=x|a href=x|a href=y|a href=x color:blue|a href=x color:inherit"
+  + "|a href=x font-size:2em|a href=x font-size:9px;font-weight:400|a href=x font:9px B"
+
+// Turns `b class=k color:red` into a start tag's inside.
+fn tag_from(short: Str) -> Text {
+  first = short.find(':') else return short
+  start = short[..first].find_last(' ') else panic("a name comes before a style")
+  "{short[..start]} style=\"{short[start + 1..]}\""
+}
+
+// Draws a few elements from one or two groups, so that they often meet.
+fn drawn_tags(edit rng: random.Rng) -> List<Text> {
+  var tags = List<Text>()
+  for _ in 0..1 + rng.below(2) {
+    group = groups[rng.below(groups.size)].split('|').list()
+    for _ in 0..2 + rng.below(3) { tags.push(tag_from(group[rng.below(group.size)])) }
+  }
+
+  choices = links.split('|').list()
+  for _ in 0..rng.below(3) { tags.push(tag_from(choices[rng.below(choices.size)])) }
+  tags
+}
+
+fn wrapped(tag: Str, inside: Str) -> Text {
+  if tag.starts_with("a ") and inside.contains("</a>") { return inside }
+  "<{tag}>{inside}</{tag.cut(' ').0}>"
+}
+
+fn nested(tags: [Text], edit rng: random.Rng, depth: Int = 0) -> Text {
+  var output = ""
+  for _ in 0..1 + rng.below(3) {
+    if rng.below(5) < depth {
+      output.add(["x", "yy"][rng.below(2)])
+    } else {
+      tag = tags[rng.below(tags.size)]
+      output.add(wrapped(tag, nested(tags, edit rng, depth + 1)))
+    }
+  }
+
+  output
+}
+
+// Formats some selections of a text, with every character wrapped separately.
+fn edited(tags: [Text], edit rng: random.Rng) -> Text {
+  var pieces = List<Text>.filled(1 + rng.below(7), "x")
+  for _ in 0..rng.below(8) {
+    (a, b) = (rng.below(pieces.size), rng.below(pieces.size))
+    tag = tags[rng.below(tags.size)]
+    for edit piece in pieces[min(a, b)..=max(a, b)] { piece = wrapped(tag, piece) }
+  }
+
+  pieces.join("")
+}
+
+fn drawn_mail(edit rng: random.Rng) -> Text {
+  tags = drawn_tags(edit rng)
+  if rng.below(2) == 0 { nested(tags, edit rng) } else { edited(tags, edit rng) }
+}
+
+// A link, which comes first, and each other kind in the source. `has_singles` adds a kind of span
+// for each property.
+fn kinds_in(source: Str, has_singles: Bool) -> List<Kind> {
+  tags = cells(source).flat_map(cell => cell.around)
+  singles = tags.flat_map(declared).filter(_ => has_singles).map(pair => "span[{pair.0}]")
+  names = Set.of(["a"] + tags.map(tag => mark_of(tag).kind) + singles)
+  names.keys().map(name => Kind { name, priority: Int(name == "a") })
+}
+
+fn odd_kinds_in(source: Str, edit rng: random.Rng) -> List<Kind> {
+  var kinds = kinds_in(source, has_singles: rng.below(2) == 0)
+  for edit kind in kinds {
+    if rng.below(3) == 0 { kind.priority = rng.below(4) - 1 }
+    if rng.below(8) == 0 { kind.nesting = Nesting.all[rng.below(3)] }
+  }
+
+  kinds
+}
+
+// Returns the result.
+fn check_mail(kinds: [Kind], source: Str) -> Text {
+  once = tidied(kinds, source)
+  expect render(once.html) == render(source)
+  expect tidied(kinds, once.html) == inline_html.Tidied { html: once.html, counts: Counts {} }
+  expect source.count("</") - once.counts.removed() + once.counts.split == once.html.count("</")
+  once.html
+}
+
+test "every character keeps its look, and the result is tidy, whatever the schema" (seed: u32) {
+  set_time_limit(120s)
+  var rng = random.new(seed)
+  for _ in 0..5 {
+    source = drawn_mail(edit rng)
+    _ = check_mail(kinds_in(source, has_singles: true), source)
+    _ = check_mail(odd_kinds_in(source, edit rng), source)
+  }
+}
