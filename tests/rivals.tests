@@ -4,6 +4,7 @@ import tidyinline { Counts, Schema }
 import tidyinline/document_html
 import tidyinline/inline_html
 import ./paragraphs { cells, declared, mark_of }
+import ./rendering { render }
 import ./styles { schema_of, spans }
 
 // A link comes first. Then there's each kind in the source, and one of span for each property.
@@ -22,6 +23,14 @@ pub fn check(source: Str, html: Str, schema: Schema) {
 }
 
 pub fn check_unchanged(source: Str) { check(source, source, schema_for(source)) }
+
+// Checks the look that both calls give, and that the result is tidy. Returns it.
+pub fn check_look(source: Str, schema: Schema) -> Text {
+  html = inline_html.tidy(schema, source).html
+  expect render(html) == render(source)
+  check(source, html, schema)
+  html
+}
 
 test "a font element stays inside or outside what sets the same property" {
   check_unchanged(
@@ -86,5 +95,32 @@ test "elements that agree go in the standard order, as does a link with no addre
     ),
   )
 
+  check(source, html, schema_for(source))
+}
+
+test "a span isn't dropped for a value that the element around it overrides itself" {
+  (outer, inner) = each(
+    ("font:12px Arial;font-weight:bold", "font:12px Arial"),
+    ("font-size:12px;font:20px serif", "font-size:12px"),
+    ("font:20px serif;font-weight:bold", "font:12px serif;font-style:italic"),
+    ("background-color:red;background:white", "background-color:red"),
+  )
+
+  (name, inside) = (each("span", "a", "u"), each("a{spans([inner], "b")}c", spans([inner], "b")))
+  source = "<{name} style=\"{outer}\">{inside}</{name}>"
+  _ = check_look(source, schema_for(source))
+}
+
+test "that goes for any shorthand" {
+  (outer, inner) = each(
+    ("white-space:pre;text-wrap:wrap", "white-space:pre"),
+    ("color:red;all:initial", "color:red"),
+  )
+
+  name = each("span", "u")
+  source = "<{name} style=\"{outer}\">a{spans([inner], "b")}c</{name}>"
+  html = inline_html.tidy(schema_for(source), source).html
+  last_set = cells(html).map(cell => cell.around.flat_map(declared).last())
+  expect last_set == cells(source).map(cell => cell.around.flat_map(declared).last())
   check(source, html, schema_for(source))
 }
