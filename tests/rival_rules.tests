@@ -7,7 +7,7 @@ import ./paragraphs { cells, declared, mark_of, tidied }
 import ./rendering { render }
 
 // Each line has elements that set one property, by any name.
-const groups: List<Text> = [
+const rival_groups: List<Text> = [
   "span color:red|span color:blue|span color:inherit|font color=red|font color=blue|u color:red"
     + "|font color=blue face=A|span color:red;font-size:9px|span class=k color:blue",
   "b|strong|span font-weight:400|span font-weight:bold|i font-weight:400|b font-weight:400"
@@ -17,6 +17,15 @@ const groups: List<Text> = [
     + "|span font:20px B|span font:2em A|small color:red|span class=k font-size:9px",
   "code|tt|span font-family:A|span font-family:B|font face=B|span font:9px A|u font-family:A",
   "span background:white|span background:red|span background-color:yellow|u background-color:red",
+]
+
+// In these, an element may override part of its own style.
+const compound_groups: List<Text> = [
+  "span font:9px A;font-weight:bold|span font-weight:bold;font:9px A|span font:9px A|b|small"
+    + "|span font:20px B;font-style:italic|span font-size:9px;font:20px B|span font-size:9px"
+    + "|span font-weight:bold|u font:9px A;font-size:20px|span class=k font-size:9px;font:20px B",
+  "span background:white;background-color:red|span background-color:red;background:white"
+    + "|span background:white|span background-color:red|u background:white;background-color:red",
 ]
 
 const links = "a href=x|a href=x|a href=x|a href=y|a href=x color:blue|a href=x color:inherit"
@@ -30,7 +39,7 @@ fn tag_from(short: Str) -> Text {
 }
 
 // Draws a few elements from one or two groups, so that they often meet.
-fn drawn_tags(edit rng: random.Rng) -> List<Text> {
+fn drawn_tags(groups: [Text], edit rng: random.Rng) -> List<Text> {
   var tags = List<Text>()
   for _ in 0..1 + rng.below(2) {
     group = groups[rng.below(groups.size)].split('|').list()
@@ -73,8 +82,8 @@ fn edited(tags: [Text], edit rng: random.Rng) -> Text {
   pieces.join("")
 }
 
-fn drawn_mail(edit rng: random.Rng) -> Text {
-  tags = drawn_tags(edit rng)
+fn drawn_mail(groups: [Text], edit rng: random.Rng) -> Text {
+  tags = drawn_tags(groups, edit rng)
   if rng.below(2) == 0 { nested(tags, edit rng) } else { edited(tags, edit rng) }
 }
 
@@ -106,12 +115,21 @@ fn check_mail(kinds: [Kind], source: Str) -> Text {
   once.html
 }
 
-test "every character keeps its look, and the result is tidy, whatever the schema" (seed: u32) {
-  set_time_limit(120s)
+fn check_drawn(groups: [Text], seed: u32) {
   var rng = random.new(seed)
   for _ in 0..5 {
-    source = drawn_mail(edit rng)
+    source = drawn_mail(groups, edit rng)
     _ = check_mail(kinds_in(source, has_singles: true), source)
     _ = check_mail(odd_kinds_in(source, edit rng), source)
   }
+}
+
+test "every character keeps its look, and the result is tidy, whatever the schema" (seed: u32) {
+  set_time_limit(120s)
+  check_drawn(rival_groups, seed)
+}
+
+test "so it does where a style has a shorthand and its part" (seed: u32) {
+  set_time_limit(120s)
+  check_drawn(compound_groups, seed)
 }
