@@ -81,7 +81,7 @@ fn Reader.start(edit self, tag: html.Tag) {
     @tree.nodes.push(:atom("<{spelled(tag)}>"))
   } else {
     @begin(mark_of(tag))
-    if tag.get("style") is not none { @has_styles = true }
+    if markup.has_style(tag) { @has_styles = true }
   }
 }
 

@@ -120,7 +120,8 @@ pub fn edited_paragraph(
   pieces.join("")
 }
 
-// Returns an element's name and its start tag. Links can't be nested.
+// Returns an element's name and its start tag. Links can't be nested. One with no style has no
+// address, and so sets nothing. tests/rival_rules.tests gives it one.
 fn drawn_element(
   kinds: [Kind],
   edit rng: random.Rng,
@@ -136,7 +137,7 @@ fn drawn_element(
   (name, settings) = kind.trim_suffix("]").cut('[')
   tag = if name == "a" {
     last = values[values.size - 1]
-    ["a href=x", "a href=x style=color:1", "a href=x style=color:{last};width:1"][rng.below(3)]
+    ["a rel=x", "a href=x style=color:1", "a href=x style=color:{last};width:1"][rng.below(3)]
   } else {
     drawn_tag(name, settings else "", edit rng, values)
   }
@@ -187,6 +188,14 @@ pub fn declared(tag: html.Tag) -> List<(Text, Text)> {
     (name, value) = part.cut(':')
     (copy name, copy try value)
   })
+}
+
+// Whether two of the elements that are drawn set one property by different names.
+pub fn are_rivals(a: html.Tag, b: html.Tag) -> Bool { has_part_of(a, b) or has_part_of(b, a) }
+
+fn has_part_of(tag: html.Tag, other: html.Tag) -> Bool {
+  declared(other).any(pair => pair.0 == "font")
+    and (tag.name is "b" | "i" or declared(tag).any(pair => pair.0 == "font-size"))
 }
 
 // A tag's kind, as README.md describes it, and its attributes. The order of a span's properties

@@ -15,11 +15,11 @@ pub data Shown {
 }
 
 table by_default(element: Str) -> (Str, Str)? {
-  "b" or "strong"                      => ("font-weight", "bold")
-  "i" or "em"                          => ("font-style", "italic")
-  "small" or "big" or "sub" or "sup"   => ("font-size", "scaled")
-  "code" or "kbd" or "samp" or "tt"    => ("font-family", "monospace")
-  else                                 => none
+  "b" or "strong"                    => ("font-weight", "bold")
+  "i" or "em"                        => ("font-style", "italic")
+  "small" or "big" or "sub" or "sup" => ("font-size", "scaled")
+  "code" or "kbd" or "samp" or "tt"  => ("font-family", "monospace")
+  else                               => none
 }
 
 // Returns the value that an element gives each property. Its style comes after its attributes.

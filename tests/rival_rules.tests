@@ -133,3 +133,14 @@ test "so it does where a style has a shorthand and its part" (seed: u32) {
   set_time_limit(120s)
   check_drawn(compound_groups, seed)
 }
+
+test "paragraphs with other styles keep their links' colors too" (seed: u32) {
+  set_time_limit(120s)
+  var rng = random.new(seed)
+  kinds = paragraphs.pasted_kinds(edit rng)
+  values = each(paragraphs.absolute_values, paragraphs.tying_values)
+  _ = check_mail(
+    kinds,
+    paragraphs.edited_paragraph(kinds, edit rng, values).replace("rel=", "href="),
+  )
+}

@@ -17,12 +17,15 @@ fn tree_of_html(source: Str) -> List<Node> {
   }))
 }
 
-fn declarations(mark: Mark) -> List<(Text, Text)> {
+fn tag_of(mark: Mark) -> html.Tag {
   [:start(tag)] = html.tokens("<{mark.value}>") else panic("a mark's value is a start tag's inside")
-  declared(tag)
+  tag
 }
 
+fn declarations(mark: Mark) -> List<(Text, Text)> { declared(tag_of(mark)) }
+
 fn disagree(a: Mark, b: Mark) -> Bool {
+  if paragraphs.are_rivals(tag_of(a), tag_of(b)) { return true }
   theirs = Map.of_pairs(declarations(b))
   Map.of_pairs(declarations(a))
     .any((name, value) => theirs.get(name) is some(other) and other != value)
@@ -110,6 +113,7 @@ fn Result.is_confined(self, piece: Size, joined: Span, at: Int) -> Bool {
       and disagree(outer.mark, joined.mark)
       and (@priority(outer.mark) >= @priority(joined.mark)
         or is_regrouped(@kinds, joined.mark.kind)
+        or paragraphs.are_rivals(tag_of(outer.mark), tag_of(joined.mark))
         or @text[at].marks.any(mark => @has_fixed_value(mark)))
   })
 }
@@ -210,7 +214,7 @@ test "styles that share no property are tidied just as any other marks are" (see
   set_time_limit(120s)
   var rng = random.new(seed), kinds = List<Kind>()
   for name in [
-    "a", "b", "b[top]", "i[left right]", "span[opacity]", "span[font]", "span[class gap]",
+    "a", "b", "b[top]", "i[left right]", "span[opacity]", "span[flex]", "span[class gap]",
   ] {
     // Two styled elements of one kind would share their properties if both applied.
     nesting = if name == "b" { Nesting.all[rng.below(3)] } else { :replaces }

@@ -317,7 +317,7 @@ fn reordered(cell: Cell, edit rng: random.Rng) -> Text {
 }
 
 fn can_swap(a: html.Tag, b: html.Tag) -> Bool {
-  declared(a).all(first => declared(b)
+  not paragraphs.are_rivals(a, b) and declared(a).all(first => declared(b)
     .all(second => { first == second or first.0.cut('-').0 != second.0.cut('-').0 }))
 }
 

@@ -29,7 +29,7 @@ test "it's merged with an identical neighbor" {
 }
 
 test "it's split along its text" {
-  link = `<a href="/g">`
+  link = `<a rel="next">`
   check(
     spans([red_line], "a{link}b</a>") + "{link}c</a>",
     spans([red_line], "a") + link + spans([red_line], "b") + "c</a>",

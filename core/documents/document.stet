@@ -47,7 +47,7 @@ pub fn Document.number_of(edit self, schema: Schema, tag: html.Tag, is_implied: 
     is_always_kept = role.is_block or anchors.is_target(mark)
     is_kept = is_always_kept or not schema.knows(mark)
     if is_kept and not is_always_kept { @undeclared.add(mark.kind) }
-    @tags.push(Tag { mark, role, is_kept, has_style: tag.get("style") is not none, is_implied })
+    @tags.push(Tag { mark, role, is_kept, has_style: markup.has_style(tag), is_implied })
   }
 
   number

@@ -5,6 +5,7 @@ import ./elements { Elements }
 import ./layers { Layer }
 import ./looks { Look, Slot }
 import ./paths
+import ./rivals
 
 // Returns the layers of `look` with the span of one of the slots in `side`, or none if it can't go
 // on there. It goes as far out as it is in `side`, so that it can be the same stretch.
@@ -43,7 +44,9 @@ pub fn layers_with(elements: Elements, look: Look, side: Look, index: Size) -> L
   // A relative value may now be out of order, or a second tidying might drop the span.
   found = outer + [Layer { element: side.slots[index].element, sources: replaced }] + inner
   path = found.map(layer => layer.element)
-  if chains.values(elements, path) == applied and paths.needs_all(elements, path) {
+  if chains.values(elements, path) == applied
+      and rivals.look_alike(elements, path, look.slots.map(slot => slot.element))
+      and paths.needs_all(elements, path) {
     found
   } else {
     none

@@ -1,13 +1,23 @@
 // Lists the values that a path gives each property.
 
 import ./elements { Elements }
+import ./rivals
 
 // What gives a value: an element that's kept whole, or a span that may be regrouped. Each has its
 // position in the path, which a new span lacks.
 pub type Giver = whole(Size) | span(Size?)
 
-// `order` counts the values of any property that come before this one in the path.
-pub data Step { value: Text, is_relative: Bool, is_tying: Bool, giver: Giver, order: Size }
+pub data Step {
+  value: Text,
+  is_relative: Bool,
+  is_tying: Bool,
+  giver: Giver,
+  // Its position in the path, and how many values of any property come before it there.
+  at: Size,
+  order: Size,
+  // Whether it's a span's, and undoes a rival that's inside any whole element that gave a value.
+  undoes_rival: Bool,
+}
 
 // One property's values, outermost first. Its *base* is the innermost that isn't relative.
 pub data Chain { steps: List<Step> }
@@ -30,12 +40,23 @@ pub fn of_path(elements: Elements, path: [Size]) -> Map<Text, Chain> {
         giver = outer.giver
       }
 
-      chain.steps.push(Step { value, is_relative, is_tying: element.tying.has(name), giver, order })
+      undoes_rival = element.is_plain
+        and not is_relative
+        and path[chain.after_wholes()..at].any(
+          outer => rivals.undoes(element, name, elements.all[outer])
+        )
+      is_tying = element.tying.has(name)
+      chain.steps.push(Step { value, is_relative, is_tying, giver, at, order, undoes_rival })
       order += 1
     }
   }
 
   chains
+}
+
+// The position in the path after the last whole element that gives a value.
+fn Chain.after_wholes(self) -> Size {
+  @steps.last_where(step => step.giver is :whole(_)).map(step => step.at + 1) else 0
 }
 
 // Returns the values of each property that affect a character.
@@ -56,7 +77,8 @@ pub fn Chain.base(self) -> read Step? { @steps.last_where(step => not step.is_re
 pub fn Chain.needed(self) -> List<Step> {
   start = @applied_from()
   outer = @steps[..start].filter(step => step.giver is :whole(_))
-  is_given = @steps[start].giver is :span(_) and outer.last()?.value == @steps[start].value
+  base = @steps[start]
+  is_given = base.giver is :span(_) and outer.last()?.value == base.value and not base.undoes_rival
   outer + @steps[start + Int(is_given)..]
 }
 

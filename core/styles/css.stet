@@ -36,14 +36,16 @@ pub fn values(declarations: [Declaration]) -> Map<Text, Text> {
   for declaration in declarations {
     if declaration.is_blank() { continue }
     Declaration { name, value } = declaration
-    if found.get(name) is some(earlier) and is_important(earlier) and not is_important(value) {
-      continue
-    }
-
+    if found.get(name) is some(earlier) and outranks(earlier, value) { continue }
     found[name] = value
   }
 
   found
+}
+
+// Whether a value wins over a later one in the same style.
+pub fn outranks(earlier: Str, later: Str) -> Bool {
+  is_important(earlier) and not is_important(later)
 }
 
 // The value is also tried as it is, in case it has a `/*` in an unquoted `url(…)`.

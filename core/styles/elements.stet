@@ -6,6 +6,7 @@ import ../markup { mark_of }
 import ../tree { Mark }
 import ./css { Declaration }
 import ./css_values
+import ./effects { Effect }
 import ./settings { Setting }
 import ./span_kinds { SpanKind }
 
@@ -18,6 +19,7 @@ pub data Element {
   relative: Set<Text>,
   tying: Set<Text>,
   settings: List<Setting>,
+  effects: Map<Text, Effect>,
   // Whether its kind replaces. A span whose properties are tied accumulates instead.
   replaces: Bool,
   // A number that it shares with the elements that it can take the place of, unless it stacks.
@@ -50,6 +52,9 @@ pub fn Element.is_hidden_by(self, schema: Schema, inner: Element) -> Bool {
 
 pub fn Element.disagrees_with(self, other: Element) -> Bool {
   @values.any((name, value) => other.values.get(name) is some(theirs) and theirs != value)
+    or @effects.any(
+      (name, own) => other.effects.get(name) is some(theirs) and theirs.value != own.value
+    )
 }
 
 // An element's id is its index in `all`. `ids` has them by their marks' values, but for remnants.
@@ -107,6 +112,7 @@ pub fn Elements.id_of_remnant(edit self, declarations: [Declaration]) -> Size {
       values,
       replaces: true,
       settings: settings.split(declarations),
+      effects: effects.of_style(declarations),
       family: none,
       has_only_style: true,
       is_plain: true,
@@ -174,6 +180,7 @@ fn Elements.id_of(edit self, schema: Schema, tag: html.Tag) -> Size {
       values,
       replaces,
       settings: parts,
+      effects: effects.of_tag(tag, declarations),
       family,
       has_only_style: tag.attributes is [("style", _)],
       is_plain,

@@ -3,11 +3,12 @@
 // the spans were nested or grouped.
 
 import ../kinds { Schema }
-import ./chains { Chain, Giver }
+import ./chains { Chain }
 import ./css { Declaration }
 import ./elements { Element, Elements }
 import ./paths
 import ./regrouping { Compound, Style }
+import ./rivals
 
 // An element, and the positions in the path of the input's wrappers that it stands for.
 pub data Layer { element: Size, sources: List<Size> }
@@ -16,9 +17,36 @@ pub data Layer { element: Size, sources: List<Size> }
 // are kept, and then they mustn't be joined either, or a second tidying would keep other ones.
 pub data Layers { layers: List<Layer>, is_regrouped: Bool }
 
+pub fn Layers.path(self) -> List<Size> { @layers.map(layer => layer.element) }
+
+// Returns these layers, whose sources are positions among `earlier`, with the sources of those.
+pub fn Layers.traced_through(take self, earlier: [Layer]) -> Layers {
+  for edit layer in @layers {
+    layer.sources = layer.sources.flat_map(at => earlier[at].sources)
+  }
+
+  self
+}
+
 pub fn of_path(schema: Schema, edit elements: Elements, path: [Size]) -> Layers {
+  var found = regrouped(schema, edit elements, path)
+  if rivals.contested(elements, path).is_empty() { return found }
+
+  // Once a rival has gone, the span that undid it may be needless.
+  for _ in path {
+    before = found.path()
+    found = regrouped(schema, edit elements, before).traced_through(found.layers)
+    if found.path().sorted() == before.sorted() { break }
+  }
+
+  found
+}
+
+// A compound stays together, which it can't always do among rivals.
+fn regrouped(schema: Schema, edit elements: Elements, path: [Size]) -> Layers {
   style = style_of(schema, edit elements, path)
-  if regrouping.layers(schema, edit elements, style) is some(layers) {
+  if regrouping.layers(schema, edit elements, style) is some(layers)
+      and rivals.look_alike(elements, path, layers.map(layer => layer.element)) {
     return Layers { layers, is_regrouped: true }
   }
 
@@ -30,7 +58,7 @@ pub fn of_path(schema: Schema, edit elements: Elements, path: [Size]) -> Layers 
 pub fn by_priority(schema: Schema, edit elements: Elements, path: [Size]) -> List<Layer>? {
   var style = style_of(schema, edit elements, path), moved = Set<Size>()
   wanted = copy style.chains
-  if reordered(schema, edit elements, style, wanted, moved) is some(layers) { return layers }
+  if reordered(schema, edit elements, path, style, wanted, moved) is some(layers) { return layers }
 
   // No span can bring the values back, so the elements that moved inward have to give them.
   top = try style.wholes
@@ -46,7 +74,7 @@ pub fn by_priority(schema: Schema, edit elements: Elements, path: [Size]) -> Lis
     }
   }
 
-  reordered(schema, edit elements, style, wanted, moved)
+  reordered(schema, edit elements, path, style, wanted, moved)
 }
 
 // If an element took only some values, its order among those that it had agreed with would matter.
@@ -59,10 +87,11 @@ fn can_take_all(element: Element, wanted: Map<Text, Chain>) -> Bool {
 }
 
 // Sorts a style's elements by priority, with those that have `moved` after their equals, and adds
-// spans to bring back the `wanted` values.
+// spans to bring back the `wanted` values, which are those of the `original` path.
 fn reordered(
   schema: Schema,
   edit elements: Elements,
+  original: [Size],
   take style: Style,
   wanted: Map<Text, Chain>,
   moved: Set<Size>,
@@ -83,8 +112,9 @@ fn reordered(
   // An element whose value is now overridden might be dropped or changed by a second tidying.
   found = try regrouping.layers(schema, edit elements, style)
   path = found.map(layer => layer.element)
-  again = of_path(schema, edit elements, path).layers.map(layer => layer.element)
-  if again == path and paths.needs_all(elements, path) { found } else { none }
+  again = of_path(schema, edit elements, path).path()
+  is_tidy = again == path and paths.needs_all(elements, path)
+  if is_tidy and rivals.look_alike(elements, original, path) { found } else { none }
 }
 
 // A span that isn't taken apart takes the values of the plain spans that override it, unless its
@@ -121,8 +151,10 @@ fn style_of(schema: Schema, edit elements: Elements, path: [Size]) -> Style {
     if element.is_span()
         and element.replaces
         and elements.plain_kinds.all(kind => kind.priority >= element.priority) {
-      declarations =
-        overriding(style.chains, element.declarations(), name => can_take(style, name, at))
+      declarations = overriding(style.chains, element.declarations(), name => {
+        can_take(style, name, at) and not passes_rival(elements, style, name, at)
+      })
+
       style.path[at] = elements.id_with(schema, path[at], declarations)
     }
   }
@@ -137,6 +169,21 @@ fn can_take(style: Style, name: Str, at: Size) -> Bool {
   chain.steps.all(step => step.giver is :span(_) or step.giver == :whole(at))
     and chain.applied().all(step => step.giver is :span(_))
     and not style.compounds.any((_, each) => each.declarations.any(part => part.name == name))
+}
+
+// Whether a property's base would move outside a rival, if the element at `taker` took it. One that
+// agrees with that element can be on either side of it.
+fn passes_rival(elements: Elements, style: Style, name: Str, taker: Size) -> Bool {
+  base = chain_of(style.chains, name).base() else return false
+  (span, own) = (elements.all[style.path[base.at]], elements.all[style.path[taker]])
+  for at, id in style.path[..base.at] {
+    if rivals.undoes(span, name, elements.all[id])
+        and (at > taker or (at < taker and not rivals.undoes(own, name, elements.all[id]))) {
+      return true
+    }
+  }
+
+  false
 }
 
 fn chain_of(all: Map<Text, Chain>, name: Str) -> read Chain {
@@ -174,18 +221,19 @@ fn overriding(
 fn without_needless_spans(elements: Elements, style: Style) -> List<Layer> {
   wanted = chains.values(elements, style.path)
   var positions = List<Size>.filled_by(style.path.size, at => at)
-  var relative_givers = Set<Giver>()
+  var needed = Set<Size>()
   for _, chain in style.chains {
-    relative_givers.extend(chain.applied().filter(step => step.is_relative).map(step => step.giver))
+    needed.extend(
+      chain.applied().filter(step => step.is_relative or step.undoes_rival).map(step => step.at)
+    )
   }
 
-  var suspects = positions.filter(
-    at => elements.all[style.path[at]].is_simple() and not relative_givers.has(:span(at))
-  )
+  var suspects =
+    positions.filter(at => elements.all[style.path[at]].is_simple() and not needed.has(at))
   for _ in 0..suspects.size {
     needless = suspects.find_last_where(suspect => {
-      chains.values(elements, positions.filter(at => at != suspect).map(at => style.path[at]))
-        == wanted
+      rest = positions.filter(at => at != suspect).map(at => style.path[at])
+      chains.values(elements, rest) == wanted and rivals.look_alike(elements, style.path, rest)
     }) else break
 
     dropped = suspects.remove(needless)

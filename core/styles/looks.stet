@@ -4,6 +4,7 @@ import ../kinds { Schema }
 import ./bridges
 import ./elements { Element, Elements }
 import ./layers { Layers }
+import ./rivals
 
 // One element that a character needs.
 //
@@ -20,7 +21,8 @@ pub data Slot {
   // The blocks that it belongs to, and those that it has to be inside.
   blocks: List<Size>,
   outer_blocks: List<Size>,
-  // Whether it has to be inside an element of lower priority, where `by_priority` may free it.
+  // Whether it has to be inside an element of lower priority that isn't just a rival, where
+  // `by_priority` may free it.
   is_confined: Bool,
   // The positions in the path of the input's wrappers that it stands for.
   sources: List<Size>,
@@ -102,24 +104,34 @@ fn Looks.add(edit self, elements: Elements, path: [Size], nested: Layers) -> Siz
   var slots = List<Slot>(), blocks = List<Block>(), innermost = Map<Topic, Size>()
   var repeats = Map<(Size, List<Size>), Int>()  // These tell the levels of a stacking mark apart.
   var bare_repeats = Map<Size, Int>()
-  for layer in nested.layers {
+  stakes = rivals.stakes(elements, nested.path())
+  has_rivals = stakes.any(each => not each.is_empty())
+  for index, layer in nested.layers {
     element = elements.all[layer.element]
-    var own = List<Size>()
-    for (topic, value) in topics(element) {
+    var own = List<Size>(), is_confined = false
+
+    // If spans couldn't be regrouped among rivals, then in another order they might be.
+    is_fixed = has_rivals and not nested.is_regrouped and element.is_plain
+    for (topic, given) in topics(element, stakes[index]) {
+      value = if is_fixed { element.mark.value[..] } else { given }
       last = innermost.get(topic)
       if last is some(block) and blocks[block].value == value {
         own.push(block)
-        continue
+      } else {
+        outer = last.map(block => (block, number_of(edit @sets, blocks[block].members.sorted())))
+        own.push(blocks.size)
+        innermost[topic] = blocks.size
+        blocks.push(Block { value, members: [], least_priority: element.priority, outer })
       }
 
-      outer = last.map(block => (block, number_of(edit @sets, blocks[block].members.sorted())))
-      own.push(blocks.size)
-      innermost[topic] = blocks.size
-      blocks.push(Block { value, members: [], least_priority: element.priority, outer })
+      if topic is not :contested(_) and blocks[own[own.size - 1]].outer is some((block, _)) {
+        is_confined = is_confined or blocks[block].least_priority < element.priority
+      }
     }
 
     outers = own.filter_map(block => blocks[block].outer)
-    outer_sets = outers.map(outer => outer.1)
+    var outer_sets = outers.map(outer => outer.1).sorted()
+    outer_sets.dedup()
     edit level = repeats.get_or_insert((layer.element, outer_sets), 0)
     level += 1
     identity = number_of(edit @identities, (layer.element, outer_sets, level))
@@ -137,8 +149,7 @@ fn Looks.add(edit self, elements: Elements, path: [Size], nested: Layers) -> Siz
       bare_identity,
       blocks: own,
       outer_blocks: outers.map(outer => outer.0),
-      is_confined: not element.is_plain
-        and outers.any(outer => blocks[outer.0].least_priority < element.priority),
+      is_confined: is_confined and not element.is_plain,
       sources: layer.sources,
     })
   }
@@ -149,12 +160,13 @@ fn Looks.add(edit self, elements: Elements, path: [Size], nested: Layers) -> Siz
 
 // What elements can disagree about. Two of one family can both apply, if the inner one has a
 // relative value, and it still has to override the other's attributes.
-type Topic = property(Text) | family(Size)
+type Topic = property(Text) | contested(Text) | family(Size)
 
-fn topics(element: Element) -> List<(Topic, Str)> {
-  from element
+fn topics(element: Element, stakes: [(Text, Text)]) -> List<(Topic, Str)> {
+  from element, stakes
 
   var found = element.values.map((name, value) => (Topic.property(name), value[..]))
+  for (name, value) in stakes { found.push((:contested(name), value)) }
   if element.family is some(family) and not element.is_plain {
     found.push((:family(family), element.mark.value))
   }

@@ -1,6 +1,7 @@
 // Chooses new spans for the values that a character's other elements don't give it, and puts them
 // among those elements. It's done in rounds, from the outside in, since a relative value has to be
-// inside the one before. With no relative values there's one round, and the spans go innermost.
+// inside the one before, and so does a rival. With neither there's one round, and the spans go
+// innermost.
 
 import ../kinds { Schema }
 import ./chains { Chain }
@@ -8,6 +9,7 @@ import ./css { Declaration }
 import ./elements { Elements }
 import ./layers { Layer }
 import ./span_kinds { SpanKind }
+import ./turns { Item, Turns }
 
 // A span's setting of several declarations, which stay together.
 pub data Compound { declarations: List<Declaration>, source: Size }
@@ -23,7 +25,9 @@ pub data Style {
 
 // Returns the layers, outermost first, or none if it finds no kinds of spans that will do.
 pub fn layers(schema: Schema, edit elements: Elements, style: Style) -> List<Layer>? {
-  var progress = Progress(style), found = List<Layer>(), claims = List<Claims>()
+  var progress = Progress(style, Turns(edit elements, style))
+  var found = List<Layer>()
+  var claims = List<Claims>()
   for _ in 0..=progress.values_left {
     for at in progress.place_wholes(elements, style) {
       found.push(Layer { element: style.path[at], sources: [at] })
@@ -45,22 +49,27 @@ pub fn layers(schema: Schema, edit elements: Elements, style: Style) -> List<Lay
     }
 
     for key in Set.of(round.flat_map(kind => kind.keys)) {
-      if offers.get(key) is some(offer) and offer.is_needed { progress.place_span(key, offer) }
+      if offers.get(key) is some(offer) and offer.needed_at is some(at) {
+        progress.place_span(key, at, offer)
+      }
     }
   }
 
+  // If the elements were put in another order, they may each be waiting for the other.
+  if progress.waits.any(count => count > 0) { return none }
   claims.sort_by(each => elements.all[found[each.layer].element].mark.kind[..])
   credit(edit found, claims)
   found
 }
 
-// What a span may set in this round. Unless it's needed, it only repeats a base.
-data Offer { declarations: List<Declaration>, is_needed: Bool, is_relative: Bool, source: Size? }
+// What a span may set in this round. Unless it's needed, for a position in the path, it only
+// repeats a base.
+data Offer { declarations: List<Declaration>, needed_at: Size?, is_relative: Bool, source: Size? }
 
 // Returns none if no needed key can be given. One that can't yet is left for a later round.
 fn chosen_kinds(kinds: [SpanKind], offers: Map<Text, Offer>) -> List<SpanKind>? {
   var chosen = List<SpanKind>(), used_up = Set<Text>()
-  needed = Set.of(offers.filter_map((key, offer) => if offer.is_needed { copy key } else { none }))
+  needed = Set.of(offers.filter_map((key, offer) => offer.needed_at.map(_ => copy key)))
   for kind in span_kinds.cover(kinds, needed, Set.of(offers.keys())) {
     if kind.keys.any(key => used_up.has(key)) { continue }
     used_up.extend(kind.keys.filter(key => offers.get(key)?.is_relative == true))
@@ -71,13 +80,13 @@ fn chosen_kinds(kinds: [SpanKind], offers: Map<Text, Offer>) -> List<SpanKind>? 
 }
 
 // Neighbors in a chain that have the same value, and so can be placed in any order. `spans` has the
-// sources of those that spans still have to give, innermost first.
+// sources and positions of those that spans still have to give, innermost first.
 type Block {
   value: Text,
   is_relative: Bool,
   is_tying: Bool,
   wholes: List<Size>,
-  spans: List<Size?>,
+  spans: List<(Size?, Size)>,
   unplaced: Int,
 }
 
@@ -87,12 +96,13 @@ type Progress {
   compounds_left: Set<Text>,
   // How many values and compounds spans still have to give.
   values_left: Size,
-  // How many properties the element at each position is waiting for, and those that no longer wait.
+  turns: Turns,
+  // How many things the element at each position is waiting for, and those that no longer wait.
   waits: List<Int>,
   ready: List<Size>,
 }
 
-fn Progress.new(style: Style) -> Progress {
+fn Progress.new(style: Style, take turns: Turns) -> Progress {
   var blocks = Map<Text, List<Block>>(), waits = List.filled(style.path.size, 0)
   var values_left = style.compounds.size
   var compounds_with = Map<Text, Int>()
@@ -123,7 +133,7 @@ fn Progress.new(style: Style) -> Progress {
         }
         :span(_) if compounds_with.has(name) and not step.is_relative => continue
         :span(source) => {
-          block.spans.push(source)
+          block.spans.push((source, step.at))
           values_left += 1
         }
       }
@@ -142,8 +152,16 @@ fn Progress.new(style: Style) -> Progress {
     blocks[name] = own
   }
 
+  for at in style.wholes { waits[at] += Int(not turns.is_due(Item { at })) }
   ready = style.wholes.keys().filter(at => waits[at] == 0)
-  Progress { blocks, compounds_left: Set.of(style.compounds.keys()), values_left, waits, ready }
+  Progress {
+    blocks,
+    compounds_left: Set.of(style.compounds.keys()),
+    values_left,
+    turns,
+    waits,
+    ready,
+  }
 }
 
 // Places all the elements that can come before the next span, and returns their positions.
@@ -153,15 +171,28 @@ fn Progress.place_wholes(edit self, elements: Elements, style: Style) -> List<Si
     at = @ready.pop() else break
     placed.push(at)
     for name, _ in elements.all[style.path[at]].values { @place(name) }
+    @end_turn(Item { at })
   }
 
   placed.sorted_by(at => style.wholes.position(at) else panic("only a whole element waits"))
 }
 
-fn Progress.place_span(edit self, key: Str, offer: Offer) {
+fn Progress.place_span(edit self, key: Str, at: Size, offer: Offer) {
   @values_left -= 1
   if not @compounds_left.swap_remove(key) { _ = @current(key).spans.pop() }
   for name, _ in css.values(offer.declarations) { @place(name) }
+  @end_turn(Item { at, key })
+}
+
+fn Progress.end_turn(edit self, item: Item) {
+  for next in @turns.place(item) {
+    if next.key is none { @release(next.at) }
+  }
+}
+
+fn Progress.release(edit self, at: Size) {
+  @waits[at] -= 1
+  if @waits[at] == 0 { @ready.push(at) }
 }
 
 // Notes that one of a property's values is placed. The last block stays, so its base can be
@@ -171,10 +202,7 @@ fn Progress.place(edit self, name: Str) {
   blocks[blocks.size - 1].unplaced -= 1
   if blocks[blocks.size - 1].unplaced > 0 or blocks.size == 1 { return }
   _ = blocks.pop()
-  for at in blocks[blocks.size - 1].wholes {
-    @waits[at] -= 1
-    if @waits[at] == 0 { @ready.push(at) }
-  }
+  for at in copy blocks[blocks.size - 1].wholes { @release(at) }
 }
 
 fn Progress.current(self, name: Str) -> edit Block {
@@ -191,9 +219,9 @@ fn Progress.offers(self, style: Style) -> Map<Text, Offer> {
     if is_tying or (spans.is_empty() and not is_base) { continue }
     offers[name] = Offer {
       declarations: [Declaration { name, value }],
-      is_needed: not spans.is_empty(),
+      needed_at: spans.last()?.1,
       is_relative,
-      source: spans.last() else none,
+      source: spans.last()?.0,
     }
   }
 
@@ -204,10 +232,15 @@ fn Progress.offers(self, style: Style) -> Map<Text, Offer> {
         and not offer.is_relative
         and offer.declarations[0].value == value
     }) {
-      is_needed = @compounds_left.has(key)
-      offers[key] = Offer { declarations, is_needed, is_relative: false, source }
+      needed_at: Size? = if @compounds_left.has(key) { source } else { none }
+      offers[key] = Offer { declarations, needed_at, is_relative: false, source }
     }
   }
+
+  offers.retain((key, offer) => match offer.needed_at {
+    some(at) => @turns.is_due(Item { at, key })
+    none => @turns.can_repeat(offer.declarations)
+  })
 
   offers
 }
