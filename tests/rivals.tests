@@ -124,3 +124,10 @@ test "that goes for any shorthand" {
   expect last_set == cells(source).map(cell => cell.around.flat_map(declared).last())
   check(source, html, schema_for(source))
 }
+
+test "a span that undoes an element doesn't go on around it instead" {
+  (size, element) = ("font-size:9px", `<span class="k" style="font-size:9px;font:20px A">`)
+  side = spans([size], "x")
+  source = "{side}{element}{spans([size, "font:12px A"], "x")}</span>{side}"
+  _ = check_look(source, schema_for(source))
+}

@@ -28,7 +28,8 @@ pub fn layers_with(elements: Elements, look: Look, side: Look, index: Size) -> L
     if outside.has(identity) {
       outer.push(Layer { element, sources })
     } else if elements.all[element].is_simple()
-        and values.all((name, value) => unclaimed.get(name) == value) {
+        and values.all((name, value) => unclaimed.get(name) == value)
+        and not rivals.undoes_any(elements, element, inner.map(layer => layer.element)) {
       unclaimed.retain((name, _) => not values.has(name))
       replaced.extend(sources)
     } else {

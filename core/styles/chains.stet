@@ -15,7 +15,7 @@ pub data Step {
   // Its position in the path, and how many values of any property come before it there.
   at: Size,
   order: Size,
-  // Whether it's a span's, and undoes a rival that's inside any whole element that gave a value.
+  // Whether it's a span's, and undoes a rival that isn't outside a whole element's value.
   undoes_rival: Bool,
 }
 
@@ -42,7 +42,7 @@ pub fn of_path(elements: Elements, path: [Size]) -> Map<Text, Chain> {
 
       undoes_rival = element.is_plain
         and not is_relative
-        and path[chain.after_wholes()..at].any(
+        and path[chain.last_whole()..at].any(
           outer => rivals.undoes(element, name, elements.all[outer])
         )
       is_tying = element.tying.has(name)
@@ -54,9 +54,9 @@ pub fn of_path(elements: Elements, path: [Size]) -> Map<Text, Chain> {
   chains
 }
 
-// The position in the path after the last whole element that gives a value.
-fn Chain.after_wholes(self) -> Size {
-  @steps.last_where(step => step.giver is :whole(_)).map(step => step.at + 1) else 0
+// The position in the path of the last whole element that gives a value.
+fn Chain.last_whole(self) -> Size {
+  @steps.last_where(step => step.giver is :whole(_))?.at else 0
 }
 
 // Returns the values of each property that affect a character.

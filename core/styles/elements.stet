@@ -18,6 +18,8 @@ pub data Element {
   // The properties whose values are relative, and those whose values would tie a span's together.
   relative: Set<Text>,
   tying: Set<Text>,
+  // The properties that its own style goes on to override, as `font-weight` does `font`.
+  undone: Set<Text>,
   settings: List<Setting>,
   effects: Map<Text, Effect>,
   // Whether its kind replaces. A span whose properties are tied accumulates instead.
@@ -111,6 +113,7 @@ pub fn Elements.id_of_remnant(edit self, declarations: [Declaration]) -> Size {
       tying: Set(),
       values,
       replaces: true,
+      undone: settings.undone(declarations),
       settings: settings.split(declarations),
       effects: effects.of_style(declarations),
       family: none,
@@ -179,6 +182,7 @@ fn Elements.id_of(edit self, schema: Schema, tag: html.Tag) -> Size {
       tying,
       values,
       replaces,
+      undone: settings.undone(declarations),
       settings: parts,
       effects: effects.of_tag(tag, declarations),
       family,

@@ -9,6 +9,7 @@ import ./elements { Element, Elements }
 import ./paths
 import ./regrouping { Compound, Style }
 import ./rivals
+import ./settings
 
 // An element, and the positions in the path of the input's wrappers that it stands for.
 pub data Layer { element: Size, sources: List<Size> }
@@ -68,7 +69,7 @@ pub fn by_priority(schema: Schema, edit elements: Elements, path: [Size]) -> Lis
   for at in style.wholes {
     element = elements.all[style.path[at]]
     if element.priority < top and can_take_all(element, wanted) {
-      declarations = overriding(wanted, element.declarations(), _ => true)
+      declarations = overriding(wanted, at, element.declarations(), _ => true)
       style.path[at] = elements.id_with(schema, style.path[at], declarations)
       moved.add(at)
     }
@@ -135,7 +136,7 @@ fn style_of(schema: Schema, edit elements: Elements, path: [Size]) -> Style {
 
     for setting in elements.all[id].settings {
       if setting.declarations.size > 1 {
-        declarations = overriding(style.chains, setting.declarations, name => {
+        declarations = overriding(style.chains, at, setting.declarations, name => {
           not chain_of(style.chains, name)
             .applied()
             .any(step => step.is_relative and step.giver == :span(at))
@@ -151,7 +152,7 @@ fn style_of(schema: Schema, edit elements: Elements, path: [Size]) -> Style {
     if element.is_span()
         and element.replaces
         and elements.plain_kinds.all(kind => kind.priority >= element.priority) {
-      declarations = overriding(style.chains, element.declarations(), name => {
+      declarations = overriding(style.chains, at, element.declarations(), name => {
         can_take(style, name, at) and not passes_rival(elements, style, name, at)
       })
 
@@ -193,19 +194,22 @@ fn chain_of(all: Map<Text, Chain>, name: Str) -> read Chain {
 }
 
 // Gives each of `declarations` that may change its property's base. Those that do change go last,
-// since they came from further in, and a shorthand would otherwise undo them.
+// since they came from further in, and a shorthand would otherwise undo them. So does one that's
+// given again, if the element at `at` had undone it.
 fn overriding(
   all: Map<Text, Chain>,
+  at: Size,
   declarations: [Declaration],
   may_change: fn(Str) -> Bool,
 ) -> List<Declaration> {
-  values = css.values(declarations)
+  (values, undone) = (css.values(declarations), settings.undone(declarations))
   var kept = List<Declaration>(), changed = List<(Size, Declaration)>()
   for declaration in declarations {
     name = declaration.name
     if not declaration.is_blank()
         and chain_of(all, name).base() is some(base)
-        and values.get(name) != base.value
+        and (values.get(name) != base.value
+          or (undone.has(name) and base.undoes_rival and base.at > at))
         and may_change(name) {
       changed.push((base.order, Declaration { name, value: base.value }))
     } else {

@@ -96,8 +96,15 @@ pub fn Looks.with_slot(edit self, elements: Elements, look: Size, side: Size, sl
   index
 }
 
-// `outer` is the block before, and the number that stands for the set of its members.
-type Block { value: Str, members: List<Size>, least_priority: Int, outer: (Size, Size)? }
+type Block {
+  value: Str,
+  members: List<Size> = [],
+  least_priority: Int,
+  // The block before, and the number that stands for the set of its members.
+  outer: (Size, Size)?,
+  // Whether a member goes on to override the value, so that a span has to give it again inside.
+  is_undone: Bool = false,
+}
 
 // Adds the look that keeps the order of those layers that disagree.
 fn Looks.add(edit self, elements: Elements, path: [Size], nested: Layers) -> Size {
@@ -115,16 +122,20 @@ fn Looks.add(edit self, elements: Elements, path: [Size], nested: Layers) -> Siz
     for (topic, given) in topics(element, stakes[index]) {
       value = if is_fixed { element.mark.value[..] } else { given }
       last = innermost.get(topic)
-      if last is some(block) and blocks[block].value == value {
+      if last is some(block)
+          and blocks[block].value == value
+          and not (blocks[block].is_undone and element.is_simple()) {
         own.push(block)
       } else {
         outer = last.map(block => (block, number_of(edit @sets, blocks[block].members.sorted())))
         own.push(blocks.size)
         innermost[topic] = blocks.size
-        blocks.push(Block { value, members: [], least_priority: element.priority, outer })
+        blocks.push(Block { value, least_priority: element.priority, outer })
       }
 
-      if topic is not :contested(_) and blocks[own[own.size - 1]].outer is some((block, _)) {
+      current = own[own.size - 1]
+      if topic is :property(name) and element.undone.has(name) { blocks[current].is_undone = true }
+      if topic is not :contested(_) and blocks[current].outer is some((block, _)) {
         is_confined = is_confined or blocks[block].least_priority < element.priority
       }
     }

@@ -30,11 +30,21 @@ pub fn stakes(elements: Elements, path: [Size]) -> List<List<(Text, Text)>> {
 
 // Whether a span's value for `name` undoes what an element around it sets by another name.
 pub fn undoes(span: Element, name: Str, outer: Element) -> Bool {
+  if outer.values.get(name) is some(value) {
+    return outer.undone.has(name) and span.values.get(name) == value
+  }
+
   effects.parts_of(name).any(part => {
     span.effects.get(part) is some(own)
       and outer.effects.get(part) is some(theirs)
       and theirs.source != own.source
       and theirs.value != own.value
+  })
+}
+
+pub fn undoes_any(elements: Elements, span: Size, outer: [Size]) -> Bool {
+  elements.all[span].values.any((name, _) => {
+    outer.any(id => undoes(elements.all[span], name, elements.all[id]))
   })
 }
 

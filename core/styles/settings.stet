@@ -32,6 +32,26 @@ pub fn spelled(declarations: [Declaration]) -> Text {
     .join(";")
 }
 
+// Returns the properties that a later declaration overrides by another name, wholly or in part.
+pub fn undone(declarations: [Declaration]) -> Set<Text> {
+  var found = Set<Text>(), seen = Set<Text>(), later = Set<Text>(), their_rivals = Set<Text>()
+  if declarations.size < 2 { return found }
+  for declaration in reverse declarations {
+    if declaration.is_blank() or seen.has(declaration.name) { continue }
+    name = unprefixed(declaration.name)
+    others = rivals(name)
+    if later.has(name) or their_rivals.has(name) or others.any(other => later.has(other)) {
+      found.add(declaration.name)
+    }
+
+    seen.add(declaration.name)
+    later.add(name)
+    for other in others { their_rivals.add(other) }
+  }
+
+  found
+}
+
 // Returns those of `names` that may set the same thing as another does. If it takes two to overlap
 // that don't, they only stay together when they needn't.
 fn overlapping(names: [Str]) -> Set<Text> {
