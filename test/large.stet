@@ -37,6 +37,7 @@ fn main() {
 
   check_styles()
   check_dependent_styles()
+  check_rivals()
   check_anchors()
 }
 
@@ -136,6 +137,29 @@ fn check_dependent_styles() {
   check("one that stops before 400,000 leaves of its color", one_sided, one_sided, Counts {})
 }
 
+fn check_rivals() {
+  (red, plain) = (`<span style="color:red">`, `<span style="font-weight:400">`)
+  check(
+    "a million repeats of sub in a color",
+    red + "<sub>x".repeat(1_000_000),
+    "{red}<sub>{"x".repeat(1_000_000)}</sub></span>",
+    Counts { redundant: 999_999 },
+  )
+
+  check(
+    "a million rivals deep",
+    "{plain}<b>x".repeat(500_000),
+    "{plain}<b>{"x".repeat(500_000)}</b></span>",
+    Counts { merged: 999_998 },
+  )
+
+  colors = List.filled_by(100_000, n => "<font color=\"#{n.hex(6)}\">{red}x</span></font>").join("")
+  check("100,000 different rivals", colors, colors, Counts {})
+
+  pyramid = `<span style="font-size:2em">x<sub>x`.repeat(250) + "</sub>x</span>x".repeat(250)
+  check("five hundred rivals on a character", pyramid, pyramid, Counts {})
+}
+
 fn check_anchors() {
   anchors = List.filled_by(200_000, n => "<a name=\"{n}\"></a><b>x</b>").join("")
   check("200,000 anchors", anchors, anchors, Counts {})
@@ -165,6 +189,9 @@ fn tidy_in_time(case: Str, source: Str) -> inline_html.Tidied {
     Kind { name: "b[color font-size]" },
     Kind { name: "i[font-size]", priority: 1 },
     Kind { name: "small[color]", nesting: :stacks },
+    Kind { name: "sub" },
+    Kind { name: "font[color]" },
+    Kind { name: "span[font-weight]" },
     Kind { name: "span[id]" },
     Kind { name: "span[top]" },
     Kind { name: "span[left top]" },

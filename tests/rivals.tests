@@ -131,3 +131,17 @@ test "a span that undoes an element doesn't go on around it instead" {
   source = "{side}{element}{spans([size, "font:12px A"], "x")}</span>{side}"
   _ = check_look(source, schema_for(source))
 }
+
+test "small inside small counts twice, if a style or a font element gives the size" {
+  twice = "<small>a<small>_</small></small>"
+  check_unchanged(
+    each(
+      spans(["font-size:20px"], twice.replace("_", "b")),
+      `<font size="5">` + twice.replace("_", "b") + "</font>",
+      twice.replace("_", spans(["font-size:2em"], "b")),
+    )
+  )
+
+  source = spans(["color:red"], twice.replace("_", "b"))
+  check(source, "<small>{spans(["color:red"], "ab")}</small>", schema_for(source))
+}

@@ -46,10 +46,22 @@ pub fn Element.is_simple(self) -> Bool {
 
 pub fn Element.is_relative(self) -> Bool { not @relative.is_empty() }
 
+// Whether it makes the size smaller or larger by default, as `small` does.
+pub fn Element.scales(self) -> Bool { @effects.get("font-size")?.source == :by_default }
+
+// Whether a style or a `font` element gives it a size, even a relative one.
+pub fn Element.has_size(self) -> Bool { @effects.has("font-size") and not @scales() }
+
+// Whether it gives one of the listed properties a value that isn't relative.
+pub fn Element.fixes(self, name: Str) -> Bool { @effects.get(name)?.is_relative == false }
+
+// Whether its effect can add to that of another of its family.
+pub fn Element.may_add_up(self) -> Bool { @is_relative() or @scales() }
+
 // Whether nothing of this element applies inside `inner`, whatever else is around them.
 pub fn Element.is_hidden_by(self, schema: Schema, inner: Element) -> Bool {
   schema.clash(@mark, inner.mark)
-    and (@mark.kind != inner.mark.kind or (@family == inner.family and not inner.is_relative()))
+    and (@mark.kind != inner.mark.kind or (@family == inner.family and not inner.may_add_up()))
 }
 
 pub fn Element.disagrees_with(self, other: Element) -> Bool {
