@@ -23,6 +23,7 @@ const rival_groups: List<Text> = [
 const compound_groups: List<Text> = [
   "span font:9px A;font-weight:bold|span font-weight:bold;font:9px A|span font:9px A|b|small"
     + "|span font:20px B;font-style:italic|span font-size:9px;font:20px B|span font-size:9px"
+    + "|span font:9px A;font-size:2em|span font:2em A"
     + "|span font-weight:bold|u font:9px A;font-size:20px|span class=k font-size:9px;font:20px B",
   "span background:white;background-color:red|span background-color:red;background:white"
     + "|span background:white|span background-color:red|u background:white;background-color:red",

@@ -103,6 +103,7 @@ test "a span isn't dropped for a value that the element around it overrides itse
     ("font:12px Arial;font-weight:bold", "font:12px Arial"),
     ("font-size:12px;font:20px serif", "font-size:12px"),
     ("font:20px serif;font-weight:bold", "font:12px serif;font-style:italic"),
+    ("font:20px serif", "font:12px Arial;font-size:2em"),
     ("background-color:red;background:white", "background-color:red"),
   )
 

@@ -12,7 +12,7 @@ import ./rivals
 pub fn layers_with(elements: Elements, look: Look, side: Look, index: Size) -> List<Layer>? {
   if not look.is_regrouped { return none }
   span = elements.all[side.slots[index].element]
-  others = look.slots.map(slot => slot.element).filter(id => not elements.all[id].is_simple())
+  others = look.elements().filter(id => not elements.all[id].is_simple())
   given = chains.values(elements, others)
   shared = span.values.filter(
     (name, value) => not span.relative.has(name) and given.get(name)?.first() == value
@@ -37,7 +37,7 @@ pub fn layers_with(elements: Elements, look: Look, side: Look, index: Size) -> L
     }
   }
 
-  applied = chains.values(elements, look.path)
+  applied = chains.values(elements, look.elements())
   if unclaimed.any((name, value) => not shared.has(name) or applied.get(name)?.first() != value) {
     return none
   }
@@ -46,7 +46,7 @@ pub fn layers_with(elements: Elements, look: Look, side: Look, index: Size) -> L
   found = outer + [Layer { element: side.slots[index].element, sources: replaced }] + inner
   path = found.map(layer => layer.element)
   if chains.values(elements, path) == applied
-      and rivals.look_alike(elements, path, look.slots.map(slot => slot.element))
+      and rivals.look_alike(elements, path, look.elements())
       and paths.needs_all(elements, path) {
     found
   } else {

@@ -117,17 +117,18 @@ pub fn Elements.id_of_span(edit self, schema: Schema, declarations: [Declaration
 pub fn Elements.id_of_remnant(edit self, declarations: [Declaration]) -> Size {
   id = @remnants.get_or_insert(declarations, @all.size)
   if id == @all.size {
-    values = css.values(declarations)
+    (values, undone) = (css.values(declarations), settings.undone(declarations))
+    own_effects = effects.of_style(declarations)
     @all.push(Element {
       mark: span_mark(declarations),
       priority: 0,
-      relative: Set.of(values.filter(css_values.is_relative).keys()),
+      relative: relative_names(values, undone, own_effects),
       tying: Set(),
       values,
       replaces: true,
-      undone: settings.undone(declarations),
+      undone,
       settings: settings.split(declarations),
-      effects: effects.of_style(declarations),
+      effects: own_effects,
       family: none,
       has_only_style: true,
       is_plain: true,
@@ -167,7 +168,8 @@ fn Elements.id_of(edit self, schema: Schema, tag: html.Tag) -> Size {
   if id == @all.size {
     declarations = css.parse(tag.get("style") else "")
     parts = settings.split(declarations)
-    values = css.values(declarations)
+    (values, undone) = (css.values(declarations), settings.undone(declarations))
+    own_effects = effects.of_tag(tag, declarations)
     tying = Set.of(values.filter(css_values.is_tying).keys())
     is_tied = tag.name == "span" and not tying.is_empty()
     replaces = schema.replaces(mark) and not is_tied
@@ -190,13 +192,13 @@ fn Elements.id_of(edit self, schema: Schema, tag: html.Tag) -> Size {
     @all.push(Element {
       mark,
       priority: schema.priority(mark),
-      relative: Set.of(values.filter(css_values.is_relative).keys()),
+      relative: relative_names(values, undone, own_effects),
       tying,
       values,
       replaces,
-      undone: settings.undone(declarations),
+      undone,
       settings: parts,
-      effects: effects.of_tag(tag, declarations),
+      effects: own_effects,
       family,
       has_only_style: tag.attributes is [("style", _)],
       is_plain,
@@ -204,6 +206,18 @@ fn Elements.id_of(edit self, schema: Schema, tag: html.Tag) -> Size {
   }
 
   id
+}
+
+// In `font:9px serif;font-size:2em`, the size depends on a `font` further out. So a value that a
+// relative one undoes counts as relative.
+fn relative_names(values: Map<Text, Text>, undone: Set<Text>, own: Map<Text, Effect>) -> Set<Text> {
+  relative = values.filter((name, value) => {
+    css_values.is_relative(name, value)
+      or (undone.has(name)
+        and effects.parts_of(name).any(part => own.get(part)?.is_relative == true))
+  })
+
+  Set.of(relative.keys())
 }
 
 // Returns the sorted names in a kind that are properties, with their capitals. A blank one has a

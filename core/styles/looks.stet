@@ -33,6 +33,8 @@ pub data Look { path: List<Size>, slots: List<Slot>, block_count: Size, is_regro
 
 pub fn Look.has(self, identity: Size) -> Bool { @slots.any(slot => slot.identity == identity) }
 
+pub fn Look.elements(self) -> List<Size> { @slots.map(slot => slot.element) }
+
 // Most text shares its path with other text, so each path's look is kept.
 pub type Looks {
   pub readonly all: List<Look>,
