@@ -153,6 +153,21 @@ fn check_rivals() {
     Counts { merged: 999_998 },
   )
 
+  link = `<a href="x">`
+  check(
+    "a link in 200,000 pieces, half of them in a color",
+    "{red}{link}1</a></span>{link}2</a>".repeat(100_000),
+    "{link}{"12".repeat(100_000)}</a>",
+    Counts { redundant: 100_000, merged: 199_999 },
+  )
+
+  check(
+    "a link with 400,000 leaves in a color",
+    "{red}{link}{"1<br>".repeat(200_000)}</a></span>{link}2</a>",
+    "{link}{"1<br>".repeat(200_000)}2</a>",
+    Counts { redundant: 1, merged: 1 },
+  )
+
   colors = List.filled_by(100_000, n => "<font color=\"#{n.hex(6)}\">{red}x</span></font>").join("")
   check("100,000 different rivals", colors, colors, Counts {})
 

@@ -247,6 +247,12 @@ pub fn Cell.values(self) -> Map<Text, List<Text>> {
     // Only a custom property can be set to nothing.
     set = declared(tag).filter(((name, value)) => value != "" or name.starts_with("--"))
     for name, value in Map.of_pairs(set) {
+      // A shorthand overrides the parts that come before it.
+      if name == "font" and value is not "inherit" | "unset" {
+        _ = values.swap_remove("font-family")
+        if value != "1em" { _ = values.swap_remove("font-size") }
+      }
+
       edit applied = values.get_or_insert(name, [])
       if not is_relative(name, value) { applied.clear() }
       applied.push(value)

@@ -145,3 +145,34 @@ test "paragraphs with other styles keep their links' colors too" (seed: u32) {
     paragraphs.edited_paragraph(kinds, edit rng, values).replace("rel=", "href="),
   )
 }
+
+test "a link is never split for its color, whatever kinds there are" (seed: u32) {
+  set_time_limit(120s)
+  var rng = random.new(seed)
+  for _ in 0..5 {
+    tags = drawn_tags(rival_groups[..1], edit rng).filter(tag => not tag.starts_with("a "))
+    source = edited(tags + ["a href=x"], edit rng)
+    html = check_mail(kinds_in(source, has_singles: rng.below(2) == 0), source)
+    expect html.count("</a>") == whole_links(source)
+  }
+}
+
+fn whole_links(source: Str) -> Int {
+  cells(source).chunks_by(cell => cell.link()).count(chunk => chunk[0].link() is not none)
+}
+
+test "nor for another rival, unless its values are relative or a span is tied" (seed: u32) {
+  set_time_limit(120s)
+  var rng = random.new(seed)
+  for _ in 0..5 {
+    tags = drawn_tags(rival_groups, edit rng).filter(tag => {
+      not tag.contains("font:2em") and not (tag.starts_with("a ") and is_relative(tag))
+    })
+
+    source = edited(tags + ["a href=x"], edit rng)
+    expect check_mail(kinds_in(source, has_singles: true), source).count("</a>")
+      == whole_links(source)
+  }
+}
+
+fn is_relative(tag: Str) -> Bool { tag.contains("2em") or tag.contains("inherit") }

@@ -146,3 +146,71 @@ test "small inside small counts twice, if a style or a font element gives the si
   source = spans(["color:red"], twice.replace("_", "b"))
   check(source, "<small>{spans(["color:red"], "ab")}</small>", schema_for(source))
 }
+
+const link = `<a href="/g">`
+
+// Wraps a link's first word, and the word before it, in an element.
+fn partly_in(start: Str, end: Str, link_tag: Str = link) -> Text {
+  "{start}See {link_tag}the</a>{end}{link_tag} guide</a>"
+}
+
+test "a link that's partly in a color stays whole, and that part goes without the color" {
+  (start, end, inside) = each(
+    (`<span style="color:red">`, "</span>", "the"),
+    (`<font color="red">`, "</font>", "the"),
+    (`<b style="color:red">`, "</b>", "<b>the</b>"),
+    (`<font color="red" face="A">`, "</font>", `<font face="A">the</font>`),
+    (`<span style="color:red;top:0">`, "</span>", spans(["top:0"], "the")),
+  )
+
+  schema = schema_for(`<b><font face="A">` + "{start}x")
+  check(partly_in(start, end), "{start}See {end}{link}{inside} guide</a>", schema)
+}
+
+test "if no kind is left without the color, it's inherited" {
+  (start, end, inside) = each(
+    (`<font color="red" face="A">`, "</font>", `<font face="A" style="color:inherit">`),
+    (`<span style="color:red;top:0">`, "</span>", `<span style="color:inherit;top:0">`),
+  )
+
+  schema = schema_of(["font[color face]", "span[color top]"])
+  check(partly_in(start, end), "{start}See {end}{link}{inside}the{end} guide</a>", schema)
+}
+
+test "a color that's around all of the link stays there" {
+  (outer, red) = (`<font color="blue" face="A">`, `<span style="color:red">`)
+  source = "{outer}{partly_in(red, "</span>")} now</font>"
+  check(source, "{outer}{red}See </span>{link}the guide</a> now</font>", schema_for(source))
+}
+
+test "a link with a style stays whole too" {
+  (start, end, style) = each(
+    ("<b>", "</b>", "font-weight:400"),
+    ("<small>", "</small>", "font-size:9px"),
+    ("<small>", "</small>", "font-size:2em"),
+    ("<code>", "</code>", "font:9px A"),
+    (`<font color="red">`, "</font>", "color:inherit"),
+    (`<span style="font:9px A">`, "</span>", "font-size:2em"),
+  )
+
+  source = partly_in(start, end, "<a href=\"/g\" style=\"{style}\">")
+  expect check_look(source, schema_for(source)).count("</a>") == 1
+}
+
+test "a link is split rather than part a tied span" {
+  check_unchanged(partly_in(`<span style="color:red;text-decoration:underline">`, "</span>"))
+}
+
+test "bold that's turned off and on again isn't split" {
+  off = `<span style="font-weight:normal">`
+  source = "<b>a{off}b<b>c</b>d</span>e</b>"
+  check(source, "<b>a{off}b</span>c{off}d</span>e</b>", schema_for(source))
+}
+
+test "the result is tidy even where the order of elements that agree hid what could be done" {
+  bold = `<b style="font:1;font-size:2">x</b>`
+  source =
+    spans(["font-size:2;font:1"], `<span class="k" style="font-size:2">` + "{bold}</span>") + bold
+  html = inline_html.tidy(schema_for(source), source).html
+  check(source, html, schema_for(source))
+}

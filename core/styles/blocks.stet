@@ -12,11 +12,11 @@ pub data Blocks { given: [List<Declaration>], order: List<Size>, shielded: Set<T
 // Tidying can turn a value into a repeat, by moving its span or giving it to another, and a span
 // that has lost one can be needless. So this goes on until a pass changes nothing, which is nearly
 // always the second. It ends, since a pass that drops a repeat takes a value or a declaration from
-// some character and none adds any, and after two that drop nothing there's nothing left to tidy.
+// some character and none adds any, and only a few in a row can drop nothing.
 pub fn tidy_in_blocks(schema: Schema, nodes: [Node], blocks: Blocks) -> (List<Node>, Counts) {
   var last = tidy_once(schema, nodes, blocks, is_tidy: false), total = last.counts
   var quiet_passes = Int(not last.has_dropped)
-  while last.shares_values and quiet_passes < 2 {
+  while last.may_be_untidy and quiet_passes < max_quiet_passes {
     next = tidy_once(schema, last.nodes, blocks, is_tidy: true)
     if next.nodes == last.nodes { break }
     quiet_passes = if next.has_dropped { 0 } else { quiet_passes + 1 }
@@ -27,8 +27,8 @@ pub fn tidy_in_blocks(schema: Schema, nodes: [Node], blocks: Blocks) -> (List<No
   (last.nodes, total)
 }
 
-// `shares_values` is whether any element has a value that any block gives.
-type Pass { nodes: List<Node>, counts: Counts, shares_values: Bool, has_dropped: Bool }
+// It may be untidy if any element has a value that any block gives, or any look is fragile.
+type Pass { nodes: List<Node>, counts: Counts, may_be_untidy: Bool, has_dropped: Bool }
 
 fn tidy_once(schema: Schema, nodes: [Node], blocks: Blocks, is_tidy: Bool) -> Pass {
   var document = read_document(schema, nodes)
@@ -37,7 +37,8 @@ fn tidy_once(schema: Schema, nodes: [Node], blocks: Blocks, is_tidy: Bool) -> Pa
     document.elements.all.any(element => element.declarations().any(each => given.has(each)))
   has_dropped = document.drop_repeats(schema, blocks, is_tidy)
   (tidied, counted) = document.rebuild(schema)
-  Pass { nodes: tidied, counts: counted, shares_values, has_dropped }
+  may_be_untidy = shares_values or document.looks.has_fragile
+  Pass { nodes: tidied, counts: counted, may_be_untidy, has_dropped }
 }
 
 // Returns whether there were any.

@@ -20,7 +20,7 @@ pub fn layers_with(elements: Elements, look: Look, side: Look, index: Size) -> L
   if shared.is_empty() { return none }
 
   // The span takes the place of those that give its other values.
-  outside = outer_identities(side, index)
+  outside = side.outer_identities(index)
   var outer = List<Layer>(), inner = List<Layer>(), replaced = List<Size>()
   var unclaimed = copy span.values
   for Slot { element, identity, sources, .. } in look.slots {
@@ -52,17 +52,4 @@ pub fn layers_with(elements: Elements, look: Look, side: Look, index: Size) -> L
   } else {
     none
   }
-}
-
-// Returns the identities of all that a slot has to be inside.
-fn outer_identities(look: Look, index: Size) -> Set<Size> {
-  var blocks = Set.of(look.slots[index].outer_blocks), found = Set<Size>()
-  for slot in reverse look.slots[..index] {
-    if slot.blocks.any(block => blocks.has(block)) {
-      found.add(slot.identity)
-      blocks.extend(slot.outer_blocks)
-    }
-  }
-
-  found
 }

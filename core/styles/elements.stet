@@ -44,6 +44,8 @@ pub fn Element.is_simple(self) -> Bool {
   @is_plain and @settings.all(setting => setting.declarations.size == 1)
 }
 
+pub fn Element.is_tied(self) -> Bool { @is_span() and not @tying.is_empty() }
+
 pub fn Element.is_relative(self) -> Bool { not @relative.is_empty() }
 
 // Whether it makes the size smaller or larger by default, as `small` does.
@@ -54,6 +56,12 @@ pub fn Element.has_size(self) -> Bool { @effects.has("font-size") and not @scale
 
 // Whether it gives one of the listed properties a value that isn't relative.
 pub fn Element.fixes(self, name: Str) -> Bool { @effects.get(name)?.is_relative == false }
+
+// Whether it does that for all that a declaration of this name would set.
+pub fn Element.fixes_all(self, name: Str) -> Bool {
+  parts = effects.parts_of(name)
+  not parts.is_empty() and parts.all(part => @fixes(part))
+}
 
 // Whether its effect can add to that of another of its family.
 pub fn Element.may_add_up(self) -> Bool { @is_relative() or @scales() }
@@ -138,6 +146,18 @@ pub fn Elements.id_of_remnant(edit self, declarations: [Declaration]) -> Size {
   id
 }
 
+// Returns a plain span, which is only a remnant if the schema has no plain kind for it.
+pub fn Elements.id_of_plain(edit self, schema: Schema, declarations: [Declaration]) -> Size {
+  if schema.knows(span_mark(declarations)) {
+    id = @id_of_span(schema, declarations)
+    if @all[id].is_plain { return id }
+  }
+
+  @id_of_remnant(declarations)
+}
+
+pub fn Elements.is_remnant(self, id: Size) -> Bool { @ids.get(@all[id].mark.value) != id }
+
 pub fn span_mark(declarations: [Declaration]) -> Mark {
   mark_of(restyled(html.Tag { name: "span" }, declarations))
 }
@@ -162,7 +182,7 @@ pub fn Elements.join(edit self, schema: Schema, spans: [Size]) -> List<(Size, Li
 }
 
 // The schema has to have the tag's kind.
-fn Elements.id_of(edit self, schema: Schema, tag: html.Tag) -> Size {
+pub fn Elements.id_of(edit self, schema: Schema, tag: html.Tag) -> Size {
   mark = mark_of(tag)
   id = @ids.get_or_insert(mark.value, @all.size)
   if id == @all.size {
@@ -229,7 +249,7 @@ fn properties_of(tag: html.Tag, declarations: [Declaration]) -> List<Text> {
 }
 
 // Returns `tag` with a style of these declarations, in the standard spelling.
-fn restyled(tag: html.Tag, declarations: [Declaration]) -> html.Tag {
+pub fn restyled(tag: html.Tag, declarations: [Declaration]) -> html.Tag {
   var attributes = tag.attributes.filter(attribute => attribute.0 != "style")
   if not declarations.is_empty() { attributes.push(("style", settings.spelled(declarations))) }
   html.Tag { name: tag.name, attributes }

@@ -66,9 +66,12 @@ pub fn by_priority(schema: Schema, edit elements: Elements, path: [Size]) -> Lis
     .map(at => elements.all[style.path[at]])
     .filter(each => not each.values.is_empty())
     .max_by(each => each.priority)?.priority
+  contested = rivals.contested(elements, path)
   for at in style.wholes {
     element = elements.all[style.path[at]]
-    if element.priority < top and can_take_all(element, wanted) {
+    if element.priority < top
+        and can_take_all(element, wanted)
+        and not element.effects.any((name, _) => contested.has(name)) {
       declarations = overriding(wanted, at, element.declarations(), _ => true)
       style.path[at] = elements.id_with(schema, style.path[at], declarations)
       moved.add(at)
@@ -195,7 +198,7 @@ fn chain_of(all: Map<Text, Chain>, name: Str) -> read Chain {
 
 // Gives each of `declarations` that may change its property's base. Those that do change go last,
 // since they came from further in, and a shorthand would otherwise undo them. So does one that's
-// given again, if the element at `at` had undone it.
+// given again further in than the rest, if the element at `at` had undone it.
 fn overriding(
   all: Map<Text, Chain>,
   at: Size,
@@ -203,13 +206,14 @@ fn overriding(
   may_change: fn(Str) -> Bool,
 ) -> List<Declaration> {
   (values, undone) = (css.values(declarations), settings.undone(declarations))
+  innermost = values.filter_map((name, _) => chain_of(all, name).base()?.at).max()
   var kept = List<Declaration>(), changed = List<(Size, Declaration)>()
   for declaration in declarations {
     name = declaration.name
     if not declaration.is_blank()
         and chain_of(all, name).base() is some(base)
         and (values.get(name) != base.value
-          or (undone.has(name) and base.undoes_rival and base.at > at))
+          or (undone.has(name) and base.undoes_rival and base.at > at and base.at == innermost))
         and may_change(name) {
       changed.push((base.order, Declaration { name, value: base.value }))
     } else {

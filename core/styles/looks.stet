@@ -3,7 +3,8 @@
 import ../kinds { Schema }
 import ./bridges
 import ./elements { Element, Elements }
-import ./layers { Layers }
+import ./layers { Layer, Layers }
+import ./loosening
 import ./rivals
 
 // One element that a character needs.
@@ -28,18 +29,43 @@ pub data Slot {
   sources: List<Size>,
 }
 
+pub fn Slot.layer(self) -> Layer { Layer { element: @element, sources: @sources } }
+
 // What's made of a path. A slot comes after those that it has to be inside.
 pub data Look { path: List<Size>, slots: List<Slot>, block_count: Size, is_regrouped: Bool }
 
 pub fn Look.has(self, identity: Size) -> Bool { @slots.any(slot => slot.identity == identity) }
 
+// Returns the index of the slot for the same element, whatever that's inside here.
+pub fn Look.find_like(self, other: Slot) -> Size? {
+  @slots.find_where(slot => slot.bare_identity == other.bare_identity)
+}
+
 pub fn Look.elements(self) -> List<Size> { @slots.map(slot => slot.element) }
+
+// Returns the identities of all that a slot has to be inside.
+pub fn Look.outer_identities(self, index: Size) -> Set<Size> {
+  var blocks = Set.of(@slots[index].outer_blocks), found = Set<Size>()
+  for slot in reverse @slots[..index] {
+    if slot.blocks.any(block => blocks.has(block)) {
+      found.add(slot.identity)
+      blocks.extend(slot.outer_blocks)
+    }
+  }
+
+  found
+}
 
 // Most text shares its path with other text, so each path's look is kept.
 pub type Looks {
   pub readonly all: List<Look>,
+  // Whether any is *fragile*: it has rivals, and is broken, has a compound or couldn't be
+  // regrouped. What's made of it can then depend on the order of elements that agree, which tidying
+  // may change.
+  pub readonly has_fragile: Bool = false,
   by_path: Map<List<Size>, Size>,
   reordered: Map<Size, Size?>,
+  loosened_ones: Map<(Size, Size, List<Size>), Size?>,
   bridged: Map<(Size, Size), Size?>,
   // The numbers that stand for identities, and for sets of them.
   identities: Map<(Size, List<Size>, Size), Size>,
@@ -51,6 +77,7 @@ pub fn Looks.new() -> Looks {
     all: [],
     by_path: Map(),
     reordered: Map(),
+    loosened_ones: Map(),
     bridged: Map(),
     identities: Map(),
     sets: Map(),
@@ -73,13 +100,51 @@ pub fn Looks.by_priority(edit self, schema: Schema, edit elements: Elements, loo
   if @reordered.get(look) is some(known) { return known }
   path = copy @all[look].path
   var index: Size? = none
-  if layers.by_priority(schema, edit elements, path) is some(needed) {
+
+  // Some rivals in the path may have been dropped or loosened since.
+  start = if rivals.contested(elements, path).is_empty() {
+    List.filled_by(path.size, at => Layer { element: path[at], sources: [at] })
+  } else {
+    @all[look].slots.map(slot => slot.layer())
+  }
+
+  if layers.by_priority(schema, edit elements, start.map(layer => layer.element)) is some(needed) {
     // An element with a relative value may still have to be inside a compound.
-    added = @add(elements, path, Layers { layers: needed, is_regrouped: true })
+    added =
+      @add(elements, path, Layers { layers: needed, is_regrouped: true }.traced_through(start))
     if not @all[added].slots.any(slot => slot.is_confined) { index = added }
   }
 
   @reordered[look] = index
+  index
+}
+
+// Returns a look that's alike, in which a slot isn't inside the identities that are `in_way`. One
+// with no rivals is left to `by_priority`.
+pub fn Looks.loosened(
+  edit self,
+  schema: Schema,
+  edit elements: Elements,
+  look: Size,
+  slot: Size,
+  in_way: Set<Size>,
+) -> Size? {
+  key = (look, slot, in_way.keys().sorted())
+  if @loosened_ones.get(key) is some(known) { return known }
+  var index: Size? = none
+  has_rivals = not rivals.contested(elements, @all[look].elements()).is_empty()
+  if has_rivals { @has_fragile = true }
+  if has_rivals
+      and loosening.loosened(schema, edit elements, @all[look], slot, in_way) is some(needed) {
+    added = @add(elements, copy @all[look].path, needed)
+    may_stay = @all[look].outer_identities(slot).difference(in_way)
+    if @all[added].find_like(@all[look].slots[slot]) is some(moved)
+        and may_stay.has_all(@all[added].outer_identities(moved)) {
+      index = added
+    }
+  }
+
+  @loosened_ones[key] = index
   index
 }
 
@@ -115,6 +180,8 @@ fn Looks.add(edit self, elements: Elements, path: [Size], nested: Layers) -> Siz
   var bare_repeats = Map<Size, Int>()
   stakes = rivals.stakes(elements, nested.path())
   has_rivals = stakes.any(each => not each.is_empty())
+  has_compound = nested.layers.any(layer => not elements.all[layer.element].undone.is_empty())
+  if has_rivals and (has_compound or not nested.is_regrouped) { @has_fragile = true }
   for index, layer in nested.layers {
     element = elements.all[layer.element]
     var own = List<Size>(), is_confined = false

@@ -61,6 +61,16 @@ fn Applied.absorb(edit self, outer: Applied) {
   @absorbed = all
 }
 
+// Returns the path inside these elements, whose wrappers are their positions.
+pub fn read_back(schema: Schema, elements: Elements, nested: [Size]) -> List<Applied> {
+  var path = List<Applied>()
+  for wrapper, element in nested {
+    enter(schema, elements, edit path, Applied { element, wrapper })
+  }
+
+  path
+}
+
 // Whether none of these elements would be dropped for another of its family.
 pub fn needs_all(elements: Elements, path: [Size]) -> Bool {
   var applied = path.map(element => Applied { element, wrapper: 0 })

@@ -42,6 +42,11 @@ pub fn undoes(span: Element, name: Str, outer: Element) -> Bool {
   })
 }
 
+// Whether an element overrides all of a property by another name.
+pub fn hides(element: Element, name: Str) -> Bool {
+  element.fixes_all(name) and (element.undone.has(name) or not element.values.has(name))
+}
+
 pub fn undoes_any(elements: Elements, span: Size, outer: [Size]) -> Bool {
   elements.all[span].values.any((name, _) => {
     outer.any(id => undoes(elements.all[span], name, elements.all[id]))
@@ -50,13 +55,30 @@ pub fn undoes_any(elements: Elements, span: Size, outer: [Size]) -> Bool {
 
 // Whether two paths give a character the same look, as far as rivals decide it.
 pub fn look_alike(elements: Elements, first: [Size], second: [Size]) -> Bool {
-  contested(elements, first)
-    .union(contested(elements, second))
-    .all(name => applied(elements, first, name) == applied(elements, second, name))
+  (contested(elements, first).is_empty() and contested(elements, second).is_empty())
+    or applied(elements, first) == applied(elements, second)
 }
 
-// Returns a property's innermost value that isn't relative, and the relative ones inside that.
-fn applied(elements: Elements, path: [Size], name: Str) -> List<Text> {
-  all = path.filter_map(id => elements.all[id].effects.get(name))
-  all[(all.find_last_where(effect => not effect.is_relative) else 0)..].map(effect => effect.value)
+// Returns each property's innermost value that isn't relative, and the relative ones inside that
+// which change it. Among plain factors, a `small` has the same effect wherever it comes.
+fn applied(elements: Elements, path: [Size]) -> Map<Text, List<Text>> {
+  var found = Map<Text, List<Effect>>()
+  for id in path {
+    for name, effect in elements.all[id].effects {
+      if effect.value is "inherit" | "font:inherit" and not name.starts_with("background") {
+        continue
+      }
+
+      edit chain = found.get_or_insert(name, [])
+      if not effect.is_relative { chain.clear() }
+      chain.push(effect)
+    }
+  }
+
+  if edit found.get("font-size") is some(sizes)
+      and not sizes.any(size => size.is_relative and size.value.has('(')) {
+    sizes.sort_by(size => (size.is_relative, size.source == :by_default))
+  }
+
+  Map.of_pairs(found.map((name, chain) => (copy name, chain.map(effect => effect.value))))
 }

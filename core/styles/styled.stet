@@ -14,7 +14,7 @@ import ./paths { Applied }
 import ./repeats { Reduced }
 import ./wrappers { Wrapper, joined, starting_at }
 
-part blocks
+part blocks, breaks
 
 // A text or an atom. `wrappers` has the census's number for each element of its path.
 type Leaf {
@@ -36,14 +36,30 @@ pub fn tidy(schema: Schema, nodes: [Node]) -> (List<Node>, Counts) fails Unknown
   claim if all_declared(schema, nodes) { succeeds }
   claim if succeeds { content(result.0) == content(nodes) }
 
-  var document = read_document(schema, nodes)
-  document.rebuild(schema)
+  var document = read_document(schema, nodes), last = document.rebuild(schema)
+  if not document.looks.has_fragile { return last }
+  for _ in 1..max_quiet_passes {
+    var again = read_document(schema, last.0) catch e { panic("the kind {e.name} isn't declared") }
+    (tidied, counted) = again.rebuild(schema)
+    if tidied == last.0 { break }
+    last = (tidied, counts.sum(last.1, counted))
+  }
+
+  last
 }
+
+// Where a look is fragile, the result is tidied again. That very rarely changes it, and no search
+// has found one that a third pass changes.
+const max_quiet_passes = 3
 
 fn Document.rebuild(edit self, schema: Schema) -> (List<Node>, Counts) {
   claim content(result.0) == content_of(old @leaves)
 
-  @free_broken_elements(schema)
+  for _ in 0..@leaves.size {
+    @free_broken_elements(schema)
+    if not @loosen_broken_elements(schema) { break }
+  }
+
   @bridge_gaps()
   var plan = @find_stretches()
   layout.place_all(edit plan.stretches, plan.covering)
