@@ -157,9 +157,46 @@ test "a span that a repeat overrides doesn't get its text back" {
 
 test "a value stays where it overrides another element's" {
   check_unchanged(in_red(`<a href="x" style="color:blue">` + "a{red("b")}</a>"))
-  check(in_red(`<a href="x">` + "{red("a")}</a>"), in_red(`<a href="x">a</a>`), Counts {
+  check(in_red(`<a rel="x">` + "{red("a")}</a>"), in_red(`<a rel="x">a</a>`), Counts {
     redundant: 1,
   })
+}
+
+test "and where it undoes an element that sets its property by default, or has a class" {
+  source = each(
+    `<table><tr><td style="color:#fff;background:#036"><a href="/buy">`
+      + `<span style="color:#fff">Buy now</span></a></td></tr></table>`,
+    paragraph("font-size:12px", "<small>{spans(["font-size:12px"], "x")}</small>"),
+    paragraph("font-family:Arial", "<code>{spans(["font-family:Arial"], "x")}</code>"),
+    paragraph("font-size:12px", spans(["font:20px serif", "font-size:12px"], "x")),
+    in_red(`<span class="k">` + "{red("x")}</span>"),
+    in_red(`<u class="k">` + "{red("x")}</u>" + `<u class="j">` + "{red("y")}</u>"),
+    in_red(`<b style="color:red"><u class="k">` + "a{red("x")}</u>b</b>"),
+    in_red(
+      `<font color="blue">` + "{red("x")}</font>" + `<font color="green">` + "{red("y")}</font>"
+    ),
+  )
+
+  others = "small code font[color] span[font] span[class] u[class] b[color]"
+  check_unchanged(source, usual_and(others.words().map(name => copy name)))
+}
+
+test "but not outside that element, or inside one that sets something else" {
+  check(
+    in_red("<b>{red("x")}</b>" + red(` or <a href="/g">y</a>`)),
+    in_red(`<b>x</b> or <a href="/g">y</a>`),
+    Counts { redundant: 2 },
+  )
+
+  (source, schema) = (`<u class="k">x</u>`, usual_and(["u[class]"]))
+  check(in_red(red(source)), in_red(source), Counts { redundant: 1 }, schema)
+}
+
+test "a class only holds in a value that repeats the block's" {
+  start = `<u class="k">`
+  check(in_red("{start}{blue("x")}</u>"), in_red(blue("{start}x</u>")), Counts {}, usual_and([
+    "u[class]",
+  ]))
 }
 
 test "a relative value is no repeat, but what it's relative to can be" {
