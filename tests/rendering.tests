@@ -55,7 +55,7 @@ fn shown(cell: Cell) -> Shown {
   for tag in cell.around {
     if tag.name == "a" { found.link = "{tag.attributes.sorted()}" }
     for name, value in given_by(tag) {
-      if name == "font-size" and value != "scaled" { has_own_size = true }
+      if name == "font-size" and value != "scaled" and tag.name != "p" { has_own_size = true }
       if value == "inherit" { continue }
       if name == "text-decoration" {
         if value != "none" { found.lines.add(value) }
@@ -68,7 +68,7 @@ fn shown(cell: Cell) -> Shown {
     }
   }
 
-  // If nothing else gives a size, it's for the schema to say whether `small` counts twice.
+  // If no other mark gives a size, it's for the schema to say whether `small` counts twice.
   found.factors.sort()
   if not has_own_size { found.factors.dedup() }
   found

@@ -1,9 +1,10 @@
 // Checks on drawn mail that each character looks as it did.
 
 import random
-import tidyinline { Counts, Kind, Nesting }
+import tidyinline { Counts, Kind, Nesting, Schema }
+import tidyinline/document_html
 import tidyinline/inline_html
-import ./paragraphs { cells, declared, mark_of, tidied }
+import ./paragraphs { Cell, cells, declared, mark_of, tidied }
 import ./rendering { render }
 
 // Each line has elements that set one property, by any name.
@@ -176,3 +177,51 @@ test "nor for another rival, unless its values are relative or a span is tied" (
 }
 
 fn is_relative(tag: Str) -> Bool { tag.contains("2em") or tag.contains("inherit") }
+
+const block = `<p style="color:red;font-family:A;font-size:9px">`
+
+// Returns the result.
+fn check_in_block(kinds: [Kind], inside: Str) -> Text {
+  (schema, source) = (Schema(kinds), "{block}{inside}</p>")
+  once = document_html.tidy(schema, source)
+  expect render(once.html) == render(source)
+  expect document_html.tidy(schema, once.html) == document_html.Tidied { ..once, counts: Counts {} }
+  expect source.count("</") - once.counts.removed() + once.counts.split == once.html.count("</")
+  once.html
+}
+
+test "every character keeps its look in a block whose values its spans repeat" (seed: u32) {
+  set_time_limit(120s)
+  var rng = random.new(seed)
+  for _ in 0..5 {
+    source = drawn_mail(rival_groups + compound_groups, edit rng)
+    _ = check_in_block(kinds_in(source, has_singles: true), source)
+    _ = check_in_block(odd_kinds_in(source, edit rng), source)
+  }
+}
+
+test "no class gets to override a value that repeats the block's" (seed: u32) {
+  set_time_limit(120s)
+  var rng = random.new(seed)
+  group = "span class=k|u class=j|i class=j|b|span color:red|span color:red|span color:blue"
+    + "|span font-size:9px|span color:red;font-size:9px|span font-family:A;top:0"
+  for _ in 0..5 {
+    tags = drawn_tags([group], edit rng).filter(tag => not tag.starts_with("a "))
+    source = if rng.below(2) == 0 { nested(tags, edit rng) } else { edited(tags, edit rng) }
+    after = cells(check_in_block(odd_kinds_in(source, edit rng), source))
+    for at, cell in cells(block + source) {
+      expect safe_from_classes(after[at]).has_all(safe_from_classes(cell))
+    }
+  }
+}
+
+// Returns the block's values that a character has, whatever its classes set.
+fn safe_from_classes(cell: Cell) -> Set<(Text, Text)> {
+  var values = Map<Text, Text>()
+  for tag in cell.around {
+    if tag.get("class") is not none { values.clear() }
+    for (name, value) in declared(tag) { values[name] = value }
+  }
+
+  Set.of(declared(cell.around[0]).filter(((name, value)) => values.get(name) == value))
+}
