@@ -6,7 +6,7 @@ import ./paragraphs { Cell, cells, declared }
 
 // Each property's value. A size also has the factors that it's multiplied by, sorted. `lines` are
 // those that any element around the character draws.
-pub data Shown {
+data Shown {
   content: Text,
   link: Text? = none,
   values: Map<Text, Text> = Map(),
@@ -50,12 +50,11 @@ fn given_by(tag: html.Tag) -> Map<Text, Text> {
   given
 }
 
-fn shown(cell: Cell) -> Shown {
-  var found = Shown { content: cell.content }, has_own_size = false
+fn shown(cell: Cell, counts_repeats: Bool) -> Shown {
+  var found = Shown { content: cell.content }
   for tag in cell.around {
     if tag.name == "a" { found.link = "{tag.attributes.sorted()}" }
     for name, value in given_by(tag) {
-      if name == "font-size" and value != "scaled" and tag.name != "p" { has_own_size = true }
       if value == "inherit" { continue }
       if name == "text-decoration" {
         if value != "none" { found.lines.add(value) }
@@ -68,10 +67,22 @@ fn shown(cell: Cell) -> Shown {
     }
   }
 
-  // If no other mark gives a size, it's for the schema to say whether `small` counts twice.
   found.factors.sort()
-  if not has_own_size { found.factors.dedup() }
+  if not counts_repeats { found.factors.dedup() }
   found
 }
 
-pub fn render(source: Str) -> List<Shown> { cells(source).map(shown) }
+// If no other mark gives a size, it's for the schema to say whether `small` counts twice.
+fn has_own_size(cell: Cell) -> Bool {
+  cell.around.any(
+    tag => tag.name != "p" and given_by(tag).get("font-size") is some(size) and size != "scaled"
+  )
+}
+
+pub fn check_same_look(source: Str, result: Str) {
+  (before, after) = (cells(source), cells(result))
+  expect after.size == before.size
+  for at, cell in before {
+    expect shown(after[at], has_own_size(cell)) == shown(cell, has_own_size(cell))
+  }
+}

@@ -78,7 +78,7 @@ fn check_paragraph(kinds: [Kind], block: Str, inside: Str) {
   for cell in cells(once.html) { expect not has_needless_span(cell) }
 }
 
-// Whether a span gives only what the block does, with nothing between them that sets any of it.
+// Whether a span gives only what the block does, with nothing between them that may set it.
 fn has_needless_span(cell: Cell) -> Bool {
   // Where values are relative, one can stay for want of kinds, as NOTES.md says. The model below
   // covers those where no kind is wanting.
@@ -93,6 +93,7 @@ fn has_needless_span(cell: Cell) -> Bool {
       return true
     }
 
+    if tag.get("class") is not none { return false }
     set.extend(declared(tag).map(pair => pair.0))
   }
 

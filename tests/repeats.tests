@@ -365,3 +365,11 @@ test "README.md's example" {
     Counts { redundant: 1 },
   )
 }
+
+test "a size stays where it makes small inside small count twice" {
+  size = "font-size:12px"
+  check_unchanged(
+    paragraph(size, spans([size], "<small><small>x</small></small>")),
+    usual_and(["small"]),
+  )
+}

@@ -5,7 +5,7 @@ import tidyinline { Counts, Kind, Nesting, Schema }
 import tidyinline/document_html
 import tidyinline/inline_html
 import ./paragraphs { Cell, cells, declared, mark_of, tidied }
-import ./rendering { render }
+import ./rendering { check_same_look }
 
 // Each line has elements that set one property, by any name.
 const rival_groups: List<Text> = [
@@ -111,7 +111,7 @@ fn odd_kinds_in(source: Str, edit rng: random.Rng) -> List<Kind> {
 // Returns the result.
 fn check_mail(kinds: [Kind], source: Str) -> Text {
   once = tidied(kinds, source)
-  expect render(once.html) == render(source)
+  check_same_look(source, once.html)
   expect tidied(kinds, once.html) == inline_html.Tidied { html: once.html, counts: Counts {} }
   expect source.count("</") - once.counts.removed() + once.counts.split == once.html.count("</")
   once.html
@@ -184,7 +184,7 @@ const block = `<p style="color:red;font-family:A;font-size:9px">`
 fn check_in_block(kinds: [Kind], inside: Str) -> Text {
   (schema, source) = (Schema(kinds), "{block}{inside}</p>")
   once = document_html.tidy(schema, source)
-  expect render(once.html) == render(source)
+  check_same_look(source, once.html)
   expect document_html.tidy(schema, once.html) == document_html.Tidied { ..once, counts: Counts {} }
   expect source.count("</") - once.counts.removed() + once.counts.split == once.html.count("</")
   once.html

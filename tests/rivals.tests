@@ -4,7 +4,7 @@ import tidyinline { Counts, Schema }
 import tidyinline/document_html
 import tidyinline/inline_html
 import ./paragraphs { cells, declared, mark_of }
-import ./rendering { render }
+import ./rendering { check_same_look }
 import ./styles { schema_of, spans }
 
 // A link comes first. Then there's each kind in the source, and one of span for each property.
@@ -27,7 +27,7 @@ pub fn check_unchanged(source: Str) { check(source, source, schema_for(source)) 
 // Checks the look that both calls give, and that the result is tidy. Returns it.
 pub fn check_look(source: Str, schema: Schema) -> Text {
   html = inline_html.tidy(schema, source).html
-  expect render(html) == render(source)
+  check_same_look(source, html)
   check(source, html, schema)
   html
 }

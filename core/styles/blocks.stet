@@ -35,10 +35,27 @@ fn tidy_once(schema: Schema, nodes: [Node], blocks: Blocks, is_tidy: Bool) -> Pa
   given = Set.of(blocks.given.flat_map(values => values))
   shares_values =
     document.elements.all.any(element => element.declarations().any(each => given.has(each)))
+  document.note_masked_values(schema, blocks)
   has_dropped = document.drop_repeats(schema, blocks, is_tidy)
   (tidied, counted) = document.rebuild(schema)
   may_be_untidy = shares_values or document.looks.has_fragile
   Pass { nodes: tidied, counts: counted, may_be_untidy, has_dropped }
+}
+
+// Tells each element that has a class which values its block gives.
+fn Document.note_masked_values(edit self, schema: Schema, blocks: Blocks) {
+  if not @elements.all.any(element => element.has_class) { return }
+  var done = 0
+  for edit leaf in @leaves {
+    if leaf.node == separator {
+      done += 1
+      continue
+    }
+
+    given = blocks.given[blocks.order[done]]
+    path = @looks.all[leaf.look].path.map(id => @elements.id_in_block(id, given))
+    leaf.look = @looks.of_path(schema, edit @elements, path)
+  }
 }
 
 // Returns whether there were any.

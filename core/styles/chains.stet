@@ -15,7 +15,7 @@ pub data Step {
   // Its position in the path, and how many values of any property come before it there.
   at: Size,
   order: Size,
-  // Whether it's a span's, and undoes a rival that isn't outside a whole element's value.
+  // Whether it's a span's, and undoes a class, or a rival that no whole element has undone.
   undoes_rival: Bool,
 }
 
@@ -42,9 +42,10 @@ pub fn of_path(elements: Elements, path: [Size]) -> Map<Text, Chain> {
 
       undoes_rival = element.is_plain
         and not is_relative
-        and path[chain.last_whole()..at].any(
-          outer => rivals.undoes(element, name, elements.all[outer])
-        )
+        and (rivals.is_masked(elements, path[..at], element, name)
+          or path[chain.last_whole()..at].any(
+            outer => rivals.undoes(element, name, elements.all[outer])
+          ))
       is_tying = element.tying.has(name)
       chain.steps.push(Step { value, is_relative, is_tying, giver, at, order, undoes_rival })
       order += 1

@@ -27,6 +27,10 @@ pub data Element {
   // A number that it shares with the elements that it can take the place of, unless it stacks.
   family: Size?,
   has_only_style: Bool,
+  has_class: Bool = false,
+  // The values of its block that its class may override, so that a span which repeats one has to
+  // stay inside it.
+  masked: List<Declaration> = [],
   // Whether it's a span of a plain kind, with nothing but a style, and no blank or tying value.
   is_plain: Bool,
 }
@@ -72,6 +76,15 @@ pub fn Element.is_hidden_by(self, schema: Schema, inner: Element) -> Bool {
     and (@mark.kind != inner.mark.kind or (@family == inner.family and not inner.may_add_up()))
 }
 
+// Returns the properties in which a span repeats a value that this element masks.
+pub fn Element.masked_in(self, span: Element) -> List<Text> {
+  @masked
+    .filter(
+      each => span.is_span() and span.has_only_style and span.values.get(each.name) == each.value
+    )
+    .map(each => each.name)
+}
+
 pub fn Element.disagrees_with(self, other: Element) -> Bool {
   @values.any((name, value) => other.values.get(name) is some(theirs) and theirs != value)
     or @effects.any(
@@ -79,12 +92,14 @@ pub fn Element.disagrees_with(self, other: Element) -> Bool {
     )
 }
 
-// An element's id is its index in `all`. `ids` has them by their marks' values, but for remnants.
+// An element's id is its index in `all`. `ids` has them by their marks' values, but for remnants
+// and those that mask a block's values.
 pub type Elements {
   pub readonly all: List<Element>,
   pub readonly plain_kinds: List<SpanKind>,
   ids: Map<Text, Size>,
   remnants: Map<List<Declaration>, Size>,
+  masking: Map<(Text, List<Declaration>), Size>,
   families: Map<(Text, List<Text>), Size>,
   // The answers of `id_of_span` and `join`, which are asked the same again and again.
   spans: Map<List<Declaration>, Size>,
@@ -97,6 +112,7 @@ pub fn Elements.new(schema: Schema) -> Elements {
     plain_kinds: span_kinds.plain_kinds(schema),
     ids: Map(),
     remnants: Map(),
+    masking: Map(),
     families: Map(),
     spans: Map(),
     joins: Map(),
@@ -156,7 +172,9 @@ pub fn Elements.id_of_plain(edit self, schema: Schema, declarations: [Declaratio
   @id_of_remnant(declarations)
 }
 
-pub fn Elements.is_remnant(self, id: Size) -> Bool { @ids.get(@all[id].mark.value) != id }
+pub fn Elements.is_remnant(self, id: Size) -> Bool {
+  @all[id].is_plain and @ids.get(@all[id].mark.value) != id
+}
 
 pub fn span_mark(declarations: [Declaration]) -> Mark {
   mark_of(restyled(html.Tag { name: "span" }, declarations))
@@ -165,7 +183,20 @@ pub fn span_mark(declarations: [Declaration]) -> Mark {
 // Returns an element with other values for the same properties, or itself if none differs.
 pub fn Elements.id_with(edit self, schema: Schema, id: Size, declarations: [Declaration]) -> Size {
   if css.values(declarations) == @all[id].values { return id }
-  @id_of(schema, restyled(markup.tag_of(@all[id].mark), declarations))
+  @id_in_place_of(schema, id, restyled(markup.tag_of(@all[id].mark), declarations))
+}
+
+// The schema has to have the tag's kind.
+pub fn Elements.id_in_place_of(edit self, schema: Schema, id: Size, tag: html.Tag) -> Size {
+  @id_in_block(@id_of(schema, tag), copy @all[id].masked)
+}
+
+// Returns an element as it is in a block that gives these values.
+pub fn Elements.id_in_block(edit self, id: Size, given: [Declaration]) -> Size {
+  if not @all[id].has_class or given.is_empty() { return id }
+  found = @masking.get_or_insert((@all[id].mark.value, copy given), @all.size)
+  if found == @all.size { @all.push(Element { ..@all[id], masked: given }) }
+  found
 }
 
 // Returns each span that can replace several of the plain `spans`, with their indexes there.
@@ -182,7 +213,7 @@ pub fn Elements.join(edit self, schema: Schema, spans: [Size]) -> List<(Size, Li
 }
 
 // The schema has to have the tag's kind.
-pub fn Elements.id_of(edit self, schema: Schema, tag: html.Tag) -> Size {
+fn Elements.id_of(edit self, schema: Schema, tag: html.Tag) -> Size {
   mark = mark_of(tag)
   id = @ids.get_or_insert(mark.value, @all.size)
   if id == @all.size {
@@ -221,6 +252,7 @@ pub fn Elements.id_of(edit self, schema: Schema, tag: html.Tag) -> Size {
       effects: own_effects,
       family,
       has_only_style: tag.attributes is [("style", _)],
+      has_class: tag.get("class") is not none,
       is_plain,
     })
   }

@@ -31,7 +31,7 @@ pub fn Layers.traced_through(take self, earlier: [Layer]) -> Layers {
 
 pub fn of_path(schema: Schema, edit elements: Elements, path: [Size]) -> Layers {
   var found = regrouped(schema, edit elements, path)
-  if rivals.contested(elements, path).is_empty() { return found }
+  if not rivals.has_rivals(elements, path) { return found }
 
   // Once a rival has gone, the span that undid it may be needless.
   for _ in path {

@@ -132,7 +132,7 @@ pub fn Looks.loosened(
   key = (look, slot, in_way.keys().sorted())
   if @loosened_ones.get(key) is some(known) { return known }
   var index: Size? = none
-  has_rivals = not rivals.contested(elements, @all[look].elements()).is_empty()
+  has_rivals = rivals.has_rivals(elements, @all[look].elements())
   if has_rivals { @has_fragile = true }
   if has_rivals
       and loosening.loosened(schema, edit elements, @all[look], slot, in_way) is some(needed) {

@@ -59,6 +59,7 @@ fn moved_inside(
   for Layer { element, sources } in moving {
     own_priority = elements.all[element].priority
     is_color_hidden = hides_color(elements.all[whole], elements.all[element])
+    if not elements.all[element].masked_in(elements.all[whole]).is_empty() { return none }
     if own_priority > priority and elements.all[element].disagrees_with(elements.all[whole]) {
       return none
     }
@@ -119,15 +120,17 @@ fn without_color(schema: Schema, edit elements: Elements, id: Size, keeps_kind: 
   if tag.name == "font" { bare.attributes.retain(attribute => attribute.0 != "color") }
   rest = restyled(bare, style.filter(each => each.name != "color"))
   if rest.attributes.is_empty() and tag.name is "font" | "span" { return none }
-  if not keeps_kind and schema.knows(markup.mark_of(rest)) { return elements.id_of(schema, rest) }
+  if not keeps_kind and schema.knows(markup.mark_of(rest)) {
+    return elements.id_in_place_of(schema, id, rest)
+  }
 
   inheriting = Declaration { name: "color", value: "inherit" }
   if not style.any(each => each.name == "color") {
-    return elements.id_of(schema, restyled(bare, style + [inheriting]))
+    return elements.id_in_place_of(schema, id, restyled(bare, style + [inheriting]))
   }
 
   declarations = style.map(each => if each.name == "color" { copy inheriting } else { copy each })
-  elements.id_of(schema, restyled(tag, declarations))
+  elements.id_in_place_of(schema, id, restyled(tag, declarations))
 }
 
 // Returns a span for each of the values of `whole` that the `moved` layers override. A relative one

@@ -1,7 +1,6 @@
 // Takes from a character's spans the values that only repeat its block's.
 
 import ../kinds { Schema }
-import ../markup
 import ../tree { Mark }
 import ./css { Declaration }
 import ./css_values
@@ -33,17 +32,11 @@ fn is_shorthand(other: Str, name: Str) -> Bool {
   other == "all" or (other == "font" and name != "color")
 }
 
-table font_attribute(name: Str) -> Str {
-  "font-family" => "face"
-  "font-size"   => "size"
-  else          => name
-}
-
-// Whether an element sets a property by another name, which a span's value may be there to undo.
+// Whether an element may set a property by another name, which a span's value may be there to undo.
 fn sets_indirectly(element: Element, name: Str) -> Bool {
-  element.values.any((other, _) => is_shorthand(other, name))
-    or (markup.element_name(element.mark) == "font"
-      and markup.tag_of(element.mark).get(font_attribute(name)) is not none)
+  element.has_class
+    or element.values.any((other, _) => is_shorthand(other, name))
+    or element.effects.get(name)?.source is some(:by_default | :attribute)
 }
 
 // A character's new look. `sources` has the position in the old path of each element in the new.
@@ -59,8 +52,12 @@ pub fn reduced(
   given: [Declaration],
   is_tidy: Bool,
 ) -> Reduced? {
-  wholes_done = reduce_wholes(schema, edit elements, looks.all[look], given, is_tidy)
-  rest = reduce_plain(schema, edit elements, edit looks, wholes_done, given)
+  // Without a span's size, `small` inside `small` might only count once.
+  needs_size =
+    not paths.needs_all(elements, looks.all[look].path.filter(id => elements.all[id].scales()))
+  droppable = given.filter(each => each.name != "font-size" or not needs_size)
+  wholes_done = reduce_wholes(schema, edit elements, looks.all[look], droppable, is_tidy)
+  rest = reduce_plain(schema, edit elements, edit looks, wholes_done, droppable)
   after = look_of(schema, edit elements, edit looks, rest)
   if after == look {
     none

@@ -23,9 +23,26 @@ pub fn contested(elements: Elements, path: [Size]) -> Set<Text> {
 // Returns the contested properties that each element of a path sets, with its values.
 pub fn stakes(elements: Elements, path: [Size]) -> List<List<(Text, Text)>> {
   names = contested(elements, path)
-  path.map(id => {
+  var found = path.map(id => {
     names.filter_map(name => (copy name, copy (try elements.all[id].effects.get(name)).value))
   })
+
+  // A class is only the rival of a repeat that's inside it, since it may well set nothing.
+  for outer, id in path {
+    if elements.all[id].masked.is_empty() { continue }
+    for inner in outer + 1..path.size {
+      for name in elements.all[id].masked_in(elements.all[path[inner]]) {
+        found[outer].push_unique(("class {name}", "masked"))
+        found[inner].push_unique(("class {name}", "repeated"))
+      }
+    }
+  }
+
+  found
+}
+
+pub fn has_rivals(elements: Elements, path: [Size]) -> Bool {
+  path.size > 1 and stakes(elements, path).any(each => not each.is_empty())
 }
 
 // Whether a span's value for `name` undoes what an element around it sets by another name.
@@ -34,12 +51,20 @@ pub fn undoes(span: Element, name: Str, outer: Element) -> Bool {
     return outer.undone.has(name) and span.values.get(name) == value
   }
 
-  effects.parts_of(name).any(part => {
+  outer.masked_in(span).has(name) or effects.parts_of(name).any(part => {
     span.effects.get(part) is some(own)
       and outer.effects.get(part) is some(theirs)
       and theirs.source != own.source
       and theirs.value != own.value
   })
+}
+
+// Whether a class may override a span's value. A whole element that gives the value too is no help,
+// since it needn't stay inside the class.
+pub fn is_masked(elements: Elements, outer: [Size], span: Element, name: Str) -> Bool {
+  outer.any(
+    id => elements.all[id].masked_in(span).has(name) and not elements.all[id].values.has(name)
+  )
 }
 
 // Whether an element overrides all of a property by another name.

@@ -23,7 +23,7 @@ pub type Turns {
 
 pub fn Turns.new(edit elements: Elements, style: Style) -> Turns {
   var turns = Turns {}
-  if rivals.contested(elements, style.path).is_empty() { return turns }
+  if not rivals.has_rivals(elements, style.path) { return turns }
   items = items_of(edit elements, style)
   for index, stakes in rivals.stakes(elements, items.map(pair => pair.1)) {
     item = items[index].0
