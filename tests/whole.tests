@@ -1,0 +1,53 @@
+// Examples of elements that stay whole, though what's around them is overridden in part of them.
+
+import tidyinline { Kind }
+import ./rivals { check, check_look, check_unchanged, schema_for }
+import ./styles { schema_of, spans }
+
+const big = `<span style="font-size:20px">big</span>`
+
+fn in_smaller(inside: Str) -> Text { spans(["font-size:90%"], "See {inside} now") }
+
+test "a link with a relative size stays whole, though part of it has a size of its own" {
+  (size, inside) = (each("inherit", "1.2em"), each("the {big} guide", "{big} guide", "the {big}"))
+  check_unchanged(in_smaller("<a href=\"/g\" style=\"font-size:{size}\">{inside}</a>"))
+}
+
+test "so does any element of the highest priority" {
+  (name, style) = each(("b", "font-size"), ("i", "font-size"), ("mark", "font-size"), ("sup", ""))
+  (tag, kind) = if style == "" {
+    (copy name, copy name)
+  } else {
+    ("{name} style=\"{style}:2em\"", "{name}[{style}]")
+  }
+
+  source = in_smaller("<{tag}>the {big} guide</{name}>")
+  check(source, source, schema_of(["span[font-size]"], [Kind { name: kind, priority: 2 }]))
+}
+
+test "one that was chopped up that way is joined" {
+  link = `<a href="/g" style="font-size:1.2em">`
+  source = spans(["font-size:90%"], "See {link}the </a>")
+    + "{link}{big}</a>"
+    + spans(["font-size:90%"], "{link} guide</a> now")
+  check(source, in_smaller("{link}the {big} guide</a>"), schema_for(source))
+}
+
+test "a link with a line stays whole, though the line around it is repeated in part of it" {
+  (name, link) = (each("span", "u"), `<a href="/g" style="text-decoration:line-through">`)
+  start = "<{name} style=\"text-decoration:underline\">"
+  check_unchanged("{start}See {link}the {start}big</{name}> guide</a> now</{name}>")
+}
+
+test "a link stays whole whatever else the span around it sets" {
+  outer = each(
+    `<span style="color:inherit;font-size:90%">`,
+    `<span style="font-size:90%;font-weight:bold">`,
+    `<span class="k" style="color:red;font-size:90%">`,
+  )
+
+  link = `<a href="/g" style="` + each("", "color:inherit;") + `font-size:2em">`
+  inside = each("", "the ") + big + spans(["color:blue"], "guide")
+  source = "{outer}See {link}{inside}</a> now</span>"
+  expect check_look(source, schema_for(source)).count("</a>") == 1
+}
