@@ -225,3 +225,32 @@ fn safe_from_classes(cell: Cell) -> Set<(Text, Text)> {
 
   Set.of(declared(cell.around[0]).filter(((name, value)) => values.get(name) == value))
 }
+
+// These values depend on what's around them, or add to it.
+const dependent_groups: List<Text> = [
+  "span font-size:90%|span font-size:2em|span font-size:inherit|span font-size:20px|small|font size=5"
+    + "|span color:blue|span color:inherit|span color:red;font-size:90%|span font:20px B"
+    + "|span class=k color:red;font-size:90%|u font-size:90%|u font-size:20px",
+  "span text-decoration:underline|span text-decoration:overline|span text-decoration:none"
+    + "|span color:red;text-decoration:underline|span color:blue|u text-decoration:underline",
+]
+
+test "an element of the highest priority stays whole if it was" (seed: u32) {
+  set_time_limit(120s)
+  var rng = random.new(seed)
+  styles =
+    "font-size:2em font-size:inherit color:inherit;font-size:90% text-decoration:line-through"
+  for style in styles.words() {
+    name = ["a", "b", "i", "mark"][rng.below(4)]
+    tag = tag_from(if name == "a" { "a href=x {style}" } else { "{name} {style}" })
+    others = drawn_tags(dependent_groups, edit rng).filter(other => not other.starts_with("a "))
+    var source = wrapped(tag, nested(others, edit rng, depth: 2))
+    for _ in 0..rng.below(4) {
+      source = wrapped(others[rng.below(others.size)], ["", "x"][rng.below(2)] + source)
+    }
+
+    var kinds = kinds_in(source, has_singles: true)
+    for edit kind in kinds { kind.priority = Int(kind.name.cut('[').0 == name) }
+    expect check_mail(kinds, source).count("</{name}>") == 1
+  }
+}
