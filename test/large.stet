@@ -117,6 +117,10 @@ fn check_dependent_styles() {
   kept = `<span style="left:0;top:0"><span style="top:1em">` + pyramid + "</span></span>"
   check("a thousand that can't be regrouped", kept, kept, Counts {})
 
+  (smaller, relative_link) = (`<span style="font-size:90%">`, `<a href="x" style="font-size:2em">`)
+  whole = "{smaller}0{relative_link}{"1{twenty}2</span>".repeat(200_000)}</a></span>"
+  check("a whole link that overrides its size 200,000 times", whole, whole, Counts {})
+
   lined = `<span style="color:red;text-decoration:underline">`
   check(
     "200,000 tied spans",

@@ -279,9 +279,13 @@ fn without_hidden(kinds: [Kind], cell: Cell) -> Cell {
 // value.
 fn kept_elements(kinds: [Kind], cell: Cell) -> List<Mark> {
   var kept = List<Mark>()
-  for tag in cell.around {
+  for depth, tag in cell.around {
     mark = mark_of(tag)
     if paragraphs.is_regrouped(kinds, mark.kind) { continue }
+
+    // One that's replaced or repeated may stay, to keep an element between the two whole.
+    same_kind = cell.around[depth + 1..].map(mark_of).filter(inner => inner.kind == mark.kind)
+    if same_kind.any(inner => model.hides(kinds, inner, mark)) { continue }
     keeps_style = tag.name == "a" or model.kind_of(kinds, mark).nesting != :replaces
     attributes = tag.attributes.filter(pair => keeps_style or pair.0 != "style")
     kept.push(Mark { kind: mark.kind, value: mark_of(html.Tag { ..tag, attributes }).value })

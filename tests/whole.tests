@@ -51,3 +51,16 @@ test "a link stays whole whatever else the span around it sets" {
   source = "{outer}See {link}{inside}</a> now</span>"
   expect check_look(source, schema_for(source)).count("</a>") == 1
 }
+
+test "so it does where a span with a class would take a value in just part of it" {
+  (start, link) =
+    (`<span class="k" style="color:red;font-size:90%">`, `<a href="/g" style="font-size:2em">`)
+  inner = each("{start}a</span>", spans(["color:blue"], "a"))
+  check_unchanged(start + spans(["color:blue"], "{link}{inner}b</a>") + "</span>")
+}
+
+test "no link is put inside another to keep an element whole" {
+  (link, bold) = (`<a href="/g" style="font-size:2em">`, `<b style="font-size:9px">`)
+  source = "{link}{bold}a</b></a>{bold}{link}b</a></b>"
+  check(source, source, schema_of([], [Kind { name: "b[font-size]", priority: 2 }]))
+}

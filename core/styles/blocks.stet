@@ -37,8 +37,9 @@ fn tidy_once(schema: Schema, nodes: [Node], blocks: Blocks, is_tidy: Bool) -> Pa
     document.elements.all.any(element => element.declarations().any(each => given.has(each)))
   document.note_masked_values(schema, blocks)
   has_dropped = document.drop_repeats(schema, blocks, is_tidy)
-  (tidied, counted) = document.rebuild(schema)
+  var (tidied, counted) = document.rebuild(schema)
   may_be_untidy = shares_values or document.looks.has_fragile
+  if document.looks.has_fragile and tidied == nodes { counted = Counts {} }
   Pass { nodes: tidied, counts: counted, may_be_untidy, has_dropped }
 }
 

@@ -7,13 +7,15 @@ part of styled
 fn Document.broken_at(self, gap: Size) -> List<(Size, Size)> {
   if gap == 0 or gap >= @leaves.size or @leaves[gap - 1].look == @leaves[gap].look { return [] }
   (before, after) = (@slots_at(gap - 1), @slots_at(gap))
-  if (before + after).all(slot => slot.outer_blocks.is_empty()) { return [] }
-  places = Map.of_pairs(List.filled_by(after.size, index => (after[index].bare_identity, index)))
-  var found = List<(Size, Size)>()
+  var places = Map<Size, Size>(), found = List<(Size, Size)>()
+  for index, slot in after {
+    if before.get(index)?.identity != slot.identity and not @elements.all[slot.element].is_plain {
+      places[slot.bare_identity] = index
+    }
+  }
+
   for index, slot in before {
-    if places.get(slot.bare_identity) is some(other)
-        and after[other].identity != slot.identity
-        and not @elements.all[slot.element].is_plain {
+    if places.get(slot.bare_identity) is some(other) and after[other].identity != slot.identity {
       found.push((index, other))
     }
   }
@@ -50,6 +52,7 @@ fn Document.changed_from(
 fn Document.loosen_broken_elements(edit self, schema: Schema) -> Bool {
   claim content_of(@leaves) == content_of(old @leaves)
 
+  if not @looks.all.any(look => look.has_rivals) { return false }
   var gaps = List<Size>.filled_by(@leaves.size, gap => gap), has_changed = false
   for _ in 0..@leaves.sum(leaf => @looks.all[leaf.look].slots.size) {
     var next = Set<Size>()
@@ -87,4 +90,90 @@ fn Document.loosened_at(edit self, schema: Schema, gap: Size) -> List<(Size, Siz
   }
 
   []
+}
+
+// Where an element is split to stay inside one of lower priority, this tries to put both of
+// its pieces inside the same ones. If it `is_early`, it leaves those that there's another way to
+// mend. The others can't wait, since moving just one of their pieces could rule this out.
+fn Document.enclose_broken_elements(edit self, schema: Schema, is_early: Bool) {
+  claim content_of(@leaves) == content_of(old @leaves)
+
+  if not @looks.all.any(look => look.has_rivals or look.is_confined()) { return }
+  for gap in 1..@leaves.size {
+    for _ in 0..@slots_at(gap).size {
+      changed = @enclosed_at(schema, gap, is_early)
+      if changed.is_empty() { break }
+      for (at, look) in changed {
+        @leaves[at].look = look
+        @leaves[at].is_enclosed = true
+      }
+    }
+  }
+}
+
+// Returns the new looks that join the outermost broken element that can be joined at a gap.
+fn Document.enclosed_at(
+  edit self,
+  schema: Schema,
+  gap: Size,
+  is_early: Bool,
+) -> List<(Size, Size)> {
+  claim @leaves == old @leaves
+
+  for (before, after) in @broken_at(gap) {
+    left = enclosing.outers_of(@looks.all[@leaves[gap - 1].look], before)
+    right = enclosing.outers_of(@looks.all[@leaves[gap].look], after)
+    only_left = left.filter(outer => not right.has(outer))
+    only_right = right.filter(outer => not left.has(outer))
+    priority = @elements.all[@slots_at(gap)[after].element].priority
+    if (only_left + only_right).all(outer => @elements.all[outer.element].priority >= priority) {
+      continue
+    }
+
+    if is_early and @can_wait(schema, gap, after) { continue }
+
+    // Each side may lack something that the other needs.
+    for outers in [copy left, copy right, left + only_right, right + only_left] {
+      later = @enclosed_from(schema, gap, 1, after, outers) else continue
+      earlier = @enclosed_from(schema, gap - 1, -1, before, outers) else continue
+      return earlier + later
+    }
+  }
+
+  []
+}
+
+// Whether the element in a slot after a gap is a link that only sets its default color, or can be
+// freed on both sides.
+fn Document.can_wait(edit self, schema: Schema, gap: Size, index: Size) -> Bool {
+  claim @leaves == old @leaves
+
+  element = @elements.all[@slots_at(gap)[index].element]
+  if element.mark.kind == "a" and element.values.is_empty() { return true }
+  for at in [gap - 1, gap] {
+    look = @leaves[at].look
+    if @looks.all[look].has_rivals { return false }
+    is_confined = @looks.all[look].is_confined()
+    if is_confined and @looks.by_priority(schema, edit @elements, look) is none { return false }
+  }
+
+  true
+}
+
+// Goes away from a gap, and puts the stretch of the first leaf's slot at `index` inside `outers`.
+fn Document.enclosed_from(
+  edit self,
+  schema: Schema,
+  first: Size,
+  step: Int,
+  index: Size,
+  outers: [Outer],
+) -> List<(Size, Size)>? {
+  claim @leaves == old @leaves
+
+  if enclosing.outers_of(@looks.all[@leaves[first].look], index) == outers { return [] }
+  identity = @slots_at(first)[index].identity
+  @changed_from(first, step, identity, (edit elements, edit looks, look, slot) => {
+    looks.enclosed(schema, edit elements, look, slot, outers)
+  })
 }

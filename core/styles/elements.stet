@@ -48,6 +48,11 @@ pub fn Element.is_simple(self) -> Bool {
   @is_plain and @settings.all(setting => setting.declarations.size == 1)
 }
 
+// Returns the lines that it draws through its text, which no element further in can take away.
+pub fn Element.lines(self) -> List<Declaration> {
+  @declarations().filter(each => each.name.starts_with("text-decoration") and @tying.has(each.name))
+}
+
 pub fn Element.is_tied(self) -> Bool { @is_span() and not @tying.is_empty() }
 
 pub fn Element.is_relative(self) -> Bool { not @relative.is_empty() }

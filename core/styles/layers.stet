@@ -18,6 +18,10 @@ pub data Layer { element: Size, sources: List<Size> }
 // are kept, and then they mustn't be joined either, or a second tidying would keep other ones.
 pub data Layers { layers: List<Layer>, is_regrouped: Bool }
 
+pub fn each_of(path: [Size]) -> List<Layer> {
+  List.filled_by(path.size, at => Layer { element: path[at], sources: [at] })
+}
+
 pub fn Layers.path(self) -> List<Size> { @layers.map(layer => layer.element) }
 
 // Returns these layers, whose sources are positions among `earlier`, with the sources of those.
@@ -45,7 +49,7 @@ pub fn of_path(schema: Schema, edit elements: Elements, path: [Size]) -> Layers 
 
 // A compound stays together, which it can't always do among rivals.
 fn regrouped(schema: Schema, edit elements: Elements, path: [Size]) -> Layers {
-  style = style_of(schema, edit elements, path)
+  style = style_of(schema, edit elements, path, keeps_order: true)
   if regrouping.layers(schema, edit elements, style) is some(layers)
       and rivals.look_alike(elements, path, layers.map(layer => layer.element)) {
     return Layers { layers, is_regrouped: true }
@@ -57,7 +61,7 @@ fn regrouped(schema: Schema, edit elements: Elements, path: [Size]) -> Layers {
 // Like `of_path`, but no element other than a new span is inside one of lower priority. Returns
 // none if the character's values can't be kept that way.
 pub fn by_priority(schema: Schema, edit elements: Elements, path: [Size]) -> List<Layer>? {
-  var style = style_of(schema, edit elements, path), moved = Set<Size>()
+  var style = style_of(schema, edit elements, path, keeps_order: false), moved = Set<Size>()
   wanted = copy style.chains
   if reordered(schema, edit elements, path, style, wanted, moved) is some(layers) { return layers }
 
@@ -83,11 +87,15 @@ pub fn by_priority(schema: Schema, edit elements: Elements, path: [Size]) -> Lis
 
 // If an element took only some values, its order among those that it had agreed with would matter.
 fn can_take_all(element: Element, wanted: Map<Text, Chain>) -> Bool {
-  element.replaces and element.mark.kind != "a" and element.values.all((name, _) => {
-    chain_of(wanted, name).steps.last() is some(winner)
-      and not winner.is_relative
-      and not (winner.is_tying and element.is_span())
-  })
+  keeps_lines = element.lines().all(line => chain_of(wanted, line.name).base()?.value == line.value)
+  element.replaces
+    and element.mark.kind != "a"
+    and keeps_lines
+    and element.values.all((name, _) => {
+      chain_of(wanted, name).steps.last() is some(winner)
+        and not winner.is_relative
+        and not (winner.is_tying and element.is_span())
+    })
 }
 
 // Sorts a style's elements by priority, with those that have `moved` after their equals, and adds
@@ -123,7 +131,7 @@ fn reordered(
 
 // A span that isn't taken apart takes the values of the plain spans that override it, unless its
 // priority says that they mustn't split it.
-fn style_of(schema: Schema, edit elements: Elements, path: [Size]) -> Style {
+fn style_of(schema: Schema, edit elements: Elements, path: [Size], keeps_order: Bool) -> Style {
   var style = Style {
     path,
     wholes: Set(),
@@ -154,6 +162,7 @@ fn style_of(schema: Schema, edit elements: Elements, path: [Size]) -> Style {
     element = elements.all[path[at]]
     if element.is_span()
         and element.replaces
+        and not (keeps_order and holds_in_another(elements, path, at))
         and elements.plain_kinds.all(kind => kind.priority >= element.priority) {
       declarations = overriding(style.chains, at, element.declarations(), name => {
         can_take(style, name, at) and not passes_rival(elements, style, name, at)
@@ -173,6 +182,16 @@ fn can_take(style: Style, name: Str, at: Size) -> Bool {
   chain.steps.all(step => step.giver is :span(_) or step.giver == :whole(at))
     and chain.applied().all(step => step.giver is :span(_))
     and not style.compounds.any((_, each) => each.declarations.any(part => part.name == name))
+}
+
+// Whether an element with a relative value has one of higher priority that has to stay inside it.
+// That one would be split wherever it took a value.
+fn holds_in_another(elements: Elements, path: [Size], at: Size) -> Bool {
+  element = elements.all[path[at]]
+  element.is_relative() and path[at + 1..].any(id => {
+    inner = elements.all[id]
+    inner.priority > element.priority and not inner.is_plain and inner.disagrees_with(element)
+  })
 }
 
 // Whether a property's base would move outside a rival, if the element at `taker` took it. One that

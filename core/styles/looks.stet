@@ -3,8 +3,10 @@
 import ../kinds { Schema }
 import ./bridges
 import ./elements { Element, Elements }
+import ./enclosing { Outer }
 import ./layers { Layer, Layers }
 import ./loosening
+import ./paths
 import ./rivals
 
 // One element that a character needs.
@@ -32,7 +34,13 @@ pub data Slot {
 pub fn Slot.layer(self) -> Layer { Layer { element: @element, sources: @sources } }
 
 // What's made of a path. A slot comes after those that it has to be inside.
-pub data Look { path: List<Size>, slots: List<Slot>, block_count: Size, is_regrouped: Bool }
+pub data Look {
+  path: List<Size>,
+  slots: List<Slot>,
+  block_count: Size,
+  is_regrouped: Bool,
+  has_rivals: Bool,
+}
 
 pub fn Look.has(self, identity: Size) -> Bool { @slots.any(slot => slot.identity == identity) }
 
@@ -40,6 +48,8 @@ pub fn Look.has(self, identity: Size) -> Bool { @slots.any(slot => slot.identity
 pub fn Look.find_like(self, other: Slot) -> Size? {
   @slots.find_where(slot => slot.bare_identity == other.bare_identity)
 }
+
+pub fn Look.is_confined(self) -> Bool { @slots.any(slot => slot.is_confined) }
 
 pub fn Look.elements(self) -> List<Size> { @slots.map(slot => slot.element) }
 
@@ -59,13 +69,14 @@ pub fn Look.outer_identities(self, index: Size) -> Set<Size> {
 // Most text shares its path with other text, so each path's look is kept.
 pub type Looks {
   pub readonly all: List<Look>,
-  // Whether any is *fragile*: it has rivals, and is broken, has a compound or couldn't be
-  // regrouped. What's made of it can then depend on the order of elements that agree, which tidying
-  // may change.
+  // Whether any is *fragile*: it was enclosed, or else it has rivals, and is broken, has a
+  // compound or couldn't be regrouped. What's made of it can then depend on the order of elements
+  // that agree, which tidying may change.
   pub readonly has_fragile: Bool = false,
   by_path: Map<List<Size>, Size>,
   reordered: Map<Size, Size?>,
   loosened_ones: Map<(Size, Size, List<Size>), Size?>,
+  enclosed_ones: Map<(Size, Size, List<Outer>), Size?>,
   bridged: Map<(Size, Size), Size?>,
   // The numbers that stand for identities, and for sets of them.
   identities: Map<(Size, List<Size>, Size), Size>,
@@ -78,6 +89,7 @@ pub fn Looks.new() -> Looks {
     by_path: Map(),
     reordered: Map(),
     loosened_ones: Map(),
+    enclosed_ones: Map(),
     bridged: Map(),
     identities: Map(),
     sets: Map(),
@@ -103,7 +115,7 @@ pub fn Looks.by_priority(edit self, schema: Schema, edit elements: Elements, loo
 
   // Some rivals in the path may have been dropped or loosened since.
   start = if rivals.contested(elements, path).is_empty() {
-    List.filled_by(path.size, at => Layer { element: path[at], sources: [at] })
+    layers.each_of(path)
   } else {
     @all[look].slots.map(slot => slot.layer())
   }
@@ -112,7 +124,7 @@ pub fn Looks.by_priority(edit self, schema: Schema, edit elements: Elements, loo
     // An element with a relative value may still have to be inside a compound.
     added =
       @add(elements, path, Layers { layers: needed, is_regrouped: true }.traced_through(start))
-    if not @all[added].slots.any(slot => slot.is_confined) { index = added }
+    if not @all[added].is_confined() { index = added }
   }
 
   @reordered[look] = index
@@ -132,7 +144,7 @@ pub fn Looks.loosened(
   key = (look, slot, in_way.keys().sorted())
   if @loosened_ones.get(key) is some(known) { return known }
   var index: Size? = none
-  has_rivals = rivals.has_rivals(elements, @all[look].elements())
+  has_rivals = @all[look].has_rivals
   if has_rivals { @has_fragile = true }
   if has_rivals
       and loosening.loosened(schema, edit elements, @all[look], slot, in_way) is some(needed) {
@@ -146,6 +158,43 @@ pub fn Looks.loosened(
 
   @loosened_ones[key] = index
   index
+}
+
+// Returns a look in which a slot is inside `outers`, if that would be read back as `look` would.
+pub fn Looks.enclosed(
+  edit self,
+  schema: Schema,
+  edit elements: Elements,
+  look: Size,
+  slot: Size,
+  outers: [Outer],
+) -> Size? {
+  key = (look, slot, copy outers)
+  if @enclosed_ones.get(key) is some(known) { return known }
+  var index: Size? = none
+  if enclosing.layers_in(schema, edit elements, @all[look], slot, outers) is some(needed) {
+    nested = Layers { layers: needed, is_regrouped: @all[look].is_regrouped }
+    wanted = @read_back(schema, edit elements, @all[look].elements())
+    if @read_back(schema, edit elements, nested.path()) == wanted {
+      index = @add(elements, copy @all[look].path, nested)
+      @has_fragile = true
+    }
+  }
+
+  @enclosed_ones[key] = index
+  index
+}
+
+// Returns the identities that a second tidying would find inside these elements.
+fn Looks.read_back(
+  edit self,
+  schema: Schema,
+  edit elements: Elements,
+  nested: [Size],
+) -> Set<Size> {
+  path = paths.read_back(schema, elements, nested).map(each => each.element)
+  look = @of_path(schema, edit elements, path)
+  Set.of(@all[look].slots.map(slot => slot.identity))
 }
 
 // Returns a look with the same values as `look` that also has one of the slots of `side`, if that's
@@ -185,11 +234,7 @@ fn Looks.add(edit self, elements: Elements, path: [Size], nested: Layers) -> Siz
   for index, layer in nested.layers {
     element = elements.all[layer.element]
     var own = List<Size>(), is_confined = false
-
-    // If spans couldn't be regrouped among rivals, then in another order they might be.
-    is_fixed = has_rivals and not nested.is_regrouped and element.is_plain
-    for (topic, given) in topics(element, stakes[index]) {
-      value = if is_fixed { element.mark.value[..] } else { given }
+    for (topic, value) in topics(element, stakes[index]) {
       last = innermost.get(topic)
       if last is some(block)
           and blocks[block].value == value
@@ -234,7 +279,14 @@ fn Looks.add(edit self, elements: Elements, path: [Size], nested: Layers) -> Siz
     })
   }
 
-  @all.push(Look { path, slots, block_count: blocks.size, is_regrouped: nested.is_regrouped })
+  @all.push(Look {
+    path,
+    slots,
+    block_count: blocks.size,
+    is_regrouped: nested.is_regrouped,
+    has_rivals,
+  })
+
   @all.size - 1
 }
 

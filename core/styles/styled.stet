@@ -9,6 +9,7 @@ import ../meaning { Cell, all_declared, content, node_content }
 import ../tree { Node }
 import ./css { Declaration }
 import ./elements { Elements }
+import ./enclosing { Outer }
 import ./looks { Look, Looks, Slot }
 import ./paths { Applied }
 import ./repeats { Reduced }
@@ -23,6 +24,8 @@ type Leaf {
   wrappers: List<Size>,
   // Whether its elements have been put in order of priority.
   is_freed: Bool = false,
+  // Whether it has been given elements that make no difference to it, to keep another whole.
+  is_enclosed: Bool = false,
 }
 
 type Document {
@@ -38,6 +41,9 @@ pub fn tidy(schema: Schema, nodes: [Node]) -> (List<Node>, Counts) fails Unknown
 
   var document = read_document(schema, nodes), last = document.rebuild(schema)
   if not document.looks.has_fragile { return last }
+
+  // A piece of an enclosing element can look redundant, and then be added again.
+  if last.0 == nodes { return (last.0, Counts {}) }
   for _ in 1..max_quiet_passes {
     var again = read_document(schema, last.0) catch e { panic("the kind {e.name} isn't declared") }
     (tidied, counted) = again.rebuild(schema)
@@ -48,18 +54,20 @@ pub fn tidy(schema: Schema, nodes: [Node]) -> (List<Node>, Counts) fails Unknown
   last
 }
 
-// Where a look is fragile, the result is tidied again. That very rarely changes it, and no search
-// has found one that a third pass changes.
+// Where a look is fragile, the result is tidied again. That very rarely changes it, and the limit
+// is only there so that the call ends.
 const max_quiet_passes = 3
 
 fn Document.rebuild(edit self, schema: Schema) -> (List<Node>, Counts) {
   claim content(result.0) == content_of(old @leaves)
 
+  @enclose_broken_elements(schema, is_early: true)
   for _ in 0..@leaves.size {
     @free_broken_elements(schema)
     if not @loosen_broken_elements(schema) { break }
   }
 
+  @enclose_broken_elements(schema, is_early: false)
   @bridge_gaps()
   var plan = @find_stretches()
   layout.place_all(edit plan.stretches, plan.covering)
@@ -179,7 +187,7 @@ fn Document.stretches_by(self, identity_of: fn(Slot) -> Size) -> Layout {
 fn Document.free_broken_elements(edit self, schema: Schema) {
   claim content_of(@leaves) == content_of(old @leaves)
 
-  if not @looks.all.any(look => look.slots.any(slot => slot.is_confined)) { return }
+  if not @looks.all.any(look => look.is_confined()) { return }
   var gaps = List.filled_by(@leaves.size, gap => gap)
   while not gaps.is_empty() {
     decreases unfreed(@leaves) + Int(not gaps.is_empty())
@@ -321,7 +329,12 @@ fn Document.build(edit self, schema: Schema, plan: Layout) -> (List<Node>, Count
     output.close_to(depth)
     open.truncate(depth)
     output.nodes.push(leaf.node)
-    note_wrappers(edit tally, leaf, look, open, plan.covering[at])
+    if leaf.is_enclosed {
+      kept = paths.read_back(schema, @elements, open.map(each => each.element))
+      note_wrappers(edit tally, leaf, look, kept.map(each => open[each.wrapper]), plan.covering[at])
+    } else {
+      note_wrappers(edit tally, leaf, look, open, plan.covering[at])
+    }
   }
 
   output.close_to(0)
@@ -335,7 +348,7 @@ fn Document.first_not_regrouped(self, first: Size) -> Int {
 
 // Credits the input's wrappers around a leaf to stretches. If they come back as they were there,
 // each goes with its own, so that tidy HTML counts nothing. One that was freed was moved, and so
-// wasn't tidy.
+// wasn't tidy. `open` leaves out those that would no longer be in its path when it's read again.
 fn note_wrappers(edit tally: Tally, leaf: Leaf, look: Look, open: [Open], stretches: [Size]) {
   if look.path.size == open.size and not leaf.is_freed {
     before = List.filled_by(open.size, at => at).sorted_by(at => look.path[at])
