@@ -71,12 +71,14 @@ pub fn of_style(declarations: [Declaration]) -> Map<Text, Effect> {
   for declaration in declarations {
     if declaration.is_blank() { continue }
     Declaration { name, value } = declaration
-    for part in parts_of(name) {
+    parts = parts_of(name)
+    is_relative = not parts.is_empty() and css_values.is_relative(name, value)
+    for part in parts {
       if found.get(part) is some(earlier) and css.outranks(earlier.value, value) { continue }
       found[part] = Effect {
         value: if part == name { value } else { "{name}:{value}" },
         source: :style(name),
-        is_relative: css_values.is_relative(part, value),
+        is_relative: is_relative and css_values.is_relative(part, value),
       }
     }
   }

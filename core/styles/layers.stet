@@ -35,7 +35,7 @@ pub fn Layers.traced_through(take self, earlier: [Layer]) -> Layers {
 
 pub fn of_path(schema: Schema, edit elements: Elements, path: [Size]) -> Layers {
   var found = regrouped(schema, edit elements, path)
-  if not rivals.has_rivals(elements, path) { return found }
+  if found.path() == path or not rivals.has_rivals(elements, path) { return found }
 
   // Once a rival has gone, the span that undid it may be needless.
   for _ in path {

@@ -80,7 +80,8 @@ pub fn undoes_any(elements: Elements, span: Size, outer: [Size]) -> Bool {
 
 // Whether two paths give a character the same look, as far as rivals decide it.
 pub fn look_alike(elements: Elements, first: [Size], second: [Size]) -> Bool {
-  (contested(elements, first).is_empty() and contested(elements, second).is_empty())
+  first == second
+    or (contested(elements, first).is_empty() and contested(elements, second).is_empty())
     or applied(elements, first) == applied(elements, second)
 }
 
