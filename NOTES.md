@@ -1,12 +1,13 @@
 # Notes
 
 ## Open questions about the spec
-- **Does a span only repeat its block if a link or a class comes between them?** It's taken to,
-  since only declared values are compared. So a red span in a link in a red paragraph goes, and the
-  link shows its default color. The same goes for a font in `code`, and a size in `small`.
-- **What if the schema lets a span drop just some of its repeats?** It's tidied as before, unless
-  the schema can also write it as two spans, one of which would lose them. Rule 8 wants the same
-  answer for both, so then it loses those.
+- **What if a link is only partly inside a tied span that has a color?** A link should never be
+  split for a color, but rule 10 doesn't let the span lose it, and inside the link the span would
+  recolor the text. So that link is split, as in
+  `<span style="color:red;text-decoration:underline">See <a href="/g">the</a></span><a href="/g"> guide</a>`.
+- **Does `small` inside `small` count twice, if that kind replaces?** HTML with no styles has to
+  follow the schema, so it's taken to count twice just where a style or a `font` element also gives
+  the character a size. A block's size doesn't count. The same goes for `big`, `sub` and `sup`.
 
 ## Rules that must always hold
 1. My text comes back unchanged, and every character keeps exactly the formatting that it had.
@@ -32,6 +33,8 @@
     contents, and no mark crosses its tags.
 13. A span's `color`, `font-family` or `font-size` is only dropped for its block's if the text gets
     the same value without it. The block's own attributes never change.
+14. In HTML, every character keeps the look that its styles and the elements in README.md's list
+    gave it. Elements that set one property by different names are *rivals*.
 
 ## Other rules
 - Markup is a tree of text and wrappers. Inline HTML is tidied through that tree.
@@ -76,19 +79,28 @@
   `c\olor` isn't `color`. A property with no value is kept, and is part of the kind, but overrides
   nothing.
 - Properties of one span whose order decides the look, such as `font` and `font-size`, stay together
-  in that order, as do repeats of one property. On different spans they aren't compared, and aren't
-  joined. That's an exception to rule 8.
+  in that order, as do repeats of one property. On different spans they aren't joined, and only the
+  parts of `font` and `background` are compared. That's an exception to rule 8.
+- A declaration that its own style goes on to override, as `font-weight` does `font`, isn't repeated
+  by a span inside that gives it again. That holds for any shorthand. If what overrides it is
+  relative, it counts as relative too.
 - A span with other attributes, such as a class, isn't regrouped, since its style has to go on
   overriding its class. Nor is a span whose kind is in an exclusion, accumulates or stacks, or sets
   all the properties of one that does, or a span that sets a `--Property` with capitals or has a
   property with no value. These are exceptions to rule 8 too. Unless it accumulates, stacks or is
   tied, such a span does take an overriding value from a regrouped span inside it, if no other
-  element sets that property and no kind of regrouped span has a lower priority. Otherwise its
-  overridden value stays in the HTML.
+  element sets that property and no kind of regrouped span has a lower priority. It doesn't take
+  one past a rival, or if it has a relative value and a higher priority has to stay inside it.
+  Otherwise its overridden value stays in the HTML.
 - Where rules 3 and 7 clash, the value wins. A span is split to stay inside an element that it
   overrides, or is relative to. Any other element stays whole, and spans bring its values back, or
   else the elements that moved inside it take them. It's split if they're links, accumulate or
-  stack, if a relative value would be lost or counted twice, or if a span would need a tying value.
+  stack, if a relative value would be lost or counted twice, if a span would need a tying value, or
+  if an element would lose its own `text-decoration`.
+- Before an element is split to stay inside one of lower priority, that one is put around the rest
+  of it too, if it's overridden, replaced or repeated everywhere there, and adds no line. That's an
+  exception to rule 4. It may not be found for a character that keeps its own spans, and a link is
+  never put in a link.
 - A span lasts as long as the shortest of its values. But if a longer one overrides an element
   around the same text, the span may be placed by that value, and so be outside a mark that outlasts
   its other values.
@@ -111,8 +123,7 @@
 - `!important` and comments make no difference to whether a value is relative or ties. A number in
   `calc(…)` counts, and one in a string or a `url(…)` doesn't.
 - An element only replaces one of its own kind if they set the same properties. The `color`
-  attribute of `font` counts as that property, so despite rule 7 it replaces
-  `<font style="color:…">`.
+  attribute of `font` counts as that property, so it replaces `<font style="color:…">`.
 - Inside an element that's an atom, such as `svg` or `button`, tags are only checked to pair up. So
   a link there that's inside another link, or a button inside a button, isn't read as a browser
   would.
@@ -122,6 +133,20 @@
 - Identical marks that are neighbors are always merged, so two quotations become one `q`.
 - An HTML comment is kept, as an atom, so a wrapper around one isn't empty. A CDATA section
   becomes a comment, and so does a doctype, unless it begins a document.
+
+## Other rules for rivals
+- An element's own style overrides its attributes and its default. `b` gives `bold`, `i` gives
+  `italic` and `code` gives `monospace`, and rivals that give the same value can swap places. So can
+  `small`, `big`, `sub` and `sup` with each other. A `font` element's `size` is never relative.
+- A span's value stays though a rival hides it, so a red span around a link is left as it is. That's
+  an exception to rules 4 and 8. The value goes only where the rival would otherwise be split, and
+  has at least the span's priority.
+- A link that's partly in any other colored rival takes the color from that part too, unless that
+  has a higher priority. A `font` or a span with nothing left goes. If the schema has no kind for
+  what's left, or it would replace another element, the color becomes `inherit`.
+- Any other rival of lower priority moves inside, if spans can give the element's values again.
+  Otherwise the element is split, even a link with a style. `small` and the like can also move
+  inside a relative size that's a plain factor.
 
 ## Other rules for documents
 - Misnested tags can leave a heading or an `li` directly in another, or a form or a link in another.
@@ -158,8 +183,10 @@
 - A relative value is never a repeat (rule 7), and a tied span keeps all its values (rule 10).
 - It's decided for each character. A span's value stays where it overrides another element's. But if
   that's a span that's regrouped or replaced, the value goes, and the outer span is split around it.
-- A value also stays if `font`, `all`, or the `color`, `face` or `size` of a `font` element sets its
-  property on the span or outside it. A block's value that `font` or `all` overrides doesn't count.
+- A value also stays if `font` or `all` sets its property on the span or outside it, if another
+  rival outside it does, or if an element outside it has a class. It then stays inside that element,
+  unless a styled element between them gives the same value. A block's value that `font` or `all`
+  overrides doesn't count.
 - Of a property that's given twice in one style, the value that wins is compared, and both go.
 - A regrouped span's other properties are given by kinds that are regrouped, if those set none an
   extra time. That goes for all of a character's spans together, so among relative values even a
@@ -167,6 +194,9 @@
 - Otherwise one kind has to give them all, and be in no exclusion with the character's other marks.
   For a regrouped span that's a last resort, once it has lost what it can the first way, and only if
   no other element there sets any of its properties.
+- If the schema lets a span drop just some of its repeats, it drops none, unless the schema can also
+  write it as two spans, one of which would lose them. Then it loses those, as rule 8 wants.
+- A size stays where it makes `small` inside `small` count twice.
 - A span that goes still takes away the outer elements that it excludes.
 - A span stays around a heading that would otherwise be directly in another (rule 11).
 - A span that only loses some properties isn't counted for that, and an empty one counts as empty.

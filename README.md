@@ -78,7 +78,8 @@ it, `inline_html.tidy` fails with `UnclosedElement`.
 There's no limit on size or depth, and 10 MB of HTML with a million wrappers takes about a second.
 So do 100,000 different styles. But each text and wrapper costs as much as the marks around it. So
 time and memory are quadratic if thousands of different marks, stacking marks or relative values
-apply at once, or are reopened after misnested tags. 70 KB can then take 800 MB, so limit the size
+apply at once, or are reopened after misnested tags. Nested `small`s count among those where a style
+gives the size. 70 KB can then take 800 MB, so limit the size
 of untrusted input.
 
 ## Whole documents
@@ -127,11 +128,11 @@ don't count.
 - A span with other properties keeps those, if your schema has kinds that give just those. Otherwise
   it's tidied as usual, so declare a kind of span for each property.
 - A value stays if it does more than repeat: if it's relative, such as `2em`, if its span's
-  properties are tied, or if it overrides another element's, as in a link with a color of its own.
+  properties are tied, or if it undoes another element. That's one that sets the property, as a
+  link does `color` (see Styles in HTML), or that has a `class`. So a button's white span stays
+  inside its link, in a white cell.
 - Other properties, other elements, kept spans and spans with other attributes lose nothing this
   way. Nor does anything in the inline call or in a tree.
-- Classes and a browser's default styles aren't known. So **a red span in a plain link in a red
-  paragraph goes, and the link then shows its default color.**
 
 **Tidying a paste's spans.** `undeclared` has the kinds that were kept only for being undeclared,
 once each, sorted as bytes. So declare the spans that it lists, and tidy the paste again:
@@ -184,6 +185,28 @@ A span's value is dropped where another element gives the same one, unless it is
 spans give it to the text on both sides. Then it goes on through, so a red link doesn't split a red
 sentence.
 
+**Other ways to set a property.** These are taken to set one, as a browser does by default:
+
+| This | Sets |
+|-|-|
+| The `color`, `face` and `size` of `font` | `color`, `font-family` and `font-size` |
+| A link with an `href` | `color` |
+| `b` and `strong` | `font-weight` |
+| `i` and `em` | `font-style` |
+| `small`, `big`, `sub` and `sup` | `font-size`, relative to what's outside |
+| `code`, `kbd`, `samp` and `tt` | `font-family` |
+| The shorthands `font` and `background` | Their parts |
+
+Where one shares a property with a style or a `font` element, each character keeps the look that
+their order gave it, and that comes before staying whole. But a link that's only partly inside a
+color stays whole, and that part goes without the color, which the link hid. Only a tied span (see
+below) splits it instead.
+
+```html
+<span style="color:red">See <a href="/g">the</a></span><a href="/g"> guide</a>
+<span style="color:red">See </span><a href="/g">the guide</a>   <!-- the same, tidied -->
+```
+
 **Relative values** override nothing, so `80%` inside `20px` keeps both, and `2em` inside `2em`
 counts twice. In any letter case, they are:
 - `inherit` and `unset`;
@@ -208,13 +231,14 @@ kind of span for each single property, such as `span[color]` and `span[font-size
   the kinds allow, whatever their priorities. A value that's relative or ties is never repeated, so
   spans may be left as they were.
 - An element such as `b[color]` that has to move inside a link takes the link's value.
+- A link with a style is split if it's partly inside an element that it undoes, such as `b`.
 
-**The limit.** Only properties of the same name are compared. Other ways to override are the
-schema's job, with `excludes`: `b` against `font-weight`, `font` against `font-size` on different
-elements, a class, or a link's default color. An exclusion drops the whole outer element, and spans
-of a kind that's in one aren't regrouped. Any value that isn't listed as relative overrides, even
-one that's invalid. Nor is any other dependency kept: an underline can be moved outside a color that
-a different element sets, and only a span's properties are ever tied.
+**The limit.** Only properties of the same name are compared, and those in the table above. Other
+ways to override are the schema's job, with `excludes`: a class, the background of `mark`, or
+`margin` against `margin-left` on different elements. An exclusion drops the whole outer element,
+and spans of a kind that's in one aren't regrouped. Any value that isn't listed as relative
+overrides, even one that's invalid. Nor is any other dependency kept: an underline can be moved
+outside a color that a different element sets, and only a span's properties are ever tied.
 
 **A property whose values add up, such as `opacity`, is treated like any other.** So an inner value
 overrides an outer one, and a value can go on through an element that has it too, and count twice.
@@ -245,11 +269,12 @@ depends on the content, which in a document is each kept element's:
 
 | The content | What's proved of tidying its tree |
 |-|-|
-| No mark has a `style` attribute | All the rules for trees |
-| A mark has one | Only that the text and atoms are kept, in order, and that the tree isn't refused if its kinds are all declared |
-| A mark has one, in a document's block whose style gives a color, a font family or a size | Nothing |
+| No mark has a `style` attribute, or is a `font` | All the rules for trees |
+| Some mark does | Only that the text and atoms are kept, in order, and that the tree isn't refused if its kinds are all declared |
+| Some mark does, in a document's block whose style gives a color, a font family or a size | Nothing |
 
-So with styles, it isn't proved that formatting is kept, or that a link stays whole.
+So with styles or `font`, it isn't proved that formatting or the look is kept, or that a link stays
+whole.
 
 One rule is checked on every call instead: `document_html.tidy` reads its own result again, and
 fails if a start tag there would end another element.
@@ -276,9 +301,13 @@ kind is declared, are checked at run time.
     goes on through it (tests/style_rules.tests).
   - A span's value goes on through other elements if it's on both sides (tests/bridges.tests).
   - Higher priorities stay whole and longer elements are outside, with the exceptions in NOTES.md.
-    Where values are relative, that's only checked of links, and where they tie, only by examples.
+    Where values are relative, that's only checked of links here, and where they tie, by examples.
     Styles that share no property come out just as `tidyinline.tidy` would give them
     (tests/style_nesting.tests).
+- That each character keeps its look, against a small model of a browser, on drawn mail with some of
+  each row's elements, alone and in a block that it repeats. The result is tidy, a link isn't split
+  for a color, a whole element of the highest priority stays whole, and a repeat stays inside a
+  class (tests/rival_rules.tests).
 - Documents. Drawn tag soup and its result are both read by the standard's steps, written out apart
   from the package's (tests/standard.tests). They have the same kept elements, text and formatting,
   each field has the same form, the counts add up, the result is tidy, and a refusal has a cause
@@ -289,6 +318,5 @@ kind is declared, are checked at run time.
   counting the block's, and its link and tied spans. The result is tidy, the counts add up, and
   regrouped spans come back identical. Where no value is relative, no span is left with nothing but
   repeats. With a kind for each property, the result is that of a plain model
-  (tests/repeat_rules.tests). Values that undo a `font` element or a shorthand only have examples
-  (tests/repeats.tests).
+  (tests/repeat_rules.tests).
 - Very large input (test/large.stet and test/large_documents.stet).

@@ -21,7 +21,8 @@ pub data Tidied { html: Text, counts: Counts }
 // `textarea`, though their kinds have to be declared, as do those of the elements inside them.
 //
 // Of the values that style attributes give a property, each character keeps the innermost that
-// isn't relative, and the relative ones inside that, such as `80%` and `inherit`.
+// isn't relative, and the relative ones inside that, such as `80%` and `inherit`. It also keeps the
+// look that `font`, links, `b` and the other elements in README.md's list gave it.
 pub fn tidy(schema: Schema, source: Str) -> Tidied fails UnknownKind | UnclosedElement {
   claim terminates
 
