@@ -79,8 +79,7 @@ There's no limit on size or depth, and 10 MB of HTML with a million wrappers tak
 So do 100,000 different styles. But each text and wrapper costs as much as the marks around it. So
 time and memory are quadratic if thousands of different marks, stacking marks or relative values
 apply at once, or are reopened after misnested tags. Nested `small`s count among those where a style
-gives the size. 70 KB can then take 800 MB, so limit the size
-of untrusted input.
+gives the size. 70 KB can then take 800 MB, so limit the size of untrusted input.
 
 ## Whole documents
 

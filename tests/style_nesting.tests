@@ -81,6 +81,10 @@ test "a span may be written again inside one that repeats a property" {
   expect drawn_result(2_098_358_573).needless_splits() == []
 }
 
+test "an element can take a value, though it has a rival for another property" {
+  expect drawn_result(655_451).needless_splits() == []
+}
+
 fn Result.needless_splits(self) -> List<Span> {
   var found = List<Span>()
   for first, left in @wrappers {

@@ -5,6 +5,7 @@
 import ../kinds { Schema }
 import ./chains { Chain }
 import ./css { Declaration }
+import ./effects
 import ./elements { Element, Elements }
 import ./paths
 import ./regrouping { Compound, Style }
@@ -75,7 +76,9 @@ pub fn by_priority(schema: Schema, edit elements: Elements, path: [Size]) -> Lis
     element = elements.all[style.path[at]]
     if element.priority < top
         and can_take_all(element, wanted)
-        and not element.effects.any((name, _) => contested.has(name)) {
+        and not element.values.any(
+          (name, _) => effects.parts_of(name).any(part => contested.has(part))
+        ) {
       declarations = overriding(wanted, at, element.declarations(), _ => true)
       style.path[at] = elements.id_with(schema, style.path[at], declarations)
       moved.add(at)
