@@ -153,6 +153,14 @@ fn check_drawn_values(seed: u32, values: [Text]) {
 
 test "a link is whole, if any relative values can be given again inside it" (seed: u32) {
   set_time_limit(120s)
+  check_relative_links(seed)
+}
+
+test "so it is between spans of one kind that would replace each other if it just moved outward" {
+  check_relative_links(1_715_075_203)
+}
+
+fn check_relative_links(seed: u32) {
   var rng = random.new(seed), kinds = drawn_kinds(edit rng)
   for name in ["color", "opacity", "width"] { kinds.push_unique(Kind { name: "span[{name}]" }) }
   source = "<span style=color:1><span style=width:1><span style=opacity:1>"

@@ -64,3 +64,13 @@ test "no link is put inside another to keep an element whole" {
   source = "{link}{bold}a</b></a>{bold}{link}b</a></b>"
   check(source, source, schema_of([], [Kind { name: "b[font-size]", priority: 2 }]))
 }
+
+test "an element isn't split to keep a link of lower priority whole" {
+  (lined, bold) =
+    (`<span style="color:red;text-decoration:underline">`, `<b style="text-decoration:overline">`)
+  link = `<a href="/g" style="color:inherit">x</a>`
+  source = "{lined}{bold}{link}{lined}{link}x</span></b></span>"
+  kinds: List<Kind> = [Kind { name: "b[text-decoration]", priority: 2 }]
+  schema = schema_of(["span[color]", "span[color text-decoration]"], kinds)
+  expect check_look(source, schema).count("</b>") == 1
+}

@@ -47,12 +47,12 @@ fn Document.changed_from(
   found
 }
 
-// Loosens the elements that are broken by their rivals, and returns whether there were any. That
+// Loosens the elements that are still broken, and returns whether there were any. That
 // can break another, but only next to a leaf that changed, so each later round looks just there.
 fn Document.loosen_broken_elements(edit self, schema: Schema) -> Bool {
   claim content_of(@leaves) == content_of(old @leaves)
 
-  if not @looks.all.any(look => look.has_rivals) { return false }
+  if not @looks.all.any(look => look.has_rivals or look.is_confined()) { return false }
   var gaps = List<Size>.filled_by(@leaves.size, gap => gap), has_changed = false
   for _ in 0..@leaves.sum(leaf => @looks.all[leaf.look].slots.size) {
     var next = Set<Size>()

@@ -66,10 +66,25 @@ pub fn Look.outer_identities(self, index: Size) -> Set<Size> {
   found
 }
 
+// Counts the slots of higher priority that have to be inside one.
+fn Look.higher_inside(self, elements: Elements, index: Size) -> Int {
+  priority = elements.all[@slots[index].element].priority
+  var blocks = Set.of(@slots[index].blocks), found = 0
+  for slot in @slots[index + 1..] {
+    if slot.outer_blocks.any(block => blocks.has(block)) {
+      element = elements.all[slot.element]
+      found += Int(element.priority > priority and not element.is_plain)
+      blocks.extend(slot.blocks)
+    }
+  }
+
+  found
+}
+
 // Most text shares its path with other text, so each path's look is kept.
 pub type Looks {
   pub readonly all: List<Look>,
-  // Whether any is *fragile*: it was enclosed, or else it has rivals, and is broken, has a
+  // Whether any is *fragile*: it needed loosening or enclosing, or else it has rivals, and has a
   // compound or couldn't be regrouped. What's made of it can then depend on the order of elements
   // that agree, which tidying may change.
   pub readonly has_fragile: Bool = false,
@@ -131,8 +146,7 @@ pub fn Looks.by_priority(edit self, schema: Schema, edit elements: Elements, loo
   index
 }
 
-// Returns a look that's alike, in which a slot isn't inside the identities that are `in_way`. One
-// with no rivals is left to `by_priority`.
+// Returns a look that's alike, in which a slot isn't inside the identities that are `in_way`.
 pub fn Looks.loosened(
   edit self,
   schema: Schema,
@@ -144,14 +158,15 @@ pub fn Looks.loosened(
   key = (look, slot, in_way.keys().sorted())
   if @loosened_ones.get(key) is some(known) { return known }
   var index: Size? = none
-  has_rivals = @all[look].has_rivals
-  if has_rivals { @has_fragile = true }
-  if has_rivals
+  may_help = @all[look].has_rivals or @all[look].slots[slot].is_confined
+  if may_help { @has_fragile = true }
+  if may_help
       and loosening.loosened(schema, edit elements, @all[look], slot, in_way) is some(needed) {
     added = @add(elements, copy @all[look].path, needed)
     may_stay = @all[look].outer_identities(slot).difference(in_way)
     if @all[added].find_like(@all[look].slots[slot]) is some(moved)
-        and may_stay.has_all(@all[added].outer_identities(moved)) {
+        and may_stay.has_all(@all[added].outer_identities(moved))
+        and @all[added].higher_inside(elements, moved) <= @all[look].higher_inside(elements, slot) {
       index = added
     }
   }

@@ -1,5 +1,5 @@
-// Keeps an element whole where it's only partly inside its rivals. They lose the values that it
-// hides, or else move inside it, and spans bring its values back.
+// Keeps an element whole where it's only partly inside others. They lose the values that it hides,
+// or else move inside it, and spans in its old place bring its values back.
 
 import ../kinds { Schema }
 import ../markup
