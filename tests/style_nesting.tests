@@ -82,7 +82,7 @@ test "a span may be written again inside one that repeats a property" {
 }
 
 test "an element can take a value, though it has a rival for another property" {
-  expect drawn_result(655_451).needless_splits() == []
+  expect drawn_result(each(655_451, 1_666_026_082)).needless_splits() == []
 }
 
 fn Result.needless_splits(self) -> List<Span> {

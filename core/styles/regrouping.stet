@@ -164,17 +164,24 @@ fn Progress.new(style: Style, take turns: Turns) -> Progress {
   }
 }
 
-// Places all the elements that can come before the next span, and returns their positions.
+// Places all the elements that can come before the next span, and returns their positions. They go
+// in the style's order, except that one waits for its rivals.
 fn Progress.place_wholes(edit self, elements: Elements, style: Style) -> List<Size> {
   var placed = List<Size>()
+  var queue = Heap<(Size, Size)>()
   for _ in style.wholes {
-    at = @ready.pop() else break
+    for at in replace(edit @ready, []) {
+      rank = style.wholes.position(at) else panic("only a whole element waits")
+      queue.push((rank, at), (a, b) => a < b)
+    }
+
+    (_, at) = queue.pop((a, b) => a < b) else break
     placed.push(at)
     for name, _ in elements.all[style.path[at]].values { @place(name) }
     @end_turn(Item { at })
   }
 
-  placed.sorted_by(at => style.wholes.position(at) else panic("only a whole element waits"))
+  placed
 }
 
 fn Progress.place_span(edit self, key: Str, at: Size, offer: Offer) {
