@@ -247,10 +247,11 @@ pub fn Cell.values(self) -> Map<Text, List<Text>> {
     // Only a custom property can be set to nothing.
     set = declared(tag).filter(((name, value)) => value != "" or name.starts_with("--"))
     for name, value in Map.of_pairs(set) {
-      // A shorthand overrides the parts that come before it.
+      // A shorthand overrides the parts that come before it, unless its style goes on to set them.
       if name == "font" and value is not "inherit" | "unset" {
         _ = values.swap_remove("font-family")
-        if value != "1em" { _ = values.swap_remove("font-size") }
+        last = set.last_where(pair => pair.0 is "font" | "font-size")
+        if value != "1em" and last?.0 == "font" { _ = values.swap_remove("font-size") }
       }
 
       edit applied = values.get_or_insert(name, [])

@@ -130,6 +130,10 @@ test "each character keeps just the tied spans that it had, each with all its va
   check_drawn_values(seed, paragraphs.tying_values)
 }
 
+test "a relative size after a font in one style is relative to what's outside" {
+  check_drawn_values(585_739_611, paragraphs.tying_values)
+}
+
 fn tied_spans(cell: Cell) -> Set<Mark> {
   Set.of(cell.around.filter(paragraphs.is_tied).map(mark_of))
 }
