@@ -207,6 +207,14 @@ fn Result.has_span_with(self, declaration: (Text, Text), at: Int) -> Bool {
 
 test "both rules hold where many kinds of spans share properties" (seed: u32) {
   set_time_limit(120s)
+  check_pasted(seed)
+}
+
+test "an element isn't put around more text for the sake of one of its own priority" {
+  check_pasted(427_387_213)
+}
+
+fn check_pasted(seed: u32) {
   var rng = random.new(seed)
   kinds = paragraphs.pasted_kinds(edit rng)
   drawn = result_of(kinds, paragraphs.edited_paragraph(kinds, edit rng))

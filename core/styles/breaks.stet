@@ -92,7 +92,7 @@ fn Document.loosened_at(edit self, schema: Schema, gap: Size) -> List<(Size, Siz
   []
 }
 
-// Where an element is split to stay inside one of lower priority, this tries to put both of
+// Where an element is split to stay inside others of lower priority, this tries to put both of
 // its pieces inside the same ones. If it `is_early`, it leaves those that there's another way to
 // mend. The others can't wait, since moving just one of their pieces could rule this out.
 fn Document.enclose_broken_elements(edit self, schema: Schema, is_early: Bool) {
@@ -126,7 +126,7 @@ fn Document.enclosed_at(
     only_left = left.filter(outer => not right.has(outer))
     only_right = right.filter(outer => not left.has(outer))
     priority = @elements.all[@slots_at(gap)[after].element].priority
-    if (only_left + only_right).all(outer => @elements.all[outer.element].priority >= priority) {
+    if (only_left + only_right).any(outer => @elements.all[outer.element].priority >= priority) {
       continue
     }
 
