@@ -214,14 +214,24 @@ fn check_repeats(seed: u32) {
     (before, after) = (cells(source), cells(tidied(kinds, source).html))
     for at, cell in after {
       // A span's value can go on through another element, to text that a span gives it to.
-      expect not set_twice(before[at]).is_empty() or set_twice(cell).all(name => {
-        [after[..at].reversed(), after[at + 1..]].all(side => reaches_span(side, name, cell))
-      })
+      expect not set_twice(before[at]).is_empty()
+        or has_rivals(before[at])
+        or set_twice(cell).all(name => {
+          [after[..at].reversed(), after[at + 1..]].all(side => reaches_span(side, name, cell))
+        })
     }
 
     check_values(kinds, source)
     check_tidy(kinds, source)
   }
+}
+
+test "rivals count as setting one twice" { check_repeats(2_389_555_496) }
+
+fn has_rivals(cell: Cell) -> Bool {
+  cell.around.any(
+    tag => cell.around.any(other => other != tag and paragraphs.are_rivals(tag, other))
+  )
 }
 
 // If two elements set a property such as opacity, it counts twice.
