@@ -96,7 +96,7 @@
   overrides, or is relative to. Any other element stays whole, and spans bring its values back, or
   else the elements that moved inside it take them. It's split if they're links, accumulate or
   stack, if a relative value would be lost or counted twice, if a span would need a tying value, or
-  if an element would lose its own `text-decoration`.
+  if an element would lose its own `text-decoration`, or be replaced by one of its kind.
 - Before an element is split to stay inside one of lower priority, that one is put around the rest
   of it too, if it's overridden, replaced or repeated everywhere there, and adds no line. That's an
   exception to rule 4. It may not be found for a character that keeps its own spans, and a link is

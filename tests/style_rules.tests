@@ -157,19 +157,38 @@ fn check_drawn_values(seed: u32, values: [Text]) {
 
 test "a link is whole, if any relative values can be given again inside it" (seed: u32) {
   set_time_limit(120s)
-  check_relative_links(seed)
+  (kinds, source) = drawn_relative_links(seed)
+  if not cells(source).any(cell => has_twins_outside_link(kinds, cell)) {
+    check_links(kinds, source)
+  }
 }
 
 test "so it is between spans of one kind that would replace each other if it just moved outward" {
-  check_relative_links(1_715_075_203)
+  (kinds, source) = drawn_relative_links(1_715_075_203)
+  check_links(kinds, source)
 }
 
-fn check_relative_links(seed: u32) {
+test "but it's split if giving their values again would make one replace the other" {
+  (kinds, source) = drawn_relative_links(2_501_645_325)
+  expect tidied(kinds, source).html.count("</a>") == 2
+  check_values(kinds, source)
+}
+
+// Whether two elements of one kind that isn't regrouped are around a link with a relative value.
+fn has_twins_outside_link(kinds: [Kind], cell: Cell) -> Bool {
+  link = cell.around.find_where(tag => tag.name == "a") else return false
+  styled = cell.around[..link].filter(tag => not declared(tag).is_empty())
+  names =
+    styled.map(tag => mark_of(tag).kind).filter(name => not paragraphs.is_regrouped(kinds, name))
+  Set.of(names).size < names.size and cell.around[link].get("style") == "color:unset;width:1"
+}
+
+fn drawn_relative_links(seed: u32) -> (List<Kind>, Text) {
   var rng = random.new(seed), kinds = drawn_kinds(edit rng)
   for name in ["color", "opacity", "width"] { kinds.push_unique(Kind { name: "span[{name}]" }) }
   source = "<span style=color:1><span style=width:1><span style=opacity:1>"
     + paragraphs.edited_paragraph(kinds, edit rng, paragraphs.relative_values)
-  check_links(kinds, source)
+  (kinds, source)
 }
 
 test "spans that give the same relative values come back identical" (seed: u32) {
