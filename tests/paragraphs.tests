@@ -252,6 +252,11 @@ pub fn Cell.values(self) -> Map<Text, List<Text>> {
         _ = values.swap_remove("font-family")
         last = set.last_where(pair => pair.0 is "font" | "font-size")
         if value != "1em" and last?.0 == "font" { _ = values.swap_remove("font-size") }
+
+        // Only its size is relative, so nothing outside counts once that's overridden.
+        if last is some(("font-size", size)) and not is_relative("font-size", size) {
+          _ = values.swap_remove("font")
+        }
       }
 
       edit applied = values.get_or_insert(name, [])

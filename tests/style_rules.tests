@@ -134,6 +134,10 @@ test "a relative size after a font in one style is relative to what's outside" {
   check_drawn_values(585_739_611, paragraphs.tying_values)
 }
 
+test "an absolute size after a relative font in one style hides the fonts outside" {
+  check_drawn_values(1_231_543_067, paragraphs.tying_values)
+}
+
 fn tied_spans(cell: Cell) -> Set<Mark> {
   Set.of(cell.around.filter(paragraphs.is_tied).map(mark_of))
 }
