@@ -1,9 +1,15 @@
 # tidyinline
 
-A Stet package that rebuilds tangled inline markup into one standard nesting. It merges neighbors,
-drops empty and redundant wrappers, and chooses which of two overlapping marks to split.
+After years of editing, rich text fills up with bold inside bold, empty spans and links that are
+chopped into pieces. This Stet package rebuilds such markup into one standard nesting. It merges
+neighbors, drops empty and redundant wrappers, and chooses which of two overlapping marks to split.
+It takes inline HTML, a whole HTML document, or a tree in any other format.
 
-Add it to a project with `stet add PATH/TO/tidyinline text/tidyinline`, and then:
+## Getting started
+
+You describe your kinds of marks in a *schema*, and pass that with the markup. In your project's
+folder, run `stet add PATH text/tidyinline`, where PATH is this package's folder. Then save this as
+src/main.stet, and run it with `stet run src/main.stet`. It prints what its comments show.
 
 ```stet
 import text/tidyinline { Kind, Schema }
@@ -18,7 +24,8 @@ fn main() {
 }
 ```
 
-For a whole post, mail or paste, call `document_html.tidy` instead (see Whole documents, below).
+For a whole post, mail or paste, call `document_html.tidy` instead (see Whole documents). Read
+Limits before you tidy HTML that you didn't write.
 
 For any other format, pass a tree. A node is a `:text`, an `:atom` such as an image, or a
 `:wrapper(mark, children)`. A mark has a kind, and a value such as a link's address.
@@ -41,17 +48,17 @@ test "the longer mark goes outside" {
 `counts` has the wrappers that were removed (`empty`, `redundant`, `merged`) and added (`split`).
 `tidyinline.formatting(schema, nodes)` lists the text with the marks that really apply to it. These
 calls, and the inline one, fail with `UnknownKind` if a mark's kind isn't in the schema.
-demo/main.stet shows more.
+To see more examples, run `stet run demo/main.stet` in this folder.
 
 ## Describing your marks
 
-| In a `Kind` | Meaning | For example |
-|-|-|-|
-| `nesting: :replaces` (default) | The innermost value applies | bold, colors, links |
-| `nesting: :accumulates` | Each different value applies once | comments |
-| `nesting: :stacks` | All apply, and repeats add up | small inside small |
-| `excludes: ["sub"]` | The two kinds never share a character, and the inner one wins | superscript |
-| `priority: 1` (default 0) | Where two marks cross, the higher priority stays whole | links |
+| In a `Kind` | Meaning |
+|-|-|
+| `nesting: :replaces` (default) | The innermost value applies, as with bold, colors and links. |
+| `nesting: :accumulates` | Each different value applies once, as with comments. |
+| `nesting: :stacks` | All values apply, and repeats add up, as with small inside small. |
+| `excludes: ["sub"]` | The two kinds never share a character, and the inner one wins. |
+| `priority: 1` (default 0) | Where two marks cross, the higher priority stays whole. |
 
 A mark that holds another entirely goes outside it, whatever their priorities. Where marks of equal
 priority cross, the shorter is split. Formatting is *which* marks apply, and not their order, so if
@@ -60,26 +67,20 @@ properties don't need that (see below).
 
 In HTML, an element's kind is its name, with the sorted names of any attributes and CSS properties
 that it sets: `b`, `span[color]`, `span[class lang]`. A link is always just `a`. Void elements and
-comments are atoms. Neither HTML call is a sanitizer. Pass `inline_html.tidy` inline content, such
-as the inside of a paragraph, and don't declare blocks for it, which would be merged and reordered
-like any mark. The next two paragraphs are about that call.
+comments are atoms.
+
+## Inline HTML
+
+`inline_html.tidy` takes inline content, such as the inside of a paragraph.
 
 An *anchor* is kept where it stands, as an atom. That's an element with no text or atom in it that
 has an `id`, or is an `a` with a `name`. It isn't counted, but its kind has to be declared. Every
-other empty element is dropped, even an icon such as `<i class="icon"></i>`. An element that has an
-`id` and text is a mark like any other, so **the inline call can repeat or lose an `id`**. One
-that's split has it twice, and an inner one replaces it unless its kind accumulates.
+other empty element is dropped.
 
 Embedded content, controls and elements that only hold text are atoms too, such as `svg`, `math`,
 `video`, `ruby`, `button`, `select`, `textarea` and `style`. Nothing in one is tidied, but its kind
 and the kinds inside it have to be declared. If its tags don't pair up, or no end tag could close
 it, `inline_html.tidy` fails with `UnclosedElement`.
-
-There's no limit on size or depth, and 10 MB of HTML with a million wrappers takes about a second.
-So do 100,000 different styles. But each text and wrapper costs as much as the marks around it. So
-time and memory are quadratic if thousands of different marks, stacking marks or relative values
-apply at once, or are reopened after misnested tags. Nested `small`s count among those where a style
-gives the size. 70 KB can then take 800 MB, so limit the size of untrusted input.
 
 ## Whole documents
 
@@ -97,13 +98,11 @@ fn main() {
 }
 ```
 
-These elements are *kept*:
-- Blocks, declared or not: `address article aside blockquote body caption center colgroup dd details
-  dialog dir div dl dt fieldset figcaption figure footer form h1 h2 h3 h4 h5 h6 head header hgroup
-  html legend li listing main menu nav ol p pre search section summary table tbody td tfoot th thead
-  tr ul`.
-- Any element with an `id`, and an `a` with a `name`, declared or not.
-- Any element of an undeclared kind. That's how to protect icons or quotations.
+Blocks, elements with an `id` and an `a` with a `name` are *kept*, whether or not they're declared.
+So is any element of an undeclared kind, which is how to protect icons or quotations. The blocks are
+`address article aside blockquote body caption center colgroup dd details dialog dir div dl dt
+fieldset figcaption figure footer form h1 h2 h3 h4 h5 h6 head header hgroup html legend li listing
+main menu nav ol p pre search section summary table tbody td tfoot th thead tr ul`.
 
 A kept element is never dropped, merged, split or counted, even when it's empty. Its attributes are
 sorted and quoted, and their values are unchanged, `style` included. To the marks around it, it's
@@ -111,10 +110,11 @@ one atom. Its contents are tidied on their own, so no mark moves into or out of 
 outside it overrides anything inside. Void elements, comments, embedded content and controls are
 atoms, and neither they nor anything in them needs declaring.
 
-**Styles that only repeat the block's.** A span loses its `color`, `font-family` or `font-size`
-where that only repeats the value in its block's own `style`, so the text follows when you restyle
-the block. Its block is the nearest kept element around it, if that's a block. Those further out
-don't count.
+### Styles that only repeat the block's
+
+A span loses its `color`, `font-family` or `font-size` where that only repeats the value in its
+block's own `style`, so the text follows when you restyle the block. Its block is the nearest kept
+element around it, if that's a block. Those further out don't count.
 
 ```html
 <p style="color:red"><span style="color:red">a</span><span style="color:red;font-size:9pt">b</span></p>
@@ -133,8 +133,10 @@ don't count.
 - Other properties, other elements, kept spans and spans with other attributes lose nothing this
   way. Nor does anything in the inline call or in a tree.
 
-**Tidying a paste's spans.** `undeclared` has the kinds that were kept only for being undeclared,
-once each, sorted as bytes. So declare the spans that it lists, and tidy the paste again:
+### Tidying a paste's spans
+
+`undeclared` has the kinds that were kept only for being undeclared, once each, sorted as bytes. So
+declare the spans that it lists, and tidy the paste again:
 
 ```stet
 fn tidy_paste(kinds: [Kind], paste: Str) -> Text {
@@ -147,26 +149,24 @@ fn tidy_paste(kinds: [Kind], paste: Str) -> Text {
 Leave out of `spans` any kind that has to stay though it's empty, such as an icon's `span[class]`.
 Spans are regrouped best if `kinds` has one for each common property, such as `span[color]`.
 
-**Reading and writing.** Tags are read as the HTML standard says, without quirks. So omitted end
-tags are supplied, and unclosed bold carries on into the next paragraph, but not into the next cell.
-The counts are of the tree as it's read. A missing `html`, `head`, `body`, `tbody`, `tr` or
-`colgroup` isn't added. A doctype comes back as written, if only white space or comments come before
-it. White space stays where it is, even outside `body`, but the newline that a browser ignores after
-`<pre>` or `<listing>` is written just when the contents begin with one. A second or late `html`,
-`head` or `body` start tag with no attributes is left out, and isn't counted, so a paste can begin
-`<meta charset="utf-8"><html>`. NOTES.md has rarer cases.
+### Reading and writing
+
+Tags are read as the HTML standard says. So omitted end tags are supplied, and unclosed bold carries
+on into the next paragraph, but not into the next cell. The counts are of the tree as it's read. A
+missing `html`, `head`, `body`, `tbody`, `tr` or `colgroup` isn't added. A doctype comes back as
+written, if only white space or comments come before it. White space stays where it is, even outside
+`body`, but the newline that a browser ignores after `<pre>` or `<listing>` is written just when the
+contents begin with one. A second or late `html`, `head` or `body` start tag with no attributes is
+left out, and isn't counted, so a paste can begin `<meta charset="utf-8"><html>`. NOTES.md has rarer
+cases.
 
 | It fails with | If | Its `name` is |
 |-|-|-|
 | `BadNesting` | A browser would move anything out of a table | `table` |
-| `BadNesting` | It would ignore a block's start tag, as with `td` in no table, or a second `body` that has attributes | That block |
+| `BadNesting` | A browser would ignore a block's start tag, as with `td` in no table, or a second or late `html`, `head` or `body` has attributes | That block |
 | `BadNesting` | Misnested tags leave an element where no HTML can put it, as in `<h1><b><h2></b>` | That element |
 | `BadNesting` | A field belongs to a form that it isn't inside, as in `<table><form><tr><td><input>`, and would lose it | `form` |
 | `UnclosedElement` | An atom's tags don't pair up, or a block in it ends an element around it | The unclosed element |
-
-There's no limit on size or depth. 10 MB of short paragraphs takes from one to five seconds, and up
-to 750 MB, and 100,000 nested `div`s take a tenth of a second. Thousands of different unclosed
-elements are quadratic here too, since each is opened again in every paragraph.
 
 ## Styles in HTML
 
@@ -184,7 +184,9 @@ A span's value is dropped where another element gives the same one, unless it is
 spans give it to the text on both sides. Then it goes on through, so a red link doesn't split a red
 sentence.
 
-**Other ways to set a property.** These are taken to set one, as a browser does by default:
+### Other ways to set a property
+
+These elements and shorthands are taken to set a property, as they do in a browser by default:
 
 | This | Sets |
 |-|-|
@@ -206,41 +208,98 @@ below) splits it instead.
 <span style="color:red">See </span><a href="/g">the guide</a>   <!-- the same, tidied -->
 ```
 
-**Relative values** override nothing, so `80%` inside `20px` keeps both, and `2em` inside `2em`
-counts twice. In any letter case, they are:
-- `inherit` and `unset`;
-- a `color` that mentions `currentcolor`, and `bolder` and `lighter` for `font-weight`;
-- for `font-size` and `font`, a value with `larger`, `smaller`, or a number in `%`, `em`, `ex`,
-  `ch`, `cap`, `ic` or `lh`.
+### Relative values
 
-**Tied properties** stay together. A span's are tied if it gives:
-- a value other than `none` to a property that begins with `text-decoration`, `border` or `outline`;
-- a length in `em`, `ex` or `ch` to any property but `font-size`;
-- or a percentage to `line-height`.
+A *relative* value overrides nothing, so `80%` inside `20px` keeps both, and `2em` inside `2em`
+counts twice. Letter case doesn't matter in any of them.
+- `inherit` and `unset` are always relative.
+- A `color` is relative if it mentions `currentcolor`, and a `font-weight` is if it's `bolder` or
+  `lighter`.
+- A `font-size` or a `font` is relative if it has `larger`, `smaller`, or a number in `%`, `em`,
+  `ex`, `ch`, `cap`, `ic` or `lh`.
+
+### Tied properties
+
+A span's properties are *tied*, and stay together, in three cases:
+- It gives a value other than `none` to a property that begins with `text-decoration`, `border` or
+  `outline`.
+- It gives a length in `em`, `ex` or `ch` to any property but `font-size`.
+- It gives a percentage to `line-height`.
 
 Such a span accumulates, unless it's declared to stack. It's never parted, joined with another
 span's properties or given another's value. It can be split along its text, merged with an identical
 neighbor, or dropped inside an identical span if that loses no relative value.
 
-**The kinds that a schema needs.** Declare the kind of each element to be tidied, such as
-`span[color font-size]` or `b[color]`, with no exclusions between them. A link is `a` whatever its
-style. The result only has kinds that you declared, so nothing more is required. But also declare a
-kind of span for each single property, such as `span[color]` and `span[font-size]`. Without those:
+### The kinds that a schema needs
+
+Declare the kind of each element to be tidied, such as `span[color font-size]` or `b[color]`, with
+no exclusions between them. A link is `a` whatever its style. The result only has kinds that you
+declared, so nothing more is required. But also declare a kind of span for each single property,
+such as `span[color]` and `span[font-size]`. Without those, the result is less neat:
 - A span that can't drop an overridden property repeats the winning value, with as few repeats as
   the kinds allow, whatever their priorities. A value that's relative or ties is never repeated, so
   spans may be left as they were.
 - An element such as `b[color]` that has to move inside a link takes the link's value.
 - A link with a style is split if it's partly inside an element that it undoes, such as `b`.
 
-**The limit.** Only properties of the same name are compared, and those in the table above. Other
-ways to override are the schema's job, with `excludes`: a class, the background of `mark`, or
-`margin` against `margin-left` on different elements. An exclusion drops the whole outer element,
-and spans of a kind that's in one aren't regrouped. Any value that isn't listed as relative
-overrides, even one that's invalid. Nor is any other dependency kept: an underline can be moved
-outside a color that a different element sets, and only a span's properties are ever tied.
+## Limits
 
-**A property whose values add up, such as `opacity`, is treated like any other.** So an inner value
-overrides an outer one, and a value can go on through an element that has it too, and count twice.
+Neither HTML call is a sanitizer, so scripts and event handlers come back as they went in. The other
+limits can change what a reader sees, with no warning, or cost a lot of time and memory.
+
+### Styles and attributes
+
+- Only properties of the same name are compared, and those in the table under Styles in HTML. Other
+  ways to override are the schema's job, with `excludes`, such as a class, the background of `mark`,
+  or `margin` against `margin-left` on different elements. An exclusion drops the whole outer
+  element, and spans of a kind that's in one aren't regrouped.
+- An underline, a class, `dir` or `lang` can change places with another element. So an underline can
+  move outside a color that a different element sets, and of two elements with a `dir`, the outer
+  one can end up inside. Only a span's properties are ever tied.
+- An inner value overrides an outer one even where a browser shows both. So a yellow background
+  around a `transparent` one is lost, and hidden text appears where `display:none` was around
+  `display:inline`, or `opacity:0` around `opacity:1`. Any value that isn't listed as relative
+  overrides, even one that's invalid.
+- A value can go on through an element that has it too, and then count twice. So a link at
+  `opacity:.5`, between two spans at `opacity:.5`, becomes paler.
+- Boxes are treated as text formatting, so two neighbors with `display:block` become one line.
+- A `var(…)` can be taken for a repeat, though its variable has another value there.
+- `b` and `strong` can't be declared the same, so they're never merged with each other.
+- `tidy_paste` loses the outer of two nested classes, since the kinds that it declares replace.
+
+### Elements
+
+- An empty icon, such as `<i class="icon"></i>`, is dropped, unless it's in a document and its kind
+  is undeclared. Every link has the kind `a`, so empty icon links are dropped if that's declared.
+- The inline call can repeat or lose an `id`, since an element that has an `id` and text is a mark
+  like any other there. One that's split has its `id` twice, and an inner one replaces it unless its
+  kind accumulates.
+- Don't declare blocks for the inline call, which merges and reorders them like any mark. It makes
+  one paragraph of `<p>a</p><p>b</p>`, and turns a list or a table inside out.
+
+### Reading
+
+- References such as `&eacute;` become raw characters, whatever the page's charset, and a leading
+  byte order mark is dropped. So serve the result as UTF-8.
+- Outlook's `<![if …]>` and `<![endif]>` become comments, which hide nothing from Outlook.
+- There's no quirks mode, so a table ends the paragraph around it even if there's no doctype.
+
+### Time and memory
+
+Input is never refused for its size, its depth or what it would cost, so limit the size of untrusted
+input.
+
+- 10 MB of inline HTML with a million wrappers takes about a second, and 100,000 different styles
+  take one or two. 10 MB of short paragraphs takes from one to five seconds, and up to 750 MB, and
+  100,000 nested `div`s take a tenth of a second.
+- Each text and wrapper costs as much as the marks around it. So time and memory are quadratic if
+  thousands of different marks, stacking marks or relative values apply at once. Nested `small`s
+  count among those where a style gives the size. 70 KB with 10,000 nested marks that stack takes
+  800 MB.
+- They're also quadratic if thousands of different elements are reopened, after misnested tags or in
+  every paragraph. 60 KB that reopens 2,000 elements 2,000 times takes 550 MB.
+- `tidy_paste` is slow with hundreds of kinds of span, and the paste chooses how many there are. A
+  hostile paste of 1 MB can take minutes.
 
 ## What's proved
 
