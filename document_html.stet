@@ -41,11 +41,12 @@ fn rewrite(schema: Schema, source: Str) -> Tidied {
   Tidied { html: write(document), counts, undeclared: document.undeclared.keys().sorted() }
 }
 
-// Whether a kept element's contents have styles, and if so whether they could repeat its own.
+// Whether a kept element's contents can set properties, and if so whether they could repeat its
+// own.
 type Group = unstyled | styled | in_styled_block
 
 fn group_of(element: Kept, given: [List<Declaration>]) -> Group {
-  if not element.contents.has_styles { return :unstyled }
+  if not element.contents.can_set_properties { return :unstyled }
   if given[element.tag].is_empty() { :styled } else { :in_styled_block }
 }
 

@@ -27,7 +27,7 @@ pub fn tidy(schema: Schema, source: Str) -> Tidied fails UnknownKind | UnclosedE
   claim terminates
 
   parsed = parse(schema, source)
-  if parsed.has_styles {
+  if parsed.can_set_properties {
     (nodes, counts) = styled.tidy(schema, parsed.tree.nodes)
     return Tidied { html: render(nodes), counts }
   }

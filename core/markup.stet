@@ -6,8 +6,11 @@ import ./tree { Mark }
 
 pub fn mark_of(tag: html.Tag) -> Mark { Mark { kind: kind_of(tag), value: spelled(tag) } }
 
-// Whether an element's attributes can set a property that another element sets by default.
-pub fn has_style(tag: html.Tag) -> Bool { tag.get("style") is not none or tag.name == "font" }
+// Whether an element's attributes can set a CSS property. Content that has such an element is
+// tidied by core/styles, and other content as any tree is.
+pub fn can_set_properties(tag: html.Tag) -> Bool {
+  tag.get("style") is not none or tag.name == "font"
+}
 
 // A mark's value is what goes between its start tag's angle brackets.
 pub fn element_name(mark: Mark) -> Str { mark.value.cut(' ').0 }

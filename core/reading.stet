@@ -31,7 +31,7 @@ pub type Reader {
   // The depths of the active elements that are open, by their start tags.
   active: Map<Text, List<Size>> = Map(),
   by_name: Map<Text, Depths> = Map(),
-  pub readonly has_styles: Bool = false,
+  pub readonly can_set_properties: Bool = false,
   // Whether a link can point to an element that has no text or atom directly in it.
   may_have_anchors: Bool = false,
 }
@@ -81,7 +81,7 @@ fn Reader.start(edit self, tag: html.Tag) {
     @tree.nodes.push(:atom("<{spelled(tag)}>"))
   } else {
     @begin(mark_of(tag))
-    if markup.has_style(tag) { @has_styles = true }
+    if markup.can_set_properties(tag) { @can_set_properties = true }
   }
 }
 

@@ -13,13 +13,14 @@ pub spec data Span { mark: Mark, start: Int, end: Int }
 // least its priority crosses them. A mark that's on each of them several times has that many.
 pub spec fn keeps_marks_whole(schema: Schema, nodes: [Node]) -> Bool {
   every span: Span {
-    if 0 <= span.start < span.end <= leaf_count(nodes) and not has_rival(schema, nodes, span) {
+    if 0 <= span.start < span.end <= leaf_count(nodes) and not may_be_split(schema, nodes, span) {
       any at in span.start..span.end { holders(span, nodes, 0) >= times_on(nodes, span.mark, at) }
     }
   }
 }
 
-pub spec fn has_rival(schema: Schema, nodes: [Node], span: Span) -> Bool {
+// Whether a mark of at least the span's priority crosses it.
+pub spec fn may_be_split(schema: Schema, nodes: [Node], span: Span) -> Bool {
   any other: Mark {
     priority(schema, other) >= priority(schema, span.mark) and crosses(nodes, other, span)
   }

@@ -34,7 +34,7 @@ test "of marks that exclude each other, the inner one wins" {
   expect runs_of("sup(sup(b(sub(x)) y))") == "x[b,sub] y[sup,sup]"
 }
 
-test "an overridden mark doesn't come back when its rival is overridden" {
+test "an overridden mark doesn't come back when the one that overrode it is overridden" {
   expect runs_of("sub(sup(code(x)))") == "x[code]"
 }
 

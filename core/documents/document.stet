@@ -13,7 +13,7 @@ pub data Tag {
   mark: Mark,
   role: Role,
   is_kept: Bool,
-  has_style: Bool = false,
+  can_set_properties: Bool = false,
   is_implied: Bool = false,
 }
 
@@ -21,12 +21,20 @@ pub fn Tag.name(self) -> Str { element_name(@mark) }
 
 // Returns its style attribute, if it's a block that has one.
 pub fn Tag.block_style(self) -> Text {
-  if @role.is_block and @has_style { markup.tag_of(@mark).get("style") else "" } else { "" }
+  if @role.is_block and @can_set_properties {
+    markup.tag_of(@mark).get("style") else ""
+  } else {
+    ""
+  }
 }
 
 // What an element holds. A kept element in it is an atom whose text is that element's number, which
 // can't be mistaken for another atom's markup. The flags leave out what's inside those.
-pub data Contents { nodes: List<Node> = [], has_marks: Bool = false, has_styles: Bool = false }
+pub data Contents {
+  nodes: List<Node> = [],
+  has_marks: Bool = false,
+  can_set_properties: Bool = false,
+}
 
 pub data Kept { tag: Size, contents: Contents }
 
@@ -47,7 +55,13 @@ pub fn Document.number_of(edit self, schema: Schema, tag: html.Tag, is_implied: 
     is_always_kept = role.is_block or anchors.is_target(mark)
     is_kept = is_always_kept or not schema.knows(mark)
     if is_kept and not is_always_kept { @undeclared.add(mark.kind) }
-    @tags.push(Tag { mark, role, is_kept, has_style: markup.has_style(tag), is_implied })
+    @tags.push(Tag {
+      mark,
+      role,
+      is_kept,
+      can_set_properties: markup.can_set_properties(tag),
+      is_implied,
+    })
   }
 
   number
@@ -60,7 +74,8 @@ pub fn Document.attach(edit self, tag: Size, take contents: Contents, edit paren
     @kept.push(Kept { tag, contents })
   } else {
     parent.has_marks = true
-    parent.has_styles = parent.has_styles or contents.has_styles or @tags[tag].has_style
+    parent.can_set_properties =
+      parent.can_set_properties or contents.can_set_properties or @tags[tag].can_set_properties
     parent.nodes.push(:wrapper(@tags[tag].mark, contents.nodes))
   }
 }

@@ -6,7 +6,9 @@ import ../meaning { priority }
 import ../rebuild { is_as_planned }
 import ../runs { Run }
 import ../tree { Mark, Node }
-import ../wholeness { Span, crosses, has_rival, holders, keeps_marks_whole, leaf_count, times_on }
+import ../wholeness {
+  Span, crosses, may_be_split, holders, keeps_marks_whole, leaf_count, times_on,
+}
 
 pub proof fn planned_tree_keeps_marks_whole(
   schema: Schema,
@@ -29,7 +31,7 @@ pub proof fn planned_tree_keeps_marks_whole(
   }
 
   prove every span: Span {
-    if 0 <= span.start < span.end <= runs.size and not has_rival(schema, nodes, span) {
+    if 0 <= span.start < span.end <= runs.size and not may_be_split(schema, nodes, span) {
       any at in span.start..span.end { holders(span, nodes, 0) >= times_on(nodes, span.mark, at) }
     }
   } by {
@@ -39,7 +41,7 @@ pub proof fn planned_tree_keeps_marks_whole(
       layout.has_its_marks_extent(schema, runs, plan, index)
       prove times_on(nodes, stretch.label.mark, stretch.end) <= stretch.label.level
 
-      // So with a higher priority, its mark would be a rival.
+      // So with a higher priority, its mark would be allowed to split the span.
       prove crosses(nodes, stretch.label.mark, span)
     }
 

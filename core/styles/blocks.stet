@@ -31,20 +31,20 @@ pub fn tidy_in_blocks(schema: Schema, nodes: [Node], blocks: Blocks) -> (List<No
 type Pass { nodes: List<Node>, counts: Counts, may_be_untidy: Bool, has_dropped: Bool }
 
 fn tidy_once(schema: Schema, nodes: [Node], blocks: Blocks, is_tidy: Bool) -> Pass {
-  var document = read_document(schema, nodes)
+  var draft = read_draft(schema, nodes)
   given = Set.of(blocks.given.flat_map(values => values))
   shares_values =
-    document.elements.all.any(element => element.declarations().any(each => given.has(each)))
-  document.note_masked_values(schema, blocks)
-  has_dropped = document.drop_repeats(schema, blocks, is_tidy)
-  var (tidied, counted) = document.rebuild(schema)
-  may_be_untidy = shares_values or document.looks.has_fragile
-  if document.looks.has_fragile and tidied == nodes { counted = Counts {} }
+    draft.elements.all.any(element => element.declarations().any(each => given.has(each)))
+  draft.note_masked_values(schema, blocks)
+  has_dropped = draft.drop_repeats(schema, blocks, is_tidy)
+  var (tidied, counted) = draft.rebuild(schema)
+  may_be_untidy = shares_values or draft.looks.has_fragile
+  if draft.looks.has_fragile and tidied == nodes { counted = Counts {} }
   Pass { nodes: tidied, counts: counted, may_be_untidy, has_dropped }
 }
 
 // Tells each element that has a class which values its block gives.
-fn Document.note_masked_values(edit self, schema: Schema, blocks: Blocks) {
+fn Draft.note_masked_values(edit self, schema: Schema, blocks: Blocks) {
   if not @elements.all.any(element => element.has_class) { return }
   var done = 0
   for edit leaf in @leaves {
@@ -60,7 +60,7 @@ fn Document.note_masked_values(edit self, schema: Schema, blocks: Blocks) {
 }
 
 // Returns whether there were any.
-fn Document.drop_repeats(edit self, schema: Schema, blocks: Blocks, is_tidy: Bool) -> Bool {
+fn Draft.drop_repeats(edit self, schema: Schema, blocks: Blocks, is_tidy: Bool) -> Bool {
   var known = Map<(Size, Size), Reduced?>(), done = 0, has_dropped = false
   for edit leaf in @leaves {
     if leaf.node == separator {

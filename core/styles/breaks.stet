@@ -4,7 +4,7 @@
 part of styled
 
 // Returns each broken element's slots on the two sides, outermost first.
-fn Document.broken_at(self, gap: Size) -> List<(Size, Size)> {
+fn Draft.broken_at(self, gap: Size) -> List<(Size, Size)> {
   if gap == 0 or gap >= @leaves.size or @leaves[gap - 1].look == @leaves[gap].look { return [] }
   (before, after) = (@slots_at(gap - 1), @slots_at(gap))
   var places = Map<Size, Size>(), found = List<(Size, Size)>()
@@ -26,7 +26,7 @@ fn Document.broken_at(self, gap: Size) -> List<(Size, Size)> {
 // Goes away from a gap, and changes the look of each leaf that has an identity. `change` is given a
 // look and the index of that slot in it. Returns the leaves with their new looks, unless one has
 // none.
-fn Document.changed_from(
+fn Draft.changed_from(
   edit self,
   first: Size,
   step: Int,
@@ -49,10 +49,10 @@ fn Document.changed_from(
 
 // Loosens the elements that are still broken, and returns whether there were any. That
 // can break another, but only next to a leaf that changed, so each later round looks just there.
-fn Document.loosen_broken_elements(edit self, schema: Schema) -> Bool {
+fn Draft.loosen_broken_elements(edit self, schema: Schema) -> Bool {
   claim content_of(@leaves) == content_of(old @leaves)
 
-  if not @looks.all.any(look => look.has_rivals or look.is_confined()) { return false }
+  if not @looks.all.any(look => look.has_stakes or look.is_confined()) { return false }
   var gaps = List<Size>.filled_by(@leaves.size, gap => gap), has_changed = false
   for _ in 0..@leaves.sum(leaf => @looks.all[leaf.look].slots.size) {
     var next = Set<Size>()
@@ -72,7 +72,7 @@ fn Document.loosen_broken_elements(edit self, schema: Schema) -> Bool {
 }
 
 // Returns the new looks that loosen the outermost broken element that can be, on one side of a gap.
-fn Document.loosened_at(edit self, schema: Schema, gap: Size) -> List<(Size, Size)> {
+fn Draft.loosened_at(edit self, schema: Schema, gap: Size) -> List<(Size, Size)> {
   claim @leaves == old @leaves
 
   for (before, after) in @broken_at(gap) {
@@ -95,10 +95,10 @@ fn Document.loosened_at(edit self, schema: Schema, gap: Size) -> List<(Size, Siz
 // Where an element is split to stay inside others of lower priority, this tries to put both of
 // its pieces inside the same ones. If it `is_early`, it leaves those that there's another way to
 // mend. The others can't wait, since moving just one of their pieces could rule this out.
-fn Document.enclose_broken_elements(edit self, schema: Schema, is_early: Bool) {
+fn Draft.enclose_broken_elements(edit self, schema: Schema, is_early: Bool) {
   claim content_of(@leaves) == content_of(old @leaves)
 
-  if not @looks.all.any(look => look.has_rivals or look.is_confined()) { return }
+  if not @looks.all.any(look => look.has_stakes or look.is_confined()) { return }
   for gap in 1..@leaves.size {
     for _ in 0..@slots_at(gap).size {
       changed = @enclosed_at(schema, gap, is_early)
@@ -112,12 +112,7 @@ fn Document.enclose_broken_elements(edit self, schema: Schema, is_early: Bool) {
 }
 
 // Returns the new looks that join the outermost broken element that can be joined at a gap.
-fn Document.enclosed_at(
-  edit self,
-  schema: Schema,
-  gap: Size,
-  is_early: Bool,
-) -> List<(Size, Size)> {
+fn Draft.enclosed_at(edit self, schema: Schema, gap: Size, is_early: Bool) -> List<(Size, Size)> {
   claim @leaves == old @leaves
 
   for (before, after) in @broken_at(gap) {
@@ -145,14 +140,14 @@ fn Document.enclosed_at(
 
 // Whether the element in a slot after a gap is a link that only sets its default color, or can be
 // freed on both sides.
-fn Document.can_wait(edit self, schema: Schema, gap: Size, index: Size) -> Bool {
+fn Draft.can_wait(edit self, schema: Schema, gap: Size, index: Size) -> Bool {
   claim @leaves == old @leaves
 
   element = @elements.all[@slots_at(gap)[index].element]
   if element.mark.kind == "a" and element.values.is_empty() { return true }
   for at in [gap - 1, gap] {
     look = @leaves[at].look
-    if @looks.all[look].has_rivals { return false }
+    if @looks.all[look].has_stakes { return false }
     is_confined = @looks.all[look].is_confined()
     if is_confined and @looks.by_priority(schema, edit @elements, look) is none { return false }
   }
@@ -161,7 +156,7 @@ fn Document.can_wait(edit self, schema: Schema, gap: Size, index: Size) -> Bool 
 }
 
 // Goes away from a gap, and puts the stretch of the first leaf's slot at `index` inside `outers`.
-fn Document.enclosed_from(
+fn Draft.enclosed_from(
   edit self,
   schema: Schema,
   first: Size,

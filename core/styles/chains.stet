@@ -3,9 +3,9 @@
 import ./elements { Elements }
 import ./rivals
 
-// What gives a value: an element that's kept whole, or a span that may be regrouped. Each has its
+// What gives a value: an element that's kept intact, or a span that may be regrouped. Each has its
 // position in the path, which a new span lacks.
-pub type Giver = whole(Size) | span(Size?)
+pub type Giver = intact(Size) | span(Size?)
 
 pub data Step {
   value: Text,
@@ -15,8 +15,8 @@ pub data Step {
   // Its position in the path, and how many values of any property come before it there.
   at: Size,
   order: Size,
-  // Whether it's a span's, and undoes a class, or a rival that no whole element has undone.
-  undoes_rival: Bool,
+  // Whether it's a span's, and undoes a class, or a rival that no intact element has undone.
+  undoes_rival_or_class: Bool,
 }
 
 // One property's values, outermost first. Its *base* is the innermost that isn't relative.
@@ -29,7 +29,7 @@ pub fn of_path(elements: Elements, path: [Size]) -> Map<Text, Chain> {
     for name, value in element.values {
       edit chain = chains.get_or_insert(name, Chain { steps: [] })
       is_relative = element.relative.has(name)
-      var giver: Giver = if element.is_plain { :span(at) } else { :whole(at) }
+      var giver: Giver = if element.is_plain { :span(at) } else { :intact(at) }
 
       // Of two spans that give the same value, the inner one is the redundant one.
       if element.is_plain
@@ -40,14 +40,23 @@ pub fn of_path(elements: Elements, path: [Size]) -> Map<Text, Chain> {
         giver = outer.giver
       }
 
-      undoes_rival = element.is_plain
+      undoes_rival_or_class = element.is_plain
         and not is_relative
         and (rivals.is_masked(elements, path[..at], element, name)
-          or path[chain.last_whole()..at].any(
+          or path[chain.last_intact()..at].any(
             outer => rivals.undoes(element, name, elements.all[outer])
           ))
       is_tying = element.tying.has(name)
-      chain.steps.push(Step { value, is_relative, is_tying, giver, at, order, undoes_rival })
+      chain.steps.push(Step {
+        value,
+        is_relative,
+        is_tying,
+        giver,
+        at,
+        order,
+        undoes_rival_or_class,
+      })
+
       order += 1
     }
   }
@@ -55,9 +64,9 @@ pub fn of_path(elements: Elements, path: [Size]) -> Map<Text, Chain> {
   chains
 }
 
-// The position in the path of the last whole element that gives a value.
-fn Chain.last_whole(self) -> Size {
-  @steps.last_where(step => step.giver is :whole(_))?.at else 0
+// The position in the path of the last intact element that gives a value.
+fn Chain.last_intact(self) -> Size {
+  @steps.last_where(step => step.giver is :intact(_))?.at else 0
 }
 
 // Returns the values of each property that affect a character.
@@ -77,9 +86,10 @@ pub fn Chain.base(self) -> read Step? { @steps.last_where(step => not step.is_re
 // Leaves out the values of spans that are overridden, or that another element gives anyway.
 pub fn Chain.needed(self) -> List<Step> {
   start = @applied_from()
-  outer = @steps[..start].filter(step => step.giver is :whole(_))
+  outer = @steps[..start].filter(step => step.giver is :intact(_))
   base = @steps[start]
-  is_given = base.giver is :span(_) and outer.last()?.value == base.value and not base.undoes_rival
+  is_given =
+    base.giver is :span(_) and outer.last()?.value == base.value and not base.undoes_rival_or_class
   outer + @steps[start + Int(is_given)..]
 }
 

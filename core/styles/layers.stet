@@ -36,7 +36,7 @@ pub fn Layers.traced_through(take self, earlier: [Layer]) -> Layers {
 
 pub fn of_path(schema: Schema, edit elements: Elements, path: [Size]) -> Layers {
   var found = regrouped(schema, edit elements, path)
-  if found.path() == path or not rivals.has_rivals(elements, path) { return found }
+  if found.path() == path or not rivals.has_stakes(elements, path) { return found }
 
   // Once a rival has gone, the span that undid it may be needless.
   for _ in path {
@@ -67,12 +67,12 @@ pub fn by_priority(schema: Schema, edit elements: Elements, path: [Size]) -> Lis
   if reordered(schema, edit elements, path, style, wanted, moved) is some(layers) { return layers }
 
   // No span can bring the values back, so the elements that moved inward have to give them.
-  top = try style.wholes
+  top = try style.intact
     .map(at => elements.all[style.path[at]])
     .filter(each => not each.values.is_empty())
     .max_by(each => each.priority)?.priority
   contested = rivals.contested(elements, path)
-  for at in style.wholes {
+  for at in style.intact {
     element = elements.all[style.path[at]]
     if element.priority < top
         and can_take_all(element, wanted)
@@ -116,11 +116,11 @@ fn reordered(
     at => (-i128(elements.all[style.path[at]].priority), moved.has(at)),
   )
   span_rank = (-i128(elements.plain_kinds.map(kind => kind.priority).min() else 0), false)
-  style.wholes = Set.of(style.wholes.keys().sorted_by(at => ranks[at]))
+  style.intact = Set.of(style.intact.keys().sorted_by(at => ranks[at]))
   style.chains = chains.of_path(elements, style.path)
   for name, edit chain in style.chains {
-    chain.steps =
-      chain.needed().sorted_by(step => if step.giver is :whole(at) { ranks[at] } else { span_rank })
+    chain.steps = chain.needed()
+      .sorted_by(step => if step.giver is :intact(at) { ranks[at] } else { span_rank })
     if not chain.restore(chain_of(wanted, name)) { return none }
   }
 
@@ -137,14 +137,14 @@ fn reordered(
 fn style_of(schema: Schema, edit elements: Elements, path: [Size], keeps_order: Bool) -> Style {
   var style = Style {
     path,
-    wholes: Set(),
+    intact: Set(),
     chains: chains.of_path(elements, path),
     compounds: Map(),
   }
 
   for at, id in path {
     if not elements.all[id].is_plain {
-      style.wholes.add(at)
+      style.intact.add(at)
       continue
     }
 
@@ -161,7 +161,7 @@ fn style_of(schema: Schema, edit elements: Elements, path: [Size], keeps_order: 
     }
   }
 
-  for at in style.wholes {
+  for at in style.intact {
     element = elements.all[path[at]]
     if element.is_span()
         and element.replaces
@@ -182,7 +182,7 @@ fn style_of(schema: Schema, edit elements: Elements, path: [Size], keeps_order: 
 // A value is only taken if a span overrides it, and nothing else will set the property.
 fn can_take(style: Style, name: Str, at: Size) -> Bool {
   chain = chain_of(style.chains, name)
-  chain.steps.all(step => step.giver is :span(_) or step.giver == :whole(at))
+  chain.steps.all(step => step.giver is :span(_) or step.giver == :intact(at))
     and chain.applied().all(step => step.giver is :span(_))
     and not style.compounds.any((_, each) => each.declarations.any(part => part.name == name))
 }
@@ -235,7 +235,10 @@ fn overriding(
     if not declaration.is_blank()
         and chain_of(all, name).base() is some(base)
         and (values.get(name) != base.value
-          or (undone.has(name) and base.undoes_rival and base.at > at and base.at == innermost))
+          or (undone.has(name)
+            and base.undoes_rival_or_class
+            and base.at > at
+            and base.at == innermost))
         and may_change(name) {
       changed.push((base.order, Declaration { name, value: base.value }))
     } else {
@@ -254,7 +257,9 @@ fn without_needless_spans(elements: Elements, style: Style) -> List<Layer> {
   var needed = Set<Size>()
   for _, chain in style.chains {
     needed.extend(
-      chain.applied().filter(step => step.is_relative or step.undoes_rival).map(step => step.at)
+      chain.applied()
+        .filter(step => step.is_relative or step.undoes_rival_or_class)
+        .map(step => step.at)
     )
   }
 

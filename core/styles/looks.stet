@@ -11,9 +11,9 @@ import ./rivals
 
 // One element that a character needs.
 //
-// The elements that set a property form *blocks*, from the outside in, with a new block wherever
-// the value changes. The members of a block can be nested in any order, but they all have to stay
-// inside the block before.
+// The elements that set a property form *bands*, from the outside in, with a new band wherever
+// the value changes. The members of a band can be nested in any order, but they all have to stay
+// inside the band before.
 pub data Slot {
   element: Size,
   // Two slots have the same identity if they're the same element, inside the same identities. Only
@@ -21,9 +21,9 @@ pub data Slot {
   identity: Size,
   // The identity that it would have if it didn't have to be inside anything.
   bare_identity: Size,
-  // The blocks that it belongs to, and those that it has to be inside.
-  blocks: List<Size>,
-  outer_blocks: List<Size>,
+  // The bands that it belongs to, and those that it has to be inside.
+  bands: List<Size>,
+  outer_bands: List<Size>,
   // Whether it has to be inside an element of lower priority that isn't just a rival, where
   // `by_priority` may free it.
   is_confined: Bool,
@@ -37,9 +37,9 @@ pub fn Slot.layer(self) -> Layer { Layer { element: @element, sources: @sources 
 pub data Look {
   path: List<Size>,
   slots: List<Slot>,
-  block_count: Size,
+  band_count: Size,
   is_regrouped: Bool,
-  has_rivals: Bool,
+  has_stakes: Bool,
 }
 
 pub fn Look.has(self, identity: Size) -> Bool { @slots.any(slot => slot.identity == identity) }
@@ -55,11 +55,11 @@ pub fn Look.elements(self) -> List<Size> { @slots.map(slot => slot.element) }
 
 // Returns the identities of all that a slot has to be inside.
 pub fn Look.outer_identities(self, index: Size) -> Set<Size> {
-  var blocks = Set.of(@slots[index].outer_blocks), found = Set<Size>()
+  var bands = Set.of(@slots[index].outer_bands), found = Set<Size>()
   for slot in reverse @slots[..index] {
-    if slot.blocks.any(block => blocks.has(block)) {
+    if slot.bands.any(band => bands.has(band)) {
       found.add(slot.identity)
-      blocks.extend(slot.outer_blocks)
+      bands.extend(slot.outer_bands)
     }
   }
 
@@ -69,12 +69,12 @@ pub fn Look.outer_identities(self, index: Size) -> Set<Size> {
 // Counts the slots of higher priority that have to be inside one.
 fn Look.higher_inside(self, elements: Elements, index: Size) -> Int {
   priority = elements.all[@slots[index].element].priority
-  var blocks = Set.of(@slots[index].blocks), found = 0
+  var bands = Set.of(@slots[index].bands), found = 0
   for slot in @slots[index + 1..] {
-    if slot.outer_blocks.any(block => blocks.has(block)) {
+    if slot.outer_bands.any(band => bands.has(band)) {
       element = elements.all[slot.element]
       found += Int(element.priority > priority and not element.is_plain)
-      blocks.extend(slot.blocks)
+      bands.extend(slot.bands)
     }
   }
 
@@ -158,7 +158,7 @@ pub fn Looks.loosened(
   key = (look, slot, in_way.keys().sorted())
   if @loosened_ones.get(key) is some(known) { return known }
   var index: Size? = none
-  may_help = @all[look].has_rivals or @all[look].slots[slot].is_confined
+  may_help = @all[look].has_stakes or @all[look].slots[slot].is_confined
   if may_help { @has_fragile = true }
   if may_help
       and loosening.loosened(schema, edit elements, @all[look], slot, in_way) is some(needed) {
@@ -227,11 +227,11 @@ pub fn Looks.with_slot(edit self, elements: Elements, look: Size, side: Size, sl
   index
 }
 
-type Block {
+type Band {
   value: Str,
   members: List<Size> = [],
   least_priority: Int,
-  // The block before, and the number that stands for the set of its members.
+  // The band before, and the number that stands for the set of its members.
   outer: (Size, Size)?,
   // Whether a member goes on to override the value, so that a span has to give it again inside.
   is_undone: Bool = false,
@@ -239,37 +239,37 @@ type Block {
 
 // Adds the look that keeps the order of those layers that disagree.
 fn Looks.add(edit self, elements: Elements, path: [Size], nested: Layers) -> Size {
-  var slots = List<Slot>(), blocks = List<Block>(), innermost = Map<Topic, Size>()
+  var slots = List<Slot>(), bands = List<Band>(), innermost = Map<Topic, Size>()
   var repeats = Map<(Size, List<Size>), Int>()  // These tell the levels of a stacking mark apart.
   var bare_repeats = Map<Size, Int>()
   stakes = rivals.stakes(elements, nested.path())
-  has_rivals = stakes.any(each => not each.is_empty())
+  has_stakes = stakes.any(each => not each.is_empty())
   has_compound = nested.layers.any(layer => not elements.all[layer.element].undone.is_empty())
-  if has_rivals and (has_compound or not nested.is_regrouped) { @has_fragile = true }
+  if has_stakes and (has_compound or not nested.is_regrouped) { @has_fragile = true }
   for index, layer in nested.layers {
     element = elements.all[layer.element]
     var own = List<Size>(), is_confined = false
     for (topic, value) in topics(element, stakes[index]) {
       last = innermost.get(topic)
-      if last is some(block)
-          and blocks[block].value == value
-          and not (blocks[block].is_undone and element.is_simple()) {
-        own.push(block)
+      if last is some(band)
+          and bands[band].value == value
+          and not (bands[band].is_undone and element.is_simple()) {
+        own.push(band)
       } else {
-        outer = last.map(block => (block, number_of(edit @sets, blocks[block].members.sorted())))
-        own.push(blocks.size)
-        innermost[topic] = blocks.size
-        blocks.push(Block { value, least_priority: element.priority, outer })
+        outer = last.map(band => (band, number_of(edit @sets, bands[band].members.sorted())))
+        own.push(bands.size)
+        innermost[topic] = bands.size
+        bands.push(Band { value, least_priority: element.priority, outer })
       }
 
       current = own[own.size - 1]
-      if topic is :property(name) and element.undone.has(name) { blocks[current].is_undone = true }
-      if topic is not :contested(_) and blocks[current].outer is some((block, _)) {
-        is_confined = is_confined or blocks[block].least_priority < element.priority
+      if topic is :property(name) and element.undone.has(name) { bands[current].is_undone = true }
+      if topic is not :contested(_) and bands[current].outer is some((band, _)) {
+        is_confined = is_confined or bands[band].least_priority < element.priority
       }
     }
 
-    outers = own.filter_map(block => blocks[block].outer)
+    outers = own.filter_map(band => bands[band].outer)
     var outer_sets = outers.map(outer => outer.1).sorted()
     outer_sets.dedup()
     edit level = repeats.get_or_insert((layer.element, outer_sets), 0)
@@ -278,17 +278,17 @@ fn Looks.add(edit self, elements: Elements, path: [Size], nested: Layers) -> Siz
     edit bare_level = bare_repeats.get_or_insert(layer.element, 0)
     bare_level += 1
     bare_identity = number_of(edit @identities, (layer.element, List<Size>(), bare_level))
-    for block in own {
-      blocks[block].members.push(identity)
-      blocks[block].least_priority = min(blocks[block].least_priority, element.priority)
+    for band in own {
+      bands[band].members.push(identity)
+      bands[band].least_priority = min(bands[band].least_priority, element.priority)
     }
 
     slots.push(Slot {
       element: layer.element,
       identity,
       bare_identity,
-      blocks: own,
-      outer_blocks: outers.map(outer => outer.0),
+      bands: own,
+      outer_bands: outers.map(outer => outer.0),
       is_confined: is_confined and not element.is_plain,
       sources: layer.sources,
     })
@@ -297,9 +297,9 @@ fn Looks.add(edit self, elements: Elements, path: [Size], nested: Layers) -> Siz
   @all.push(Look {
     path,
     slots,
-    block_count: blocks.size,
+    band_count: bands.size,
     is_regrouped: nested.is_regrouped,
-    has_rivals,
+    has_stakes,
   })
 
   @all.size - 1

@@ -21,11 +21,11 @@ pub fn loosened(
   index: Size,
   in_way: Set<Size>,
 ) -> Layers? {
-  var outer = List<Layer>(), moving = List<Layer>(), moving_blocks = Set<Size>()
+  var outer = List<Layer>(), moving = List<Layer>(), moving_bands = Set<Size>()
   for slot in look.slots[..index] {
-    if in_way.has(slot.identity) or slot.outer_blocks.any(block => moving_blocks.has(block)) {
+    if in_way.has(slot.identity) or slot.outer_bands.any(band => moving_bands.has(band)) {
       moving.push(slot.layer())
-      moving_blocks.extend(slot.blocks)
+      moving_bands.extend(slot.bands)
     } else {
       outer.push(slot.layer())
     }

@@ -14,11 +14,11 @@ import ./turns { Item, Turns }
 // A span's setting of several declarations, which stay together.
 pub data Compound { declarations: List<Declaration>, source: Size }
 
-// What a character needs. `wholes` has the positions in `path` of the elements that aren't taken
+// What a character needs. `intact` has the positions in `path` of the elements that aren't taken
 // apart, in the order that they go in. `compounds` is by key.
 pub data Style {
   path: List<Size>,
-  wholes: Set<Size>,
+  intact: Set<Size>,
   chains: Map<Text, Chain>,
   compounds: Map<Text, Compound>,
 }
@@ -29,7 +29,7 @@ pub fn layers(schema: Schema, edit elements: Elements, style: Style) -> List<Lay
   var found = List<Layer>()
   var claims = List<Claims>()
   for _ in 0..=progress.values_left {
-    for at in progress.place_wholes(elements, style) {
+    for at in progress.place_intact(elements, style) {
       found.push(Layer { element: style.path[at], sources: [at] })
     }
 
@@ -81,18 +81,18 @@ fn chosen_kinds(kinds: [SpanKind], offers: Map<Text, Offer>) -> List<SpanKind>? 
 
 // Neighbors in a chain that have the same value, and so can be placed in any order. `spans` has the
 // sources and positions of those that spans still have to give, innermost first.
-type Block {
+type Band {
   value: Text,
   is_relative: Bool,
   is_tying: Bool,
-  wholes: List<Size>,
+  intact: List<Size>,
   spans: List<(Size?, Size)>,
   unplaced: Int,
 }
 
 type Progress {
-  // Each property's blocks, innermost first, without those that have been passed.
-  blocks: Map<Text, List<Block>>,
+  // Each property's bands, innermost first, without those that have been passed.
+  bands: Map<Text, List<Band>>,
   compounds_left: Set<Text>,
   // How many values and compounds spans still have to give.
   values_left: Size,
@@ -103,7 +103,7 @@ type Progress {
 }
 
 fn Progress.new(style: Style, take turns: Turns) -> Progress {
-  var blocks = Map<Text, List<Block>>(), waits = List.filled(style.path.size, 0)
+  var bands = Map<Text, List<Band>>(), waits = List.filled(style.path.size, 0)
   var values_left = style.compounds.size
   var compounds_with = Map<Text, Int>()
   for _, compound in style.compounds {
@@ -111,51 +111,51 @@ fn Progress.new(style: Style, take turns: Turns) -> Progress {
   }
 
   for name, chain in style.chains {
-    var own = List<Block>()
+    var own = List<Band>()
     for step in chain.needed() {
       if own.last()?.value != step.value {
-        own.push(Block {
+        own.push(Band {
           value: step.value,
           is_relative: step.is_relative,
           is_tying: step.is_tying,
-          wholes: [],
+          intact: [],
           spans: [],
           unplaced: 0,
         })
       }
 
       is_first = own.size == 1
-      edit block = own[own.size - 1]
+      edit band = own[own.size - 1]
       match step.giver {
-        :whole(at) => {
-          block.wholes.push(at)
+        :intact(at) => {
+          band.intact.push(at)
           waits[at] += Int(not is_first)
         }
         :span(_) if compounds_with.has(name) and not step.is_relative => continue
         :span(source) => {
-          block.spans.push((source, step.at))
+          band.spans.push((source, step.at))
           values_left += 1
         }
       }
 
-      block.unplaced += 1
+      band.unplaced += 1
     }
 
     // A compound gives the base, so relative values wait for it.
     if compounds_with.get(name) is some(count)
-        and edit own.last_where(block => not block.is_relative) is some(base) {
+        and edit own.last_where(band => not band.is_relative) is some(base) {
       base.unplaced += count
     }
 
-    for edit block in own { block.spans.reverse() }
+    for edit band in own { band.spans.reverse() }
     own.reverse()
-    blocks[name] = own
+    bands[name] = own
   }
 
-  for at in style.wholes { waits[at] += Int(not turns.is_due(Item { at })) }
-  ready = style.wholes.keys().filter(at => waits[at] == 0)
+  for at in style.intact { waits[at] += Int(not turns.is_due(Item { at })) }
+  ready = style.intact.keys().filter(at => waits[at] == 0)
   Progress {
-    blocks,
+    bands,
     compounds_left: Set.of(style.compounds.keys()),
     values_left,
     turns,
@@ -166,12 +166,12 @@ fn Progress.new(style: Style, take turns: Turns) -> Progress {
 
 // Places all the elements that can come before the next span, and returns their positions. They go
 // in the style's order, except that one waits for its rivals.
-fn Progress.place_wholes(edit self, elements: Elements, style: Style) -> List<Size> {
+fn Progress.place_intact(edit self, elements: Elements, style: Style) -> List<Size> {
   var placed = List<Size>()
   var queue = Heap<(Size, Size)>()
-  for _ in style.wholes {
+  for _ in style.intact {
     for at in replace(edit @ready, []) {
-      rank = style.wholes.position(at) else panic("only a whole element waits")
+      rank = style.intact.position(at) else panic("only an intact element waits")
       queue.push((rank, at), (a, b) => a < b)
     }
 
@@ -202,27 +202,27 @@ fn Progress.release(edit self, at: Size) {
   if @waits[at] == 0 { @ready.push(at) }
 }
 
-// Notes that one of a property's values is placed. The last block stays, so its base can be
+// Notes that one of a property's values is placed. The last band stays, so its base can be
 // repeated.
 fn Progress.place(edit self, name: Str) {
-  edit blocks = @blocks.get(name) else panic("each property has blocks")
-  blocks[blocks.size - 1].unplaced -= 1
-  if blocks[blocks.size - 1].unplaced > 0 or blocks.size == 1 { return }
-  _ = blocks.pop()
-  for at in copy blocks[blocks.size - 1].wholes { @release(at) }
+  edit bands = @bands.get(name) else panic("each property has bands")
+  bands[bands.size - 1].unplaced -= 1
+  if bands[bands.size - 1].unplaced > 0 or bands.size == 1 { return }
+  _ = bands.pop()
+  for at in copy bands[bands.size - 1].intact { @release(at) }
 }
 
-fn Progress.current(self, name: Str) -> edit Block {
-  (@blocks.get(name) else panic("each property has blocks")).last() else panic("the last one stays")
+fn Progress.current(self, name: Str) -> edit Band {
+  (@bands.get(name) else panic("each property has bands")).last() else panic("the last one stays")
 }
 
 // A tying value is never on offer, since a new span would draw a second line, or measure by another
 // font.
 fn Progress.offers(self, style: Style) -> Map<Text, Offer> {
   var offers = Map<Text, Offer>()
-  for name, blocks in @blocks {
-    Block { value, is_relative, is_tying, spans, .. } = blocks[blocks.size - 1]
-    is_base = not is_relative and blocks[..blocks.size - 1].all(inner => inner.is_relative)
+  for name, bands in @bands {
+    Band { value, is_relative, is_tying, spans, .. } = bands[bands.size - 1]
+    is_base = not is_relative and bands[..bands.size - 1].all(inner => inner.is_relative)
     if is_tying or (spans.is_empty() and not is_base) { continue }
     offers[name] = Offer {
       declarations: [Declaration { name, value }],

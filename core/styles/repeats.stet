@@ -56,8 +56,8 @@ pub fn reduced(
   needs_size =
     not paths.needs_all(elements, looks.all[look].path.filter(id => elements.all[id].scales()))
   droppable = given.filter(each => each.name != "font-size" or not needs_size)
-  wholes_done = reduce_wholes(schema, edit elements, looks.all[look], droppable, is_tidy)
-  rest = reduce_plain(schema, edit elements, edit looks, wholes_done, droppable)
+  intact_done = reduce_intact(schema, edit elements, looks.all[look], droppable, is_tidy)
+  rest = reduce_plain(schema, edit elements, edit looks, intact_done, droppable)
   after = look_of(schema, edit elements, edit looks, rest)
   if after == look {
     none
@@ -72,7 +72,7 @@ fn look_of(schema: Schema, edit elements: Elements, edit looks: Looks, path: [Ap
 
 // Takes the repeats from the spans that aren't regrouped, one span at a time. The result's wrappers
 // are positions in the look's path.
-fn reduce_wholes(
+fn reduce_intact(
   schema: Schema,
   edit elements: Elements,
   look: Look,
@@ -87,10 +87,10 @@ fn reduce_wholes(
     var left = id
     if without_repeats(elements.all[id], inherited) is some(others) {
       // Regrouping never drops a compound, such as `color:red;color:red`.
-      is_whole = not (look.is_regrouped and elements.all[id].is_plain)
-      if others.is_empty() and (is_whole or not elements.all[id].is_simple()) { continue }
+      is_intact = not (look.is_regrouped and elements.all[id].is_plain)
+      if others.is_empty() and (is_intact or not elements.all[id].is_simple()) { continue }
       mark = span_mark(others)
-      if (is_whole or (is_tidy and can_become_whole(elements, look.path, at, mark)))
+      if (is_intact or (is_tidy and can_become_intact(elements, look.path, at, mark)))
           and fits_among(schema, mark, kinds) {
         left = elements.id_of_span(schema, others)
       }
@@ -118,7 +118,7 @@ fn without_repeats(element: Element, inherited: [Declaration]) -> List<Declarati
 
 // Whether a plain span can give way to one of a kind that regrouping never chooses. No other
 // element may share its properties, or regrouping might bring it back.
-fn can_become_whole(elements: Elements, path: [Size], at: Size, mark: Mark) -> Bool {
+fn can_become_intact(elements: Elements, path: [Size], at: Size, mark: Mark) -> Bool {
   mark.kind != "span"
     and not elements.plain_kinds.any(kind => kind.name == mark.kind)
     and elements.all[path[at]].values.all((name, _) => {

@@ -41,7 +41,8 @@ pub fn stakes(elements: Elements, path: [Size]) -> List<List<(Text, Text)>> {
   found
 }
 
-pub fn has_rivals(elements: Elements, path: [Size]) -> Bool {
+// Whether a path has rivals, or a span that undoes a class.
+pub fn has_stakes(elements: Elements, path: [Size]) -> Bool {
   path.size > 1 and stakes(elements, path).any(each => not each.is_empty())
 }
 
@@ -59,8 +60,8 @@ pub fn undoes(span: Element, name: Str, outer: Element) -> Bool {
   })
 }
 
-// Whether a class may override a span's value. A whole element that gives the value too is no help,
-// since it needn't stay inside the class.
+// Whether a class may override a span's value. An intact element that gives the value too is no
+// help, since it needn't stay inside the class.
 pub fn is_masked(elements: Elements, outer: [Size], span: Element, name: Str) -> Bool {
   outer.any(
     id => elements.all[id].masked_in(span).has(name) and not elements.all[id].values.has(name)

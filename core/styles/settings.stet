@@ -34,19 +34,19 @@ pub fn spelled(declarations: [Declaration]) -> Text {
 
 // Returns the properties that a later declaration overrides by another name, wholly or in part.
 pub fn undone(declarations: [Declaration]) -> Set<Text> {
-  var found = Set<Text>(), seen = Set<Text>(), later = Set<Text>(), their_rivals = Set<Text>()
+  var found = Set<Text>(), seen = Set<Text>(), later = Set<Text>(), their_others = Set<Text>()
   if declarations.size < 2 { return found }
   for declaration in reverse declarations {
     if declaration.is_blank() or seen.has(declaration.name) { continue }
     name = unprefixed(declaration.name)
-    others = rivals(name)
-    if later.has(name) or their_rivals.has(name) or others.any(other => later.has(other)) {
+    others = other_names(name)
+    if later.has(name) or their_others.has(name) or others.any(other => later.has(other)) {
       found.add(declaration.name)
     }
 
     seen.add(declaration.name)
     later.add(name)
-    for other in others { their_rivals.add(other) }
+    for other in others { their_others.add(other) }
   }
 
   found
@@ -65,7 +65,7 @@ fn overlapping(names: [Str]) -> Set<Text> {
 
   for name in names {
     if namings.get(name.cut('-').0) is some(used) and used.size > 1 { found.add(name) }
-    for other in rivals(name) {
+    for other in other_names(name) {
       if other != name and seen.has(other) { found.extend([copy name, copy other]) }
     }
   }
@@ -96,7 +96,7 @@ fn unprefixed(name: Str) -> Str {
 }
 
 // Returns the shorthands for a property, and the other names for it.
-fn rivals(name: Str) -> List<Str> {
+fn other_names(name: Str) -> List<Str> {
   if name.starts_with("--") { return [] }
   var found: List<Str> = ["all"], rest = name
   while rest.cut_last('-') is (shorthand, some(_)) {
@@ -106,7 +106,7 @@ fn rivals(name: Str) -> List<Str> {
     rest = shorthand
   }
 
-  for (start, end, others) in irregular_rivals {
+  for (start, end, others) in irregular_names {
     if name.starts_with(start) and name.ends_with(end) { found += others.words().list() }
   }
 
@@ -115,7 +115,7 @@ fn rivals(name: Str) -> List<Str> {
 
 // Most shorthands are the first words of a property's name. These are the others, for the
 // properties whose names have a given start and end.
-const irregular_rivals: List<(Text, Text, Text)> = [
+const irregular_names: List<(Text, Text, Text)> = [
   ("line-height", "", "font"),
   ("font-stretch", "", "font-width"),
   ("alignment-baseline", "", "vertical-align"),

@@ -28,7 +28,7 @@ type Leaf {
   is_enclosed: Bool = false,
 }
 
-type Document {
+type Draft {
   elements: Elements,
   looks: Looks = Looks(),
   leaves: List<Leaf> = [],
@@ -39,13 +39,13 @@ pub fn tidy(schema: Schema, nodes: [Node]) -> (List<Node>, Counts) fails Unknown
   claim if all_declared(schema, nodes) { succeeds }
   claim if succeeds { content(result.0) == content(nodes) }
 
-  var document = read_document(schema, nodes), last = document.rebuild(schema)
-  if not document.looks.has_fragile { return last }
+  var draft = read_draft(schema, nodes), last = draft.rebuild(schema)
+  if not draft.looks.has_fragile { return last }
 
   // A piece of an enclosing element can look redundant, and then be added again.
   if last.0 == nodes { return (last.0, Counts {}) }
   for _ in 1..max_quiet_passes {
-    var again = read_document(schema, last.0) catch e { panic("the kind {e.name} isn't declared") }
+    var again = read_draft(schema, last.0) catch e { panic("the kind {e.name} isn't declared") }
     (tidied, counted) = again.rebuild(schema)
     if tidied == last.0 { break }
     last = (tidied, counts.sum(last.1, counted))
@@ -58,7 +58,7 @@ pub fn tidy(schema: Schema, nodes: [Node]) -> (List<Node>, Counts) fails Unknown
 // is only there so that the call ends.
 const max_quiet_passes = 3
 
-fn Document.rebuild(edit self, schema: Schema) -> (List<Node>, Counts) {
+fn Draft.rebuild(edit self, schema: Schema) -> (List<Node>, Counts) {
   claim content(result.0) == content_of(old @leaves)
 
   @enclose_broken_elements(schema, is_early: true)
@@ -77,12 +77,12 @@ fn Document.rebuild(edit self, schema: Schema) -> (List<Node>, Counts) {
 // The part of a wrapper that's still to be read, and the path that's directly inside it.
 type Level { rest: [Node], path: List<Applied> }
 
-fn read_document(schema: Schema, nodes: [Node]) -> Document fails UnknownKind {
+fn read_draft(schema: Schema, nodes: [Node]) -> Draft fails UnknownKind {
   from nodes
   claim if all_declared(schema, nodes) { succeeds }
   claim if succeeds { content_of(result.leaves) == content(nodes) }
 
-  var document = Document { elements: Elements(schema) }
+  var draft = Draft { elements: Elements(schema) }
   var outer = List<Level>(), level = Level { rest: nodes, path: [] }
   loop {
     decreases tree.steps(level.rest) + outer.sum(each => tree.steps(each.rest) + 1)
@@ -90,11 +90,11 @@ fn read_document(schema: Schema, nodes: [Node]) -> Document fails UnknownKind {
       all_declared(schema, level.rest) and outer.all(each => all_declared(schema, each.rest))
     }
 
-    invariant content_of(document.leaves) + content(level.rest) + unread(outer) == content(nodes)
+    invariant content_of(draft.leaves) + content(level.rest) + unread(outer) == content(nodes)
 
     [node, ..] = level.rest else {
-      level = outer.pop() else return document
-      document.census.close()
+      level = outer.pop() else return draft
+      draft.census.close()
       continue
     }
 
@@ -103,16 +103,16 @@ fn read_document(schema: Schema, nodes: [Node]) -> Document fails UnknownKind {
       :text("") => {}
       :text(_) | :atom(_) => {
         path = level.path.map(each => each.element)
-        look = document.looks.of_path(schema, edit document.elements, path)
-        document.census.leaf(document.leaves.size, [])  // Its wrappers are tallied in `build`.
-        document.leaves.push(Leaf { node, look, wrappers: level.path.map(each => each.wrapper) })
+        look = draft.looks.of_path(schema, edit draft.elements, path)
+        draft.census.leaf(draft.leaves.size, [])  // Its wrappers are tallied in `build`.
+        draft.leaves.push(Leaf { node, look, wrappers: level.path.map(each => each.wrapper) })
       }
       :wrapper(mark, children) => {
         outer.push(level)
         level.rest = children
-        element = document.elements.id_of_mark(schema, mark)
-        inner = Applied { element, wrapper: document.census.open() }
-        paths.enter(schema, document.elements, edit level.path, inner)
+        element = draft.elements.id_of_mark(schema, mark)
+        inner = Applied { element, wrapper: draft.census.open() }
+        paths.enter(schema, draft.elements, edit level.path, inner)
       }
     }
   }
@@ -128,12 +128,12 @@ spec fn unread(outer: [Level]) -> [Cell] {
 // Each leaf is a run of the layout, and each unbroken series of an identity is a stretch. So a
 // stretch lies within those that it has to be inside, and placing keeps it that way, since whatever
 // cuts the outer one there cuts the inner one too.
-fn Document.find_stretches(self) -> Layout {
+fn Draft.find_stretches(self) -> Layout {
   claim result.stretches.all(stretch => stretch.edges.is_empty())
   claim layout.is_indexed(result.stretches, result.covering)
 
   var plan = @stretches_by(slot => slot.identity)
-  if @looks.all.all(look => look.slots.all(slot => slot.outer_blocks.is_empty())) { return plan }
+  if @looks.all.all(look => look.slots.all(slot => slot.outer_bands.is_empty())) { return plan }
 
   // An element lasts as long as it applies, whatever it has to be inside on the way.
   bare = @stretches_by(slot => slot.bare_identity)
@@ -150,7 +150,7 @@ fn Document.find_stretches(self) -> Layout {
   plan
 }
 
-fn Document.stretches_by(self, identity_of: fn(Slot) -> Size) -> Layout {
+fn Draft.stretches_by(self, identity_of: fn(Slot) -> Size) -> Layout {
   claim result.stretches.all(stretch => stretch.edges.is_empty())
   claim layout.is_indexed(result.stretches, result.covering)
 
@@ -184,7 +184,7 @@ fn Document.stretches_by(self, identity_of: fn(Slot) -> Size) -> Layout {
 // Where an element would be split to stay inside one of lower priority, this moves it outside
 // instead. That can break another, but only next to a leaf that changed, so each later round looks
 // just there. A gap has the number of the leaf after it.
-fn Document.free_broken_elements(edit self, schema: Schema) {
+fn Draft.free_broken_elements(edit self, schema: Schema) {
   claim content_of(@leaves) == content_of(old @leaves)
 
   if not @looks.all.any(look => look.is_confined()) { return }
@@ -215,7 +215,7 @@ spec fn unfreed(leaves: [Leaf]) -> Int { leaves.count(leaf => not leaf.is_freed)
 
 // Goes away from a gap, and returns the leaves of the confined stretches that meet another of the
 // same element there.
-fn Document.stuck_from(self, first: Size, step: Int) -> List<Size> {
+fn Draft.stuck_from(self, first: Size, step: Int) -> List<Size> {
   require step == 1 or step == -1
 
   (near, far) = (@slots_at(first), @slots_at(first - step))
@@ -247,7 +247,7 @@ fn Document.stuck_from(self, first: Size, step: Int) -> List<Size> {
 
 // Where a span stops, and begins again after leaves that get its value from other elements, this
 // gives those leaves the span too.
-fn Document.bridge_gaps(edit self) {
+fn Draft.bridge_gaps(edit self) {
   claim content_of(@leaves) == content_of(old @leaves)
 
   has_others =
@@ -271,7 +271,7 @@ fn Document.bridge_gaps(edit self) {
 
 // Returns new looks for the leaves from a gap up to the next that has a slot from before the gap,
 // if it can go on through them all.
-fn Document.bridge_from(edit self, gap: Size, slot: Size) -> List<Size> {
+fn Draft.bridge_from(edit self, gap: Size, slot: Size) -> List<Size> {
   require gap > 0
   claim @leaves == old @leaves
 
@@ -286,14 +286,14 @@ fn Document.bridge_from(edit self, gap: Size, slot: Size) -> List<Size> {
   []
 }
 
-fn Document.slots_at(self, at: Size) -> [Slot] { @looks.all[@leaves[at].look].slots }
+fn Draft.slots_at(self, at: Size) -> [Slot] { @looks.all[@leaves[at].look].slots }
 
 fn identities(slots: [Slot]) -> Set<Size> { Set.of(slots.map(slot => slot.identity)) }
 
 // A wrapper of the output, which lasts up to the leaf at `end`, and is counted with `stretch`.
 type Open { element: Size, end: Size, stretch: Size }
 
-fn Document.build(edit self, schema: Schema, plan: Layout) -> (List<Node>, Counts) {
+fn Draft.build(edit self, schema: Schema, plan: Layout) -> (List<Node>, Counts) {
   claim content(result.0) == content_of(@leaves)
 
   var output = Builder {}, open = List<Open>()
@@ -341,7 +341,7 @@ fn Document.build(edit self, schema: Schema, plan: Layout) -> (List<Node>, Count
   (output.nodes, tally.counts(wrappers_after))
 }
 
-fn Document.first_not_regrouped(self, first: Size) -> Int {
+fn Draft.first_not_regrouped(self, first: Size) -> Int {
   found = @leaves[first..].find_where(leaf => not @looks.all[leaf.look].is_regrouped)
   found.map(offset => first + offset) else @leaves.size
 }

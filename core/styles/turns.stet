@@ -6,7 +6,7 @@ import ./elements { Elements }
 import ./regrouping { Style }
 import ./rivals
 
-// An element that's kept whole, or the setting of a span that has this key, at a position in the
+// An element that's kept intact, or the setting of a span that has this key, at a position in the
 // path.
 pub data Item { at: Size, key: Text? = none }
 
@@ -23,7 +23,7 @@ pub type Turns {
 
 pub fn Turns.new(edit elements: Elements, style: Style) -> Turns {
   var turns = Turns {}
-  if not rivals.has_rivals(elements, style.path) { return turns }
+  if not rivals.has_stakes(elements, style.path) { return turns }
   items = items_of(edit elements, style)
   for index, stakes in rivals.stakes(elements, items.map(pair => pair.1)) {
     item = items[index].0
@@ -43,7 +43,7 @@ pub fn Turns.new(edit elements: Elements, style: Style) -> Turns {
 
 // Returns what has to be placed, outermost first, each with an element that sets just what it does.
 fn items_of(edit elements: Elements, style: Style) -> List<(Item, Size)> {
-  var found = style.wholes.keys().map(at => (Item { at }, style.path[at])), together = Set<Text>()
+  var found = style.intact.keys().map(at => (Item { at }, style.path[at])), together = Set<Text>()
   for key, compound in style.compounds {
     found.push((Item { at: compound.source, key }, elements.id_of_remnant(compound.declarations)))
     together.extend(css.values(compound.declarations).keys())

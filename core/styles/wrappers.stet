@@ -29,21 +29,21 @@ pub fn starting_at(at: Size, look: Look, plan: Layout, ranks: [Size]) -> List<Wr
 // Makes each wrapper wait for those that it has to be inside.
 fn nested(look: Look, take wrappers: List<Wrapper>) -> List<Wrapper> {
   if wrappers.size < 2 { return wrappers }
-  var unopened = List.filled(look.block_count, 0)
+  var unopened = List.filled(look.band_count, 0)
   for wrapper in wrappers {
     for slot in wrapper.slots {
-      for block in look.slots[slot].blocks { unopened[block] += 1 }
+      for band in look.slots[slot].bands { unopened[band] += 1 }
     }
   }
 
   for depth in 0..wrappers.size {
     waiting = wrappers[depth..].find_where(wrapper => {
-      wrapper.slots.all(slot => look.slots[slot].outer_blocks.all(block => unopened[block] == 0))
+      wrapper.slots.all(slot => look.slots[slot].outer_bands.all(band => unopened[band] == 0))
     }) else panic("a slot only waits for earlier ones, and spans are only joined within a tier")
 
     for place in reverse depth..depth + waiting { wrappers.swap(place, place + 1) }
     for slot in wrappers[depth].slots {
-      for block in look.slots[slot].blocks { unopened[block] -= 1 }
+      for band in look.slots[slot].bands { unopened[band] -= 1 }
     }
   }
 
@@ -79,7 +79,7 @@ fn joined_peers(
   peers: [Wrapper],
 ) -> List<Wrapper> {
   var output = peers.map(wrapper => some(wrapper)), waiting = List<Size>()
-  awaited = Set.of(peers.flat_map(wrapper => look.slots[wrapper.slots[0]].outer_blocks))
+  awaited = Set.of(peers.flat_map(wrapper => look.slots[wrapper.slots[0]].outer_bands))
   for tier in tiers(elements, look, peers) {
     spans = (waiting + tier).sorted()
     for (element, group) in elements.join(schema, spans.map(at => peers[at].element)) {
@@ -94,7 +94,7 @@ fn joined_peers(
     waiting = spans.filter(at => {
       output[at] == peers[at]
         and not elements.all[peers[at].element].is_relative()
-        and not look.slots[peers[at].slots[0]].blocks.any(block => awaited.has(block))
+        and not look.slots[peers[at].slots[0]].bands.any(band => awaited.has(band))
     })
   }
 
@@ -105,13 +105,13 @@ fn joined_peers(
 // joined. A span is in a later tier than those that it has to be inside, even by way of another
 // element, and than one that has the same relative value.
 fn tiers(elements: Elements, look: Look, peers: [Wrapper]) -> List<List<Size>> {
-  var found = List<List<Size>>(), tier_after = List<Size>.filled(look.block_count, 0)
+  var found = List<List<Size>>(), tier_after = List<Size>.filled(look.band_count, 0)
   for at, wrapper in peers {
     (element, slot) = (elements.all[wrapper.element], look.slots[wrapper.slots[0]])
-    before = if element.is_relative() { slot.outer_blocks + slot.blocks } else { slot.outer_blocks }
-    tier = before.map(block => tier_after[block]).max() else 0
-    for block in slot.blocks {
-      tier_after[block] = max(tier_after[block], tier + Int(element.is_plain))
+    before = if element.is_relative() { slot.outer_bands + slot.bands } else { slot.outer_bands }
+    tier = before.map(band => tier_after[band]).max() else 0
+    for band in slot.bands {
+      tier_after[band] = max(tier_after[band], tier + Int(element.is_plain))
     }
 
     if element.is_plain {
