@@ -75,7 +75,7 @@ fn events(schema: Schema, nodes: [Node]) -> List<Event> fails UnknownKind {
         outer.push(level)
         level.rest = children
         level.wrapper = found.size
-        inner = Applied { element: known.id_of_mark(schema, mark), wrapper: found.size }
+        inner = Applied { element: known.read_mark(schema, mark), wrapper: found.size }
         paths.enter(schema, known, edit level.path, inner)
         found.push(:begin(mark))
       }

@@ -54,7 +54,7 @@ fn Draft.note_masked_values(edit self, schema: Schema, blocks: Blocks) {
     }
 
     given = blocks.given[blocks.order[done]]
-    path = @looks.all[leaf.look].path.map(id => @elements.id_in_block(id, given))
+    path = @looks.all[leaf.look].path.map(id => @elements.in_block(id, given))
     leaf.look = @looks.of_path(schema, edit @elements, path)
   }
 }

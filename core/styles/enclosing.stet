@@ -53,7 +53,7 @@ pub fn layers_in(
       if given.get(name) == wanted.get(name) { continue }
       for step in chain.applied() {
         if step.is_tying { return none }
-        span = elements.id_of_plain(schema, [Declaration { name, value: step.value }])
+        span = elements.plain_span(schema, [Declaration { name, value: step.value }])
         inner.push(Layer { element: span, sources: [] })
       }
     }

@@ -6,7 +6,8 @@ import ../kinds { Schema }
 import ./chains { Chain }
 import ./css { Declaration }
 import ./effects
-import ./elements { Element, Elements }
+import ./element { Element }
+import ./elements { Elements }
 import ./paths
 import ./regrouping { Compound, Style }
 import ./rivals
@@ -80,7 +81,7 @@ pub fn by_priority(schema: Schema, edit elements: Elements, path: [Size]) -> Lis
           (name, _) => effects.parts_of(name).any(part => contested.has(part))
         ) {
       declarations = overriding(wanted, at, element.declarations(), _ => true)
-      style.path[at] = elements.id_with(schema, style.path[at], declarations)
+      style.path[at] = elements.with_values(schema, style.path[at], declarations)
       moved.add(at)
     }
   }
@@ -171,7 +172,7 @@ fn style_of(schema: Schema, edit elements: Elements, path: [Size], keeps_order: 
         can_take(style, name, at) and not passes_rival(elements, style, name, at)
       })
 
-      style.path[at] = elements.id_with(schema, path[at], declarations)
+      style.path[at] = elements.with_values(schema, path[at], declarations)
     }
   }
 

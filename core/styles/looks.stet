@@ -2,7 +2,8 @@
 
 import ../kinds { Schema }
 import ./bridges
-import ./elements { Element, Elements }
+import ./element { Element }
+import ./elements { Elements }
 import ./enclosing { Outer }
 import ./layers { Layer, Layers }
 import ./loosening

@@ -6,7 +6,8 @@ import ../markup
 import ./chains
 import ./css { Declaration }
 import ./effects
-import ./elements { Element, Elements, restyled }
+import ./element { Element, restyled }
+import ./elements { Elements }
 import ./layers { Layer, Layers }
 import ./looks { Look }
 import ./paths
@@ -98,7 +99,7 @@ fn without_hidden(schema: Schema, edit elements: Elements, span: Size, whole: Si
   } else if rest == all {
     span
   } else {
-    elements.id_of_plain(schema, rest)
+    elements.plain_span(schema, rest)
   }
 }
 
@@ -121,16 +122,16 @@ fn without_color(schema: Schema, edit elements: Elements, id: Size, keeps_kind: 
   rest = restyled(bare, style.filter(each => each.name != "color"))
   if rest.attributes.is_empty() and tag.name is "font" | "span" { return none }
   if not keeps_kind and schema.knows(markup.mark_of(rest)) {
-    return elements.id_in_place_of(schema, id, rest)
+    return elements.with_tag(schema, id, rest)
   }
 
   inheriting = Declaration { name: "color", value: "inherit" }
   if not style.any(each => each.name == "color") {
-    return elements.id_in_place_of(schema, id, restyled(bare, style + [inheriting]))
+    return elements.with_tag(schema, id, restyled(bare, style + [inheriting]))
   }
 
   declarations = style.map(each => if each.name == "color" { copy inheriting } else { copy each })
-  elements.id_in_place_of(schema, id, restyled(tag, declarations))
+  elements.with_tag(schema, id, restyled(tag, declarations))
 }
 
 // Returns a span for each of the values of `whole` that the `moved` layers override. A relative one
@@ -154,7 +155,7 @@ fn restoring(
   }
 
   if needed.any(each => element.tying.has(each.name)) { return none }
-  needed.map(each => Layer { element: elements.id_of_plain(schema, [copy each]), sources: [] })
+  needed.map(each => Layer { element: elements.plain_span(schema, [copy each]), sources: [] })
 }
 
 fn overrides(inner: Element, outer: Element, name: Str) -> Bool {

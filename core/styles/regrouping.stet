@@ -45,7 +45,7 @@ pub fn layers(schema: Schema, edit elements: Elements, style: Style) -> List<Lay
       }
 
       claims.push(Claims { layer: found.size, sources })
-      found.push(Layer { element: elements.id_of_span(schema, declarations), sources: [] })
+      found.push(Layer { element: elements.declared_span(schema, declarations), sources: [] })
     }
 
     for key in Set.of(round.flat_map(kind => kind.keys)) {

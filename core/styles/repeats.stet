@@ -4,7 +4,8 @@ import ../kinds { Schema }
 import ../tree { Mark }
 import ./css { Declaration }
 import ./css_values
-import ./elements { Element, Elements, span_mark }
+import ./element { Element, span_mark }
+import ./elements { Elements }
 import ./looks { Look, Looks }
 import ./paths { Applied }
 import ./span_kinds
@@ -92,7 +93,7 @@ fn reduce_intact(
       mark = span_mark(others)
       if (is_intact or (is_tidy and can_become_intact(elements, look.path, at, mark)))
           and fits_among(schema, mark, kinds) {
-        left = elements.id_of_span(schema, others)
+        left = elements.declared_span(schema, others)
       }
     }
 
@@ -213,7 +214,7 @@ fn without(edit elements: Elements, path: [Applied], repeats: [Repeat]) -> List<
     })
 
     if not others.is_empty() {
-      rest.push(Applied { ..each, element: elements.id_of_remnant(others) })
+      rest.push(Applied { ..each, element: elements.remnant(others) })
     }
   }
 

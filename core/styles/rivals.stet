@@ -1,7 +1,8 @@
 // Compares the elements of a path that are *rivals*, which set one property by different names.
 
 import ./effects { Effect }
-import ./elements { Element, Elements }
+import ./element { Element }
+import ./elements { Elements }
 
 // Returns the properties that have rivals. For the others, comparing by name is enough.
 pub fn contested(elements: Elements, path: [Size]) -> Set<Text> {

@@ -110,7 +110,7 @@ fn read_draft(schema: Schema, nodes: [Node]) -> Draft fails UnknownKind {
       :wrapper(mark, children) => {
         outer.push(level)
         level.rest = children
-        element = draft.elements.id_of_mark(schema, mark)
+        element = draft.elements.read_mark(schema, mark)
         inner = Applied { element, wrapper: draft.census.open() }
         paths.enter(schema, draft.elements, edit level.path, inner)
       }

@@ -45,14 +45,14 @@ pub fn Turns.new(edit elements: Elements, style: Style) -> Turns {
 fn items_of(edit elements: Elements, style: Style) -> List<(Item, Size)> {
   var found = style.intact.keys().map(at => (Item { at }, style.path[at])), together = Set<Text>()
   for key, compound in style.compounds {
-    found.push((Item { at: compound.source, key }, elements.id_of_remnant(compound.declarations)))
+    found.push((Item { at: compound.source, key }, elements.remnant(compound.declarations)))
     together.extend(css.values(compound.declarations).keys())
   }
 
   for name, chain in style.chains {
     for step in chain.needed() {
       if step.giver is :span(_) and (step.is_relative or not together.has(name)) {
-        span = elements.id_of_remnant([Declaration { name, value: step.value }])
+        span = elements.remnant([Declaration { name, value: step.value }])
         found.push((Item { at: step.at, key: name }, span))
       }
     }
