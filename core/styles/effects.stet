@@ -3,6 +3,7 @@
 import html
 import ./css { Declaration }
 import ./css_values
+import ./property_names
 
 // What sets a property: a browser's default style, an attribute of `font`, or a declaration of this
 // name.
@@ -10,30 +11,6 @@ pub type Source = by_default | attribute | style(Text)
 
 // A shorthand isn't taken apart, so each of its parts has all of its value, after its name.
 pub data Effect { value: Text, source: Source, is_relative: Bool = false }
-
-const font_parts =
-  "font-family font-size font-style font-weight line-height font-stretch font-width font-kerning "
-    + "font-variant font-variant-alternates font-variant-caps font-variant-east-asian "
-    + "font-variant-emoji font-variant-ligatures font-variant-numeric font-variant-position "
-    + "font-feature-settings font-language-override font-optical-sizing font-size-adjust "
-    + "font-variation-settings"
-
-const background_parts =
-  "background-attachment background-clip background-color background-image background-origin "
-    + "background-position background-position-x background-position-y background-repeat "
-    + "background-size"
-
-const listed: Set<Text> =
-  Set.of("color {font_parts} {background_parts}".words().map(name => copy name))
-
-// Returns those of the properties that a declaration of this name sets.
-pub fn parts_of(name: Str) -> List<Str> {
-  match name {
-    "font" => font_parts.words().list()
-    "background" => background_parts.words().list()
-    else => if listed.has(name) { [name] } else { [] }
-  }
-}
 
 // The elements that scale the size all have one value, since their order makes no difference.
 table default_of(element: Str) -> (Str, Str)? {
@@ -71,7 +48,7 @@ pub fn of_style(declarations: [Declaration]) -> Map<Text, Effect> {
   for declaration in declarations {
     if declaration.is_blank() { continue }
     Declaration { name, value } = declaration
-    parts = parts_of(name)
+    parts = property_names.parts_of(name)
     is_relative = not parts.is_empty() and css_values.is_relative(name, value)
     for part in parts {
       if found.get(part) is some(earlier) and css.outranks(earlier.value, value) { continue }

@@ -7,6 +7,7 @@ import ../tree { Mark }
 import ./css { Declaration }
 import ./css_values
 import ./effects { Effect }
+import ./property_names { parts_of }
 import ./settings { Setting }
 import ./span_kinds { SpanKind }
 
@@ -103,8 +104,7 @@ fn Element.of_style(
 fn relative_names(values: Map<Text, Text>, undone: Set<Text>, own: Map<Text, Effect>) -> Set<Text> {
   relative = values.filter((name, value) => {
     css_values.is_relative(name, value)
-      or (undone.has(name)
-        and effects.parts_of(name).any(part => own.get(part)?.is_relative == true))
+      or (undone.has(name) and parts_of(name).any(part => own.get(part)?.is_relative == true))
   })
 
   Set.of(relative.keys())
@@ -151,7 +151,7 @@ pub fn Element.fixes(self, name: Str) -> Bool { @effects.get(name)?.is_relative 
 
 // Whether it does that for all that a declaration of this name would set.
 pub fn Element.fixes_all(self, name: Str) -> Bool {
-  parts = effects.parts_of(name)
+  parts = parts_of(name)
   not parts.is_empty() and parts.all(part => @fixes(part))
 }
 

@@ -5,10 +5,10 @@
 import ../kinds { Schema }
 import ./chains { Chain }
 import ./css { Declaration }
-import ./effects
 import ./element { Element }
 import ./elements { Elements }
 import ./paths
+import ./property_names { parts_of }
 import ./regrouping { Compound, Style }
 import ./rivals
 import ./settings
@@ -77,9 +77,7 @@ pub fn by_priority(schema: Schema, edit elements: Elements, path: [Size]) -> Lis
     element = elements.all[style.path[at]]
     if element.priority < top
         and can_take_all(element, wanted)
-        and not element.values.any(
-          (name, _) => effects.parts_of(name).any(part => contested.has(part))
-        ) {
+        and not element.values.any((name, _) => parts_of(name).any(part => contested.has(part))) {
       declarations = overriding(wanted, at, element.declarations(), _ => true)
       style.path[at] = elements.with_values(schema, style.path[at], declarations)
       moved.add(at)

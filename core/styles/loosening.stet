@@ -5,12 +5,12 @@ import ../kinds { Schema }
 import ../markup
 import ./chains
 import ./css { Declaration }
-import ./effects
 import ./element { Element, restyled }
 import ./elements { Elements }
 import ./layers { Layer, Layers }
 import ./looks { Look }
 import ./paths
+import ./property_names { parts_of }
 import ./rivals
 
 // Returns the layers of `look` once the slot at `index` is no longer inside the identities that are
@@ -159,7 +159,7 @@ fn restoring(
 }
 
 fn overrides(inner: Element, outer: Element, name: Str) -> Bool {
-  (inner.values.has(name) or effects.parts_of(name).any(part => inner.effects.has(part)))
+  (inner.values.has(name) or parts_of(name).any(part => inner.effects.has(part)))
     and not (outer.relative.has(name) and inner.relative.has(name))
 }
 

@@ -8,6 +8,7 @@ import ./element { Element, span_mark }
 import ./elements { Elements }
 import ./looks { Look, Looks }
 import ./paths { Applied }
+import ./property_names { is_shorthand_for }
 import ./span_kinds
 
 // Returns the values in a block's style that a span needn't repeat. A relative one would count
@@ -18,7 +19,7 @@ pub fn given_by(style: Str) -> List<Declaration> {
   ["color", "font-family", "font-size"].filter_map(name => {
     value = try values.get(name)
     contenders = declarations.map(each => {
-      if is_shorthand(each.name, name) { Declaration { ..each, name } } else { copy each }
+      if is_shorthand_for(each.name, name) { Declaration { ..each, name } } else { copy each }
     })
 
     if css_values.is_relative(name, value) or css.values(contenders).get(name) != value {
@@ -29,14 +30,10 @@ pub fn given_by(style: Str) -> List<Declaration> {
   })
 }
 
-fn is_shorthand(other: Str, name: Str) -> Bool {
-  other == "all" or (other == "font" and name != "color")
-}
-
 // Whether an element may set a property by another name, which a span's value may be there to undo.
 fn sets_indirectly(element: Element, name: Str) -> Bool {
   element.has_class
-    or element.values.any((other, _) => is_shorthand(other, name))
+    or element.values.any((other, _) => is_shorthand_for(other, name))
     or element.effects.get(name)?.source is some(:by_default | :attribute)
 }
 

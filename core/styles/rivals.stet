@@ -3,6 +3,7 @@
 import ./effects { Effect }
 import ./element { Element }
 import ./elements { Elements }
+import ./property_names { parts_of }
 
 // Returns the properties that have rivals. For the others, comparing by name is enough.
 pub fn contested(elements: Elements, path: [Size]) -> Set<Text> {
@@ -53,7 +54,7 @@ pub fn undoes(span: Element, name: Str, outer: Element) -> Bool {
     return outer.undone.has(name) and span.values.get(name) == value
   }
 
-  outer.masked_in(span).has(name) or effects.parts_of(name).any(part => {
+  outer.masked_in(span).has(name) or parts_of(name).any(part => {
     span.effects.get(part) is some(own)
       and outer.effects.get(part) is some(theirs)
       and theirs.source != own.source
