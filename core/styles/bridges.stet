@@ -3,7 +3,7 @@
 import ./chains
 import ./elements { Elements }
 import ./layers { Layer }
-import ./looks { Look, Slot }
+import ./look { Look, Slot }
 import ./paths
 import ./rivals
 

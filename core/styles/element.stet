@@ -164,13 +164,15 @@ pub fn Element.is_hidden_by(self, schema: Schema, inner: Element) -> Bool {
     and (@mark.kind != inner.mark.kind or (@family == inner.family and not inner.may_add_up()))
 }
 
-// Returns the properties in which a span repeats a value that this element masks.
-pub fn Element.masked_in(self, span: Element) -> List<Text> {
-  @masked
-    .filter(
-      each => span.is_span() and span.has_only_style and span.values.get(each.name) == each.value
-    )
-    .map(each => each.name)
+// Returns the values that this element masks, and that a span repeats.
+pub fn Element.masked_in(self, span: Element) -> List<Declaration> {
+  @masked.filter(
+    each => span.is_span() and span.has_only_style and span.values.get(each.name) == each.value
+  )
+}
+
+pub fn Element.masks(self, span: Element, name: Str) -> Bool {
+  @masked_in(span).any(each => each.name == name)
 }
 
 pub fn Element.disagrees_with(self, other: Element) -> Bool {

@@ -8,7 +8,7 @@ import ./chains
 import ./css { Declaration }
 import ./elements { Elements }
 import ./layers { Layer }
-import ./looks { Look }
+import ./look { Look }
 import ./rivals
 
 // One of the elements that a slot has to be inside.

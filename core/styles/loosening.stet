@@ -8,7 +8,7 @@ import ./css { Declaration }
 import ./element { Element, restyled }
 import ./elements { Elements }
 import ./layers { Layer, Layers }
-import ./looks { Look }
+import ./look { Look }
 import ./paths
 import ./property_names { parts_of }
 import ./rivals

@@ -6,7 +6,8 @@ import ./css { Declaration }
 import ./css_values
 import ./element { Element, span_mark }
 import ./elements { Elements }
-import ./looks { Look, Looks }
+import ./look { Look }
+import ./looks { Looks }
 import ./paths { Applied }
 import ./property_names { is_shorthand_for }
 import ./span_kinds

@@ -1,5 +1,6 @@
 // Compares the elements of a path that are *rivals*, which set one property by different names.
 
+import ./css { Declaration }
 import ./effects { Effect }
 import ./element { Element }
 import ./elements { Elements }
@@ -22,20 +23,29 @@ pub fn contested(elements: Elements, path: [Size]) -> Set<Text> {
   found
 }
 
-// Returns the contested properties that each element of a path sets, with its values.
-pub fn stakes(elements: Elements, path: [Size]) -> List<List<(Text, Text)>> {
+// What an element has to keep its place for: a property that has rivals, or one whose value in the
+// block a class may mask.
+pub type Subject = contested(Text) | masked(Text)
+
+// `value` is what the element gives the property. A class's is unknown.
+pub data Stake { subject: Subject, value: Text? }
+
+// Returns the stakes of each element of a path.
+pub fn stakes(elements: Elements, path: [Size]) -> List<List<Stake>> {
   names = contested(elements, path)
   var found = path.map(id => {
-    names.filter_map(name => (copy name, copy (try elements.all[id].effects.get(name)).value))
+    names.filter_map(name => {
+      Stake { subject: :contested(name), value: (try elements.all[id].effects.get(name)).value }
+    })
   })
 
-  // A class is only the rival of a repeat that's inside it, since it may well set nothing.
+  // A class only has a stake if a repeat is inside it, since it may well set nothing.
   for outer, id in path {
     if elements.all[id].masked.is_empty() { continue }
     for inner in outer + 1..path.size {
-      for name in elements.all[id].masked_in(elements.all[path[inner]]) {
-        found[outer].push_unique(("class {name}", "masked"))
-        found[inner].push_unique(("class {name}", "repeated"))
+      for Declaration { name, value } in elements.all[id].masked_in(elements.all[path[inner]]) {
+        found[outer].push_unique(Stake { subject: :masked(name), value: none })
+        found[inner].push_unique(Stake { subject: :masked(name), value })
       }
     }
   }
@@ -54,7 +64,7 @@ pub fn undoes(span: Element, name: Str, outer: Element) -> Bool {
     return outer.undone.has(name) and span.values.get(name) == value
   }
 
-  outer.masked_in(span).has(name) or parts_of(name).any(part => {
+  outer.masks(span, name) or parts_of(name).any(part => {
     span.effects.get(part) is some(own)
       and outer.effects.get(part) is some(theirs)
       and theirs.source != own.source
@@ -65,9 +75,7 @@ pub fn undoes(span: Element, name: Str, outer: Element) -> Bool {
 // Whether a class may override a span's value. An intact element that gives the value too is no
 // help, since it needn't stay inside the class.
 pub fn is_masked(elements: Elements, outer: [Size], span: Element, name: Str) -> Bool {
-  outer.any(
-    id => elements.all[id].masked_in(span).has(name) and not elements.all[id].values.has(name)
-  )
+  outer.any(id => elements.all[id].masks(span, name) and not elements.all[id].values.has(name))
 }
 
 // Whether an element overrides all of a property by another name.

@@ -10,7 +10,8 @@ import ../tree { Node }
 import ./css { Declaration }
 import ./elements { Elements }
 import ./enclosing { Outer }
-import ./looks { Look, Looks, Slot }
+import ./look { Look, Slot }
+import ./looks { Looks }
 import ./paths { Applied }
 import ./repeats { Reduced }
 import ./wrappers { Wrapper, joined, starting_at }

@@ -4,20 +4,20 @@ import ./css { Declaration }
 import ./effects
 import ./elements { Elements }
 import ./regrouping { Style }
-import ./rivals
+import ./rivals { Stake, Subject }
 
 // An element that's kept intact, or the setting of a span that has this key, at a position in the
 // path.
 pub data Item { at: Size, key: Text? = none }
 
 // Neighbors that give a property the same value, and so can be placed in any order.
-type Turn { value: Text, items: List<Item>, unplaced: Int }
+type Turn { value: Text?, items: List<Item>, unplaced: Int }
 
 pub type Turns {
   // Each contested property's turns, innermost first, without those that are over.
-  left: Map<Text, List<Turn>> = Map(),
+  left: Map<Subject, List<Turn>> = Map(),
   // Each item's contested properties, and for how many of them it isn't yet its turn.
-  properties: Map<Item, List<Text>> = Map(),
+  properties: Map<Item, List<Subject>> = Map(),
   waits: Map<Item, Int> = Map(),
 }
 
@@ -27,13 +27,16 @@ pub fn Turns.new(edit elements: Elements, style: Style) -> Turns {
   items = items_of(edit elements, style)
   for index, stakes in rivals.stakes(elements, items.map(pair => pair.1)) {
     item = items[index].0
-    for (name, value) in stakes {
-      edit all = turns.left.get_or_insert(name, [])
-      if all.last()?.value != value { all.push(Turn { value, items: [], unplaced: 0 }) }
+    for Stake { subject, value } in stakes {
+      edit all = turns.left.get_or_insert(subject, [])
+      if all.is_empty() or all[all.size - 1].value != value {
+        all.push(Turn { value, items: [], unplaced: 0 })
+      }
+
       all[all.size - 1].items.push(item)
       all[all.size - 1].unplaced += 1
       turns.waits.get_or_insert(item, 0) += Int(all.size > 1)
-      turns.properties.get_or_insert(item, []).push(name)
+      turns.properties.get_or_insert(item, []).push(subject)
     }
   }
 
@@ -66,7 +69,7 @@ pub fn Turns.is_due(self, item: Item) -> Bool { (@waits.get(item) else 0) == 0 }
 // Whether a span that isn't needed would only give the values whose turn it is.
 pub fn Turns.can_repeat(self, declarations: [Declaration]) -> Bool {
   @left.is_empty() or effects.of_style(declarations).all((name, effect) => {
-    @left.get(name) is not some(turns) or turns.last()?.value == effect.value
+    @left.get(:contested(name)) is not some(turns) or turns.last()?.value == effect.value
   })
 }
 

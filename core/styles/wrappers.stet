@@ -3,7 +3,7 @@
 import ../kinds { Schema }
 import ../layout { Layout }
 import ./elements { Elements }
-import ./looks { Look }
+import ./look { Look }
 
 // A wrapper of the output, which lasts up to the leaf at `end`. It has several slots if it was
 // joined, and is counted with the stretch of the first.

@@ -1,0 +1,89 @@
+// Works out which of a character's elements have to be inside which.
+//
+// The elements that have a say on one topic form *bands*, from the outside in, with a new band
+// wherever the value changes. The members of a band can be nested in any order, but they all have
+// to stay inside the band before.
+
+import ./element { Element }
+import ./elements { Elements }
+import ./rivals { Stake, Subject }
+
+// What elements can disagree about. Two of one family can both apply, if the inner one has a
+// relative value, and it still has to override the other's attributes.
+type Topic = property(Text) | stake(Subject) | family(Size)
+
+pub type Band {
+  // The positions of its elements in the path.
+  pub readonly members: List<Size> = [],
+  value: Str?,
+  is_for_stake: Bool,
+  least_priority: Int,
+  // The band before.
+  outer: Size?,
+  // Whether a member goes on to override the value, so that a span has to give it again inside.
+  is_undone: Bool = false,
+}
+
+// `of_member` has the indexes in `all` of the bands that each position in the path belongs to.
+pub type Bands { pub readonly all: List<Band>, pub readonly of_member: List<List<Size>> }
+
+pub fn Bands.new(elements: Elements, path: [Size], stakes: [List<Stake>]) -> Bands {
+  from elements, stakes
+
+  var all = List<Band>(), of_member = List<List<Size>>(), innermost = Map<Topic, Size>()
+  for at, id in path {
+    element = elements.all[id]
+    var own = List<Size>()
+    for (topic, value) in topics(element, stakes[at]) {
+      outer = innermost.get(topic)
+      if outer is some(index) and all[index].admits(element, value) {
+        own.push(index)
+      } else {
+        own.push(all.size)
+        innermost[topic] = all.size
+        is_for_stake = topic is :stake(_)
+        all.push(Band { value, is_for_stake, least_priority: element.priority, outer })
+      }
+
+      edit band = all[own[own.size - 1]]
+      band.members.push(at)
+      band.least_priority = min(band.least_priority, element.priority)
+      if topic is :property(name) and element.undone.has(name) { band.is_undone = true }
+    }
+
+    of_member.push(own)
+  }
+
+  Bands { all, of_member }
+}
+
+fn topics(element: Element, stakes: [Stake]) -> List<(Topic, Str?)> {
+  from element, stakes
+
+  var found = element.values.map((name, value) => (Topic.property(name), some(value[..])))
+  for stake in stakes { found.push((:stake(stake.subject), stake.value)) }
+  if element.family is some(family) and not element.is_plain {
+    found.push((:family(family), element.mark.value))
+  }
+
+  found
+}
+
+fn Band.admits(self, element: Element, value: Str?) -> Bool {
+  @value == value and not (@is_undone and element.is_simple())
+}
+
+// Returns the bands that the element at a position has to be directly inside.
+pub fn Bands.outside(self, at: Size) -> List<Size> {
+  @of_member[at].filter_map(index => @all[index].outer)
+}
+
+// Whether the element at a position isn't a plain span, and has to be inside one of lower priority
+// for more than a stake.
+pub fn Bands.confines(self, at: Size, element: Element) -> Bool {
+  not element.is_plain and @of_member[at].any(index => {
+    not @all[index].is_for_stake
+      and @all[index].outer is some(outer)
+      and @all[outer].least_priority < element.priority
+  })
+}
