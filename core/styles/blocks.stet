@@ -38,8 +38,8 @@ fn tidy_once(schema: Schema, nodes: [Node], blocks: Blocks, is_tidy: Bool) -> Pa
   draft.note_masked_values(schema, blocks)
   has_dropped = draft.drop_repeats(schema, blocks, is_tidy)
   var (tidied, counted) = draft.rebuild(schema)
-  may_be_untidy = shares_values or draft.looks.has_fragile
-  if draft.looks.has_fragile and tidied == nodes { counted = Counts {} }
+  may_be_untidy = shares_values or draft.looks.are_fragile()
+  if draft.looks.are_fragile() and tidied == nodes { counted = Counts {} }
   Pass { nodes: tidied, counts: counted, may_be_untidy, has_dropped }
 }
 

@@ -82,7 +82,7 @@ fn Draft.loosened_at(edit self, schema: Schema, gap: Size) -> List<(Size, Size)>
       in_way = look.outer_identities(index).difference(identities(@slots_at(at - step)))
       if in_way.is_empty() { continue }
       changed = @changed_from(at, step, identity, (edit elements, edit looks, each, slot) => {
-        looks.loosened(schema, edit elements, each, slot, in_way)
+        loosening.loosened(schema, edit elements, edit looks, each, slot, in_way)
       })
 
       if changed is some(found) { return found }
@@ -149,7 +149,9 @@ fn Draft.can_wait(edit self, schema: Schema, gap: Size, index: Size) -> Bool {
     look = @leaves[at].look
     if @looks.all[look].has_stakes { return false }
     is_confined = @looks.all[look].is_confined()
-    if is_confined and @looks.by_priority(schema, edit @elements, look) is none { return false }
+    if is_confined and freeing.freed(schema, edit @elements, edit @looks, look) is none {
+      return false
+    }
   }
 
   true
@@ -169,6 +171,6 @@ fn Draft.enclosed_from(
   if enclosing.outers_of(@looks.all[@leaves[first].look], index) == outers { return [] }
   identity = @slots_at(first)[index].identity
   @changed_from(first, step, identity, (edit elements, edit looks, look, slot) => {
-    looks.enclosed(schema, edit elements, look, slot, outers)
+    enclosing.enclosed(schema, edit elements, edit looks, look, slot, outers)
   })
 }

@@ -2,14 +2,26 @@
 
 import ./chains
 import ./elements { Elements }
-import ./layers { Layer }
+import ./layers { Layer, Layers }
 import ./look { Look, Slot }
+import ./looks { Looks }
 import ./paths
 import ./rivals
 
+// Returns a look with the same values as `look` that also has one of the slots of `side`, if that's
+// a span that can go on through it.
+pub fn bridged(elements: Elements, edit looks: Looks, look: Size, side: Size, slot: Size) -> Size? {
+  identity = looks.all[side].slots[slot].identity
+  looks.revised(look, :bridged(identity), (edit known) => {
+    needed = try layers_with(elements, known.all[look], known.all[side], slot)
+    added = known.with_layers(elements, look, Layers { layers: needed, is_regrouped: true })
+    if known.all[added].has(identity) { added } else { none }
+  })
+}
+
 // Returns the layers of `look` with the span of one of the slots in `side`, or none if it can't go
 // on there. It goes as far out as it is in `side`, so that it can be the same stretch.
-pub fn layers_with(elements: Elements, look: Look, side: Look, index: Size) -> List<Layer>? {
+fn layers_with(elements: Elements, look: Look, side: Look, index: Size) -> List<Layer>? {
   if not look.is_regrouped { return none }
   span = elements.all[side.slots[index].element]
   others = look.elements().filter(id => not elements.all[id].is_simple())

@@ -7,8 +7,10 @@ import ../tree { Mark }
 import ./chains
 import ./css { Declaration }
 import ./elements { Elements }
-import ./layers { Layer }
+import ./layers { Layer, Layers }
 import ./look { Look }
+import ./looks { Looks }
+import ./paths
 import ./rivals
 
 // One of the elements that a slot has to be inside.
@@ -22,9 +24,39 @@ pub fn outers_of(look: Look, index: Size) -> List<Outer> {
     .map(slot => Outer { element: slot.element, identity: slot.identity })
 }
 
+// Returns a look in which a slot is inside `outers`, if that would be read back as `look` would.
+pub fn enclosed(
+  schema: Schema,
+  edit elements: Elements,
+  edit looks: Looks,
+  look: Size,
+  slot: Size,
+  outers: [Outer],
+) -> Size? {
+  looks.revised(look, :enclosed(slot, copy outers), (edit known) => {
+    needed = try layers_in(schema, edit elements, known.all[look], slot, outers)
+    nested = Layers { layers: needed, is_regrouped: known.all[look].is_regrouped }
+    wanted = read_back(schema, edit elements, edit known, known.all[look].elements())
+    if read_back(schema, edit elements, edit known, nested.path()) != wanted { return none }
+    known.with_layers(elements, look, nested)
+  })
+}
+
+// Returns the identities that a second tidying would find inside these elements.
+fn read_back(
+  schema: Schema,
+  edit elements: Elements,
+  edit looks: Looks,
+  nested: [Size],
+) -> Set<Size> {
+  path = paths.read_back(schema, elements, nested).map(each => each.element)
+  look = looks.of_path(schema, edit elements, path)
+  looks.all[look].identities()
+}
+
 // Returns the layers of `look` with `outers` in place of what the slot at `index` is inside, or
 // none if a browser would then show the character differently.
-pub fn layers_in(
+fn layers_in(
   schema: Schema,
   edit elements: Elements,
   look: Look,

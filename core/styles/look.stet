@@ -32,6 +32,9 @@ pub data Look {
   band_count: Size,
   is_regrouped: Bool,
   has_stakes: Bool,
+  // Whether it has stakes, and either a style that overrides part of itself, or spans that couldn't
+  // be regrouped.
+  is_fragile: Bool,
 }
 
 // Returns the look that keeps the order of those layers that disagree.
@@ -55,12 +58,15 @@ pub fn Look.new(
     sources: nested.layers[at].sources,
   })
 
+  has_stakes = stakes.any(each => not each.is_empty())
+  has_undone = ids.any(id => not elements.all[id].undone.is_empty())
   Look {
     path,
     slots,
     band_count: banded.all.size,
     is_regrouped: nested.is_regrouped,
-    has_stakes: stakes.any(each => not each.is_empty()),
+    has_stakes,
+    is_fragile: has_stakes and (has_undone or not nested.is_regrouped),
   }
 }
 
@@ -72,6 +78,8 @@ pub fn Look.find_like(self, other: Slot) -> Size? {
 }
 
 pub fn Look.is_confined(self) -> Bool { @slots.any(slot => slot.is_confined) }
+
+pub fn Look.identities(self) -> Set<Size> { Set.of(@slots.map(slot => slot.identity)) }
 
 pub fn Look.elements(self) -> List<Size> { @slots.map(slot => slot.element) }
 

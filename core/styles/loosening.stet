@@ -9,13 +9,39 @@ import ./element { Element, restyled }
 import ./elements { Elements }
 import ./layers { Layer, Layers }
 import ./look { Look }
+import ./looks { Looks }
 import ./paths
 import ./property_names { parts_of }
 import ./rivals
 
+// Returns a look that's alike, in which a slot isn't inside the identities that are `in_way`. The
+// slot mustn't end up inside anything new, or around more elements of higher priority.
+pub fn loosened(
+  schema: Schema,
+  edit elements: Elements,
+  edit looks: Looks,
+  look: Size,
+  slot: Size,
+  in_way: Set<Size>,
+) -> Size? {
+  if not looks.all[look].has_stakes and not looks.all[look].slots[slot].is_confined { return none }
+  looks.revised(look, :loosened(slot, in_way.keys().sorted()), (edit known) => {
+    needed = try layers_without(schema, edit elements, known.all[look], slot, in_way)
+    added = known.with_layers(elements, look, needed)
+    (before, after) = (known.all[look], known.all[added])
+    moved = try after.find_like(before.slots[slot])
+    if before.outer_identities(slot).difference(in_way).has_all(after.outer_identities(moved))
+        and after.higher_inside(elements, moved) <= before.higher_inside(elements, slot) {
+      added
+    } else {
+      none
+    }
+  })
+}
+
 // Returns the layers of `look` once the slot at `index` is no longer inside the identities that are
 // `in_way`, or none if the character's look can't be kept that way.
-pub fn loosened(
+fn layers_without(
   schema: Schema,
   edit elements: Elements,
   look: Look,

@@ -7,11 +7,14 @@ import ../kinds { Schema, UnknownKind }
 import ../layout { Layout, Stretch }
 import ../meaning { Cell, all_declared, content, node_content }
 import ../tree { Node }
+import ./bridges
 import ./css { Declaration }
 import ./elements { Elements }
 import ./enclosing { Outer }
+import ./freeing
 import ./look { Look, Slot }
 import ./looks { Looks }
+import ./loosening
 import ./paths { Applied }
 import ./repeats { Reduced }
 import ./wrappers { Wrapper, joined, starting_at }
@@ -41,7 +44,7 @@ pub fn tidy(schema: Schema, nodes: [Node]) -> (List<Node>, Counts) fails Unknown
   claim if succeeds { content(result.0) == content(nodes) }
 
   var draft = read_draft(schema, nodes), last = draft.rebuild(schema)
-  if not draft.looks.has_fragile { return last }
+  if not draft.looks.are_fragile() { return last }
 
   // A piece of an enclosing element can look redundant, and then be added again.
   if last.0 == nodes { return (last.0, Counts {}) }
@@ -205,7 +208,8 @@ fn Draft.free_broken_elements(edit self, schema: Schema) {
       invariant unfreed(@leaves) + Int(not gaps.is_empty()) <= before
 
       if @leaves[at].is_freed { continue }
-      @leaves[at].look = @looks.by_priority(schema, edit @elements, @leaves[at].look) else continue
+      @leaves[at].look =
+        freeing.freed(schema, edit @elements, edit @looks, @leaves[at].look) else continue
       @leaves[at].is_freed = true
       gaps.extend([at, at + 1])
     }
@@ -281,7 +285,7 @@ fn Draft.bridge_from(edit self, gap: Size, slot: Size) -> List<Size> {
   var found = List<Size>()
   for leaf in @leaves[gap..] {
     if @looks.all[leaf.look].has(identity) { return found }
-    found.push(@looks.with_slot(@elements, leaf.look, side, slot) else break)
+    found.push(bridges.bridged(@elements, edit @looks, leaf.look, side, slot) else break)
   }
 
   []
