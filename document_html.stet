@@ -9,8 +9,9 @@ import ./core/documents/parsing { check_nesting, parse }
 import ./core/documents/writing { write }
 import ./core/sealed
 import ./core/styles/css { Declaration }
+import ./core/styles/draft { Blocks, separator }
 import ./core/styles/repeats
-import ./core/styles/styled { Blocks, separator }
+import ./core/styles/styled
 import ./tidyinline { Counts, Node, Schema }
 
 pub type BadNesting = parsing.BadNesting

@@ -1,7 +1,7 @@
 // Mends an element that's *broken* at a gap, where it goes on but has to be inside different
 // elements on the two sides.
 
-part of styled
+part of draft
 
 // Returns each broken element's slots on the two sides, outermost first.
 fn Draft.broken_at(self, gap: Size) -> List<(Size, Size)> {
@@ -173,4 +173,69 @@ fn Draft.enclosed_from(
   @changed_from(first, step, identity, (edit elements, edit looks, look, slot) => {
     enclosing.enclosed(schema, edit elements, edit looks, look, slot, outers)
   })
+}
+
+// Where an element would be split to stay inside one of lower priority, this moves it outside
+// instead. That can break another, but only next to a leaf that changed, so each later round looks
+// just there. A gap has the number of the leaf after it.
+fn Draft.free_broken_elements(edit self, schema: Schema) {
+  claim content_of(@leaves) == content_of(old @leaves)
+
+  if not @looks.all.any(look => look.is_confined()) { return }
+  var gaps = List.filled_by(@leaves.size, gap => gap)
+  while not gaps.is_empty() {
+    decreases unfreed(@leaves) + Int(not gaps.is_empty())
+
+    spec before = unfreed(@leaves)
+    var stuck = List<Size>()
+    for gap in replace(edit gaps, []) {
+      if 0 < gap < @leaves.size {
+        stuck += @stuck_from(gap, step: 1) + @stuck_from(gap - 1, step: -1)
+      }
+    }
+
+    for at in stuck {
+      invariant unfreed(@leaves) + Int(not gaps.is_empty()) <= before
+
+      if @leaves[at].is_freed { continue }
+      @leaves[at].look =
+        freeing.freed(schema, edit @elements, edit @looks, @leaves[at].look) else continue
+      @leaves[at].is_freed = true
+      gaps.extend([at, at + 1])
+    }
+  }
+}
+
+spec fn unfreed(leaves: [Leaf]) -> Int { leaves.count(leaf => not leaf.is_freed) }
+
+// Goes away from a gap, and returns the leaves of the confined stretches that meet another of the
+// same element there.
+fn Draft.stuck_from(self, first: Size, step: Int) -> List<Size> {
+  require step == 1 or step == -1
+
+  (near, far) = (@slots_at(first), @slots_at(first - step))
+  if not near.any(slot => slot.is_confined) { return [] }
+  (here, across) = (identities(near), identities(far))
+  var met = Set<Size>(), broken = Set<Size>()
+  for slot in far {
+    if not here.has(slot.identity) { met.add(slot.element) }
+  }
+
+  for slot in near {
+    if slot.is_confined and met.has(slot.element) and not across.has(slot.identity) {
+      broken.add(slot.identity)
+    }
+  }
+
+  var stuck = List<Size>(), at: Int = first
+  while 0 <= at < @leaves.size {
+    decreases if step > 0 { @leaves.size - at } else { at }
+
+    broken = broken.intersection(identities(@slots_at(at)))
+    if broken.is_empty() { break }
+    stuck.push(at)
+    at += step
+  }
+
+  stuck
 }
