@@ -68,6 +68,24 @@ test "a link that has no other way to stay whole is put inside a tied span" {
   )
 }
 
+test "each level of a mark that stacks is freed, and not just the outermost" {
+  (bold, both) = (`<b class="j" style="color:blue">`, `<span style="color:red;font-size:9px">`)
+  schema = schema_of(
+    ["span[color]", "span[font-size]"],
+    [
+      Kind { name: "b[class color]", priority: -1 },
+      Kind { name: "span[color font-size]", nesting: :stacks },
+    ],
+  )
+
+  check_both(
+    "{bold}{both}{bold}{both}x</span></b>y</span></b>",
+    "{both}{both}{bold}{red("x")}</b></span>{bold}{red("y")}</b></span>",
+    Counts { split: 2 },
+    schema,
+  )
+}
+
 test "a font element inside an identical one is redundant, even with a size of +1" {
   font = `<font size="+1">`
   check_both("{font}{font}x</font></font>", "{font}x</font>", Counts { redundant: 1 })

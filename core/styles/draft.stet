@@ -18,7 +18,8 @@ import ./paths { Applied }
 import ./repeats { Reduced }
 import ./wrappers { Wrapper, joined, starting_at }
 
-part draft/reading, draft/blocks, draft/breaks, draft/bridging, draft/stretches, draft/building
+part draft/reading, draft/blocks, draft/breaks, draft/mending
+part draft/bridging, draft/stretches, draft/building
 
 // A text or an atom. `wrappers` has the census's number for each element of its path.
 type Leaf {
@@ -43,19 +44,11 @@ spec fn content_of(leaves: [Leaf]) -> [Cell] { leaves.flat_map(leaf => node_cont
 pub fn Draft.rebuild(edit self, schema: Schema) -> (List<Node>, Counts) {
   claim content(result.0) == content_of(old @leaves)
 
-  @enclose_broken_elements(schema, is_early: true)
-  for _ in 0..@leaves.size {
-    @free_broken_elements(schema)
-    if not @loosen_broken_elements(schema) { break }
-  }
-
-  @enclose_broken_elements(schema, is_early: false)
+  @mend_breaks(schema)
   @bridge_gaps()
   var plan = @find_stretches()
   layout.place_all(edit plan.stretches, plan.covering)
   @build(schema, plan)
 }
 
-fn Draft.slots_at(self, at: Size) -> [Slot] { @looks.all[@leaves[at].look].slots }
-
-fn identities(slots: [Slot]) -> Set<Size> { Set.of(slots.map(slot => slot.identity)) }
+fn Draft.look_at(self, leaf: Size) -> read Look { @looks.all[@leaves[leaf].look] }

@@ -10,14 +10,10 @@ fn Draft.bridge_gaps(edit self) {
   has_others =
     @elements.all.map(element => not element.is_simple() and not element.values.is_empty())
   for gap in 1..@leaves.size {
-    if not @slots_at(gap).any(slot => has_others[slot.element]) { continue }
-    (before, after) = (@slots_at(gap - 1), identities(@slots_at(gap)))
-    ending = List<Size>
-      .filled_by(before.size, slot => slot)
-      .filter(
-        slot => @elements.all[before[slot].element].is_simple()
-          and not after.has(before[slot].identity)
-      )
+    if not @look_at(gap).slots.any(slot => has_others[slot.element]) { continue }
+    before = @look_at(gap - 1).slots
+    ending =
+      @ending_on(sides_of(gap).0).filter(slot => @elements.all[before[slot].element].is_simple())
 
     // One span can be in another's way, so their order mustn't be the input's.
     for slot in ending.sorted_by(slot => @elements.all[before[slot].element].mark.value[..]) {
