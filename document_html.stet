@@ -8,8 +8,9 @@ import ./core/documents/document { Document, Kept }
 import ./core/documents/parsing { check_nesting, parse }
 import ./core/documents/writing { write }
 import ./core/sealed
+import ./core/styles/batches { Cursor, separator }
 import ./core/styles/css { Declaration }
-import ./core/styles/draft { Blocks, separator }
+import ./core/styles/draft { Blocks }
 import ./core/styles/repeats
 import ./core/styles/styled
 import ./tidyinline { Counts, Node, Schema }
@@ -85,13 +86,9 @@ fn tidy_contents(
     panic("an element of the undeclared kind {e.name} is kept")
   }
 
-  var done = 0
+  var cursor = Cursor(owners)
   for node in take nodes {
-    if node == separator {
-      done += 1
-    } else {
-      document.kept[owners[done]].contents.nodes.push(node)
-    }
+    if cursor.owner_of(node) is some(owner) { document.kept[owner].contents.nodes.push(node) }
   }
 
   counts

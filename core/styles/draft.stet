@@ -6,6 +6,7 @@ import ../kinds { Schema, UnknownKind }
 import ../layout { Layout, Stretch }
 import ../meaning { Cell, all_declared, content, node_content }
 import ../tree { Node }
+import ./batches { Cursor }
 import ./bridges
 import ./css { Declaration }
 import ./elements { Elements }
@@ -33,8 +34,8 @@ type Leaf {
 }
 
 pub type Draft {
-  pub readonly elements: Elements,
-  pub readonly looks: Looks = Looks(),
+  elements: Elements,
+  looks: Looks = Looks(),
   leaves: List<Leaf> = [],
   census: Census = Census(),
 }
@@ -50,5 +51,8 @@ pub fn Draft.rebuild(edit self, schema: Schema) -> (List<Node>, Counts) {
   layout.place_all(edit plan.stretches, plan.covering)
   @build(schema, plan)
 }
+
+// Whether tidying what was rebuilt could change it again.
+pub fn Draft.is_fragile(self) -> Bool { @looks.are_fragile() }
 
 fn Draft.look_at(self, leaf: Size) -> read Look { @looks.all[@leaves[leaf].look] }

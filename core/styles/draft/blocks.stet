@@ -2,39 +2,37 @@
 
 part of draft
 
-// No mark covers this atom, so what's on one side of it has no effect on the other.
-pub const separator = Node.atom("")
-
-// `order` has an index in `given` for each block's contents, which end with a separator. An atom in
-// `shielded` mustn't lose its last wrapper.
+// `order` has an index in `given` for each block's contents in a batch. An atom in `shielded`
+// mustn't lose its last wrapper.
 pub data Blocks { given: [List<Declaration>], order: List<Size>, shielded: Set<Text> }
 
-// Tells each element that has a class which values its block gives.
-pub fn Draft.note_masked_values(edit self, schema: Schema, blocks: Blocks) {
-  if not @elements.all.any(element => element.has_class) { return }
-  var done = 0
-  for edit leaf in @leaves {
-    if leaf.node == separator {
-      done += 1
-      continue
-    }
+// Whether any element has a value that any of the blocks gives.
+pub fn Draft.shares_values_with(self, blocks: Blocks) -> Bool {
+  given = Set.of(blocks.given.flat_map(values => values))
+  @elements.all.any(element => element.declarations().any(each => given.has(each)))
+}
 
-    given = blocks.given[blocks.order[done]]
-    path = @looks.all[leaf.look].path.map(id => @elements.in_block(id, given))
+// Tells each element that has a class which values its block gives.
+fn Draft.note_masked_values(edit self, schema: Schema, blocks: Blocks) {
+  claim content_of(@leaves) == content_of(old @leaves)
+
+  if not @elements.all.any(element => element.has_class) { return }
+  var cursor = Cursor(blocks.order)
+  for edit leaf in @leaves {
+    block = cursor.owner_of(leaf.node) else continue
+    path = @looks.all[leaf.look].path.map(id => @elements.in_block(id, blocks.given[block]))
     leaf.look = @looks.of_path(schema, edit @elements, path)
   }
 }
 
-// Returns whether there were any.
+// Returns whether there were any. `is_tidy` says that the draft was read from tidied HTML.
 pub fn Draft.drop_repeats(edit self, schema: Schema, blocks: Blocks, is_tidy: Bool) -> Bool {
-  var known = Map<(Size, Size), Reduced?>(), done = 0, has_dropped = false
-  for edit leaf in @leaves {
-    if leaf.node == separator {
-      done += 1
-      continue
-    }
+  claim content_of(@leaves) == content_of(old @leaves)
 
-    block = blocks.order[done]
+  @note_masked_values(schema, blocks)
+  var known = Map<(Size, Size), Reduced?>(), cursor = Cursor(blocks.order), has_dropped = false
+  for edit leaf in @leaves {
+    block = cursor.owner_of(leaf.node) else continue
     found = known.get_or_insert_by((block, leaf.look), () => {
       repeats.reduced(schema, edit @elements, edit @looks, leaf.look, blocks.given[block], is_tidy)
     })
