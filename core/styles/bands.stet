@@ -24,37 +24,44 @@ pub type Band {
   is_undone: Bool = false,
 }
 
-// `of_member` has the indexes in `all` of the bands that each position in the path belongs to.
-pub type Bands { pub readonly all: List<Band>, pub readonly of_member: List<List<Size>> }
+// The bands that an element belongs to, and those that it has to be directly inside.
+pub data Place { own: List<Size> = [], outer: List<Size> = [] }
+
+// `places` has one for each position in the path, with indexes in `all`.
+pub data Bands { all: List<Band>, places: List<Place> }
 
 pub fn Bands.new(elements: Elements, path: [Size], stakes: [List<Stake>]) -> Bands {
   from elements, stakes
 
-  var all = List<Band>(), of_member = List<List<Size>>(), innermost = Map<Topic, Size>()
+  var all = List<Band>(), places = List<Place>(), innermost = Map<Topic, Size>()
   for at, id in path {
     element = elements.all[id]
-    var own = List<Size>()
+    var place = Place {}
     for (topic, value) in topics(element, stakes[at]) {
-      outer = innermost.get(topic)
-      if outer is some(index) and all[index].admits(element, value) {
-        own.push(index)
-      } else {
-        own.push(all.size)
-        innermost[topic] = all.size
-        is_for_stake = topic is :stake(_)
-        all.push(Band { value, is_for_stake, least_priority: element.priority, outer })
+      edit index = innermost.get_or_insert(topic, all.size)
+      if index == all.size or not all[index].admits(element, value) {
+        outer: Size? = if index == all.size { none } else { index }
+        index = all.size
+        all.push(Band {
+          value,
+          is_for_stake: topic is :stake(_),
+          least_priority: element.priority,
+          outer,
+        })
       }
 
-      edit band = all[own[own.size - 1]]
+      edit band = all[index]
+      place.own.push(index)
+      if band.outer is some(before) { place.outer.push(before) }
       band.members.push(at)
       band.least_priority = min(band.least_priority, element.priority)
       if topic is :property(name) and element.undone.has(name) { band.is_undone = true }
     }
 
-    of_member.push(own)
+    places.push(place)
   }
 
-  Bands { all, of_member }
+  Bands { all, places }
 }
 
 fn topics(element: Element, stakes: [Stake]) -> List<(Topic, Str?)> {
@@ -73,15 +80,10 @@ fn Band.admits(self, element: Element, value: Str?) -> Bool {
   @value == value and not (@is_undone and element.is_simple())
 }
 
-// Returns the bands that the element at a position has to be directly inside.
-pub fn Bands.outside(self, at: Size) -> List<Size> {
-  @of_member[at].filter_map(index => @all[index].outer)
-}
-
 // Whether the element at a position isn't a plain span, and has to be inside one of lower priority
 // for more than a stake.
 pub fn Bands.confines(self, at: Size, element: Element) -> Bool {
-  not element.is_plain and @of_member[at].any(index => {
+  not element.is_plain and @places[at].own.any(index => {
     not @all[index].is_for_stake
       and @all[index].outer is some(outer)
       and @all[outer].least_priority < element.priority

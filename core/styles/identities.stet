@@ -7,11 +7,17 @@ import ./bands { Bands }
 // `level` tells apart the repeats of a mark that stacks.
 data Identity { element: Size, outer_sets: List<Size>, level: Int }
 
-pub type Identities { numbers: Map<Identity, Size> = Map(), sets: Map<List<Size>, Size> = Map() }
+// Bare identities are only compared with each other, so they're numbered apart.
+pub type Identities {
+  numbers: Map<Identity, Size> = Map(),
+  bare_numbers: Map<(Size, Int), Size> = Map(),
+  sets: Map<List<Size>, Size> = Map(),
+}
 
 pub fn Identities.new() -> Identities { Identities {} }
 
-pub fn Identities.count(self) -> Size { @numbers.size }
+// Every identity is less than this.
+pub fn Identities.count(self) -> Size { max(@numbers.size, @bare_numbers.size) }
 
 // Returns the identity of each element of a path.
 pub fn Identities.inside_bands(edit self, path: [Size], bands: Bands) -> List<Size> {
@@ -19,7 +25,7 @@ pub fn Identities.inside_bands(edit self, path: [Size], bands: Bands) -> List<Si
   var band_sets = List<Size?>.filled(bands.all.size, none)
   for at, element in path {
     var outer_sets = List<Size>()
-    for band in bands.outside(at) {
+    for band in bands.places[at].outer {
       set = band_sets[band]
         else number_of(edit @sets, bands.all[band].members.map(member => found[member]).sorted())
       band_sets[band] = set
@@ -42,7 +48,7 @@ pub fn Identities.bare(edit self, path: [Size]) -> List<Size> {
   path.map(element => {
     edit level = levels.get_or_insert(element, 0)
     level += 1
-    number_of(edit @numbers, Identity { element, outer_sets: [], level })
+    number_of(edit @bare_numbers, (element, level))
   })
 }
 

@@ -1,6 +1,6 @@
 // The elements that a character needs, and which of them have to be inside which.
 
-import ./bands { Bands }
+import ./bands { Bands, Place }
 import ./elements { Elements }
 import ./identities { Identities }
 import ./layers { Layer, Layers }
@@ -46,17 +46,21 @@ pub fn Look.new(
 ) -> Look {
   ids = nested.path()
   stakes = rivals.stakes(elements, ids)
-  banded = Bands(elements, ids, stakes)
+  var banded = Bands(elements, ids, stakes), slots = List<Slot>()
   (inside, bare) = (identities.inside_bands(ids, banded), identities.bare(ids))
-  slots = List.filled_by(ids.size, at => Slot {
-    element: ids[at],
-    identity: inside[at],
-    bare_identity: bare[at],
-    bands: banded.of_member[at],
-    outer_bands: banded.outside(at),
-    is_confined: banded.confines(at, elements.all[ids[at]]),
-    sources: nested.layers[at].sources,
-  })
+  for at, layer in nested.layers {
+    is_confined = banded.confines(at, elements.all[layer.element])
+    Place { own, outer } = replace(edit banded.places[at], Place {})
+    slots.push(Slot {
+      element: layer.element,
+      identity: inside[at],
+      bare_identity: bare[at],
+      bands: own,
+      outer_bands: outer,
+      is_confined,
+      sources: layer.sources,
+    })
+  }
 
   has_stakes = stakes.any(each => not each.is_empty())
   has_undone = ids.any(id => not elements.all[id].undone.is_empty())

@@ -23,21 +23,23 @@ type Given { value: Text, is_relative: Bool, is_tying: Bool, spans: List<(Size?,
 
 pub type Progress {
   // How many values and compounds spans still have to give.
-  pub readonly values_left: Size = 0,
+  pub readonly values_left: Size,
   compounds_left: Set<Text>,
   // One queue keeps each property's values in order, and one the elements with each stake.
   by_property: Map<Text, Queue<Given>> = Map(),
   by_subject: Map<Subject, Queue<Text?>> = Map(),
   // The subjects of each item that isn't placed yet.
   subjects: Map<Item, List<Subject>> = Map(),
-  waits: Waits = Waits(),
-  // The positions of the intact elements that never had to wait, until they're placed.
-  first_due: List<Size> = [],
+  waits: Waits,
 }
 
 pub fn Progress.new(edit elements: Elements, style: Style) -> Progress {
-  var progress = Progress { compounds_left: Set.of(style.compounds.keys()) }
-  progress.values_left = style.compounds.size
+  var progress = Progress {
+    values_left: style.compounds.size,
+    compounds_left: Set.of(style.compounds.keys()),
+    waits: Waits(style.path.size),
+  }
+
   var compounds_with = Map<Text, Int>()
   for _, compound in style.compounds {
     for name, _ in css.values(compound.declarations) { compounds_with.increment(name) }
@@ -45,7 +47,7 @@ pub fn Progress.new(edit elements: Elements, style: Style) -> Progress {
 
   for name, chain in style.chains { progress.queue_values(name, chain, compounds_with.get(name)) }
   if rivals.has_stakes(elements, style.path) { progress.queue_stakes(edit elements, style) }
-  progress.first_due = style.intact.keys().filter(at => progress.waits.is_due(Item { at }))
+  progress.waits.start(style.intact)
   progress
 }
 
@@ -120,26 +122,18 @@ fn items_of(edit elements: Elements, style: Style) -> List<(Item, Size)> {
   found.sorted_by(pair => pair.0.at)
 }
 
-// Whether an intact element is still waiting for its turn.
-pub fn Progress.has_waiting(self, style: Style) -> Bool {
-  style.intact.any(at => not @waits.is_due(Item { at }))
-}
+pub fn Progress.any_intact_waits(self) -> Bool { @waits.any_intact_waits() }
 
 // Places all the elements that can come before the next span, and returns their positions. They go
 // in the style's order, except that one waits for its rivals.
 pub fn Progress.place_intact(edit self, elements: Elements, style: Style) -> List<Size> {
-  var placed = List<Size>(), by_rank = Heap<(Size, Size)>(), due = replace(edit @first_due, [])
+  var placed = List<Size>(), by_rank = Heap<(Size, Size)>()
   for _ in style.intact {
-    for item in @waits.take_newly_due() {
-      if item.key is none { due.push(item.at) }
-    }
-
-    for at in due {
-      rank = style.intact.position(at) else panic("an item with no key is an intact element")
+    for at in @waits.take_newly_due() {
+      rank = style.intact.position(at) else panic("only an intact element is newly due")
       by_rank.push((rank, at), (a, b) => a < b)
     }
 
-    due.clear()
     (_, at) = by_rank.pop((a, b) => a < b) else break
     placed.push(at)
     @place(Item { at }, elements.all[style.path[at]].values)

@@ -56,7 +56,7 @@ pub fn layers(schema: Schema, edit elements: Elements, style: Style) -> List<Lay
   }
 
   // If the elements were put in another order, they may each be waiting for the other.
-  if progress.has_waiting(style) { return none }
+  if progress.any_intact_waits() { return none }
   claims.sort_by(each => elements.all[found[each.layer].element].mark.kind[..])
   credit(edit found, claims)
   found

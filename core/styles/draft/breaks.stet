@@ -24,6 +24,11 @@ fn Draft.breaks_at(self, gap: Size) -> List<Break> {
   if gap == 0 or gap >= @leaves.size or @leaves[gap - 1].look == @leaves[gap].look { return [] }
   (left, right) = sides_of(gap)
   (before, after) = (@look_at(left.leaf).slots, @look_at(right.leaf).slots)
+  if before.all(slot => slot.outer_bands.is_empty())
+      and after.all(slot => slot.outer_bands.is_empty()) {
+    return []
+  }
+
   var places = Map<Size, Size>(), found = List<Break>()
   for index, slot in after {
     if before.get(index)?.identity != slot.identity and not @elements.all[slot.element].is_plain {
@@ -46,9 +51,12 @@ fn Draft.breaks_at(self, gap: Size) -> List<Break> {
 // Returns the indexes of a side's slots whose identities don't go on across the gap.
 fn Draft.ending_on(self, side: Side) -> List<Size> {
   (slots, across) = (@look_at(side.leaf).slots, @look_at(side.opposite().leaf).identities())
-  List<Size>
-    .filled_by(slots.size, index => index)
-    .filter(index => not across.has(slots[index].identity))
+  var found = List<Size>()
+  for index, slot in slots {
+    if not across.has(slot.identity) { found.push(index) }
+  }
+
+  found
 }
 
 fn Draft.slot_of(self, piece: Piece) -> read Slot { @look_at(piece.side.leaf).slots[piece.slot] }
