@@ -378,3 +378,9 @@ kind is declared, are checked at run time.
   repeats. With a kind for each property, the result is that of a plain model
   (tests/repeat_rules.tests).
 - Very large input (test/large.stet and test/large_documents.stet).
+
+## Working on the package
+
+Run `stet test` as you work, and .ci/run before a change lands. NOTES.md has the rules that must
+always hold, and the finer ones that this page leaves out. core/styles/README.md explains the stages
+that styled HTML goes through, and the words that their code uses.

@@ -1,5 +1,6 @@
 // Tidies HTML that has styles. It's laid out as any tree is, except that an element stays inside
-// those whose values it overrides.
+// those whose values it overrides. The README.md beside this file explains the stages and their
+// words.
 
 import ../counts { Counts }
 import ../kinds { Schema, UnknownKind }
