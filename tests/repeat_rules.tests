@@ -65,7 +65,7 @@ fn appearance(source: Str) -> List<(Text, Map<Text, List<Text>>, List<(Text, Tex
   })
 }
 
-fn check_paragraph(kinds: [Kind], block: Str, inside: Str) {
+pub fn check_paragraph(kinds: [Kind], block: Str, inside: Str) {
   once = tidied(kinds, block, inside)
   expect once.html.starts_with(block)
   expect document_html.tidy(Schema(kinds), once.html) == Tidied { ..once, counts: Counts {} }
@@ -100,21 +100,13 @@ fn has_needless_span(cell: Cell) -> Bool {
   false
 }
 
-fn check_drawn(seed: u32) {
+test "each character looks the same, the result is tidy, and no needless span is left" (seed: u32) {
+  set_time_limit(120s)
   var rng = random.new(seed), kinds = odd_kinds(edit rng)
   if rng.below(3) == 0 { paragraphs.add_exclusions(edit kinds, edit rng) }
   for values in [paragraphs.absolute_values, paragraphs.tying_values] {
     check_paragraph(kinds, drawn_block(edit rng, values), drawn_contents(kinds, edit rng, values))
   }
-}
-
-test "each character looks the same, the result is tidy, and no needless span is left" (seed: u32) {
-  set_time_limit(120s)
-  check_drawn(seed)
-}
-
-test "so it is where a repeat is given twice, or only shows after two passes" {
-  check_drawn(each(524_298, 18_893))
 }
 
 test "with a kind for each property, it's as if the repeats had never been there" (seed: u32) {

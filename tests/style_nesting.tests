@@ -77,14 +77,6 @@ test "an element is only split for one of at least its priority, or to keep a va
   expect drawn_result(seed).needless_splits() == []
 }
 
-test "a span may be written again inside one that repeats a property" {
-  expect drawn_result(2_098_358_573).needless_splits() == []
-}
-
-test "an element can take a value, though it has a rival for another property" {
-  expect drawn_result(each(655_451, 1_666_026_082)).needless_splits() == []
-}
-
 fn Result.needless_splits(self) -> List<Span> {
   var found = List<Span>()
   for first, left in @wrappers {
@@ -207,19 +199,18 @@ fn Result.has_span_with(self, declaration: (Text, Text), at: Int) -> Bool {
 
 test "both rules hold where many kinds of spans share properties" (seed: u32) {
   set_time_limit(120s)
-  check_pasted(seed)
-}
-
-test "an element isn't put around more text for the sake of one of its own priority" {
-  check_pasted(427_387_213)
-}
-
-fn check_pasted(seed: u32) {
   var rng = random.new(seed)
   kinds = paragraphs.pasted_kinds(edit rng)
-  drawn = result_of(kinds, paragraphs.edited_paragraph(kinds, edit rng))
-  expect drawn.needless_splits() == []
-  expect drawn.needlessly_inside() == []
+  check_splits_and_order(kinds, paragraphs.edited_paragraph(kinds, edit rng))
+}
+
+pub fn check_splits(kinds: [Kind], source: Str) {
+  expect result_of(kinds, source).needless_splits() == []
+}
+
+pub fn check_splits_and_order(kinds: [Kind], source: Str) {
+  check_splits(kinds, source)
+  expect result_of(kinds, source).needlessly_inside() == []
 }
 
 test "styles that share no property are tidied just as any other marks are" (seed: u32) {

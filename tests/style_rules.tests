@@ -25,7 +25,7 @@ test "every character keeps its values, and its link's attributes" {
   for_drawn_paragraphs(check_values)
 }
 
-fn check_values(kinds: [Kind], source: Str) {
+pub fn check_values(kinds: [Kind], source: Str) {
   (before, after) = (cells(source), cells(tidied(kinds, source).html))
   expect after.map(cell => (cell.content, cell.values(), cell.link()))
     == before.map(cell => (cell.content, cell.values(), cell.link()))
@@ -58,7 +58,7 @@ test "a link is whole" {
   for_drawn_paragraphs(check_links)
 }
 
-fn check_links(kinds: [Kind], source: Str) {
+pub fn check_links(kinds: [Kind], source: Str) {
   links = cells(source).map(cell => cell.link())
   expect tidied(kinds, source).html.count("</a>")
     == links.chunks_by(link => link).count(chunk => chunk[0] is not none)
@@ -130,16 +130,17 @@ test "each character keeps just the tied spans that it had, each with all its va
   check_drawn_values(seed, paragraphs.tying_values)
 }
 
-test "a relative size after a font in one style is relative to what's outside" {
-  check_drawn_values(585_739_611, paragraphs.tying_values)
-}
-
-test "an absolute size after a relative font in one style hides the fonts outside" {
-  check_drawn_values(1_231_543_067, paragraphs.tying_values)
-}
-
 fn tied_spans(cell: Cell) -> Set<Mark> {
   Set.of(cell.around.filter(paragraphs.is_tied).map(mark_of))
+}
+
+// An exclusion takes values away, as it's meant to, so they're compared without any.
+pub fn check_dependent_values(excluding: [Kind], source: Str) {
+  kinds = excluding.map(kind => Kind { ..kind, excludes: [] })
+  check_values(kinds, source)
+  expect cells(tidied(kinds, source).html).map(tied_spans) == cells(source).map(tied_spans)
+  check_tidy(kinds, source)
+  check_tidy(excluding, source)
 }
 
 fn check_drawn_values(seed: u32, values: [Text]) {
@@ -151,31 +152,20 @@ fn check_drawn_values(seed: u32, values: [Text]) {
       drawn_paragraph(drawn, edit rng, values),
       paragraphs.edited_paragraph(drawn, edit rng, values),
     ] {
-      check_values(drawn, source)
-      expect cells(tidied(drawn, source).html).map(tied_spans) == cells(source).map(tied_spans)
-      check_tidy(drawn, source)
-      check_tidy(excluding, source)
+      check_dependent_values(excluding, source)
     }
   }
 }
 
 test "a link is whole, if any relative values can be given again inside it" (seed: u32) {
   set_time_limit(120s)
-  (kinds, source) = drawn_relative_links(seed)
+  var rng = random.new(seed), kinds = drawn_kinds(edit rng)
+  for name in ["color", "opacity", "width"] { kinds.push_unique(Kind { name: "span[{name}]" }) }
+  source = "<span style=color:1><span style=width:1><span style=opacity:1>"
+    + paragraphs.edited_paragraph(kinds, edit rng, paragraphs.relative_values)
   if not cells(source).any(cell => has_twins_outside_link(kinds, cell)) {
     check_links(kinds, source)
   }
-}
-
-test "so it is between spans of one kind that would replace each other if it just moved outward" {
-  (kinds, source) = drawn_relative_links(1_715_075_203)
-  check_links(kinds, source)
-}
-
-test "but it's split if giving their values again would make one replace the other" {
-  (kinds, source) = drawn_relative_links(2_501_645_325)
-  expect tidied(kinds, source).html.count("</a>") == 2
-  check_values(kinds, source)
 }
 
 // Whether two elements of one kind that isn't regrouped are around a link with a relative value.
@@ -185,14 +175,6 @@ fn has_twins_outside_link(kinds: [Kind], cell: Cell) -> Bool {
   names =
     styled.map(tag => mark_of(tag).kind).filter(name => not paragraphs.is_regrouped(kinds, name))
   Set.of(names).size < names.size and cell.around[link].get("style") == "color:unset;width:1"
-}
-
-fn drawn_relative_links(seed: u32) -> (List<Kind>, Text) {
-  var rng = random.new(seed), kinds = drawn_kinds(edit rng)
-  for name in ["color", "opacity", "width"] { kinds.push_unique(Kind { name: "span[{name}]" }) }
-  source = "<span style=color:1><span style=width:1><span style=opacity:1>"
-    + paragraphs.edited_paragraph(kinds, edit rng, paragraphs.relative_values)
-  (kinds, source)
 }
 
 test "spans that give the same relative values come back identical" (seed: u32) {
@@ -223,33 +205,26 @@ fn with_spans_parted(cell: Cell, edit rng: random.Rng) -> Text {
 
 test "a property is only set twice on a character if the input set one twice" (seed: u32) {
   set_time_limit(120s)
-  check_repeats(seed)
-}
-
-test "it can also be set by a span that goes on through another element" {
-  check_repeats(3_219_977_138)
-}
-
-fn check_repeats(seed: u32) {
   var rng = random.new(seed)
   for kinds in [odd_kinds(edit rng), paragraphs.pasted_kinds(edit rng)] {
-    source = paragraphs.edited_paragraph(kinds, edit rng)
-    (before, after) = (cells(source), cells(tidied(kinds, source).html))
-    for at, cell in after {
-      // A span's value can go on through another element, to text that a span gives it to.
-      expect not set_twice(before[at]).is_empty()
-        or has_rivals(before[at])
-        or set_twice(cell).all(name => {
-          [after[..at].reversed(), after[at + 1..]].all(side => reaches_span(side, name, cell))
-        })
-    }
-
-    check_values(kinds, source)
-    check_tidy(kinds, source)
+    check_set_twice(kinds, paragraphs.edited_paragraph(kinds, edit rng))
   }
 }
 
-test "rivals count as setting one twice" { check_repeats(2_389_555_496) }
+pub fn check_set_twice(kinds: [Kind], source: Str) {
+  (before, after) = (cells(source), cells(tidied(kinds, source).html))
+  for at, cell in after {
+    // A span's value can go on through another element, to text that a span gives it to.
+    expect not set_twice(before[at]).is_empty()
+      or has_rivals(before[at])
+      or set_twice(cell).all(name => {
+        [after[..at].reversed(), after[at + 1..]].all(side => reaches_span(side, name, cell))
+      })
+  }
+
+  check_values(kinds, source)
+  check_tidy(kinds, source)
+}
 
 fn has_rivals(cell: Cell) -> Bool {
   cell.around.any(
