@@ -4,8 +4,10 @@ import html
 import random
 import tidyinline { Counts, Kind, Nesting, Schema, UnknownKind }
 import tidyinline/inline_html
+import ./checks { Call }
 import ./paragraphs
-import ./styles { check, check_unchanged, editor_schema, schema_of }
+import ./schemas { editor_schema, schema_of }
+import ./styles { inline }
 
 test "an anchor is kept, with its attributes" {
   anchor = each(
@@ -13,11 +15,14 @@ test "an anchor is kept, with its attributes" {
     `<a href="/g" id="top" style="Color: red"></a>`,
     `<span id=""></span>`,
   )
-  check_unchanged(each("{anchor}Title", "<b>{anchor}</b>", "{anchor}{anchor}"), editor_schema())
+  inline.check_unchanged(
+    each("{anchor}Title", "<b>{anchor}</b>", "{anchor}{anchor}"),
+    editor_schema(),
+  )
 }
 
 test "it's an atom, so marks go on around it, and it isn't counted" {
-  check(
+  inline.check(
     `<a name="top"></a><b>a</b><b><span id="n"><i></i></span>b</b><a href="/g"></a>`,
     `<a name="top"></a><b>a<span id="n"></span>b</b>`,
     Counts { empty: 2, merged: 1 },
@@ -26,9 +31,9 @@ test "it's an atom, so marks go on around it, and it isn't counted" {
 }
 
 test "one that's closed by something other than its end tag is kept too" {
-  check("x<A NAME=top>", `x<a name="top"></a>`, Counts {})
-  check("<a name=top><a href=/g>x", `<a name="top"></a><a href="/g">x</a>`, Counts {})
-  check("<b><span id=n></b>x", `<b><span id="n"></span></b>x`, Counts {}, editor_schema())
+  inline.check("x<A NAME=top>", `x<a name="top"></a>`, Counts {})
+  inline.check("<a name=top><a href=/g>x", `<a name="top"></a><a href="/g">x</a>`, Counts {})
+  inline.check("<b><span id=n></b>x", `<b><span id="n"></span></b>x`, Counts {}, editor_schema())
 }
 
 test "its kind has to be declared, as do those of the elements in it" {
@@ -38,13 +43,18 @@ test "its kind has to be declared, as do those of the elements in it" {
 
 test "other empty elements are dropped" {
   empty = each(`<i class="icon"></i>`, `<i name="n"></i>`, `<a title=" id=" data-id="n"></a>`)
-  check("{empty}x", "x", Counts { empty: 1 }, schema_of(["i[class]", "i[name]"]))
+  inline.check("{empty}x", "x", Counts { empty: 1 }, schema_of(["i[class]", "i[name]"]))
 }
 
 test "anchors inside each other are all kept" {
   inner = `<span id="b"><span id="c"></span></span>`
-  check_unchanged(inner, editor_schema())
-  check("<span id=a>{inner}</span>", `<span id="a"></span>` + inner, Counts {}, editor_schema())
+  inline.check_unchanged(inner, editor_schema())
+  inline.check(
+    "<span id=a>{inner}</span>",
+    `<span id="a"></span>` + inner,
+    Counts {},
+    editor_schema(),
+  )
 }
 
 fn drawn_schema(edit rng: random.Rng) -> Schema {
@@ -112,11 +122,8 @@ test "a link to an element with no text still leads to the same place" (seed: u3
     source.add(if number == 0 { piece } else { "{number}{piece}" })
   }
 
-  once = inline_html.tidy(schema, source)
+  once = Call.inline.tidy_and_count(schema, source)
   after = targets(once.html)
   expect targets(source).filter(target => target.start == target.end and not after.has(target))
     == []
-  expect inline_html.tidy(schema, once.html)
-    == inline_html.Tidied { html: once.html, counts: Counts {} }
-  expect source.count("</") - once.counts.removed() + once.counts.split == once.html.count("</")
 }

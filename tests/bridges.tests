@@ -3,27 +3,27 @@
 import random
 import tidyinline { Counts, Kind }
 import ./paragraphs { Cell, cells }
-import ./styles { check, check_unchanged, editor_schema, schema_of, spans }
+import ./schemas { editor_schema, schema_of }
+import ./styles { inline }
+import ./writing { red, spans }
 
 const red_link = `<a href="/g" style="color:red">two</a>`
 
-fn red(inside: Str) -> Text { spans(["color:red"], inside) }
-
 test "a span's value goes on through a link that gives the same one" {
   whole = red("one {red_link} three")
-  check_unchanged(whole, editor_schema())
-  check(red("one ") + red_link + red(" three"), whole, Counts { merged: 1 }, editor_schema())
+  inline.check_unchanged(whole, editor_schema())
+  inline.check(red("one ") + red_link + red(" three"), whole, Counts { merged: 1 }, editor_schema())
 }
 
 test "it doesn't with the span's text on only one side" {
-  check(red("one {red_link}"), red("one ") + red_link, Counts {}, editor_schema())
-  check(red("{red_link} three"), red_link + red(" three"), Counts {}, editor_schema())
+  inline.check(red("one {red_link}"), red("one ") + red_link, Counts {}, editor_schema())
+  inline.check(red("{red_link} three"), red_link + red(" three"), Counts {}, editor_schema())
 }
 
 test "it doesn't if anything between lacks the value, or the value is relative" {
-  check_unchanged(red("one") + red_link + " " + red("three"), editor_schema())
+  inline.check_unchanged(red("one") + red_link + " " + red("three"), editor_schema())
   inheriting = spans(["color:inherit"], "x")
-  check_unchanged(inheriting + `<a href="/g" style="color:inherit">y</a>` + inheriting)
+  inline.check_unchanged(inheriting + `<a href="/g" style="color:inherit">y</a>` + inheriting)
 }
 
 test "a span with several properties stays whole, whatever kinds there are" {
@@ -31,11 +31,11 @@ test "a span with several properties stays whole, whatever kinds there are" {
     each([], ["span[color]"], ["span[font-size]"], ["span[color]", "span[font-size]"])
   schema = schema_of(singles, [Kind { name: "span[color font-size]", priority: each(0, 2) }])
   link = each(red_link, `<a href="/g" style="color:red;font-size:12px">two</a>`)
-  check_unchanged(spans(["color:red;font-size:12px"], "one {link} three"), schema)
+  inline.check_unchanged(spans(["color:red;font-size:12px"], "one {link} three"), schema)
 }
 
 test "the value goes on however the spans were grouped" {
-  check(
+  inline.check(
     spans(["color:red;font-size:12px"], "one ") + red_link + red(" three"),
     red(spans(["font-size:12px"], "one ") + "{red_link} three"),
     Counts { merged: 1, split: 1 },
@@ -52,8 +52,8 @@ test "it goes through several elements, a tied span, and values that are overrid
   )
 
   schema = schema_of(["b[color]", "span[color]", "span[color text-decoration]"])
-  check_unchanged(red("one {between} three"), schema)
-  check_unchanged(
+  inline.check_unchanged(red("one {between} three"), schema)
+  inline.check_unchanged(
     `<span class="c" style="color:blue">0` + red("1{red_link}3") + "</span>",
     schema_of(["span[color]"], [Kind { name: "span[class color]", priority: 1 }]),
   )
@@ -61,7 +61,7 @@ test "it goes through several elements, a tied span, and values that are overrid
 
 test "it lasts through them, so a shorter mark that crosses it is split" {
   (left, right) = (`<b style="color:red">two</b>`, red("three"))
-  check(
+  inline.check(
     red("one ") + "<i>{left}{right}.</i>",
     red("one <i>{left}three</i>") + "<i>.</i>",
     Counts { merged: 1, split: 1 },

@@ -4,6 +4,7 @@ import html
 import random
 import tidyinline { Counts, Kind, Mark, Node, Schema }
 import tidyinline/document_html { BadNesting, Tidied, UnclosedElement }
+import ./checks { Call, check_counts_add_up }
 import ./model
 import ./standard { Dom, DomNode }
 
@@ -86,8 +87,7 @@ fn check_document(source: Str) {
 
   // As in the inline call, marks that a `nobr` would open just to close them aren't counted.
   if source.contains("<nobr>") { return }
-  expect before.nodes.count(is_mark) - once.counts.removed() + once.counts.split
-    == after.nodes.count(is_mark)
+  check_counts_add_up(before.nodes.count(is_mark), once.counts, after.nodes.count(is_mark))
 }
 
 const inline_tags = "a href=x|a href=y|a name=n|b|b id=k|i|u|small|nobr|span|sub|q|option|rt"
@@ -191,7 +191,6 @@ test "dropping a repeat never changes whether a document is accepted" (seed: u32
       continue
     }
 
-    once = document_html.tidy(schema, soup)
-    expect document_html.tidy(schema, once.html) == Tidied { ..once, counts: Counts {} }
+    _ = Call.document.tidy_twice(schema, soup)
   }
 }

@@ -4,8 +4,9 @@ import random
 import tidyinline { Counts, Kind, Schema }
 import tidyinline/document_html { BadNesting, Tidied, UnclosedElement }
 import tidyinline/inline_html
+import ./checks { Checker }
 import ./paragraphs
-import ./styles { schema_of }
+import ./schemas { schema_of }
 
 pub fn post_schema() -> Schema {
   schema_of(["b", "i", "p", "span[id]", "span[color]", "span[font-size]"])
@@ -13,18 +14,10 @@ pub fn post_schema() -> Schema {
 
 pub fn tidy(source: Str) -> Tidied { document_html.tidy(post_schema(), source) }
 
-// Checks the result, and that it's tidy.
-pub fn check(source: Str, html: Str, counts: Counts = Counts {}, undeclared: [Text] = []) {
-  expect tidy(source) == Tidied { html, counts, undeclared }
-  expect tidy(html) == Tidied { html, counts: Counts {}, undeclared }
-}
-
-pub fn check_unchanged(source: Str, undeclared: [Text] = []) {
-  check(source, source, Counts {}, undeclared)
-}
+pub const document = Checker { calls: [:document], schema: post_schema() }
 
 test "each paragraph is tidied on its own, and is kept even if it's empty" {
-  check(
+  document.check(
     "<p><b>a</b><b>b</b></p>\n<p><b>c</b><i></i></p><p></p>",
     "<p><b>ab</b></p>\n<p><b>c</b></p><p></p>",
     Counts { empty: 1, merged: 1 },
@@ -32,7 +25,7 @@ test "each paragraph is tidied on its own, and is kept even if it's empty" {
 }
 
 test "the counts cover paragraphs with styles and without" {
-  check(
+  document.check(
     "<p><b><b>a</b></b><i></i></p><p><span style=color:red><span style=color:red>b</span><b></b>",
     `<p><b>a</b></p><p><span style="color:red">b</span></p>`,
     Counts { empty: 2, redundant: 2 },
@@ -40,11 +33,11 @@ test "the counts cover paragraphs with styles and without" {
 }
 
 test "an element of an undeclared kind is kept, and its kind is listed" {
-  check(
+  document.check(
     `<b><i class="icon"></i></b><b> Save <q>a</q><q><b>b</b></q></b><o:p></o:p><svg><path/></svg>`,
     `<b><i class="icon"></i> Save <q>a</q><q><b>b</b></q></b><o:p></o:p><svg><path/></svg>`,
     Counts { merged: 1 },
-    ["i[class]", "o:p", "q"],
+    undeclared: ["i[class]", "o:p", "q"],
   )
 }
 
@@ -68,7 +61,7 @@ test "one that's kept for another reason isn't listed" {
 }
 
 test "no mark moves across a kept element's tags, or affects one on their other side" {
-  check_unchanged(
+  document.check_unchanged(
     each(
       `<a href="/g"><div><b>a</b></div><div><b>b</b></div></a>`,
       `<span style="font-size:20px"><h1><span style="font-size:20px">x</span></h1></span>`,
@@ -83,56 +76,59 @@ test "no mark moves across a kept element's tags, or affects one on their other 
 }
 
 test "a kept element's attributes are sorted and quoted, and keep their values" {
-  check(
+  document.check(
     `<SPAN style='Color : red;;' id=a title='"'>x`,
     `<span id="a" style="Color : red;;" title="&quot;">x</span>`,
   )
 }
 
 test "a kept element counts as one character" {
-  check(
+  document.check(
     "<li><b><q>long words</q><i>x</i></b><i>yz</i></li>",
     "<li><b><q>long words</q></b><i><b>x</b>yz</i></li>",
     Counts { merged: 1, split: 1 },
-    ["q"],
+    undeclared: ["q"],
   )
 }
 
 test "a newline is written after pre just when its contents begin with one" {
   name = each("pre", "listing")
-  check("<{name}>\n<b>a</b><b>  b</b>", "<{name}><b>a  b</b></{name}>", Counts { merged: 1 })
-  check("<{name}><b></b>\nx</{name}>", "<{name}>\n\nx</{name}>", Counts { empty: 1 })
-  check_unchanged("<{name}><b>\nx</b></{name}>")
+  document.check("<{name}>\n<b>a</b><b>  b</b>", "<{name}><b>a  b</b></{name}>", Counts {
+    merged: 1,
+  })
+
+  document.check("<{name}><b></b>\nx</{name}>", "<{name}>\n\nx</{name}>", Counts { empty: 1 })
+  document.check_unchanged("<{name}><b>\nx</b></{name}>")
 }
 
 test "omitted end tags are supplied" {
-  check("<p>a<p>b<hr>c<div>d", "<p>a</p><p>b</p><hr>c<div>d</div>")
-  check(
+  document.check("<p>a<p>b<hr>c<div>d", "<p>a</p><p>b</p><hr>c<div>d</div>")
+  document.check(
     "<ul><li>a<ol><li>b</ol><li><p>c<li>",
     "<ul><li>a<ol><li>b</li></ol></li><li><p>c</p></li><li></li></ul>",
   )
-  check("<dl><dt>a<dd>b<dt>c</dl>", "<dl><dt>a</dt><dd>b</dd><dt>c</dt></dl>")
-  check("<h1>a<h2>b</h3>c", "<h1>a</h1><h2>b</h2>c")
+  document.check("<dl><dt>a<dd>b<dt>c</dl>", "<dl><dt>a</dt><dd>b</dd><dt>c</dt></dl>")
+  document.check("<h1>a<h2>b</h3>c", "<h1>a</h1><h2>b</h2>c")
 }
 
 test "an image is an img, and a NUL is nothing but what follows a pre" {
-  check("<image src=x>a", `<img src="x">a`)
-  check("<pre>\u{0}\nx", "<pre>\n\nx</pre>")
+  document.check("<image src=x>a", `<img src="x">a`)
+  document.check("<pre>\u{0}\nx", "<pre>\n\nx</pre>")
 }
 
 test "a stray end tag means what it does in a browser" {
-  check("a</p></br></div>b", "a<p></p><br>b")
-  check("<q><div>a</q>b</div>c", "<q><div>ab</div>c</q>", undeclared: ["q"])
-  check("<li><ul>a</li>b", "<li><ul>ab</ul></li>")
+  document.check("a</p></br></div>b", "a<p></p><br>b")
+  document.check("<q><div>a</q>b</div>c", "<q><div>ab</div>c</q>", undeclared: ["q"])
+  document.check("<li><ul>a</li>b", "<li><ul>ab</ul></li>")
 }
 
 test "an atom's tags still have to pair up" {
   expect tidy("<p><svg><g></svg></p>") fails UnclosedElement { name: "g" }
-  check("<p><button><u>x", "<p><button><u>x</u></button></p>")
+  document.check("<p><button><u>x", "<p><button><u>x</u></button></p>")
 }
 
 test "blocks in an atom are left alone" {
-  check_unchanged(
+  document.check_unchanged(
     each(
       "<p><button><div><b></b></div></button></p>",
       "<p><svg><foreignobject><p></p></foreignobject></svg></p>",
@@ -158,33 +154,35 @@ test "unless one ends an element around the atom, and the result would differ fo
 }
 
 test "unclosed bold carries on into the next paragraph" {
-  check("<p><b>one<p>two</b> three", "<p><b>one</b></p><p><b>two</b> three</p>")
-  check("<p><b id=x>1<p>2", `<p><b id="x">1</b></p><p><b id="x">2</b></p>`)
-  check("<marquee><b>1</marquee>2", "<marquee><b>1</b></marquee>2", undeclared: ["marquee"])
+  document.check("<p><b>one<p>two</b> three", "<p><b>one</b></p><p><b>two</b> three</p>")
+  document.check("<p><b id=x>1<p>2", `<p><b id="x">1</b></p><p><b id="x">2</b></p>`)
+  document.check("<marquee><b>1</marquee>2", "<marquee><b>1</b></marquee>2", undeclared: [
+    "marquee",
+  ])
 }
 
 test "a block moves out of a mark that ends inside it, and the counts are of that tree" {
-  check("<b>1<p>2</b>3</p>", "<b>1</b><p><b>2</b>3</p>")
-  check("<b><i><p>1</b>2", "<i><p><b>1</b>2</p></i>", Counts { empty: 2 })
-  check(
+  document.check("<b>1<p>2</b>3</p>", "<b>1</b><p><b>2</b>3</p>")
+  document.check("<b><i><p>1</b>2", "<i><p><b>1</b>2</p></i>", Counts { empty: 2 })
+  document.check(
     "<a href=x>1<div>2<a href=y>3",
     `<a href="x">1</a><div><a href="x">2</a><a href="y">3</a></div>`,
   )
 }
 
 test "a form's end tag leaves a block or a mark inside it open" {
-  check("<form><p>1</form>2", "<form><p>1</p></form>2")
-  check("<form><div>1</form>2</div>3", "<form><div>12</div></form>3")
-  check("<form><b>1</form>2<p>3</b>4", "<form><b>12</b></form><p><b>3</b>4</p>")
+  document.check("<form><p>1</form>2", "<form><p>1</p></form>2")
+  document.check("<form><div>1</form>2</div>3", "<form><div>12</div></form>3")
+  document.check("<form><b>1</form>2<p>3</b>4", "<form><b>12</b></form><p><b>3</b>4</p>")
 }
 
 test "a form between cells is empty" {
-  check("<table><form><td>1</td></form></table>", "<table><form></form><td>1</td></table>")
+  document.check("<table><form><td>1</td></form></table>", "<table><form></form><td>1</td></table>")
 }
 
 test "a form is refused until the last has had its end tag" {
   expect tidy(each("<form><form>", "<div><form></div><form>")) fails BadNesting { name: "form" }
-  check_unchanged("<form></form><form></form>")
+  document.check_unchanged("<form></form><form></form>")
 }
 
 test "a tree that no HTML could spell is refused" {
@@ -192,7 +190,7 @@ test "a tree that no HTML could spell is refused" {
   expect tidy("<li><form><li><b></form><li>") fails BadNesting { name: "li" }
   expect tidy("<form><div></form><form>") fails BadNesting { name: "form" }
   expect tidy("<a href=x>{"<div>".repeat(9)}<a href=y>1") fails BadNesting { name: "a" }
-  check_unchanged("<h1><b><h2>1</h2></b></h1>")
+  document.check_unchanged("<h1><b><h2>1</h2></b></h1>")
 }
 
 // Draws tag soup that has only marks and atoms.

@@ -1,7 +1,7 @@
 // Examples of forms whose fields aren't all inside them.
 
 import tidyinline/document_html { BadNesting }
-import ./documents { check, check_unchanged, tidy }
+import ./documents { document, tidy }
 
 test "a document is refused if a field would lose its form" {
   source = each(
@@ -37,15 +37,15 @@ test "a form that loses no field is tidied" {
     "<svg><input/></svg>",
   )
 
-  check(
+  document.check(
     `<table><form action="/s">` + "<tr><td>{rest}</td></tr></form></table>",
     `<table><form action="/s"></form>` + "<tr><td>{rest}</td></tr></table>",
   )
 
-  check_unchanged(
+  document.check_unchanged(
     `<form action="/s"><table><tr><td><input name="q"></td></tr></table></form><input name="r">`
   )
 
-  check("<div><form><input></div></form><input>", "<div><form><input></form></div><input>")
-  check("<form><div></form><input>", "<form><div><input></div></form>")
+  document.check("<div><form><input></div></form><input>", "<div><form><input></form></div><input>")
+  document.check("<form><div></form><input>", "<form><div><input></div></form>")
 }

@@ -2,10 +2,10 @@
 
 import tidyinline { Counts }
 import tidyinline/document_html { BadNesting }
-import ./documents { check, check_unchanged, tidy }
+import ./documents { document, tidy }
 
 test "a fragment stays a fragment, with its doctype" {
-  check(
+  document.check(
     "<!DOCTYPE html>\n<UL class=x><li><b>a</b><li>b</ul><table><tr><td><b>1<td><td>2</table>",
     "<!DOCTYPE html>\n<ul class=\"x\"><li><b>a</b></li><li>b</li></ul>"
       + "<table><tr><td><b>1</b></td><td></td><td>2</td></tr></table>",
@@ -14,86 +14,95 @@ test "a fragment stays a fragment, with its doctype" {
 
 test "a doctype comes back as written, if only white space or comments come before it" {
   before = each("", " \n", "<!--c--> ", "<!--DOCTYPE html-->")
-  check_unchanged("{before}<!docType HTML  PUBLIC '-//W3C//DTD &amp;'\r\n><p>x</p>")
-  check("\u{feff}</><!doctype html>", "<!doctype html>")
+  document.check_unchanged("{before}<!docType HTML  PUBLIC '-//W3C//DTD &amp;'\r\n><p>x</p>")
+  document.check("\u{feff}</><!doctype html>", "<!doctype html>")
 }
 
 test "any other becomes a comment" {
   before = each("x", "<meta>", "<!doctype a>", "<p></p>")
-  check("{before}<!doctype html>", "{before}<!--doctype html-->")
-  check("</b><!doctype html>", "<!--doctype html-->")
-  check("<?x <!doctype html>", "<!--?x <!doctype html-->")
+  document.check("{before}<!doctype html>", "{before}<!--doctype html-->")
+  document.check("</b><!doctype html>", "<!--doctype html-->")
+  document.check("<?x <!doctype html>", "<!--?x <!doctype html-->")
 }
 
 test "white space and comments stay where they are, even outside the body" {
-  check_unchanged(
+  document.check_unchanged(
     "<!DOCTYPE html>\n<html lang=\"en\">\n<head>\n<title>a &amp; b</title>\n"
       + "<noscript><img></noscript></head>\n<!--1--><body>\n<p>x</p>\n</body>\n<!--2--></html>\n<!--3-->"
   )
 
-  check_unchanged(each("<body>x</body>\n", "<html>x</html>\n", "<title>t</title> <body></body>"))
+  document.check_unchanged(
+    each("<body>x</body>\n", "<html>x</html>\n", "<title>t</title> <body></body>")
+  )
 }
 
 test "a page of frames comes back as it was" {
-  check_unchanged("<html><head></head><frameset><frame></frameset></html>", ["frameset"])
+  document.check_unchanged("<html><head></head><frameset><frame></frameset></html>", undeclared: [
+    "frameset",
+  ])
 }
 
 test "the omitted end tags of a head and a body are supplied" {
-  check("<html><head><meta><body>x", "<html><head><meta></head><body>x</body></html>")
-  check("<head><meta>\n x", "<head><meta>\n </head>x")
-  check("<html><body>x</html>\n", "<html><body>x</body></html>\n")
+  document.check("<html><head><meta><body>x", "<html><head><meta></head><body>x</body></html>")
+  document.check("<head><meta>\n x", "<head><meta>\n </head>x")
+  document.check("<html><body>x</html>\n", "<html><body>x</body></html>\n")
 }
 
 test "an end tag with no start tag isn't written" {
-  check("</p></head><b>1</body><!--c--></html>2", "<b>1<!--c-->2</b>")
+  document.check("</p></head><b>1</body><!--c--></html>2", "<b>1<!--c-->2</b>")
 }
 
 test "what a browser adds to the head or the body after its end tag goes inside it" {
-  check("<head></head>\n<style></style><body>", "<head><style></style></head>\n<body></body>")
-  check(
+  document.check(
+    "<head></head>\n<style></style><body>",
+    "<head><style></style></head>\n<body></body>",
+  )
+  document.check(
     "<html><body>1</body>\n<!--c--></html> <p>2",
     "<html><body>1\n <p>2</p></body><!--c--></html>",
   )
 }
 
 test "so does white space that it adds to an element that's still open, or is opened again" {
-  check("<body><p><b>x</p></body>\n", "<body><p><b>x</b></p><b>\n</b></body>")
-  check("<body><pre>x</body>\n<!--c-->", "<body><pre>x\n</pre></body><!--c-->")
+  document.check("<body><p><b>x</p></body>\n", "<body><p><b>x</b></p><b>\n</b></body>")
+  document.check("<body><pre>x</body>\n<!--c-->", "<body><pre>x\n</pre></body><!--c-->")
 }
 
 test "dropping an empty mark doesn't move what follows it into the head" {
-  check("<head></head><b></b> <style></style>", "<head></head></body> <style></style>", Counts {
-    empty: 1,
-  })
+  document.check(
+    "<head></head><b></b> <style></style>",
+    "<head></head></body> <style></style>",
+    Counts { empty: 1 },
+  )
 }
 
 test "a second or late start tag with no attributes is left out" {
-  check(
+  document.check(
     `<meta charset="utf-8"><html><head></head><body><p><b>a</b><b>b</b></p></body></html>`,
     `<meta charset="utf-8"><body><p><b>ab</b></p></body>`,
     Counts { merged: 1 },
   )
 
-  check(
+  document.check(
     "<body><p>a</p><blockquote><html><body><p>b</p></body></html></blockquote></body>",
     "<body><p>a</p><blockquote><p>b</p></blockquote></body>",
   )
 
-  check(each("x<html>", "x<head>", "x<BODY />"), "x")
-  check(each("<meta><html>", "<meta><head>"), "<meta>")
-  check("<html><html>", "<html></html>")
-  check(each("<head><head>", "<head></head><head>"), "<head></head>")
-  check("<body></body><body>", "<body></body>")
-  check("<head><b></b></head><body>", "<head></head>", Counts { empty: 1 })
+  document.check(each("x<html>", "x<head>", "x<BODY />"), "x")
+  document.check(each("<meta><html>", "<meta><head>"), "<meta>")
+  document.check("<html><html>", "<html></html>")
+  document.check(each("<head><head>", "<head></head><head>"), "<head></head>")
+  document.check("<body></body><body>", "<body></body>")
+  document.check("<head><b></b></head><body>", "<head></head>", Counts { empty: 1 })
 }
 
 test "it still does what it does in a browser" {
   name = each("head", "body")
-  check("<pre><{name}>\nx", "<pre>\n\nx</pre>")
-  check("<body>a</body><{name}><!--c-->", "<body>a<!--c--></body>")
-  check("<body>a</body><html><!--c-->", "<body>a</body><!--c-->")
-  check("<table><colgroup><{name}><col>", "<table><colgroup></colgroup><col></table>")
-  check("<table><colgroup><html><col>", "<table><colgroup><col></colgroup></table>")
+  document.check("<pre><{name}>\nx", "<pre>\n\nx</pre>")
+  document.check("<body>a</body><{name}><!--c-->", "<body>a<!--c--></body>")
+  document.check("<body>a</body><html><!--c-->", "<body>a</body><!--c-->")
+  document.check("<table><colgroup><{name}><col>", "<table><colgroup></colgroup><col></table>")
+  document.check("<table><colgroup><html><col>", "<table><colgroup><col></colgroup></table>")
 }
 
 test "one with attributes is refused" {

@@ -2,7 +2,9 @@
 
 import tidyinline { Counts, Kind, Schema }
 import tidyinline/inline_html
-import ./styles { check, check_unchanged, editor_schema, schema_of, spans }
+import ./schemas { editor_schema, schema_of }
+import ./styles { inline }
+import ./writing { spans }
 
 test "a relative value keeps the one that it's relative to" {
   source = each(
@@ -14,20 +16,20 @@ test "a relative value keeps the one that it's relative to" {
     `<span style="color:red"><a href="/g" style="color:inherit">x</a></span>`,
   )
 
-  check_unchanged(source, editor_schema())
+  inline.check_unchanged(source, editor_schema())
 }
 
 test "a value that isn't relative overrides all that's outside it" {
   forty = spans(["font-size:10px", "font-size:2em", "font-size:2em"], "x")
-  check(spans(["font-size:20px"], forty), forty, Counts { redundant: 1 }, editor_schema())
+  inline.check(spans(["font-size:20px"], forty), forty, Counts { redundant: 1 }, editor_schema())
 
   rem = spans(["font-size:1rem"], "x")
-  check(spans(["font-size:2em"], rem), rem, Counts { redundant: 1 }, editor_schema())
+  inline.check(spans(["font-size:2em"], rem), rem, Counts { redundant: 1 }, editor_schema())
 }
 
 test "neighbors with the same relative values are merged" {
   sizes: List<Text> = ["font-size:20px", "font-size:80%"]
-  check(
+  inline.check(
     spans(sizes, "a") + spans(sizes, "b"),
     spans(sizes, "ab"),
     Counts { merged: 2 },
@@ -36,7 +38,7 @@ test "neighbors with the same relative values are merged" {
 }
 
 test "a span that can't be taken apart isn't given a relative value twice" {
-  check_unchanged(
+  inline.check_unchanged(
     `<span style="color:red;font-size:12px">a<span style="font-size:2em">b</span></span>`,
     schema_of(["span[font-size]", "span[color font-size]"]),
   )
@@ -44,7 +46,7 @@ test "a span that can't be taken apart isn't given a relative value twice" {
 
 test "an element with a relative value doesn't replace one of its kind, or repeat it" {
   outer = each("20px", "2em")
-  check_unchanged(
+  inline.check_unchanged(
     "<b style=\"font-size:{outer}\"><b style=\"font-size:2em\">x</b></b>",
     schema_of([], [Kind { name: "b[font-size]", nesting: each(:replaces, :accumulates) }]),
   )
@@ -52,7 +54,7 @@ test "an element with a relative value doesn't replace one of its kind, or repea
 
 test "it does once that one's value is overridden" {
   (outer, inner) = (each("20px", "2em"), `<b style="font-size:2em">x</b>`)
-  check(
+  inline.check(
     "<b style=\"font-size:{outer}\">{spans(["font-size:10px"], inner)}</b>",
     spans(["font-size:10px"], inner),
     Counts { redundant: 1 },
@@ -64,7 +66,7 @@ test "spans are kept as they are if the schema has no other way to give their va
   inner: List<Text> = ["color:inherit;font-size:9px", "color:inherit;font-size:2em"]
   kept = spans(["color:red;font-size:12px"] + inner, "x")
   link = "<a href=\"/g\" style=\"top:2\">{kept}</a>"
-  check(spans(["top:1"], link), link, Counts { redundant: 1 }, schema_of([
+  inline.check(spans(["top:1"], link), link, Counts { redundant: 1 }, schema_of([
     "span[color font-size]",
     "span[top]",
   ]))
@@ -72,12 +74,12 @@ test "spans are kept as they are if the schema has no other way to give their va
 
 test "a span that's kept as it is still merges with a neighbor that's regrouped" {
   compound = spans(["font:12px serif;font-size:2em"], "b")
-  check_unchanged(spans(["color:red;font-size:12px"], "a{compound}c"))
+  inline.check_unchanged(spans(["color:red;font-size:12px"], "a{compound}c"))
 }
 
 test "properties that stay together can have a relative value inside them" {
   inner = spans(["font:12px serif;font-size:14px", "font-size:2em"], "b")
-  check_unchanged(
+  inline.check_unchanged(
     spans(["opacity:1;top:1"], "a{inner}c"),
     schema_of([
       "span[opacity]",
@@ -94,8 +96,8 @@ test "a span with other attributes only takes a value that isn't relative" {
   (ten, twenty) =
     (`<span class="c" style="font-size:10px">`, `<span class="c" style="font-size:20px">`)
   double = spans(["font-size:2em"], "x")
-  check_unchanged("{ten}{double}</span>", schema)
-  check(
+  inline.check_unchanged("{ten}{double}</span>", schema)
+  inline.check(
     "{ten}{spans(["font-size:20px"], double)}</span>",
     "{twenty}{double}</span>",
     Counts { redundant: 1 },
@@ -107,9 +109,9 @@ test "elements of one kind that both have to stay keep their order" {
   schema = schema_of(["span[font-size lang]", "font[color]"])
   (french, english) =
     (`<span lang="fr" style="font-size:2em">`, `<span lang="en" style="font-size:2em">`)
-  check_unchanged("{french}{english}x</span></span>", schema)
-  check_unchanged(`<font color="red"><font style="color:inherit">x</font></font>`, schema)
-  check_unchanged(
+  inline.check_unchanged("{french}{english}x</span></span>", schema)
+  inline.check_unchanged(`<font color="red"><font style="color:inherit">x</font></font>`, schema)
+  inline.check_unchanged(
     `<font color="red"><font style="color:inherit">x</font></font><font style="color:inherit">yy</font>`,
     schema,
   )
@@ -125,8 +127,8 @@ test "a relative value doesn't make more spans of those around it" {
   ])
 
   tidy = spans(["color:red;font-size:20px", "font-family:A;font-size:2em"], "x")
-  check_unchanged(tidy, schema)
-  check_unchanged(
+  inline.check_unchanged(tidy, schema)
+  inline.check_unchanged(
     spans(["color:red;font-size:20px", "font-size:2em", "font-size:2em"], "x"),
     schema,
   )
@@ -137,7 +139,7 @@ test "a relative value doesn't make more spans of those around it" {
 const inheriting_link = `<a href="/g" style="color:inherit">`
 
 test "a link with a relative value is joined, and spans inside it bring the values back" {
-  check(
+  inline.check(
     spans(["color:red"], "{inheriting_link}x</a>") + "{inheriting_link}y</a>",
     inheriting_link + spans(["color:red", "color:inherit"], "x") + "y</a>",
     Counts { merged: 1, split: 1 },
@@ -147,13 +149,13 @@ test "a link with a relative value is joined, and spans inside it bring the valu
 
 test "a link is split if its relative value would count twice otherwise" {
   link = `<a href="/g" style="font-size:80%">`
-  check_unchanged(spans(["font-size:2em"], "{link}x</a>") + "{link}y</a>", editor_schema())
+  inline.check_unchanged(spans(["font-size:2em"], "{link}x</a>") + "{link}y</a>", editor_schema())
 }
 
 test "joining a link leaves another property's relative values as they are" {
   (link, red) = (`<a href="/g" style="color:blue">`, `<b style="color:red">`)
   small = spans(["font-size:2em"], `<i style="font-size:80%">x</i>`)
-  check(
+  inline.check(
     "{red}{link}{small}</a></b>{link}y</a>",
     link + red + spans(["color:blue"], small) + "</b>y</a>",
     Counts { merged: 1, split: 1 },
@@ -173,5 +175,5 @@ test "tidy HTML counts nothing where an element has to stay inside properties th
   source = spans(["color:1;font-size:2;font:2", "color:inherit", "color:inherit"], "x")
     + spans(["color:inherit"], first)
     + "<b>{spans(["color:inherit"], second)}{spans(["color:inherit;font-size:2;font:2"], "x")}</b>"
-  check_unchanged(source, Schema(kinds))
+  inline.check_unchanged(source, Schema(kinds))
 }

@@ -4,6 +4,7 @@ import html
 import random
 import tidyinline { Counts, Kind, Nesting, Schema }
 import tidyinline/document_html { Tidied }
+import ./checks { Call }
 import ./paragraphs { Cell, cells, declared, is_regrouped, is_tied, mark_of, span_settings }
 
 const droppable: List<Text> = ["color", "font-family", "font-size"]
@@ -66,10 +67,8 @@ fn appearance(source: Str) -> List<(Text, Map<Text, List<Text>>, List<(Text, Tex
 }
 
 pub fn check_paragraph(kinds: [Kind], block: Str, inside: Str) {
-  once = tidied(kinds, block, inside)
+  once = Call.document.tidy_and_count(Schema(kinds), "{block}{inside}</p>")
   expect once.html.starts_with(block)
-  expect document_html.tidy(Schema(kinds), once.html) == Tidied { ..once, counts: Counts {} }
-  expect inside.count("</") - once.counts.removed() + once.counts.split == once.html.count("</") - 1
 
   // An exclusion takes values away, as it's meant to.
   has_exclusions = kinds.any(kind => not kind.excludes.is_empty())

@@ -2,7 +2,9 @@
 
 import tidyinline { Counts, Kind, Schema }
 import tidyinline/document_html { Tidied }
-import ./styles { schema_of, spans }
+import ./checks { Checker }
+import ./schemas { schema_of }
+import ./writing { paragraph, red, spans }
 
 const usual_kinds: List<Text> = [
   "b",
@@ -17,38 +19,30 @@ fn usual_and(names: [Text], others: [Kind] = []) -> Schema {
   schema_of(usual_kinds + names, others)
 }
 
-// Checks the result and its counts, and that the result is tidy.
-fn check(source: Str, html: Str, counts: Counts, schema: Schema = usual_and([])) {
-  once = document_html.tidy(schema, source)
-  expect (once.html, once.counts) == (html, counts)
-  expect document_html.tidy(schema, html) == Tidied { ..once, counts: Counts {} }
-}
-
-fn check_unchanged(source: Str, schema: Schema = usual_and([])) {
-  check(source, source, Counts {}, schema)
-}
-
-fn paragraph(style: Str, inside: Str) -> Text { "<p style=\"{style}\">{inside}</p>" }
+const document = Checker { calls: [:document], schema: usual_and([]) }
 
 fn in_red(inside: Str) -> Text { paragraph("color:red", inside) }
-
-fn red(inside: Str) -> Text { spans(["color:red"], inside) }
 
 fn blue(inside: Str) -> Text { spans(["color:blue"], inside) }
 
 test "a span with nothing left goes, and counts as redundant" {
-  check(
+  document.check(
     `<p style="color:red"><span style="color:red">a</span> b</p>`,
     `<p style="color:red">a b</p>`,
     Counts { redundant: 1 },
   )
 
-  check(in_red(red("")), in_red(""), Counts { empty: 1 })
-  check(in_red(red("<q>a</q><br>")), in_red("<q>a</q><br>"), Counts { redundant: 1 })
+  document.check(in_red(red("")), in_red(""), Counts { empty: 1 })
+  document.check(
+    in_red(red("<q>a</q><br>")),
+    in_red("<q>a</q><br>"),
+    Counts { redundant: 1 },
+    undeclared: ["q"],
+  )
 }
 
 test "what it held is tidied with its neighbors" {
-  check(
+  document.check(
     `<h2 style="font-family:Arial;font-size:20px"><b>a</b><span style="font-size:20px">`
       + `<span style="font-family:Arial"><b>b</b></span></span></h2>`,
     `<h2 style="font-family:Arial;font-size:20px"><b>ab</b></h2>`,
@@ -57,7 +51,7 @@ test "what it held is tidied with its neighbors" {
 }
 
 test "a span keeps its other properties" {
-  check(
+  document.check(
     `<li style="COLOR: red; margin: 0"><span style="color:red;font-size:12px">a</span>`
       + `<span style="font-size:12px">b</span></li>`,
     `<li style="COLOR: red; margin: 0"><span style="font-size:12px">ab</span></li>`,
@@ -66,7 +60,7 @@ test "a span keeps its other properties" {
 }
 
 test "it can take several kinds to give them" {
-  check(
+  document.check(
     in_red(spans(["color:red;font-family:x;font-size:12px"], "a")),
     in_red(spans(["font-family:x", "font-size:12px"], "a")),
     Counts { split: 1 },
@@ -75,12 +69,12 @@ test "it can take several kinds to give them" {
 }
 
 test "it's tidied as before if no kinds give just those" {
-  check_unchanged(
+  document.check_unchanged(
     `<p style="color:red"><span style="color:red;font-size:12px">a</span></p>`,
     Schema([Kind { name: "span[color font-size]" }]),
   )
 
-  check_unchanged(
+  document.check_unchanged(
     in_red(spans(["color:red;left:0;opacity:.5;top:0"], "a")),
     schema_of(["span[color left opacity top]", "span[left opacity]", "span[opacity top]"]),
   )
@@ -88,7 +82,7 @@ test "it's tidied as before if no kinds give just those" {
 
 test "a span that can't lose its repeats doesn't hold back another" {
   (both, stuck) = ("color:red;font-size:12px", "font-size:12px;top:0")
-  check(
+  document.check(
     paragraph(both, red("a" + spans([stuck], "b"))),
     paragraph(both, "a" + spans([stuck], "b")),
     Counts { redundant: 1 },
@@ -100,31 +94,39 @@ test "a span doesn't lose just some of its repeats, unless it could have been tw
   (both, stuck) = ("color:red;font-size:12px", "font-size:12px;top:0")
   source = paragraph(both, spans(["color:red;{stuck}"], "a"))
   names: List<Text> = ["span[color font-size top]", "span[font-size top]"]
-  check_unchanged(source, schema_of(names))
-  check(source, paragraph(both, spans([stuck], "a")), Counts {}, usual_and(names))
+  document.check_unchanged(source, schema_of(names))
+  document.check(source, paragraph(both, spans([stuck], "a")), Counts {}, usual_and(names))
 }
 
 test "other values, blocks, properties and elements are left alone" {
-  check_unchanged(
+  document.check_unchanged(
     each(
       `<p style="color:red"><span style="color:blue">a</span><span style="color:RED">b</span></p>`,
       `<div style="color:red"><p><span style="color:red">a</span></p></div>`,
       `<p style="background-color:yellow"><span style="background-color:yellow">a</span></p>`,
       `<p style="color:red"><span id="k" style="color:red">a</span></p>`,
-      `<p style="color:red"><q><span style="color:red">a</span></q></p>`,
-      `<q style="color:red"><span style="color:red">a</span></q>`,
       `<html style="color:red"><span style="color:red">a</span></html>`,
       in_red(`<b style="color:red">a</b><a href="x" style="color:red">b</a>`),
-      in_red(`<span class="c" style="color:red">a</span><span style="color:red;top:0">b</span>`),
       in_red(`<button><span style="color:red">a</span></button>`),
     ),
     usual_and(["b[color]", "span[class color]"]),
   )
+
+  (source, kept) = each(
+    (`<p style="color:red"><q><span style="color:red">a</span></q></p>`, "q"),
+    (`<q style="color:red"><span style="color:red">a</span></q>`, "q[color]"),
+    (
+      in_red(`<span class="c" style="color:red">a</span><span style="color:red;top:0">b</span>`),
+      "span[color top]",
+    ),
+  )
+
+  document.check_unchanged(source, usual_and(["b[color]", "span[class color]"]), [kept])
 }
 
 test "each block has its own values" {
   inside = red("a") + blue("b")
-  check(
+  document.check(
     `<div id="d" style="color:blue">` + "{inside}{in_red(inside)}<p>{inside}</p>{inside}</div>",
     `<div id="d" style="color:blue">`
       + "{red("a")}b{in_red("a" + blue("b"))}<p>{inside}</p>{red("a")}b</div>",
@@ -134,30 +136,35 @@ test "each block has its own values" {
 
 test "a block's style is read as a span's is" {
   same = each(" Color /**/ : red ;; top", "color:blue;color:red", "color:red;color:")
-  check(paragraph(same, red("a")), paragraph(same, "a"), Counts { redundant: 1 })
-  check_unchanged(
+  document.check(paragraph(same, red("a")), paragraph(same, "a"), Counts { redundant: 1 })
+  document.check_unchanged(
     paragraph(each("color:red;color:blue", "color:blue!important;color:red"), red("a"))
   )
 }
 
 test "a property that a span gives twice goes if the one that wins is a repeat" {
   schema = usual_and(["span[color color]"])
-  check(in_red(spans(["color:blue;color:red"], "a")), in_red("a"), Counts { redundant: 1 }, schema)
-  check_unchanged(in_red(spans(["color:red;color:blue"], "a")), schema)
+  document.check(
+    in_red(spans(["color:blue;color:red"], "a")),
+    in_red("a"),
+    Counts { redundant: 1 },
+    schema,
+  )
+  document.check_unchanged(in_red(spans(["color:red;color:blue"], "a")), schema)
 }
 
 test "a span that a repeat overrides doesn't get its text back" {
-  check(in_red(blue("a{red("b")}c")), in_red("{blue("a")}b{blue("c")}"), Counts {
+  document.check(in_red(blue("a{red("b")}c")), in_red("{blue("a")}b{blue("c")}"), Counts {
     redundant: 1,
     split: 1,
   })
 
-  check(in_red(red("a{blue("b")}")), in_red("a{blue("b")}"), Counts { redundant: 1 })
+  document.check(in_red(red("a{blue("b")}")), in_red("a{blue("b")}"), Counts { redundant: 1 })
 }
 
 test "a value stays where it overrides another element's" {
-  check_unchanged(in_red(`<a href="x" style="color:blue">` + "a{red("b")}</a>"))
-  check(in_red(`<a rel="x">` + "{red("a")}</a>"), in_red(`<a rel="x">a</a>`), Counts {
+  document.check_unchanged(in_red(`<a href="x" style="color:blue">` + "a{red("b")}</a>"))
+  document.check(in_red(`<a rel="x">` + "{red("a")}</a>"), in_red(`<a rel="x">a</a>`), Counts {
     redundant: 1,
   })
 }
@@ -178,37 +185,40 @@ test "and where it undoes an element that sets its property by default, or has a
   )
 
   others = "small code font[color] span[font] span[class] u[class] b[color]"
-  check_unchanged(source, usual_and(others.words().map(name => copy name)))
+  document.check_unchanged(source, usual_and(others.words().map(name => copy name)))
 }
 
 test "but not outside that element, or inside one that sets something else" {
-  check(
+  document.check(
     in_red("<b>{red("x")}</b>" + red(` or <a href="/g">y</a>`)),
     in_red(`<b>x</b> or <a href="/g">y</a>`),
     Counts { redundant: 2 },
   )
 
   (source, schema) = (`<u class="k">x</u>`, usual_and(["u[class]"]))
-  check(in_red(red(source)), in_red(source), Counts { redundant: 1 }, schema)
+  document.check(in_red(red(source)), in_red(source), Counts { redundant: 1 }, schema)
 }
 
 test "a class only holds in a value that repeats the block's" {
   start = `<u class="k">`
-  check(in_red("{start}{blue("x")}</u>"), in_red(blue("{start}x</u>")), Counts {}, usual_and([
-    "u[class]",
-  ]))
+  document.check(
+    in_red("{start}{blue("x")}</u>"),
+    in_red(blue("{start}x</u>")),
+    Counts {},
+    usual_and(["u[class]"]),
+  )
 }
 
 test "a relative value is no repeat, but what it's relative to can be" {
   style = each("font-size:2em", "font-size:larger", "color:inherit")
-  check_unchanged(paragraph(style, spans([style], "a")))
-  check(
+  document.check_unchanged(paragraph(style, spans([style], "a")))
+  document.check(
     paragraph("font-size:20px", spans(["font-size:20px", "font-size:80%"], "a")),
     paragraph("font-size:20px", spans(["font-size:80%"], "a")),
     Counts { redundant: 1 },
   )
 
-  check_unchanged(
+  document.check_unchanged(
     paragraph(
       "font-size:20px",
       `<a style="font-size:80%">` + spans(["font-size:20px"], "a") + "</a>",
@@ -218,16 +228,16 @@ test "a relative value is no repeat, but what it's relative to can be" {
 
 test "a size in lh or cap is relative, and so is a color that mentions currentcolor" {
   style = each("font-size:2lh", "font-size:2cap", "color:color-mix(in srgb,currentcolor,red)")
-  check_unchanged(paragraph(style, spans([style], "x")))
-  check_unchanged(spans([style, style], "x"))
+  document.check_unchanged(paragraph(style, spans([style], "x")))
+  document.check_unchanged(spans([style, style], "x"))
 }
 
 test "a character that keeps its own spans loses one that has nothing left" {
   (style, inner) = ("color:red;font-family:x", "color:blue;font-family:inherit;font-size:12px")
   link = `<a style="color:1em">a</a>`
   schema = schema_of(["span[color font-family]", "span[color font-family font-size]"])
-  check_unchanged(spans([style, inner], link), schema)
-  check(
+  document.check_unchanged(spans([style, inner], link), schema)
+  document.check(
     paragraph(style, spans([style, inner], link)),
     paragraph(style, spans([inner], link)),
     Counts { redundant: 1 },
@@ -236,7 +246,7 @@ test "a character that keeps its own spans loses one that has nothing left" {
 }
 
 test "a tied span keeps all its values" {
-  check_unchanged(
+  document.check_unchanged(
     in_red(spans(["color:red;text-decoration:underline"], "a")),
     usual_and(["span[text-decoration]", "span[color text-decoration]"]),
   )
@@ -251,23 +261,31 @@ test "a span that isn't regrouped loses its repeats too" {
 
   both = Kind { ..odd, name: "span[color font-size]" }
   schema = schema_of(["b", "span[font-size]", "span[class color]"], [odd, both])
-  check(in_red(red(red("a"))), in_red("a"), Counts { redundant: 2 }, schema)
-  check(in_red(red("a{blue("b")}")), in_red("a{blue("b")}"), Counts { redundant: 1 }, schema)
-  check(
+  document.check(in_red(red(red("a"))), in_red("a"), Counts { redundant: 2 }, schema)
+  document.check(
+    in_red(red("a{blue("b")}")),
+    in_red("a{blue("b")}"),
+    Counts { redundant: 1 },
+    schema,
+  )
+  document.check(
     in_red(spans(["color:red;font-size:12px"], "a") + spans(["font-size:12px"], "b")),
     in_red(spans(["font-size:12px"], "ab")),
     Counts { merged: 1 },
     schema,
   )
 
-  check_unchanged(in_red(`<a style="color:blue">` + "a{red("b")}</a>"), schema)
-  check_unchanged(in_red(`<span class="c" style="color:red">a</span>`), schema)
-  check_unchanged(in_red(spans(["color:red;font-size:12px"], "a")), schema_of(["b"], [both]))
+  document.check_unchanged(in_red(`<a style="color:blue">` + "a{red("b")}</a>"), schema)
+  document.check_unchanged(in_red(`<span class="c" style="color:red">a</span>`), schema)
+  document.check_unchanged(
+    in_red(spans(["color:red;font-size:12px"], "a")),
+    schema_of(["b"], [both]),
+  )
 }
 
 test "a span that goes still takes away what it excludes" {
   schema = schema_of(["b"], [Kind { name: "span[color]", excludes: ["b"] }])
-  check(in_red("<b>{red("a")}</b>"), in_red("a"), Counts { redundant: 2 }, schema)
+  document.check(in_red("<b>{red("a")}</b>"), in_red("a"), Counts { redundant: 2 }, schema)
 }
 
 test "what's left of a span can have a kind that's in an exclusion, unless that would apply" {
@@ -279,8 +297,8 @@ test "what's left of a span can have a kind that's in an exclusion, unless that 
     ],
   )
 
-  check_unchanged(in_red(spans(["color:red;font-size:12px"], "<sub>a</sub>")), schema)
-  check(
+  document.check_unchanged(in_red(spans(["color:red;font-size:12px"], "<sub>a</sub>")), schema)
+  document.check(
     in_red(spans(["color:red;font-size:12px"], "a") + spans(["font-size:12px"], "b")),
     in_red(spans(["font-size:12px"], "ab")),
     Counts { merged: 1 },
@@ -296,13 +314,13 @@ test "a value that tidying turns into a repeat goes at once" {
 
   (source, expected) =
     (spans(["color:blue;font-size:12px"], red("a")), spans(["font-size:12px"], "a"))
-  check(in_red(source), in_red(expected), Counts { redundant: 1 }, schema)
+  document.check(in_red(source), in_red(expected), Counts { redundant: 1 }, schema)
 }
 
 test "a value stays where it undoes a shorthand" {
   schema = usual_and(["b[font]", "b[all]", "span[font]", "span[font font-size]"])
   (size, font) = ("font-size:12px", "font:20px x")
-  check_unchanged(
+  document.check_unchanged(
     each(
       paragraph(size, spans(["{font};{size}"], "a")),
       paragraph(size, spans([font], "a" + spans([size], "b"))),
@@ -316,7 +334,7 @@ test "a value stays where it undoes a shorthand" {
 
   style = "{font};{size};color:red"
   inside = "a" + spans([font], red("b"))
-  check(
+  document.check(
     paragraph(style, spans([size], inside)),
     paragraph(style, "a" + spans([font], "b")),
     Counts { redundant: 2 },
@@ -333,8 +351,8 @@ test "and where it undoes an attribute of a font element" {
   )
 
   (font, other) = ("<font {attribute}=\"7\">", `<font lang="en">`)
-  check_unchanged(paragraph(style, "{font}{spans([style], "a")}</font>"), schema)
-  check(
+  document.check_unchanged(paragraph(style, "{font}{spans([style], "a")}</font>"), schema)
+  document.check(
     paragraph(style, "{other}{spans([style], "a{font}b</font>")}</font>"),
     paragraph(style, "{other}a{font}b</font></font>"),
     Counts { redundant: 1 },
@@ -344,22 +362,24 @@ test "and where it undoes an attribute of a font element" {
 
 test "a span stays around a heading that would otherwise end its block" {
   start = `<h1 style="color:red">`
-  check(
+  document.check(
     "{start}{red("a<h2>b</h2><p>c</p>")}</h1>",
     "{start}a{red("<h2>b</h2>")}<p>c</p></h1>",
     Counts {},
   )
-  check("{start}<b>{red("<h2>a</h2>")}</b></h1>", "{start}<b><h2>a</h2></b></h1>", Counts {
+  document.check("{start}<b>{red("<h2>a</h2>")}</b></h1>", "{start}<b><h2>a</h2></b></h1>", Counts {
     redundant: 1,
   })
 
-  check(`<li style="color:red">` + red("<h2>a"), `<li style="color:red"><h2>a</h2></li>`, Counts {
-    redundant: 1,
-  })
+  document.check(
+    `<li style="color:red">` + red("<h2>a"),
+    `<li style="color:red"><h2>a</h2></li>`,
+    Counts { redundant: 1 },
+  )
 }
 
 test "README.md's example" {
-  check(
+  document.check(
     in_red(red("a") + spans(["color:red;font-size:9pt"], "b")),
     `<p style="color:red">a<span style="font-size:9pt">b</span></p>`,
     Counts { redundant: 1 },
@@ -368,7 +388,7 @@ test "README.md's example" {
 
 test "a size stays where it makes small inside small count twice" {
   size = "font-size:12px"
-  check_unchanged(
+  document.check_unchanged(
     paragraph(size, spans([size], "<small><small>x</small></small>")),
     usual_and(["small"]),
   )

@@ -4,8 +4,10 @@ import random
 import tidyinline { Counts, Kind, Nesting, Schema }
 import tidyinline/document_html
 import tidyinline/inline_html
+import ./checks { Call }
 import ./paragraphs { Cell, cells, declared, mark_of, tidied }
 import ./rendering { check_same_look }
+import ./schemas { kinds_in }
 
 // Each line has elements that set one property, by any name.
 const rival_groups: List<Text> = [
@@ -89,15 +91,6 @@ fn drawn_mail(groups: [Text], edit rng: random.Rng) -> Text {
   if rng.below(2) == 0 { nested(tags, edit rng) } else { edited(tags, edit rng) }
 }
 
-// A link, which comes first, and each other kind in the source. `has_singles` adds a kind of span
-// for each property.
-fn kinds_in(source: Str, has_singles: Bool) -> List<Kind> {
-  tags = cells(source).flat_map(cell => cell.around)
-  singles = tags.flat_map(declared).filter(_ => has_singles).map(pair => "span[{pair.0}]")
-  names = Set.of(["a"] + tags.map(tag => mark_of(tag).kind) + singles)
-  names.keys().map(name => Kind { name, priority: Int(name == "a") })
-}
-
 fn odd_kinds_in(source: Str, edit rng: random.Rng) -> List<Kind> {
   var kinds = kinds_in(source, has_singles: rng.below(2) == 0)
   for edit kind in kinds {
@@ -110,10 +103,8 @@ fn odd_kinds_in(source: Str, edit rng: random.Rng) -> List<Kind> {
 
 // Returns the result.
 fn check_mail(kinds: [Kind], source: Str) -> Text {
-  once = tidied(kinds, source)
+  once = Call.inline.tidy_and_count(Schema(kinds), source)
   check_same_look(source, once.html)
-  expect tidied(kinds, once.html) == inline_html.Tidied { html: once.html, counts: Counts {} }
-  expect source.count("</") - once.counts.removed() + once.counts.split == once.html.count("</")
   once.html
 }
 
@@ -121,7 +112,7 @@ fn check_drawn(groups: [Text], seed: u32) {
   var rng = random.new(seed)
   for _ in 0..5 {
     source = drawn_mail(groups, edit rng)
-    _ = check_mail(kinds_in(source, has_singles: true), source)
+    _ = check_mail(kinds_in(source), source)
     _ = check_mail(odd_kinds_in(source, edit rng), source)
   }
 }
@@ -171,8 +162,7 @@ test "nor for another rival, unless its values are relative or a span is tied" (
     })
 
     source = edited(tags + ["a href=x"], edit rng)
-    expect check_mail(kinds_in(source, has_singles: true), source).count("</a>")
-      == whole_links(source)
+    expect check_mail(kinds_in(source), source).count("</a>") == whole_links(source)
   }
 }
 
@@ -182,11 +172,9 @@ const block = `<p style="color:red;font-family:A;font-size:9px">`
 
 // Returns the result.
 fn check_in_block(kinds: [Kind], inside: Str) -> Text {
-  (schema, source) = (Schema(kinds), "{block}{inside}</p>")
-  once = document_html.tidy(schema, source)
+  source = "{block}{inside}</p>"
+  once = Call.document.tidy_and_count(Schema(kinds), source)
   check_same_look(source, once.html)
-  expect document_html.tidy(schema, once.html) == document_html.Tidied { ..once, counts: Counts {} }
-  expect source.count("</") - once.counts.removed() + once.counts.split == once.html.count("</")
   once.html
 }
 
@@ -195,7 +183,7 @@ test "every character keeps its look in a block whose values its spans repeat" (
   var rng = random.new(seed)
   for _ in 0..5 {
     source = drawn_mail(rival_groups + compound_groups, edit rng)
-    _ = check_in_block(kinds_in(source, has_singles: true), source)
+    _ = check_in_block(kinds_in(source), source)
     _ = check_in_block(odd_kinds_in(source, edit rng), source)
   }
 }
@@ -249,7 +237,7 @@ test "an element of the highest priority stays whole if it was" (seed: u32) {
       source = wrapped(others[rng.below(others.size)], ["", "x"][rng.below(2)] + source)
     }
 
-    var kinds = kinds_in(source, has_singles: true)
+    var kinds = kinds_in(source)
     for edit kind in kinds { kind.priority = Int(kind.name.cut('[').0 == name) }
     expect check_mail(kinds, source).count("</{name}>") == 1
   }

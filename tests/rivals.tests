@@ -3,37 +3,24 @@
 import tidyinline { Counts, Schema }
 import tidyinline/document_html
 import tidyinline/inline_html
-import ./paragraphs { cells, declared, mark_of }
+import ./checks { Checker }
+import ./paragraphs { cells, declared }
 import ./rendering { check_same_look }
-import ./styles { schema_of, spans }
+import ./schemas { schema_for, schema_of }
+import ./writing { spans }
 
-// A link comes first. Then there's each kind in the source, and one of span for each property.
-pub fn schema_for(source: Str) -> Schema {
-  tags = cells(source).flat_map(cell => cell.around)
-  singles = tags.flat_map(declared).map(pair => "span[{pair.0}]")
-  names = Set.of(tags.map(tag => mark_of(tag).kind) + singles)
-  schema_of(names.keys().filter(name => name != "a"))
-}
-
-// Checks the result of both calls, and that it's tidy.
-pub fn check(source: Str, html: Str, schema: Schema) {
-  expect inline_html.tidy(schema, source).html == html
-  expect document_html.tidy(schema, source).html == html
-  expect inline_html.tidy(schema, html) == inline_html.Tidied { html, counts: Counts {} }
-}
-
-pub fn check_unchanged(source: Str) { check(source, source, schema_for(source)) }
+pub const both = Checker { calls: [:inline, :document] }
 
 // Checks the look that both calls give, and that the result is tidy. Returns it.
 pub fn check_look(source: Str, schema: Schema) -> Text {
   html = inline_html.tidy(schema, source).html
   check_same_look(source, html)
-  check(source, html, schema)
+  both.check_html(source, html, schema)
   html
 }
 
 test "a font element stays inside or outside what sets the same property" {
-  check_unchanged(
+  both.check_unchanged(
     each(
       `<span style="color:red"><font color="blue">x</font></span>`,
       `<span style="font-family:A"><font face="B">x</font></span>`,
@@ -58,8 +45,8 @@ test "so does an element that sets one by default" {
   )
 
   for name in names.words() {
-    check_unchanged(spans([style], "<{name}>x</{name}>"))
-    check_unchanged("<{name}>{spans([style], "x")}</{name}>")
+    both.check_unchanged(spans([style], "<{name}>x</{name}>"))
+    both.check_unchanged("<{name}>{spans([style], "x")}</{name}>")
   }
 }
 
@@ -70,11 +57,11 @@ test "so do a shorthand and its part" {
     ("font:20px serif", "line-height:2"),
   )
 
-  check_unchanged(each(spans([shorthand, part], "x"), spans([part, shorthand], "x")))
+  both.check_unchanged(each(spans([shorthand, part], "x"), spans([part, shorthand], "x")))
 }
 
 test "a link keeps its color, and so does the text in it" {
-  check_unchanged(
+  both.check_unchanged(
     each(
       `<span style="color:red">See </span><a href="/g"><span style="color:red">this</span></a>`,
       `<span style="color:red">See <a href="/g">this</a> now</span>`,
@@ -95,7 +82,7 @@ test "elements that agree go in the standard order, as does a link with no addre
     ),
   )
 
-  check(source, html, schema_for(source))
+  both.check_html(source, html)
 }
 
 test "a span isn't dropped for a value that the element around it overrides itself" {
@@ -123,7 +110,7 @@ test "that goes for any shorthand" {
   html = inline_html.tidy(schema_for(source), source).html
   last_set = cells(html).map(cell => cell.around.flat_map(declared).last())
   expect last_set == cells(source).map(cell => cell.around.flat_map(declared).last())
-  check(source, html, schema_for(source))
+  both.check_html(source, html)
 }
 
 test "a span that undoes an element doesn't go on around it instead" {
@@ -135,7 +122,7 @@ test "a span that undoes an element doesn't go on around it instead" {
 
 test "small inside small counts twice, if a style or a font element gives the size" {
   twice = "<small>a<small>_</small></small>"
-  check_unchanged(
+  both.check_unchanged(
     each(
       spans(["font-size:20px"], twice.replace("_", "b")),
       `<font size="5">` + twice.replace("_", "b") + "</font>",
@@ -144,7 +131,7 @@ test "small inside small counts twice, if a style or a font element gives the si
   )
 
   source = spans(["color:red"], twice.replace("_", "b"))
-  check(source, "<small>{spans(["color:red"], "ab")}</small>", schema_for(source))
+  both.check_html(source, "<small>{spans(["color:red"], "ab")}</small>")
 }
 
 const link = `<a href="/g">`
@@ -164,7 +151,7 @@ test "a link that's partly in a color stays whole, and that part goes without th
   )
 
   schema = schema_for(`<b><font face="A">` + "{start}x")
-  check(partly_in(start, end), "{start}See {end}{link}{inside} guide</a>", schema)
+  both.check_html(partly_in(start, end), "{start}See {end}{link}{inside} guide</a>", schema)
 }
 
 test "if no kind is left without the color, it's inherited" {
@@ -174,13 +161,13 @@ test "if no kind is left without the color, it's inherited" {
   )
 
   schema = schema_of(["font[color face]", "span[color top]"])
-  check(partly_in(start, end), "{start}See {end}{link}{inside}the{end} guide</a>", schema)
+  both.check_html(partly_in(start, end), "{start}See {end}{link}{inside}the{end} guide</a>", schema)
 }
 
 test "a color that's around all of the link stays there" {
   (outer, red) = (`<font color="blue" face="A">`, `<span style="color:red">`)
   source = "{outer}{partly_in(red, "</span>")} now</font>"
-  check(source, "{outer}{red}See </span>{link}the guide</a> now</font>", schema_for(source))
+  both.check_html(source, "{outer}{red}See </span>{link}the guide</a> now</font>")
 }
 
 test "a link with a style stays whole too" {
@@ -198,13 +185,13 @@ test "a link with a style stays whole too" {
 }
 
 test "a link is split rather than part a tied span" {
-  check_unchanged(partly_in(`<span style="color:red;text-decoration:underline">`, "</span>"))
+  both.check_unchanged(partly_in(`<span style="color:red;text-decoration:underline">`, "</span>"))
 }
 
 test "bold that's turned off and on again isn't split" {
   off = `<span style="font-weight:normal">`
   source = "<b>a{off}b<b>c</b>d</span>e</b>"
-  check(source, "<b>a{off}b</span>c{off}d</span>e</b>", schema_for(source))
+  both.check_html(source, "<b>a{off}b</span>c{off}d</span>e</b>")
 }
 
 test "the result is tidy even where the order of elements that agree hid what could be done" {
@@ -212,5 +199,5 @@ test "the result is tidy even where the order of elements that agree hid what co
   source =
     spans(["font-size:2;font:1"], `<span class="k" style="font-size:2">` + "{bold}</span>") + bold
   html = inline_html.tidy(schema_for(source), source).html
-  check(source, html, schema_for(source))
+  both.check_html(source, html)
 }

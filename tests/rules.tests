@@ -2,6 +2,7 @@
 
 import random
 import tidyinline { Counts, Kind, Mark, Node, Schema, tidy, wrap }
+import ./checks { check_counts_add_up }
 import ./model { Cell, Span }
 import ./samples { Step, drawn_kinds, edited, generated, sample_kinds, tangled }
 
@@ -144,7 +145,7 @@ fn check_longer_is_outside(text: [Cell], output: [Node]) {
 fn check_counts(kinds: [Kind], input: [Node], output: [Node]) {
   counts = tidy(Schema(kinds), input).counts
   before = model.wrappers(input)
-  expect before.size - counts.removed() + counts.split == model.wrappers(output).size
+  check_counts_add_up(before.size, counts, model.wrappers(output).size)
   expect counts.empty == before.count(span => span.length() == 0)
   expect counts.redundant == model.redundant_wrappers(kinds, input)
   expect tidy(Schema(kinds), output).counts == Counts {}

@@ -3,8 +3,9 @@
 
 import html
 import random
-import tidyinline { Counts, Kind, Mark, UnknownKind }
+import tidyinline { Counts, Kind, Mark, Schema, UnknownKind }
 import tidyinline/inline_html
+import ./checks { Call }
 import ./model
 import ./paragraphs {
   Cell, cells, declared, drawn_kinds, drawn_paragraph, drawn_tag, mark_of, odd_kinds, property_sets,
@@ -37,9 +38,7 @@ test "the result is accepted and tidy, and the counts account for every wrapper"
 }
 
 fn check_tidy(kinds: [Kind], source: Str) {
-  once = tidied(kinds, source)
-  expect tidied(kinds, once.html) == inline_html.Tidied { html: once.html, counts: Counts {} }
-  expect source.count("</") - once.counts.removed() + once.counts.split == once.html.count("</")
+  once = Call.inline.tidy_and_count(Schema(kinds), source)
 
   // No neighbors could be merged.
   var open = List<html.Tag>(), just_closed: html.Tag? = none
@@ -400,9 +399,7 @@ test "styles of any spelling are tidy after one pass" {
       source.add(["", "x", "x</{name}>"][rng.below(3)])
     }
 
-    kinds = kinds_for(source)
-    once = tidied(kinds, source).html
-    expect tidied(kinds, once) == inline_html.Tidied { html: once, counts: Counts {} }
+    _ = Call.inline.tidy_twice(Schema(kinds_for(source)), source)
   }
 }
 

@@ -1,7 +1,9 @@
 // Examples of spans whose properties depend on each other.
 
 import tidyinline { Counts, Kind }
-import ./styles { check, check_unchanged, editor_schema, schema_of, spans }
+import ./schemas { editor_schema, schema_of }
+import ./styles { inline }
+import ./writing { spans }
 
 const red_line = "color:red;text-decoration:underline"
 
@@ -16,11 +18,11 @@ test "a span whose properties are tied keeps them together, and keeps their valu
     spans(["text-decoration:underline", "text-decoration:none"], "x"),
   )
 
-  check_unchanged(source, editor_schema())
+  inline.check_unchanged(source, editor_schema())
 }
 
 test "it's merged with an identical neighbor" {
-  check(
+  inline.check(
     spans([red_line], "a") + spans(["text-decoration: underline; color: red"], "b"),
     spans([red_line], "ab"),
     Counts { merged: 1 },
@@ -30,7 +32,7 @@ test "it's merged with an identical neighbor" {
 
 test "it's split along its text" {
   link = `<a rel="next">`
-  check(
+  inline.check(
     spans([red_line], "a{link}b</a>") + "{link}c</a>",
     spans([red_line], "a") + link + spans([red_line], "b") + "c</a>",
     Counts { merged: 1, split: 1 },
@@ -40,14 +42,14 @@ test "it's split along its text" {
 
 test "it's dropped inside an identical span, unless it stacks or has a relative value" {
   twice = spans([red_line, red_line], "x")
-  check(twice, spans([red_line], "x"), Counts { redundant: 1 }, editor_schema())
-  check_unchanged(
+  inline.check(twice, spans([red_line], "x"), Counts { redundant: 1 }, editor_schema())
+  inline.check_unchanged(
     twice,
     schema_of([], [Kind { name: "span[color text-decoration]", nesting: :stacks }]),
   )
 
   doubled = "font-size:2em;letter-spacing:.1em"
-  check_unchanged(spans([doubled, doubled], "x"), editor_schema())
+  inline.check_unchanged(spans([doubled, doubled], "x"), editor_schema())
 }
 
 test "another span doesn't take its underline, and it doesn't take another's color" {
@@ -57,11 +59,11 @@ test "another span doesn't take its underline, and it doesn't take another's col
     "span[text-decoration]",
   ])
 
-  check_unchanged(
+  inline.check_unchanged(
     spans(["color:red;text-decoration:none", "text-decoration:underline"], "x"),
     schema,
   )
-  check_unchanged(
+  inline.check_unchanged(
     "<span class=\"c\" style=\"{red_line}\">{spans(["color:blue;text-decoration:none"], "x")}</span>",
     schema,
   )
@@ -71,13 +73,13 @@ test "a link is split if a span would have to take its underline" {
   span = `<span class="c" style="text-decoration:none">`
   link = `<a href="/g" style="text-decoration:underline">`
   schema = schema_of(["span[class text-decoration]", "span[text-decoration]"])
-  check_unchanged("{span}{link}x</a></span>{link}y</a>", schema)
+  inline.check_unchanged("{span}{link}x</a></span>{link}y</a>", schema)
 }
 
 test "another element can take it, whichever side of the span it was on" {
   (bold, span) = (`<b style="top:1">`, `<span class="c" style="top:1">`)
   link = `<a href="/g" style="top:1em">`
-  check(
+  inline.check(
     each("{bold}{span}{link}x</a></span></b>", "{span}{bold}{link}x</a></b></span>")
       + "{link}y</a>",
     link + span + `<b style="top:1em">x</b></span>y</a>`,
@@ -87,7 +89,7 @@ test "another element can take it, whichever side of the span it was on" {
 }
 
 test "a span with no line isn't tied" {
-  check(
+  inline.check(
     spans(["color:red;text-decoration:none", "color:blue"], "x"),
     spans(["color:blue;text-decoration:none"], "x"),
     Counts { merged: 1 },

@@ -1,8 +1,9 @@
 // Examples of elements that stay whole, though what's around them is overridden in part of them.
 
 import tidyinline { Kind }
-import ./rivals { check, check_look, check_unchanged, schema_for }
-import ./styles { schema_of, spans }
+import ./rivals { both, check_look }
+import ./schemas { schema_for, schema_of }
+import ./writing { spans }
 
 const big = `<span style="font-size:20px">big</span>`
 
@@ -10,7 +11,7 @@ fn in_smaller(inside: Str) -> Text { spans(["font-size:90%"], "See {inside} now"
 
 test "a link with a relative size stays whole, though part of it has a size of its own" {
   (size, inside) = (each("inherit", "1.2em"), each("the {big} guide", "{big} guide", "the {big}"))
-  check_unchanged(in_smaller("<a href=\"/g\" style=\"font-size:{size}\">{inside}</a>"))
+  both.check_unchanged(in_smaller("<a href=\"/g\" style=\"font-size:{size}\">{inside}</a>"))
 }
 
 test "so does any element of the highest priority" {
@@ -22,7 +23,7 @@ test "so does any element of the highest priority" {
   }
 
   source = in_smaller("<{tag}>the {big} guide</{name}>")
-  check(source, source, schema_of(["span[font-size]"], [Kind { name: kind, priority: 2 }]))
+  both.check_unchanged(source, schema_of(["span[font-size]"], [Kind { name: kind, priority: 2 }]))
 }
 
 test "one that was chopped up that way is joined" {
@@ -30,13 +31,13 @@ test "one that was chopped up that way is joined" {
   source = spans(["font-size:90%"], "See {link}the </a>")
     + "{link}{big}</a>"
     + spans(["font-size:90%"], "{link} guide</a> now")
-  check(source, in_smaller("{link}the {big} guide</a>"), schema_for(source))
+  both.check_html(source, in_smaller("{link}the {big} guide</a>"))
 }
 
 test "a link with a line stays whole, though the line around it is repeated in part of it" {
   (name, link) = (each("span", "u"), `<a href="/g" style="text-decoration:line-through">`)
   start = "<{name} style=\"text-decoration:underline\">"
-  check_unchanged("{start}See {link}the {start}big</{name}> guide</a> now</{name}>")
+  both.check_unchanged("{start}See {link}the {start}big</{name}> guide</a> now</{name}>")
 }
 
 test "a link stays whole whatever else the span around it sets" {
@@ -56,13 +57,13 @@ test "so it does where a span with a class would take a value in just part of it
   (start, link) =
     (`<span class="k" style="color:red;font-size:90%">`, `<a href="/g" style="font-size:2em">`)
   inner = each("{start}a</span>", spans(["color:blue"], "a"))
-  check_unchanged(start + spans(["color:blue"], "{link}{inner}b</a>") + "</span>")
+  both.check_unchanged(start + spans(["color:blue"], "{link}{inner}b</a>") + "</span>")
 }
 
 test "no link is put inside another to keep an element whole" {
   (link, bold) = (`<a href="/g" style="font-size:2em">`, `<b style="font-size:9px">`)
   source = "{link}{bold}a</b></a>{bold}{link}b</a></b>"
-  check(source, source, schema_of([], [Kind { name: "b[font-size]", priority: 2 }]))
+  both.check_unchanged(source, schema_of([], [Kind { name: "b[font-size]", priority: 2 }]))
 }
 
 test "an element isn't split to keep a link of lower priority whole" {
