@@ -4,6 +4,7 @@ import html
 import random
 import tidyinline { Kind, Mark, Nesting, Schema }
 import tidyinline/inline_html
+import ./writing { edited, nested }
 
 // Every set of three properties.
 pub const property_sets: List<Text> = [
@@ -83,51 +84,32 @@ pub fn drawn_paragraph(
   kinds: [Kind],
   edit rng: random.Rng,
   values: [Text] = absolute_values,
-  depth: Int = 0,
-  in_link: Bool = false,
 ) -> Text {
-  var output = ""
-  for _ in 0..1 + rng.below(3) {
-    if rng.below(5) < depth {
-      output.add(["x", "yy", "<br>"][rng.below(3)])
-      continue
-    }
-
-    (name, tag) = drawn_element(kinds, edit rng, values, in_link)
-    inside = drawn_paragraph(kinds, edit rng, values, depth + 1, in_link or name == "a")
-    output.add("<{tag}>{inside}</{name}>")
-  }
-
-  output
+  nested(
+    edit rng,
+    ["x", "yy", "<br>"],
+    (edit source, has_link) => drawn_element(kinds, edit source, values, has_link),
+  )
 }
 
-// Returns a short text after someone has formatted several selections of it, with every character
-// wrapped separately. Elements cross far more often here than in a drawn paragraph.
 pub fn edited_paragraph(
   kinds: [Kind],
   edit rng: random.Rng,
   values: [Text] = absolute_values,
 ) -> Text {
-  var pieces = List<Text>.filled_by(1 + rng.below(10), _ => ["x", "x", "éé", "<br>"][rng.below(4)])
-  for _ in 0..rng.below(9) {
-    (a, b) = (rng.below(pieces.size), rng.below(pieces.size))
-    edit selection = pieces[min(a, b)..=max(a, b)]
-    has_link = selection.any(piece => piece.contains("</a>"))
-    (name, tag) = drawn_element(kinds, edit rng, values, has_link)
-    for edit piece in selection { piece = "<{tag}>{piece}</{name}>" }
-  }
-
-  pieces.join("")
+  pieces = List<Text>.filled_by(1 + rng.below(10), _ => ["x", "x", "éé", "<br>"][rng.below(4)])
+  selections = rng.below(9)
+  edited(
+    edit rng,
+    pieces,
+    selections,
+    (edit source, has_link) => drawn_element(kinds, edit source, values, has_link),
+  )
 }
 
-// Returns an element's name and its start tag. Links can't be nested. One with no style has no
-// address, and so sets nothing. tests/rival_rules.tests gives it one.
-fn drawn_element(
-  kinds: [Kind],
-  edit rng: random.Rng,
-  values: [Text],
-  has_link: Bool,
-) -> (Text, Text) {
+// Returns the inside of a start tag. A link with no style has no address, and so sets nothing.
+// tests/rival_rules.tests gives it one.
+fn drawn_element(kinds: [Kind], edit rng: random.Rng, values: [Text], has_link: Bool) -> Text {
   kind = if not has_link and rng.below(4) == 0 {
     "a"
   } else {
@@ -135,14 +117,12 @@ fn drawn_element(
   }
 
   (name, settings) = kind.trim_suffix("]").cut('[')
-  tag = if name == "a" {
+  if name == "a" {
     last = values[values.size - 1]
     ["a rel=x", "a href=x style=color:1", "a href=x style=color:{last};width:1"][rng.below(3)]
   } else {
     drawn_tag(name, settings else "", edit rng, values)
   }
-
-  (name, tag)
 }
 
 pub fn drawn_tag(

@@ -6,6 +6,7 @@ import tidyinline { Counts, Kind, Nesting, Schema }
 import tidyinline/document_html { Tidied }
 import ./checks { Call }
 import ./paragraphs { Cell, cells, declared, is_regrouped, is_tied, mark_of, span_settings }
+import ./writing { written }
 
 const droppable: List<Text> = ["color", "font-family", "font-size"]
 const properties: List<Text> = ["color", "font-family", "font-size", "width"]
@@ -144,12 +145,6 @@ fn without_repeats(cell: Cell) -> Text {
 fn span_of(pairs: [(Text, Text)]) -> html.Tag {
   style = pairs.map(((name, value)) => "{name}:{value}").join(";")
   html.Tag { name: "span", attributes: [("style", style)] }
-}
-
-fn written(content: Str, around: [html.Tag]) -> Text {
-  var output = copy content
-  for tag in reverse around { output = "<{mark_of(tag).value}>{output}</{tag.name}>" }
-  output
 }
 
 test "spans that give the same text the same values come back identical" (seed: u32) {

@@ -8,6 +8,7 @@ import ./checks { Call }
 import ./paragraphs { Cell, cells, declared, mark_of, tidied }
 import ./rendering { check_same_look }
 import ./schemas { kinds_in }
+import ./writing { edited, nested, wrapped }
 
 // Each line has elements that set one property, by any name.
 const rival_groups: List<Text> = [
@@ -55,40 +56,20 @@ fn drawn_tags(groups: [Text], edit rng: random.Rng) -> List<Text> {
   tags
 }
 
-fn wrapped(tag: Str, inside: Str) -> Text {
-  if tag.starts_with("a ") and inside.contains("</a>") { return inside }
-  "<{tag}>{inside}</{tag.cut(' ').0}>"
+fn one_of(tags: [Text], edit rng: random.Rng) -> Text { tags[rng.below(tags.size)] }
+
+fn edited_with(tags: [Text], edit rng: random.Rng) -> Text {
+  (pieces, selections) = (List<Text>.filled(1 + rng.below(7), "x"), rng.below(8))
+  edited(edit rng, pieces, selections, (edit source, _) => one_of(tags, edit source))
 }
 
-fn nested(tags: [Text], edit rng: random.Rng, depth: Int = 0) -> Text {
-  var output = ""
-  for _ in 0..1 + rng.below(3) {
-    if rng.below(5) < depth {
-      output.add(["x", "yy"][rng.below(2)])
-    } else {
-      tag = tags[rng.below(tags.size)]
-      output.add(wrapped(tag, nested(tags, edit rng, depth + 1)))
-    }
-  }
-
-  output
-}
-
-// Formats some selections of a text, with every character wrapped separately.
-fn edited(tags: [Text], edit rng: random.Rng) -> Text {
-  var pieces = List<Text>.filled(1 + rng.below(7), "x")
-  for _ in 0..rng.below(8) {
-    (a, b) = (rng.below(pieces.size), rng.below(pieces.size))
-    tag = tags[rng.below(tags.size)]
-    for edit piece in pieces[min(a, b)..=max(a, b)] { piece = wrapped(tag, piece) }
-  }
-
-  pieces.join("")
+fn nested_with(tags: [Text], edit rng: random.Rng, depth: Int = 0) -> Text {
+  nested(edit rng, ["x", "yy"], (edit source, _) => one_of(tags, edit source), depth)
 }
 
 fn drawn_mail(groups: [Text], edit rng: random.Rng) -> Text {
   tags = drawn_tags(groups, edit rng)
-  if rng.below(2) == 0 { nested(tags, edit rng) } else { edited(tags, edit rng) }
+  if rng.below(2) == 0 { nested_with(tags, edit rng) } else { edited_with(tags, edit rng) }
 }
 
 fn odd_kinds_in(source: Str, edit rng: random.Rng) -> List<Kind> {
@@ -143,7 +124,7 @@ test "a link is never split for its color, whatever kinds there are" (seed: u32)
   var rng = random.new(seed)
   for _ in 0..5 {
     tags = drawn_tags(rival_groups[..1], edit rng).filter(tag => not tag.starts_with("a "))
-    source = edited(tags + ["a href=x"], edit rng)
+    source = edited_with(tags + ["a href=x"], edit rng)
     html = check_mail(kinds_in(source, has_singles: rng.below(2) == 0), source)
     expect html.count("</a>") == whole_links(source)
   }
@@ -161,7 +142,7 @@ test "nor for another rival, unless its values are relative or a span is tied" (
       not tag.contains("font:2em") and not (tag.starts_with("a ") and is_relative(tag))
     })
 
-    source = edited(tags + ["a href=x"], edit rng)
+    source = edited_with(tags + ["a href=x"], edit rng)
     expect check_mail(kinds_in(source), source).count("</a>") == whole_links(source)
   }
 }
@@ -195,7 +176,12 @@ test "no class gets to override a value that repeats the block's" (seed: u32) {
     + "|span font-size:9px|span color:red;font-size:9px|span font-family:A;top:0"
   for _ in 0..5 {
     tags = drawn_tags([group], edit rng).filter(tag => not tag.starts_with("a "))
-    source = if rng.below(2) == 0 { nested(tags, edit rng) } else { edited(tags, edit rng) }
+    source = if rng.below(2) == 0 {
+      nested_with(tags, edit rng)
+    } else {
+      edited_with(tags, edit rng)
+    }
+
     after = cells(check_in_block(odd_kinds_in(source, edit rng), source))
     for at, cell in cells(block + source) {
       expect safe_from_classes(after[at]).has_all(safe_from_classes(cell))
@@ -232,7 +218,7 @@ test "an element of the highest priority stays whole if it was" (seed: u32) {
     name = ["a", "b", "i", "mark"][rng.below(4)]
     tag = tag_from(if name == "a" { "a href=x {style}" } else { "{name} {style}" })
     others = drawn_tags(dependent_groups, edit rng).filter(other => not other.starts_with("a "))
-    var source = wrapped(tag, nested(others, edit rng, depth: 2))
+    var source = wrapped(tag, nested_with(others, edit rng, depth: 2))
     for _ in 0..rng.below(4) {
       source = wrapped(others[rng.below(others.size)], ["", "x"][rng.below(2)] + source)
     }

@@ -11,6 +11,7 @@ import ./paragraphs {
   Cell, cells, declared, drawn_kinds, drawn_paragraph, drawn_tag, mark_of, odd_kinds, property_sets,
   tidied,
 }
+import ./writing { wrapped, written }
 
 // Calls `check` with many schemas, and a paragraph for each.
 fn for_drawn_paragraphs<E>(check: fn([Kind], Str) fails E) fails E {
@@ -88,16 +89,13 @@ fn respanned(cell: Cell, kinds: [Kind], edit rng: random.Rng) -> Text {
     missing.retain(name => not properties.words().has(name))
     style =
       properties.words().map(name => "{name.upper_ascii()} : {values.get(name) else ""}; ").join("")
-    output = "<span style='{style}'>{output}</span>"
+    output = wrapped("span style='{style}'", output)
   }
 
-  for tag in reverse cell.around {
-    if tag.name == "span" and tag.get("class") is none { continue }
-    output = wrapped(tag, output)
-  }
-
+  output =
+    written(output, cell.around.filter(tag => tag.name != "span" or tag.get("class") is not none))
   if sets.first() is some(properties) and rng.below(2) == 0 {
-    output = "<{drawn_tag("span", properties, edit rng)}>{output}</span>"
+    output = wrapped(drawn_tag("span", properties, edit rng), output)
   }
 
   output
@@ -334,19 +332,12 @@ fn reordered(cell: Cell, edit rng: random.Rng) -> Text {
     }
   }
 
-  var output = copy cell.content
-  for tag in reverse around { output = wrapped(tag, output) }
-  output
+  written(cell.content, around)
 }
 
 fn can_swap(a: html.Tag, b: html.Tag) -> Bool {
   not paragraphs.are_rivals(a, b) and declared(a).all(first => declared(b)
     .all(second => { first == second or first.0.cut('-').0 != second.0.cut('-').0 }))
-}
-
-fn wrapped(tag: html.Tag, inside: Str) -> Text {
-  attributes = tag.attributes.map(((name, value)) => " {name}='{value}'").join("")
-  "<{tag.name}{attributes}>{inside}</{tag.name}>"
 }
 
 test "styled HTML is refused just when it has an element of an undeclared kind" (seed: u32) {
@@ -432,9 +423,7 @@ test "what sets nothing in a span's style makes no difference" (seed: u32) {
   var rng = random.new(seed), padded = ""
   source = drawn_lookalikes(edit rng)
   for cell in cells(source) {
-    var piece = copy cell.content
-    for tag in reverse cell.around { piece = wrapped(with_padding(tag, edit rng), piece) }
-    padded.add(piece)
+    padded.add(written(cell.content, cell.around.map(tag => with_padding(tag, edit rng))))
   }
 
   kinds = kinds_for(source)
