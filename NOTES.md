@@ -1,5 +1,11 @@
 # Notes
 
+## Open questions about the spec
+- **May an answer change, to mend a rare breach of rule 3?** A link with a `font` shorthand can be
+  split where two rivals of lower priority are around parts of it in both orders, and neither is
+  around the rest. The last test in tests/whole.tests has the input. It's left that way, since every
+  answer had to stay as it was.
+
 ## Rules that must always hold
 1. My text comes back unchanged, and every character keeps exactly the formatting that it had.
 2. Two inputs with the same text and formatting give me identical trees. So spans that give the same

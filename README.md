@@ -264,6 +264,7 @@ limits can change what a reader sees, with no warning, or cost a lot of time and
   `opacity:.5`, between two spans at `opacity:.5`, becomes paler.
 - Boxes are treated as text formatting, so two neighbors with `display:block` become one line.
 - A `var(…)` can be taken for a repeat, though its variable has another value there.
+- Rarely, a link with a style is split though it has the highest priority. NOTES.md says when.
 - `b` and `strong` can't be declared the same, so they're never merged with each other.
 - `tidy_paste` loses the outer of two nested classes, since the kinds that it declares replace.
 

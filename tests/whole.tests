@@ -75,3 +75,13 @@ test "an element isn't split to keep a link of lower priority whole" {
   schema = schema_of(["span[color]", "span[color text-decoration]"], kinds)
   expect check_look(source, schema).count("</b>") == 1
 }
+
+// This is a known fault, and the open question in NOTES.md. The right answer has one link.
+test "a styled link is still split where two rivals come around parts of it in both orders" {
+  (link, under, bold) =
+    (`<a href="x" style="font:9px B">`, `<u style="font:9px B">`, `<b style="font-weight:400">`)
+  both.check_html(
+    "{link}x</a>{under}{bold}{link}y</a></b></u>{bold}{under}{link}z</a></u></b>",
+    "{link}x</a>{under}{bold}{link}y{under}z</u></a></b></u>",
+  )
+}
