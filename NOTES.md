@@ -1,10 +1,11 @@
 # Notes
 
 ## Open questions about the spec
-- **May an answer change, to mend a rare breach of rule 3?** A link with a `font` shorthand can be
-  split where two rivals of lower priority are around parts of it in both orders, and neither is
-  around the rest. The last test in tests/whole.tests has the input. It's left that way, since every
-  answer had to stay as it was.
+- **May answers change, to mend two rare breaches of rule 3?** A link can be split for a rival of
+  lower priority. Nearly always it has a style, and the rival is outside one part of it, inside the
+  next and missing from a third, as with `em` and a link with a `font` shorthand. Far more rarely a
+  link with no style is split, among spans and `font` elements that give the same family. The last
+  two tests in tests/whole.tests have the inputs. Both are left, since every answer had to stay.
 
 ## Rules that must always hold
 1. My text comes back unchanged, and every character keeps exactly the formatting that it had.

@@ -264,7 +264,8 @@ limits can change what a reader sees, with no warning, or cost a lot of time and
   `opacity:.5`, between two spans at `opacity:.5`, becomes paler.
 - Boxes are treated as text formatting, so two neighbors with `display:block` become one line.
 - A `var(…)` can be taken for a repeat, though its variable has another value there.
-- Rarely, a link with a style is split though it has the highest priority. NOTES.md says when.
+- Rarely, a link is split though it has the highest priority and could stay whole. That's a known
+  fault, and NOTES.md says when it happens.
 - `b` and `strong` can't be declared the same, so they're never merged with each other.
 - `tidy_paste` loses the outer of two nested classes, since the kinds that it declares replace.
 
@@ -326,11 +327,12 @@ back, except that `inline_html.tidy` always ends. Both HTML calls read a tree, t
 out. Reading, writing and choosing how to tidy are only tested. What's proved of the middle step
 depends on the content, which in a document is each kept element's:
 
-| The content | What's proved of tidying its tree |
-|-|-|
-| No mark has a `style` attribute, or is a `font` | All the rules for trees |
-| Some mark does | Only that the text and atoms are kept, in order, and that the tree isn't refused if its kinds are all declared |
-| Some mark does, in a document's block whose style gives a color, a font family or a size | Nothing |
+- If no mark has a `style` attribute or is a `font`, all the rules for trees are proved.
+- Otherwise it's only proved that the text and atoms are kept, in order, and that the tree isn't
+  refused if its kinds are all declared.
+- In a document's block whose style gives a color, a font family or a size, such content is tidied
+  until nothing changes. Then only each pass is proved to keep the text and atoms, and it isn't
+  proved that the passes end.
 
 So with styles or `font`, it isn't proved that formatting or the look is kept, or that a link stays
 whole.
@@ -343,16 +345,17 @@ kind is declared, are checked at run time.
 
 ## What's only tested
 
-- In a tree, that longer marks are outside, which of two equal priorities is split, that a crossed
-  mark is split no more than it has to be, that nothing is left to merge or drop, that the result is
-  accepted again, and the counts. These are checked against a plain model, on drawn trees and
-  schemas, and on every placement of four marks on four characters (tests/rules.tests).
-- Reading and writing HTML. Drawn tag soup is compared with a reader that follows the standard's
-  steps, which shares only Stet's tokenizer with the package. The result is also read by one that
-  shares nothing (tests/round_trip.tests). Nothing has been compared with a real browser.
-- That embedded content and controls come back whole (tests/sealed.tests), and that anchors are kept
-  (tests/anchors.tests).
-- All the formatting of HTML that has a `style` attribute, on drawn paragraphs and schemas:
+- In a tree, it's tested that longer marks are outside, that the right one of two equal priorities
+  is split, that a crossed mark is split no more than it has to be, that nothing is left to merge or
+  drop, that the result is accepted again, and that the counts are right. These are checked against
+  a plain model, on drawn trees and schemas, and on every placement of four marks on four characters
+  (tests/rules.tests).
+- To test reading and writing HTML, drawn tag soup is compared with a reader that follows the
+  standard's steps, which shares only Stet's tokenizer with the package. The result is also read by
+  one that shares nothing (tests/round_trip.tests). Nothing has been compared with a real browser.
+- It's tested that embedded content and controls come back whole (tests/sealed.tests), and that
+  anchors are kept (tests/anchors.tests).
+- All the formatting of HTML that has a `style` attribute is tested on drawn paragraphs and schemas:
   - Each character keeps its values, relative ones included, and its elements, apart from those that
     an exclusion takes away. It keeps just the tied spans that it had. Regrouped spans and reordered
     elements come back identical, the result is accepted and tidy, and an undeclared kind is
@@ -363,22 +366,23 @@ kind is declared, are checked at run time.
     Where values are relative, that's only checked of links here, and where they tie, by examples.
     Styles that share no property come out just as `tidyinline.tidy` would give them
     (tests/style_nesting.tests).
-- That each character keeps its look, against a small model of a browser, on drawn mail with some of
-  each row's elements, alone and in a block that it repeats. The result is tidy, a link isn't split
-  for a color, a whole element of the highest priority stays whole, and a repeat stays inside a
-  class (tests/rival_rules.tests).
-- Documents. Drawn tag soup and its result are both read by the standard's steps, written out apart
-  from the package's (tests/standard.tests). They have the same kept elements, text and formatting,
-  each field has the same form, the counts add up, the result is tidy, and a refusal has a cause
-  (tests/document_rules.tests). That soup has no styles. Drawn inline content, with styles, comes
-  back as the inline call gives it (tests/documents.tests). Doctypes, white space outside the body,
-  and fields in atoms only have examples.
-- Styles that repeat a block's, on drawn paragraphs and schemas. Each character keeps its values,
-  counting the block's, and its link and tied spans. The result is tidy, the counts add up, and
-  regrouped spans come back identical. Where no value is relative, no span is left with nothing but
-  repeats. With a kind for each property, the result is that of a plain model
+- Each character's look is compared with a small model of a browser, on drawn mail with some of each
+  row's elements, alone and in a block that it repeats. The result is tidy, a link isn't split for a
+  color, a whole element of the highest priority stays whole, and a repeat stays inside a class
+  (tests/rival_rules.tests). That a link isn't split for any other rival is tested on 20,000 fixed
+  draws, eight of which meet the known fault that's under Limits.
+- To test documents, drawn tag soup and its result are both read by the standard's steps, written
+  out apart from the package's (tests/standard.tests). They have the same kept elements, text and
+  formatting, each field has the same form, the counts add up, the result is tidy, and a refusal has
+  a cause (tests/document_rules.tests). That soup has no styles. Drawn inline content, with styles,
+  comes back as the inline call gives it (tests/documents.tests). Doctypes, white space outside the
+  body, and fields in atoms only have examples.
+- Styles that repeat a block's are tested on drawn paragraphs and schemas. Each character keeps its
+  values, counting the block's, and its link and tied spans. The result is tidy, the counts add up,
+  and regrouped spans come back identical. Where no value is relative, no span is left with nothing
+  but repeats. With a kind for each property, the result is that of a plain model
   (tests/repeat_rules.tests).
-- Very large input (test/large.stet and test/large_documents.stet).
+- Very large input is run through the built package (test/large.stet and test/large_documents.stet).
 
 ## Working on the package
 

@@ -21,7 +21,7 @@ test "an anchor is kept, with its attributes" {
   )
 }
 
-test "it's an atom, so marks go on around it, and it isn't counted" {
+test "an anchor is an atom, so marks go on around it, and it isn't counted" {
   inline.check(
     `<a name="top"></a><b>a</b><b><span id="n"><i></i></span>b</b><a href="/g"></a>`,
     `<a name="top"></a><b>a<span id="n"></span>b</b>`,
@@ -30,18 +30,18 @@ test "it's an atom, so marks go on around it, and it isn't counted" {
   )
 }
 
-test "one that's closed by something other than its end tag is kept too" {
+test "an anchor is kept even if something other than its end tag closes it" {
   inline.check("x<A NAME=top>", `x<a name="top"></a>`, Counts {})
   inline.check("<a name=top><a href=/g>x", `<a name="top"></a><a href="/g">x</a>`, Counts {})
   inline.check("<b><span id=n></b>x", `<b><span id="n"></span></b>x`, Counts {}, editor_schema())
 }
 
-test "its kind has to be declared, as do those of the elements in it" {
+test "an anchor's kind has to be declared, as do those of the elements in it" {
   expect inline_html.tidy(editor_schema(), "<i id=n></i>") fails UnknownKind { name: "i[id]" }
   expect inline_html.tidy(editor_schema(), "<a id=n><u></u></a>") fails UnknownKind { name: "u" }
 }
 
-test "other empty elements are dropped" {
+test "an empty element that isn't an anchor is dropped" {
   empty = each(`<i class="icon"></i>`, `<i name="n"></i>`, `<a title=" id=" data-id="n"></a>`)
   inline.check("{empty}x", "x", Counts { empty: 1 }, schema_of(["i[class]", "i[name]"]))
 }

@@ -15,12 +15,12 @@ test "a span's value goes on through a link that gives the same one" {
   inline.check(red("one ") + red_link + red(" three"), whole, Counts { merged: 1 }, editor_schema())
 }
 
-test "it doesn't with the span's text on only one side" {
+test "a span doesn't go on through a link if its text is on only one side" {
   inline.check(red("one {red_link}"), red("one ") + red_link, Counts {}, editor_schema())
   inline.check(red("{red_link} three"), red_link + red(" three"), Counts {}, editor_schema())
 }
 
-test "it doesn't if anything between lacks the value, or the value is relative" {
+test "a span doesn't go on past text that lacks its value, or if the value is relative" {
   inline.check_unchanged(red("one") + red_link + " " + red("three"), editor_schema())
   inheriting = spans(["color:inherit"], "x")
   inline.check_unchanged(inheriting + `<a href="/g" style="color:inherit">y</a>` + inheriting)
@@ -34,7 +34,7 @@ test "a span with several properties stays whole, whatever kinds there are" {
   inline.check_unchanged(spans(["color:red;font-size:12px"], "one {link} three"), schema)
 }
 
-test "the value goes on however the spans were grouped" {
+test "a span's value goes on through a link however the spans were grouped" {
   inline.check(
     spans(["color:red;font-size:12px"], "one ") + red_link + red(" three"),
     red(spans(["font-size:12px"], "one ") + "{red_link} three"),
@@ -43,7 +43,7 @@ test "the value goes on however the spans were grouped" {
   )
 }
 
-test "it goes through several elements, a tied span, and values that are overridden or relative" {
+test "a span goes on through several elements, a tied span, and overridden or relative values" {
   between = each(
     `<b style="color:red">x</b>` + red_link,
     spans(["color:red;text-decoration:underline"], "x"),
@@ -59,7 +59,7 @@ test "it goes through several elements, a tied span, and values that are overrid
   )
 }
 
-test "it lasts through them, so a shorter mark that crosses it is split" {
+test "a span lasts through the elements that give its value, so a shorter mark is split for it" {
   (left, right) = (`<b style="color:red">two</b>`, red("three"))
   inline.check(
     red("one ") + "<i>{left}{right}.</i>",

@@ -110,7 +110,7 @@ fn drawn_soup(edit rng: random.Rng, groups: [(Text, Int)], others: Str, longest:
   List.filled_by(rng.below(longest), _ => pieces[rng.below(pieces.size)]).join("")
 }
 
-test "blocks and marks in any order" (seed: u32) {
+test "a browser finds the same in tidied blocks and marks in any order" (seed: u32) {
   set_time_limit(120s)
   var rng = random.new(seed)
   for _ in 0..5 {
@@ -120,7 +120,9 @@ test "blocks and marks in any order" (seed: u32) {
   }
 }
 
-test "tables, with blocks and marks in their cells and around them" (seed: u32) {
+test "a browser finds the same in tidied tables, with blocks and marks in and around them" (
+  seed: u32,
+) {
   set_time_limit(120s)
   var rng = random.new(seed)
   between = " |<!--c-->|<col>|</col>|<style>s</style>|<input type=hidden>|<form>|</form>|</b>|<td>x"
@@ -136,7 +138,7 @@ test "tables, with blocks and marks in their cells and around them" (seed: u32) 
   }
 }
 
-test "forms and fields among blocks, marks and cells" (seed: u32) {
+test "fields keep their forms among blocks, marks and cells" (seed: u32) {
   set_time_limit(120s)
   var rng = random.new(seed)
   forms = "<form>|<form>|</form>|<input>|<input type=hidden>|<input form=f>|<fieldset>|<output>"
@@ -147,7 +149,7 @@ test "forms and fields among blocks, marks and cells" (seed: u32) {
   }
 }
 
-test "a page's own tags in any order" (seed: u32) {
+test "a browser finds the same in a tidied page whose own tags are in any order" (seed: u32) {
   set_time_limit(120s)
   var rng = random.new(seed)
   others = "x| |\n|<!--c-->|<meta>|<style>s</style>|<b></b>|</head>|</body>|</html>|</br>"
@@ -158,7 +160,7 @@ test "a page's own tags in any order" (seed: u32) {
   }
 }
 
-test "a page's own tags among those of a table" (seed: u32) {
+test "a browser finds the same in a tidied table that has a page's own tags" (seed: u32) {
   set_time_limit(120s)
   var rng = random.new(seed)
   others = " |<col>|<td>x|<b>|<html>|<head>|<body>|</body>"
@@ -167,7 +169,7 @@ test "a page's own tags among those of a table" (seed: u32) {
   }
 }
 
-test "blocks in an atom" (seed: u32) {
+test "a browser finds the same where an atom has blocks, unless the atom is refused" (seed: u32) {
   set_time_limit(120s)
   var rng = random.new(seed)
   atoms = "x|<p>|</p>|<video><p>f</p></video>|<video><li></li></video>|<video><div></div></video>"

@@ -48,13 +48,13 @@ fn tidy_paste(kinds: [Kind], paste: Str) -> Text {
   document_html.tidy(Schema(kinds + spans.map(name => Kind { name })), paste).html
 }
 
-test "the list is enough to tidy a paste's spans" {
+test "the list of undeclared kinds is enough to tidy a paste's spans" {
   span = `<span style="color:red;font-size:11pt">`
   expect tidy_paste([Kind { name: "b" }], "<p>{span}a</span>{span}b</span><span></span><q></q>")
     == "<p>{span}ab</span><q></q></p>"
 }
 
-test "one that's kept for another reason isn't listed" {
+test "an element that would be kept anyway isn't listed as undeclared" {
   source = `<div class="x"><u id="u"></u><a name="n"></a><legend></legend><img alt=""></div>`
   expect document_html.tidy(Schema([]), source)
     == Tidied { html: source, counts: Counts {}, undeclared: [] }
@@ -122,7 +122,7 @@ test "a stray end tag means what it does in a browser" {
   document.check("<li><ul>a</li>b", "<li><ul>ab</ul></li>")
 }
 
-test "an atom's tags still have to pair up" {
+test "in a document, an atom's tags have to pair up" {
   expect tidy("<p><svg><g></svg></p>") fails UnclosedElement { name: "g" }
   document.check("<p><button><u>x", "<p><button><u>x</u></button></p>")
 }
@@ -139,7 +139,7 @@ test "blocks in an atom are left alone" {
   )
 }
 
-test "unless one ends an element around the atom, and the result would differ for that" {
+test "a block in an atom is refused if it ends an element outside, and that would show" {
   source = each(
     "<p><video><p></p></video>x",
     "<p><video><p></p></video><div></div></p>",

@@ -14,7 +14,7 @@ test "a document is refused if a field would lose its form" {
   expect tidy(source) fails BadNesting { name: "form" }
 }
 
-test "that goes for every kind of field, even in an atom" {
+test "every kind of field is refused outside its form, even in an atom" {
   field = each(
     "<button>x</button>",
     "<fieldset></fieldset>",

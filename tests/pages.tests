@@ -18,7 +18,7 @@ test "a doctype comes back as written, if only white space or comments come befo
   document.check("\u{feff}</><!doctype html>", "<!doctype html>")
 }
 
-test "any other becomes a comment" {
+test "a doctype that doesn't begin the document becomes a comment" {
   before = each("x", "<meta>", "<!doctype a>", "<p></p>")
   document.check("{before}<!doctype html>", "{before}<!--doctype html-->")
   document.check("</b><!doctype html>", "<!--doctype html-->")
@@ -63,7 +63,7 @@ test "what a browser adds to the head or the body after its end tag goes inside 
   )
 }
 
-test "so does white space that it adds to an element that's still open, or is opened again" {
+test "white space after the body goes into an element that's still open, or is opened again" {
   document.check("<body><p><b>x</p></body>\n", "<body><p><b>x</b></p><b>\n</b></body>")
   document.check("<body><pre>x</body>\n<!--c-->", "<body><pre>x\n</pre></body><!--c-->")
 }
@@ -96,7 +96,7 @@ test "a second or late start tag with no attributes is left out" {
   document.check("<head><b></b></head><body>", "<head></head>", Counts { empty: 1 })
 }
 
-test "it still does what it does in a browser" {
+test "a start tag that's left out still does what it does in a browser" {
   name = each("head", "body")
   document.check("<pre><{name}>\nx", "<pre>\n\nx</pre>")
   document.check("<body>a</body><{name}><!--c-->", "<body>a<!--c--></body>")
@@ -105,7 +105,7 @@ test "it still does what it does in a browser" {
   document.check("<table><colgroup><html><col>", "<table><colgroup><col></colgroup></table>")
 }
 
-test "one with attributes is refused" {
+test "a second or late start tag with attributes is refused" {
   expect tidy(each("x", "<html>", "<meta>") + "<html lang=en>") fails BadNesting { name: "html" }
   expect tidy(each("x", "<head></head>", "<meta>") + "<head x>") fails BadNesting { name: "head" }
   before = each("x", "<body></body>", "<head><b></b></head>", "<body><p>a</p>")

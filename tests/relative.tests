@@ -52,7 +52,7 @@ test "an element with a relative value doesn't replace one of its kind, or repea
   )
 }
 
-test "it does once that one's value is overridden" {
+test "an element with a relative value replaces one of its kind whose value is overridden" {
   (outer, inner) = (each("20px", "2em"), `<b style="font-size:2em">x</b>`)
   inline.check(
     "<b style=\"font-size:{outer}\">{spans(["font-size:10px"], inner)}</b>",

@@ -100,7 +100,9 @@ fn has_needless_span(cell: Cell) -> Bool {
   false
 }
 
-test "each character looks the same, the result is tidy, and no needless span is left" (seed: u32) {
+test "in a styled block the look is kept, the result is tidy, and no needless span is left" (
+  seed: u32,
+) {
   set_time_limit(120s)
   var rng = random.new(seed), kinds = odd_kinds(edit rng)
   if rng.below(3) == 0 { paragraphs.add_exclusions(edit kinds, edit rng) }
@@ -147,7 +149,9 @@ fn span_of(pairs: [(Text, Text)]) -> html.Tag {
   html.Tag { name: "span", attributes: [("style", style)] }
 }
 
-test "spans that give the same text the same values come back identical" (seed: u32) {
+test "in a styled block, spans that give the same text the same values come back identical" (
+  seed: u32,
+) {
   set_time_limit(120s)
   var rng = random.new(seed)
   (kinds, values) = (span_kinds(edit rng), paragraphs.absolute_values)

@@ -41,7 +41,7 @@ test "a span with nothing left goes, and counts as redundant" {
   )
 }
 
-test "what it held is tidied with its neighbors" {
+test "what a dropped span held is tidied with its neighbors" {
   document.check(
     `<h2 style="font-family:Arial;font-size:20px"><b>a</b><span style="font-size:20px">`
       + `<span style="font-family:Arial"><b>b</b></span></span></h2>`,
@@ -50,7 +50,7 @@ test "what it held is tidied with its neighbors" {
   )
 }
 
-test "a span keeps its other properties" {
+test "a span that loses a repeat keeps its other properties" {
   document.check(
     `<li style="COLOR: red; margin: 0"><span style="color:red;font-size:12px">a</span>`
       + `<span style="font-size:12px">b</span></li>`,
@@ -59,7 +59,7 @@ test "a span keeps its other properties" {
   )
 }
 
-test "it can take several kinds to give them" {
+test "it can take several kinds to give what's left of a span" {
   document.check(
     in_red(spans(["color:red;font-family:x;font-size:12px"], "a")),
     in_red(spans(["font-family:x", "font-size:12px"], "a")),
@@ -68,7 +68,7 @@ test "it can take several kinds to give them" {
   )
 }
 
-test "it's tidied as before if no kinds give just those" {
+test "a span keeps its repeat if no kinds give just its other properties" {
   document.check_unchanged(
     `<p style="color:red"><span style="color:red;font-size:12px">a</span></p>`,
     Schema([Kind { name: "span[color font-size]" }]),
@@ -98,7 +98,7 @@ test "a span doesn't lose just some of its repeats, unless it could have been tw
   document.check(source, paragraph(both, spans([stuck], "a")), Counts {}, usual_and(names))
 }
 
-test "other values, blocks, properties and elements are left alone" {
+test "only a span's color, family or size is dropped, and only for its own block's value" {
   document.check_unchanged(
     each(
       `<p style="color:red"><span style="color:blue">a</span><span style="color:RED">b</span></p>`,
@@ -169,7 +169,7 @@ test "a value stays where it overrides another element's" {
   })
 }
 
-test "and where it undoes an element that sets its property by default, or has a class" {
+test "a repeat stays where it undoes an element that sets its property by default, or has a class" {
   source = each(
     `<table><tr><td style="color:#fff;background:#036"><a href="/buy">`
       + `<span style="color:#fff">Buy now</span></a></td></tr></table>`,
@@ -188,7 +188,7 @@ test "and where it undoes an element that sets its property by default, or has a
   document.check_unchanged(source, usual_and(others.words().map(name => copy name)))
 }
 
-test "but not outside that element, or inside one that sets something else" {
+test "a repeat goes outside a link or a class, and inside an element that sets something else" {
   document.check(
     in_red("<b>{red("x")}</b>" + red(` or <a href="/g">y</a>`)),
     in_red(`<b>x</b> or <a href="/g">y</a>`),
@@ -342,7 +342,7 @@ test "a value stays where it undoes a shorthand" {
   )
 }
 
-test "and where it undoes an attribute of a font element" {
+test "a repeat stays where it undoes an attribute of a font element" {
   (attribute, style) =
     each(("color", "color:red"), ("face", "font-family:x"), ("size", "font-size:12px"))
   schema = schema_of(
@@ -378,7 +378,7 @@ test "a span stays around a heading that would otherwise end its block" {
   )
 }
 
-test "README.md's example" {
+test "a red paragraph's spans lose their red, as in README.md" {
   document.check(
     in_red(red("a") + spans(["color:red;font-size:9pt"], "b")),
     `<p style="color:red">a<span style="font-size:9pt">b</span></p>`,

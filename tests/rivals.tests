@@ -34,7 +34,7 @@ test "a font element stays inside or outside what sets the same property" {
   )
 }
 
-test "so does an element that sets one by default" {
+test "an element that sets a property by default keeps its order with a style that sets it" {
   (style, names) = each(
     ("font-weight:400", "b strong"),
     ("font-style:normal", "i em"),
@@ -50,7 +50,7 @@ test "so does an element that sets one by default" {
   }
 }
 
-test "so do a shorthand and its part" {
+test "a shorthand and its part on different spans keep their order" {
   (shorthand, part) = each(
     ("background:white", "background-color:yellow"),
     ("font:20px serif", "font-size:12px"),
@@ -99,7 +99,7 @@ test "a span isn't dropped for a value that the element around it overrides itse
   _ = check_look(source, schema_for(source))
 }
 
-test "that goes for any shorthand" {
+test "a span that gives an overridden value again stays, whatever the shorthand" {
   (outer, inner) = each(
     ("white-space:pre;text-wrap:wrap", "white-space:pre"),
     ("color:red;all:initial", "color:red"),
@@ -154,7 +154,7 @@ test "a link that's partly in a color stays whole, and that part goes without th
   both.check_html(partly_in(start, end), "{start}See {end}{link}{inside} guide</a>", schema)
 }
 
-test "if no kind is left without the color, it's inherited" {
+test "a color that a link hides becomes inherit if no kind is left without it" {
   (start, end, inside) = each(
     (`<font color="red" face="A">`, "</font>", `<font face="A" style="color:inherit">`),
     (`<span style="color:red;top:0">`, "</span>", `<span style="color:inherit;top:0">`),
@@ -170,7 +170,7 @@ test "a color that's around all of the link stays there" {
   both.check_html(source, "{outer}{red}See </span>{link}the guide</a> now</font>")
 }
 
-test "a link with a style stays whole too" {
+test "a link with a style stays whole where it's partly in a rival" {
   (start, end, style) = each(
     ("<b>", "</b>", "font-weight:400"),
     ("<small>", "</small>", "font-size:9px"),

@@ -47,7 +47,9 @@ test "misnested tags keep the formatting that a browser gives them" (seed: u32) 
   }
 }
 
-test "so do many repeats of one tag, and void elements that reopen nothing" (seed: u32) {
+test "formatting is kept among many repeats of one tag, and void elements that reopen nothing" (
+  seed: u32,
+) {
   set_time_limit(120s)
   var rng = random.new(seed)
   repeats =

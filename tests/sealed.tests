@@ -40,12 +40,12 @@ test "an end tag that's optional or needless is no fault" {
   expect tidy(source).html == source
 }
 
-test "a tag inside one reopens no mark around it" {
+test "a tag inside an icon or a control reopens no mark around it" {
   expect tidy("<b><i>1</b><template><br></template>").html
     == "<b><i>1</i></b><template><br></template>"
 }
 
-test "every kind inside has to be declared" {
+test "every kind inside an icon or a control has to be declared" {
   expect tidy("<svg><circle/></svg>") fails UnknownKind { name: "circle" }
 }
 
@@ -70,7 +70,7 @@ fn drawn_element(edit rng: random.Rng, depth: Int = 0) -> Text {
   "<{name}>{inside.join("")}</{name}>"
 }
 
-test "any such element is tidied just as an image in its place would be" (seed: u32) {
+test "an icon or a control is tidied just as an image in its place would be" (seed: u32) {
   set_time_limit(120s)
   var rng = random.new(seed)
   pieces = "<img>|<img>|x|<b>|<b style=color:red>|</b>|<i>|</i>".split('|').list()
@@ -84,7 +84,7 @@ test "any such element is tidied just as an image in its place would be" (seed: 
     == Tidied { html: expected.html.replace(stand_in, element), counts: expected.counts }
 }
 
-test "wherever such an element is cut short, the result is closed and tidy" (seed: u32) {
+test "wherever an icon or a control is cut short, the result is closed and tidy" (seed: u32) {
   set_time_limit(120s)
   var rng = random.new(seed)
   source = "<b>{drawn_element(edit rng)}"

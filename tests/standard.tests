@@ -406,7 +406,7 @@ fn Parser.adopt(edit self, name: Str) {
 
 fn place(nodes: [Size], node: Size) -> Size { nodes.find(node) else panic("it's in the list") }
 
-test "the standard's own example of misnested tags" {
+test "the tests' reader gets the standard's own example of misnested tags right" {
   nodes = parse("<b>1<p>2</b>3</p>").nodes
   outline = nodes.map(node => "{node.name}{node.text}{node.children}").join(" ")
   expect outline

@@ -197,7 +197,9 @@ fn Result.has_span_with(self, declaration: (Text, Text), at: Int) -> Bool {
     )
 }
 
-test "both rules hold where many kinds of spans share properties" (seed: u32) {
+test "priorities and lengths decide the nesting where many kinds of spans share properties" (
+  seed: u32,
+) {
   set_time_limit(120s)
   var rng = random.new(seed)
   kinds = paragraphs.pasted_kinds(edit rng)

@@ -53,7 +53,7 @@ fn check_tidy(kinds: [Kind], source: Str) {
   }
 }
 
-test "a link is whole" {
+test "a link is whole among drawn styles" {
   set_time_limit(120s)
   for_drawn_paragraphs(check_links)
 }

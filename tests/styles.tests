@@ -149,7 +149,7 @@ test "a repeated element brings its value back" {
   )
 }
 
-test "kinds that accumulate or stack still do, and keep their order" {
+test "styled kinds accumulate or stack as they're declared to, and keep their order" {
   schema = schema_of(
     ["span[color]"],
     [
@@ -273,7 +273,7 @@ test "a link is joined around an element that it overrides, and a span brings it
   )
 }
 
-test "with no such span, the element takes the link's value, unless it accumulates" {
+test "if no span can bring a link's value back, the element inside takes it, unless it accumulates" {
   source = "{red_b}{blue_link}x</a></b>{blue_link}y</a>"
   inline.check(
     source,

@@ -11,7 +11,7 @@ test "unclosed bold doesn't carry on into the next cell" {
   )
 }
 
-test "nor into a table, though it goes on after it" {
+test "unclosed bold doesn't carry on into a table, though it goes on after it" {
   document.check(
     "<p><b>1<table> <td>2</table>3",
     "<p><b>1</b></p><table> <td>2</td></table><b>3</b>",
@@ -36,14 +36,14 @@ test "a part of a table ends those that can't hold it" {
   document.check("<table><tr><table>", "<table><tr></tr></table><table></table>")
 }
 
-test "a missing part isn't added" {
+test "a missing part of a table isn't added" {
   document.check_unchanged(
     "<table>\n<col><col>\n<td>1</td>\n<td>2</td><tr></tr>\n<tfoot></tfoot></table>"
   )
   document.check("<table><td>1</td></tr></tbody></table>", "<table><td>1</td></table>")
 }
 
-test "but its end tag stays where it parts two rows, bodies or groups of columns" {
+test "a missing part's end tag stays where it parts two rows, bodies or groups of columns" {
   document.check_unchanged(
     each(
       "<table><td>1</td></tr><td>2</td></table>",
@@ -60,13 +60,13 @@ test "what a browser leaves between cells stays there" {
   )
 }
 
-test "what it would move out is refused" {
+test "what a browser would move out of a table is refused" {
   moved = each("x", "&nbsp;", "<b></b>", "<div>", "<br>", "</p>", "</br>", "<input>", "<svg/>")
   before = each("<table>", "<table><tr>", "<table><col>", "<table><td></td>")
   expect tidy("{before}{moved}<tr><td>y</td></tr></table>") fails BadNesting { name: "table" }
 }
 
-test "so is a part that's in no table" {
+test "a part of a table is refused if it's in no table" {
   name = each("caption", "colgroup", "tbody", "td", "tfoot", "th", "thead", "tr")
   expect tidy("<p>a<{name}>b") fails BadNesting { name }
 }

@@ -21,7 +21,7 @@ test "a span whose properties are tied keeps them together, and keeps their valu
   inline.check_unchanged(source, editor_schema())
 }
 
-test "it's merged with an identical neighbor" {
+test "a tied span is merged with an identical neighbor" {
   inline.check(
     spans([red_line], "a") + spans(["text-decoration: underline; color: red"], "b"),
     spans([red_line], "ab"),
@@ -30,7 +30,7 @@ test "it's merged with an identical neighbor" {
   )
 }
 
-test "it's split along its text" {
+test "a tied span is split along its text" {
   link = `<a rel="next">`
   inline.check(
     spans([red_line], "a{link}b</a>") + "{link}c</a>",
@@ -40,7 +40,7 @@ test "it's split along its text" {
   )
 }
 
-test "it's dropped inside an identical span, unless it stacks or has a relative value" {
+test "a tied span is dropped inside an identical one, unless it stacks or has a relative value" {
   twice = spans([red_line, red_line], "x")
   inline.check(twice, spans([red_line], "x"), Counts { redundant: 1 }, editor_schema())
   inline.check_unchanged(
@@ -52,7 +52,7 @@ test "it's dropped inside an identical span, unless it stacks or has a relative 
   inline.check_unchanged(spans([doubled, doubled], "x"), editor_schema())
 }
 
-test "another span doesn't take its underline, and it doesn't take another's color" {
+test "no span takes a tied span's underline, and a tied span doesn't take another's color" {
   schema = schema_of([
     "span[class color text-decoration]",
     "span[color text-decoration]",
@@ -76,7 +76,7 @@ test "a link is split if a span would have to take its underline" {
   inline.check_unchanged("{span}{link}x</a></span>{link}y</a>", schema)
 }
 
-test "another element can take it, whichever side of the span it was on" {
+test "an element that isn't a span can take a link's tying value, on either side of a span" {
   (bold, span) = (`<b style="top:1">`, `<span class="c" style="top:1">`)
   link = `<a href="/g" style="top:1em">`
   inline.check(

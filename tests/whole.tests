@@ -14,7 +14,7 @@ test "a link with a relative size stays whole, though part of it has a size of i
   both.check_unchanged(in_smaller("<a href=\"/g\" style=\"font-size:{size}\">{inside}</a>"))
 }
 
-test "so does any element of the highest priority" {
+test "any element of the highest priority stays whole, though part of it has a size of its own" {
   (name, style) = each(("b", "font-size"), ("i", "font-size"), ("mark", "font-size"), ("sup", ""))
   (tag, kind) = if style == "" {
     (copy name, copy name)
@@ -26,7 +26,7 @@ test "so does any element of the highest priority" {
   both.check_unchanged(source, schema_of(["span[font-size]"], [Kind { name: kind, priority: 2 }]))
 }
 
-test "one that was chopped up that way is joined" {
+test "a link that was chopped up around a size of its own is joined" {
   link = `<a href="/g" style="font-size:1.2em">`
   source = spans(["font-size:90%"], "See {link}the </a>")
     + "{link}{big}</a>"
@@ -53,7 +53,7 @@ test "a link stays whole whatever else the span around it sets" {
   expect check_look(source, schema_for(source)).count("</a>") == 1
 }
 
-test "so it does where a span with a class would take a value in just part of it" {
+test "a link stays whole where a span with a class would take a value in just part of it" {
   (start, link) =
     (`<span class="k" style="color:red;font-size:90%">`, `<a href="/g" style="font-size:2em">`)
   inner = each("{start}a</span>", spans(["color:blue"], "a"))
@@ -76,12 +76,34 @@ test "an element isn't split to keep a link of lower priority whole" {
   expect check_look(source, schema).count("</b>") == 1
 }
 
-// This is a known fault, and the open question in NOTES.md. The right answer has one link.
-test "a styled link is still split where two rivals come around parts of it in both orders" {
+// These are known faults, and the open question in NOTES.md. Each right answer has one link.
+test "a link is still split where enclosing two of its pieces keeps them from a third" {
   (link, under, bold) =
     (`<a href="x" style="font:9px B">`, `<u style="font:9px B">`, `<b style="font-weight:400">`)
   both.check_html(
+    "{link}x</a><em>{link}y</a></em>{link}<em>z</em></a>",
+    "{link}x</a><em>{link}y<em>z</em></a></em>",
+  )
+
+  both.check_html(
     "{link}x</a>{under}{bold}{link}y</a></b></u>{bold}{under}{link}z</a></u></b>",
     "{link}x</a>{under}{bold}{link}y{under}z</u></a></b></u>",
+  )
+
+  (font, red) = (`<font color="blue" face="A">`, `<span style="color:red">`)
+  both.check_html(
+    "{red}{link}w</a></span>{font}{red}{link}x</a></span>{link}{red}{font}y</font></span></a>"
+      + "{red}{font}z</font></span></font>",
+    "{link}w</a>{font}{red}{link}x{red}{font}y</font></span></a></span>z</font>",
+  )
+}
+
+test "a link with no style is still split among spans and a font that give the same family" {
+  (link, family, red) = (`<a href="x">`, `<span style="font-family:A">`, `<span style="color:red">`)
+  (font, under) = (`<font color="blue" face="A">`, `<u style="font-family:A">`)
+  both.check_html(
+    "{link}w</a>{under}{family}{link}x</a></span></u>"
+      + "{family}{font}{red}{link}{font}y</font></a></span>z</font></span>",
+    "{link}w{under}x</u></a>{family}{red}{link}{font}y</font></a></span>{font}z</font></span>",
   )
 }
