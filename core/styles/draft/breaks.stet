@@ -24,11 +24,6 @@ fn Draft.breaks_at(self, gap: Size) -> List<Break> {
   if gap == 0 or gap >= @leaves.size or @leaves[gap - 1].look == @leaves[gap].look { return [] }
   (left, right) = sides_of(gap)
   (before, after) = (@look_at(left.leaf).slots, @look_at(right.leaf).slots)
-  if before.all(slot => slot.outer_bands.is_empty())
-      and after.all(slot => slot.outer_bands.is_empty()) {
-    return []
-  }
-
   var places = Map<Size, Size>(), found = List<Break>()
   for index, slot in after {
     if before.get(index)?.identity != slot.identity and not @elements.all[slot.element].is_plain {

@@ -77,7 +77,7 @@ fn Draft.free(edit self, schema: Schema, gaps: [Size]) -> List<Size> {
   var stuck = List<Size>(), changed = List<Size>()
   for gap in gaps {
     Break { before, after } = @breaks_at(gap).first() else continue
-    stuck += @stuck_on(after.side) + @stuck_on(before.side)
+    for side in [after.side, before.side] { stuck += @stuck_on(side) }
   }
 
   for leaf in stuck {
